@@ -1,0 +1,52 @@
+import test_tabs
+import server/scenarios
+import ./account { joined }
+import ./main { play }
+
+with scenarios
+
+fn details(name: state.Name) -> KitchenDetails { KitchenDetails { name, address: "1 Mill Lane" } }
+
+test "a member registers their kitchen, and then corrects it" with test_tabs {
+  play(() => {
+    ann = joined("ann")
+    tab = ann.open_tab("/kitchen")
+    tab.type("Kitchen name", "Ann's Pies")
+    tab.type("Address", " ")
+    tab.click("Put my kitchen in the draw")
+    expect tab.is_visible("Enter an address of up to 300 characters.")
+    tab.type("Address", "1 Mill Lane")
+    tab.click("Put my kitchen in the draw")
+
+    tab.visit("/kitchen")
+    tab.type("Address", "2 Mill Lane")
+    tab.click("Save")
+    expect ann.send(Server.kitchens.mine())
+      == KitchenDetails { name: "Ann's Pies", address: "2 Mill Lane" }
+  })
+}
+
+test "a member has one kitchen, and a kitchen has one member" {
+  play(() => {
+    (ann, bo) = (joined("ann"), joined("bo"))
+    ann.send(Server.kitchens.register(details("Pies")))
+    expect ann.send(Server.kitchens.register(details("Tarts"))) fails e
+      and e.message == "You've already registered a kitchen."
+
+    taken = "Another member has registered that kitchen."
+    expect bo.send(Server.kitchens.register(details(" PIES "))) fails e and e.message == taken
+    bo.send(Server.kitchens.register(details("Buns")))
+    expect bo.send(Server.kitchens.update(Edit.of(details("Buns"), details("pies")))) fails e
+      and e.message == taken
+  })
+}
+
+test "an edit from a screen that's out of date doesn't undo a newer one" {
+  play(() => {
+    ann = joined("ann")
+    ann.send(Server.kitchens.register(details("Pies")))
+    _ = ann.send(Server.kitchens.update(Edit.of(details("Pies"), details("Tarts"))))
+    expect ann.send(Server.kitchens.update(Edit.of(details("Pies"), details("Flans")))) fails _
+    expect ann.send(Server.kitchens.mine())?.name == "Tarts"
+  })
+}
