@@ -1,7 +1,7 @@
 import test_tabs
 import server/scenarios
-import ./account { joined }
 import ./main { play }
+import ./people { invited }
 
 with scenarios
 
@@ -9,7 +9,7 @@ fn details(name: state.Name) -> KitchenDetails { KitchenDetails { name, address:
 
 test "a member registers their kitchen, and then corrects it" with test_tabs {
   play(() => {
-    ann = joined("ann")
+    ann = invited("ann").0
     tab = ann.open_tab("/kitchen")
     tab.type("Kitchen name", "Ann's Pies")
     tab.type("Address", " ")
@@ -28,7 +28,7 @@ test "a member registers their kitchen, and then corrects it" with test_tabs {
 
 test "a member has one kitchen, and a kitchen has one member" {
   play(() => {
-    (ann, bo) = (joined("ann"), joined("bo"))
+    (ann, bo) = (invited("ann").0, invited("bo").0)
     ann.send(Server.kitchens.register(details("Pies")))
     expect ann.send(Server.kitchens.register(details("Tarts"))) fails e
       and e.message == "You've already registered a kitchen."
@@ -43,7 +43,7 @@ test "a member has one kitchen, and a kitchen has one member" {
 
 test "an edit from a screen that's out of date doesn't undo a newer one" {
   play(() => {
-    ann = joined("ann")
+    ann = invited("ann").0
     ann.send(Server.kitchens.register(details("Pies")))
     _ = ann.send(Server.kitchens.update(Edit.of(details("Pies"), details("Tarts"))))
     expect ann.send(Server.kitchens.update(Edit.of(details("Pies"), details("Flans")))) fails _

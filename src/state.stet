@@ -18,7 +18,7 @@ pub type Remark = Text where it.char_count() <= 1_000, "Keep this to 1,000 chara
 // What a member says about their kitchen. Only they and its visitors see more than the name.
 pub data KitchenDetails { name: Name, address: Address, calling_notes: Remark = "" }
 
-pub data Kitchen { details: KitchenDetails, joined_on: time.Date }
+pub data Kitchen { details: KitchenDetails, joined_on: time.Date, has_left: Bool = false }
 
 pub type State {
   // By member id. Show these to others, and not email addresses.
@@ -30,6 +30,8 @@ pub type State {
 
 pub State is store.Tables
 
+pub fn State.member_name(self, id: Str) -> Name { @names.get(id) else "A former member" }
+
 pub const database = saved_state.Database<State>.new()
 
 // Users sign in with an email address that they've shown is theirs. Their session is in a cookie.
@@ -37,27 +39,24 @@ pub const store_options: saved_state.Options = saved_state.Options {
   members: members.Options {
     token_transport: :cookie,
     names: :confirmed_emails,
-    // So that an admin who leaves can be removed by another. Any admin can then demote or disable
-    // the rest, so say that in your README.
-    top_role: Role.admin.rank(),
+    // So that a coordinator who leaves can be removed by another.
+    top_role: Role.coordinator.rank(),
   },
 }
 
 pub State is saved_state.Stored {
   keeps_members = true
   keeps_jobs = true
-  staff_role = Role.staff.rank()  // The lowest rank for an export that takes `Staff`.
+  staff_role = Role.coordinator.rank()  // The lowest rank for an export that takes `Staff`.
 
   // This runs after every change, whichever mutation, job or sign-up made it. If a rule is broken,
   // nothing is saved. state.tests tries to break each one.
   fn rules(before: State, after: State, edit tx: saved_state.Tx) {
     State { names, kitchens } = after
+    is_coordinator = tx.role >= Role.coordinator.rank()
 
     only_own_name = names.all_changes(before.names, (member_id, _, _) => member_id == tx.user_id)
-    tx.guard_rule(
-      "only staff can set someone else's name",
-      only_own_name or tx.role >= Role.staff.rank(),
-    )
+    tx.guard_rule("only a coordinator can set someone else's name", only_own_name or is_coordinator)
 
     only_own_kitchen = kitchens.all_changes(before.kitchens, (id, old_kitchen, new_kitchen) => {
       id == tx.user_id or old_kitchen?.details == new_kitchen?.details
@@ -73,5 +72,15 @@ pub State is saved_state.Stored {
 
     kept_registered = tx.keeps_rule("a kitchen keeps the day that it joined", stays_registered)
     proved require kept_registered
+
+    nobody_leaves = kitchens.all_changes(before.kitchens, (_, old_kitchen, new_kitchen) => {
+      (old_kitchen?.has_left else false) == (new_kitchen?.has_left else false)
+    })
+
+    kept_in_group = tx.keeps_rule(
+      "only a coordinator takes a kitchen out of the group",
+      nobody_leaves or is_coordinator,
+    )
+    proved require kept_in_group
   }
 }

@@ -19,10 +19,10 @@ fn is_allowed(user_id: Str, role: Int = 0, make_edit: fn(edit State)) -> Bool {
   tx.broken_rule is none  // It's an Error, whose text() is the rule's message, or else its name.
 }
 
-test "only staff can set someone else's name" {
+test "only a coordinator can set someone else's name" {
   expect is_allowed("ann", current => current.names.put("ann", "Ann"))
   expect not is_allowed("bo", current => current.names.put("ann", "Ann"))
-  expect is_allowed("bo", Role.staff.rank(), current => current.names.put("ann", "Ann"))
+  expect is_allowed("bo", Role.coordinator.rank(), current => current.names.put("ann", "Ann"))
 }
 
 test "only its member describes a kitchen" {
@@ -35,4 +35,10 @@ test "a kitchen keeps the day that it joined" {
   newer = Kitchen { ..kitchen("Ann's"), joined_on: time.Date { year: 2027, month: 3, day: 1 } }
   expect not is_allowed("ann", current => current.kitchens.put("ann", newer))
   expect not is_allowed("ann", current => current.kitchens.remove("ann"))
+}
+
+test "only a coordinator takes a kitchen out of the group" {
+  gone = Kitchen { ..kitchen("Ann's"), has_left: true }
+  expect not is_allowed("ann", current => current.kitchens.put("ann", gone))
+  expect is_allowed("bo", Role.coordinator.rank(), current => current.kitchens.put("ann", gone))
 }

@@ -1,23 +1,47 @@
 // A user's own account.
-import ../../src/account
+import editing { Draft }
+import widgets/toasts
+import ../../src/account { Name }
 import ./layout { Field, Shell }
 
 view AccountScreen() at "/account" in Shell {
-  live is_staff = await Server.account.is_staff()
-  var is_changed = false
+  live me = await Server.account.me()
 
   <title>"Your account"</title>
-  <nav class="row">
-    if @is_staff { <a href="/people">"People"</a> }
-  </nav>
-  <h1>"Your account"</h1>
+  <header>
+    <h1>"Your account"</h1>
+    <a class="button" href="/kitchen">"Your kitchen"</a>
+  </header>
+  <div class="columns">
+    <NameForm name={@me.name}/>
+    <PasswordForm/>
+  </div>
+}
+
+view NameForm(name: Name) {
+  var draft = Draft.of(name)
+
+  <form
+    class="card"
+    edits={edit @draft}
+    key={1}
+    on.submit={
+      await Server.account.rename(form)
+      toasts.show("Your name is saved.", kind: :success)
+    }
+  >
+    <Field label="Your name" value={edit @draft} required autocomplete="name"/>
+    <footer><button>"Save name"</button></footer>
+  </form>
+}
+
+view PasswordForm() {
   <form
     class="card"
     on.submit={
-      @is_changed = false
       await Server.account.change_password(form)
       form.reset()
-      @is_changed = true
+      toasts.show("Your password has been changed.", kind: :success)
     }
   >
     <Field
@@ -34,9 +58,6 @@ view AccountScreen() at "/account" in Shell {
       required
       autocomplete="new-password"
     />
-    <button class="primary">"Change password"</button>
-    <p role="status">
-      if @is_changed { "Your password has been changed." }
-    </p>
+    <footer><button>"Change password"</button></footer>
   </form>
 }
