@@ -1,11 +1,25 @@
 // Who may see and do what. Queries and mutations get their rows from these functions, and don't
 // test the user themselves.
 import server/backend { User }
+import server/private_rows
 import ./roles
-import ./state { Kitchen, State }
+import ./state { Kitchen, Reason, State }
 
 pub fn is_coordinator(user: User) -> Bool { roles.with_rank(user.role) is :coordinator }
 
 // ## Kitchens
 
 pub fn own_kitchen(db: State, user: User) -> Kitchen? { db.kitchens.get(user.id) }
+
+// ## Conflicts
+
+// Each kitchen that the user has named, and why.
+pub fn own_conflicts(db: State, user: User) -> List<(Text, Reason)> {
+  claim before private_rows.read_as(owner) { owner == user.id }
+
+  reader = private_rows.read_as(user.id)
+  db.conflicts.all().under(user.id).map(row => {
+    stored = row.value()
+    (row.key().1, copy (stored.read(reader) else panic("a conflict is owned by who declared it")))
+  })
+}

@@ -11,7 +11,11 @@ import ./people { invited }
 // something, list that here.
 test "each route keeps users apart" with scenarios {
   set_time_limit(5m)
-  access_test.run(play, set_up_users, [:shared("/_calls/reset/*")])
+  access_test.run(play, set_up_users, [
+    :shared("/_calls/reset/*"),
+    :shared_reply("/_calls/directory/list"),
+    :shared_input("/_calls/conflicts/*", "kitchen_id"),  // A member may name any kitchen.
+  ])
 }
 
 // The test above lets a `:shared` route send anything. This one plays a scene twice, changing only

@@ -1,9 +1,12 @@
 // What the server saves, and the rules that it follows. Rows are held in memory, and each change is
 // synced to a log on disk before the reply is sent.
 import time
+import unicode
 import server/members
+import server/private_rows { Private }
 import server/saved_state
 import server/store
+import ../share/ties { Tie }
 import ./roles { Role }
 
 // A form shows the message that follows each `where`.
@@ -20,17 +23,35 @@ pub data KitchenDetails { name: Name, address: Address, calling_notes: Remark = 
 
 pub data Kitchen { details: KitchenDetails, joined_on: time.Date, has_left: Bool = false }
 
+pub data Reason { tie: Tie, note: Remark }
+
 pub type State {
   // By member id. Show these to others, and not email addresses.
   pub names: store.Table<Text, Name> = store.Table(),
 
   // Each member runs at most one kitchen, so a kitchen goes by its member's id.
   pub kitchens: store.Table<Text, Kitchen> = store.Table(),
+
+  // By the member who declared it, and then the kitchen that they named.
+  pub conflicts: store.Table<(Text, Text), Private<Reason>> = store.Table(),
 }
 
 pub State is store.Tables
 
 pub fn State.member_name(self, id: Str) -> Name { @names.get(id) else "A former member" }
+
+pub fn State.kitchen_name(self, id: Str) -> Name {
+  @kitchens.get(id)?.details.name else "No kitchen"
+}
+
+// The ids of the kitchens that haven't left, in the order of their names.
+pub fn State.kitchens_in_group(self) -> List<Text> {
+  @kitchens.all()
+    .to_list()
+    .filter(((_, kitchen)) => not kitchen.has_left)
+    .sorted_by(((_, kitchen)) => unicode.name_key(kitchen.details.name))
+    .map(((id, _)) => copy id)
+}
 
 pub const database = saved_state.Database<State>.new()
 
@@ -52,7 +73,7 @@ pub State is saved_state.Stored {
   // This runs after every change, whichever mutation, job or sign-up made it. If a rule is broken,
   // nothing is saved. state.tests tries to break each one.
   fn rules(before: State, after: State, edit tx: saved_state.Tx) {
-    State { names, kitchens } = after
+    State { names, kitchens, conflicts } = after
     is_coordinator = tx.role >= Role.coordinator.rank()
 
     only_own_name = names.all_changes(before.names, (member_id, _, _) => member_id == tx.user_id)
@@ -82,5 +103,10 @@ pub State is saved_state.Stored {
       nobody_leaves or is_coordinator,
     )
     proved require kept_in_group
+
+    only_own_conflicts = conflicts.all_changes(before.conflicts, (key, _, _) => key.0 == tx.user_id)
+    kept_own_conflicts =
+      tx.keeps_rule("a member declares and takes back only their own conflicts", only_own_conflicts)
+    proved require kept_own_conflicts
   }
 }

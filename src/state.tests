@@ -9,10 +9,11 @@ fn kitchen(name: Name) -> Kitchen {
 }
 
 // Returns whether the rules let `user_id` make this edit, starting from a State in which Ann has
-// a kitchen.
+// a kitchen, and a conflict with Di.
 fn is_allowed(user_id: Str, role: Int = 0, make_edit: fn(edit State)) -> Bool {
   var before = State {}
   before.kitchens.insert("ann", kitchen("Ann's"))
+  before.conflicts.insert(("ann", "di"), Private("ann", Reason { tie: :dispute, note: "" }))
   var after = copy before, tx = saved_state.fake_tx(user_id, Moment.epoch(), role)
   make_edit(edit after)
   saved_state.run_rules(before, after, edit tx)
@@ -41,4 +42,12 @@ test "only a coordinator takes a kitchen out of the group" {
   gone = Kitchen { ..kitchen("Ann's"), has_left: true }
   expect not is_allowed("ann", current => current.kitchens.put("ann", gone))
   expect is_allowed("bo", Role.coordinator.rank(), current => current.kitchens.put("ann", gone))
+}
+
+test "a member declares and takes back only their own conflicts" {
+  reason = Private("ann", Reason { tie: :other, note: "" })
+  expect is_allowed("ann", current => current.conflicts.put(("ann", "cy"), reason))
+  expect not is_allowed("cy", current => current.conflicts.put(("ann", "cy"), reason))
+  expect is_allowed("ann", current => current.conflicts.remove(("ann", "di")))
+  expect not is_allowed("di", current => current.conflicts.remove(("ann", "di")))
 }

@@ -39,6 +39,10 @@ pub view Shell(children: view()) in Layout {
           <Icon name={icons.cooking_pot}/>
           "Kitchen"
         </a>
+        <a href="/conflicts" aria-current={current_if("conflicts")}>
+          <Icon name={icons.unlink}/>
+          "Conflicts"
+        </a>
       </nav>
       <div class="row account">
         <a href="/account" aria-label="Your account">
