@@ -1,0 +1,130 @@
+// Choosing who visits each drawn kitchen. A member and their kitchen have the same id.
+import sha256
+import time { Date, YearMonth }
+import ../share/handovers { Handover }
+
+// A visit that has been drawn and not yet logged.
+pub data Visit {
+  month: YearMonth,
+  kitchen_id: Text,
+  visitor_id: Text? = none,  // It's none while nobody may go.
+  due_on: Date,
+
+  // A secret that decides between equal candidates, so that withdrawing never shuffles them anew.
+  tiebreak: Text,
+  excused: List<Text> = [],  // These have stood down, and aren't asked again for now.
+  handovers: List<Handover> = [],
+} where visitor_id != some(kitchen_id)
+
+// A visit that has been logged.
+pub data Audit { month: YearMonth, visitor_id: Text, kitchen_id: Text }
+
+// What decides who may visit whom. A conflict is the member who declared it, and then the other.
+pub data Group { chefs: List<Text>, conflicts: Set<(Text, Text)>, audits: Set<Audit> }
+
+// The visitor is in the group, and has no conflict with the kitchen.
+spec fn is_impartial(visit: Visit, group: Group) -> Bool {
+  if visit.visitor_id is some(chef) {
+    group.chefs.has(chef)
+      and not group.conflicts.has((chef, visit.kitchen_id))
+      and not group.conflicts.has((visit.kitchen_id, chef))
+  }
+}
+
+// Nobody is to visit someone who is to visit them, or who has done so in the same round.
+spec fn has_no_swaps(visits: [Visit], group: Group) -> Bool {
+  every visit in visits {
+    if visit.visitor_id is some(chef) {
+      not group.audits.has(Audit {
+        month: visit.month,
+        visitor_id: visit.kitchen_id,
+        kitchen_id: chef,
+      })
+        and every other in visits {
+          other.kitchen_id != chef or other.visitor_id != some(visit.kitchen_id)
+        }
+    }
+  }
+}
+
+// Takes away each visitor who may no longer go, and gives a visitor to each visit that has none.
+pub fn settle(take visits: List<Visit>, group: Group, due_on: Date) -> List<Visit> {
+  claim result.size == (old visits).size
+  claim every i, was in old visits {
+    result[i].month == was.month and result[i].kitchen_id == was.kitchen_id
+  }
+
+  // Nobody loses a visit to make room for someone else.
+  claim every i, was in old visits {
+    if was.visitor_id is not none and is_impartial(was, group) { result[i] == was }
+  }
+
+  claim every visit in result { is_impartial(visit, group) }
+  claim if has_no_swaps(old visits, group) { has_no_swaps(result, group) }
+
+  // A visit waits only if there's nobody to send.
+  claim every visit in result {
+    if visit.visitor_id is none {
+      every chef in group.chefs { not may_take(chef, visit, result, group) }
+    }
+  }
+
+  var settled = visits.map(visit => without_barred_visitor(visit, group))
+  while next_appointment(settled, group) is some((position, chef)) {
+    settled[position] = Visit { ..settled[position], visitor_id: some(chef), due_on }
+  }
+
+  settled
+}
+
+// The same visit, without its visitor.
+pub fn Visit.handed_over(self, why: Handover) -> Visit {
+  claim result.month == @month and result.kitchen_id == @kitchen_id and result.visitor_id is none
+
+  var visit = Visit { ..self, visitor_id: none }
+  visit.handovers.push(why)
+  if why is :withdrew | :overdue and @visitor_id is some(chef) { visit.excused.push(chef) }
+  visit
+}
+
+fn without_barred_visitor(visit: Visit, group: Group) -> Visit {
+  chef = visit.visitor_id else return visit
+  if not group.chefs.has(chef) { return visit.handed_over(:left_group) }
+  if group.conflicts.has((chef, visit.kitchen_id)) { return visit.handed_over(:visitor_declared) }
+  if group.conflicts.has((visit.kitchen_id, chef)) { return visit.handed_over(:kitchen_declared) }
+  visit
+}
+
+// The position of a waiting visit, and who should make it. The visit with the fewest candidates
+// goes first, so that another can't use up its only one. It gets the chef with the fewest visits to
+// make.
+fn next_appointment(visits: [Visit], group: Group) -> (Size, Text)? {
+  var hardest: Size? = none, candidates = List<Text>()
+  for position, visit in visits {
+    if visit.visitor_id is not none { continue }
+    able = group.chefs.filter(chef => may_take(chef, visit, visits, group))
+    if not able.is_empty() and (hardest is none or able.size < candidates.size) {
+      (hardest, candidates) = (position, able)
+    }
+  }
+
+  position = try hardest
+  chef = try candidates.min_by(chef => (workload(chef, visits), shuffled(chef, visits[position])))
+  (position, chef)
+}
+
+fn may_take(chef: Str, visit: Visit, visits: [Visit], group: Group) -> Bool {
+  host = visit.kitchen_id
+  chef != host
+    and not visit.excused.has(chef)
+    and not group.conflicts.has((chef, host))
+    and not group.conflicts.has((host, chef))
+    and not group.audits.has(Audit { month: visit.month, visitor_id: host, kitchen_id: chef })
+    and not visits.any(other => other.kitchen_id == chef and other.visitor_id == host)
+}
+
+fn workload(chef: Str, visits: [Visit]) -> Int { visits.count(visit => visit.visitor_id == chef) }
+
+fn shuffled(chef: Str, visit: Visit) -> [u8; 32] {
+  sha256.sha256("{visit.tiebreak} {visit.kitchen_id} {chef}")
+}
