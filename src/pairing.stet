@@ -48,19 +48,19 @@ spec fn has_no_swaps(visits: [Visit], group: Group) -> Bool {
 }
 
 // Takes away each visitor who may no longer go, and gives a visitor to each visit that has none.
-pub fn settle(take visits: List<Visit>, group: Group, due_on: Date) -> List<Visit> {
-  claim result.size == (old visits).size
-  claim every i, was in old visits {
+pub fn settle(visits: [Visit], group: Group, due_on: Date) -> List<Visit> {
+  claim result.size == visits.size
+  claim every i, was in visits {
     result[i].month == was.month and result[i].kitchen_id == was.kitchen_id
   }
 
   // Nobody loses a visit to make room for someone else.
-  claim every i, was in old visits {
+  claim every i, was in visits {
     if was.visitor_id is not none and is_impartial(was, group) { result[i] == was }
   }
 
   claim every visit in result { is_impartial(visit, group) }
-  claim if has_no_swaps(old visits, group) { has_no_swaps(result, group) }
+  claim if has_no_swaps(visits, group) { has_no_swaps(result, group) }
 
   // A visit waits only if there's nobody to send.
   claim every visit in result {
@@ -71,7 +71,9 @@ pub fn settle(take visits: List<Visit>, group: Group, due_on: Date) -> List<Visi
 
   var settled = visits.map(visit => without_barred_visitor(visit, group))
   while next_appointment(settled, group) is some((position, chef)) {
-    settled[position] = Visit { ..settled[position], visitor_id: some(chef), due_on }
+    edit visit = settled[position]
+    visit.visitor_id = chef
+    visit.due_on = due_on
   }
 
   settled
