@@ -2,6 +2,7 @@
 // test the user themselves.
 import server/backend { User }
 import server/private_rows
+import ./pairing { Visit }
 import ./roles
 import ./state { Kitchen, Reason, State }
 
@@ -22,4 +23,13 @@ pub fn own_conflicts(db: State, user: User) -> List<(Text, Reason)> {
     stored = row.value()
     (row.key().1, copy (stored.read(reader) else panic("a conflict is owned by who declared it")))
   })
+}
+
+// ## Sealed visits
+
+// This is all that anyone may know of who has been drawn, whatever their role.
+pub fn assignments(db: State, user: User) -> List<Visit> {
+  claim every visit in result { visit.visitor_id == user.id and visit.kitchen_id != user.id }
+
+  db.sealed.assignments(user.id)
 }

@@ -1,9 +1,11 @@
 // Declaring that two members mustn't audit each other.
 import calls
-import server/backend { Tx, User }
+import server/backend { ServerZone, Tx, User }
 import server/private_rows { Private }
 import ../share/ties { Tie }
 import ./access
+import ./calendar
+import ./staffing
 import ./state { Reason, Remark, State }
 
 pub data Declaration { key kitchen_id: Text, kitchen: Text, tie: Tie, note: Text }
@@ -18,7 +20,15 @@ export query mine(user: User, db: State) -> List<Declaration> {
   })
 }
 
-export mutation declare(edit db: State, edit tx: Tx, kitchen_id: Text, tie: Tie, note: Remark) {
+// If either of the two is to visit the other, they're replaced. The reply is the same either way.
+export mutation declare(
+  zone: ServerZone,
+  edit db: State,
+  edit tx: Tx,
+  kitchen_id: Text,
+  tie: Tie,
+  note: Remark,
+) {
   if kitchen_id == tx.user_id {
     fail calls.invalid("You're never sent to your own kitchen, so there's no need to declare it.")
   }
@@ -29,8 +39,10 @@ export mutation declare(edit db: State, edit tx: Tx, kitchen_id: Text, tie: Tie,
   }
 
   db.conflicts.insert((tx.user_id, kitchen_id), Private(tx.user_id, Reason { tie, note }))
+  staffing.settle(edit db, calendar.today(zone, tx.now))
 }
 
-export mutation take_back(edit db: State, edit tx: Tx, kitchen_id: Text) {
+export mutation take_back(zone: ServerZone, edit db: State, edit tx: Tx, kitchen_id: Text) {
   db.conflicts.remove((tx.user_id, kitchen_id))
+  staffing.settle(edit db, calendar.today(zone, tx.now))
 }

@@ -4,6 +4,7 @@ import unicode
 import server/backend { ServerZone, Tx, User }
 import ./access
 import ./calendar
+import ./staffing
 import ./state { Kitchen, State }
 
 pub type KitchenDetails = state.KitchenDetails
@@ -24,7 +25,9 @@ export mutation register(
   }
 
   check_name_is_free(db, user, details.name)
-  db.kitchens.insert(tx.user_id, Kitchen { details, joined_on: calendar.today(zone, tx.now) })
+  today = calendar.today(zone, tx.now)
+  db.kitchens.insert(tx.user_id, Kitchen { details, joined_on: today })
+  staffing.settle(edit db, today)
 }
 
 export mutation update(

@@ -15,10 +15,14 @@ import server/saved_state
 import ./access
 import ./people
 import ./routes
+import ./sealed
 import ./state { database }
 
 // Nothing else can read the reason for a conflict.
 claim never uses private_rows.read_as except [access.own_conflicts]
+
+// Nothing else can read a sealed visit.
+claim never uses sealed.Sealed.assignments except [access.assignments]
 
 fn main() {
   system.private_file_modes()  // so that this machine's other users can't read what it saves

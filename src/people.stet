@@ -3,13 +3,15 @@
 //
 // Nothing here sets a password or an address, since whoever can do that can sign in as anyone, and
 // read their assignments. People choose their own passwords, by a link that's mailed to them.
-import server/backend { After, Staff, Tx }
+import server/backend { After, ServerZone, Staff, Tx }
 import server/members
 import server/password_reset
 import ./account { Name }
 import ./account_mail
+import ./calendar
 import ./roles
 import ./roles { Role }
+import ./staffing
 import ./state { database, State }
 
 // If the role went to whoever joined first, a stranger could take over a new server. If no
@@ -73,9 +75,11 @@ export mutation set_role(staff: Staff, edit _db: State, edit tx: Tx, id: Text, r
   members.set_role(edit tx, id, role.rank(), members.as_staff(staff), database)
 }
 
-// For someone who has left. They can't sign in, and their kitchen is left out of later draws.
+// For someone who has left. They can't sign in, and their kitchen is left out of later draws. Their
+// assignments go to others, but a visit to their kitchen stands, so this can't get anyone off one.
 export mutation set_disabled(
   staff: Staff,
+  zone: ServerZone,
   edit db: State,
   edit tx: Tx,
   id: Text,
@@ -88,4 +92,5 @@ export mutation set_disabled(
   }
 
   _ = db.kitchens.update(id, kitchen => { kitchen.has_left = is_disabled })
+  staffing.settle(edit db, calendar.today(zone, tx.now))
 }

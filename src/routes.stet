@@ -5,10 +5,12 @@ import ./account
 import ./account_mail
 import ./conflicts
 import ./directory
+import ./draw
 import ./kitchens
 import ./people
 import ./reset
 import ./state { database }
+import ./visits
 
 // To keep one user from filling the server, add `calls_per_tenant` (`stet doc OVERLOAD`).
 pub fn config() -> http.Config {
@@ -22,9 +24,11 @@ pub fn add(edit router: backend.Router) {
   account.add_routes(edit router)
   conflicts.add_routes(edit router)
   directory.add_routes(edit router)
+  draw.add_routes(edit router)
   kitchens.add_routes(edit router)
   people.add_routes(edit router)
   reset.add_routes(edit router)
+  visits.add_routes(edit router)
   backend.add_sign_out(edit router, database)
   router.background(() => account_mail.send_links(database))
 }

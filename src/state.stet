@@ -1,13 +1,15 @@
 // What the server saves, and the rules that it follows. Rows are held in memory, and each change is
 // synced to a log on disk before the reply is sent.
-import time
+import time { Date, YearMonth }
 import unicode
 import server/members
 import server/private_rows { Private }
 import server/saved_state
 import server/store
+import ../share/drum { Lots }
 import ../share/ties { Tie }
 import ./roles { Role }
+import ./sealed { Sealed }
 
 // A form shows the message that follows each `where`.
 pub type Name = Text
@@ -21,9 +23,16 @@ pub type Remark = Text where it.char_count() <= 1_000, "Keep this to 1,000 chara
 // What a member says about their kitchen. Only they and its visitors see more than the name.
 pub data KitchenDetails { name: Name, address: Address, calling_notes: Remark = "" }
 
-pub data Kitchen { details: KitchenDetails, joined_on: time.Date, has_left: Bool = false }
+pub data Kitchen { details: KitchenDetails, joined_on: Date, has_left: Bool = false }
 
 pub data Reason { tie: Tie, note: Remark }
+
+// A kitchen as it stood when the drum was filled.
+pub data Entry { kitchen_id: Text, lots: Lots, conflict_count: Int }
+
+// What may be known of a round while it's sealed. None of it depends on who was drawn, but the
+// seal.
+pub data Round { drawn_on: Date, drawn_by: Text, entries: List<Entry>, seal: Text }
 
 pub type State {
   // By member id. Show these to others, and not email addresses.
@@ -34,6 +43,8 @@ pub type State {
 
   // By the member who declared it, and then the kitchen that they named.
   pub conflicts: store.Table<(Text, Text), Private<Reason>> = store.Table(),
+  pub rounds: store.Table<YearMonth, Round> = store.Table(),
+  pub sealed: Sealed = Sealed.empty(),
 }
 
 pub State is store.Tables
@@ -42,6 +53,10 @@ pub fn State.member_name(self, id: Str) -> Name { @names.get(id) else "A former 
 
 pub fn State.kitchen_name(self, id: Str) -> Name {
   @kitchens.get(id)?.details.name else "No kitchen"
+}
+
+pub fn State.has_conflict(self, one: Str, other: Str) -> Bool {
+  @conflicts.has((one, other)) or @conflicts.has((other, one))
 }
 
 // The ids of the kitchens that haven't left, in the order of their names.
@@ -73,7 +88,7 @@ pub State is saved_state.Stored {
   // This runs after every change, whichever mutation, job or sign-up made it. If a rule is broken,
   // nothing is saved. state.tests tries to break each one.
   fn rules(before: State, after: State, edit tx: saved_state.Tx) {
-    State { names, kitchens, conflicts } = after
+    State { names, kitchens, conflicts, rounds, sealed } = after
     is_coordinator = tx.role >= Role.coordinator.rank()
 
     only_own_name = names.all_changes(before.names, (member_id, _, _) => member_id == tx.user_id)
@@ -108,5 +123,33 @@ pub State is saved_state.Stored {
     kept_own_conflicts =
       tx.keeps_rule("a member declares and takes back only their own conflicts", only_own_conflicts)
     proved require kept_own_conflicts
+
+    drawn_once =
+      rounds.all_changes(before.rounds, (_, old_round, _) => old_round is none and is_coordinator)
+    kept_drawn_once = tx.keeps_rule(
+      "a round is drawn once, by a coordinator, and never changed",
+      drawn_once and sealed.keeps_seeds(before.sealed),
+    )
+    proved require kept_drawn_once
+
+    stays_drawn = sealed.keeps_drawn_kitchens(before.sealed, month => {
+      rounds.has(month) and not before.rounds.has(month)
+    })
+
+    kept_drawn = tx.keeps_rule("only the draw decides which kitchens are visited", stays_drawn)
+    proved require kept_drawn
+
+    tx.guard_rule(
+      "nobody is to visit a kitchen that they have a conflict with",
+      sealed.all_pairs((visitor, kitchen) => not after.has_conflict(visitor, kitchen)),
+    )
+
+    no_swaps = sealed.all_pairs((visitor, kitchen) => {
+      sealed.all_pairs(
+        (other_visitor, other_kitchen) => other_visitor != kitchen or other_kitchen != visitor
+      )
+    })
+
+    tx.guard_rule("nobody is to visit the person who is to visit them", no_swaps)
   }
 }

@@ -1,0 +1,49 @@
+// Drawing the month's round. The coordinator chooses only when to press.
+import calls
+import codec
+import time { Date, YearMonth }
+import server/backend { After, Now, ServerZone, Staff, Tx }
+import ../share/drum
+import ./calendar
+import ./sealed { Secrets }
+import ./staffing
+import ./standing
+import ./state { Round, State }
+
+// `month` is the one that the coordinator was looking at, so that a screen that was left open can't
+// draw the next. Nothing comes back, since the result is sealed from the coordinator too.
+export mutation this_month(
+  _: Staff,
+  zone: ServerZone,
+  now: Now,
+  month: YearMonth,
+) -> After<Draw, ()> {
+  secrets = Secrets { seed: codec.hex(Random.bytes(16)), tiebreak: codec.hex(Random.bytes(16)) }
+  After(Draw { month, today: calendar.today(zone, now), secrets })
+}
+
+data Draw { month: YearMonth, today: Date, secrets: Secrets }
+
+Draw is backend.Change {
+  fn save(self, _: Staff, edit db: State, edit tx: Tx) {
+    if db.rounds.has(@month) {
+      fail calls.invalid("That round has already been drawn, and the first draw stands.")
+    }
+
+    if @month != @today.year_month() {
+      fail calls.invalid("A round can only be drawn in its own month.")
+    }
+
+    entries = standing.drum_for(db, @month)
+    if entries.size < drum.fewest_kitchens {
+      fail calls.invalid("A draw needs at least {drum.fewest_kitchens} kitchens.")
+    }
+
+    lots = entries.map(entry => entry.lots)
+    drawn = drum.draw(@secrets.seed, lots).map(pull => copy entries[pull.position].kitchen_id)
+    seal = drum.seal(@secrets.seed, lots)
+    db.rounds.insert(@month, Round { drawn_on: @today, drawn_by: tx.user_id, entries, seal })
+    db.sealed.add_round(@month, @secrets, drawn, @today)
+    staffing.settle(edit db, @today)
+  }
+}

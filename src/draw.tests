@@ -1,0 +1,85 @@
+import tasks
+import server/scenarios { anonymous, kill, start, stored_rows }
+import ./account { signed_in }
+import ./cast { april, chef, chefs, march, pairs, run_draw }
+import ./main { play }
+import ./people { invited }
+import ./conflicts
+
+with scenarios
+
+const already_drawn = "That round has already been drawn, and the first draw stands."
+
+test "one kitchen in three is drawn, and each gets a visitor from another" {
+  play(() => {
+    group = chefs(7)
+    run_draw(march)
+    sent = pairs(group)
+    expect sent.size == 3 and Set.of(sent.map(pair => copy pair.host.id)).size == 3
+    expect sent.all(pair => pair.visitor.id != pair.host.id)
+  })
+}
+
+test "pressing again changes nothing, even after a restart" {
+  play(() => {
+    group = chefs(6)
+    run_draw(march)
+    first = pairs(group)
+    expect run_draw(march) fails e and e.message == already_drawn
+    kill()
+    start([])
+    expect run_draw(march) fails e and e.message == already_drawn
+    expect pairs(group) == first
+  })
+}
+
+test "of several presses at once, by two coordinators, one draws the round" {
+  play(() => {
+    group = chefs(4)
+    coordinators = [signed_in("admin"), invited("Ruth", :coordinator).0]
+    simulate(only: [], () => {
+      replies =
+        tasks.map_index(4, i => coordinators[i % 2].post_call(Server.draw.this_month(march)))
+      expect replies.count(reply => reply.status() == 200) == 1
+    })
+
+    expect pairs(group).size == 2
+  })
+}
+
+test "a round is drawn once and whole, even if the server crashes or its disk fails" {
+  play(() => {
+    group = chefs(4)
+    same_call = signed_in("admin").with_header("idempotency-key", "first-press")
+    _ = simulate(() => same_call.post_call(Server.draw.this_month(march)))
+    same_call.send(Server.draw.this_month(march))
+    expect stored_rows("rounds").size == 1 and pairs(group).size == 2
+  })
+}
+
+test "only a coordinator draws, only this month's round, and only with three kitchens" {
+  play(() => {
+    ann = copy chefs(2)[0]
+    expect run_draw(march) fails e and e.message == "A draw needs at least 3 kitchens."
+    _ = chef("Cy")
+    expect ann.client.send(Server.draw.this_month(march)) fails e and e.kind is :forbidden
+    expect anonymous().send(Server.draw.this_month(march)) fails e and e.kind is :signed_out
+    expect run_draw(each(april, YearMonth { year: 2027, month: 2 })) fails e
+      and e.message == "A round can only be drawn in its own month."
+    run_draw(march)
+  })
+}
+
+test "a conflict keeps both of its members from visiting the other" {
+  play(() => {
+    // Only Di has no conflicts, so Di makes every visit to the others.
+    group = chefs(4)
+    for (from, to) in [(0, 1), (2, 0), (1, 2)] {
+      group[from].client.send(Server.conflicts.declare(group[to].id, :other, ""))
+    }
+
+    run_draw(march)
+    expect pairs(group).size == 2
+    expect pairs(group).all(pair => pair.visitor.name == "Di" or pair.host.name == "Di")
+  })
+}

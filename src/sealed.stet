@@ -1,0 +1,79 @@
+// What must stay secret: the visits that haven't been logged, and the rounds' seeds. These tables
+// are private to this module, so its few functions are the only ways to them.
+import time { Date, YearMonth }
+import server/store
+import ./pairing
+import ./pairing { Group, Visit }
+
+// How long a visitor has, from the day that they're given a visit.
+const days_to_visit = 21
+
+pub type Sealed {
+  seeds: store.Table<YearMonth, Text> = store.Table(),
+  visits: store.Table<(YearMonth, Text), Visit> = store.Table(),  // by round and kitchen
+}
+
+pub Sealed is store.Tables
+
+pub fn Sealed.empty() -> Sealed { Sealed {} }
+
+// ## Reading
+
+pub fn Sealed.assignments(self, visitor_id: Str) -> List<Visit> {
+  claim every visit in result {
+    visit.visitor_id == visitor_id and visit.kitchen_id != visitor_id
+  }
+
+  @visits.all().values().filter(visit => visit.visitor_id == visitor_id)
+}
+
+// ## Changing
+// None of these can fail, so no refusal can tell a caller what's in here.
+
+pub fn Sealed.add_round(edit self, month: YearMonth, secrets: Secrets, drawn: [Text], today: Date) {
+  @seeds.insert(month, secrets.seed)
+  for kitchen_id in drawn {
+    visit = Visit { month, kitchen_id, due_on: today, tiebreak: secrets.tiebreak }
+    @visits.insert((month, kitchen_id), visit)
+  }
+}
+
+// The seed is published in the end. If it also chose the visitors, members could then work out who
+// had been passed over for a conflict.
+pub data Secrets { seed: Text, tiebreak: Text }
+
+// Replaces each visitor who may no longer go, and finds one for each visit that has none.
+pub fn Sealed.settle(edit self, group: Group, today: Date) {
+  due_on = today.plus_days(days_to_visit) else today
+  for visit in pairing.settle(@visits.all().values(), group, due_on) {
+    key = (visit.month, copy visit.kitchen_id)
+    if @visits.get(key) is some(was) and was != visit { @visits.put(key, visit) }
+  }
+}
+
+// ## Rules
+// `State.rules` asks these after every change.
+
+// A visit appears only when its round is drawn, and stays with the same kitchen.
+pub fn Sealed.keeps_drawn_kitchens(
+  self,
+  before: Sealed,
+  is_new_round: fn(YearMonth) -> Bool,
+) -> Bool {
+  @visits.all_changes(before.visits, (key, old_visit, new_visit) => {
+    visit = new_visit else return false
+    key == (visit.month, visit.kitchen_id) and (old_visit is not none or is_new_round(visit.month))
+  })
+}
+
+pub fn Sealed.keeps_seeds(self, before: Sealed) -> Bool {
+  @seeds.all_old_rows(before.seeds, _ => false)
+}
+
+// Whether `is_allowed` is true of each visitor and the kitchen that they're to visit.
+pub fn Sealed.all_pairs(self, is_allowed: fn(Text, Text) -> Bool) -> Bool {
+  @visits.all().values().all(visit => {
+    visitor_id = visit.visitor_id else return true
+    is_allowed(visitor_id, visit.kitchen_id)
+  })
+}
