@@ -1,5 +1,7 @@
 // Who may see and do what. Queries and mutations get their rows from these functions, and don't
 // test the user themselves.
+import calls
+import time { YearMonth }
 import server/backend { User }
 import server/private_rows
 import ./pairing { Visit }
@@ -32,4 +34,14 @@ pub fn assignments(db: State, user: User) -> List<Visit> {
   claim every visit in result { visit.visitor_id == user.id and visit.kitchen_id != user.id }
 
   db.sealed.assignments(user.id)
+}
+
+// The refusal is the same whether or not the kitchen has been drawn.
+pub fn assignment(db: State, user: User, month: YearMonth, kitchen_id: Str) -> Visit {
+  claim if succeeds {
+    result.visitor_id == user.id and result.month == month and result.kitchen_id == kitchen_id
+  }
+
+  assignments(db, user).first_where(it => it.month == month and it.kitchen_id == kitchen_id)
+    else fail calls.not_found("You don't have that visit. It may have been logged or passed on.")
 }

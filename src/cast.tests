@@ -1,6 +1,6 @@
 // The people that scenes are played with.
 import time { YearMonth }
-import server/scenarios { TestClient }
+import server/scenarios { TestClient, wait }
 import ./account { signed_in }
 import ./draw
 import ./kitchens
@@ -42,4 +42,10 @@ pub fn pairs(group: [Chef]) -> List<Pair> {
   }
 
   found.sorted_by(pair => (pair.host.name[..], pair.month.month))
+}
+
+// Lets time pass, and signs everyone in again, since a session lasts only 30 days.
+pub fn days_later(days: Int, group: [Chef]) -> List<Chef> {
+  wait(24h * days)
+  group.map(member => Chef { ..member, client: signed_in(member.name) })
 }

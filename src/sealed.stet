@@ -45,7 +45,25 @@ pub data Secrets { seed: Text, tiebreak: Text }
 // Replaces each visitor who may no longer go, and finds one for each visit that has none.
 pub fn Sealed.settle(edit self, group: Group, today: Date) {
   due_on = today.plus_days(days_to_visit) else today
-  for visit in pairing.settle(@visits.all().values(), group, due_on) {
+  @replace(pairing.settle(@visits.all().values(), group, due_on))
+}
+
+pub fn Sealed.withdraw_from(edit self, visit: Visit) { @replace([visit.handed_over(:withdrew)]) }
+
+pub fn Sealed.release_overdue(edit self, today: Date) {
+  overdue = @visits.all().values().filter(it => it.visitor_id is not none and it.due_on < today)
+  @replace(overdue.map(visit => visit.handed_over(:overdue)))
+}
+
+// Lets those who stood down from a visit be asked again, if nobody else could take it.
+pub fn Sealed.forget_excuses(edit self) {
+  waiting = @visits.all().values().filter(visit => visit.visitor_id is none)
+  @replace(waiting.map(visit => Visit { ..visit, excused: [] }))
+}
+
+// Saves new versions of visits that are already here.
+fn Sealed.replace(edit self, visits: [Visit]) {
+  for visit in visits {
     key = (visit.month, copy visit.kitchen_id)
     if @visits.get(key) is some(was) and was != visit { @visits.put(key, visit) }
   }
@@ -63,6 +81,15 @@ pub fn Sealed.keeps_drawn_kitchens(
   @visits.all_changes(before.visits, (key, old_visit, new_visit) => {
     visit = new_visit else return false
     key == (visit.month, visit.kitchen_id) and (old_visit is not none or is_new_round(visit.month))
+  })
+}
+
+// Whether `may_lose` is true of each visitor who no longer has a visit that they had.
+pub fn Sealed.all_lost_visits(self, before: Sealed, may_lose: fn(Text, Visit) -> Bool) -> Bool {
+  @visits.all_changes(before.visits, (_, old_visit, new_visit) => {
+    visit = old_visit else return true
+    visitor_id = visit.visitor_id else return true
+    new_visit?.visitor_id == visitor_id or may_lose(visitor_id, visit)
   })
 }
 

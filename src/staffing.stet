@@ -6,6 +6,14 @@ import ./state { State }
 
 pub fn settle(edit db: State, today: Date) { db.sealed.settle(group_of(db), today) }
 
+// Each draw also moves along the earlier visits that have stalled.
+pub fn settle_after_draw(edit db: State, today: Date) {
+  db.sealed.release_overdue(today)
+  settle(edit db, today)
+  db.sealed.forget_excuses()
+  settle(edit db, today)
+}
+
 fn group_of(db: State) -> Group {
   Group {
     chefs: db.kitchens_in_group(),

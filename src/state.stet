@@ -151,5 +151,20 @@ pub State is saved_state.Stored {
     })
 
     tx.guard_rule("nobody is to visit the person who is to visit them", no_swaps)
+
+    // An overdue visitor is replaced at a draw. The rules don't know the time zone, so they allow a
+    // day's difference.
+    is_draw = rounds.size() > before.rounds.size()
+    only_for_cause = sealed.all_lost_visits(before.sealed, (visitor_id, visit) => {
+      visitor_id == tx.user_id
+        or after.has_conflict(visitor_id, visit.kitchen_id)
+        or kitchens.get(visitor_id)?.has_left == true
+        or (is_draw and visit.due_on <= time.date(tx.now))
+    })
+
+    tx.guard_rule(
+      "a visitor loses a visit only by choice, conflict, leaving or lateness",
+      only_for_cause,
+    )
   }
 }

@@ -1,8 +1,9 @@
 // A visitor's own assignments.
 import time { Date, YearMonth }
-import server/backend { Now, ServerZone, User }
+import server/backend { Now, ServerZone, Tx, User }
 import ./access
 import ./calendar
+import ./staffing
 import ./state { KitchenDetails, State }
 
 pub data Assignment {
@@ -28,4 +29,17 @@ export query mine(user: User, zone: ServerZone, now: Now, db: State) -> List<Ass
       is_overdue: visit.due_on < calendar.today(zone, now),
     }
   })
+}
+
+// The kitchen stays drawn, and another chef is sent.
+export mutation withdraw(
+  user: User,
+  zone: ServerZone,
+  edit db: State,
+  edit tx: Tx,
+  month: YearMonth,
+  kitchen_id: Text,
+) {
+  db.sealed.withdraw_from(access.assignment(db, user, month, kitchen_id))
+  staffing.settle(edit db, calendar.today(zone, tx.now))
 }

@@ -1,0 +1,141 @@
+import tasks
+import server/scenarios
+import ./account { signed_in }
+import ./cast { Chef, Pair, april, chef, chefs, days_later, march, pairs, run_draw }
+import ./conflicts
+import ./main { play }
+import ./people
+
+with scenarios
+
+fn withdraw_from(pair: Pair) {
+  pair.visitor.client.send(Server.visits.withdraw(pair.month, pair.host.id))
+}
+
+fn names(sent: [Pair]) -> List<Text> { sent.map(pair => "{pair.visitor.name} to {pair.host.name}") }
+
+// The one of three chefs who is neither visiting nor visited.
+fn bystander(group: [Chef], pair: Pair) -> Chef {
+  copy (group.first_where(it => it.id != pair.host.id and it.id != pair.visitor.id) else never)
+}
+
+test "a withdrawal replaces that visitor, and nothing else" {
+  play(() => {
+    group = chefs(7)
+    run_draw(march)
+    before = pairs(group)
+    withdraw_from(before[0])
+    after = pairs(group)
+    expect after[0].host == before[0].host and after[0].visitor != before[0].visitor
+    expect after[1..] == before[1..]
+    expect withdraw_from(before[0]) fails e and e.kind is :not_found
+  })
+}
+
+test "every visitor withdraws at once, and the same kitchens are still to be visited" {
+  play(() => {
+    group = chefs(7)
+    run_draw(march)
+    before = pairs(group)
+    simulate(only: [], () => { _ = tasks.map_index(3, i => withdraw_from(before[i])) })
+    after = pairs(group)
+    expect after.size == 3
+    for i, pair in after {
+      expect pair.host == before[i].host and pair.visitor != before[i].visitor
+    }
+  })
+}
+
+test "only its visitor can withdraw from a visit" {
+  play(() => {
+    group = chefs(3)
+    run_draw(march)
+    pair = copy pairs(group)[0]
+    for other in [copy pair.host.client, bystander(group, pair).client, signed_in("admin")] {
+      expect other.send(Server.visits.withdraw(march, pair.host.id)) fails e
+        and e.kind is :not_found
+    }
+
+    expect pairs(group) == [pair]
+  })
+}
+
+test "a visitor is replaced when either side declares a conflict, or when they leave" {
+  play(() => {
+    group = chefs(3)
+    run_draw(march)
+    pair = copy pairs(group)[0]
+    Pair { visitor, host, .. } = pair
+    match each(0, 1, 2) {
+      0 => visitor.client.send(Server.conflicts.declare(host.id, :other, ""))
+      1 => host.client.send(Server.conflicts.declare(visitor.id, :other, ""))
+      else => signed_in("admin").send(Server.people.set_disabled(visitor.id, true))
+    }
+
+    third = bystander(group, pair)
+    expect pairs([copy host, copy third]) == [Pair { month: march, visitor: third, host }]
+  })
+}
+
+test "a visit that nobody can make waits, and goes to the next kitchen that joins" {
+  play(() => {
+    var group = chefs(3)
+    run_draw(march)
+    host = copy pairs(group)[0].host
+    for _ in 0..2 { withdraw_from(pairs(group)[0]) }
+    expect pairs(group).is_empty()
+    group.push(chef("Di"))
+    expect names(pairs(group)) == ["Di to {host.name}"]
+  })
+}
+
+test "a visit that everyone has declined is offered again at the next draw" {
+  play(() => {
+    group = chefs(3)
+    run_draw(march)
+    host = copy pairs(group)[0].host
+    for _ in 0..2 { withdraw_from(pairs(group)[0]) }
+    in_april = days_later(31, group)
+    run_draw(april)
+    expect pairs(in_april).filter(it => it.month == march).map(it => copy it.host.id) == [host.id]
+  })
+}
+
+test "a visit is due in 21 days, and passes to another chef if it's overdue at the next draw" {
+  play(() => {
+    var group = chefs(3)
+    run_draw(march)
+    first = copy pairs(group)[0]
+    group = days_later(21, group)
+    on_time = copy pairs(group)[0].visitor.client.send(Server.visits.mine())[0]
+    expect "{on_time.due_on}" == "2027-03-22" and not on_time.is_overdue
+    group = days_later(1, group)
+    expect pairs(group)[0].visitor.client.send(Server.visits.mine())[0].is_overdue
+
+    group = days_later(9, group)
+    run_draw(april)
+    expect names(pairs(group).filter(it => it.month == march))
+      == ["{bystander(group, first).name} to {first.host.name}"]
+  })
+}
+
+test "a visit that isn't yet due stays with its visitor through the next draw" {
+  play(() => {
+    var group = days_later(25, chefs(3))
+    run_draw(march)
+    before = names(pairs(group))
+    group = days_later(6, group)
+    run_draw(april)
+    expect names(pairs(group).filter(it => it.month == march)) == before
+  })
+}
+
+test "disabling a drawn kitchen's member doesn't get it off its visit" {
+  play(() => {
+    group = chefs(3)
+    run_draw(march)
+    pair = copy pairs(group)[0]
+    signed_in("admin").send(Server.people.set_disabled(pair.host.id, true))
+    expect pair.visitor.client.send(Server.visits.mine()).map(it => it.has_left) == [true]
+  })
+}
