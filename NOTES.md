@@ -41,3 +41,4 @@
 - A kitchen that's still waiting for a visit can be drawn again, since leaving it out would tell it so.
 - A disabled member's assignments go to others, but a visit to their kitchen stands.
 - No two kitchens have the same name.
+- A visit is dated between its round's draw and today. A visitor who can't get in logs that instead, and the kitchen goes on counting as unvisited.

@@ -19,3 +19,11 @@ pub table Severity | label: Str | lots: Size | meaning: Str {
   major            | "Major"    | 2          | "could make food unsafe"
   critical         | "Critical" | 4          | "food is unsafe now"
 }
+
+pub table Grade  | label: Str | severity: Severity? {
+  pass           | "Pass"     | none
+  minor          | "Minor"    | some(:minor)
+  major          | "Major"    | some(:major)
+  critical       | "Critical" | some(:critical)
+  not_applicable | "N/A"      | none
+}

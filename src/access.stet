@@ -6,7 +6,8 @@ import server/backend { User }
 import server/private_rows
 import ./pairing { Visit }
 import ./roles
-import ./state { Kitchen, Reason, State }
+import ./roles { Role }
+import ./state { Kitchen, Reason, Report, State }
 
 pub fn is_coordinator(user: User) -> Bool { roles.with_rank(user.role) is :coordinator }
 
@@ -44,4 +45,22 @@ pub fn assignment(db: State, user: User, month: YearMonth, kitchen_id: Str) -> V
 
   assignments(db, user).first_where(it => it.month == month and it.kitchen_id == kitchen_id)
     else fail calls.not_found("You don't have that visit. It may have been logged or passed on.")
+}
+
+// ## Reports
+
+pub fn report(db: State, user: User, month: YearMonth, kitchen_id: Str) -> Report {
+  claim if succeeds {
+    kitchen_id == user.id or result.visitor_id == user.id or user.role >= Role.coordinator.rank()
+  }
+
+  if db.reports.get((month, kitchen_id)) is some(saved) and may_read(user, kitchen_id, saved) {
+    return saved
+  }
+
+  fail calls.not_found("There's no such report for you to read.")
+}
+
+fn may_read(user: User, kitchen_id: Str, saved: Report) -> Bool {
+  kitchen_id == user.id or saved.visitor_id == user.id or is_coordinator(user)
 }

@@ -1,11 +1,13 @@
 // The people that scenes are played with.
-import time { YearMonth }
+import time { Date, YearMonth }
 import server/scenarios { TestClient, wait }
+import ../share/checklist { Grade, Question }
 import ./account { signed_in }
 import ./draw
 import ./kitchens
+import ./logbook { Inspection }
 import ./people { invited }
-import ./state { KitchenDetails, Name }
+import ./state { Answer, KitchenDetails, Name }
 import ./visits
 
 // A scene starts on the first of March.
@@ -48,4 +50,31 @@ pub fn pairs(group: [Chef]) -> List<Pair> {
 pub fn days_later(days: Int, group: [Chef]) -> List<Chef> {
   wait(24h * days)
   group.map(member => Chef { ..member, client: signed_in(member.name) })
+}
+
+pub fn withdraw_from(pair: Pair) {
+  pair.visitor.client.send(Server.visits.withdraw(pair.month, pair.host.id))
+}
+
+// The one of three chefs who is neither visiting nor visited.
+pub fn bystander(group: [Chef], pair: Pair) -> Chef {
+  copy (group.first_where(it => it.id != pair.host.id and it.id != pair.visitor.id) else never)
+}
+
+pub fn day(text: Str) -> Date { Date.parse(text) else panic("not a date") }
+
+// An inspection on the first of March, which finds these faults and passes the rest.
+pub fn inspection(faults: [(Question, Grade)]) -> Inspection {
+  answers = Question.all.map(question => match faults.first_where(it => it.0 == question) {
+    some((_, grade)) => Answer { question, grade, note: "Fault in {question.name}" }
+    none => Answer { question, grade: :pass }
+  })
+
+  Inspection { visited_on: day("2027-03-01"), answers }
+}
+
+// The visitor inspects the kitchen on the first day of the round's month, and logs that.
+pub fn inspect(pair: Pair, faults: [(Question, Grade)]) {
+  dated = Inspection { ..inspection(faults), visited_on: pair.month.first_day() }
+  pair.visitor.client.send(Server.logbook.log_inspection(pair.month, pair.host.id, dated))
 }

@@ -7,6 +7,7 @@ import ./conflicts
 import ./directory
 import ./draw
 import ./kitchens
+import ./logbook
 import ./people
 import ./reset
 import ./state { database }
@@ -26,6 +27,7 @@ pub fn add(edit router: backend.Router) {
   directory.add_routes(edit router)
   draw.add_routes(edit router)
   kitchens.add_routes(edit router)
+  logbook.add_routes(edit router)
   people.add_routes(edit router)
   reset.add_routes(edit router)
   visits.add_routes(edit router)

@@ -50,6 +50,10 @@ pub fn Sealed.settle(edit self, group: Group, today: Date) {
 
 pub fn Sealed.withdraw_from(edit self, visit: Visit) { @replace([visit.handed_over(:withdrew)]) }
 
+pub fn Sealed.close(edit self, month: YearMonth, kitchen_id: Str) {
+  @visits.remove((month, kitchen_id))
+}
+
 pub fn Sealed.release_overdue(edit self, today: Date) {
   overdue = @visits.all().values().filter(it => it.visitor_id is not none and it.due_on < today)
   @replace(overdue.map(visit => visit.handed_over(:overdue)))
@@ -72,14 +76,15 @@ fn Sealed.replace(edit self, visits: [Visit]) {
 // ## Rules
 // `State.rules` asks these after every change.
 
-// A visit appears only when its round is drawn, and stays with the same kitchen.
+// A visit appears only when its round is drawn, and stays with the same kitchen until it's logged.
 pub fn Sealed.keeps_drawn_kitchens(
   self,
   before: Sealed,
   is_new_round: fn(YearMonth) -> Bool,
+  is_logged: fn(YearMonth, Text) -> Bool,
 ) -> Bool {
   @visits.all_changes(before.visits, (key, old_visit, new_visit) => {
-    visit = new_visit else return false
+    visit = new_visit else return is_logged(key.0, key.1)
     key == (visit.month, visit.kitchen_id) and (old_visit is not none or is_new_round(visit.month))
   })
 }

@@ -1,7 +1,7 @@
 // Keeps the sealed visits staffed. Each mutation that changes who may visit whom ends with
 // `settle`.
 import time { Date }
-import ./pairing { Group }
+import ./pairing { Audit, Group }
 import ./state { State }
 
 pub fn settle(edit db: State, today: Date) { db.sealed.settle(group_of(db), today) }
@@ -15,9 +15,14 @@ pub fn settle_after_draw(edit db: State, today: Date) {
 }
 
 fn group_of(db: State) -> Group {
+  audits = db.reports.all().map(row => {
+    (month, kitchen_id) = row.key()
+    Audit { month, visitor_id: row.value().visitor_id, kitchen_id }
+  })
+
   Group {
     chefs: db.kitchens_in_group(),
     conflicts: Set.of(db.conflicts.all().keys()),
-    audits: Set(),
+    audits: Set.of(audits),
   }
 }

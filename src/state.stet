@@ -1,12 +1,15 @@
 // What the server saves, and the rules that it follows. Rows are held in memory, and each change is
 // synced to a log on disk before the reply is sent.
+import calls
 import time { Date, YearMonth }
 import unicode
 import server/members
 import server/private_rows { Private }
 import server/saved_state
 import server/store
+import ../share/checklist { Grade, Question }
 import ../share/drum { Lots }
+import ../share/handovers { Handover }
 import ../share/ties { Tie }
 import ./roles { Role }
 import ./sealed { Sealed }
@@ -19,6 +22,8 @@ pub type Address = Text
   where not it.is_blank() and it.char_count() <= 300, "Enter an address of up to 300 characters."
 
 pub type Remark = Text where it.char_count() <= 1_000, "Keep this to 1,000 characters."
+
+pub type Explanation = Remark where not it.is_blank(), "Say what happened."
 
 // What a member says about their kitchen. Only they and its visitors see more than the name.
 pub data KitchenDetails { name: Name, address: Address, calling_notes: Remark = "" }
@@ -34,6 +39,32 @@ pub data Entry { kitchen_id: Text, lots: Lots, conflict_count: Int }
 // seal.
 pub data Round { drawn_on: Date, drawn_by: Text, entries: List<Entry>, seal: Text }
 
+pub data Answer { key question: Question, grade: Grade, note: Remark = "" }
+  where grade.severity is none or not note.is_blank(),
+    "Say what you found, so that it can be fixed."
+
+pub type Answers = List<Answer>
+  where it.map(answer => answer.question) == Question.all, "Answer every question once."
+
+// The saved answers aren't `Answers`, so that old reports can still be read if the questions
+// change.
+pub type Outcome = inspected(List<Answer>) | no_entry
+
+// A visit that has been logged.
+pub data Report {
+  visitor_id: Text,
+  visited_on: Date,
+  outcome: Outcome,
+  summary: Remark,
+  handovers: List<Handover>,
+}
+
+pub data ReportIndexes { kitchen: store.Index<Text> }
+
+pub ReportIndexes is store.Indexes<(YearMonth, Text), Report> {
+  fn add_keys(edit self, key: (YearMonth, Text), _report: Report) { @kitchen.add(key.1) }
+}
+
 pub type State {
   // By member id. Show these to others, and not email addresses.
   pub names: store.Table<Text, Name> = store.Table(),
@@ -45,6 +76,10 @@ pub type State {
   pub conflicts: store.Table<(Text, Text), Private<Reason>> = store.Table(),
   pub rounds: store.Table<YearMonth, Round> = store.Table(),
   pub sealed: Sealed = Sealed.empty(),
+
+  // By round and kitchen.
+  pub reports: store.Table<(YearMonth, Text), Report, store.InMemory, ReportIndexes> =
+    store.Table(),
 }
 
 pub State is store.Tables
@@ -53,6 +88,10 @@ pub fn State.member_name(self, id: Str) -> Name { @names.get(id) else "A former 
 
 pub fn State.kitchen_name(self, id: Str) -> Name {
   @kitchens.get(id)?.details.name else "No kitchen"
+}
+
+pub fn State.round(self, month: YearMonth) -> Round {
+  @rounds.get(month) else fail calls.not_found("That round hasn't been drawn.")
 }
 
 pub fn State.has_conflict(self, one: Str, other: Str) -> Bool {
@@ -88,7 +127,7 @@ pub State is saved_state.Stored {
   // This runs after every change, whichever mutation, job or sign-up made it. If a rule is broken,
   // nothing is saved. state.tests tries to break each one.
   fn rules(before: State, after: State, edit tx: saved_state.Tx) {
-    State { names, kitchens, conflicts, rounds, sealed } = after
+    State { names, kitchens, conflicts, rounds, sealed, reports } = after
     is_coordinator = tx.role >= Role.coordinator.rank()
 
     only_own_name = names.all_changes(before.names, (member_id, _, _) => member_id == tx.user_id)
@@ -132,11 +171,14 @@ pub State is saved_state.Stored {
     )
     proved require kept_drawn_once
 
-    stays_drawn = sealed.keeps_drawn_kitchens(before.sealed, month => {
-      rounds.has(month) and not before.rounds.has(month)
-    })
+    stays_drawn = sealed.keeps_drawn_kitchens(
+      before.sealed,
+      is_new_round: month => rounds.has(month) and not before.rounds.has(month),
+      is_logged: (month, kitchen_id) => reports.has((month, kitchen_id)),
+    )
 
-    kept_drawn = tx.keeps_rule("only the draw decides which kitchens are visited", stays_drawn)
+    kept_drawn =
+      tx.keeps_rule("only the draw adds a visit, and only logging it ends it", stays_drawn)
     proved require kept_drawn
 
     tx.guard_rule(
@@ -166,5 +208,25 @@ pub State is saved_state.Stored {
       "a visitor loses a visit only by choice, conflict, leaving or lateness",
       only_for_cause,
     )
+
+    logged_once = reports.all_changes(before.reports, (_, old_report, new_report) => {
+      old_report is none and new_report?.visitor_id == tx.user_id
+    })
+
+    kept_logged_once =
+      tx.keeps_rule("a report is written once, in its writer's own name", logged_once)
+    proved require kept_logged_once
+
+    was_sent = reports.all_changes(before.reports, (key, _, _) => {
+      before.sealed.assignments(tx.user_id).any(visit => (visit.month, visit.kitchen_id) == key)
+    })
+
+    tx.guard_rule("only its visitor logs a visit", was_sent)
+
+    no_return_visit = reports.all_changes(before.reports, (key, _, _) => {
+      reports.get((key.0, tx.user_id))?.visitor_id != key.1
+    })
+
+    tx.guard_rule("two chefs never audit each other in the same round", no_return_visit)
   }
 }

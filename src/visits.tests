@@ -1,23 +1,16 @@
 import tasks
 import server/scenarios
 import ./account { signed_in }
-import ./cast { Chef, Pair, april, chef, chefs, days_later, march, pairs, run_draw }
+import ./cast {
+  Pair, april, bystander, chef, chefs, days_later, march, pairs, run_draw, withdraw_from,
+}
 import ./conflicts
 import ./main { play }
 import ./people
 
 with scenarios
 
-fn withdraw_from(pair: Pair) {
-  pair.visitor.client.send(Server.visits.withdraw(pair.month, pair.host.id))
-}
-
 fn names(sent: [Pair]) -> List<Text> { sent.map(pair => "{pair.visitor.name} to {pair.host.name}") }
-
-// The one of three chefs who is neither visiting nor visited.
-fn bystander(group: [Chef], pair: Pair) -> Chef {
-  copy (group.first_where(it => it.id != pair.host.id and it.id != pair.visitor.id) else never)
-}
 
 test "a withdrawal replaces that visitor, and nothing else" {
   play(() => {

@@ -1,0 +1,83 @@
+// Logging a visit, which unseals it, and reading the report afterward.
+import calls
+import time { Date, YearMonth }
+import server/backend { ServerZone, Tx, User }
+import ./access
+import ./calendar
+import ./staffing
+import ./state { Answers, Explanation, Outcome, Remark, Report, State }
+
+pub data Inspection { visited_on: Date, answers: Answers, summary: Remark = "" }
+
+export mutation log_inspection(
+  user: User,
+  zone: ServerZone,
+  edit db: State,
+  edit tx: Tx,
+  month: YearMonth,
+  kitchen_id: Text,
+  inspection: Inspection,
+) {
+  Inspection { visited_on, answers, summary } = inspection
+  entry = LogEntry { month, kitchen_id, visited_on, outcome: :inspected(answers), summary }
+  log(user, edit db, entry, calendar.today(zone, tx.now))
+}
+
+// For a kitchen that turned its visitor away, or has closed down. It goes on counting as unvisited.
+export mutation log_no_entry(
+  user: User,
+  zone: ServerZone,
+  edit db: State,
+  edit tx: Tx,
+  month: YearMonth,
+  kitchen_id: Text,
+  visited_on: Date,
+  reason: Explanation,
+) {
+  entry = LogEntry { month, kitchen_id, visited_on, outcome: :no_entry, summary: reason }
+  log(user, edit db, entry, calendar.today(zone, tx.now))
+}
+
+data LogEntry {
+  month: YearMonth,
+  kitchen_id: Text,
+  visited_on: Date,
+  outcome: Outcome,
+  summary: Remark,
+}
+
+fn log(user: User, edit db: State, entry: LogEntry, today: Date) {
+  LogEntry { month, kitchen_id, visited_on, outcome, summary } = entry
+  visit = access.assignment(db, user, month, kitchen_id)
+  if visited_on > today {
+    fail calls.invalid("That day hasn't come yet.", field: "visited_on")
+  }
+
+  if visited_on < db.round(month).drawn_on {
+    fail calls.invalid("That's before this round was drawn.", field: "visited_on")
+  }
+
+  report = Report { visitor_id: user.id, visited_on, outcome, summary, handovers: visit.handovers }
+  db.reports.insert((month, kitchen_id), report)
+  db.sealed.close(month, kitchen_id)
+  staffing.settle(edit db, today)
+}
+
+pub data ReportSheet {
+  kitchen: Text,
+  visitor: Text,
+  visited_on: Date,
+  outcome: Outcome,
+  summary: Text,
+}
+
+export query report(user: User, db: State, month: YearMonth, kitchen_id: Text) -> ReportSheet {
+  saved = access.report(db, user, month, kitchen_id)
+  ReportSheet {
+    kitchen: db.kitchen_name(kitchen_id),
+    visitor: db.member_name(saved.visitor_id),
+    visited_on: saved.visited_on,
+    outcome: saved.outcome,
+    summary: saved.summary,
+  }
+}

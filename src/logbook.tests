@@ -1,0 +1,109 @@
+import server/scenarios
+import ./account { signed_in }
+import ./cast {
+  bystander, chefs, day, days_later, inspect, inspection, march, pairs, run_draw, withdraw_from,
+}
+import ./conflicts
+import ./main { play }
+import ./visits
+
+with scenarios
+
+test "a report is read by its kitchen, its visitor and the coordinator, and only once it's logged" {
+  play(() => {
+    group = chefs(3)
+    run_draw(march)
+    pair = copy pairs(group)[0]
+    reading = Server.logbook.report(march, pair.host.id)
+    readers = [copy pair.host.client, copy pair.visitor.client, signed_in("admin")]
+    for reader in readers { expect reader.send(reading) fails e and e.kind is :not_found }
+
+    inspect(pair, [(:pests, :major)])
+    expect pairs(group).is_empty()
+    for reader in readers { expect reader.send(reading).visitor == pair.visitor.name }
+    expect bystander(group, pair).client.send(reading) fails e and e.kind is :not_found
+  })
+}
+
+test "a visit is logged once, and only by its visitor" {
+  play(() => {
+    group = chefs(3)
+    run_draw(march)
+    pair = copy pairs(group)[0]
+    logging = Server.logbook.log_inspection(march, pair.host.id, inspection([]))
+    giving_up = Server.logbook.log_no_entry(march, pair.host.id, day("2027-03-01"), "Locked")
+    for other in [copy pair.host.client, bystander(group, pair).client, signed_in("admin")] {
+      expect other.send(logging) fails e and e.kind is :not_found
+      expect other.send(giving_up) fails e and e.kind is :not_found
+    }
+
+    pair.visitor.client.send(logging)
+    expect pair.visitor.client.send(each(logging, giving_up)) fails e and e.kind is :not_found
+    expect pair.visitor.client.send(Server.visits.withdraw(march, pair.host.id)) fails _
+  })
+}
+
+test "a visitor who has been replaced can't log the visit" {
+  play(() => {
+    group = chefs(3)
+    run_draw(march)
+    pair = copy pairs(group)[0]
+    pair.host.client.send(Server.conflicts.declare(pair.visitor.id, :dispute, ""))
+    expect inspect(pair, []) fails e and e.message.contains("logged or passed on")
+  })
+}
+
+test "a visit is dated between the draw and today, and can be logged late" {
+  play(() => {
+    group = days_later(4, chefs(3))
+    run_draw(march)
+    pair = copy pairs(days_later(28, group))[0]
+    for (date, refusal) in [
+      ("2027-03-04", "before this round"), ("2027-04-03", "hasn't come yet"),
+    ] {
+      logging = Server.logbook.log_no_entry(march, pair.host.id, day(date), "Locked")
+      expect pair.visitor.client.send(logging) fails e and e.message.contains(refusal)
+    }
+
+    date = day(each("2027-03-05", "2027-04-02"))
+    pair.visitor.client.send(Server.logbook.log_no_entry(march, pair.host.id, date, "Locked"))
+  })
+}
+
+test "a chef who has been audited isn't then sent to audit their visitor in the same round" {
+  play(() => {
+    group = chefs(4)
+    run_draw(march)
+    (first, second) = (copy pairs(group)[0].host, copy pairs(group)[1].host)
+
+    // Visitors withdraw until one drawn kitchen's chef is sent to the other.
+    for _ in 0..2 {
+      pair = copy pairs(group)[0]
+      if pair.visitor.id != second.id and pairs(group)[1].visitor.id != first.id {
+        withdraw_from(pair)
+      }
+    }
+
+    crossing =
+      pairs(group).first_where(it => it.visitor.id == first.id or it.visitor.id == second.id)
+    inspect(crossing else panic("one of the three candidates is the other drawn chef"), [])
+    for _ in 0..2 { withdraw_from(pairs(group)[0]) }
+    expect pairs(group).is_empty()
+  })
+}
+
+test "the server refuses a checklist with a question left out, or a finding with no note" {
+  play(() => {
+    group = chefs(3)
+    run_draw(march)
+    pair = copy pairs(group)[0]
+    whole = pair.visitor.client.new_call(
+      Server.logbook.log_inspection(march, pair.host.id, inspection([(:pests, :major)]))
+    )
+
+    (from, to) = each((`"cooking"`, `"pests"`), (`"Fault in pests"`, `" "`))
+    expect whole.body.contains(from)
+    expect pair.visitor.client.post(whole.path, whole.body.replace(from, to)).status() == 400
+    expect whole.send().status() == 200
+  })
+}
