@@ -42,3 +42,5 @@
 - A disabled member's assignments go to others, but a visit to their kitchen stands.
 - No two kitchens have the same name.
 - A visit is dated between its round's draw and today. A visitor who can't get in logs that instead, and the kitchen goes on counting as unvisited.
+- A fix is signed off by the visitor who found the fault, or by a coordinator, unless they have a conflict with that kitchen. A sign-off is final.
+- A fault that's found again at a later visit is a second finding, and counts again.

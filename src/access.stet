@@ -4,9 +4,12 @@ import calls
 import time { YearMonth }
 import server/backend { User }
 import server/private_rows
+import ../share/checklist { Question }
 import ./pairing { Visit }
 import ./roles
 import ./roles { Role }
+import ./standing
+import ./standing { Finding }
 import ./state { Kitchen, Reason, Report, State }
 
 pub fn is_coordinator(user: User) -> Bool { roles.with_rank(user.role) is :coordinator }
@@ -63,4 +66,50 @@ pub fn report(db: State, user: User, month: YearMonth, kitchen_id: Str) -> Repor
 
 fn may_read(user: User, kitchen_id: Str, saved: Report) -> Bool {
   kitchen_id == user.id or saved.visitor_id == user.id or is_coordinator(user)
+}
+
+// Every report that the user may read, with its round and kitchen, oldest first.
+pub fn reports(db: State, user: User) -> List<((YearMonth, Text), Report)> {
+  db.reports.all().to_list().filter(((key, saved)) => may_read(user, key.1, saved))
+}
+
+// ## Findings
+
+pub fn findings(db: State, user: User) -> List<Finding> {
+  reports(db, user).flat_map(((key, saved)) => standing.findings_in(db, key.0, key.1, saved))
+}
+
+pub fn finding(
+  db: State,
+  user: User,
+  month: YearMonth,
+  kitchen_id: Str,
+  question: Question,
+) -> Finding {
+  standing.findings_in(db, month, kitchen_id, report(db, user, month, kitchen_id))
+      .first_where(it => it.question == question)
+    else fail calls.not_found("That report has no such finding.")
+}
+
+pub fn may_report_fix(user: User, found: Finding) -> Bool { found.kitchen_id == user.id }
+
+// Returns why the user may not review this finding's fix, or none if they may.
+pub fn review_refusal(db: State, user: User, found: Finding) -> Str? {
+  review_rules(
+    is_own_kitchen: found.kitchen_id == user.id,
+    has_conflict: db.has_conflict(user.id, found.kitchen_id),
+    is_finder_or_coordinator: found.visitor_id == user.id or is_coordinator(user),
+  )
+}
+
+// The first row that matches wins.
+table review_rules(
+  is_own_kitchen: Bool,
+  has_conflict: Bool,
+  is_finder_or_coordinator: Bool,
+) -> Str? {
+  true | _    | _     => "Someone else has to sign off a fix in your own kitchen."
+  _    | true | _     => "There's a conflict between you and that kitchen, so someone else has to sign this off."
+  _    | _    | false => "Only its visitor or a coordinator can sign off that fix."
+  _    | _    | true  => none
 }

@@ -6,6 +6,7 @@ import ./account_mail
 import ./conflicts
 import ./directory
 import ./draw
+import ./findings
 import ./kitchens
 import ./logbook
 import ./people
@@ -26,6 +27,7 @@ pub fn add(edit router: backend.Router) {
   conflicts.add_routes(edit router)
   directory.add_routes(edit router)
   draw.add_routes(edit router)
+  findings.add_routes(edit router)
   kitchens.add_routes(edit router)
   logbook.add_routes(edit router)
   people.add_routes(edit router)

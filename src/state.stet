@@ -59,11 +59,22 @@ pub data Report {
   handovers: List<Handover>,
 }
 
+pub fn Report.answers(self) -> List<Answer> {
+  if @outcome is :inspected(answers) { answers } else { [] }
+}
+
 pub data ReportIndexes { kitchen: store.Index<Text> }
 
 pub ReportIndexes is store.Indexes<(YearMonth, Text), Report> {
   fn add_keys(edit self, key: (YearMonth, Text), _report: Report) { @kitchen.add(key.1) }
 }
+
+pub type Review = signed_off(reviewer_id: Text) | sent_back(reviewer_id: Text, reason: Explanation)
+
+// What a kitchen says that it has done about a finding.
+pub data Fix { note: Explanation, review: Review? = none }
+
+pub fn Fix.is_signed_off(self) -> Bool { @review is some(:signed_off(_)) }
 
 pub type State {
   // By member id. Show these to others, and not email addresses.
@@ -80,6 +91,9 @@ pub type State {
   // By round and kitchen.
   pub reports: store.Table<(YearMonth, Text), Report, store.InMemory, ReportIndexes> =
     store.Table(),
+
+  // By round, kitchen and the name of the question.
+  pub fixes: store.Table<(YearMonth, Text, Text), Fix> = store.Table(),
 }
 
 pub State is store.Tables
@@ -127,7 +141,7 @@ pub State is saved_state.Stored {
   // This runs after every change, whichever mutation, job or sign-up made it. If a rule is broken,
   // nothing is saved. state.tests tries to break each one.
   fn rules(before: State, after: State, edit tx: saved_state.Tx) {
-    State { names, kitchens, conflicts, rounds, sealed, reports } = after
+    State { names, kitchens, conflicts, rounds, sealed, reports, fixes } = after
     is_coordinator = tx.role >= Role.coordinator.rank()
 
     only_own_name = names.all_changes(before.names, (member_id, _, _) => member_id == tx.user_id)
@@ -228,5 +242,17 @@ pub State is saved_state.Stored {
     })
 
     tx.guard_rule("two chefs never audit each other in the same round", no_return_visit)
+
+    reviewed_by_another = fixes.all_changes(before.fixes, (key, old_fix, new_fix) => {
+      fix = new_fix else return false
+      is_own_kitchen = key.1 == tx.user_id
+      old_fix?.is_signed_off() != true and (fix.review is none) == is_own_kitchen
+    })
+
+    kept_reviews = tx.keeps_rule(
+      "a kitchen reports its own fixes, someone else reviews them, and a sign-off is final",
+      reviewed_by_another,
+    )
+    proved require kept_reviews
   }
 }

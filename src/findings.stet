@@ -1,0 +1,113 @@
+// Following up a finding. The kitchen reports its fix, and someone else signs that off or sends it
+// back.
+import calls { Seen }
+import time { Date, YearMonth }
+import server/backend { Tx, User }
+import ../share/checklist { Question, Severity }
+import ./access
+import ./standing { Finding }
+import ./state { Explanation, Fix, Review, State }
+
+pub data FindingId { month: YearMonth, kitchen_id: Text, question: Question }
+
+pub type Progress =
+  | unfixed
+  | reported(note: Text)
+  | sent_back(note: Text, reviewer: Text, reason: Text)
+  | signed_off(note: Text, reviewer: Text)
+
+// What a reviewer decides on. It's sent back with the decision, in case it has changed meanwhile.
+pub data Case { id: FindingId, progress: Progress }
+
+pub data FindingCard {
+  case: Case,
+  kitchen: Text,
+  severity: Severity,
+  note: Text,
+  found_by: Text,
+  found_on: Date,
+  may_report_fix: Bool,
+  may_review: Bool,
+}
+
+pub fn card(db: State, user: User, finding: Finding) -> FindingCard {
+  case = case_of(db, finding)
+  FindingCard {
+    kitchen: db.kitchen_name(finding.kitchen_id),
+    severity: finding.severity,
+    note: finding.note,
+    found_by: db.member_name(finding.visitor_id),
+    found_on: finding.found_on,
+    may_report_fix: access.may_report_fix(user, finding)
+      and case.progress is :unfixed | :sent_back(_, _, _),
+    may_review: access.review_refusal(db, user, finding) is none and case.progress is :reported(_),
+    case,
+  }
+}
+
+fn case_of(db: State, finding: Finding) -> Case {
+  id = FindingId {
+    month: finding.month,
+    kitchen_id: finding.kitchen_id,
+    question: finding.question,
+  }
+
+  fix = finding.fix else return Case { id, progress: :unfixed }
+  progress: Progress = match fix.review {
+    none => :reported(fix.note)
+    some(:signed_off(reviewer_id)) => :signed_off(fix.note, db.member_name(reviewer_id))
+    some(:sent_back(reviewer_id, reason)) =>
+      :sent_back(fix.note, db.member_name(reviewer_id), reason)
+  }
+
+  Case { id, progress }
+}
+
+// `own` has the unfixed findings in the user's kitchen.
+pub data ToDo { own: List<FindingCard>, to_review: List<FindingCard> }
+
+export query to_do(user: User, db: State) -> ToDo {
+  cards = access.findings(db, user).filter(it => not it.is_fixed()).map(it => card(db, user, it))
+  ToDo {
+    own: cards.filter(it => it.case.id.kitchen_id == user.id),
+    to_review: cards.filter(it => it.may_review),
+  }
+}
+
+export mutation report_fix(user: User, edit db: State, id: FindingId, note: Explanation) {
+  finding = access.finding(db, user, id.month, id.kitchen_id, id.question)
+  if not access.may_report_fix(user, finding) {
+    fail calls.forbidden("Only the kitchen itself can report a fix.")
+  }
+
+  if finding.is_fixed() { fail calls.invalid("That fix has already been signed off.") }
+  if finding.fix is some(fix) and fix.review is none {
+    fail calls.invalid("You've already reported that fix. It's waiting to be signed off.")
+  }
+
+  db.fixes.put((id.month, id.kitchen_id, id.question.name), Fix { note })
+}
+
+export mutation sign_off(user: User, edit db: State, edit tx: Tx, seen: Seen<Case>) {
+  review(user, edit db, seen, :signed_off(tx.user_id))
+}
+
+export mutation send_back(
+  user: User,
+  edit db: State,
+  edit tx: Tx,
+  seen: Seen<Case>,
+  reason: Explanation,
+) {
+  review(user, edit db, seen, :sent_back(tx.user_id, reason))
+}
+
+fn review(user: User, edit db: State, seen: Seen<Case>, verdict: Review) {
+  id = seen.value.id
+  finding = access.finding(db, user, id.month, id.kitchen_id, id.question)
+  if access.review_refusal(db, user, finding) is some(reason) { fail calls.forbidden(reason) }
+  seen.check_unchanged(case_of(db, finding))
+  fix = finding.fix else fail calls.invalid("The kitchen hasn't reported a fix yet.")
+  if fix.review is not none { fail calls.invalid("That fix has already been reviewed.") }
+  db.fixes.put((id.month, id.kitchen_id, id.question.name), Fix { ..fix, review: verdict })
+}

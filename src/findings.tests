@@ -1,0 +1,124 @@
+import tasks
+import server/scenarios { TestClient }
+import ./account { signed_in }
+import ./cast { Pair, bystander, chefs, inspect, march, pairs, run_draw }
+import ./conflicts
+import ./main { play }
+import ./people
+
+with scenarios
+
+// Draws a round of three kitchens, whose visitor finds pests and a dirty van.
+fn after_a_bad_visit() -> (Pair, TestClient) {
+  group = chefs(3)
+  run_draw(march)
+  pair = copy pairs(group)[0]
+  inspect(pair, [(:pests, :critical), (:transport, :minor), (:cooking, :not_applicable)])
+  third = bystander(group, pair).client
+  (pair, third)
+}
+
+fn pests(pair: Pair) -> FindingId {
+  FindingId { month: march, kitchen_id: pair.host.id, question: :pests }
+}
+
+fn report_traps(pair: Pair) {
+  pair.host.client.send(Server.findings.report_fix(pests(pair), "Traps"))
+}
+
+fn traps(pair: Pair) -> Seen<Case> {
+  Seen.of(Case { id: pests(pair), progress: :reported("Traps") })
+}
+
+fn unfixed(pair: Pair) -> List<Question> {
+  pair.host.client.send(Server.findings.to_do()).own.map(it => it.case.id.question)
+}
+
+test "a finding stays unfixed until its visitor or a coordinator signs off the fix" {
+  play(() => {
+    (pair, _) = after_a_bad_visit()
+    reviewer = if each(true, false) { copy pair.visitor.client } else { signed_in("admin") }
+    expect reviewer.send(Server.findings.to_do()).to_review.is_empty()
+    report_traps(pair)
+    expect unfixed(pair) == [:pests, :transport]
+    expect reviewer.send(Server.findings.to_do()).to_review.map(it => it.case.id) == [pests(pair)]
+
+    reviewer.send(Server.findings.sign_off(traps(pair)))
+    expect unfixed(pair) == [:transport]
+    expect report_traps(pair) fails e and e.message == "That fix has already been signed off."
+  })
+}
+
+test "a fix that's sent back is reported again, and an old screen can't sign off the new one" {
+  play(() => {
+    (pair, _) = after_a_bad_visit()
+    report_traps(pair)
+    expect report_traps(pair) fails e and e.message.contains("already reported")
+    pair.visitor.client.send(Server.findings.send_back(traps(pair), "Call someone in"))
+    expect pair.host.client.send(Server.findings.to_do()).own[0].case.progress
+      == :sent_back("Traps", pair.visitor.name, "Call someone in")
+
+    pair.host.client.send(Server.findings.report_fix(pests(pair), "Got a cat"))
+    expect signed_in("admin").send(Server.findings.sign_off(traps(pair))) fails e
+      and e.code == "changed_elsewhere"
+  })
+}
+
+test "nobody signs off a fix in their own kitchen, even as a coordinator" {
+  play(() => {
+    (pair, _) = after_a_bad_visit()
+    report_traps(pair)
+    if each(true, false) {
+      signed_in("admin").send(Server.people.set_role(pair.host.id, :coordinator))
+    }
+
+    host = signed_in(pair.host.name)
+    expect host.send(Server.findings.to_do()).to_review.is_empty()
+    expect host.send(Server.findings.sign_off(traps(pair))) fails e
+      and e.message == "Someone else has to sign off a fix in your own kitchen."
+  })
+}
+
+test "a bystander can't touch a finding, and a visitor can't report its fix" {
+  play(() => {
+    (pair, third) = after_a_bad_visit()
+    reporting = Server.findings.report_fix(pests(pair), "Traps")
+    expect third.send(reporting) fails e and e.kind is :not_found
+    expect pair.visitor.client.send(reporting) fails e and e.kind is :forbidden
+
+    too_soon = Seen.of(Case { id: pests(pair), progress: :unfixed })
+    expect pair.visitor.client.send(Server.findings.sign_off(too_soon)) fails e
+      and e.message == "The kitchen hasn't reported a fix yet."
+
+    report_traps(pair)
+    expect third.send(Server.findings.to_do()) == ToDo { own: [], to_review: [] }
+    expect third.send(Server.findings.sign_off(traps(pair))) fails e and e.kind is :not_found
+  })
+}
+
+test "a visitor who has since got a conflict with the kitchen leaves the sign-off to a coordinator" {
+  play(() => {
+    (pair, _) = after_a_bad_visit()
+    report_traps(pair)
+    pair.visitor.client.send(Server.conflicts.declare(pair.host.id, :business, ""))
+    expect pair.visitor.client.send(Server.findings.sign_off(traps(pair))) fails e
+      and e.kind is :forbidden
+    signed_in("admin").send(Server.findings.sign_off(traps(pair)))
+  })
+}
+
+test "when two reviewers decide at once, one decision stands" {
+  play(() => {
+    (pair, _) = after_a_bad_visit()
+    report_traps(pair)
+    decisions = [
+      pair.visitor.client.new_call(Server.findings.sign_off(traps(pair))),
+      signed_in("admin").new_call(Server.findings.send_back(traps(pair), "Not enough")),
+    ]
+
+    simulate(only: [], () => {
+      saved = tasks.map_index(2, i => decisions[i].send().status() == 200)
+      expect saved[0] != saved[1] and unfixed(pair).has(:pests) == saved[1]
+    })
+  })
+}
