@@ -1,7 +1,50 @@
 @import "stet/look";
 
-/* The build works out the page's colors from this one. `stet doc PAGE-PARTS.look` has the other settings, and the classes. */
-@palette { color: #0f766e }
+/* The app is dressed as a workshop manual: warm paper, black ink, one signal color, and typed labels. */
+@palette { color: #b8431a; gray: warm }
+
+:root {
+  --radius: 4px;
+  --font-heading: "Avenir Next Condensed", "Roboto Condensed", "Arial Narrow", "Liberation Sans Narrow", sans-serif;
+  --font-typed: ui-monospace, "SF Mono", Menlo, Consolas, "Liberation Mono", monospace;
+  --paper: light-dark(#faf6ee, #1a1714);
+  --good: light-dark(#25683c, #7fcf98);
+}
+
+body { background: var(--paper) }
+main.flow { max-width: 60rem }
+h1 { font-size: 2.25rem; font-weight: 700; letter-spacing: 0; line-height: 1.1 }
+h2 { font-size: 1.4rem; font-weight: 700; letter-spacing: 0 }
+h3 { font-size: 1.25rem; font-weight: 700; letter-spacing: 0 }
+h1, h2, h3, p, li, dd { overflow-wrap: anywhere }
+
+.brand { font-family: var(--font-heading); font-size: 1.3rem; font-weight: 700; text-transform: uppercase }
+.brand svg { color: var(--primary-text) }
+.account a { display: flex; align-items: center; gap: .5rem; color: inherit; text-decoration: none }
+
+.eyebrow {
+  display: flex; align-items: center; gap: .4rem;
+  color: var(--primary-text); font: 600 .75rem/1.4 var(--font-typed); letter-spacing: .08em; text-transform: uppercase;
+}
+
+/* A remark in the margin, as a manual's NOTE is. */
+.note {
+  display: flex; flex-wrap: wrap; align-items: center; justify-content: space-between; gap: .75rem;
+  padding: .75rem 1rem; border-inline-start: 4px solid var(--primary);
+  background: color-mix(in oklab, var(--primary) 8%, transparent);
+}
+.note > p { flex: 1 1 18rem }
+
+/* ## Signing in */
+
+.welcome {
+  display: grid; grid-template-columns: repeat(auto-fit, minmax(min(20rem, 100%), 1fr)); gap: 2.5rem;
+  align-content: center; align-items: center; max-width: 58rem; min-height: 100dvh; margin-inline: auto; padding: 1.5rem;
+}
+.welcome h1 { font-size: clamp(2.5rem, 7vw, 4rem); line-height: 1; text-transform: uppercase }
+.outline { padding: 0; border-top: 3px solid var(--foreground); list-style: none; counter-reset: step }
+.outline li { display: flex; gap: 1rem; margin: 0; padding-block: .6rem; border-bottom: 1px solid var(--border) }
+.outline li::before { counter-increment: step; content: counter(step); color: var(--primary-text); font-family: var(--font-typed); font-weight: 700 }
 
 .sign-in { width: 100%; max-width: 24rem; margin-inline: auto }
 .signed-out { visibility: hidden }
@@ -9,3 +52,30 @@
 .sign-in-again[open] { display: grid; gap: 1rem }
 .sign-in-again > .row { order: -1 }
 .sign-in-again::backdrop { background: var(--background) }
+
+/* ## A round */
+
+.plate { display: grid; gap: 1rem; border-top: 6px solid var(--foreground) }
+.plate > header { display: flex; flex-wrap: wrap; align-items: center; justify-content: space-between; gap: 1rem }
+.plate h1 { font-size: 3rem; text-transform: uppercase }
+.plate > p { max-width: 42rem }
+
+.stamp {
+  padding: .2rem .7rem; border: 3px double currentColor; border-radius: 4px; rotate: -4deg;
+  color: var(--primary-text); font: 700 1rem var(--font-typed); letter-spacing: .12em; text-transform: uppercase; white-space: nowrap;
+}
+.stamp.finished { color: var(--good) }
+.stamp.waiting { border: 2px dashed; color: var(--muted-foreground); rotate: none }
+
+.envelopes { display: flex; flex-wrap: wrap; align-items: center; gap: .4rem }
+.envelopes span { display: flex; color: var(--primary-text) }
+.envelopes span.opened { color: var(--good) }
+.envelopes svg { width: 2rem; height: 2rem; stroke-width: 1.5 }
+.envelopes p { margin-inline-start: .4rem; font-weight: 600 }
+
+.assignment { display: flex; flex-wrap: wrap; align-items: center; gap: 1rem; border: 2px dashed var(--primary) }
+.assignment > div { display: grid; flex: 1 1 16rem; gap: .2rem }
+
+/* ## Accounts */
+
+.invitation { grid-template-columns: repeat(auto-fit, minmax(min(13rem, 100%), 1fr)); align-items: end }

@@ -14,6 +14,7 @@ test "each route keeps users apart" with scenarios {
   access_test.run(play, set_up_users, [
     :shared("/_calls/reset/*"),
     :shared_reply("/_calls/directory/list"),
+    :shared_reply("/_calls/rounds/*"),
     :shared_input("/_calls/conflicts/*", "kitchen_id"),  // A member may name any kitchen.
   ])
 }

@@ -11,6 +11,7 @@ import ./kitchens
 import ./logbook
 import ./people
 import ./reset
+import ./rounds
 import ./state { database }
 import ./visits
 
@@ -32,6 +33,7 @@ pub fn add(edit router: backend.Router) {
   logbook.add_routes(edit router)
   people.add_routes(edit router)
   reset.add_routes(edit router)
+  rounds.add_routes(edit router)
   visits.add_routes(edit router)
   backend.add_sign_out(edit router, database)
   router.background(() => account_mail.send_links(database))

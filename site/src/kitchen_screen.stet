@@ -5,8 +5,6 @@ import widgets/toasts
 import ../../src/kitchens { KitchenDetails }
 import ./layout { Field, Shell }
 
-view Home() at "/" in Shell { <a href="/kitchen">"Your kitchen"</a> }
-
 view KitchenScreen() at "/kitchen" in Shell {
   live kitchen = await Server.kitchens.mine()
 

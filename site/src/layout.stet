@@ -35,6 +35,7 @@ pub view Shell(children: view()) in Layout {
     <header>
       <a class="brand" href="/"><Icon name={icons.chef_hat}/>"Audit Draw"</a>
       <nav>
+        <a href="/" aria-current={current_if("")}><Icon name={icons.mail}/>"Round"</a>
         <a href="/kitchen" aria-current={current_if("kitchen")}>
           <Icon name={icons.cooking_pot}/>
           "Kitchen"

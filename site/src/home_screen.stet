@@ -1,0 +1,59 @@
+// The first screen: this month's round, and whatever this member has to do.
+import icons { Icon }
+import locale
+import ../../src/kitchens
+import ../../src/rounds
+import ../../src/visits { Assignment }
+import ./layout { Shell }
+import ./round_plate { RoundPlate }
+import ./wording { month_and_year }
+
+view Home() at "/" in Shell {
+  live current = await Server.rounds.this_month()
+  live kitchen = await Server.kitchens.mine()
+  live assignments = await Server.visits.mine()
+
+  <title>"Kitchen Audit Draw"</title>
+  <RoundPlate current={@current}/>
+  if @kitchen is none {
+    <div class="note">
+      <p>
+        if @current.may_draw {
+          "If you run a kitchen too, register it. It's drawn like any other, and you'll get no warning."
+        } else {
+          "Your kitchen isn't in the draw yet. Register it to be visited, and to visit others."
+        }
+      </p>
+      <a class="button" href="/kitchen">"Register your kitchen"</a>
+    </div>
+  } else {
+    <section>
+      <h2>"Visits for you to make"</h2>
+      if @assignments.is_empty() {
+        <p class="empty">
+          "You have none just now. If another chef withdraws, theirs may come to you."
+        </p>
+      }
+      for assignment in @assignments key "{assignment.month} {assignment.kitchen_id}" {
+        <AssignmentCard assignment={assignment}/>
+      }
+    </section>
+  }
+}
+
+view AssignmentCard(assignment: Assignment) {
+  <article class="card assignment">
+    <div>
+      <p class="eyebrow">
+        <Icon name={icons.eye_off}/>
+        "For your eyes only · {month_and_year(assignment.month)}"
+      </p>
+      <h3>{assignment.kitchen.name}</h3>
+      <p class="muted">{assignment.kitchen.address}</p>
+    </div>
+    <span class="badge" class.danger={assignment.is_overdue}>
+      if assignment.is_overdue { "Was due " } else { "Due " }
+      {locale.date(assignment.due_on, :month_and_day)}
+    </span>
+  </article>
+}
