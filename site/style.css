@@ -76,6 +76,43 @@ h1, h2, h3, p, li, dd { overflow-wrap: anywhere }
 .assignment { display: flex; flex-wrap: wrap; align-items: center; gap: 1rem; border: 2px dashed var(--primary) }
 .assignment > div { display: grid; flex: 1 1 16rem; gap: .2rem }
 
+.facts { display: grid; grid-template-columns: repeat(auto-fit, minmax(min(12rem, 100%), 1fr)); gap: 1rem 2rem }
+.facts dt { color: var(--muted-foreground); font: 600 .7rem/1.6 var(--font-typed); letter-spacing: .08em; text-transform: uppercase }
+.facts dd { margin: 0; white-space: pre-line }
+
+/* ## Numbered procedures */
+
+.procedure { display: grid; gap: 0; padding: 0; border-top: 3px solid var(--foreground); list-style: none; counter-reset: step }
+.procedure > li {
+  display: grid; grid-template-columns: 2.25rem minmax(0, 1fr) auto; gap: .5rem 1rem;
+  margin: 0; padding-block: 1.25rem; border-bottom: 1px solid var(--border);
+}
+.procedure > li::before {
+  counter-increment: step; content: counter(step);
+  display: grid; place-items: center; width: 2.25rem; height: 2.25rem;
+  background: var(--foreground); color: var(--paper); font: 700 1.1rem var(--font-typed);
+}
+.procedure.compact > li { grid-template-columns: 2.25rem minmax(0, 1fr); padding-block: .9rem }
+
+/* ## The inspection sheet */
+
+.legend { display: flex; flex-wrap: wrap; gap: .4rem 1.5rem; padding: 0; list-style: none; color: var(--muted-foreground) }
+.legend li { display: flex; align-items: center; gap: .5rem; margin: 0 }
+.procedure fieldset { display: grid; gap: .5rem; min-width: 0; margin: 0; padding: 0; border: 0 }
+.procedure legend { margin: 0; padding: 0 }
+.grades { display: flex; flex-wrap: wrap; gap: .4rem }
+.grades label {
+  --tone: var(--foreground);
+  display: flex; align-items: center; gap: .4rem; min-height: 2.5rem; padding-inline: .7rem;
+  border: 1px solid var(--border); border-radius: var(--radius); background: var(--card); cursor: pointer;
+}
+.grades .grade-pass { --tone: var(--good) }
+.grades .grade-minor, .grades .grade-major { --tone: var(--warning) }
+.grades .grade-critical { --tone: var(--destructive) }
+.grades label:has(:checked) { border-color: var(--tone); background: color-mix(in oklab, var(--tone) 14%, var(--card)); font-weight: 600 }
+.closing { display: grid; grid-template-columns: repeat(auto-fit, minmax(min(16rem, 100%), 1fr)); gap: 1rem; align-items: start }
+footer output { flex: 1 1 16rem; color: var(--muted-foreground) }
+
 /* ## Accounts */
 
 .invitation { grid-template-columns: repeat(auto-fit, minmax(min(13rem, 100%), 1fr)); align-items: end }

@@ -7,6 +7,8 @@ import ./calendar
 import ./staffing
 import ./state { Answers, Explanation, Outcome, Remark, Report, State }
 
+pub type Answer = state.Answer
+
 pub data Inspection { visited_on: Date, answers: Answers, summary: Remark = "" }
 
 export mutation log_inspection(

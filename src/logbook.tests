@@ -1,7 +1,10 @@
-import server/scenarios
+import test_tabs { BrowserTab, css }
+import server/scenarios { becomes_true }
+import ../share/checklist { Question }
 import ./account { signed_in }
 import ./cast {
-  bystander, chefs, day, days_later, inspect, inspection, march, pairs, run_draw, withdraw_from,
+  Pair, bystander, chefs, day, days_later, inspect, inspection, march, pairs, run_draw,
+  withdraw_from,
 }
 import ./conflicts
 import ./main { play }
@@ -105,5 +108,89 @@ test "the server refuses a checklist with a question left out, or a finding with
     expect whole.body.contains(from)
     expect pair.visitor.client.post(whole.path, whole.body.replace(from, to)).status() == 400
     expect whole.send().status() == 200
+  })
+}
+
+// ## Through the page
+
+fn open_sheet(pair: Pair) -> BrowserTab {
+  tab = pair.visitor.client.open_tab("/")
+  tab.click("Open the sheet for {pair.host.name}'s Kitchen")
+  tab
+}
+
+fn pass_everything(tab: BrowserTab) {
+  for question in Question.all { tab.click("{question.title}: Pass") }
+}
+
+test "a visitor fills in the sheet, through a reload, and logs it" with test_tabs {
+  play(() => {
+    group = chefs(3)
+    run_draw(march)
+    pair = copy pairs(group)[0]
+    tab = open_sheet(pair)
+    expect tab.texts(css(".facts dd"))
+      == ["1 {pair.host.name} Street", pair.host.name, "March 22, 2027"]
+    tab.click("Allergens: Major")
+    tab.type("Allergens: what did you find?", "Second thoughts")
+    pass_everything(tab)
+    tab.click("Pests and waste: Critical")
+    tab.type("Pests and waste: what did you find?", "Fault in pests")
+    tab.reload()
+    expect tab.has_text(css("output"), "10 of 10 answered, with 1 finding.")
+    tab.click("Log this visit")
+
+    expect tab.address() == "/" and tab.count(css(".assignment")) == 0
+    expect pair.host.client.send(Server.logbook.report(march, pair.host.id)).outcome
+      == :inspected(inspection([(:pests, :critical)]).answers)
+  })
+}
+
+test "a sheet isn't logged with a gap, a bare finding or a day that hasn't come" with test_tabs {
+  play(() => {
+    group = chefs(3)
+    run_draw(march)
+    tab = open_sheet(pairs(group)[0])
+    tab.click("Staff: Pass")
+    tab.click("Log this visit")
+    expect tab.has_text(css("output"), "1 of 10 answered") and pairs(group).size == 1
+
+    pass_everything(tab)
+    tab.click("Staff: Minor")
+    tab.type("Staff: what did you find?", " ")
+    tab.click("Log this visit")
+    expect tab.is_visible("Say what you found, so that it can be fixed.")
+
+    tab.type("Staff: what did you find?", "No apron")
+    tab.type("Day of the visit", "2027-03-02")
+    tab.click("Log this visit")
+    expect tab.is_visible("That day hasn't come yet.") and pairs(group).size == 1
+  })
+}
+
+test "a visitor logs that they were turned away" with test_tabs {
+  play(() => {
+    group = chefs(3)
+    run_draw(march)
+    pair = copy pairs(group)[0]
+    tab = open_sheet(pair)
+    tab.click("I couldn't get in")
+    tab.type("What happened", "Turned away")
+    tab.click("Log it")
+    sheet = pair.host.client.send(Server.logbook.report(march, pair.host.id))
+    expect sheet.outcome is :no_entry and sheet.summary == "Turned away"
+  })
+}
+
+test "a visitor withdraws, and their other screen closes the sheet" with test_tabs {
+  play(() => {
+    group = chefs(3)
+    run_draw(march)
+    pair = copy pairs(group)[0]
+    (tab, other_screen) = (open_sheet(pair), open_sheet(pair))
+    tab.click("Withdraw from visit")
+    tab.click("Withdraw")
+    expect tab.address() == "/" and pairs(group)[0].visitor == bystander(group, pair)
+    expect becomes_true(5s, () => other_screen.has_text(css("body"), "You don't have that visit."))
   })
 }

@@ -1,9 +1,12 @@
 // A visitor's own assignments.
 import time { Date, YearMonth }
 import server/backend { Now, ServerZone, Tx, User }
+import ../share/checklist { Question, Severity }
 import ./access
 import ./calendar
+import ./pairing { Visit }
 import ./staffing
+import ./standing
 import ./state { KitchenDetails, State }
 
 pub data Assignment {
@@ -16,19 +19,44 @@ pub data Assignment {
   is_overdue: Bool,
 }
 
+fn describe(db: State, visit: Visit, today: Date) -> Assignment {
+  kitchen = db.kitchens.get(visit.kitchen_id) else panic("a kitchen is never removed")
+  Assignment {
+    month: visit.month,
+    kitchen_id: visit.kitchen_id,
+    kitchen: kitchen.details,
+    chef: db.member_name(visit.kitchen_id),
+    has_left: kitchen.has_left,
+    due_on: visit.due_on,
+    is_overdue: visit.due_on < today,
+  }
+}
+
 export query mine(user: User, zone: ServerZone, now: Now, db: State) -> List<Assignment> {
-  access.assignments(db, user).map(visit => {
-    kitchen = db.kitchens.get(visit.kitchen_id) else panic("a kitchen is never removed")
-    Assignment {
-      month: visit.month,
-      kitchen_id: visit.kitchen_id,
-      kitchen: kitchen.details,
-      chef: db.member_name(visit.kitchen_id),
-      has_left: kitchen.has_left,
-      due_on: visit.due_on,
-      is_overdue: visit.due_on < calendar.today(zone, now),
-    }
+  access.assignments(db, user).map(visit => describe(db, visit, calendar.today(zone, now)))
+}
+
+pub data Fault { question: Question, severity: Severity, note: Text, found_on: Date }
+pub data Briefing { assignment: Assignment, unfixed: List<Fault>, today: Date }
+
+export query briefing(
+  user: User,
+  zone: ServerZone,
+  now: Now,
+  db: State,
+  month: YearMonth,
+  kitchen_id: Text,
+) -> Briefing {
+  visit = access.assignment(db, user, month, kitchen_id)
+  unfixed = standing.of(db, visit.kitchen_id).unfixed.map(it => Fault {
+    question: it.question,
+    severity: it.severity,
+    note: it.note,
+    found_on: it.found_on,
   })
+
+  today = calendar.today(zone, now)
+  Briefing { assignment: describe(db, visit, today), unfixed, today }
 }
 
 // The kitchen stays drawn, and another chef is sent.

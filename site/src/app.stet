@@ -9,6 +9,7 @@ import ./home_screen
 import ./kitchen_screen
 import ./people_screen
 import ./reset_screens
+import ./visit_screen
 import ./welcome { Welcome }
 
 // The page's settings, which an ordinary app leaves as they are.

@@ -55,5 +55,12 @@ view AssignmentCard(assignment: Assignment) {
       if assignment.is_overdue { "Was due " } else { "Due " }
       {locale.date(assignment.due_on, :month_and_day)}
     </span>
+    <a
+      class="button primary"
+      href="/visits/{assignment.month}/{assignment.kitchen_id}"
+      aria-label="Open the sheet for {assignment.kitchen.name}"
+    >
+      "Open the sheet"
+    </a>
   </article>
 }

@@ -1,0 +1,91 @@
+// The checklist that a visitor fills in. It's kept on their device until it's logged, since a
+// kitchen is a poor place for a signal.
+import drafts
+import editing { Draft }
+import router
+import widgets/toasts
+import ../../share/checklist { Grade, Question, Severity }
+import ../../src/logbook { Answer, Inspection }
+import ../../src/visits { Briefing }
+import ./badges { SeverityBadge }
+import ./layout { Field }
+
+pub view InspectionForm(briefing: Briefing) {
+  live assignment = briefing.assignment
+  var draft = Draft<Inspection>.blank().preset((edit sheet) => {
+    sheet.visited_on.set(briefing.today)
+    for question in Question.all { sheet.answers.add().question.set(question) }
+  })
+
+  live grades = @draft.answers.filter_map(answer => answer.grade.value())
+  live faults = @grades.filter_map(grade => grade.severity)
+
+  <form
+    edits={edit @draft}
+    key={1}
+    on.submit={
+      await Server.logbook.log_inspection(@assignment.month, @assignment.kitchen_id, form)
+      router.replace("/")
+      toasts.show("The visit is logged. The kitchen can now read your report.", kind: :success)
+    }
+  >
+    <ul class="legend">
+      for severity in Severity.all key severity {
+        <li><SeverityBadge severity={severity}/>{severity.meaning}</li>
+      }
+    </ul>
+    <ol class="procedure compact">
+      for i, question in Question.all key question {
+        <AnswerFields question={question} answer={edit @draft.answers[i]}/>
+      }
+    </ol>
+    <div class="closing">
+      <Field label="Day of the visit" type="date" value={edit @draft.visited_on} required/>
+      <div>
+        <label>
+          "Anything else to say" <textarea rows="2" value={edit @draft.summary}></textarea>
+        </label>
+      </div>
+    </div>
+    <drafts.Autosave name="inspection"/>
+    <footer>
+      <output>
+        "{@grades.size} of {Question.all.size} answered, with {@faults.size.with_noun("finding", "findings")}. A report can't be changed once it's logged."
+      </output>
+      <button class="primary">"Log this visit"</button>
+    </footer>
+  </form>
+}
+
+view AnswerFields(question: Question, edit answer: Draft<Answer>) {
+  live is_fault = @answer.grade.value()?.severity is not none
+
+  <li>
+    <fieldset>
+      <legend><strong>{question.title}</strong></legend>
+      <p class="muted">{question.prompt}</p>
+      <div class="grades">
+        for grade in Grade.all key grade {
+          <label class="grade-{grade.name}">
+            <input
+              type="radio"
+              aria-label="{question.title}: {grade.label}"
+              value={grade.name}
+              checked={edit @answer.grade}
+              on.change={if grade.severity is none { @answer.note.set("") }}
+            />
+            {grade.label}
+          </label>
+        }
+      </div>
+      if @is_fault {
+        <Field
+          label="What did you find?"
+          aria-label="{question.title}: what did you find?"
+          value={edit @answer.note}
+          required
+        />
+      }
+    </fieldset>
+  </li>
+}
