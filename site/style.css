@@ -113,6 +113,16 @@ h1, h2, h3, p, li, dd { overflow-wrap: anywhere }
 .closing { display: grid; grid-template-columns: repeat(auto-fit, minmax(min(16rem, 100%), 1fr)); gap: 1rem; align-items: start }
 footer output { flex: 1 1 16rem; color: var(--muted-foreground) }
 
+/* ## Findings */
+
+.finding { display: grid; gap: .5rem }
+.finding > header { display: flex; align-items: center; gap: .6rem }
+.cost { margin-inline-start: auto; font: 700 1rem var(--font-typed); white-space: nowrap }
+blockquote { margin: 0; padding-inline-start: .8rem; border-inline-start: 3px solid var(--border); color: inherit }
+blockquote p { white-space: pre-line }
+.reply { display: flex; flex-wrap: wrap; align-items: end; gap: .5rem }
+.reply > div { flex: 1 1 16rem }
+
 /* ## Accounts */
 
 .invitation { grid-template-columns: repeat(auto-fit, minmax(min(13rem, 100%), 1fr)); align-items: end }

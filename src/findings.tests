@@ -1,5 +1,6 @@
 import tasks
-import server/scenarios { TestClient }
+import test_tabs { css }
+import server/scenarios { TestClient, becomes_true, wait }
 import ./account { signed_in }
 import ./cast { Pair, bystander, chefs, inspect, march, pairs, run_draw }
 import ./conflicts
@@ -120,5 +121,56 @@ test "when two reviewers decide at once, one decision stands" {
       saved = tasks.map_index(2, i => decisions[i].send().status() == 200)
       expect saved[0] != saved[1] and unfixed(pair).has(:pests) == saved[1]
     })
+  })
+}
+
+// ## Through the page
+
+test "a kitchen reports a fix, has it sent back, and then has it signed off" with test_tabs {
+  play(() => {
+    (pair, _) = after_a_bad_visit()
+    host = pair.host.client.open_tab("/findings", browser: "host's")
+    visitor = pair.visitor.client.open_tab("/findings", browser: "visitor's")
+    expect host.texts(css("#own h3")) == ["Pests and waste", "Transport"]
+    expect host.texts(css("#own .cost")) == ["+4 lots", "+1 lot"]
+    expect visitor.is_visible("There's nothing to fix.")
+
+    host.type("Pests and waste: what have you done about it?", "Traps")
+    host.click("Report the fix for Pests and waste")
+    expect host.is_visible("Waiting to be signed off") and not host.is_visible("Sign off")
+    wait(2s)
+    visitor.click("Send back Pests and waste")
+    visitor.type("What's still wrong?", "Block the hole")
+    visitor.click("Send it back")
+    expect becomes_true(
+      5s,
+      () => host.is_visible("Sent back by {pair.visitor.name}: Block the hole"),
+    )
+
+    host.type("Pests and waste: what have you done about it?", "Blocked")
+    host.click("Report the fix for Pests and waste")
+    wait(2s)
+    visitor.click("Sign off Pests and waste")
+    expect becomes_true(5s, () => host.texts(css("#own h3")) == ["Transport"])
+    expect host.texts(css("tbody td"))
+      == ["{pair.host.name}'s Kitchen", "Mar 1, 2027", pair.visitor.name, "2", "1"]
+  })
+}
+
+test "a report shows every answer, and which findings are fixed" with test_tabs {
+  play(() => {
+    (pair, third) = after_a_bad_visit()
+    report_traps(pair)
+    pair.visitor.client.send(Server.findings.sign_off(traps(pair)))
+    office = signed_in("admin").open_tab("/findings")
+    office.click("{pair.host.name}'s Kitchen")
+    expect office.texts(css(".cost")) == ["Fixed", "+1 lot"]
+    expect office.texts(css(".answers .badge"))
+      == ["Pass", "N/A", "Pass", "Pass", "Pass", "Pass", "Pass", "Critical", "Pass", "Minor"]
+
+    outsider = third.open_tab(office.address(), browser: "bystander's")
+    expect outsider.is_visible("There's no such report for you to read.")
+    outsider.visit("/findings")
+    expect outsider.is_visible("Reports by you or about you will be listed here.")
   })
 }

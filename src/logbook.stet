@@ -1,10 +1,14 @@
 // Logging a visit, which unseals it, and reading the report afterward.
 import calls
+import fields
 import time { Date, YearMonth }
 import server/backend { ServerZone, Tx, User }
 import ./access
 import ./calendar
+import ./findings
+import ./findings { FindingCard }
 import ./staffing
+import ./standing
 import ./state { Answers, Explanation, Outcome, Remark, Report, State }
 
 pub type Answer = state.Answer
@@ -71,6 +75,7 @@ pub data ReportSheet {
   visited_on: Date,
   outcome: Outcome,
   summary: Text,
+  findings: List<FindingCard>,
 }
 
 export query report(user: User, db: State, month: YearMonth, kitchen_id: Text) -> ReportSheet {
@@ -81,5 +86,36 @@ export query report(user: User, db: State, month: YearMonth, kitchen_id: Text) -
     visited_on: saved.visited_on,
     outcome: saved.outcome,
     summary: saved.summary,
+    findings: standing.findings_in(db, month, kitchen_id, saved)
+      .map(it => findings.card(db, user, it)),
   }
+}
+
+pub data ReportLine {
+  month: YearMonth,
+  kitchen_id: Text,
+  kitchen: Text,
+  visitor: Text,
+  visited_on: Date,
+  was_inspected: Bool,
+  findings: Int,
+  unfixed: Int,
+}
+
+pub ReportLine is fields.Fields
+
+export query reports(user: User, db: State) -> List<ReportLine> {
+  access.reports(db, user).map((((month, kitchen_id), saved)) => {
+    found = standing.findings_in(db, month, kitchen_id, saved)
+    ReportLine {
+      month,
+      kitchen_id,
+      kitchen: db.kitchen_name(kitchen_id),
+      visitor: db.member_name(saved.visitor_id),
+      visited_on: saved.visited_on,
+      was_inspected: saved.outcome is :inspected(_),
+      findings: found.size,
+      unfixed: found.count(finding => not finding.is_fixed()),
+    }
+  })
 }

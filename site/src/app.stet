@@ -5,9 +5,11 @@ import site
 import ./layout { Layout }
 import ./account_screen
 import ./conflicts_screen
+import ./findings_screen
 import ./home_screen
 import ./kitchen_screen
 import ./people_screen
+import ./report_screen
 import ./reset_screens
 import ./visit_screen
 import ./welcome { Welcome }

@@ -36,9 +36,9 @@ pub view Shell(children: view()) in Layout {
       <a class="brand" href="/"><Icon name={icons.chef_hat}/>"Audit Draw"</a>
       <nav>
         <a href="/" aria-current={current_if("")}><Icon name={icons.mail}/>"Round"</a>
-        <a href="/kitchen" aria-current={current_if("kitchen")}>
-          <Icon name={icons.cooking_pot}/>
-          "Kitchen"
+        <a href="/findings" aria-current={current_if("findings")}>
+          <Icon name={icons.clipboard_check}/>
+          "Findings"
         </a>
         <a href="/conflicts" aria-current={current_if("conflicts")}>
           <Icon name={icons.unlink}/>

@@ -1,0 +1,67 @@
+// The findings that a member has to act on, and every report that they may read.
+import locale
+import extra/data_table
+import ../../src/findings
+import ../../src/logbook { ReportLine }
+import ./finding_card { FindingList }
+import ./layout { Shell }
+
+view FindingsScreen() at "/findings" in Shell {
+  live to_do = await Server.findings.to_do()
+  live reports = await Server.logbook.reports()
+
+  <title>"Findings"</title>
+  <hgroup>
+    <h1>"Findings"</h1>
+    <p>"A finding adds to a kitchen's lots in every draw, until someone else signs off its fix."</p>
+  </hgroup>
+  if not @to_do.to_review.is_empty() {
+    <section id="to-review">
+      <h2>"Fixes for you to sign off"</h2>
+      <FindingList cards={@to_do.to_review}/>
+    </section>
+  }
+  <section id="own">
+    <h2>"Unfixed in your kitchen"</h2>
+    if @to_do.own.is_empty() { <p class="empty">"There's nothing to fix."</p> }
+    <FindingList cards={@to_do.own}/>
+  </section>
+  <section>
+    <h2>"Reports that you can read"</h2>
+    <ReportTable reports={@reports}/>
+  </section>
+}
+
+view ReportTable(reports: List<ReportLine>) {
+  live columns = [
+    data_table.column("kitchen", "Kitchen"),
+    data_table.column("visited_on", "Visited"),
+    data_table.column("visitor", "Visitor"),
+    data_table.column("findings", "Findings"),
+    data_table.column("unfixed", "Unfixed"),
+  ]
+  live table = data_table.table(
+    reports,
+    it => "{it.month} {it.kitchen_id}",
+    @columns,
+    default_sort: "-visited_on",
+  )
+
+  <data_table.Table
+    table={@table}
+    label="Reports"
+    empty="Reports by you or about you will be listed here."
+  >
+    view cell(line, field) {
+      match field {
+        "kitchen" => <a class="row-link" href="/findings/{line.month}/{line.kitchen_id}">
+          {line.kitchen}
+        </a>
+        "visited_on" => "{locale.date(line.visited_on)}"
+        "findings" if not line.was_inspected => "No entry"
+        else => "{@table.cell_text(line, field)}"
+      }
+    }
+  </data_table.Table>
+  if @table.page_count > 1 { <data_table.Footer table={@table}/> }
+}

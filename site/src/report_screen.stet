@@ -1,0 +1,49 @@
+// The report of one visit.
+import locale
+import time { YearMonth }
+import ../../src/logbook { Answer }
+import ./badges { SeverityBadge }
+import ./finding_card { FindingList }
+import ./layout { Shell }
+import ./wording { month_and_year }
+
+view ReportScreen(month: YearMonth, kitchen_id: Text) at "/findings/{month}/{kitchen_id}" in Shell {
+  live report = await Server.logbook.report(month, kitchen_id)
+
+  <title>"Report on {@report.kitchen}"</title>
+  <hgroup>
+    <p class="eyebrow">"Report · {month_and_year(month)} round"</p>
+    <h1>{@report.kitchen}</h1>
+    <p>"{@report.visitor} called on {locale.date(@report.visited_on, :long)}."</p>
+  </hgroup>
+  if not @report.summary.is_blank() { <blockquote><p>{@report.summary}</p></blockquote> }
+  match @report.outcome {
+    :no_entry => <div class="note">
+      <p>"The kitchen couldn't be inspected, so it still counts as unvisited."</p>
+    </div>
+    :inspected(answers) => {
+      <section>
+        <h2>"Findings"</h2>
+        if @report.findings.is_empty() { <p class="empty">"Nothing was found wrong."</p> }
+        <FindingList cards={@report.findings}/>
+      </section>
+      <section>
+        <h2>"Inspection sheet"</h2>
+        <ul class="list answers">
+          for answer in answers { <AnswerRow answer={answer}/> }
+        </ul>
+      </section>
+    }
+  }
+}
+
+view AnswerRow(answer: Answer) {
+  <li>
+    <div>{answer.question.title} <small>{answer.question.prompt}</small></div>
+    if answer.grade.severity is some(severity) {
+      <SeverityBadge severity={severity}/>
+    } else {
+      <span class="badge" class.success={answer.grade is :pass}>{answer.grade.label}</span>
+    }
+  </li>
+}
