@@ -94,6 +94,31 @@ h1, h2, h3, p, li, dd { overflow-wrap: anywhere }
 }
 .procedure.compact > li { grid-template-columns: 2.25rem minmax(0, 1fr); padding-block: .9rem }
 
+.procedure .stack { --gap: .5rem }
+.procedure output { font: 700 1.4rem/2.25rem var(--font-typed); text-align: end; white-space: nowrap }
+.procedure > li:last-child > output { height: fit-content; padding-inline: .6rem; background: var(--primary); color: var(--primary-foreground) }
+.procedure h2 { line-height: 2.25rem }
+
+.charge { display: flex; align-items: center; gap: .6rem; max-width: 28rem }
+.charge b { margin-inline-start: auto; font-family: var(--font-typed) }
+
+figure { display: grid; gap: .75rem; margin: 0; padding: 1rem; border: 1px solid var(--border); background: var(--card) }
+figcaption { display: flex; flex-wrap: wrap; gap: .25rem 1rem; color: var(--muted-foreground); font-size: .85rem }
+figcaption b { color: var(--foreground); font-family: var(--font-typed) }
+figcaption span { display: flex; align-items: center; gap: .35rem }
+.lots { display: flex; flex-wrap: wrap; gap: 4px }
+figure i { width: 1.1rem; height: 1.6rem; border: 1.5px solid var(--foreground); border-radius: 2px; print-color-adjust: exact }
+figcaption i { width: .7rem; height: 1rem }
+figure .base { background: var(--foreground) }
+figure .month { background: repeating-linear-gradient(135deg, var(--foreground) 0 1.5px, transparent 1.5px 4.5px) }
+figure .fault { border-color: var(--primary); background: var(--primary) }
+figure .other { border-color: color-mix(in oklab, var(--foreground) 30%, transparent) }
+
+@media (width < 40rem) {
+  .procedure > li { grid-template-columns: 2.25rem minmax(0, 1fr) }
+  .procedure > li > output { grid-column: 2; justify-self: end }
+}
+
 /* ## The inspection sheet */
 
 .legend { display: flex; flex-wrap: wrap; gap: .4rem 1.5rem; padding: 0; list-style: none; color: var(--muted-foreground) }

@@ -9,7 +9,7 @@ import ./pairing { Visit }
 import ./roles
 import ./roles { Role }
 import ./standing
-import ./standing { Finding }
+import ./standing { Finding, Standing }
 import ./state { Kitchen, Reason, Report, State }
 
 pub fn is_coordinator(user: User) -> Bool { roles.with_rank(user.role) is :coordinator }
@@ -17,6 +17,10 @@ pub fn is_coordinator(user: User) -> Bool { roles.with_rank(user.role) is :coord
 // ## Kitchens
 
 pub fn own_kitchen(db: State, user: User) -> Kitchen? { db.kitchens.get(user.id) }
+
+pub fn own_standing(db: State, user: User) -> Standing? {
+  if db.kitchens.has(user.id) { standing.of(db, user.id) } else { none }
+}
 
 // ## Conflicts
 

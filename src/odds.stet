@@ -1,36 +1,75 @@
-// A kitchen's chance of being drawn in a round.
+// A member's own odds, with the working. They learn only the total of everyone else's lots.
+import time { Date, YearMonth }
+import server/backend { Now, ServerZone, User }
+import ../share/checklist { Question, Severity }
+import ../share/drum
+import ./access
+import ./calendar
+import ./chance
+import ./lots
+import ./standing
+import ./state { Entry, State }
 
-// The chance that a kitchen with `own` lots is among the first `visits` to come out of a drum in
-// which the other kitchens hold `others`.
-//
-// Adding up every order in which they could come out would take too long. But the order is the same
-// as in a race in which each lot rings at a random time, and a kitchen is out once any of its lots
-// has rung. So this adds up, over time, the chance that the kitchen rings just then and that fewer
-// than `visits` others already have. Time is stepped by a ratio, which suits a drum of any size.
-pub fn chance_of_visit(own: Int, others: [Int], visits: Size) -> F64 {
-  var chance = 0.0, time = negligible / F64(own)
-  while F64(own) * time < -negligible.ln() {
-    rings_now = F64(own) * time * (-F64(own) * time).exp() * step
-    chance += rings_now * chance_of_fewer_than(visits, others, time)
-    time *= step.exp()
-  }
+// `chance` is none if there are too few kitchens for a draw.
+pub data Odds { month: YearMonth, lots: Int, total: Int, kitchens: Int, visits: Int, chance: F64? }
 
-  chance
+pub data Charge { question: Question, severity: Severity, found_on: Date }
+
+pub data Worksheet {
+  joined_on: Date,
+  last_inspected_on: Date?,
+  months_unvisited: Int,
+  unfixed: List<Charge>,
+  next: Odds,
+  if_all_fixed: Odds,
+  this_month: Odds?,  // as they were when this month's round was drawn
 }
 
-const negligible = 1e-9
-const step = 0.05
-
-// The chance that fewer than `limit` of these kitchens have rung by `time`.
-fn chance_of_fewer_than(limit: Size, kitchens: [Int], time: F64) -> F64 {
-  var exactly = List.filled_by(limit, count => if count == 0 { 1.0 } else { 0.0 })
-  for lots in kitchens {
-    is_silent = (-F64(lots) * time).exp()
-    for count in reverse 0..limit {
-      one_fewer = if count == 0 { 0.0 } else { exactly[count - 1] }
-      exactly[count] = exactly[count] * is_silent + one_fewer * (1.0 - is_silent)
-    }
+// It's none for someone who has no kitchen.
+export query mine(user: User, zone: ServerZone, now: Now, db: State) -> Worksheet? {
+  own = try access.own_standing(db, user)
+  month = calendar.today(zone, now).year_month()
+  drawn = db.rounds.get(month)
+  next = if drawn is none { month } else { month.plus_months(1) else month }
+  months_unvisited = own.months_unvisited(next)
+  others = others_lots(standing.drum_for(db, next), user)
+  Worksheet {
+    joined_on: own.joined_on,
+    last_inspected_on: own.last_inspected_on,
+    months_unvisited,
+    unfixed: own.unfixed.map(it => Charge {
+      question: it.question,
+      severity: it.severity,
+      found_on: it.found_on,
+    }),
+    next: odds(next, own.lots(next), others),
+    if_all_fixed: odds(next, lots.count(months_unvisited, []), others),
+    this_month: odds_as_drawn(month, drawn?.entries else [], user),
   }
+}
 
-  exactly.sum()
+fn odds_as_drawn(month: YearMonth, entries: [Entry], user: User) -> Odds? {
+  own = try entries.first_where(entry => entry.kitchen_id == user.id)
+  odds(month, own.lots, others_lots(entries, user))
+}
+
+fn others_lots(entries: [Entry], user: User) -> List<Int> {
+  entries.filter(entry => entry.kitchen_id != user.id).map(entry => Int(entry.lots))
+}
+
+fn odds(month: YearMonth, own: Int, others: [Int]) -> Odds {
+  kitchens = others.size + 1
+  visits = drum.visits_for(kitchens)
+  Odds {
+    month,
+    lots: own,
+    total: own + others.sum(),
+    kitchens,
+    visits,
+    chance: if kitchens >= drum.fewest_kitchens {
+      chance.of_visit(own, others, visits)
+    } else {
+      none
+    },
+  }
 }

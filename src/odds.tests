@@ -1,41 +1,122 @@
-import ../share/drum { Lots }
+import calls { Seen }
+import test_tabs { css }
+import server/scenarios
+import ./account { signed_in }
+import ./cast { april, chef, chefs, day, days_later, inspect, march, pairs, run_draw }
+import ./cast
+import ./conflicts
+import ./findings { Case, FindingId }
+import ./logbook
+import ./main { play }
+import ./people
 
-type FewLots = Int where 1 <= it <= 400
+with scenarios
 
-// The slow and obvious way, which follows every order in which the lots could come out.
-fn chance_by_every_order(own: Int, others: [Int], visits: Int) -> F64 {
-  if visits == 0 { return 0.0 }
-  total = F64(own + others.sum())
-  var chance = F64(own) / total
-  for i, lots in others {
-    rest = others[..i] + others[i + 1..]
-    chance += F64(lots) / total * chance_by_every_order(own, rest, visits - 1)
-  }
+// In June, the kitchen that was inspected in March holds 1 + 2 + (4 + 1) = 8 lots. The other two
+// hold 3 each, and one that has just joined holds 1. With two pulls, the chance is
+// 8/15 + 2 × 3/15 × 8/12 + 1/15 × 8/14 = 83.8%. With its findings fixed, the chance is
+// 3/10 + 2 × 3/10 × 3/7 + 1/10 × 3/9 = 59.0%.
+test "the procedure shows each figure, as worked out by hand" with test_tabs {
+  play(() => {
+    group = chefs(3)
+    run_draw(march)
+    pair = copy pairs(group)[0]
+    inspect(pair, [(:pests, :critical), (:transport, :minor)])
+    host = copy days_later(95, [pair.host])[0]
+    _ = chef("Di")
 
-  chance
+    tab = host.client.open_tab("/odds")
+    expect tab.is_visible("Procedure · June 2027 round")
+    expect tab.texts(css(".procedure output")) == ["1", "+ 2", "+ 5", "8 of 15", "53.3%", "83.8%"]
+    expect tab.texts(css(".charge b")) == ["+4", "+1"]
+    expect tab.has_text(css("main"), "You were last inspected on March 1, 2027.")
+    expect tab.has_text(css("main"), "For 4 kitchens, that's 2 pulls in all.")
+    expect tab.has_text(css(".note"), "you'd hold 3 lots, and your chance would be 59.0%.")
+    expect tab.count(css(".lots .base")) == 1 and tab.count(css(".lots .month")) == 2
+    expect tab.count(css(".lots .fault")) == 5 and tab.count(css(".lots .other")) == 7
+
+    tab.visit("/")
+    expect tab.texts(css(".stats dd"))
+      == ["83.8%", "8 of 15 lots", "2", "Adding 5 lots", "0", "Nothing is waiting"]
+  })
 }
 
-test "the chance is the sum over every order" (own: FewLots, drawn: List<FewLots>) {
-  others = drawn[..min(drawn.size, 8)].map(lots => Int(lots))
-  visits = drum.visits_for(others.size + 1)
-  expect (chance_of_visit(own, others, visits) - chance_by_every_order(own, others, visits)).abs()
-    < 1e-6
+test "once a round is drawn, the odds are for the next, and its own are kept" with test_tabs {
+  play(() => {
+    group = chefs(3)
+    run_draw(march)
+    pair = copy pairs(group)[0]
+    inspect(pair, [(:dates, :major)])
+    tab = pair.host.client.open_tab("/odds")
+    expect tab.is_visible("Procedure · April 2027 round")
+    expect tab.texts(css(".procedure output")) == ["1", "+ 0", "+ 2", "3 of 5", "60.0%", "60.0%"]
+    expect tab.has_text(css("main"), "March 2027 draw you held 1 of 3 lots, a chance of 33.3%.")
+  })
 }
 
-test "in a large group of equals, each has one chance in three" {
-  expect (chance_of_visit(2, List.filled(149, 2), 50) - 1.0 / 3.0).abs() < 1e-6
+test "an inspection clears the months unvisited, and being turned away doesn't" {
+  play(() => {
+    group = days_later(95, chefs(3))
+    june = YearMonth { year: 2027, month: 6 }
+    run_draw(june)
+    pair = copy pairs(group)[0]
+    if each(true, false) {
+      inspection = logbook.Inspection { ..cast.inspection([]), visited_on: day("2027-06-04") }
+      pair.visitor.client.send(Server.logbook.log_inspection(june, pair.host.id, inspection))
+      expect pair.host.client.send(Server.odds.mine())?.next.lots == 1
+    } else {
+      pair.visitor.client.send(
+        Server.logbook.log_no_entry(june, pair.host.id, day("2027-06-04"), "No")
+      )
+      expect pair.host.client.send(Server.odds.mine())?.next.lots == 4
+    }
+  })
 }
 
-// A count's standard deviation is at most 32 here, so 130 is four of them.
-test "kitchens are drawn as often as they're told to expect" {
-  lots: List<Lots> = [1, 9, 2, 5, 1]
-  var times_drawn = List.filled(lots.size, 0)
-  for round in 0..4_000 {
-    for pull in drum.draw("seed {round}", lots) { times_drawn[pull.position] += 1 }
-  }
+test "a reported fix still counts, and one that's signed off doesn't" {
+  play(() => {
+    group = chefs(3)
+    run_draw(march)
+    pair = copy pairs(group)[0]
+    inspect(pair, [(:pests, :critical), (:dates, :major)])
+    id = FindingId { month: march, kitchen_id: pair.host.id, question: :pests }
+    pair.host.client.send(Server.findings.report_fix(id, "Traps"))
+    expect pair.host.client.send(Server.odds.mine())?.next.lots == 7
+    pair.visitor.client.send(Server.findings.sign_off(Seen.of(Case {
+      id,
+      progress: :reported("Traps"),
+    })))
 
-  for i, own in lots {
-    others = (lots[..i] + lots[i + 1..]).map(it => Int(it))
-    expect (F64(times_drawn[i]) - 4_000.0 * chance_of_visit(own, others, 2)).abs() < 130.0
-  }
+    expect pair.host.client.send(Server.odds.mine())?.next.lots == 3
+
+    // The next round is drawn with the lots that the member was shown.
+    host = copy days_later(31, [pair.host])[0]
+    shown = host.client.send(Server.odds.mine())?.next
+    run_draw(april)
+    expect shown is not none and host.client.send(Server.odds.mine())?.this_month == shown
+  })
+}
+
+test "conflicts don't change anyone's odds, and a kitchen that leaves is out of the drum" {
+  play(() => {
+    group = chefs(4)
+    before = group[0].client.send(Server.odds.mine())
+    for other in group[1..] {
+      group[0].client.send(Server.conflicts.declare(other.id, :other, ""))
+    }
+
+    expect group[0].client.send(Server.odds.mine()) == before
+    signed_in("admin").send(Server.people.set_disabled(group[3].id, true))
+    expect group[0].client.send(Server.odds.mine())?.next.total == 3
+  })
+}
+
+test "there are no odds without a kitchen, and no chance without a draw" with test_tabs {
+  play(() => {
+    expect signed_in("admin")
+      .open_tab("/odds")
+      .has_text(css("main"), "once you've registered a kitchen")
+    tab = chef("Ann").client.open_tab("/odds", browser: "Ann's")
+    expect tab.texts(css(".procedure output")) == ["1", "+ 0", "+ 0", "1 of 1", "No draw"]
+  })
 }

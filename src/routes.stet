@@ -9,6 +9,7 @@ import ./draw
 import ./findings
 import ./kitchens
 import ./logbook
+import ./odds
 import ./people
 import ./reset
 import ./rounds
@@ -31,6 +32,7 @@ pub fn add(edit router: backend.Router) {
   findings.add_routes(edit router)
   kitchens.add_routes(edit router)
   logbook.add_routes(edit router)
+  odds.add_routes(edit router)
   people.add_routes(edit router)
   reset.add_routes(edit router)
   rounds.add_routes(edit router)

@@ -8,6 +8,7 @@ import ./conflicts_screen
 import ./findings_screen
 import ./home_screen
 import ./kitchen_screen
+import ./odds_screen
 import ./people_screen
 import ./report_screen
 import ./reset_screens

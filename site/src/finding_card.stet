@@ -5,6 +5,7 @@ import widgets/toasts
 import ../../src/findings { Case, FindingCard, FindingId, Progress }
 import ./badges { SeverityBadge }
 import ./layout { Field }
+import ./wording { lot_count }
 
 pub view FindingList(cards: List<FindingCard>) {
   <div class="stack" tabindex="-1">
@@ -25,7 +26,7 @@ view FindingView(card: FindingCard) {
       if card.case.progress is :signed_off(_, _) {
         <span class="cost success">"Fixed"</span>
       } else {
-        <span class="cost">"+{card.severity.lots.with_noun("lot", "lots")}"</span>
+        <span class="cost">"+{lot_count(card.severity.lots)}"</span>
       }
     </header>
     <p>{card.note}</p>

@@ -1,21 +1,23 @@
 // The first screen: this month's round, and whatever this member has to do.
 import icons { Icon }
 import locale
-import ../../src/kitchens
+import ../../src/findings { ToDo }
+import ../../src/odds { Odds }
 import ../../src/rounds
 import ../../src/visits { Assignment }
 import ./layout { Shell }
 import ./round_plate { RoundPlate }
-import ./wording { month_and_year }
+import ./wording { lot_count, month_and_year, percent }
 
 view Home() at "/" in Shell {
   live current = await Server.rounds.this_month()
-  live kitchen = await Server.kitchens.mine()
+  live worksheet = await Server.odds.mine()
+  live to_do = await Server.findings.to_do()
   live assignments = await Server.visits.mine()
 
   <title>"Kitchen Audit Draw"</title>
   <RoundPlate current={@current}/>
-  if @kitchen is none {
+  if @worksheet is none {
     <div class="note">
       <p>
         if @current.may_draw {
@@ -39,6 +41,33 @@ view Home() at "/" in Shell {
       }
     </section>
   }
+  <Gauges odds={@worksheet?.next} to_do={@to_do}/>
+}
+
+view Gauges(odds: Odds?, to_do: ToDo) {
+  <dl class="stats">
+    if odds is some(next) {
+      <div>
+        <dt><a href="/odds">"Your chance in {locale.month_name(next.month.month)}"</a></dt>
+        <dd>
+          if next.chance is some(chance) { {percent(chance)} } else { "No draw" }
+        </dd>
+        <dd>"{next.lots} of {lot_count(next.total)}"</dd>
+      </div>
+      <div>
+        <dt><a href="/findings">"Unfixed in your kitchen"</a></dt>
+        <dd>"{to_do.own.size}"</dd>
+        <dd>"Adding {lot_count(to_do.own.sum(card => Int(card.severity.lots)))}"</dd>
+      </div>
+    }
+    <div>
+      <dt><a href="/findings">"Fixes for you to sign off"</a></dt>
+      <dd>"{to_do.to_review.size}"</dd>
+      <dd>
+        if to_do.to_review.is_empty() { "Nothing is waiting" } else { "They count until you do" }
+      </dd>
+    </div>
+  </dl>
 }
 
 view AssignmentCard(assignment: Assignment) {

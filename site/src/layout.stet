@@ -36,6 +36,7 @@ pub view Shell(children: view()) in Layout {
       <a class="brand" href="/"><Icon name={icons.chef_hat}/>"Audit Draw"</a>
       <nav>
         <a href="/" aria-current={current_if("")}><Icon name={icons.mail}/>"Round"</a>
+        <a href="/odds" aria-current={current_if("odds")}><Icon name={icons.tickets}/>"Odds"</a>
         <a href="/findings" aria-current={current_if("findings")}>
           <Icon name={icons.clipboard_check}/>
           "Findings"

@@ -1,0 +1,138 @@
+// A member's odds, worked through as a procedure in a workshop manual.
+import locale
+import ../../share/checklist { Severity }
+import ../../share/drum
+import ../../src/odds { Odds, Worksheet }
+import ./badges { SeverityBadge }
+import ./layout { Shell }
+import ./wording { lot_count, month_and_year, percent }
+
+view OddsScreen() at "/odds" in Shell {
+  live worksheet = await Server.odds.mine()
+
+  <title>"Your odds"</title>
+  if @worksheet is some(sheet) {
+    <hgroup>
+      <p class="eyebrow">"Procedure · {month_and_year(sheet.next.month)} round"</p>
+      <h1>"Working out your odds"</h1>
+      <p>
+        "Tools required: none. These are today's figures, and they're fixed when the round is drawn."
+      </p>
+    </hgroup>
+    <ol class="procedure">
+      <CountingSteps sheet={sheet}/>
+      <DrumStep sheet={sheet}/>
+      <ChanceSteps odds={sheet.next}/>
+    </ol>
+    <Remarks sheet={sheet}/>
+  } else {
+    <h1>"Your odds"</h1>
+    <p class="empty">
+      "You'll have odds once you've " <a href="/kitchen">"registered a kitchen"</a> "."
+    </p>
+  }
+}
+
+view Step(title: Str, result: Str, children: view()) {
+  <li>
+    <div class="stack"><h2>{title}</h2> children()</div>
+    <output>{result}</output>
+  </li>
+}
+
+view CountingSteps(sheet: Worksheet) {
+  live rates = Severity.all.map(severity => "{severity.lots} if {severity.name}")
+
+  <Step title="Start with one lot" result="1">
+    <p>"Every kitchen keeps this one, however lately it was inspected."</p>
+  </Step>
+  <Step title="Add one for each whole month unvisited" result="+ {sheet.months_unvisited}">
+    <p>
+      if sheet.last_inspected_on is some(day) {
+        "You were last inspected on {locale.date(day, :long)}. "
+      } else {
+        "You haven't been inspected since you joined, on {locale.date(sheet.joined_on, :long)}. "
+      }
+      "Count the whole months between then and {month_and_year(sheet.next.month)}."
+    </p>
+  </Step>
+  <Step title="Add lots for each finding left unfixed" result="+ {finding_lots(sheet)}">
+    <p>"Add {locale.list(@rates)}. A finding counts until its fix is signed off."</p>
+    if sheet.unfixed.is_empty() { <p class="muted">"You have none."</p> }
+    for i, charge in sheet.unfixed key i {
+      <p class="charge">
+        <SeverityBadge severity={charge.severity}/>
+        <span>"{charge.question.title}, {locale.date(charge.found_on)}"</span>
+        <b>"+{charge.severity.lots}"</b>
+      </p>
+    }
+  </Step>
+}
+
+fn finding_lots(sheet: Worksheet) -> Int { sheet.unfixed.sum(charge => Int(charge.severity.lots)) }
+
+view DrumStep(sheet: Worksheet) {
+  live odds = sheet.next
+
+  <Step title="Put your lots in the drum" result="{@odds.lots} of {@odds.total}">
+    <p>
+      "You hold {lot_count(@odds.lots)}. With everyone else's, the drum holds {@odds.total} (see Fig. 1)."
+    </p>
+    <figure>
+      <div class="lots" role="img" aria-label="{@odds.lots} of {@odds.total} lots are yours">
+        <i class="base"></i>
+        for i in 0..sheet.months_unvisited key i { <i class="month"></i> }
+        for i in 0..finding_lots(sheet) key i { <i class="fault"></i> }
+        for i in @odds.lots..@odds.total key i { <i class="other"></i> }
+      </div>
+      <figcaption>
+        <b>"Fig. 1"</b>
+        <span><i class="base"></i>"Your first lot"</span>
+        <span><i class="month"></i>"Months unvisited"</span>
+        <span><i class="fault"></i>"Findings"</span>
+        <span><i class="other"></i>"Other kitchens"</span>
+      </figcaption>
+    </figure>
+  </Step>
+}
+
+view ChanceSteps(odds: Odds) {
+  if odds.chance is some(chance) {
+    <Step title="Pull one lot" result={percent(F64(odds.lots) / F64(odds.total))}>
+      <p>
+        "Each is as likely as any other, so your chance on the first pull is {odds.lots} ÷ {odds.total}."
+      </p>
+    </Step>
+    <Step title="Repeat until one kitchen in three is out" result={percent(chance)}>
+      <p>
+        "For {odds.kitchens} kitchens, that's {odds.visits.with_noun("pull", "pulls")} in all. Take a drawn kitchen's other lots out of the drum each time. Adding up every way that the pulls could go gives "
+        <strong>"your chance of a visit"</strong>
+        "."
+      </p>
+    </Step>
+  } else {
+    <Step title="Wait for more kitchens" result="No draw">
+      <p>"A draw needs at least {drum.fewest_kitchens}."</p>
+    </Step>
+  }
+}
+
+view Remarks(sheet: Worksheet) {
+  if not sheet.unfixed.is_empty() and sheet.if_all_fixed.chance is some(chance) {
+    <div class="note">
+      <p>
+        <b class="eyebrow">"Adjustment"</b>
+        "With every finding fixed, you'd hold {lot_count(sheet.if_all_fixed.lots)}, and your chance would be {percent(chance)}."
+      </p>
+      <a class="button" href="/findings">"Go to your findings"</a>
+    </div>
+  }
+  if sheet.this_month is some(odds) and odds.chance is some(chance) {
+    <div class="note">
+      <p>
+        <b class="eyebrow">"Note"</b>
+        "In the {month_and_year(odds.month)} draw you held {odds.lots} of {odds.total} lots, a chance of {percent(chance)}. Until a visit is logged, this page reads the same whether or not you were drawn."
+      </p>
+    </div>
+  }
+}
