@@ -44,3 +44,4 @@
 - A visit is dated between its round's draw and today. A visitor who can't get in logs that instead, and the kitchen goes on counting as unvisited.
 - A fix is signed off by the visitor who found the fault, or by a coordinator, unless they have a conflict with that kitchen. A sign-off is final.
 - A fault that's found again at a later visit is a second finding, and counts again.
+- While a round is sealed, members see which kitchens are in it, and how many of its visits are logged. Once it's finished, they see each kitchen's lots and count of conflicts, who visited whom, how many findings there were, and why any visit was passed on.

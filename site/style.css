@@ -73,6 +73,15 @@ h1, h2, h3, p, li, dd { overflow-wrap: anywhere }
 .envelopes svg { width: 2rem; height: 2rem; stroke-width: 1.5 }
 .envelopes p { margin-inline-start: .4rem; font-weight: 600 }
 
+.round { display: flex; flex-wrap: wrap; align-items: center; gap: 1rem 2rem; color: inherit; text-decoration: none }
+.round:hover { border-color: var(--foreground) }
+.round > :first-child { flex: 1 1 14rem }
+
+.names { columns: 14rem; padding: 0; list-style: none }
+.names li { margin: 0; padding-block: .4rem; border-bottom: 1px solid var(--border); break-inside: avoid }
+.ticket { height: fit-content; padding: .35rem .7rem; border: 1.5px dashed; font: 700 .95rem var(--font-typed); white-space: nowrap }
+code { overflow-wrap: anywhere }
+
 .assignment { display: flex; flex-wrap: wrap; align-items: center; gap: 1rem; border: 2px dashed var(--primary) }
 .assignment > div { display: grid; flex: 1 1 16rem; gap: .2rem }
 
@@ -97,7 +106,7 @@ h1, h2, h3, p, li, dd { overflow-wrap: anywhere }
 .procedure .stack { --gap: .5rem }
 .procedure output { font: 700 1.4rem/2.25rem var(--font-typed); text-align: end; white-space: nowrap }
 .procedure > li:last-child > output { height: fit-content; padding-inline: .6rem; background: var(--primary); color: var(--primary-foreground) }
-.procedure h2 { line-height: 2.25rem }
+.procedure h2, .procedure h3 { line-height: 2.25rem }
 
 .charge { display: flex; align-items: center; gap: .6rem; max-width: 28rem }
 .charge b { margin-inline-start: auto; font-family: var(--font-typed) }
@@ -116,7 +125,7 @@ figure .other { border-color: color-mix(in oklab, var(--foreground) 30%, transpa
 
 @media (width < 40rem) {
   .procedure > li { grid-template-columns: 2.25rem minmax(0, 1fr) }
-  .procedure > li > output { grid-column: 2; justify-self: end }
+  .procedure > li > :is(output, .ticket) { grid-column: 2; justify-self: end }
 }
 
 /* ## The inspection sheet */

@@ -54,6 +54,11 @@ pub fn assignment(db: State, user: User, month: YearMonth, kitchen_id: Str) -> V
     else fail calls.not_found("You don't have that visit. It may have been logged or passed on.")
 }
 
+// Every member may check a finished round.
+pub fn seed_once_finished(db: State, month: YearMonth) -> Text? {
+  db.sealed.seed_once_finished(month)
+}
+
 // ## Reports
 
 pub fn report(db: State, user: User, month: YearMonth, kitchen_id: Str) -> Report {
@@ -68,7 +73,7 @@ pub fn report(db: State, user: User, month: YearMonth, kitchen_id: Str) -> Repor
   fail calls.not_found("There's no such report for you to read.")
 }
 
-fn may_read(user: User, kitchen_id: Str, saved: Report) -> Bool {
+pub fn may_read(user: User, kitchen_id: Str, saved: Report) -> Bool {
   kitchen_id == user.id or saved.visitor_id == user.id or is_coordinator(user)
 }
 

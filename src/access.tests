@@ -15,6 +15,7 @@ test "each route keeps users apart" with scenarios {
     :shared("/_calls/reset/*"),
     :shared_reply("/_calls/directory/list"),
     :shared_reply("/_calls/rounds/*"),
+    :shared("/_calls/archive/*"),
     :shared_reply("/_calls/odds/mine"),                  // It has the total of everyone's lots.
     :shared_input("/_calls/conflicts/*", "kitchen_id"),  // A member may name any kitchen.
   ])

@@ -16,7 +16,7 @@ pub data Summary {
   seal: Text,
 }
 
-fn summary(db: State, month: YearMonth, round: Round) -> Summary {
+pub fn summary(db: State, month: YearMonth, round: Round) -> Summary {
   Summary {
     month,
     drawn_on: round.drawn_on,

@@ -27,6 +27,15 @@ pub fn Sealed.assignments(self, visitor_id: Str) -> List<Visit> {
   @visits.all().values().filter(visit => visit.visitor_id == visitor_id)
 }
 
+// A seed gives away every kitchen in its round.
+pub fn Sealed.seed_once_finished(self, month: YearMonth) -> Text? {
+  claim if result is not none {
+    every kitchen_id: Text { @visits.row((month, kitchen_id)) is none }
+  }
+
+  if @visits.count_under(month) == 0 { @seeds.get(month) } else { none }
+}
+
 // ## Changing
 // None of these can fail, so no refusal can tell a caller what's in here.
 

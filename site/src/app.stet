@@ -10,8 +10,10 @@ import ./home_screen
 import ./kitchen_screen
 import ./odds_screen
 import ./people_screen
+import ./record_screen
 import ./report_screen
 import ./reset_screens
+import ./rounds_screen
 import ./visit_screen
 import ./welcome { Welcome }
 

@@ -35,7 +35,7 @@ pub view Shell(children: view()) in Layout {
     <header>
       <a class="brand" href="/"><Icon name={icons.chef_hat}/>"Audit Draw"</a>
       <nav>
-        <a href="/" aria-current={current_if("")}><Icon name={icons.mail}/>"Round"</a>
+        <a href="/" aria-current={current_if("")}><Icon name={icons.house}/>"Home"</a>
         <a href="/odds" aria-current={current_if("odds")}><Icon name={icons.tickets}/>"Odds"</a>
         <a href="/findings" aria-current={current_if("findings")}>
           <Icon name={icons.clipboard_check}/>
@@ -45,6 +45,7 @@ pub view Shell(children: view()) in Layout {
           <Icon name={icons.unlink}/>
           "Conflicts"
         </a>
+        <a href="/rounds" aria-current={current_if("rounds")}><Icon name={icons.mails}/>"Rounds"</a>
       </nav>
       <div class="row account">
         <a href="/account" aria-label="Your account">

@@ -34,7 +34,12 @@ view Drawn(round: Summary) {
       "Every visit has been made, so the seal is broken and anyone can check the draw."
     }
   </p>
-  <Envelopes round={round}/>
+  <div class="row">
+    <Envelopes round={round}/>
+    <a class="end" href="/rounds/{round.month}">
+      if round.logged < round.visits { "See the seal" } else { "See the results" }
+    </a>
+  </div>
 }
 
 view Undrawn(current: ThisMonth) {

@@ -1,0 +1,81 @@
+// Each round's record. Its lots, seed and visits are shown once every visit has been logged, and
+// not one by one, so that nobody can rule kitchens out while they wait.
+import fields
+import time { Date, YearMonth }
+import server/backend { User }
+import ../share/drum { Lots }
+import ../share/handovers { Handover }
+import ./access
+import ./rounds
+import ./rounds { Summary }
+import ./standing
+import ./state { Report, Round, State }
+
+export query list(_: User, db: State) -> List<Summary> {
+  db.rounds.all().reversed().map(row => rounds.summary(db, row.key(), row.value()))
+}
+
+// `kitchens` has the names of those that were in the drum.
+pub data Record { summary: Summary, kitchens: List<Text>, opened: Opened? }
+
+pub data Opened { seed: Text, holdings: List<Holding>, visits: List<PastVisit> }
+
+// A kitchen's lots are numbered from `first_lot`, before the first pull.
+pub data Holding { kitchen_id: Text, kitchen: Text, lots: Lots, first_lot: Int, conflicts: Int }
+
+pub Holding is fields.Fields
+
+// `findings` is none if the visitor couldn't get in.
+pub data PastVisit {
+  kitchen_id: Text,
+  visitor: Text,
+  visited_on: Date,
+  findings: Int?,
+  handovers: List<Handover>,
+  may_read: Bool,
+}
+
+export query record(user: User, db: State, month: YearMonth) -> Record {
+  round = db.round(month)
+  Record {
+    summary: rounds.summary(db, month, round),
+    kitchens: round.entries.map(entry => db.kitchen_name(entry.kitchen_id)),
+    opened: access.seed_once_finished(db, month).map(seed => Opened {
+      seed,
+      holdings: holdings(db, round),
+      visits: db.reports.all()
+        .under(month)
+        .map(row => past_visit(db, user, row.key(), row.value())),
+    }),
+  }
+}
+
+fn holdings(db: State, round: Round) -> List<Holding> {
+  var listed = List<Holding>(), first_lot = 1
+  for entry in round.entries {
+    listed.push(Holding {
+      kitchen_id: entry.kitchen_id,
+      kitchen: db.kitchen_name(entry.kitchen_id),
+      lots: entry.lots,
+      first_lot,
+      conflicts: entry.conflict_count,
+    })
+
+    first_lot += entry.lots
+  }
+
+  listed
+}
+
+fn past_visit(db: State, user: User, key: (YearMonth, Text), report: Report) -> PastVisit {
+  (month, kitchen_id) = key
+  found = standing.findings_in(db, month, kitchen_id, report)
+  PastVisit {
+    kitchen_id,
+    visitor: db.member_name(report.visitor_id),
+    visited_on: report.visited_on,
+    findings: if report.outcome is :no_entry { none } else { found.size },
+    handovers: report.handovers,
+    may_read: access.may_read(user, kitchen_id, report),
+  }
+}

@@ -1,0 +1,93 @@
+import test_tabs { css }
+import server/scenarios { becomes_true }
+import ../share/drum
+import ./cast { april, bystander, chef, chefs, day, days_later, inspect, march, pairs, run_draw }
+import ./cast
+import ./conflicts
+import ./logbook
+import ./main { play }
+
+with scenarios, test_tabs
+
+test "a round shows no lots, seed or visit until its last visit is logged" {
+  play(() => {
+    group = chefs(4)
+    run_draw(march)
+    inspect(pairs(group)[0], [])
+    tab = group[0].client.open_tab("/rounds")
+    tab.click("March 2027")
+    expect tab.texts(css(".names li"))
+      == ["Ann's Kitchen", "Bo's Kitchen", "Cy's Kitchen", "Di's Kitchen"]
+    expect group[0].client.send(Server.archive.record(march)).opened is none
+
+    inspect(pairs(group)[0], [])
+    expect becomes_true(5s, () => tab.has_text(css("main"), "The seed fits the seal"))
+    expect tab.count(css(".procedure > li")) == 2
+  })
+}
+
+test "a finished round shows the drum as it stood, and the pull that its seed gives" {
+  play(() => {
+    // In June, Bo and Cy hold 3 lots each, and Ann, who has just joined, holds 1.
+    var group = days_later(95, [chef("Bo"), chef("Cy")])
+    group.push(chef("Ann"))
+    june = YearMonth { year: 2027, month: 6 }
+    group[0].client.send(Server.conflicts.declare(group[1].id, :other, ""))
+    run_draw(june)
+    group[0].client.send(Server.conflicts.take_back(group[1].id))
+    pair = copy pairs(group)[0]
+    inspection = logbook.Inspection {
+      ..cast.inspection([(:pests, :major), (:staff, :minor)]),
+      visited_on: day("2027-06-04"),
+    }
+
+    pair.visitor.client.send(Server.logbook.log_inspection(june, pair.host.id, inspection))
+
+    reader = bystander(group, pair).client
+    tab = reader.open_tab("/rounds/2027-06")
+    expect tab.texts(css("tbody td")) == [
+      "Ann's Kitchen", "1", "1", "0", "Bo's Kitchen", "3", "2–4", "1", "Cy's Kitchen", "3", "5–7",
+      "0",
+    ]
+
+    seed = copy (reader.send(Server.archive.record(june)).opened else never).seed
+    expect tab.texts(css(".ticket")) == ["Lot {drum.draw(seed, [1, 3, 3])[0].lot} of 7"]
+    expect tab.texts(css(".facts code")) == [drum.seal(seed, [1, 3, 3])]
+    expect tab.texts(css(".procedure h3")) == ["{pair.host.name}'s Kitchen"]
+    expect tab.texts(css(".procedure p"))
+      == ["{pair.visitor.name} called on Jun 4, and recorded 2 findings."]
+    expect pair.host.client.open_tab("/rounds/2027-06", browser: "host's")
+      .is_visible("Read the report")
+  })
+}
+
+test "everyone can see that a kitchen shed its visitor, and then didn't let the next in" {
+  play(() => {
+    group = chefs(3)
+    run_draw(march)
+    first = copy pairs(group)[0]
+    first.host.client.send(Server.conflicts.declare(first.visitor.id, :other, ""))
+    second = copy pairs(group)[0].visitor
+    second.client.send(Server.logbook.log_no_entry(march, first.host.id, day("2027-03-01"), "Shut"))
+    expect first.visitor.client.open_tab("/rounds/2027-03").texts(css(".procedure p")) == [
+      "{second.name} called on Mar 1, and couldn't get in.",
+      "The kitchen declared a conflict with its visitor, so the visit was passed on.",
+    ]
+  })
+}
+
+test "the list has the newest round first, and an older one can still be sealed" {
+  play(() => {
+    var group = chefs(3)
+    expect group[0].client.send(Server.archive.record(march)) fails e
+      and e.message == "That round hasn't been drawn."
+    run_draw(march)
+    group = days_later(31, group)
+    run_draw(april)
+    inspect(pairs(group).first_where(it => it.month == april) else never, [])
+    tab = group[0].client.open_tab("/rounds")
+    expect tab.texts(css(".round h2")) == ["April 2027", "March 2027"]
+    expect tab.texts(css(".stamp")) == ["Finished", "Sealed"]
+    expect group[0].client.send(Server.archive.record(march)).opened is none
+  })
+}
