@@ -30,6 +30,7 @@ pub data Person {
   key id: Text,
   name: Text,
   email: Text,
+  kitchen: Text?,
   role: Role,
   is_invited: Bool,
   is_disabled: Bool,
@@ -41,6 +42,7 @@ export query list(staff: Staff) -> List<Person> {
     id: member.id,
     name: database.state().member_name(member.id),
     email: member.name,
+    kitchen: database.state().kitchens.get(member.id)?.details.name,
     role: roles.with_rank(member.role),
     is_invited: member.invited,
     is_disabled: member.disabled,

@@ -8,6 +8,7 @@ import ./conflicts_screen
 import ./findings_screen
 import ./home_screen
 import ./kitchen_screen
+import ./members_screen
 import ./odds_screen
 import ./people_screen
 import ./record_screen

@@ -46,6 +46,9 @@ pub view Shell(children: view()) in Layout {
           "Conflicts"
         </a>
         <a href="/rounds" aria-current={current_if("rounds")}><Icon name={icons.mails}/>"Rounds"</a>
+        <a href="/members" aria-current={current_if("members")}>
+          <Icon name={icons.users}/>"Members"
+        </a>
       </nav>
       <div class="row account">
         <a href="/account" aria-label="Your account">

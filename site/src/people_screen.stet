@@ -32,7 +32,9 @@ view PeopleScreen() at "/people" in Shell {
 
 view PersonRow(person: Person) {
   <li tabindex="-1">
-    <div>{person.name} <small>{person.email}</small></div>
+    <div>
+      {person.name} <small>"{person.email} · {person.kitchen else "no kitchen yet"}"</small>
+    </div>
     if person.role is :coordinator { <span class="badge primary">"Coordinator"</span> }
     if person.is_invited { <span class="badge">"Invited"</span> }
     if person.is_disabled { <span class="badge warning">"Disabled"</span> }
