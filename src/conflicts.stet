@@ -39,10 +39,10 @@ export mutation declare(
   }
 
   db.conflicts.insert((tx.user_id, kitchen_id), Private(tx.user_id, Reason { tie, note }))
-  staffing.settle(edit db, calendar.today(zone, tx.now))
+  staffing.settle(edit db, edit tx, calendar.today(zone, tx.now))
 }
 
 export mutation take_back(zone: ServerZone, edit db: State, edit tx: Tx, kitchen_id: Text) {
   db.conflicts.remove((tx.user_id, kitchen_id))
-  staffing.settle(edit db, calendar.today(zone, tx.now))
+  staffing.settle(edit db, edit tx, calendar.today(zone, tx.now))
 }

@@ -44,6 +44,6 @@ Draw is backend.Change {
     seal = drum.seal(@secrets.seed, lots)
     db.rounds.insert(@month, Round { drawn_on: @today, drawn_by: tx.user_id, entries, seal })
     db.sealed.add_round(@month, @secrets, drawn, @today)
-    staffing.settle_after_draw(edit db, @today)
+    staffing.settle_after_draw(edit db, edit tx, @today)
   }
 }

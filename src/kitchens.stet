@@ -27,7 +27,7 @@ export mutation register(
   check_name_is_free(db, user, details.name)
   today = calendar.today(zone, tx.now)
   db.kitchens.insert(tx.user_id, Kitchen { details, joined_on: today })
-  staffing.settle(edit db, today)
+  staffing.settle(edit db, edit tx, today)
 }
 
 export mutation update(

@@ -26,7 +26,7 @@ export mutation log_inspection(
 ) {
   Inspection { visited_on, answers, summary } = inspection
   entry = LogEntry { month, kitchen_id, visited_on, outcome: :inspected(answers), summary }
-  log(user, edit db, entry, calendar.today(zone, tx.now))
+  log(user, edit db, edit tx, entry, calendar.today(zone, tx.now))
 }
 
 // For a kitchen that turned its visitor away, or has closed down. It goes on counting as unvisited.
@@ -41,7 +41,7 @@ export mutation log_no_entry(
   reason: Explanation,
 ) {
   entry = LogEntry { month, kitchen_id, visited_on, outcome: :no_entry, summary: reason }
-  log(user, edit db, entry, calendar.today(zone, tx.now))
+  log(user, edit db, edit tx, entry, calendar.today(zone, tx.now))
 }
 
 data LogEntry {
@@ -52,7 +52,7 @@ data LogEntry {
   summary: Remark,
 }
 
-fn log(user: User, edit db: State, entry: LogEntry, today: Date) {
+fn log(user: User, edit db: State, edit tx: Tx, entry: LogEntry, today: Date) {
   LogEntry { month, kitchen_id, visited_on, outcome, summary } = entry
   visit = access.assignment(db, user, month, kitchen_id)
   if visited_on > today {
@@ -66,7 +66,7 @@ fn log(user: User, edit db: State, entry: LogEntry, today: Date) {
   report = Report { visitor_id: user.id, visited_on, outcome, summary, handovers: visit.handovers }
   db.reports.insert((month, kitchen_id), report)
   db.sealed.close(month, kitchen_id)
-  staffing.settle(edit db, today)
+  staffing.settle(edit db, edit tx, today)
 }
 
 pub data ReportSheet {

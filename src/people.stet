@@ -94,5 +94,5 @@ export mutation set_disabled(
   }
 
   _ = db.kitchens.update(id, kitchen => { kitchen.has_left = is_disabled })
-  staffing.settle(edit db, calendar.today(zone, tx.now))
+  staffing.settle(edit db, edit tx, calendar.today(zone, tx.now))
 }

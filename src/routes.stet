@@ -10,6 +10,7 @@ import ./draw
 import ./findings
 import ./kitchens
 import ./logbook
+import ./notices
 import ./odds
 import ./people
 import ./reset
@@ -41,6 +42,7 @@ pub fn add(edit router: backend.Router) {
   visits.add_routes(edit router)
   backend.add_sign_out(edit router, database)
   router.background(() => account_mail.send_links(database))
+  router.background(() => notices.send())
 }
 
 // Says who sent each request.

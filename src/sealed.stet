@@ -51,10 +51,13 @@ pub fn Sealed.add_round(edit self, month: YearMonth, secrets: Secrets, drawn: [T
 // had been passed over for a conflict.
 pub data Secrets { seed: Text, tiebreak: Text }
 
-// Replaces each visitor who may no longer go, and finds one for each visit that has none.
-pub fn Sealed.settle(edit self, group: Group, today: Date) {
-  due_on = today.plus_days(days_to_visit) else today
-  @replace(pairing.settle(@visits.all().values(), group, due_on))
+// Replaces each visitor who may no longer go, and finds one for each visit that has none. It
+// returns the new visitors, but not where they're going.
+pub fn Sealed.settle(edit self, group: Group, today: Date) -> List<Text> {
+  before = @visits.all().values()
+  after = pairing.settle(before, group, today.plus_days(days_to_visit) else today)
+  @replace(after)
+  after.filter(visit => not before.has(visit)).filter_map(visit => copy visit.visitor_id)
 }
 
 pub fn Sealed.withdraw_from(edit self, visit: Visit) { @replace([visit.handed_over(:withdrew)]) }

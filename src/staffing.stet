@@ -1,17 +1,21 @@
 // Keeps the sealed visits staffed. Each mutation that changes who may visit whom ends with
 // `settle`.
 import time { Date }
+import server/backend { Tx }
+import ./notices
 import ./pairing { Audit, Group }
 import ./state { State }
 
-pub fn settle(edit db: State, today: Date) { db.sealed.settle(group_of(db), today) }
+pub fn settle(edit db: State, edit tx: Tx, today: Date) {
+  for chef_id in db.sealed.settle(group_of(db), today) { notices.tell_visitor(edit tx, chef_id) }
+}
 
 // Each draw also moves along the earlier visits that have stalled.
-pub fn settle_after_draw(edit db: State, today: Date) {
+pub fn settle_after_draw(edit db: State, edit tx: Tx, today: Date) {
   db.sealed.release_overdue(today)
-  settle(edit db, today)
+  settle(edit db, edit tx, today)
   db.sealed.forget_excuses()
-  settle(edit db, today)
+  settle(edit db, edit tx, today)
 }
 
 fn group_of(db: State) -> Group {

@@ -69,5 +69,5 @@ export mutation withdraw(
   kitchen_id: Text,
 ) {
   db.sealed.withdraw_from(access.assignment(db, user, month, kitchen_id))
-  staffing.settle(edit db, calendar.today(zone, tx.now))
+  staffing.settle(edit db, edit tx, calendar.today(zone, tx.now))
 }

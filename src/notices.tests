@@ -1,0 +1,26 @@
+import server/scenarios { Checkpoint, checkpoint, wait }
+import ./cast { Chef, bystander, chefs, march, pairs, run_draw, withdraw_from }
+import ./main { play }
+
+fn mail_to(chef: Chef, since: Checkpoint) -> List<Text> {
+  since.outgoing_calls("MAIL {chef.name}@example.com").map(mail => copy mail.body)
+}
+
+test "each new visitor gets one mail, which doesn't say where, and the kitchen gets none"
+    with scenarios {
+  play(() => {
+    group = chefs(3)
+    since = checkpoint()
+    run_draw(march)
+    wait(10s)
+    pair = copy pairs(group)[0]
+    replacement = bystander(group, pair)
+    expect mail_to(pair.visitor, since).size == 1 and mail_to(replacement, since).is_empty()
+    expect not mail_to(pair.visitor, since)[0].contains(pair.host.name)
+
+    withdraw_from(pair)
+    wait(10s)
+    expect mail_to(pair.visitor, since).size == 1 and mail_to(replacement, since).size == 1
+    expect mail_to(pair.host, since).is_empty()
+  })
+}
