@@ -7,19 +7,29 @@
   --radius: 4px;
   --font-heading: "Avenir Next Condensed", "Roboto Condensed", "Arial Narrow", "Liberation Sans Narrow", sans-serif;
   --font-typed: ui-monospace, "SF Mono", Menlo, Consolas, "Liberation Mono", monospace;
-  --paper: light-dark(#faf6ee, #1a1714);
+  --font-size: 15px;
+  --background: light-dark(#faf6ee, #171412);
+  --sidebar: light-dark(#f1eadb, #1f1b18);
   --good: light-dark(#25683c, #7fcf98);
 }
 
-body { background: var(--paper) }
 main.flow { max-width: 60rem }
-h1 { font-size: 2.25rem; font-weight: 700; letter-spacing: 0; line-height: 1.1 }
-h2 { font-size: 1.4rem; font-weight: 700; letter-spacing: 0 }
-h3 { font-size: 1.25rem; font-weight: 700; letter-spacing: 0 }
+h1, h2, h3 { font-family: var(--font-heading); font-weight: 700; letter-spacing: 0 }
+h1 { font-size: 2.25rem; line-height: 1.1 }
+h2 { font-size: 1.5rem }
+h3 { font-size: 1.35rem }
 h1, h2, h3, p, li, dd { overflow-wrap: anywhere }
+.alert { max-width: none }
+.columns { align-items: start }
+p.empty { max-width: none; padding-block: 1.5rem; border: 1px dashed var(--border) }
+.list > li { flex-wrap: wrap }
+.list > li > div { flex: 1 1 13rem }
+.list small { white-space: normal }
+
+/* These are spaced by their own gaps. */
+:is(.plate, .assignment, .assignment > div, .finding, .note, .round > div, .procedure fieldset, blockquote) > * { margin-block: 0 }
 
 .brand { font-family: var(--font-heading); font-size: 1.3rem; font-weight: 700; text-transform: uppercase }
-.brand svg { color: var(--primary-text) }
 .account a { display: flex; align-items: center; gap: .5rem; color: inherit; text-decoration: none }
 
 .eyebrow {
@@ -33,7 +43,8 @@ h1, h2, h3, p, li, dd { overflow-wrap: anywhere }
   padding: .75rem 1rem; border-inline-start: 4px solid var(--primary);
   background: color-mix(in oklab, var(--primary) 8%, transparent);
 }
-.note > p { flex: 1 1 18rem }
+.note > p { flex: 1 1 18rem; max-width: none }
+.note .button { background: var(--card) }
 
 /* ## Signing in */
 
@@ -57,7 +68,7 @@ h1, h2, h3, p, li, dd { overflow-wrap: anywhere }
 
 .plate { display: grid; gap: 1rem; border-top: 6px solid var(--foreground) }
 .plate > header { display: flex; flex-wrap: wrap; align-items: center; justify-content: space-between; gap: 1rem }
-.plate h1 { font-size: 3rem; text-transform: uppercase }
+.plate h1 { font-size: clamp(2rem, 8vw, 3rem); text-transform: uppercase }
 .plate > p { max-width: 42rem }
 
 .stamp {
@@ -71,10 +82,11 @@ h1, h2, h3, p, li, dd { overflow-wrap: anywhere }
 .envelopes span { display: flex; color: var(--primary-text) }
 .envelopes span.opened { color: var(--good) }
 .envelopes svg { width: 2rem; height: 2rem; stroke-width: 1.5 }
-.envelopes p { margin-inline-start: .4rem; font-weight: 600 }
+.envelopes p { margin: 0; margin-inline-start: .4rem; font-weight: 600 }
 
 .round { display: flex; flex-wrap: wrap; align-items: center; gap: 1rem 2rem; color: inherit; text-decoration: none }
 .round:hover { border-color: var(--foreground) }
+.round .stamp { min-width: 8.5rem; text-align: center }
 .round > :first-child { flex: 1 1 14rem }
 
 .names { columns: 14rem; padding: 0; list-style: none }
@@ -84,6 +96,10 @@ code { overflow-wrap: anywhere }
 
 .assignment { display: flex; flex-wrap: wrap; align-items: center; gap: 1rem; border: 2px dashed var(--primary) }
 .assignment > div { display: grid; flex: 1 1 16rem; gap: .2rem }
+
+.stats { margin-top: 2rem }
+.stats dt a { color: inherit }
+.stats dd:first-of-type { font-size: 2.5rem; line-height: 1.1 }
 
 .facts { display: grid; grid-template-columns: repeat(auto-fit, minmax(min(12rem, 100%), 1fr)); gap: 1rem 2rem }
 .facts dt { color: var(--muted-foreground); font: 600 .7rem/1.6 var(--font-typed); letter-spacing: .08em; text-transform: uppercase }
@@ -99,17 +115,18 @@ code { overflow-wrap: anywhere }
 .procedure > li::before {
   counter-increment: step; content: counter(step);
   display: grid; place-items: center; width: 2.25rem; height: 2.25rem;
-  background: var(--foreground); color: var(--paper); font: 700 1.1rem var(--font-typed);
+  background: var(--foreground); color: var(--background); font: 700 1.1rem var(--font-typed);
 }
 .procedure.compact > li { grid-template-columns: 2.25rem minmax(0, 1fr); padding-block: .9rem }
 
 .procedure .stack { --gap: .5rem }
 .procedure output { font: 700 1.4rem/2.25rem var(--font-typed); text-align: end; white-space: nowrap }
 .procedure > li:last-child > output { height: fit-content; padding-inline: .6rem; background: var(--primary); color: var(--primary-foreground) }
-.procedure h2, .procedure h3 { line-height: 2.25rem }
+.procedure :is(h2, h3) { padding-top: .25rem; line-height: 1.15 }
 
 .charge { display: flex; align-items: center; gap: .6rem; max-width: 28rem }
-.charge b { margin-inline-start: auto; font-family: var(--font-typed) }
+.charge .badge { justify-content: center; min-width: 4.2rem }
+.charge b { flex: none; margin-inline-start: auto; font-family: var(--font-typed) }
 
 figure { display: grid; gap: .75rem; margin: 0; padding: 1rem; border: 1px solid var(--border); background: var(--card) }
 figcaption { display: flex; flex-wrap: wrap; gap: .25rem 1rem; color: var(--muted-foreground); font-size: .85rem }
@@ -130,10 +147,13 @@ figure .other { border-color: color-mix(in oklab, var(--foreground) 30%, transpa
 
 /* ## The inspection sheet */
 
+.sheet { max-width: none }
 .legend { display: flex; flex-wrap: wrap; gap: .4rem 1.5rem; padding: 0; list-style: none; color: var(--muted-foreground) }
 .legend li { display: flex; align-items: center; gap: .5rem; margin: 0 }
-.procedure fieldset { display: grid; gap: .5rem; min-width: 0; margin: 0; padding: 0; border: 0 }
-.procedure legend { margin: 0; padding: 0 }
+.procedure fieldset { display: flex; flex-wrap: wrap; align-items: start; gap: .5rem 1.5rem; min-width: 0; margin: 0; padding: 0; border: 0 }
+.procedure fieldset > :first-child { flex: 1 1 14rem }
+.procedure fieldset > :nth-child(n + 3) { flex-basis: 100% }
+.procedure fieldset p { margin: 0 }
 .grades { display: flex; flex-wrap: wrap; gap: .4rem }
 .grades label {
   --tone: var(--foreground);
@@ -144,19 +164,26 @@ figure .other { border-color: color-mix(in oklab, var(--foreground) 30%, transpa
 .grades .grade-minor, .grades .grade-major { --tone: var(--warning) }
 .grades .grade-critical { --tone: var(--destructive) }
 .grades label:has(:checked) { border-color: var(--tone); background: color-mix(in oklab, var(--tone) 14%, var(--card)); font-weight: 600 }
+@media (width < 40rem) {
+  .grades { flex: 1 1 100%; flex-wrap: nowrap; gap: .25rem }
+  .grades label { flex: 1; flex-direction: column; gap: .15rem; padding: .4rem 0; font-size: .85rem }
+}
 .closing { display: grid; grid-template-columns: repeat(auto-fit, minmax(min(16rem, 100%), 1fr)); gap: 1rem; align-items: start }
 footer output { flex: 1 1 16rem; color: var(--muted-foreground) }
 
 /* ## Findings */
 
 .finding { display: grid; gap: .5rem }
+.finding h3 { margin-inline-end: auto }
 .finding > header { display: flex; align-items: center; gap: .6rem }
-.cost { margin-inline-start: auto; font: 700 1rem var(--font-typed); white-space: nowrap }
+.cost { font: 700 1rem var(--font-typed); white-space: nowrap }
 blockquote { margin: 0; padding-inline-start: .8rem; border-inline-start: 3px solid var(--border); color: inherit }
 blockquote p { white-space: pre-line }
-.reply { display: flex; flex-wrap: wrap; align-items: end; gap: .5rem }
+.reply { display: flex; flex-wrap: wrap; gap: .5rem; max-width: none; padding-top: .4rem }
+.reply > button { align-self: end }
 .reply > div { flex: 1 1 16rem }
 
 /* ## Accounts */
 
-.invitation { grid-template-columns: repeat(auto-fit, minmax(min(13rem, 100%), 1fr)); align-items: end }
+.invitation > button { align-self: end }
+.invitation { max-width: none; grid-template-columns: repeat(auto-fit, minmax(min(13rem, 100%), 1fr)); align-items: end }

@@ -152,8 +152,9 @@ test "a sheet isn't logged with a gap, a bare finding or a day that hasn't come"
     run_draw(march)
     tab = open_sheet(pairs(group)[0])
     tab.click("Staff: Pass")
-    tab.click("Log this visit")
-    expect tab.has_text(css("output"), "1 of 10 answered") and pairs(group).size == 1
+    tab.click("Cold storage: N/A")
+    expect tab.is_visible("2 of 10 answered, with 0 findings. Next: Cooking and cooling.")
+    expect tab.is_disabled("Log this visit")
 
     pass_everything(tab)
     tab.click("Staff: Minor")

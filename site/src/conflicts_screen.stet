@@ -30,7 +30,7 @@ view ConflictsScreen() at "/conflicts" in Shell {
       </p>
     </section>
     <section>
-      <h2>"Declare another"</h2>
+      <h2>"Declare a conflict"</h2>
       if @undeclared.is_empty() {
         <p class="empty">"There's no other kitchen to name."</p>
       } else {

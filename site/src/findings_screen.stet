@@ -2,12 +2,14 @@
 import locale
 import extra/data_table
 import ../../src/findings
+import ../../src/kitchens
 import ../../src/logbook { ReportLine }
 import ./finding_card { FindingList }
 import ./layout { Shell }
 
 view FindingsScreen() at "/findings" in Shell {
   live to_do = await Server.findings.to_do()
+  live kitchen = await Server.kitchens.mine()
   live reports = await Server.logbook.reports()
 
   <title>"Findings"</title>
@@ -21,11 +23,16 @@ view FindingsScreen() at "/findings" in Shell {
       <FindingList cards={@to_do.to_review}/>
     </section>
   }
-  <section id="own">
-    <h2>"Unfixed in your kitchen"</h2>
-    if @to_do.own.is_empty() { <p class="empty">"There's nothing to fix."</p> }
-    <FindingList cards={@to_do.own}/>
-  </section>
+  if @kitchen is not none {
+    <section id="own">
+      <h2>"Unfixed in your kitchen"</h2>
+      if @to_do.own.is_empty() {
+        <p class="empty">"There's nothing to fix."</p>
+      } else {
+        <FindingList cards={@to_do.own}/>
+      }
+    </section>
+  }
   <section>
     <h2>"Reports that you can read"</h2>
     <ReportTable reports={@reports}/>

@@ -7,6 +7,7 @@ import ../../src/rounds
 import ../../src/visits { Assignment }
 import ./layout { Shell }
 import ./round_plate { RoundPlate }
+import ./welcome { Outline }
 import ./wording { lot_count, month_and_year, percent }
 
 view Home() at "/" in Shell {
@@ -42,6 +43,10 @@ view Home() at "/" in Shell {
     </section>
   }
   <Gauges odds={@worksheet?.next} to_do={@to_do}/>
+  if @worksheet is none {
+    <h2>"How it works"</h2>
+    <Outline/>
+  }
 }
 
 view Gauges(odds: Odds?, to_do: ToDo) {

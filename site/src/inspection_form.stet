@@ -19,8 +19,11 @@ pub view InspectionForm(briefing: Briefing) {
 
   live grades = @draft.answers.filter_map(answer => answer.grade.value())
   live faults = @grades.filter_map(grade => grade.severity)
+  live unanswered =
+    @draft.answers.first_where(answer => answer.grade.value() is none)?.question.value()
 
   <form
+    class="sheet"
     edits={edit @draft}
     key={1}
     on.submit={
@@ -50,9 +53,14 @@ pub view InspectionForm(briefing: Briefing) {
     <drafts.Autosave name="inspection"/>
     <footer>
       <output>
-        "{@grades.size} of {Question.all.size} answered, with {@faults.size.with_noun("finding", "findings")}. A report can't be changed once it's logged."
+        "{@grades.size} of {Question.all.size} answered, with {@faults.size.with_noun("finding", "findings")}. "
+        if @unanswered is some(question) {
+          "Next: {question.title}."
+        } else {
+          "A report can't be changed once it's logged."
+        }
       </output>
-      <button class="primary">"Log this visit"</button>
+      <button class="primary" disabled={@unanswered is not none}>"Log this visit"</button>
     </footer>
   </form>
 }
@@ -61,9 +69,8 @@ view AnswerFields(question: Question, edit answer: Draft<Answer>) {
   live is_fault = @answer.grade.value()?.severity is not none
 
   <li>
-    <fieldset>
-      <legend><strong>{question.title}</strong></legend>
-      <p class="muted">{question.prompt}</p>
+    <fieldset aria-label={question.title}>
+      <div><strong>{question.title}</strong> <p class="muted">{question.prompt}</p></div>
       <div class="grades">
         for grade in Grade.all key grade {
           <label class="grade-{grade.name}">

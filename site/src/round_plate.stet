@@ -29,7 +29,7 @@ view Drawn(round: Summary) {
   <p>
     "Drawn on {locale.date(round.drawn_on, :long)}, from {round.kitchens} kitchens. "
     if round.logged < round.visits {
-      "Any of them could be next, so keep yours ready. Only a visit's own chef knows where it's going, and the coordinator doesn't."
+      "Any of them could be next, so keep yours ready. Each visitor knows only their own visit, and the coordinator is told nothing."
     } else {
       "Every visit has been made, so the seal is broken and anyone can check the draw."
     }

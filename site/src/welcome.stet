@@ -7,13 +7,17 @@ pub view Welcome() {
     <div class="stack">
       <p class="eyebrow"><Icon name={icons.chef_hat}/>"Owners' workshop manual"</p>
       <h1>"Surprise Kitchen Audit Draw"</h1>
-      <ol class="outline">
-        <li>"Every kitchen holds at least one lot."</li>
-        <li>"Once a month, a sealed draw picks who is visited and who visits."</li>
-        <li>"Nobody chooses, and nobody is warned."</li>
-        <li>"When the visits are done, anyone can check the draw."</li>
-      </ol>
+      <Outline/>
     </div>
     <SignInForm/>
   </main>
+}
+
+pub view Outline() {
+  <ol class="outline">
+    <li>"Every kitchen holds at least one lot."</li>
+    <li>"Each month, a sealed draw picks who is visited, and by whom."</li>
+    <li>"Nobody chooses, and nobody is warned."</li>
+    <li>"When the visits are done, anyone can check the draw."</li>
+  </ol>
 }
