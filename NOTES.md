@@ -37,6 +37,7 @@
 - A draw needs three kitchens, and can only be made in its own month. A month that's missed is skipped.
 - A visitor has 21 days. A late one can still log the visit until the next draw, which passes it to another chef.
 - A visit goes to a chef with the fewest visits to make, and chance decides between equals.
+- While a kitchen waits for its visit, its chef isn't sent to anyone who has held that visit, even if they've since lost it.
 - A visit that nobody may make waits until somebody can. Those who withdrew from it are asked again at the next draw.
 - A kitchen that's still waiting for a visit can be drawn again, since leaving it out would tell it so.
 - A disabled member's assignments go to others, but a visit to their kitchen stands.

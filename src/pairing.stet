@@ -12,7 +12,8 @@ pub data Visit {
 
   // A secret that decides between equal candidates, so that withdrawing never shuffles them anew.
   tiebreak: Text,
-  excused: List<Text> = [],  // These have stood down, and aren't asked again for now.
+  former_visitors: List<Text> = [],
+  excused: List<Text> = [],  // Those of them who stood down, and aren't asked again for now.
   handovers: List<Handover> = [],
 } where visitor_id != some(kitchen_id)
 
@@ -84,8 +85,10 @@ pub fn Visit.handed_over(self, why: Handover) -> Visit {
   claim result.month == @month and result.kitchen_id == @kitchen_id and result.visitor_id is none
 
   var visit = Visit { ..self, visitor_id: none }
+  chef = @visitor_id else return visit
   visit.handovers.push(why)
-  if why is :withdrew | :overdue and @visitor_id is some(chef) { visit.excused.push(chef) }
+  if not @former_visitors.has(chef) { visit.former_visitors.push(chef) }
+  if why is :withdrew | :overdue { visit.excused.push(chef) }
   visit
 }
 
@@ -122,7 +125,13 @@ fn may_take(chef: Str, visit: Visit, visits: [Visit], group: Group) -> Bool {
     and not group.conflicts.has((chef, host))
     and not group.conflicts.has((host, chef))
     and not group.audits.has(Audit { month: visit.month, visitor_id: host, kitchen_id: chef })
-    and not visits.any(other => other.kitchen_id == chef and other.visitor_id == host)
+    and not visits.any(other => other.kitchen_id == chef and other.has_been_given_to(host))
+}
+
+// A former visitor counts too. Otherwise a kitchen could shed its visitor by a passing conflict, be
+// sent to that chef the moment that it took the conflict back, and so learn that it had been drawn.
+fn Visit.has_been_given_to(self, chef: Str) -> Bool {
+  @visitor_id == chef or @former_visitors.has(chef)
 }
 
 fn workload(chef: Str, visits: [Visit]) -> Int { visits.count(visit => visit.visitor_id == chef) }

@@ -58,6 +58,20 @@ test "a visitor who stands down or is barred is replaced, and the reason is kept
   }
 }
 
+test "a passing conflict doesn't win a drawn kitchen an assignment that would give it away" {
+  // Only Ann may visit Bo, but Bo is to visit Ann.
+  everyone: List<Text> = ["ann", "bo", "cy"]
+  before = [Visit { ..waiting("ann"), visitor_id: "bo" }, waiting("bo")]
+  declared = settle(before, group_of(everyone, [("bo", "cy"), ("ann", "bo")]), due)
+  expect visitors(settle(declared, group_of(everyone, [("bo", "cy")]), due)) == ["cy", "nobody"]
+}
+
+test "a passing conflict doesn't leave a kitchen with no visitor" {
+  before = [Visit { ..waiting("ann"), visitor_id: "bo" }]
+  declared = settle(before, group_of(["ann", "bo"], [("ann", "bo")]), due)
+  expect visitors(settle(declared, group_of(["ann", "bo"]), due)) == ["bo"]
+}
+
 // The most of these kitchens that could have visitors, found by trying every pairing.
 fn most_visits(kitchens: [Text], group: Group, sent: [(Text, Text)]) -> Int {
   host = kitchens.first() else return 0

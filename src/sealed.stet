@@ -74,7 +74,7 @@ pub fn Sealed.release_overdue(edit self, today: Date) {
 // Lets those who stood down from a visit be asked again, if nobody else could take it.
 pub fn Sealed.forget_excuses(edit self) {
   waiting = @visits.all().values().filter(visit => visit.visitor_id is none)
-  @replace(waiting.map(visit => Visit { ..visit, excused: [] }))
+  @replace(waiting.map(visit => Visit { ..visit, former_visitors: [], excused: [] }))
 }
 
 // Saves new versions of visits that are already here.
