@@ -22,7 +22,7 @@ import ./state { database }
 claim never uses private_rows.read_as except [access.own_conflicts]
 
 // Nothing else can read a sealed visit.
-claim never uses sealed.Sealed.assignments except [access.assignments, state.State.rules]
+claim never uses sealed.Sealed.assignments except [access.assignments]
 
 fn main() {
   system.private_file_modes()  // so that this machine's other users can't read what it saves

@@ -1,9 +1,11 @@
 // What must stay secret: the visits that haven't been logged, and the rounds' seeds. These tables
 // are private to this module, so its few functions are the only ways to them.
 import time { Date, YearMonth }
+import server/saved_state { Tx }
 import server/store
 import ./pairing
 import ./pairing { Group, Visit }
+import ./state { State }
 
 // How long a visitor has, from the day that they're given a visit.
 const days_to_visit = 21
@@ -88,36 +90,59 @@ fn Sealed.replace(edit self, visits: [Visit]) {
 // ## Rules
 // `State.rules` asks these after every change.
 
-// A visit appears only when its round is drawn, and stays with the same kitchen until it's logged.
-pub fn Sealed.keeps_drawn_kitchens(
-  self,
-  before: Sealed,
-  is_new_round: fn(YearMonth) -> Bool,
-  is_logged: fn(YearMonth, Text) -> Bool,
-) -> Bool {
-  @visits.all_changes(before.visits, (key, old_visit, new_visit) => {
-    visit = new_visit else return is_logged(key.0, key.1)
-    key == (visit.month, visit.kitchen_id) and (old_visit is not none or is_new_round(visit.month))
+pub fn seeds_are_kept(before: State, after: State) -> Bool {
+  after.sealed.seeds.all_old_rows(before.sealed.seeds, _ => false)
+}
+
+// A visit appears only when its round is drawn, and goes only when its own visitor logs it.
+pub fn kitchens_stay_drawn(before: State, after: State) -> Bool {
+  after.sealed.visits.all_changes(before.sealed.visits, (key, old_visit, new_visit) => {
+    match (old_visit, new_visit) {
+      (none, _) => after.rounds.has(key.0) and not before.rounds.has(key.0)
+      (some(_), none) => after.reports.has(key)
+      (some(_), some(_)) => true
+    }
   })
 }
 
-// Whether `may_lose` is true of each visitor who no longer has a visit that they had.
-pub fn Sealed.all_lost_visits(self, before: Sealed, may_lose: fn(Text, Visit) -> Bool) -> Bool {
-  @visits.all_changes(before.visits, (_, old_visit, new_visit) => {
+pub fn visits_keep_their_kitchens(before: State, after: State) -> Bool {
+  after.sealed.visits.all_changes(before.sealed.visits, (key, _, new_visit) => {
+    visit = new_visit else return true
+    key == (visit.month, visit.kitchen_id)
+  })
+}
+
+pub fn only_visitors_log(before: State, after: State, user_id: Str) -> Bool {
+  after.reports.all_changes(before.reports, (key, _, _) => {
+    before.sealed.visits.get(key)?.visitor_id == user_id and not after.sealed.visits.has(key)
+  })
+}
+
+pub fn visitors_have_no_conflicts(db: State) -> Bool {
+  db.sealed.pairs().all(((visitor_id, kitchen_id)) => not db.has_conflict(visitor_id, kitchen_id))
+}
+
+pub fn visitors_are_not_swapped(db: State) -> Bool {
+  pairs = db.sealed.pairs()
+  pairs.all(((visitor_id, kitchen_id)) => not pairs.has((kitchen_id, visitor_id)))
+}
+
+// A late visitor is replaced at a draw. The rules don't know the time zone, so they allow for a
+// day's difference.
+pub fn visitors_lose_visits_only_for_cause(before: State, after: State, tx: Tx) -> Bool {
+  is_draw = after.rounds.size() > before.rounds.size()
+  after.sealed.visits.all_changes(before.sealed.visits, (_, old_visit, new_visit) => {
     visit = old_visit else return true
     visitor_id = visit.visitor_id else return true
-    new_visit?.visitor_id == visitor_id or may_lose(visitor_id, visit)
+    new_visit?.visitor_id == visitor_id
+      or visitor_id == tx.user_id
+      or after.has_conflict(visitor_id, visit.kitchen_id)
+      or after.kitchens.get(visitor_id)?.has_left == true
+      or (is_draw and visit.due_on <= time.date(tx.now))
   })
 }
 
-pub fn Sealed.keeps_seeds(self, before: Sealed) -> Bool {
-  @seeds.all_old_rows(before.seeds, _ => false)
-}
-
-// Whether `is_allowed` is true of each visitor and the kitchen that they're to visit.
-pub fn Sealed.all_pairs(self, is_allowed: fn(Text, Text) -> Bool) -> Bool {
-  @visits.all().values().all(visit => {
-    visitor_id = visit.visitor_id else return true
-    is_allowed(visitor_id, visit.kitchen_id)
-  })
+// Each visitor, and the kitchen that they're to visit.
+fn Sealed.pairs(self) -> List<(Text, Text)> {
+  @visits.all().values().filter_map(visit => (copy (try visit.visitor_id), copy visit.kitchen_id))
 }

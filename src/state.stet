@@ -12,6 +12,8 @@ import ../share/drum { Lots }
 import ../share/handovers { Handover }
 import ../share/ties { Tie }
 import ./roles { Role }
+import ./rules
+import ./sealed
 import ./sealed { Sealed }
 
 // A form shows the message that follows each `where`.
@@ -35,8 +37,7 @@ pub data Reason { tie: Tie, note: Remark }
 // A kitchen as it stood when the drum was filled.
 pub data Entry { kitchen_id: Text, lots: Lots, conflict_count: Int }
 
-// What may be known of a round while it's sealed. None of it depends on who was drawn, but the
-// seal.
+// What may be known of a round while it's sealed. Only the seal depends on who was drawn.
 pub data Round { drawn_on: Date, drawn_by: Text, entries: List<Entry>, seal: Text }
 
 pub data Answer { key question: Question, grade: Grade, note: Remark = "" }
@@ -139,120 +140,75 @@ pub State is saved_state.Stored {
   staff_role = Role.coordinator.rank()  // The lowest rank for an export that takes `Staff`.
 
   // This runs after every change, whichever mutation, job or sign-up made it. If a rule is broken,
-  // nothing is saved. state.tests tries to break each one.
+  // nothing is saved. state.tests and sealed.tests try to break each one.
   fn rules(before: State, after: State, edit tx: saved_state.Tx) {
-    State { names, kitchens, conflicts, rounds, sealed, reports, fixes } = after
+    // A new table won't compile until it's listed here, which is a reminder to give it a rule.
+    State { names: _, kitchens: _, conflicts: _, rounds: _, sealed: _, reports: _, fixes: _ } =
+      after
     is_coordinator = tx.role >= Role.coordinator.rank()
 
-    only_own_name = names.all_changes(before.names, (member_id, _, _) => member_id == tx.user_id)
-    tx.guard_rule("only a coordinator can set someone else's name", only_own_name or is_coordinator)
+    tx.guard_rule(
+      "only a coordinator can set someone else's name",
+      rules.only_own_name(before, after, tx.user_id) or is_coordinator,
+    )
 
-    only_own_kitchen = kitchens.all_changes(before.kitchens, (id, old_kitchen, new_kitchen) => {
-      id == tx.user_id or old_kitchen?.details == new_kitchen?.details
-    })
-
-    kept_own_kitchen = tx.keeps_rule("only its member describes a kitchen", only_own_kitchen)
-    proved require kept_own_kitchen
-
-    // A kitchen that could register afresh would shed its months unvisited.
-    stays_registered = kitchens.all_changes(before.kitchens, (_, old_kitchen, new_kitchen) => {
-      old_kitchen is none or old_kitchen?.joined_on == new_kitchen?.joined_on
-    })
-
-    kept_registered = tx.keeps_rule("a kitchen keeps the day that it joined", stays_registered)
-    proved require kept_registered
-
-    nobody_leaves = kitchens.all_changes(before.kitchens, (_, old_kitchen, new_kitchen) => {
-      (old_kitchen?.has_left else false) == (new_kitchen?.has_left else false)
-    })
+    kept_kitchens = tx.keeps_rule(
+      "only its member describes a kitchen, and it keeps the day that it joined",
+      rules.only_own_kitchen(before, after, tx.user_id)
+        and rules.kitchens_stay_registered(before, after),
+    )
+    proved require kept_kitchens
 
     kept_in_group = tx.keeps_rule(
       "only a coordinator takes a kitchen out of the group",
-      nobody_leaves or is_coordinator,
+      rules.nobody_leaves_or_returns(before, after) or is_coordinator,
     )
     proved require kept_in_group
 
-    only_own_conflicts = conflicts.all_changes(before.conflicts, (key, _, _) => key.0 == tx.user_id)
-    kept_own_conflicts =
-      tx.keeps_rule("a member declares and takes back only their own conflicts", only_own_conflicts)
-    proved require kept_own_conflicts
+    kept_conflicts = tx.keeps_rule(
+      "a member declares and takes back only their own conflicts",
+      rules.only_own_conflicts(before, after, tx.user_id),
+    )
+    proved require kept_conflicts
 
-    drawn_once =
-      rounds.all_changes(before.rounds, (_, old_round, _) => old_round is none and is_coordinator)
-    kept_drawn_once = tx.keeps_rule(
+    kept_rounds = tx.keeps_rule(
       "a round is drawn once, by a coordinator, and never changed",
-      drawn_once and sealed.keeps_seeds(before.sealed),
+      rules.rounds_are_drawn_once(before, after, is_coordinator)
+        and sealed.seeds_are_kept(before, after),
     )
-    proved require kept_drawn_once
+    proved require kept_rounds
 
-    stays_drawn = sealed.keeps_drawn_kitchens(
-      before.sealed,
-      is_new_round: month => rounds.has(month) and not before.rounds.has(month),
-      is_logged: (month, kitchen_id) => reports.has((month, kitchen_id)),
+    kept_drawn = tx.keeps_rule(
+      "only the draw adds a visit, and only logging it ends it",
+      sealed.kitchens_stay_drawn(before, after),
     )
-
-    kept_drawn =
-      tx.keeps_rule("only the draw adds a visit, and only logging it ends it", stays_drawn)
     proved require kept_drawn
 
-    tx.guard_rule(
-      "nobody is to visit a kitchen that they have a conflict with",
-      sealed.all_pairs((visitor, kitchen) => not after.has_conflict(visitor, kitchen)),
+    kept_reports = tx.keeps_rule(
+      "a report is written once, in its writer's own name",
+      rules.reports_are_written_once(before, after, tx.user_id),
     )
-
-    no_swaps = sealed.all_pairs((visitor, kitchen) => {
-      sealed.all_pairs(
-        (other_visitor, other_kitchen) => other_visitor != kitchen or other_kitchen != visitor
-      )
-    })
-
-    tx.guard_rule("nobody is to visit the person who is to visit them", no_swaps)
-
-    // An overdue visitor is replaced at a draw. The rules don't know the time zone, so they allow a
-    // day's difference.
-    is_draw = rounds.size() > before.rounds.size()
-    only_for_cause = sealed.all_lost_visits(before.sealed, (visitor_id, visit) => {
-      visitor_id == tx.user_id
-        or after.has_conflict(visitor_id, visit.kitchen_id)
-        or kitchens.get(visitor_id)?.has_left == true
-        or (is_draw and visit.due_on <= time.date(tx.now))
-    })
-
-    tx.guard_rule(
-      "a visitor loses a visit only by choice, conflict, leaving or lateness",
-      only_for_cause,
-    )
-
-    logged_once = reports.all_changes(before.reports, (_, old_report, new_report) => {
-      old_report is none and new_report?.visitor_id == tx.user_id
-    })
-
-    kept_logged_once =
-      tx.keeps_rule("a report is written once, in its writer's own name", logged_once)
-    proved require kept_logged_once
-
-    was_sent = reports.all_changes(before.reports, (key, _, _) => {
-      before.sealed.assignments(tx.user_id).any(visit => (visit.month, visit.kitchen_id) == key)
-    })
-
-    tx.guard_rule("only its visitor logs a visit", was_sent)
-
-    no_return_visit = reports.all_changes(before.reports, (key, _, _) => {
-      reports.get((key.0, tx.user_id))?.visitor_id != key.1
-    })
-
-    tx.guard_rule("two chefs never audit each other in the same round", no_return_visit)
-
-    reviewed_by_another = fixes.all_changes(before.fixes, (key, old_fix, new_fix) => {
-      fix = new_fix else return false
-      is_own_kitchen = key.1 == tx.user_id
-      old_fix?.is_signed_off() != true and (fix.review is none) == is_own_kitchen
-    })
+    proved require kept_reports
 
     kept_reviews = tx.keeps_rule(
       "a kitchen reports its own fixes, someone else reviews them, and a sign-off is final",
-      reviewed_by_another,
+      rules.fixes_are_reviewed_by_another(before, after, tx.user_id),
     )
     proved require kept_reviews
+
+    // The code in pairing.stet is proved to choose visitors fairly. These check what's saved.
+    tx.guard_rule("a visit keeps its kitchen", sealed.visits_keep_their_kitchens(before, after))
+    tx.guard_rule("no visitor has a conflict", sealed.visitors_have_no_conflicts(after))
+    tx.guard_rule("nobody is to visit their own visitor", sealed.visitors_are_not_swapped(after))
+    tx.guard_rule(
+      "a visitor loses a visit only by choice, conflict, leaving or lateness",
+      sealed.visitors_lose_visits_only_for_cause(before, after, tx),
+    )
+
+    tx.guard_rule(
+      "only its visitor logs a visit",
+      sealed.only_visitors_log(before, after, tx.user_id),
+    )
+    tx.guard_rule("every audit is impartial", rules.audits_are_impartial(before, after))
   }
 }

@@ -1,7 +1,23 @@
 // These tests break each rule in `State.rules` on purpose. The mutations never do, so nothing else
 // would notice if a rule were weakened or removed.
 
-fn kitchen(name: Name) -> Kitchen {
+import ./cast { april, march }
+
+pub fn round(seal: Str) -> Round {
+  Round { drawn_on: march.first_day(), drawn_by: "admin", entries: [], seal }
+}
+
+pub fn report_by(visitor_id: Str) -> Report {
+  Report {
+    visitor_id,
+    visited_on: march.first_day(),
+    outcome: :no_entry,
+    summary: "",
+    handovers: [],
+  }
+}
+
+pub fn kitchen(name: Name) -> Kitchen {
   Kitchen {
     details: KitchenDetails { name, address: "1 Mill Lane" },
     joined_on: time.Date { year: 2027, month: 1, day: 1 },
@@ -9,11 +25,14 @@ fn kitchen(name: Name) -> Kitchen {
 }
 
 // Returns whether the rules let `user_id` make this edit, starting from a State in which Ann has
-// a kitchen, and a conflict with Di.
+// a kitchen, a conflict with Di, and a report by Bo with one finding fixed.
 fn is_allowed(user_id: Str, role: Int = 0, make_edit: fn(edit State)) -> Bool {
   var before = State {}
   before.kitchens.insert("ann", kitchen("Ann's"))
   before.conflicts.insert(("ann", "di"), Private("ann", Reason { tie: :dispute, note: "" }))
+  before.rounds.insert(march, round("first"))
+  before.reports.insert((march, "ann"), report_by("bo"))
+  before.fixes.insert((march, "ann", "dates"), Fix { note: "Done", review: :signed_off("bo") })
   var after = copy before, tx = saved_state.fake_tx(user_id, Moment.epoch(), role)
   make_edit(edit after)
   saved_state.run_rules(before, after, edit tx)
@@ -50,4 +69,28 @@ test "a member declares and takes back only their own conflicts" {
   expect not is_allowed("cy", current => current.conflicts.put(("ann", "cy"), reason))
   expect is_allowed("ann", current => current.conflicts.remove(("ann", "di")))
   expect not is_allowed("di", current => current.conflicts.remove(("ann", "di")))
+}
+
+test "a round is drawn once, by a coordinator, and never changed" {
+  coordinator = Role.coordinator.rank()
+  expect is_allowed("bo", coordinator, current => current.rounds.put(april, round("other")))
+  expect not is_allowed("bo", current => current.rounds.put(april, round("other")))
+  expect not is_allowed("bo", coordinator, current => current.rounds.put(march, round("other")))
+  expect not is_allowed("bo", coordinator, current => current.rounds.remove(march))
+}
+
+test "a report is never changed or removed" {
+  rewritten = Report { ..report_by("bo"), summary: "Spotless" }
+  expect not is_allowed("bo", current => current.reports.put((march, "ann"), rewritten))
+  expect not is_allowed(each("ann", "bo"), current => current.reports.remove((march, "ann")))
+}
+
+test "a kitchen reports its own fixes, someone else reviews them, and a sign-off is final" {
+  (reported, signed) = (Fix { note: "Done" }, Fix { note: "Done", review: :signed_off("bo") })
+  expect is_allowed("ann", current => current.fixes.put((march, "ann", "pests"), reported))
+  expect not is_allowed("bo", current => current.fixes.put((march, "ann", "pests"), reported))
+  expect is_allowed("bo", current => current.fixes.put((march, "ann", "pests"), signed))
+  expect not is_allowed("ann", current => current.fixes.put((march, "ann", "pests"), signed))
+  expect not is_allowed("ann", current => current.fixes.put((march, "ann", "dates"), reported))
+  expect not is_allowed("bo", current => current.fixes.remove((march, "ann", "dates")))
 }

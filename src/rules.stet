@@ -1,0 +1,63 @@
+// What may change in one transaction. `State.rules` asks each of these after every change, and
+// sealed.stet has the rules that need to look at sealed visits.
+import ./state { State }
+
+// ## Members and kitchens
+
+pub fn only_own_name(before: State, after: State, user_id: Str) -> Bool {
+  after.names.all_changes(before.names, (id, _, _) => id == user_id)
+}
+
+pub fn only_own_kitchen(before: State, after: State, user_id: Str) -> Bool {
+  after.kitchens.all_changes(before.kitchens, (id, old_kitchen, new_kitchen) => {
+    id == user_id or old_kitchen?.details == new_kitchen?.details
+  })
+}
+
+// A kitchen that could register afresh would shed its months unvisited.
+pub fn kitchens_stay_registered(before: State, after: State) -> Bool {
+  after.kitchens.all_changes(before.kitchens, (_, old_kitchen, new_kitchen) => {
+    old_kitchen is none or old_kitchen?.joined_on == new_kitchen?.joined_on
+  })
+}
+
+pub fn nobody_leaves_or_returns(before: State, after: State) -> Bool {
+  after.kitchens.all_changes(before.kitchens, (_, old_kitchen, new_kitchen) => {
+    (old_kitchen?.has_left else false) == (new_kitchen?.has_left else false)
+  })
+}
+
+pub fn only_own_conflicts(before: State, after: State, user_id: Str) -> Bool {
+  after.conflicts.all_changes(before.conflicts, (key, _, _) => key.0 == user_id)
+}
+
+// ## Rounds and reports
+
+pub fn rounds_are_drawn_once(before: State, after: State, is_coordinator: Bool) -> Bool {
+  after.rounds.all_changes(before.rounds, (_, old_round, _) => old_round is none and is_coordinator)
+}
+
+pub fn reports_are_written_once(before: State, after: State, user_id: Str) -> Bool {
+  after.reports.all_changes(before.reports, (_, old_report, new_report) => {
+    old_report is none and new_report?.visitor_id == user_id
+  })
+}
+
+// Nobody logs an audit of their own kitchen, of a conflict, or of their own visitor in that round.
+pub fn audits_are_impartial(before: State, after: State) -> Bool {
+  after.reports.all_changes(before.reports, (key, _, new_report) => {
+    (month, kitchen_id) = key
+    visitor_id = new_report?.visitor_id else return true
+    visitor_id != kitchen_id
+      and not after.has_conflict(visitor_id, kitchen_id)
+      and after.reports.get((month, visitor_id))?.visitor_id != kitchen_id
+  })
+}
+
+pub fn fixes_are_reviewed_by_another(before: State, after: State, user_id: Str) -> Bool {
+  after.fixes.all_changes(before.fixes, (key, old_fix, new_fix) => {
+    fix = new_fix else return false
+    is_own_kitchen = key.1 == user_id
+    old_fix?.is_signed_off() != true and (fix.review is none) == is_own_kitchen
+  })
+}

@@ -1,0 +1,105 @@
+// These break each rule about sealed visits on purpose, which no mutation can do.
+import server/private_rows { Private }
+import server/saved_state
+import ./cast { april, day, march }
+import ./roles { Role }
+import ./state { Kitchen, Reason, kitchen, report_by, round }
+
+fn send(edit db: State, visitor_id: Str, kitchen_id: Str, month: YearMonth = march) {
+  visit = Visit { month, kitchen_id, visitor_id, due_on: day("2027-03-22"), tiebreak: "" }
+  db.sealed.visits.put((month, kitchen_id), visit)
+}
+
+fn log(edit db: State, visitor_id: Str, kitchen_id: Str) {
+  db.reports.put((march, kitchen_id), report_by(visitor_id))
+  db.sealed.close(march, kitchen_id)
+}
+
+fn declare(edit db: State, member_id: Str, other_id: Str) {
+  db.conflicts.put((member_id, other_id), Private(member_id, Reason { tie: :other, note: "" }))
+}
+
+// Returns the rule that this edit breaks, or "". In March, Ann is to visit Bo, Cy is to visit Ann,
+// and Ann has visited Di. Whoever makes the edit is a coordinator, which mustn't help them.
+fn broken_by(user_id: Str, today: Str = "2027-03-10", make_edit: fn(edit State)) -> Text {
+  var before = State {}
+  for id in ["ann", "bo", "cy", "di"] { before.kitchens.insert(id, kitchen("Kitchen")) }
+  before.rounds.insert(march, round("first"))
+  before.sealed.seeds.insert(march, "seed")
+  send(edit before, "ann", "bo")
+  send(edit before, "cy", "ann")
+  log(edit before, "ann", "di")
+
+  var after = copy before
+  var tx = saved_state.fake_tx(user_id, day(today).start_of_day(), Role.coordinator.rank())
+  make_edit(edit after)
+  saved_state.run_rules(before, after, edit tx)
+  if tx.broken_rule is some(rule) { "{rule.text()}" } else { "" }
+}
+
+test "a seed is never changed" {
+  expect broken_by("ann", db => db.sealed.seeds.put(march, "other")).contains("drawn once")
+}
+
+test "only the draw adds a visit, and only logging it ends it" {
+  expect broken_by("ann", db => send(edit db, "di", "cy")).contains("only the draw")
+  expect broken_by("ann", db => send(edit db, "di", "cy", april)).contains("only the draw")
+  expect broken_by("ann", db => db.sealed.close(march, "bo")).contains("only the draw")
+  expect broken_by("ann", db => log(edit db, "ann", "bo")) == ""
+}
+
+test "a visit keeps its kitchen" {
+  moved = broken_by("ann", db => {
+    _ = db.sealed.visits.update((march, "bo"), visit => { visit.kitchen_id = "di" })
+  })
+
+  expect moved == "a visit keeps its kitchen"
+}
+
+test "a conflict can't be declared without replacing the visitor" {
+  (one, other) = each(("ann", "bo"), ("bo", "ann"))
+  expect broken_by(one, db => declare(edit db, one, other)) == "no visitor has a conflict"
+  expect broken_by(one, db => {
+    declare(edit db, one, other)
+    send(edit db, "di", "bo")
+  }) == ""
+}
+
+test "nobody is sent to their own visitor" {
+  expect broken_by("cy", db => send(edit db, "bo", "ann")) == "nobody is to visit their own visitor"
+}
+
+test "a visitor loses a visit only by choice, conflict, leaving or lateness" {
+  expect broken_by("ann", db => send(edit db, "di", "bo")) == ""
+  expect broken_by("bo", "2027-04-01", db => send(edit db, "di", "bo")).contains("loses a visit")
+
+  after_leaving = broken_by("bo", db => {
+    db.kitchens.put("ann", Kitchen { ..kitchen("Kitchen"), has_left: true })
+    send(edit db, "di", "bo")
+  })
+
+  expect after_leaving == ""
+
+  (today, is_late) = each(("2027-03-21", false), ("2027-04-01", true))
+  at_a_draw = broken_by("bo", today, db => {
+    db.rounds.put(april, round("second"))
+    send(edit db, "di", "bo")
+  })
+
+  expect (at_a_draw == "") == is_late
+}
+
+test "only its visitor logs a visit, and in their own name" {
+  expect broken_by("di", db => log(edit db, "di", "cy")) == "only its visitor logs a visit"
+  expect broken_by("di", db => log(edit db, "di", "bo")) != ""
+  expect broken_by("ann", db => log(edit db, "di", "bo")).contains("own name")
+}
+
+test "an audit of a conflict can't be logged" {
+  with_conflict = broken_by("ann", db => {
+    declare(edit db, "ann", "bo")
+    log(edit db, "ann", "bo")
+  })
+
+  expect with_conflict == "every audit is impartial"
+}
