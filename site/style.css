@@ -23,13 +23,15 @@ h1, h2, h3, p, li, dd { overflow-wrap: anywhere }
 .columns { align-items: start }
 p.empty { max-width: none; padding-block: 1.5rem; border: 1px dashed var(--border) }
 .list > li { flex-wrap: wrap }
-.list > li > div { flex: 1 1 13rem }
+.list > li > div:first-child { flex: 1 1 13rem }
+.list > li > .row { flex: none }
 .list small { white-space: normal }
 
 /* These are spaced by their own gaps. */
 :is(.plate, .assignment, .assignment > div, .finding, .note, .round > div, .procedure fieldset, blockquote) > * { margin-block: 0 }
 
 .brand { font-family: var(--font-heading); font-size: 1.3rem; font-weight: 700; text-transform: uppercase }
+.shell.side nav [aria-current] { background: var(--card) }
 .account a { display: flex; align-items: center; gap: .5rem; color: inherit; text-decoration: none }
 
 .eyebrow {

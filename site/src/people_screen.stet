@@ -48,8 +48,10 @@ view PersonRow(person: Person) {
           "Cancel invitation"
         </button>
       } else {
-        <RoleButton person={person}/>
-        <DisableButton person={person}/>
+        <div class="row">
+          <RoleButton person={person}/>
+          <DisableButton person={person}/>
+        </div>
       }
     }
   </li>
