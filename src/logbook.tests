@@ -107,7 +107,7 @@ test "the server refuses a checklist with a question left out, or a finding with
     (from, to) = each((`"cooking"`, `"pests"`), (`"Fault in pests"`, `" "`))
     expect whole.body.contains(from)
     expect pair.visitor.client.post(whole.path, whole.body.replace(from, to)).status() == 400
-    expect whole.send().status() == 200
+    expect pair.visitor.client.post(whole.path, whole.body).status() == 200
   })
 }
 
