@@ -72,6 +72,18 @@ pub fn settle(visits: [Visit], group: Group, due_on: Date) -> List<Visit> {
 
   var settled = visits.map(visit => without_barred_visitor(visit, group))
   while next_appointment(settled, group) is some((position, chef)) {
+    invariant settled.size == visits.size
+    invariant every i, was in visits {
+      settled[i].month == was.month and settled[i].kitchen_id == was.kitchen_id
+    }
+
+    invariant every i, was in visits {
+      if was.visitor_id is not none and is_impartial(was, group) { settled[i] == was }
+    }
+
+    invariant every visit in settled { is_impartial(visit, group) }
+    invariant if has_no_swaps(visits, group) { has_no_swaps(settled, group) }
+
     edit visit = settled[position]
     visit.visitor_id = chef
     visit.due_on = due_on
@@ -93,6 +105,9 @@ pub fn Visit.handed_over(self, why: Handover) -> Visit {
 }
 
 fn without_barred_visitor(visit: Visit, group: Group) -> Visit {
+  claim result.month == visit.month and result.kitchen_id == visit.kitchen_id
+  claim if is_impartial(visit, group) { result == visit } else { result.visitor_id is none }
+
   chef = visit.visitor_id else return visit
   if not group.chefs.has(chef) { return visit.handed_over(:left_group) }
   if group.conflicts.has((chef, visit.kitchen_id)) { return visit.handed_over(:visitor_declared) }
@@ -104,8 +119,34 @@ fn without_barred_visitor(visit: Visit, group: Group) -> Visit {
 // goes first, so that another can't use up its only one. It gets the chef with the fewest visits to
 // make.
 fn next_appointment(visits: [Visit], group: Group) -> (Size, Text)? {
+  claim if result is some((at, chef)) {
+    at < visits.size
+      and visits[at].visitor_id is none
+      and group.chefs.has(chef)
+      and may_take(chef, visits[at], visits, group)
+  } else {
+    every visit in visits {
+      visit.visitor_id is not none
+        or every chef in group.chefs { not may_take(chef, visit, visits, group) }
+    }
+  }
+
   var hardest: Size? = none, candidates = List<Text>()
   for position, visit in visits {
+    invariant if hardest is some(at) {
+      at < visits.size
+        and visits[at].visitor_id is none
+        and not candidates.is_empty()
+        and every chef in candidates {
+          group.chefs.has(chef) and may_take(chef, visits[at], visits, group)
+        }
+    } else {
+      every i in 0..position {
+        visits[i].visitor_id is not none
+          or every chef in group.chefs { not may_take(chef, visits[i], visits, group) }
+      }
+    }
+
     if visit.visitor_id is not none { continue }
     able = group.chefs.filter(chef => may_take(chef, visit, visits, group))
     if not able.is_empty() and (hardest is none or able.size < candidates.size) {

@@ -43,7 +43,16 @@ pub fn Sealed.seed_once_finished(self, month: YearMonth) -> Text? {
 
 pub fn Sealed.add_round(edit self, month: YearMonth, secrets: Secrets, drawn: [Text], today: Date) {
   @seeds.insert(month, secrets.seed)
+  spec before = @visits
   for kitchen_id in drawn {
+    invariant every key: (YearMonth, Text) {
+      if before.row(key) is none {
+        @visits.row(key) is none or key.0 == month
+      } else {
+        @visits.row(key) is not none
+      }
+    }
+
     visit = Visit { month, kitchen_id, due_on: today, tiebreak: secrets.tiebreak }
     @visits.insert((month, kitchen_id), visit)
   }
@@ -81,9 +90,18 @@ pub fn Sealed.forget_excuses(edit self) {
 
 // Saves new versions of visits that are already here.
 fn Sealed.replace(edit self, visits: [Visit]) {
+  claim identical(@seeds, old @seeds)
+  claim every key: (YearMonth, Text) {
+    (@visits.row(key) is none) == ((old @visits).row(key) is none)
+  }
+
   for visit in visits {
-    key = (visit.month, copy visit.kitchen_id)
-    if @visits.get(key) is some(was) and was != visit { @visits.put(key, visit) }
+    invariant every key: (YearMonth, Text) {
+      (@visits.row(key) is none) == ((old @visits).row(key) is none)
+    }
+
+    place = (visit.month, copy visit.kitchen_id)
+    if @visits.get(place) is some(was) and was != visit { @visits.put(place, visit) }
   }
 }
 

@@ -97,6 +97,7 @@ view NoEntryDialog(briefing: Briefing, on.close) {
   live assignment = briefing.assignment
 
   <dialog.Dialog aria-label="Log that you couldn't get in" on.close={on.close()}>
+    // allow(unchecked-edit): It only suggests today's date.
     <form
       on.submit={
         await Server.logbook.log_no_entry(@assignment.month, @assignment.kitchen_id, form)
