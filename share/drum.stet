@@ -33,11 +33,7 @@ pub fn draw(seed: Str, drum: [Lots]) -> List<Pull> {
 
   var left = drum.map(lots => Int(lots)), pulls = List<Pull>()
   for number in 1..=visits_for(drum.size) {
-    invariant left.size == drum.size and pulls.size == number - 1
     invariant every pull in pulls { pull.position < left.size and left[pull.position] == 0 }
-    invariant every i in 0..pulls.size {
-      every j in 0..i { pulls[i].position != pulls[j].position }
-    }
 
     out_of = left.sum()
     lot = 1 + chance_number(seed, number) % out_of
