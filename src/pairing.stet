@@ -13,7 +13,7 @@ pub data Visit {
   // A secret that decides between equal candidates, so that withdrawing never shuffles them anew.
   tiebreak: Text,
   former_visitors: List<Text> = [],
-  excused: List<Text> = [],  // Those of them who stood down, and aren't asked again for now.
+  excused: List<Text> = [],  // These aren't to be asked for now, as after a withdrawal.
   handovers: List<Handover> = [],
 } where visitor_id != some(kitchen_id)
 

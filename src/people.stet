@@ -89,6 +89,10 @@ export mutation set_disabled(
 ) {
   if is_disabled {
     members.disable(edit tx, id, members.as_staff(staff), database)
+
+    // Otherwise a coordinator could collect every visit by disabling the other chefs, and tell from
+    // the one that's missing that their own kitchen had been drawn.
+    db.sealed.excuse(staff.id, from_visits_of: id)
   } else {
     members.enable(edit tx, id, members.as_staff(staff), database)
   }

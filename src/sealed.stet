@@ -73,6 +73,12 @@ pub fn Sealed.settle(edit self, group: Group, today: Date) -> List<Text> {
 
 pub fn Sealed.withdraw_from(edit self, visit: Visit) { @replace([visit.handed_over(:withdrew)]) }
 
+// Keeps one chef from being given any of the visits that another holds now.
+pub fn Sealed.excuse(edit self, chef_id: Str, from_visits_of: Str) {
+  held = @visits.all().values().filter(visit => visit.visitor_id == from_visits_of)
+  @replace(held.map(visit => Visit { ..visit, excused: visit.excused + [Text(chef_id)] }))
+}
+
 pub fn Sealed.close(edit self, month: YearMonth, kitchen_id: Str) {
   @visits.remove((month, kitchen_id))
 }

@@ -4,7 +4,7 @@ import server/two_worlds
 import ./access { try_hard_writes }
 import ./account { signed_in }
 import ./archive
-import ./cast { Chef, chefs, day, inspection, march, pairs, run_draw }
+import ./cast { Chef, bystander, chefs, day, inspection, march, pairs, run_draw }
 import ./conflicts
 import ./logbook
 import ./main { play }
@@ -99,6 +99,22 @@ test "every reply to a kitchen is the same whether or not it was drawn, even to 
   expect drawn.any(reply => reply.starts_with("/_calls/odds/mine 200"))
   expect drawn.size == undrawn.size
   for i, reply in drawn { expect reply == undrawn[i] }
+}
+
+test "a coordinator gains no visits by disabling the other chefs" {
+  play(() => {
+    group = chefs(3)
+    run_draw(march)
+    pair = copy pairs(group)[0]
+    third = bystander(group, pair)
+    signed_in("admin").send(Server.people.set_role(third.id, :coordinator))
+    coordinator = signed_in(third.name)
+    coordinator.send(Server.people.set_disabled(pair.visitor.id, true))
+    expect coordinator.send(Server.visits.mine()).is_empty()
+
+    coordinator.send(Server.people.set_disabled(pair.visitor.id, false))
+    expect signed_in(pair.visitor.name).send(Server.visits.mine()).size == 1
+  })
 }
 
 test "neither the kitchen nor the coordinator can tell that its visitor has withdrawn" {
