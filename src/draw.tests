@@ -1,8 +1,8 @@
 import tasks
-import server/scenarios { anonymous, kill, start, stored_rows }
+import server/scenarios { anonymous, kill, start, stored_rows, wait }
 import ./account { signed_in }
-import ./cast { april, chef, chefs, march, pairs, run_draw }
-import ./main { play }
+import ./cast { april, chef, chefs, days_later, inspect, march, pairs, run_draw }
+import ./main { play, play_in }
 import ./people { invited }
 import ./conflicts
 
@@ -81,5 +81,16 @@ test "a conflict keeps both of its members from visiting the other" {
     run_draw(march)
     expect pairs(group).size == 2
     expect pairs(group).all(pair => pair.visitor.name == "Di" or pair.host.name == "Di")
+  })
+}
+
+test "a month ends at the group's own midnight" {
+  play_in("JST-9", () => {
+    // This is 16:00 on March 31 in UTC, and 1:00 on April 1 in Japan.
+    group = days_later(30, chefs(3))
+    wait(7h)
+    expect run_draw(march) fails e and e.message == "A round can only be drawn in its own month."
+    run_draw(april)
+    inspect(pairs(group)[0], [])
   })
 }

@@ -1,6 +1,6 @@
 import test_tabs { BrowserTab, css }
-import server/scenarios { becomes_true }
-import ../share/checklist { Question }
+import server/scenarios { becomes_true, kill, start }
+import ../share/checklist { Grade, Question }
 import ./account { signed_in }
 import ./cast {
   Pair, bystander, chefs, day, days_later, inspect, inspection, march, pairs, run_draw,
@@ -193,5 +193,46 @@ test "a visitor withdraws, and their other screen closes the sheet" with test_ta
     tab.click("Withdraw")
     expect tab.address() == "/" and pairs(group)[0].visitor == bystander(group, pair)
     expect becomes_true(5s, () => other_screen.has_text(css("body"), "You don't have that visit."))
+  })
+}
+
+test "a sheet whose reply is lost is logged once, and survives a restart" with test_tabs {
+  play(() => {
+    group = chefs(3)
+    run_draw(march)
+    pair = copy pairs(group)[0]
+    tab = open_sheet(pair)
+    pass_everything(tab)
+    tab.set_network(each(:lost_request(1), :lost_reply(1)))
+    tab.click("Log this visit")
+    expect becomes_true(45s, () => tab.address() == "/")
+    kill()
+    start([])
+    expect pair.host.client.send(Server.logbook.reports()).size == 1
+  })
+}
+
+test "a visitor is shown what's still unfixed from an earlier visit" with test_tabs {
+  play(() => {
+    // With 40 lots or so to the others' 1 each, the same kitchen soon comes out again.
+    var group = chefs(3)
+    run_draw(march)
+    first = copy pairs(group)[0]
+    inspect(first, Question.all.map(question => (question, Grade.critical)))
+    for later in 1..=6 {
+      group = days_later(31, group)
+      run_draw(march.plus_months(later) else never)
+      pair = copy pairs(group)[0]
+      if pair.host.id != first.host.id {
+        inspect(pair, [])
+        continue
+      }
+
+      expect open_sheet(pair).texts(css(".list li > div")).first()
+        == "Cold storage: Fault in cold_storage Found on Mar 1, 2027"
+      return
+    }
+
+    panic("the kitchen with ten critical findings was never drawn")
   })
 }
