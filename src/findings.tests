@@ -138,7 +138,9 @@ test "a kitchen reports a fix, has it sent back, and then has it signed off" wit
     host.type("Pests and waste: what have you done about it?", "Traps")
     host.click("Report the fix for Pests and waste")
     expect host.is_visible("Waiting to be signed off") and not host.is_visible("Sign off")
-    wait(2s)
+    visitor.visit("/")
+    expect visitor.texts(css(".stats dd"))[4..] == ["1", "They count until you do"]
+    visitor.click("Fixes for you to sign off")
     visitor.click("Send back Pests and waste")
     visitor.type("What's still wrong?", "Block the hole")
     visitor.click("Send it back")

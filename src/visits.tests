@@ -112,12 +112,12 @@ test "a visit is due in 21 days, and passes to another chef if it's overdue at t
   })
 }
 
-test "a visit that isn't yet due stays with its visitor through the next draw" {
+test "a visit stays with its visitor through a draw on the day that it's due" {
   play(() => {
-    var group = days_later(25, chefs(3))
+    var group = days_later(10, chefs(3))
     run_draw(march)
     before = names(pairs(group))
-    group = days_later(6, group)
+    group = days_later(21, group)
     run_draw(april)
     expect names(pairs(group).filter(it => it.month == march)) == before
   })
