@@ -46,4 +46,5 @@
 - A fix is signed off by the visitor who found the fault, or by a coordinator, unless they have a conflict with that kitchen. A sign-off is final.
 - A fault that's found again at a later visit is a second finding, and counts again.
 - While a round is sealed, members see which kitchens are in it, and how many of its visits are logged. Once it's finished, they see each kitchen's lots and count of conflicts, who visited whom, how many findings there were, and why any visit was passed on.
+- A new kitchen's months unvisited are counted from the day that it was registered.
 - A chef is mailed when they're given a visit, but the mail doesn't say where.
