@@ -1,9 +1,9 @@
 import calls { Edit }
 import server/access_test { Customer }
-import server/scenarios { TestClient, anonymous }
+import server/scenarios { TestClient, anonymous, wait }
 import server/two_worlds
 import ./account { signed_in }
-import ./cast { Chef, Pair, bystander, chef, chefs, inspection, march, pairs, run_draw }
+import ./cast { Chef, Pair, april, bystander, chef, chefs, inspection, march, pairs, run_draw }
 import ./conflicts
 import ./draw
 import ./findings { FindingId }
@@ -100,13 +100,15 @@ pub fn try_hard_writes(outsiders: [TestClient], kitchen_id: Str) {
 
 test "a member who has left can't use what they had as a visitor" with scenarios {
   play(() => {
-    group = chefs(3)
+    group = chefs(4)
     run_draw(march)
     pair = copy pairs(group)[0]
     signed_in("admin").send(Server.people.set_disabled(pair.visitor.id, true))
     briefing = Server.visits.briefing(march, pair.host.id)
     expect pair.visitor.client.send(briefing) fails e and e.kind is :signed_out
 
+    wait(24h * 31)
+    run_draw(april)
     signed_in("admin").send(Server.people.set_disabled(pair.visitor.id, false))
     expect signed_in(pair.visitor.name).send(briefing) fails e and e.kind is :not_found
   })

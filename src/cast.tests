@@ -25,7 +25,7 @@ pub fn chef(name: Name) -> Chef {
 }
 
 pub fn chefs(count: Size) -> List<Chef> {
-  names: List<Name> = ["Ann", "Bo", "Cy", "Di", "Ed", "Flo", "Gus"]
+  names: List<Name> = ["Ann", "Bo", "Cy", "Di", "Ed", "Flo", "Gus", "Hal", "Ivy"]
   names[..count].map(name => chef(name))
 }
 

@@ -4,7 +4,6 @@ import unicode
 import server/backend { ServerZone, Tx, User }
 import ./access
 import ./calendar
-import ./staffing
 import ./state { Kitchen, State }
 
 pub type KitchenDetails = state.KitchenDetails
@@ -25,9 +24,7 @@ export mutation register(
   }
 
   check_name_is_free(db, user, details.name)
-  today = calendar.today(zone, tx.now)
-  db.kitchens.insert(tx.user_id, Kitchen { details, joined_on: today })
-  staffing.settle(edit db, edit tx, today)
+  db.kitchens.insert(tx.user_id, Kitchen { details, joined_on: calendar.today(zone, tx.now) })
 }
 
 export mutation update(

@@ -26,6 +26,7 @@ pub fn send() {
 
 fn send_one(mailer: Mailer, site_url: Href, chef_id: Str) {
   chef = database.members().get(chef_id) else return
+  if chef.disabled { return }
   address = smtp.Address.parse_international(chef.name)
     else fail jobs.give_up(error.other("a member's address can't be mailed"))
 

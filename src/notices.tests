@@ -1,6 +1,8 @@
 import server/scenarios { Checkpoint, checkpoint, wait }
+import ./account { signed_in }
 import ./cast { Chef, bystander, chefs, march, pairs, run_draw, withdraw_from }
 import ./main { play }
+import ./people
 
 fn mail_to(chef: Chef, since: Checkpoint) -> List<Text> {
   since.outgoing_calls("MAIL {chef.name}@example.com").map(mail => copy mail.body)
@@ -22,5 +24,19 @@ test "each new visitor gets one mail, which doesn't say where, and the kitchen g
     wait(10s)
     expect mail_to(pair.visitor, since).size == 1 and mail_to(replacement, since).size == 1
     expect mail_to(pair.host, since).is_empty()
+  })
+}
+
+test "a member who has been disabled isn't mailed about a visit" with scenarios {
+  play(() => {
+    group = chefs(3)
+    run_draw(march)
+    pair = copy pairs(group)[0]
+    replacement = bystander(group, pair)
+    signed_in("admin").send(Server.people.set_disabled(replacement.id, true))
+    since = checkpoint()
+    withdraw_from(pair)
+    wait(10s)
+    expect mail_to(replacement, since).is_empty()
   })
 }

@@ -3,15 +3,13 @@
 //
 // Nothing here sets a password or an address, since whoever can do that can sign in as anyone, and
 // read their assignments. People choose their own passwords, by a link that's mailed to them.
-import server/backend { After, ServerZone, Staff, Tx }
+import server/backend { After, Staff, Tx }
 import server/members
 import server/password_reset
 import ./account { Name }
 import ./account_mail
-import ./calendar
 import ./roles
 import ./roles { Role }
-import ./staffing
 import ./state { database, State }
 
 // If the role went to whoever joined first, a stranger could take over a new server. If no
@@ -77,11 +75,11 @@ export mutation set_role(staff: Staff, edit _db: State, edit tx: Tx, id: Text, r
   members.set_role(edit tx, id, role.rank(), members.as_staff(staff), database)
 }
 
-// For someone who has left. They can't sign in, and their kitchen is left out of later draws. Their
-// assignments go to others, but a visit to their kitchen stands, so this can't get anyone off one.
+// For someone who has left. They can't sign in, and their kitchen is left out of later draws. A
+// visit to their kitchen stands, so this can't get anyone off one. Their own assignments wait for
+// the next draw, or a coordinator could collect them all by disabling every chef but one.
 export mutation set_disabled(
   staff: Staff,
-  zone: ServerZone,
   edit db: State,
   edit tx: Tx,
   id: Text,
@@ -89,14 +87,9 @@ export mutation set_disabled(
 ) {
   if is_disabled {
     members.disable(edit tx, id, members.as_staff(staff), database)
-
-    // Otherwise a coordinator could collect every visit by disabling the other chefs, and tell from
-    // the one that's missing that their own kitchen had been drawn.
-    db.sealed.excuse(staff.id, from_visits_of: id)
   } else {
     members.enable(edit tx, id, members.as_staff(staff), database)
   }
 
   _ = db.kitchens.update(id, kitchen => { kitchen.has_left = is_disabled })
-  staffing.settle(edit db, edit tx, calendar.today(zone, tx.now))
 }

@@ -73,12 +73,6 @@ pub fn Sealed.settle(edit self, group: Group, today: Date) -> List<Text> {
 
 pub fn Sealed.withdraw_from(edit self, visit: Visit) { @replace([visit.handed_over(:withdrew)]) }
 
-// Keeps one chef from being given any of the visits that another holds now.
-pub fn Sealed.excuse(edit self, chef_id: Str, from_visits_of: Str) {
-  held = @visits.all().values().filter(visit => visit.visitor_id == from_visits_of)
-  @replace(held.map(visit => Visit { ..visit, excused: visit.excused + [Text(chef_id)] }))
-}
-
 pub fn Sealed.close(edit self, month: YearMonth, kitchen_id: Str) {
   @visits.remove((month, kitchen_id))
 }
@@ -161,7 +155,7 @@ pub fn visitors_lose_visits_only_for_cause(before: State, after: State, tx: Tx) 
     new_visit?.visitor_id == visitor_id
       or visitor_id == tx.user_id
       or after.has_conflict(visitor_id, visit.kitchen_id)
-      or after.kitchens.get(visitor_id)?.has_left == true
+      or not after.chefs_on_call().has(visitor_id)
       or (is_draw and visit.due_on <= time.date(tx.now))
   })
 }

@@ -3,7 +3,7 @@ import server/private_rows { Private }
 import server/saved_state
 import ./cast { april, day, march }
 import ./roles { Role }
-import ./state { Kitchen, Reason, kitchen, report_by, round }
+import ./state { Entry, Kitchen, Reason, Round, kitchen, report_by, round }
 
 fn send(edit db: State, visitor_id: Str, kitchen_id: Str, month: YearMonth = march) {
   visit = Visit { month, kitchen_id, visitor_id, due_on: day("2027-03-22"), tiebreak: "" }
@@ -19,12 +19,17 @@ fn declare(edit db: State, member_id: Str, other_id: Str) {
   db.conflicts.put((member_id, other_id), Private(member_id, Reason { tie: :other, note: "" }))
 }
 
+fn round_of(kitchen_ids: [Text]) -> Round {
+  entries = kitchen_ids.map(kitchen_id => Entry { kitchen_id, lots: 1, conflict_count: 0 })
+  Round { ..round(""), entries }
+}
+
 // Returns the rule that this edit breaks, or "". In March, Ann is to visit Bo, Cy is to visit Ann,
 // and Ann has visited Di. Whoever makes the edit is a coordinator, which mustn't help them.
 fn broken_by(user_id: Str, today: Str = "2027-03-10", make_edit: fn(edit State)) -> Text {
   var before = State {}
   for id in ["ann", "bo", "cy", "di"] { before.kitchens.insert(id, kitchen("Kitchen")) }
-  before.rounds.insert(march, round("first"))
+  before.rounds.insert(march, round_of(["ann", "bo", "cy", "di"]))
   before.sealed.seeds.insert(march, "seed")
   send(edit before, "ann", "bo")
   send(edit before, "cy", "ann")
@@ -73,16 +78,23 @@ test "a visitor loses a visit only by choice, conflict, leaving or lateness" {
   expect broken_by("ann", db => send(edit db, "di", "bo")) == ""
   expect broken_by("bo", "2027-04-01", db => send(edit db, "di", "bo")).contains("loses a visit")
 
-  after_leaving = broken_by("bo", db => {
+  once_disabled = broken_by("bo", db => {
     db.kitchens.put("ann", Kitchen { ..kitchen("Kitchen"), has_left: true })
     send(edit db, "di", "bo")
   })
 
-  expect after_leaving == ""
+  expect once_disabled.contains("loses a visit")
+
+  once_out_of_the_drum = broken_by("bo", db => {
+    db.rounds.put(april, round_of(["bo", "cy", "di"]))
+    send(edit db, "di", "bo")
+  })
+
+  expect once_out_of_the_drum == ""
 
   (today, is_late) = each(("2027-03-21", false), ("2027-04-01", true))
   at_a_draw = broken_by("bo", today, db => {
-    db.rounds.put(april, round("second"))
+    db.rounds.put(april, round_of(["ann", "bo", "cy", "di"]))
     send(edit db, "di", "bo")
   })
 

@@ -101,22 +101,6 @@ test "every reply to a kitchen is the same whether or not it was drawn, even to 
   for i, reply in drawn { expect reply == undrawn[i] }
 }
 
-test "a coordinator gains no visits by disabling the other chefs" {
-  play(() => {
-    group = chefs(3)
-    run_draw(march)
-    pair = copy pairs(group)[0]
-    third = bystander(group, pair)
-    signed_in("admin").send(Server.people.set_role(third.id, :coordinator))
-    coordinator = signed_in(third.name)
-    coordinator.send(Server.people.set_disabled(pair.visitor.id, true))
-    expect coordinator.send(Server.visits.mine()).is_empty()
-
-    coordinator.send(Server.people.set_disabled(pair.visitor.id, false))
-    expect signed_in(pair.visitor.name).send(Server.visits.mine()).size == 1
-  })
-}
-
 test "neither the kitchen nor the coordinator can tell that its visitor has withdrawn" {
   set_time_limit(5m)
   two_worlds.run(play, worlds => {

@@ -25,7 +25,7 @@ fn group_of(db: State) -> Group {
   })
 
   Group {
-    chefs: db.kitchens_in_group(),
+    chefs: db.chefs_on_call(),
     conflicts: Set.of(db.conflicts.all().keys()),
     audits: Set.of(audits),
   }

@@ -122,6 +122,14 @@ pub fn State.kitchens_in_group(self) -> List<Text> {
     .map(((id, _)) => copy id)
 }
 
+// The chefs who can be given a visit: those whose kitchens were in the latest drum, which every
+// member can see. Who has joined or been disabled since doesn't count, as that's up to a
+// coordinator.
+pub fn State.chefs_on_call(self) -> List<Text> {
+  latest = @rounds.all().values().last() else return []
+  latest.entries.map(entry => copy entry.kitchen_id)
+}
+
 pub const database = saved_state.Database<State>.new()
 
 // Users sign in with an email address that they've shown is theirs. Their session is in a cookie.

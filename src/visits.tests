@@ -53,32 +53,53 @@ test "only its visitor can withdraw from a visit" {
   })
 }
 
-test "a visitor is replaced when either side declares a conflict, or when they leave" {
+test "a visitor is replaced when either side declares a conflict" {
   play(() => {
     group = chefs(3)
     run_draw(march)
     pair = copy pairs(group)[0]
     Pair { visitor, host, .. } = pair
-    match each(0, 1, 2) {
-      0 => visitor.client.send(Server.conflicts.declare(host.id, :other, ""))
-      1 => host.client.send(Server.conflicts.declare(visitor.id, :other, ""))
-      else => signed_in("admin").send(Server.people.set_disabled(visitor.id, true))
-    }
-
+    (declarer, other) = each((visitor, host), (host, visitor))
+    declarer.client.send(Server.conflicts.declare(other.id, :other, ""))
     third = bystander(group, pair)
     expect pairs([copy host, copy third]) == [Pair { month: march, visitor: third, host }]
   })
 }
 
-test "a visit that nobody can make waits, and goes to the next kitchen that joins" {
+test "a visitor who has left is replaced at the next draw, even if the visit isn't due yet" {
+  play(() => {
+    var group = days_later(20, chefs(4))
+    run_draw(march)
+    before = pairs(group)
+    leaver = copy before[0].visitor
+    signed_in("admin").send(Server.people.set_disabled(leaver.id, true))
+    staying = days_later(11, group.filter(it => it.id != leaver.id))
+    run_draw(april)
+    hosts = staying
+      .flat_map(member => member.client.send(Server.visits.mine()))
+      .filter(it => it.month == march)
+      .map(it => copy it.kitchen_id)
+    expect hosts.sorted() == before.map(pair => copy pair.host.id).sorted()
+  })
+}
+
+test "a visit that nobody can make waits, and goes to a new kitchen once that's been in a draw" {
   play(() => {
     var group = chefs(3)
     run_draw(march)
     host = copy pairs(group)[0].host
     for _ in 0..2 { withdraw_from(pairs(group)[0]) }
-    expect pairs(group).is_empty()
     group.push(chef("Di"))
-    expect names(pairs(group)) == ["Di to {host.name}"]
+    expect pairs(group).is_empty()
+
+    // Otherwise those who withdrew would be asked again.
+    for other in group.filter(it => it.id != host.id and it.name != "Di") {
+      other.client.send(Server.conflicts.declare(host.id, :other, ""))
+    }
+
+    group = days_later(31, group)
+    run_draw(april)
+    expect names(pairs(group).filter(it => it.month == march)) == ["Di to {host.name}"]
   })
 }
 

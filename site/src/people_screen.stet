@@ -82,7 +82,7 @@ view RoleButton(person: Person) {
 
 view DisableButton(person: Person) {
   fn disable() {
-    detail = "They'll be signed out, and their kitchen will be left out of later draws."
+    detail = "They'll be signed out, and their kitchen will be left out of later draws. Any visit that they have to make passes to another chef at the next draw."
     if await dialog.confirm(
       "Disable {person.name}?",
       detail,
