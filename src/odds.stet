@@ -27,6 +27,11 @@ pub data Worksheet {
 
 // It's none for someone who has no kitchen.
 export query mine(user: User, zone: ServerZone, now: Now, db: State) -> Worksheet? {
+  claim succeeds and (result is none) == (db.kitchens.row(user.id) is none)
+  claim if succeeds and result is some(sheet) {
+    standing.holds_true_lots(db, user.id, sheet.next.month, sheet.next.lots)
+  }
+
   own = try access.own_standing(db, user)
   month = calendar.today(zone, now).year_month()
   drawn = db.rounds.get(month)

@@ -1,7 +1,7 @@
 // Where each kitchen stands before a draw. This goes only by what has been logged, so it's the same
 // for a kitchen whether or not a visit to it is on the way.
 import time { Date, YearMonth }
-import ../share/checklist { Question, Severity }
+import ../share/checklist { Grade, Question, Severity }
 import ../share/drum { Lots }
 import ./lots
 import ./state { Entry, Fix, Report, State }
@@ -21,6 +21,14 @@ pub data Finding {
 pub fn Finding.is_fixed(self) -> Bool { @fix?.is_signed_off() == true }
 
 pub fn findings_in(db: State, month: YearMonth, kitchen_id: Str, report: Report) -> List<Finding> {
+  claim every finding in result {
+    finding.month == month
+      and finding.kitchen_id == kitchen_id
+      and finding.visitor_id == report.visitor_id
+  }
+
+  claim lots_for_unfixed(result) == lots_owed_for(db, (month, kitchen_id), report)
+
   report.answers().filter_map(answer => Finding {
     month,
     kitchen_id,
@@ -33,13 +41,40 @@ pub fn findings_in(db: State, month: YearMonth, kitchen_id: Str, report: Report)
   })
 }
 
+// Every report on this kitchen, once each, and no other.
+fn reports_on(db: State, kitchen_id: Str) -> List<((YearMonth, Text), Report)> {
+  claim every (key, report) in result { key.1 == kitchen_id and db.reports.row(key) == report }
+  claim every month: YearMonth {
+    db.reports.row((month, kitchen_id)) is none or any (key, _) in result { key.0 == month }
+  }
+
+  claim every i in 0..result.size {
+    every j in 0..i { result[i].0 != result[j].0 }
+  }
+
+  db.reports.all_with_key(it => it.kitchen, kitchen_id).to_list()
+}
+
 pub data Standing { joined_on: Date, last_inspected_on: Date?, unfixed: List<Finding> }
 
 pub fn of(db: State, kitchen_id: Str) -> Standing {
+  claim db.kitchens.row(kitchen_id)?.joined_on == result.joined_on
+  claim is_last_inspection(db, kitchen_id, result.last_inspected_on)
+  claim result.unfixed.sum(finding => Int(finding.severity.lots)) == lots_owed(db, kitchen_id)
+  claim every finding in result.unfixed { finding.kitchen_id == kitchen_id }
+
   kitchen = db.kitchens.get(kitchen_id) else panic("a kitchen is never removed")
-  reports = db.reports.all_with_key(it => it.kitchen, kitchen_id).to_list()
+  reports = reports_on(db, kitchen_id)
   inspections = reports.filter(((_, report)) => report.outcome is :inspected(_))
-  findings = reports.flat_map(((key, report)) => findings_in(db, key.0, kitchen_id, report))
+  var findings = List<Finding>()
+  for done, (key, report) in reports {
+    invariant lots_for_unfixed(findings)
+      == reports[..done].sum(((at, saved)) => lots_owed_for(db, at, saved))
+    invariant every finding in findings { finding.kitchen_id == kitchen_id }
+
+    findings.append(findings_in(db, key.0, kitchen_id, report))
+  }
+
   Standing {
     joined_on: kitchen.joined_on,
     last_inspected_on: inspections.map(((_, report)) => report.visited_on).max(),
@@ -57,9 +92,64 @@ pub fn Standing.lots(self, round: YearMonth) -> Lots {
 
 // The drum for a round, as it would be if it were filled now.
 pub fn drum_for(db: State, month: YearMonth) -> List<Entry> {
+  claim result.map(entry => entry.kitchen_id) == db.kitchens_in_group()
+  claim every entry in result { holds_true_lots(db, entry.kitchen_id, month, entry.lots) }
+
   db.kitchens_in_group().map(id => Entry {
     kitchen_id: id,
     lots: of(db, id).lots(month),
     conflict_count: db.conflicts.count_under(id),
   })
+}
+
+// ## What the lots should be
+// These restate README.md's weights from the saved rows, so don't merge them with the code above.
+
+pub spec fn holds_true_lots(db: State, kitchen_id: Str, round: YearMonth, held: Int) -> Bool {
+  kitchen = db.kitchens.row(kitchen_id) else return false
+  any last: Date? {
+    is_last_inspection(db, kitchen_id, last)
+      and held == 1 + months_between(last else kitchen.joined_on, round) + lots_owed(db, kitchen_id)
+  }
+}
+
+spec fn months_between(day: Date, round: YearMonth) -> Int {
+  max(0, 12 * (round.year - day.year) + round.month - day.month - 1)
+}
+
+spec fn is_last_inspection(db: State, kitchen_id: Str, last: Date?) -> Bool {
+  (last is none or any month: YearMonth { inspected_on(db, kitchen_id, month) == last })
+    and every month: YearMonth {
+      if inspected_on(db, kitchen_id, month) is some(day) { last is some(latest) and day <= latest }
+    }
+}
+
+spec fn inspected_on(db: State, kitchen_id: Str, month: YearMonth) -> Date? {
+  report = try db.reports.row((month, kitchen_id))
+  if report.outcome is :inspected(_) { report.visited_on } else { none }
+}
+
+spec fn lots_owed(db: State, kitchen_id: Str) -> Int {
+  reports_on(db, kitchen_id).sum(((key, report)) => lots_owed_for(db, key, report))
+}
+
+spec fn lots_owed_for(db: State, key: (YearMonth, Text), report: Report) -> Int {
+  :inspected(answers) = report.outcome else return 0
+  answers.sum(answer => {
+    fix = db.fixes.row((key.0, key.1, answer.question.name))
+    if fix?.review is some(:signed_off(_)) { 0 } else { weight(answer.grade) }
+  })
+}
+
+spec fn weight(grade: Grade) -> Int {
+  match grade {
+    :pass | :not_applicable => 0
+    :minor => 1
+    :major => 2
+    :critical => 4
+  }
+}
+
+spec fn lots_for_unfixed(findings: [Finding]) -> Int {
+  findings.sum(finding => if finding.is_fixed() { 0 } else { Int(finding.severity.lots) })
 }

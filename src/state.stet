@@ -115,11 +115,27 @@ pub fn State.has_conflict(self, one: Str, other: Str) -> Bool {
 
 // The ids of the kitchens that haven't left, in the order of their names.
 pub fn State.kitchens_in_group(self) -> List<Text> {
-  @kitchens.all()
-    .to_list()
-    .filter(((_, kitchen)) => not kitchen.has_left)
-    .sorted_by(((_, kitchen)) => unicode.name_key(kitchen.details.name))
-    .map(((id, _)) => copy id)
+  claim every id: Text { result.has(id) == (@kitchens.row(id)?.has_left == false) }
+  claim result.all_distinct(id => id)
+
+  staying = @kitchens.all().to_list().filter(((_, kitchen)) => not kitchen.has_left)
+  spec by_id = staying
+  prove every (id, kitchen) in by_id { @kitchens.row(id) == kitchen and not kitchen.has_left }
+  prove every id: Text {
+    if @kitchens.row(id)?.has_left == false {
+      any (key, _) in by_id { key == id }
+    }
+  }
+
+  prove by_id.all_distinct(row => row.0)
+  by_name = staying.sorted_by(((_, kitchen)) => unicode.name_key(kitchen.details.name))
+  proof permutation_distinct(by_name, by_id, row => row.0)
+  ids = by_name.map(((id, _)) => copy id)
+  prove every (id, kitchen) in by_name { @kitchens.row(id) == kitchen and not kitchen.has_left }
+  prove every id in ids { @kitchens.row(id)?.has_left == false }
+  prove every (id, _) in by_name { ids.has(id) }
+  prove every (id, _) in by_id { ids.has(id) }
+  ids
 }
 
 // The chefs who can be given a visit: those whose kitchens were in the latest drum, which every
