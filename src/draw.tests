@@ -1,6 +1,7 @@
 import tasks
 import server/scenarios { anonymous, kill, start, stored_rows, wait }
 import ./account { signed_in }
+import ./archive
 import ./cast { april, chef, chefs, days_later, inspect, march, pairs, run_draw }
 import ./main { play, play_in }
 import ./people { invited }
@@ -92,5 +93,21 @@ test "a month ends at the group's own midnight" {
     expect run_draw(march) fails e and e.message == "A round can only be drawn in its own month."
     run_draw(april)
     inspect(pairs(group)[0], [])
+  })
+}
+
+test "each round gets a seed of its own" {
+  play(() => {
+    var group = chefs(3), seeds = Set<Text>()
+    for month in [march, april] {
+      run_draw(month)
+      inspect(pairs(group)[0], [])
+      opened = group[0].client.send(Server.archive.record(month)).opened else never
+      expect opened.seed.size == 32
+      seeds.add(opened.seed)
+      group = days_later(31, group)
+    }
+
+    expect seeds.size == 2
   })
 }

@@ -17,6 +17,10 @@ pub data Visit {
   handovers: List<Handover> = [],
 } where visitor_id != some(kitchen_id)
 
+pub spec fn Visit.is_waiting_at(self, key: (YearMonth, Text)) -> Bool {
+  @month == key.0 and @kitchen_id == key.1 and @visitor_id is none
+}
+
 // A visit that has been logged.
 pub data Audit { month: YearMonth, visitor_id: Text, kitchen_id: Text }
 

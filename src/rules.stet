@@ -1,5 +1,7 @@
 // What may change in one transaction. `State.rules` asks each of these after every change, and
 // sealed.stet has the rules that need to look at sealed visits.
+import ../share/drum
+import ./standing
 import ./state { State }
 
 // ## Members and kitchens
@@ -35,6 +37,14 @@ pub fn only_own_conflicts(before: State, after: State, user_id: Str) -> Bool {
 
 pub fn rounds_are_drawn_once(before: State, after: State, is_coordinator: Bool) -> Bool {
   after.rounds.all_changes(before.rounds, (_, old_round, _) => old_round is none and is_coordinator)
+}
+
+// `standing.drum_for` is proved to hold each kitchen in the group once, with its true lots.
+pub fn drums_are_filled_truly(before: State, after: State) -> Bool {
+  after.rounds.all_changes(before.rounds, (month, _, new_round) => {
+    round = new_round else return true
+    round.entries == standing.drum_for(before, month) and round.entries.size >= drum.fewest_kitchens
+  })
 }
 
 pub fn reports_are_written_once(before: State, after: State, user_id: Str) -> Bool {

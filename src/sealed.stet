@@ -3,9 +3,10 @@
 import time { Date, YearMonth }
 import server/saved_state { Tx }
 import server/store
+import ../share/drum
 import ./pairing
 import ./pairing { Group, Visit }
-import ./state { State }
+import ./state { Round, State }
 
 // How long a visitor has, from the day that they're given a visit.
 const days_to_visit = 21
@@ -42,14 +43,26 @@ pub fn Sealed.seed_once_finished(self, month: YearMonth) -> Text? {
 // None of these can fail, so no refusal can tell a caller what's in here.
 
 pub fn Sealed.add_round(edit self, month: YearMonth, secrets: Secrets, drawn: [Text], today: Date) {
+  claim @seeds.row(month) == secrets.seed and @seeds.differs_only_at(old @seeds, month)
+  claim every key: (YearMonth, Text) {
+    if key.0 == month and drawn.has(key.1) {
+      (old @visits).row(key) is none
+        and @visits.row(key) is some(visit)
+        and visit.is_waiting_at(key)
+    } else {
+      @visits.row(key) == (old @visits).row(key)
+    }
+  }
+
   @seeds.insert(month, secrets.seed)
-  spec before = @visits
-  for kitchen_id in drawn {
+  for done, kitchen_id in drawn {
     invariant every key: (YearMonth, Text) {
-      if before.row(key) is none {
-        @visits.row(key) is none or key.0 == month
+      if key.0 == month and drawn[..done].has(key.1) {
+        (old @visits).row(key) is none
+          and @visits.row(key) is some(visit)
+          and visit.is_waiting_at(key)
       } else {
-        @visits.row(key) is not none
+        @visits.row(key) == (old @visits).row(key)
       }
     }
 
@@ -90,10 +103,7 @@ pub fn Sealed.forget_excuses(edit self) {
 
 // Saves new versions of visits that are already here.
 fn Sealed.replace(edit self, visits: [Visit]) {
-  claim identical(@seeds, old @seeds)
-  claim every key: (YearMonth, Text) {
-    (@visits.row(key) is none) == ((old @visits).row(key) is none)
-  }
+  claim @has_same_draws(old self)
 
   for visit in visits {
     invariant every key: (YearMonth, Text) {
@@ -103,6 +113,12 @@ fn Sealed.replace(edit self, visits: [Visit]) {
     place = (visit.month, copy visit.kitchen_id)
     if @visits.get(place) is some(was) and was != visit { @visits.put(place, visit) }
   }
+}
+
+// The seeds are the same, and so are the kitchens that are waiting for visits.
+pub spec fn Sealed.has_same_draws(self, was: Sealed) -> Bool {
+  identical(@seeds, was.seeds)
+    and every key: (YearMonth, Text) { (@visits.row(key) is none) == (was.visits.row(key) is none) }
 }
 
 // ## Rules
@@ -121,6 +137,31 @@ pub fn kitchens_stay_drawn(before: State, after: State) -> Bool {
       (some(_), some(_)) => true
     }
   })
+}
+
+// A new round has the seal of its saved seed, and a visit to each kitchen that this seed pulls.
+pub fn every_pull_is_visited(before: State, after: State) -> Bool {
+  after.rounds.all_changes(before.rounds, (month, _, new_round) => {
+    round = new_round else return true
+    seed = after.sealed.seeds.get(month) else return false
+    round.seal == drum.seal(seed, round.entries.map(entry => entry.lots))
+      and pulled(round, seed).all(kitchen_id => after.sealed.visits.has((month, kitchen_id)))
+  })
+}
+
+pub fn every_visit_was_pulled(before: State, after: State) -> Bool {
+  after.sealed.visits.all_changes(before.sealed.visits, (key, old_visit, _) => {
+    if old_visit is not none { return true }
+    round = after.rounds.get(key.0) else return false
+    seed = after.sealed.seeds.get(key.0) else return false
+    pulled(round, seed).has(key.1)
+  })
+}
+
+// The kitchens that a member's browser will expect when it replays this round.
+fn pulled(round: Round, seed: Str) -> List<Text> {
+  pulls = drum.draw(seed, round.entries.map(entry => entry.lots))
+  pulls.map(pull => copy round.entries[pull.position].kitchen_id)
 }
 
 pub fn visits_keep_their_kitchens(before: State, after: State) -> Bool {

@@ -3,7 +3,8 @@ import server/private_rows { Private }
 import server/saved_state
 import ./cast { april, day, march }
 import ./roles { Role }
-import ./state { Entry, Kitchen, Reason, Round, kitchen, report_by, round }
+import ./standing
+import ./state { Entry, Kitchen, Reason, Round, kitchen, draw_april, report_by, round, save_round }
 
 fn send(edit db: State, visitor_id: Str, kitchen_id: Str, month: YearMonth = march) {
   visit = Visit { month, kitchen_id, visitor_id, due_on: day("2027-03-22"), tiebreak: "" }
@@ -24,9 +25,23 @@ fn round_of(kitchen_ids: [Text]) -> Round {
   Round { ..round(""), entries }
 }
 
+fn disable(edit db: State, id: Str) {
+  _ = db.kitchens.update(id, it => { it.has_left = true })
+}
+
 // Returns the rule that this edit breaks, or "". In March, Ann is to visit Bo, Cy is to visit Ann,
 // and Ann has visited Di. Whoever makes the edit is a coordinator, which mustn't help them.
 fn broken_by(user_id: Str, today: Str = "2027-03-10", make_edit: fn(edit State)) -> Text {
+  broken_after(_ => {}, user_id, today, make_edit)
+}
+
+// The same, where `prepare` is an earlier change.
+fn broken_after(
+  prepare: fn(edit State),
+  user_id: Str,
+  today: Str,
+  make_edit: fn(edit State),
+) -> Text {
   var before = State {}
   for id in ["ann", "bo", "cy", "di"] { before.kitchens.insert(id, kitchen("Kitchen")) }
   before.rounds.insert(march, round_of(["ann", "bo", "cy", "di"]))
@@ -34,6 +49,7 @@ fn broken_by(user_id: Str, today: Str = "2027-03-10", make_edit: fn(edit State))
   send(edit before, "ann", "bo")
   send(edit before, "cy", "ann")
   log(edit before, "ann", "di")
+  prepare(edit before)
 
   var after = copy before
   var tx = saved_state.fake_tx(user_id, day(today).start_of_day(), Role.coordinator.rank())
@@ -51,6 +67,50 @@ test "only the draw adds a visit, and only logging it ends it" {
   expect broken_by("ann", db => send(edit db, "di", "cy", april)).contains("only the draw")
   expect broken_by("ann", db => db.sealed.close(march, "bo")).contains("only the draw")
   expect broken_by("ann", db => log(edit db, "ann", "bo")) == ""
+}
+
+test "the drum holds each kitchen in the group, with its true lots" {
+  expect broken_by("ann", "2027-04-01", db => draw_april(edit db)) == ""
+  rigged = broken_by("ann", "2027-04-01", db => {
+    var entries = standing.drum_for(db, april)
+    match each(0, 1, 2) {
+      0 => entries[1].lots += 1
+      1 => entries.truncate(3)
+      else => entries.push(copy entries[0])
+    }
+
+    db.rounds.put(april, Round { ..round(""), entries })
+  })
+
+  expect rigged.contains("true lots")
+}
+
+test "a draw needs three kitchens" {
+  leave_two = broken_after(
+    db => {
+      for id in ["bo", "di"] { disable(edit db, id) }
+    },
+    "ann",
+    "2027-04-01",
+    db => draw_april(edit db),
+  )
+  expect leave_two.contains("true lots")
+}
+
+test "a round's visits are just the pulls of its sealed seed" {
+  rigged = broken_by("ann", "2027-04-01", db => {
+    drawn = save_round(edit db, april, standing.drum_for(db, april))
+    spared = copy (db.kitchens_in_group().first_where(id => not drawn.has(id)) else never)
+    visit = Visit { month: april, kitchen_id: spared, due_on: day("2027-04-22"), tiebreak: "" }
+    match each(0, 1, 2, 3) {
+      0 => db.sealed.close(april, drawn[0])
+      1 => db.sealed.visits.put((april, spared), visit)
+      2 => db.sealed.seeds.remove(april)
+      else => _ = db.rounds.update(april, it => { it.seal = "another" })
+    }
+  })
+
+  expect rigged.contains("just the pulls")
 }
 
 test "a visit keeps its kitchen" {
@@ -78,15 +138,14 @@ test "a visitor loses a visit only by choice, conflict, leaving or lateness" {
   expect broken_by("ann", db => send(edit db, "di", "bo")) == ""
   expect broken_by("bo", "2027-04-01", db => send(edit db, "di", "bo")).contains("loses a visit")
 
-  once_disabled = broken_by("bo", db => {
-    db.kitchens.put("ann", Kitchen { ..kitchen("Kitchen"), has_left: true })
+  once_disabled = broken_after(db => disable(edit db, "ann"), "bo", "2027-03-10", db => {
     send(edit db, "di", "bo")
   })
 
   expect once_disabled.contains("loses a visit")
 
-  once_out_of_the_drum = broken_by("bo", db => {
-    db.rounds.put(april, round_of(["bo", "cy", "di"]))
+  once_out_of_the_drum = broken_after(db => disable(edit db, "ann"), "bo", "2027-03-10", db => {
+    draw_april(edit db, day("2027-03-10"))
     send(edit db, "di", "bo")
   })
 
@@ -94,7 +153,7 @@ test "a visitor loses a visit only by choice, conflict, leaving or lateness" {
 
   (today, is_late) = each(("2027-03-21", false), ("2027-04-01", true))
   at_a_draw = broken_by("bo", today, db => {
-    db.rounds.put(april, round_of(["ann", "bo", "cy", "di"]))
+    draw_april(edit db, day(today))
     send(edit db, "di", "bo")
   })
 

@@ -7,11 +7,17 @@ import ./pairing { Audit, Group }
 import ./state { State }
 
 pub fn settle(edit db: State, edit tx: Tx, today: Date) {
+  claim identical(db, State { ..old db, sealed: db.sealed })
+  claim db.sealed.has_same_draws(old db.sealed)
+
   for chef_id in db.sealed.settle(group_of(db), today) { notices.tell_visitor(edit tx, chef_id) }
 }
 
 // Each draw also moves along the earlier visits that have stalled.
 pub fn settle_after_draw(edit db: State, edit tx: Tx, today: Date) {
+  claim identical(db, State { ..old db, sealed: db.sealed })
+  claim db.sealed.has_same_draws(old db.sealed)
+
   db.sealed.release_overdue(today)
   settle(edit db, edit tx, today)
   db.sealed.forget_excuses()

@@ -208,6 +208,18 @@ pub State is saved_state.Stored {
     )
     proved require kept_drawn
 
+    kept_drum = tx.keeps_rule(
+      "the drum holds each kitchen in the group, with its true lots",
+      rules.drums_are_filled_truly(before, after),
+    )
+    proved require kept_drum
+
+    kept_pulls = tx.keeps_rule(
+      "a round's visits are just the pulls of its sealed seed",
+      sealed.every_pull_is_visited(before, after) and sealed.every_visit_was_pulled(before, after),
+    )
+    proved require kept_pulls
+
     kept_reports = tx.keeps_rule(
       "a report is written once, in its writer's own name",
       rules.reports_are_written_once(before, after, tx.user_id),

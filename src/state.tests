@@ -2,6 +2,7 @@
 // would notice if a rule were weakened or removed.
 
 import ./cast { april, march }
+import ./standing
 
 pub fn round(seal: Str) -> Round {
   Round { drawn_on: march.first_day(), drawn_by: "admin", entries: [], seal }
@@ -24,16 +25,36 @@ pub fn kitchen(name: Name) -> Kitchen {
   }
 }
 
+// Saves a round with these entries as the draw does, though with no visitors, and returns the
+// kitchens that its seed pulls.
+pub fn save_round(
+  edit db: State,
+  month: YearMonth,
+  entries: List<Entry>,
+  drawn_on: Date = april.first_day(),
+) -> List<Text> {
+  lots = entries.map(entry => entry.lots)
+  drawn = drum.draw("seed", lots).map(pull => copy entries[pull.position].kitchen_id)
+  db.rounds.put(month, Round { ..round(drum.seal("seed", lots)), entries, drawn_on })
+  db.sealed.add_round(month, sealed.Secrets { seed: "seed", tiebreak: "" }, drawn, drawn_on)
+  drawn
+}
+
+pub fn draw_april(edit db: State, drawn_on: Date = april.first_day()) {
+  _ = save_round(edit db, april, standing.drum_for(db, april), drawn_on)
+}
+
 // Returns whether the rules let `user_id` make this edit, starting from a State in which Ann has
 // a kitchen, a conflict with Di, and a report by Bo with one finding fixed.
 fn is_allowed(user_id: Str, role: Int = 0, make_edit: fn(edit State)) -> Bool {
   var before = State {}
   before.kitchens.insert("ann", kitchen("Ann's"))
+  for id in ["bo", "di"] { before.kitchens.insert(id, kitchen("Kitchen")) }
   before.conflicts.insert(("ann", "di"), Private("ann", Reason { tie: :dispute, note: "" }))
   before.rounds.insert(march, round("first"))
   before.reports.insert((march, "ann"), report_by("bo"))
   before.fixes.insert((march, "ann", "dates"), Fix { note: "Done", review: :signed_off("bo") })
-  var after = copy before, tx = saved_state.fake_tx(user_id, Moment.epoch(), role)
+  var after = copy before, tx = saved_state.fake_tx(user_id, april.first_day().start_of_day(), role)
   make_edit(edit after)
   saved_state.run_rules(before, after, edit tx)
   tx.broken_rule is none  // It's an Error, whose text() is the rule's message, or else its name.
@@ -73,8 +94,8 @@ test "a member declares and takes back only their own conflicts" {
 
 test "a round is drawn once, by a coordinator, and never changed" {
   coordinator = Role.coordinator.rank()
-  expect is_allowed("bo", coordinator, current => current.rounds.put(april, round("other")))
-  expect not is_allowed("bo", current => current.rounds.put(april, round("other")))
+  expect is_allowed("bo", coordinator, current => draw_april(edit current))
+  expect not is_allowed("bo", current => draw_april(edit current))
   expect not is_allowed("bo", coordinator, current => current.rounds.put(march, round("other")))
   expect not is_allowed("bo", coordinator, current => current.rounds.remove(march))
 }
