@@ -41,6 +41,14 @@ pub fn own_conflicts(db: State, user: User) -> List<(Text, Reason)> {
 pub fn assignments(db: State, user: User) -> List<Visit> {
   claim every visit in result { visit.visitor_id == user.id and visit.kitchen_id != user.id }
 
+  claim if db.sealed.is_filed() {
+    every visit in result { db.sealed.visit((visit.month, visit.kitchen_id)) == visit }
+  }
+
+  claim every key: (YearMonth, Text) {
+    if db.sealed.visit(key) is some(visit) and visit.visitor_id == user.id { result.has(visit) }
+  }
+
   db.sealed.assignments(user.id)
 }
 
@@ -49,6 +57,12 @@ pub fn assignment(db: State, user: User, month: YearMonth, kitchen_id: Str) -> V
   claim if succeeds {
     result.visitor_id == user.id and result.month == month and result.kitchen_id == kitchen_id
   }
+
+  claim if db.sealed.is_filed() {
+    succeeds == (db.sealed.visit((month, kitchen_id))?.visitor_id == user.id)
+  }
+
+  claim if succeeds and db.sealed.is_filed() { db.sealed.visit((month, kitchen_id)) == result }
 
   assignments(db, user).first_where(it => it.month == month and it.kitchen_id == kitchen_id)
     else fail calls.not_found("You don't have that visit. It may have been logged or passed on.")

@@ -5,6 +5,7 @@ import time { Date, YearMonth }
 import server/backend { After, Now, ServerZone, Staff, Tx }
 import ../share/drum
 import ./calendar
+import ./sealed
 import ./sealed { Secrets }
 import ./staffing
 import ./standing
@@ -42,8 +43,27 @@ Draw is backend.Change {
     lots = entries.map(entry => entry.lots)
     drawn = drum.draw(@secrets.seed, lots).map(pull => copy entries[pull.position].kitchen_id)
     seal = drum.seal(@secrets.seed, lots)
-    db.rounds.insert(@month, Round { drawn_on: @today, drawn_by: tx.user_id, entries, seal })
-    db.sealed.add_round(@month, @secrets, drawn, @today)
-    staffing.settle_after_draw(edit db, edit tx, @today)
+    round = Round { drawn_on: @today, drawn_by: tx.user_id, entries, seal }
+    open_round(edit db, edit tx, @month, round, @secrets, drawn)
   }
+}
+
+// Saves a round, with a sealed visit to each kitchen in `drawn`, and finds their visitors.
+fn open_round(
+  edit db: State,
+  edit tx: Tx,
+  month: YearMonth,
+  round: Round,
+  secrets: Secrets,
+  drawn: [Text],
+) {
+  claim identical(db, State { ..old db, rounds: db.rounds, sealed: db.sealed })
+  claim db.rounds.differs_only_at(old db.rounds, month)
+    and identical(db.rounds.row(month), some(round))
+  claim db.sealed.has_added_round(old db.sealed, month, secrets.seed, drawn)
+  claim if sealed.are_fair(old db) { staffing.is_settled(db, old db, round.drawn_on) }
+
+  db.rounds.insert(month, round)
+  db.sealed.add_round(month, secrets, drawn, round.drawn_on)
+  staffing.settle_after_draw(edit db, edit tx, round.drawn_on)
 }

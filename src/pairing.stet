@@ -17,8 +17,8 @@ pub data Visit {
   handovers: List<Handover> = [],
 } where visitor_id != some(kitchen_id)
 
-pub spec fn Visit.is_waiting_at(self, key: (YearMonth, Text)) -> Bool {
-  @month == key.0 and @kitchen_id == key.1 and @visitor_id is none
+pub spec fn Visit.is_at(self, key: (YearMonth, Text)) -> Bool {
+  @month == key.0 and @kitchen_id == key.1
 }
 
 // A visit that has been logged.
@@ -28,7 +28,7 @@ pub data Audit { month: YearMonth, visitor_id: Text, kitchen_id: Text }
 pub data Group { chefs: List<Text>, conflicts: Set<(Text, Text)>, audits: Set<Audit> }
 
 // The visitor is in the group, and has no conflict with the kitchen.
-spec fn is_impartial(visit: Visit, group: Group) -> Bool {
+pub spec fn is_impartial(visit: Visit, group: Group) -> Bool {
   if visit.visitor_id is some(chef) {
     group.chefs.has(chef)
       and not group.conflicts.has((chef, visit.kitchen_id))
@@ -37,7 +37,7 @@ spec fn is_impartial(visit: Visit, group: Group) -> Bool {
 }
 
 // Nobody is to visit someone who is to visit them, or who has done so in the same round.
-spec fn has_no_swaps(visits: [Visit], group: Group) -> Bool {
+pub spec fn has_no_swaps(visits: [Visit], group: Group) -> Bool {
   every visit in visits {
     if visit.visitor_id is some(chef) {
       not group.audits.has(Audit {

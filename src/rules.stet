@@ -1,5 +1,6 @@
 // What may change in one transaction. `State.rules` asks each of these after every change, and
 // sealed.stet has the rules that need to look at sealed visits.
+import time
 import ../share/drum
 import ./standing
 import ./state { State }
@@ -29,6 +30,11 @@ pub fn nobody_leaves_or_returns(before: State, after: State) -> Bool {
   })
 }
 
+pub fn members_are_unchanged(before: State, after: State) -> Bool {
+  after.names.all_changes(before.names, (_, _, _) => false)
+    and after.kitchens.all_changes(before.kitchens, (_, _, _) => false)
+}
+
 pub fn only_own_conflicts(before: State, after: State, user_id: Str) -> Bool {
   after.conflicts.all_changes(before.conflicts, (key, _, _) => key.0 == user_id)
 }
@@ -37,6 +43,16 @@ pub fn only_own_conflicts(before: State, after: State, user_id: Str) -> Bool {
 
 pub fn rounds_are_drawn_once(before: State, after: State, is_coordinator: Bool) -> Bool {
   after.rounds.all_changes(before.rounds, (_, old_round, _) => old_round is none and is_coordinator)
+}
+
+// A draw's date decides who is late. The rules don't know the time zone, so this allows for a day's
+// difference.
+pub fn rounds_are_not_postdated(before: State, after: State, now: Moment) -> Bool {
+  after.rounds.all_new_values(
+    before.rounds,
+    round => round.drawn_on,
+    day => day <= time.date(now + 24h),
+  )
 }
 
 // `standing.drum_for` is proved to hold each kitchen in the group once, with its true lots.

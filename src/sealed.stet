@@ -1,12 +1,11 @@
 // What must stay secret: the visits that haven't been logged, and the rounds' seeds. These tables
 // are private to this module, so its few functions are the only ways to them.
 import time { Date, YearMonth }
-import server/saved_state { Tx }
 import server/store
 import ../share/drum
 import ./pairing
-import ./pairing { Group, Visit }
-import ./state { Round, State }
+import ./pairing { Audit, Group, Visit }
+import ./state { Entry, State }
 
 // How long a visitor has, from the day that they're given a visit.
 const days_to_visit = 21
@@ -27,7 +26,16 @@ pub fn Sealed.assignments(self, visitor_id: Str) -> List<Visit> {
     visit.visitor_id == visitor_id and visit.kitchen_id != visitor_id
   }
 
-  @visits.all().values().filter(visit => visit.visitor_id == visitor_id)
+  claim if @is_filed() {
+    every visit in result { @visits.row((visit.month, visit.kitchen_id)) == visit }
+  }
+
+  // A visitor is shown all of their visits.
+  claim every key: (YearMonth, Text) {
+    if @visits.row(key) is some(visit) and visit.visitor_id == visitor_id { result.has(visit) }
+  }
+
+  @all_visits().filter(visit => visit.visitor_id == visitor_id)
 }
 
 // A seed gives away every kitchen in its round.
@@ -48,7 +56,8 @@ pub fn Sealed.add_round(edit self, month: YearMonth, secrets: Secrets, drawn: [T
     if key.0 == month and drawn.has(key.1) {
       (old @visits).row(key) is none
         and @visits.row(key) is some(visit)
-        and visit.is_waiting_at(key)
+        and visit.is_at(key)
+        and visit.visitor_id is none
     } else {
       @visits.row(key) == (old @visits).row(key)
     }
@@ -60,7 +69,8 @@ pub fn Sealed.add_round(edit self, month: YearMonth, secrets: Secrets, drawn: [T
       if key.0 == month and drawn[..done].has(key.1) {
         (old @visits).row(key) is none
           and @visits.row(key) is some(visit)
-          and visit.is_waiting_at(key)
+          and visit.is_at(key)
+          and visit.visitor_id is none
       } else {
         @visits.row(key) == (old @visits).row(key)
       }
@@ -78,41 +88,180 @@ pub data Secrets { seed: Text, tiebreak: Text }
 // Replaces each visitor who may no longer go, and finds one for each visit that has none. It
 // returns the new visitors, but not where they're going.
 pub fn Sealed.settle(edit self, group: Group, today: Date) -> List<Text> {
-  before = @visits.all().values()
+  claim @has_same_draws(old self)
+  claim if (old self).is_filed() { @is_filed() and @is_settled_from(old self, group) }
+  claim if (old self).is_filed() and (old self).has_no_swaps(group) { @has_no_swaps(group) }
+
+  before = @all_visits()
   after = pairing.settle(before, group, today.plus_days(days_to_visit) else today)
+  spec was = self
+  prove if was.is_filed() and was.has_no_swaps(group) { pairing.has_no_swaps(before, group) }
+  prove if was.is_filed() {
+    every key: (YearMonth, Text) {
+      was.visits.row(key) is none or any visit in after { visit.is_at(key) }
+    }
+  }
+
   @replace(after)
+  prove if was.is_filed() {
+    every key: (YearMonth, Text) {
+      if @visits.row(key) is some(visit) { visit.is_at(key) and after.has(visit) }
+    }
+  }
+
   after.filter(visit => not before.has(visit)).filter_map(visit => copy visit.visitor_id)
 }
 
-pub fn Sealed.withdraw_from(edit self, visit: Visit) { @replace([visit.handed_over(:withdrew)]) }
+pub fn Sealed.withdraw_from(edit self, visit: Visit) {
+  claim @has_same_draws(old self)
+  claim every key: (YearMonth, Text) {
+    @visits.row(key) == (old @visits).row(key) or (visit.is_at(key) and @is_waiting(key))
+  }
+
+  @replace([visit.handed_over(:withdrew)])
+}
 
 pub fn Sealed.close(edit self, month: YearMonth, kitchen_id: Str) {
   @visits.remove((month, kitchen_id))
 }
 
 pub fn Sealed.release_overdue(edit self, today: Date) {
-  overdue = @visits.all().values().filter(it => it.visitor_id is not none and it.due_on < today)
+  claim @has_same_draws(old self)
+  claim if (old self).is_filed() {
+    every key: (YearMonth, Text) {
+      @visits.row(key) == (old @visits).row(key)
+        or (@is_waiting(key) and (old @visits).row(key) is some(visit) and visit.due_on < today)
+    }
+  }
+
+  overdue = @all_visits().filter(it => it.visitor_id is not none and it.due_on < today)
   @replace(overdue.map(visit => visit.handed_over(:overdue)))
 }
 
 // Lets those who stood down from a visit be asked again, if nobody else could take it.
 pub fn Sealed.forget_excuses(edit self) {
-  waiting = @visits.all().values().filter(visit => visit.visitor_id is none)
+  claim @has_same_draws(old self)
+  claim if (old self).is_filed() {
+    every key: (YearMonth, Text) {
+      @visits.row(key) == (old @visits).row(key)
+        or (@is_waiting(key) and (old self).is_waiting(key))
+    }
+  }
+
+  waiting = @all_visits().filter(visit => visit.visitor_id is none)
   @replace(waiting.map(visit => Visit { ..visit, former_visitors: [], excused: [] }))
+}
+
+fn Sealed.all_visits(self) -> List<Visit> {
+  claim every key: (YearMonth, Text) {
+    if @visits.row(key) is some(visit) { result.has(visit) }
+  }
+
+  claim if @is_filed() {
+    every visit in result { @visits.row((visit.month, visit.kitchen_id)) == visit }
+  }
+
+  @visits.all().values()
 }
 
 // Saves new versions of visits that are already here.
 fn Sealed.replace(edit self, visits: [Visit]) {
   claim @has_same_draws(old self)
+  claim @is_replaced_by(visits, old self)
 
-  for visit in visits {
-    invariant every key: (YearMonth, Text) {
-      (@visits.row(key) is none) == ((old @visits).row(key) is none)
-    }
+  for done, visit in visits {
+    invariant @has_same_draws(old self) and @is_replaced_by(visits[..done], old self)
 
     place = (visit.month, copy visit.kitchen_id)
     if @visits.get(place) is some(was) and was != visit { @visits.put(place, visit) }
   }
+}
+
+// ## What the claims mean
+
+// This has one more seed than `was`, and one more visit for each kitchen in `drawn`.
+pub spec fn Sealed.has_added_round(
+  self,
+  was: Sealed,
+  month: YearMonth,
+  seed: Str,
+  drawn: [Text],
+) -> Bool {
+  was.seeds.row(month) is none
+    and @seeds.row(month) == seed
+    and @seeds.differs_only_at(was.seeds, month)
+    and every key: (YearMonth, Text) {
+      (@visits.row(key) is not none)
+        == (was.visits.row(key) is not none or (key.0 == month and drawn.has(key.1)))
+    }
+}
+
+spec fn Sealed.is_replaced_by(self, visits: [Visit], was: Sealed) -> Bool {
+  every key: (YearMonth, Text) {
+    if @visits.row(key) is some(now) {
+      (now.is_at(key) and visits.has(now))
+        or (was.visits.row(key) == now and every visit in visits { not visit.is_at(key) })
+    }
+  }
+}
+
+pub spec fn Sealed.visit(self, key: (YearMonth, Text)) -> Visit? { @visits.row(key) }
+
+pub spec fn Sealed.is_waiting(self, key: (YearMonth, Text)) -> Bool {
+  @visits.row(key) is some(visit) and visit.is_at(key) and visit.visitor_id is none
+}
+
+// Each visit is saved under its own round and kitchen.
+pub spec fn Sealed.is_filed(self) -> Bool {
+  every key: (YearMonth, Text) {
+    if @visits.row(key) is some(visit) { visit.is_at(key) }
+  }
+}
+
+// Every visitor is impartial, and those who already were have kept their visits.
+spec fn Sealed.is_settled_from(self, was: Sealed, group: Group) -> Bool {
+  every key: (YearMonth, Text) {
+    if @visits.row(key) is some(now) and was.visits.row(key) is some(earlier) {
+      pairing.is_impartial(now, group)
+        and if earlier.visitor_id is not none and pairing.is_impartial(earlier, group) {
+          now == earlier
+        }
+    }
+  }
+}
+
+spec fn Sealed.has_no_swaps(self, group: Group) -> Bool {
+  every key: (YearMonth, Text) {
+    if @visits.row(key)?.visitor_id is some(chef) {
+      not group.audits.has(Audit { month: key.0, visitor_id: key.1, kitchen_id: chef })
+        and every month: YearMonth { @visits.row((month, chef))?.visitor_id != some(key.1) }
+    }
+  }
+}
+
+// No visitor has a conflict with their kitchen, whichever of the two declared it.
+pub spec fn has_no_conflicts(db: State) -> Bool {
+  every key: (YearMonth, Text) {
+    if db.sealed.visits.row(key)?.visitor_id is some(chef) {
+      db.conflicts.row((chef, key.1)) is none and db.conflicts.row((key.1, chef)) is none
+    }
+  }
+}
+
+// Nobody is to visit someone who is to visit them, or who has done so in the same round.
+pub spec fn has_no_swaps(db: State) -> Bool {
+  every key: (YearMonth, Text) {
+    if db.sealed.visits.row(key)?.visitor_id is some(chef) {
+      db.reports.row((key.0, chef))?.visitor_id != some(key.1) and every month: YearMonth {
+        db.sealed.visits.row((month, chef))?.visitor_id != some(key.1)
+      }
+    }
+  }
+}
+
+// What's true of the saved visits between any two changes.
+pub spec fn are_fair(db: State) -> Bool {
+  db.sealed.is_filed() and has_no_conflicts(db) and has_no_swaps(db)
 }
 
 // The seeds are the same, and so are the kitchens that are waiting for visits.
@@ -145,7 +294,8 @@ pub fn every_pull_is_visited(before: State, after: State) -> Bool {
     round = new_round else return true
     seed = after.sealed.seeds.get(month) else return false
     round.seal == drum.seal(seed, round.entries.map(entry => entry.lots))
-      and pulled(round, seed).all(kitchen_id => after.sealed.visits.has((month, kitchen_id)))
+      and pulled(round.entries, seed)
+        .all(kitchen_id => after.sealed.visits.has((month, kitchen_id)))
   })
 }
 
@@ -154,21 +304,14 @@ pub fn every_visit_was_pulled(before: State, after: State) -> Bool {
     if old_visit is not none { return true }
     round = after.rounds.get(key.0) else return false
     seed = after.sealed.seeds.get(key.0) else return false
-    pulled(round, seed).has(key.1)
+    pulled(round.entries, seed).has(key.1)
   })
 }
 
 // The kitchens that a member's browser will expect when it replays this round.
-fn pulled(round: Round, seed: Str) -> List<Text> {
-  pulls = drum.draw(seed, round.entries.map(entry => entry.lots))
-  pulls.map(pull => copy round.entries[pull.position].kitchen_id)
-}
-
-pub fn visits_keep_their_kitchens(before: State, after: State) -> Bool {
-  after.sealed.visits.all_changes(before.sealed.visits, (key, _, new_visit) => {
-    visit = new_visit else return true
-    key == (visit.month, visit.kitchen_id)
-  })
+fn pulled(entries: [Entry], seed: Str) -> List<Text> {
+  pulls = drum.draw(seed, entries.map(entry => entry.lots))
+  pulls.map(pull => copy entries[pull.position].kitchen_id)
 }
 
 pub fn only_visitors_log(before: State, after: State, user_id: Str) -> Bool {
@@ -177,31 +320,70 @@ pub fn only_visitors_log(before: State, after: State, user_id: Str) -> Bool {
   })
 }
 
-pub fn visitors_have_no_conflicts(db: State) -> Bool {
-  db.sealed.pairs().all(((visitor_id, kitchen_id)) => not db.has_conflict(visitor_id, kitchen_id))
-}
-
-pub fn visitors_are_not_swapped(db: State) -> Bool {
-  pairs = db.sealed.pairs()
-  pairs.all(((visitor_id, kitchen_id)) => not pairs.has((kitchen_id, visitor_id)))
-}
-
-// A late visitor is replaced at a draw. The rules don't know the time zone, so they allow for a
-// day's difference.
-pub fn visitors_lose_visits_only_for_cause(before: State, after: State, tx: Tx) -> Bool {
-  is_draw = after.rounds.size() > before.rounds.size()
-  after.sealed.visits.all_changes(before.sealed.visits, (_, old_visit, new_visit) => {
+pub fn visitors_lose_visits_only_for_cause(before: State, after: State, user_id: Str) -> Bool {
+  after.sealed.visits.all_changes(before.sealed.visits, (key, old_visit, new_visit) => {
     visit = old_visit else return true
     visitor_id = visit.visitor_id else return true
     new_visit?.visitor_id == visitor_id
-      or visitor_id == tx.user_id
-      or after.has_conflict(visitor_id, visit.kitchen_id)
+      or visitor_id == user_id
+      or after.has_conflict(visitor_id, key.1)
       or not after.chefs_on_call().has(visitor_id)
-      or (is_draw and visit.due_on <= time.date(tx.now))
+      or is_draw_after(visit.due_on, before, after)
   })
 }
 
-// Each visitor, and the kitchen that they're to visit.
-fn Sealed.pairs(self) -> List<(Text, Text)> {
-  @visits.all().values().filter_map(visit => (copy (try visit.visitor_id), copy visit.kitchen_id))
+// Whether this change draws a round on a later day.
+fn is_draw_after(day: Date, before: State, after: State) -> Bool {
+  claim result == any month: YearMonth {
+    before.rounds.row(month) is none
+      and after.rounds.row(month) is some(round)
+      and round.drawn_on > day
+  }
+
+  after.rounds.all().keys().any(month => {
+    not before.rounds.has(month) and after.rounds.get(month) is some(round) and round.drawn_on > day
+  })
+}
+
+pub fn new_visitors_are_on_call(before: State, after: State) -> Bool {
+  after.sealed.visits.all_changes(before.sealed.visits, (_, old_visit, new_visit) => {
+    visitor_id = new_visit?.visitor_id else return true
+    old_visit?.visitor_id == visitor_id or after.chefs_on_call().has(visitor_id)
+  })
+}
+
+pub fn visits_are_unchanged(before: State, after: State) -> Bool {
+  after.sealed.visits.all_changes(before.sealed.visits, (_, _, _) => false)
+}
+
+pub fn all_are_fair(db: State) -> Bool {
+  claim result == are_fair(db)
+
+  visits_keep_their_kitchens(db) and visitors_have_no_conflicts(db) and visitors_are_not_swapped(db)
+}
+
+pub fn visits_keep_their_kitchens(db: State) -> Bool {
+  claim result == db.sealed.is_filed()
+
+  db.sealed.visits.all().to_list().all(((key, visit)) => key == (visit.month, visit.kitchen_id))
+}
+
+pub fn visitors_have_no_conflicts(db: State) -> Bool {
+  claim result == has_no_conflicts(db)
+
+  db.sealed.visits.all().to_list().all(((key, visit)) => {
+    chef = visit.visitor_id else return true
+    not db.has_conflict(chef, key.1)
+  })
+}
+
+pub fn visitors_are_not_swapped(db: State) -> Bool {
+  claim result == has_no_swaps(db)
+
+  rows = db.sealed.visits.all().to_list()
+  rows.all(((key, visit)) => {
+    chef = visit.visitor_id else return true
+    db.reports.get((key.0, chef))?.visitor_id != key.1
+      and not rows.any(((other_key, other)) => other_key.1 == chef and other.visitor_id == key.1)
+  })
 }

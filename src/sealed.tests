@@ -134,6 +134,36 @@ test "nobody is sent to their own visitor" {
   expect broken_by("cy", db => send(edit db, "bo", "ann")) == "nobody is to visit their own visitor"
 }
 
+test "nor to the chef who has audited them in that round" {
+  swapped = broken_by("cy", db => send(edit db, "di", "ann"))
+  expect swapped == "nobody is to visit their own visitor"
+}
+
+test "a visit only goes to a chef from the latest drum" {
+  to_newcomer = broken_after(
+    db => db.kitchens.put("ed", kitchen("Ed's")),
+    "ann",
+    "2027-03-10",
+    db => { send(edit db, "ed", "bo") },
+  )
+
+  expect to_newcomer == "a visit only goes to a chef from the latest drum"
+}
+
+test "a change to the members changes no visit" {
+  meddling = broken_by("ann", db => {
+    if each(true, false) { disable(edit db, "cy") } else { db.names.put("ed", "Ed") }
+    send(edit db, "di", "bo")
+  })
+
+  expect meddling == "a change to the members changes no visit"
+}
+
+test "a round isn't dated ahead, which would make its visitors late" {
+  expect broken_by("ann", "2027-03-31", db => draw_april(edit db)) == ""
+  expect broken_by("ann", "2027-03-30", db => draw_april(edit db)) == "a round isn't dated ahead"
+}
+
 test "a visitor loses a visit only by choice, conflict, leaving or lateness" {
   expect broken_by("ann", db => send(edit db, "di", "bo")) == ""
   expect broken_by("bo", "2027-04-01", db => send(edit db, "di", "bo")).contains("loses a visit")
@@ -151,7 +181,8 @@ test "a visitor loses a visit only by choice, conflict, leaving or lateness" {
 
   expect once_out_of_the_drum == ""
 
-  (today, is_late) = each(("2027-03-21", false), ("2027-04-01", true))
+  (today, is_late) =
+    each(("2027-03-21", false), ("2027-03-22", false), ("2027-03-23", true), ("2027-04-01", true))
   at_a_draw = broken_by("bo", today, db => {
     draw_april(edit db, day(today))
     send(edit db, "di", "bo")

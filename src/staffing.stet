@@ -1,14 +1,22 @@
 // Keeps the sealed visits staffed. Each mutation that changes who may visit whom ends with
 // `settle`.
-import time { Date }
+import time { Date, YearMonth }
 import server/backend { Tx }
 import ./notices
-import ./pairing { Audit, Group }
+import ./pairing { Audit, Group, Visit }
+import ./sealed
 import ./state { State }
 
 pub fn settle(edit db: State, edit tx: Tx, today: Date) {
   claim identical(db, State { ..old db, sealed: db.sealed })
   claim db.sealed.has_same_draws(old db.sealed)
+  claim if (old db).sealed.is_filed() and sealed.has_no_swaps(old db) {
+    sealed.are_fair(db) and visitors_are_on_call(db) and every key: (YearMonth, Text) {
+      if (old db).sealed.visit(key) is some(visit) and may_still_go(db, visit) {
+        db.sealed.visit(key) == visit
+      }
+    }
+  }
 
   for chef_id in db.sealed.settle(group_of(db), today) { notices.tell_visitor(edit tx, chef_id) }
 }
@@ -17,6 +25,9 @@ pub fn settle(edit db: State, edit tx: Tx, today: Date) {
 pub fn settle_after_draw(edit db: State, edit tx: Tx, today: Date) {
   claim identical(db, State { ..old db, sealed: db.sealed })
   claim db.sealed.has_same_draws(old db.sealed)
+  claim if (old db).sealed.is_filed() and sealed.has_no_swaps(old db) {
+    is_settled(db, old db, today)
+  }
 
   db.sealed.release_overdue(today)
   settle(edit db, edit tx, today)
@@ -24,10 +35,41 @@ pub fn settle_after_draw(edit db: State, edit tx: Tx, today: Date) {
   settle(edit db, edit tx, today)
 }
 
+// The visits are fair, and each visitor in `was` who may still go, and isn't late, has kept theirs.
+pub spec fn is_settled(db: State, was: State, today: Date) -> Bool {
+  sealed.are_fair(db) and visitors_are_on_call(db) and every key: (YearMonth, Text) {
+    if was.sealed.visit(key) is some(visit) and may_still_go(db, visit) and visit.due_on >= today {
+      db.sealed.visit(key) == visit
+    }
+  }
+}
+
+spec fn visitors_are_on_call(db: State) -> Bool {
+  every key: (YearMonth, Text) {
+    if db.sealed.visit(key)?.visitor_id is some(chef) { db.chefs_on_call().has(chef) }
+  }
+}
+
+pub spec fn may_still_go(db: State, visit: Visit) -> Bool {
+  visit.visitor_id is some(chef)
+    and db.chefs_on_call().has(chef)
+    and db.conflicts.row((chef, visit.kitchen_id)) is none
+    and db.conflicts.row((visit.kitchen_id, chef)) is none
+}
+
 fn group_of(db: State) -> Group {
-  audits = db.reports.all().map(row => {
-    (month, kitchen_id) = row.key()
-    Audit { month, visitor_id: row.value().visitor_id, kitchen_id }
+  claim result.chefs == db.chefs_on_call()
+  claim every pair: (Text, Text) {
+    result.conflicts.has(pair) == (db.conflicts.row(pair) is not none)
+  }
+
+  claim every audit: Audit {
+    result.audits.has(audit)
+      == (db.reports.row((audit.month, audit.kitchen_id))?.visitor_id == audit.visitor_id)
+  }
+
+  audits = db.reports.all().to_list().map((((month, kitchen_id), report)) => {
+    Audit { month, visitor_id: report.visitor_id, kitchen_id }
   })
 
   Group {

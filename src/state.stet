@@ -232,19 +232,54 @@ pub State is saved_state.Stored {
     )
     proved require kept_reviews
 
-    // The code in pairing.stet is proved to choose visitors fairly. These check what's saved.
-    tx.guard_rule("a visit keeps its kitchen", sealed.visits_keep_their_kitchens(before, after))
-    tx.guard_rule("no visitor has a conflict", sealed.visitors_have_no_conflicts(after))
-    tx.guard_rule("nobody is to visit their own visitor", sealed.visitors_are_not_swapped(after))
     tx.guard_rule(
-      "a visitor loses a visit only by choice, conflict, leaving or lateness",
-      sealed.visitors_lose_visits_only_for_cause(before, after, tx),
+      "a round isn't dated ahead",
+      rules.rounds_are_not_postdated(before, after, tx.now),
     )
 
-    tx.guard_rule(
-      "only its visitor logs a visit",
-      sealed.only_visitors_log(before, after, tx.user_id),
+    kept_apart = tx.keeps_rule(
+      "a change to the members changes no visit",
+      rules.members_are_unchanged(before, after) or sealed.visits_are_unchanged(before, after),
     )
-    tx.guard_rule("every audit is impartial", rules.audits_are_impartial(before, after))
+    proved require kept_apart
+
+    // Refusing a change by any of these would tell its caller something of a sealed visit. So it's
+    // proved that none is ever broken, given that the saved visits were fair to begin with.
+    are_filed = sealed.visits_keep_their_kitchens(after)
+    tx.guard_rule("a visit keeps its kitchen", are_filed)
+    no_conflicts = sealed.visitors_have_no_conflicts(after)
+    tx.guard_rule("no visitor has a conflict", no_conflicts)
+    no_swaps = sealed.visitors_are_not_swapped(after)
+    tx.guard_rule("nobody is to visit their own visitor", no_swaps)
+    only_for_cause = sealed.visitors_lose_visits_only_for_cause(before, after, tx.user_id)
+    tx.guard_rule(
+      "a visitor loses a visit only by choice, conflict, leaving or lateness",
+      only_for_cause,
+    )
+    only_on_call = sealed.new_visitors_are_on_call(before, after)
+    tx.guard_rule("a visit only goes to a chef from the latest drum", only_on_call)
+    only_visitors_log = sealed.only_visitors_log(before, after, tx.user_id)
+    tx.guard_rule("only its visitor logs a visit", only_visitors_log)
+    are_impartial = rules.audits_are_impartial(before, after)
+    tx.guard_rule("every audit is impartial", are_impartial)
+
+    // Only the tests that break a rule on purpose skip the proof. package.stet lets nothing else.
+    if not tx.skips_proof {
+      proved require if sealed.are_fair(before) { sealed.are_fair(after) }
+      proved require if sealed.are_fair(before) { are_filed and no_conflicts and no_swaps }
+      proved require if sealed.are_fair(before) { only_for_cause }
+      proved require if sealed.are_fair(before) { only_on_call }
+      proved require if sealed.are_fair(before) { only_visitors_log }
+      proved require if sealed.are_fair(before) { are_impartial }
+    }
+  }
+
+  // A new release doesn't start on visits that aren't fair, since the proofs above rest on that.
+  // `before` is empty at a start.
+  fn invariants(before: State, after: State, edit checks: saved_state.Checks) {
+    starts_fair = before.rounds.size() > 0 or sealed.all_are_fair(after)
+    checks.guard_rule("the saved visits are fair", starts_fair)
   }
 }
+
+pub proof fn new_state_is_fair() { claim sealed.are_fair(State {}) }

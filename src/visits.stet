@@ -5,6 +5,7 @@ import ../share/checklist { Question, Severity }
 import ./access
 import ./calendar
 import ./pairing { Visit }
+import ./sealed
 import ./staffing
 import ./standing
 import ./state { KitchenDetails, State }
@@ -68,6 +69,17 @@ export mutation withdraw(
   month: YearMonth,
   kitchen_id: Text,
 ) {
+  // Every other visitor who may still go keeps their visit, and so do the user's own other visits.
+  claim if sealed.are_fair(old db) {
+    every key: (YearMonth, Text) {
+      if key != (month, kitchen_id)
+          and (old db).sealed.visit(key) is some(visit)
+          and staffing.may_still_go(db, visit) {
+        db.sealed.visit(key) == visit
+      }
+    }
+  }
+
   db.sealed.withdraw_from(access.assignment(db, user, month, kitchen_id))
   staffing.settle(edit db, edit tx, calendar.today(zone, tx.now))
 }
