@@ -75,10 +75,16 @@ pub fn seed_once_finished(db: State, month: YearMonth) -> Text? {
 
 // ## Reports
 
+// There's such a report, and the user is its kitchen, its visitor or a coordinator. This doesn't
+// call `may_read`, or a mistake there would change the claims too.
+pub spec fn is_reader(db: State, user: User, month: YearMonth, kitchen_id: Str) -> Bool {
+  saved = db.reports.row((month, kitchen_id)) else return false
+  kitchen_id == user.id or saved.visitor_id == user.id or user.role >= Role.coordinator.rank()
+}
+
 pub fn report(db: State, user: User, month: YearMonth, kitchen_id: Str) -> Report {
-  claim if succeeds {
-    kitchen_id == user.id or result.visitor_id == user.id or user.role >= Role.coordinator.rank()
-  }
+  claim succeeds == is_reader(db, user, month, kitchen_id)
+  claim if succeeds { db.reports.row((month, kitchen_id)) == result }
 
   if db.reports.get((month, kitchen_id)) is some(saved) and may_read(user, kitchen_id, saved) {
     return saved
@@ -93,12 +99,24 @@ pub fn may_read(user: User, kitchen_id: Str, saved: Report) -> Bool {
 
 // Every report that the user may read, with its round and kitchen, oldest first.
 pub fn reports(db: State, user: User) -> List<((YearMonth, Text), Report)> {
+  claim every (key, saved) in result {
+    is_reader(db, user, key.0, key.1) and db.reports.row(key) == saved
+  }
+
+  claim every key: (YearMonth, Text) {
+    if is_reader(db, user, key.0, key.1) {
+      any (listed, _) in result { listed == key }
+    }
+  }
+
   db.reports.all().to_list().filter(((key, saved)) => may_read(user, key.1, saved))
 }
 
 // ## Findings
 
 pub fn findings(db: State, user: User) -> List<Finding> {
+  claim every found in result { is_reader(db, user, found.month, found.kitchen_id) }
+
   reports(db, user).flat_map(((key, saved)) => standing.findings_in(db, key.0, key.1, saved))
 }
 
@@ -109,6 +127,13 @@ pub fn finding(
   kitchen_id: Str,
   question: Question,
 ) -> Finding {
+  claim if succeeds {
+    is_reader(db, user, month, kitchen_id)
+      and result.month == month
+      and result.kitchen_id == kitchen_id
+      and db.reports.row((month, kitchen_id))?.visitor_id == result.visitor_id
+  }
+
   standing.findings_in(db, month, kitchen_id, report(db, user, month, kitchen_id))
       .first_where(it => it.question == question)
     else fail calls.not_found("That report has no such finding.")

@@ -67,6 +67,10 @@ fn case_of(db: State, finding: Finding) -> Case {
 pub data ToDo { own: List<FindingCard>, to_review: List<FindingCard> }
 
 export query to_do(user: User, db: State) -> ToDo {
+  claim succeeds and every shown in result.own + result.to_review {
+    access.is_reader(db, user, shown.case.id.month, shown.case.id.kitchen_id)
+  }
+
   cards = access.findings(db, user).filter(it => not it.is_fixed()).map(it => card(db, user, it))
   ToDo {
     own: cards.filter(it => it.case.id.kitchen_id == user.id),

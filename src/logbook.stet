@@ -79,6 +79,8 @@ pub data ReportSheet {
 }
 
 export query report(user: User, db: State, month: YearMonth, kitchen_id: Text) -> ReportSheet {
+  claim succeeds == access.is_reader(db, user, month, kitchen_id)
+
   saved = access.report(db, user, month, kitchen_id)
   ReportSheet {
     kitchen: db.kitchen_name(kitchen_id),
@@ -105,6 +107,14 @@ pub data ReportLine {
 pub ReportLine is fields.Fields
 
 export query reports(user: User, db: State) -> List<ReportLine> {
+  claim succeeds
+    and every line in result { access.is_reader(db, user, line.month, line.kitchen_id) }
+  claim every key: (YearMonth, Text) {
+    if succeeds and access.is_reader(db, user, key.0, key.1) {
+      any line in result { line.month == key.0 and line.kitchen_id == key.1 }
+    }
+  }
+
   access.reports(db, user).map((((month, kitchen_id), saved)) => {
     found = standing.findings_in(db, month, kitchen_id, saved)
     ReportLine {

@@ -80,6 +80,27 @@ pub fn audits_are_impartial(before: State, after: State) -> Bool {
   })
 }
 
+// A fix is reviewed in the reviewer's own name, by the report's visitor or a coordinator, and never
+// by someone who has a conflict with the kitchen.
+pub fn reviewers_are_entitled(
+  before: State,
+  after: State,
+  user_id: Str,
+  is_coordinator: Bool,
+) -> Bool {
+  after.fixes.all_changes(before.fixes, (key, _, new_fix) => {
+    (month, kitchen_id, _) = key
+    reviewer_id = match new_fix?.review {
+      some(:signed_off(id)) | some(:sent_back(id, _)) => id
+      none => return true
+    }
+
+    reviewer_id == user_id
+      and not after.has_conflict(user_id, kitchen_id)
+      and (is_coordinator or after.reports.get((month, kitchen_id))?.visitor_id == user_id)
+  })
+}
+
 pub fn fixes_are_reviewed_by_another(before: State, after: State, user_id: Str) -> Bool {
   after.fixes.all_changes(before.fixes, (key, old_fix, new_fix) => {
     fix = new_fix else return false

@@ -232,6 +232,12 @@ pub State is saved_state.Stored {
     )
     proved require kept_reviews
 
+    kept_reviewers = tx.keeps_rule(
+      "a fix is reviewed by its finder or a coordinator, who has no conflict with the kitchen",
+      rules.reviewers_are_entitled(before, after, tx.user_id, is_coordinator),
+    )
+    proved require kept_reviewers
+
     tx.guard_rule(
       "a round isn't dated ahead",
       rules.rounds_are_not_postdated(before, after, tx.now),

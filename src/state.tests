@@ -115,3 +115,19 @@ test "a kitchen reports its own fixes, someone else reviews them, and a sign-off
   expect not is_allowed("ann", current => current.fixes.put((march, "ann", "dates"), reported))
   expect not is_allowed("bo", current => current.fixes.remove((march, "ann", "dates")))
 }
+
+test "a fix is reviewed by its finder or a coordinator, who has no conflict with the kitchen" {
+  coordinator = Role.coordinator.rank()
+  (user_id, role, signed_as, is_entitled) = each(
+    ("bo", 0, "bo", true),
+    ("cy", coordinator, "cy", true),
+    ("cy", 0, "cy", false),
+    ("di", coordinator, "di", false),
+    ("cy", coordinator, "bo", false),
+  )
+
+  review: Review = each(:signed_off(signed_as), :sent_back(signed_as, "Not enough"))
+  fix = Fix { note: "Done", review }
+  expect is_allowed(user_id, role, current => current.fixes.put((march, "ann", "pests"), fix))
+    == is_entitled
+}
