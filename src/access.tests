@@ -1,35 +1,33 @@
-import calls { Edit }
+import calls { Edit, Seen }
 import server/access_test { Customer }
-import server/scenarios { TestClient, anonymous, wait }
+import server/scenarios { TestClient, anonymous, move_clock, wait }
 import server/two_worlds
+import ../share/checklist { Grade, Question }
 import ./account { signed_in }
-import ./cast { Chef, Pair, april, bystander, chef, chefs, inspection, march, pairs, run_draw }
+import ./cast {
+  Chef, Pair, april, bystander, chef, chefs, inspection, march, pairs, run_draw, withdraw_from,
+}
 import ./conflicts
 import ./draw
-import ./findings { FindingId }
+import ./findings { Case, FindingId }
 import ./kitchens { KitchenDetails }
-import ./logbook
+import ./logbook { Inspection }
 import ./main { play }
 import ./people { invited }
+import ./state { Answer }
 import ./visits
 
 // This fails if a user can see or change what's another's, or use what's only for staff. It finds
 // each export by itself, and the list has what the app is meant to share.
 test "each route keeps users apart" with scenarios {
   set_time_limit(5m)
-  access_test.run(play, set_up_users, [
+  access_test.run(play_with_open_rounds, set_up_users, [
     :shared("/_calls/reset/*"),
     :shared_reply("/_calls/directory/list"),
     :shared_reply("/_calls/rounds/*"),
     :shared("/_calls/archive/*"),
     :shared_reply("/_calls/odds/mine"),                  // It has the total of everyone's lots.
     :shared_input("/_calls/conflicts/*", "kitchen_id"),  // A member may name any kitchen.
-
-    // These need a round, which can't be drawn once for each user. The scenes below, and those in
-    // each route's own tests, try them as the kitchen, a bystander and the coordinator.
-    :untested("/_calls/visits/*"),
-    :untested("/_calls/logbook/*"),
-    :untested("/_calls/findings/*"),
   ])
 }
 
@@ -117,6 +115,79 @@ test "a member who has left can't use what they had as a visitor" with scenarios
 const members_only =
   "/_calls/* except /_calls/account/sign_in /_calls/reset/* /_calls/session /_calls/sign_out"
 
+// A round can't be drawn once for each customer, so the rounds are drawn before either is set up.
+// Each customer is a circle of three chefs, whose conflicts keep their visits within the circle.
+fn play_with_open_rounds(scene: fn()) {
+  play(() => {
+    circles = access_test.names.map(name => [1, 2, 3].map(number => join_circle(name, number)))
+    for one in circles[0] {
+      for other in circles[1] {
+        one.client.send(Server.conflicts.declare(other.id, :other, ""))
+      }
+    }
+
+    var month = march
+    run_draw(month)
+    while access_test.names.any(name => pairs(circle(name)).size < 3) {
+      move_clock(24h * 31)
+      month = month.plus_months(1) else never
+      run_draw(month)
+    }
+
+    scene()
+  })
+}
+
+// A kitchen's name is public, so it doesn't have the customer's in it, and its address does.
+fn join_circle(name: Str, number: Int) -> Chef {
+  (client, id) = invited("{name}{number}")
+  client.send(Server.kitchens.register(KitchenDetails {
+    name: "Kitchen {id}",
+    address: "{name} Row",
+  }))
+
+  Chef { name: "{name}{number}", id, client }
+}
+
+fn circle(name: Str) -> List<Chef> {
+  signed_in("admin")
+    .send(Server.people.list())
+    .filter(it => it.name.starts_with(name) and it.name != name)
+    .map(it => Chef { name: it.name, id: it.id, client: signed_in(it.name) })
+}
+
+// Sends each request that needs a visit or a finding, and leaves one of each to be found. It
+// returns the inspection.
+fn audit_within(name: Str, group: [Chef]) -> Pair {
+  [inspected, shut_out, declined, ..] = pairs(group) else never
+  (month, host, visitor) = (inspected.month, inspected.host, inspected.visitor.client)
+  sheet = inspection(Question.all.map(question => (question, Grade.minor)))
+  answers = sheet.answers.map(answer => Answer { ..answer, note: "Seen by {name}" })
+  today = visitor.send(Server.visits.briefing(month, host.id)).today
+  visitor.send(Server.logbook.log_inspection(month, host.id, Inspection {
+    visited_on: today,
+    answers,
+    summary: name,
+  }))
+
+  shut_out.visitor.client.send(
+    Server.logbook.log_no_entry(shut_out.month, shut_out.host.id, today, "{name} was shut")
+  )
+  withdraw_from(declined)
+
+  for question in [Question.pests, :dates, :staff] {
+    id = FindingId { month, kitchen_id: host.id, question }
+    host.client.send(Server.findings.report_fix(id, "Fixed by {name}"))
+    seen = Seen.of(Case { id, progress: :reported("Fixed by {name}") })
+    if question is :pests { visitor.send(Server.findings.sign_off(seen)) }
+    if question is :dates {
+      visitor.send(Server.findings.send_back(seen, "Not by {name}"))
+    }
+  }
+
+  inspected
+}
+
 // This is called for each of two users, on one server. If the test can't make an export work, it
 // prints a line to add here, and a release waits for that.
 fn set_up_users(name: Str) -> Customer {
@@ -125,15 +196,19 @@ fn set_up_users(name: Str) -> Customer {
   expect signed_out.post("/_calls/sign_out", "").status() == 204
   (deposed, deposed_id) = invited("deposed-{name}", :coordinator)
   admin.send(Server.people.set_disabled(deposed_id, true))
-  (leaver, leaver_id) = invited("left-{name}")
-  details = KitchenDetails { name, address: "{name} Lane" }
-  user.send(Server.kitchens.register(details))
-  leaver.send(Server.kitchens.register(KitchenDetails { name: "left-{name}", address: "Far away" }))
+  admin.send(Server.people.invite("asked-{name}", "asked-{name}@example.com"))
+  group = circle(name)
+  inspected = audit_within(name, group)
+  user.send(Server.kitchens.register(KitchenDetails { name, address: "{name} Lane" }))
+
+  // The test reads as the first of these, so that's the one who has a report and findings.
+  leaver = inspected.visitor
+  others = group.filter(it => it.id != inspected.host.id).map(it => copy it.client)
   Customer {
-    people: [user],
+    people: [copy inspected.host.client] + others + [user],
     staff: [copy admin],
     staff_only: ["/_calls/people/*", "/_calls/draw/*"],
     refused: [(signed_out, "/_calls/account/me"), (deposed, members_only)],
-    leavers: [(leaver, admin.new_call(Server.people.set_disabled(leaver_id, true)))],
+    leavers: [(copy leaver.client, admin.new_call(Server.people.set_disabled(leaver.id, true)))],
   }
 }
