@@ -40,14 +40,16 @@ export query record(user: User, db: State, month: YearMonth) -> Record {
   Record {
     summary: rounds.summary(db, month, round),
     kitchens: round.entries.map(entry => db.kitchen_name(entry.kitchen_id)),
-    opened: access.seed_once_finished(db, month).map(seed => Opened {
-      seed,
-      holdings: holdings(db, round),
-      visits: db.reports.all()
-        .under(month)
-        .map(row => past_visit(db, user, row.key(), row.value())),
-    }),
+    opened: if access.seed_once_finished(db, month) is some(seed) {
+      Opened { seed, holdings: holdings(db, round), visits: past_visits(db, user, month) }
+    } else {
+      none
+    },
   }
+}
+
+fn past_visits(db: State, user: User, month: YearMonth) -> List<PastVisit> {
+  db.reports.all().under(month).to_list().map(((key, report)) => past_visit(db, user, key, report))
 }
 
 fn holdings(db: State, round: Round) -> List<Holding> {

@@ -13,16 +13,41 @@ import server/http
 import server/private_rows
 import server/saved_state
 import ./access
+import ./archive
+import ./conflicts
+import ./logbook
 import ./people
 import ./routes
 import ./sealed
+import ./secrecy
+import ./staffing
 import ./state { database }
+import ./visits
 
 // Nothing else can read the reason for a conflict.
 claim never uses private_rows.read_as except [access.own_conflicts]
 
 // Nothing else can read a sealed visit.
 claim never uses sealed.Sealed.assignments except [access.assignments]
+claim never uses sealed.Sealed.seed_once_finished except [access.seed_once_finished]
+claim never uses sealed.Sealed.settle except [staffing.settle]
+
+// Only the draw, and the exports that have a proof in secrecy.stet, can reach the sealed tables.
+// Give a new one its proof before you list it here.
+claim never uses access.assignments except [
+  visits.mine,
+  visits.briefing,
+  visits.withdraw,
+  logbook.log_inspection,
+  logbook.log_no_entry,
+]
+
+claim never uses access.seed_once_finished except [archive.record]
+
+claim never uses staffing.settle except [
+  conflicts.declare, conflicts.take_back, visits.withdraw, logbook.log_inspection,
+  logbook.log_no_entry, staffing.settle_after_draw,
+]
 
 fn main() {
   system.private_file_modes()  // so that this machine's other users can't read what it saves

@@ -54,6 +54,9 @@ pub spec fn has_no_swaps(visits: [Visit], group: Group) -> Bool {
 
 // Takes away each visitor who may no longer go, and gives a visitor to each visit that has none.
 pub fn settle(visits: [Visit], group: Group, due_on: Date) -> List<Visit> {
+  // A panic would be a refusal that depends on the sealed visits.
+  claim never panics
+
   claim result.size == visits.size
   claim every i, was in visits {
     result[i].month == was.month and result[i].kitchen_id == was.kitchen_id

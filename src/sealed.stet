@@ -44,6 +44,8 @@ pub fn Sealed.seed_once_finished(self, month: YearMonth) -> Text? {
     every kitchen_id: Text { @visits.row((month, kitchen_id)) is none }
   }
 
+  claim if @visits.count_in(:under(month)) == 0 { result == @seeds.row(month) }
+
   if @visits.count_under(month) == 0 { @seeds.get(month) } else { none }
 }
 
