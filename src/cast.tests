@@ -1,8 +1,12 @@
 // The people that scenes are played with.
+import codec
 import time { Date, YearMonth }
 import server/scenarios { TestClient, wait }
 import ../share/checklist { Grade, Question }
+import ../share/drum
+import ../share/drum { Lots }
 import ./account { signed_in }
+import ./archive
 import ./draw
 import ./kitchens
 import ./logbook { Inspection }
@@ -30,6 +34,26 @@ pub fn chefs(count: Size) -> List<Chef> {
 }
 
 pub fn run_draw(month: YearMonth) { signed_in("admin").send(Server.draw.this_month(month)) }
+
+// Draws a round whose seed pulls these kitchens. Each kitchen in `group` has to hold one lot.
+pub fn rig_draw(month: YearMonth, group: [Chef], names: [Str]) {
+  lots = group.map(_ => Lots(1))
+  for attempt in 0..10_000 {
+    seed = attempt.zero_pad(16)
+    pulls = drum.draw(codec.hex(seed), lots)
+    if not pulls.all(pull => names.has(group[pull.position].name)) { continue }
+
+    // The server takes random bytes for the request, the seed and the tiebreak.
+    admin = signed_in("admin")
+    press = admin.new_call(Server.draw.this_month(month))
+    for _ in 0..3 { Random.bytes.answer_next(concat([seed])) }
+    expect press.send().status() == 200
+    expect admin.send(Server.archive.record(month)).summary.seal == drum.seal(codec.hex(seed), lots)
+    return
+  }
+
+  panic("no seed pulls those kitchens")
+}
 
 pub data Pair { month: YearMonth, visitor: Chef, host: Chef }
 

@@ -96,3 +96,44 @@ test "a round gets as many visitors as any pairing could give it" (
   visits = settle(kitchens.map(id => waiting(id, tiebreak)), group, due)
   expect visits.count(visit => visit.visitor_id is not none) == most_visits(kitchens, group, [])
 }
+
+// The visits that "0" has, by their kitchens.
+fn own_hosts(visits: [Visit]) -> List<Text> {
+  visits.filter(visit => visit.visitor_id == "0").map(visit => copy visit.kitchen_id)
+}
+
+// Whether or not "0" is drawn, so that what's left of their assignments can't tell them.
+test "passing conflicts win a chef no visit, and cost them only those to the kitchens named" (
+  conflicts: List<(ChefNumber, ChefNumber)>,
+  drawn: List<ChefNumber>,
+  withdrawals: List<ChefNumber>,
+  passing: List<ChefNumber>,
+  tiebreak: Text,
+) {
+  chefs: List<Text> = ["0", "1", "2", "3", "4"]
+  lasting = conflicts[..min(conflicts.size, 8)].map(((a, b)) => ("{a}", "{b}"))
+  group = group_of(chefs, lasting)
+  kitchens = chefs.filter(id => drawn.any(number => "{number}" == id))
+  var visits = settle(kitchens.map(id => waiting(id, tiebreak)), group, due)
+  for at in withdrawals[..min(withdrawals.size, 6)].filter(at => at < visits.size) {
+    visits[at] = visits[at].handed_over(:withdrew)
+    visits = settle(visits, group, due)
+  }
+
+  before = own_hosts(visits)
+  var declared = Set<Text>()
+  for other in passing.map(number => "{number}") {
+    if declared.has(other) { _ = declared.swap_remove(other) } else { _ = declared.add(other) }
+    in_force = chefs.filter(id => declared.has(id)).map(id => (Text("0"), copy id))
+    visits = settle(visits, group_of(chefs, lasting + in_force), due)
+    expect own_hosts(visits).all(host => before.has(host))
+
+    // One that they've given up comes back as soon as it may, unless another chef has taken it.
+    for visit in visits.filter(
+      it => before.has(it.kitchen_id) and not declared.has(it.kitchen_id)
+    ) {
+      expect visit.visitor_id is not none
+      expect visit.visitor_id == "0" or passing.any(number => "{number}" == visit.kitchen_id)
+    }
+  }
+}

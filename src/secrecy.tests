@@ -13,7 +13,7 @@ import ./visits
 
 with scenarios
 
-// These would end the session, wait for changes, or send mail.
+// These would end the session or send mail, and twins.tests has the one that waits for changes.
 const skipped_routes: [Str] = ["/_calls/sign_out", "/_calls/live", "/_calls/reset/"]
 
 // Everything that `curious` can get out of the server. They try every route, including any that's

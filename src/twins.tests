@@ -1,0 +1,212 @@
+// Plays the same months on two servers. One draws Ann's kitchen, the other draws Gus's in its
+// place, and Ann mustn't be able to tell which she's on. secrecy.stet proves that of each export.
+// These also cover headers, mail, the route that waits for changes, any route that's added later,
+// and what Ann's own calls do to her assignments.
+import test_tabs
+import server/scenarios { Reply, checkpoint, move_clock, served_routes, wait }
+import ./account { signed_in }
+import ./cast { Chef, Pair, april, chef, chefs, inspect, march, pairs, rig_draw, withdraw_from }
+import ./conflicts
+import ./main { play }
+import ./logbook
+import ./odds
+import ./people
+import ./rounds
+import ./visits
+
+with scenarios
+
+// In each of these Ann has a visit to make, to Bo, apart from the first.
+type Stage = with_no_visit | just_drawn | half_logged | still_open_a_month_on | drawn_a_month_on
+
+// Every other two have a conflict, so that Ann's own visits don't depend on the tiebreak.
+const may_meet: [Str] = ["Ann Bo", "Cy Di", "Ann Ed", "Ann Flo", "Ed Gus", "Flo Gus"]
+
+fn reach(stage: Stage, secret: Str, is_coordinator: Bool) -> List<Chef> {
+  var group = chefs(7)
+  for i, one in group {
+    for other in group[..i] {
+      if may_meet.has("{other.name} {one.name}") { continue }
+      one.client.send(Server.conflicts.declare(other.id, :other, ""))
+    }
+  }
+
+  if is_coordinator {
+    signed_in("admin").send(Server.people.set_role(group[0].id, :coordinator))
+  }
+
+  group = signed_in_again(group)
+  rig_draw(march, group, match stage {
+    :with_no_visit => ["Cy", "Di", secret]
+    :drawn_a_month_on => ["Bo", "Cy", "Di"]
+    else => ["Bo", "Cy", secret]
+  })
+
+  if stage is :with_no_visit | :just_drawn { return group }
+  inspect(visit_to("Cy", group), [])
+  if stage is :half_logged { return group }
+
+  move_clock(24h * 31)
+  group = signed_in_again(group)
+  rig_draw(april, group, ["Bo", "Cy", if stage is :drawn_a_month_on { secret } else { "Di" }])
+  group
+}
+
+fn signed_in_again(group: [Chef]) -> List<Chef> {
+  group.map(member => Chef { ..member, client: signed_in(member.name) })
+}
+
+fn visit_to(name: Str, group: [Chef]) -> Pair {
+  copy (pairs(group).first_where(it => it.host.name == name) else panic("nobody is to go there"))
+}
+
+// Has Ann snoop on both servers, and expects her to hear the same. It returns what she heard.
+fn heard_alike(stage: Stage, is_coordinator: Bool, withdraws: Bool) -> List<Text> {
+  var heard = List<List<Text>>()
+  for secret in ["Ann", "Gus"] {
+    play(() => {
+      since = checkpoint()
+      group = reach(stage, secret, is_coordinator)
+      hosts = pairs(group).map(it => copy it.host.name)
+      expect hosts.has("Ann") == (secret == "Ann")
+      expect pairs(group).any(it => it.visitor.name == "Ann") == (stage is not :with_no_visit)
+
+      var texts = snoop(group, withdraws)
+      wait(10s)
+      texts.push("{since.outgoing_calls("MAIL Ann@example.com").size} mails")
+      heard.push(texts.map(text => without_randomness(text, group)))
+    })
+  }
+
+  expect heard[0].size == heard[1].size
+  for i, text in heard[0] { expect text == heard[1][i] }
+  heard.remove(0)
+}
+
+// Ids, seals and the hashes of replies differ between any two servers.
+fn without_randomness(heard: Str, group: [Chef]) -> Text {
+  var named = Text(heard), plain = "", at = 0
+  for chef in group { named = named.replace(chef.id, chef.name) }
+  while at < named.size {
+    start = at + named[at..].find_in_or_end(hex_digits)
+    end = named.bytes.skip(start, hex_digits)
+    plain.add(if end - start >= 32 { "{named[at..start]}#" } else { Text(named[at..end]) })
+    at = end
+  }
+
+  plain
+}
+
+const hex_digits = ascii_set("0123456789abcdef")
+
+// ## Asking
+
+// The first three would end the session, wait or send mail, and Ann tries the last on its own.
+const skipped_routes: [Str] = [
+  "/_calls/sign_out", "/_calls/live", "/_calls/reset/", "/_calls/visits/withdraw",
+]
+
+fn in_full(path: Str, reply: Reply) -> Text {
+  headers = reply.header_text.lines().filter(line => not line.starts_with("date:"))
+  "{path} {headers.join(" ")} {reply.body}"
+}
+
+fn call_everything(group: [Chef]) -> List<Text> {
+  var bodies: List<Text> = [`{}`], heard = List<Text>()
+  for month in [march, april] {
+    bodies.push("\{\"month\":\"{month}\"}")
+    for other in group.filter(it => it.name is "Ann" | "Bo" | "Cy" | "Gus") {
+      bodies.push("\{\"month\":\"{month}\",\"kitchen_id\":\"{other.id}\"}")
+    }
+  }
+
+  for (method, path) in served_routes() {
+    if method != "POST" or skipped_routes.any(prefix => path.starts_with(prefix)) { continue }
+    for body in bodies { heard.push(in_full(path, group[0].client.post(path, body))) }
+  }
+
+  heard
+}
+
+// Ann sheds every possible visitor and has them back, and then logs or drops each of her visits.
+fn snoop(group: [Chef], withdraws: Bool) -> List<Text> {
+  ann = group[0].client
+  var heard = call_everything(group)
+  for is_declaring in [true, false] {
+    for other in group[1..] {
+      declaring = Server.conflicts.declare(other.id, :other, "")
+      reply =
+        ann.post_call(if is_declaring { declaring } else { Server.conflicts.take_back(other.id) })
+      heard.push(in_full("conflict", reply))
+      heard.push(in_full("visits", ann.post_call(Server.visits.mine())))
+      wait(2s)
+    }
+
+    heard.append(call_everything(group))
+  }
+
+  for month in [march, april] {
+    for other in group {
+      logging = Server.logbook.log_no_entry(month, other.id, month.first_day(), "Locked")
+      reply =
+        ann.post_call(if withdraws { Server.visits.withdraw(month, other.id) } else { logging })
+      heard.push(in_full("ending", reply))
+    }
+  }
+
+  heard + call_everything(group)
+}
+
+test "every reply to a kitchen is the same whether or not it's drawn, at each stage of a round" {
+  set_time_limit(3m)
+  stage = Stage.all[each(0..Stage.all.size)]
+  (is_coordinator, withdraws) = each((false, false), (true, true))
+  heard = heard_alike(stage, is_coordinator, withdraws)
+  expect heard.any(it => it.starts_with("/_calls/odds/mine HTTP/1.1 200"))
+  expect heard.any(it => it.starts_with("/_calls/visits/briefing HTTP/1.1 200"))
+    == (stage is not :with_no_visit)
+}
+
+// ## Waiting for changes
+
+// A tab can't outlive its server, so this runs once for each, and both have to give the same
+// answer.
+test "an open page hears nothing as a secret visit changes hands, whether or not it's their own"
+    with test_tabs {
+  set_time_limit(3m)
+  (stage, secret) = (Stage.all[each(0..Stage.all.size)], each("Ann", "Gus"))
+  is_coordinator = each(false, true)
+  play(() => {
+    group = reach(stage, secret, is_coordinator)
+    ann = group[0].client
+    tab = ann.open_tab("/")
+    var heard = List<(Int, Text)>(), seen = tab.received_text().size
+    for step in 0..24 {
+      match step {
+        1 => withdraw_from(visit_to(secret, group))
+        3 => ann.send(Server.conflicts.declare(group[4].id, :other, ""))
+        4 => ann.send(Server.conflicts.declare(group[5].id, :other, ""))
+        6 => ann.send(Server.conflicts.take_back(group[4].id))
+        8 => _ = chef("Hal")
+        else => {}
+      }
+
+      wait(2s)
+      received = tab.received_text()
+      if received.size > seen {
+        heard.push((step, without_randomness(received[seen..], group)))
+      }
+
+      seen = received.size
+    }
+
+    // It hears of the kitchen that joined, and 25 seconds later that there's no more news. Each of
+    // its five queries gets a 200 and its new result, or else a 204.
+    month = without_randomness(ann.post_call(Server.rounds.this_month()).body, group)
+    odds = without_randomness(ann.post_call(Server.odds.mine()).body, group)
+    expect heard == [
+      (8, "\n#.\u{1e}204\u{1e}200 # {month}\u{1e}200 # {odds}\u{1e}204\u{1e}204"),
+      (20, "\n#." + "\u{1e}204".repeat(5)),
+    ]
+  })
+}
