@@ -2,6 +2,7 @@
 // "Puppet" is a second account of their own.
 import server/scenarios
 import ./account { signed_in }
+import ./archive
 import ./cast { Chef, Pair, bystander, chef, chefs, march, pairs, run_draw, withdraw_from }
 import ./conflicts
 import ./main { play }
@@ -81,5 +82,16 @@ test "a coordinator can't choose a replacement by disabling the other candidates
     withdraw_from(pair)
     set_disabled([copy third], false)
     expect who_visits_whom(group + [puppet]) == ["{third.name} to {pair.host.name}"]
+  })
+}
+
+test "a kitchen that's disabled just for the draw is missing from the round, for all to see" {
+  play(() => {
+    group = chefs(4)
+    set_disabled(group[..1], true)
+    run_draw(march)
+    set_disabled(group[..1], false)
+    expect signed_in("Ann").send(Server.archive.record(march)).kitchens
+      == ["Bo's Kitchen", "Cy's Kitchen", "Di's Kitchen"]
   })
 }

@@ -142,6 +142,13 @@ pub fn State.kitchens_in_group(self) -> List<Text> {
 // member can see. Who has joined or been disabled since doesn't count, as that's up to a
 // coordinator.
 pub fn State.chefs_on_call(self) -> List<Text> {
+  // The rules and the pairing both call this, so only this claim would notice a mistake in it.
+  claim if @rounds.entries().last() is some((_, round)) {
+    result == round.entries.map(entry => entry.kitchen_id)
+  } else {
+    result.is_empty()
+  }
+
   latest = @rounds.all().values().last() else return []
   latest.entries.map(entry => copy entry.kitchen_id)
 }

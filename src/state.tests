@@ -131,3 +131,17 @@ test "a fix is reviewed by its finder or a coordinator, who has no conflict with
   expect is_allowed(user_id, role, current => current.fixes.put((march, "ann", "pests"), fix))
     == is_entitled
 }
+
+test "the chefs on call are those of the latest round, even in a new year" {
+  var db = State {}
+  expect db.chefs_on_call().is_empty()
+  for (year, month, kitchen_id) in [(2027, 12, "ann"), (2028, 1, "bo"), (2027, 2, "cy")] {
+    entries = [Entry { kitchen_id, lots: 1, conflict_count: 0 }]
+    db.rounds.insert(YearMonth.parse("{year}-{month.zero_pad(2)}") else never, Round {
+      ..round(""),
+      entries,
+    })
+  }
+
+  expect db.chefs_on_call() == ["bo"]
+}
