@@ -15,6 +15,7 @@ import server/saved_state
 import ./access
 import ./archive
 import ./conflicts
+import ./draw
 import ./logbook
 import ./people
 import ./routes
@@ -48,6 +49,12 @@ claim never uses staffing.settle except [
   conflicts.declare, conflicts.take_back, visits.withdraw, logbook.log_inspection,
   logbook.log_no_entry, staffing.settle_after_draw,
 ]
+
+claim never uses sealed.Sealed.withdraw_from except [visits.withdraw]
+claim never uses sealed.Sealed.close except [logbook.log_inspection, logbook.log_no_entry]
+claim never uses sealed.Sealed.add_round except [draw.open_round]
+claim never uses sealed.Sealed.release_overdue except [draw.open_round]
+claim never uses sealed.Sealed.forget_excuses except [draw.open_round]
 
 fn main() {
   system.private_file_modes()  // so that this machine's other users can't read what it saves

@@ -1,5 +1,5 @@
 // Keeps the sealed visits staffed. Each mutation that changes who may visit whom ends with
-// `settle`.
+// `settle`. A change to the accounts isn't one of those, as `State.chefs_on_call` explains.
 import time { Date, YearMonth }
 import server/backend { Tx }
 import ./notices
