@@ -5,6 +5,7 @@
 2. **Does a conflict work both ways?** It does here, and at once, since a former employer is no fairer a judge than a former employee. The cost is that a kitchen can shed a visitor it doesn't like, even on the doorstep. It stays drawn and gets another, and the finished round tells everyone that it did so.
 3. **What if a visit is never made?** The brief seals a draw "until the visit is logged", so a visit never lapses, and its round stays sealed for as long as it takes. A kitchen that has a conflict with every other can hold a round open in that way. The coordinator is warned of such a kitchen.
 4. **Who says that a finding is fixed?** If the kitchen's word were enough, findings would cost nothing. So a finding counts until someone else has signed off the fix.
+5. **Should a change to the group need more than one coordinator's word?** It doesn't here. So a coordinator could put a second account of their own in the drum, or disable a kitchen for the moment of the draw. Every member would see that in the round's list of kitchens, but nothing stops it.
 
 ## Rules that must always hold
 
@@ -12,7 +13,7 @@
 - **A stranger** can only sign in, or ask for a new password. Nobody joins without an invitation.
 - **A member** registers and edits their own kitchen, declares their own conflicts, and sees their own odds. They see who else is in the group, and how many conflicts each has declared.
 - **A visitor** sees their own assignments, with each kitchen's address and unfixed findings. They can log such a visit, or withdraw from it.
-- **A coordinator** invites and disables members, appoints other coordinators, and presses the button that draws a round. They may run a kitchen too. They can't choose, see, cancel or redraw a sealed visit.
+- **A coordinator** invites and disables members, appoints other coordinators, and presses the button that draws a round. They may run a kitchen too. They can't choose, see, cancel or redraw a sealed visit. They do decide who is in the group at a draw, which every member can see (question 5), but nothing that they do to accounts bears on a visit before the next one.
 - A report and its findings are read only by the kitchen, the visitor who wrote it and the coordinators. A later visitor sees what's still unfixed.
 - Only the member who declared a conflict can read its reason, or take it back.
 
@@ -20,6 +21,7 @@
 - Every kitchen in the group has at least one lot, however lately it was inspected.
 - A kitchen gains lots for each month unvisited and for each finding left unfixed, and in no other way.
 - A round is drawn once, by a coordinator, and is never changed or removed.
+- A round's visits are to the kitchens that its sealed seed pulls, from a drum that holds every kitchen in the group with its true lots.
 - Until its visit is logged, a drawn kitchen sees nothing that an undrawn one wouldn't. That goes for a coordinator's kitchen too.
 
 ### Visitors

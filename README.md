@@ -13,28 +13,38 @@ Open http://127.0.0.1:8081 and sign in as that first coordinator. Invite members
 `stet prove` checks the proofs, and `stet test --scripts` runs the tests. Those and `--watch` need Node 22.15 or later, and a few tests need Chromium.
 
 ## What's proved
-- **No kitchen is safe.** It always has a lot, and at least one more for each month and finding counted against it. Finding its last inspection and its unfixed findings is only tested.
-- **The drum gives one kitchen in three,** rounded up, and none twice. That each comes out as often as its odds say, and that the visits saved are those pulls, is only tested.
-- **The pairing sends nobody to a conflict,** or to someone who is to visit them or has done so in that round. It never changes a drawn kitchen, or takes a visit from a visitor who may still go. Gathering the conflicts and saving the pairs aren't proved, but see below.
-- **Whatever anyone calls,** a round is drawn once, by a coordinator, and never changed. Only a draw adds a visit, and only a report ends one. A report is never changed. Nobody signs off their own fix, or changes another's conflicts or kitchen details.
-- **A member's assignments are their own,** and never their own kitchen. No other route lists sealed visits, and a seed isn't given out while its round has one.
-- **A report is opened only by its kitchen, its visitor or a coordinator,** and the reason for a conflict only by its declarer. Who sees the lists of reports and findings is only tested.
+The proofs take Stet's store and sign-in on trust, and cover the server's exports and not the screens.
 
-## What's checked at every save
-A change is refused if it would have anyone audit their own kitchen, a conflict or their own visitor. So is one that moves a visit to another kitchen, takes it from its visitor without cause, or logs someone else's. Tests try to break these on purpose.
+- **A drawn kitchen is sent what an undrawn one would be.** Swap all the sealed visits and seeds for any others that leave a member the same assignments and the same finished rounds. Every query then gives that member the same reply or refusal, even if they're a coordinator. So does declaring or taking back a conflict, withdrawing, and logging a visit. Only those and the draw can change a sealed visit. The proof takes the member's own assignments and the published seal as given, and says nothing of timing, mail or a panic outside the pairing. A new route needs a proof of its own.
+- **No kitchen is safe, and each holds its true lots.** That's one, one for each whole month since its last inspection or since it joined, and the weights of its findings that aren't signed off, all from its saved reports. The odds page is sent that number for the member's own kitchen in the next round. The percentages are only tested.
+- **A draw saves just what its seed pulls.** The drum holds each kitchen that hasn't left, once, with those lots. The visits are to the kitchens pulled and no others: one in three, rounded up, and none twice. The seal is of that seed and those lots. That the seed is random, and that the pulls follow the odds, is only tested.
+- **Nobody is to visit, or logs a visit to,** their own kitchen, a conflict, or someone who is to visit them or has done so in that round.
+- **A visitor loses a visit only** by their own act, by a conflict with that kitchen, by being late at a draw, or by not being in the latest drum. A withdrawal takes no other visit from a visitor who may still go. That the one who withdrew isn't sent again is only tested.
+- **Between draws, accounts have no bearing on visits.** A visit only goes to a chef from the latest drum, and inviting, registering, disabling or enabling changes none.
+- **Whatever anyone calls,** a round is drawn once, by a coordinator, and never changed. Only a draw adds a visit, and only its visitor's report ends one. A report is never changed. Nobody changes another's conflicts or kitchen details. A fix is reviewed only by its finder or a coordinator, never for their own kitchen or a conflict, and a sign-off is final.
+- **A member's assignments are their own,** and a seed isn't given out while its round has a sealed visit.
+- **A report is opened by, and listed for, just its kitchen, its visitor and the coordinators.** The lists of findings to fix and to sign off have only findings from those reports. The reason for a conflict is opened only by its declarer. What a visitor's sheet and a finished round show of earlier findings is only tested.
+
+The rules about saved data are also checked at every save, and tests try to break each one. It's proved that no change fails the checks on visits, since such a refusal could give one away. That rests on the saved visits having no conflict or swap to begin with, which a new release checks as it starts.
+
+## What's only checked at every save
+A change is refused if a member would rename someone else, or if a round would be dated more than a day ahead. Neither depends on a sealed visit.
 
 ## What's only tested
-- That a drawn kitchen learns nothing. One test calls every route as the same member, in a round that drew them and in one that didn't, and compares the replies. It doesn't compare how long they take.
+- The rest of what a drawn kitchen could notice. Two servers play the same months, and only one draws a certain member. She calls every route, sheds her possible visitors, and must get the same replies, headers and number of mails from both. That's tried while she has a visit to make and while she hasn't, in a half-logged round, and with an earlier round still open. Her open page must hear nothing when a secret visit changes hands. How long a reply takes isn't compared.
+- That every route keeps two circles of members apart, by Stet's access test.
 - The odds, against a sum over every order of pulls and against 4,000 draws.
 - That the pairing staffs as many of a round's visits as any could, in groups of five.
 - Every screen, the mail, and what happens on lost replies, stale screens, races, crashes and restarts.
 
-## What it can't hide
+## What it can't hide or prevent
 - Whoever can read the server's disk can read the sealed visits, and whoever controls its code could pick a seed. The seal shows only that the seed and the lots weren't changed after the draw. So have someone outside the group host it.
-- A visitor knows their own assignments. In a very small group, or one with many conflicts, those can hint at who else was drawn, and members who compare notes can learn more.
+- **A coordinator decides who is in the group at each draw.** The app can't tell that two addresses are one person, so a second account that's in the drum gets visits as any chef does. And a kitchen that's disabled at that moment can't be drawn, and its chef's open visits pass to those who are left. Each round lists the kitchens that were in its drum, so members should check that list.
+- A visitor knows their own assignments, and nobody is sent to their own visitor. In a very small group, or one with many conflicts, that can hint at who was drawn or even settle it, and members who compare notes can learn more.
+- A kitchen that declares a conflict with everyone can guess that it was drawn when the round never finishes.
 
 ## Finding your way
-- src/state.stet has the saved data and lists its rules, src/access.stet says who may do what, and src/sealed.stet keeps the secrets.
+- src/state.stet has the saved data and lists its rules, src/access.stet says who may do what, src/sealed.stet keeps the secrets, and src/secrecy.stet proves that no reply tells them.
 - share/drum.stet is the lottery, src/lots.stet the weights, src/pairing.stet the choice of visitors, and share/checklist.stet the audit questions.
 - The other files in src/ export what the screens in site/src/ call. Each has its tests beside it.
 - The page uses Stet's look, data tables, dialogs, toasts and drafts. It leaves the combobox, since a plain select suits a few dozen kitchens. Accounts are a list and not a table, since each row is mostly buttons.
