@@ -4,6 +4,7 @@ import server/scenarios { TestClient, becomes_true, wait }
 import ./account { signed_in }
 import ./cast { Pair, bystander, chefs, inspect, march, pairs, run_draw }
 import ./conflicts
+import ./logbook
 import ./main { play }
 import ./people
 
@@ -105,6 +106,20 @@ test "a visitor who has since got a conflict with the kitchen leaves the sign-of
     expect pair.visitor.client.send(Server.findings.sign_off(traps(pair))) fails e
       and e.kind is :forbidden
     signed_in("admin").send(Server.findings.sign_off(traps(pair)))
+  })
+}
+
+test "a visitor who has left can't read their report, or review its fixes" {
+  play(() => {
+    (pair, _) = after_a_bad_visit()
+    report_traps(pair)
+    signed_in("admin").send(Server.people.set_disabled(pair.visitor.id, true))
+    leaver = pair.visitor.client
+    expect leaver.send(Server.logbook.report(march, pair.host.id)) fails e and e.kind is :signed_out
+    reviewing =
+      each(Server.findings.sign_off(traps(pair)), Server.findings.send_back(traps(pair), "No"))
+    expect leaver.send(reviewing) fails e and e.kind is :signed_out
+    expect pair.host.client.send(Server.findings.to_do()).own[0].case.progress == :reported("Traps")
   })
 }
 
