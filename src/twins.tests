@@ -210,3 +210,22 @@ test "an open page hears nothing as a secret visit changes hands, whether or not
     ]
   })
 }
+
+// ## Across a draw
+
+test "a chef who gives up a visit until after the next draw gets it back, drawn or not" {
+  play(() => {
+    var group = reach(:just_drawn, each("Ann", "Gus"), false)
+    for other in group[1..] {
+      group[0].client.send(Server.conflicts.declare(other.id, :other, ""))
+    }
+
+    move_clock(24h * 31)
+    group = signed_in_again(group)
+    rig_draw(april, group, ["Cy", "Di", "Ed"])
+
+    // Only Ann may visit Bo. If she isn't sent, that can only be because he's coming to her.
+    group[0].client.send(Server.conflicts.take_back(group[1].id))
+    expect group[0].client.send(Server.visits.mine()).map(it => copy it.chef) == ["Bo"]
+  })
+}
