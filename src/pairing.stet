@@ -21,6 +21,17 @@ pub spec fn Visit.is_at(self, key: (YearMonth, Text)) -> Bool {
   @month == key.0 and @kitchen_id == key.1
 }
 
+// The chef is its visitor, or once was.
+pub spec fn Visit.was_held_by(self, chef: Text) -> Bool {
+  @visitor_id == some(chef) or @former_visitors.has(chef)
+}
+
+pub spec fn Visit.remembers(self, was: Visit) -> Bool {
+  every chef: Text {
+    if was.was_held_by(chef) { @was_held_by(chef) }
+  }
+}
+
 // A visit that has been logged.
 pub data Audit { month: YearMonth, visitor_id: Text, kitchen_id: Text }
 
@@ -52,6 +63,11 @@ pub spec fn has_no_swaps(visits: [Visit], group: Group) -> Bool {
   }
 }
 
+// One of these visits is to that kitchen, and the chef has held it.
+spec fn has_held_visit_to(chef: Text, kitchen_id: Text, visits: [Visit]) -> Bool {
+  any visit in visits { visit.kitchen_id == kitchen_id and visit.was_held_by(chef) }
+}
+
 // Takes away each visitor who may no longer go, and gives a visitor to each visit that has none.
 pub fn settle(visits: [Visit], group: Group, due_on: Date) -> List<Visit> {
   // A panic would be a refusal that depends on the sealed visits.
@@ -67,8 +83,16 @@ pub fn settle(visits: [Visit], group: Group, due_on: Date) -> List<Visit> {
     if was.visitor_id is not none and is_impartial(was, group) { result[i] == was }
   }
 
+  claim every i, was in visits { result[i].remembers(was) }
   claim every visit in result { is_impartial(visit, group) }
   claim if has_no_swaps(visits, group) { has_no_swaps(result, group) }
+
+  // Nobody is newly sent to a chef who has held the visit to their own kitchen.
+  claim every i, was in visits {
+    if result[i].visitor_id is some(chef) and was.visitor_id != some(chef) {
+      not has_held_visit_to(was.kitchen_id, chef, visits)
+    }
+  }
 
   // A visit waits only if there's nobody to send.
   claim every visit in result {
@@ -88,8 +112,14 @@ pub fn settle(visits: [Visit], group: Group, due_on: Date) -> List<Visit> {
       if was.visitor_id is not none and is_impartial(was, group) { settled[i] == was }
     }
 
+    invariant every i, was in visits { settled[i].remembers(was) }
     invariant every visit in settled { is_impartial(visit, group) }
     invariant if has_no_swaps(visits, group) { has_no_swaps(settled, group) }
+    invariant every i, was in visits {
+      if settled[i].visitor_id is some(sent) and was.visitor_id != some(sent) {
+        not has_held_visit_to(was.kitchen_id, sent, visits)
+      }
+    }
 
     edit visit = settled[position]
     visit.visitor_id = chef
@@ -102,6 +132,7 @@ pub fn settle(visits: [Visit], group: Group, due_on: Date) -> List<Visit> {
 // The same visit, without its visitor.
 pub fn Visit.handed_over(self, why: Handover) -> Visit {
   claim result.month == @month and result.kitchen_id == @kitchen_id and result.visitor_id is none
+  claim result.remembers(self)
 
   var visit = Visit { ..self, visitor_id: none }
   chef = @visitor_id else return visit
@@ -114,6 +145,7 @@ pub fn Visit.handed_over(self, why: Handover) -> Visit {
 fn without_barred_visitor(visit: Visit, group: Group) -> Visit {
   claim result.month == visit.month and result.kitchen_id == visit.kitchen_id
   claim if is_impartial(visit, group) { result == visit } else { result.visitor_id is none }
+  claim result.remembers(visit)
 
   chef = visit.visitor_id else return visit
   if not group.chefs.has(chef) { return visit.handed_over(:left_group) }

@@ -115,6 +115,7 @@ pub fn Sealed.settle(edit self, group: Group, today: Date) -> List<Text> {
 }
 
 pub fn Sealed.withdraw_from(edit self, visit: Visit) {
+  proved require if @is_filed() { @visit((visit.month, visit.kitchen_id)) == visit }
   claim @has_same_draws(old self)
   claim every key: (YearMonth, Text) {
     @visits.row(key) == (old @visits).row(key) or (visit.is_at(key) and @is_waiting(key))
@@ -168,6 +169,14 @@ fn Sealed.all_visits(self) -> List<Visit> {
 
 // Saves new versions of visits that are already here.
 fn Sealed.replace(edit self, visits: [Visit]) {
+  // A visit never forgets who has held it, since that's what keeps its chef from being sent to
+  // them.
+  proved require if @is_filed() {
+    every visit in visits {
+      if @visits.row((visit.month, visit.kitchen_id)) is some(was) { visit.remembers(was) }
+    }
+  }
+
   claim @has_same_draws(old self)
   claim @is_replaced_by(visits, old self)
 
