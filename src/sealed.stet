@@ -152,7 +152,7 @@ pub fn Sealed.forget_excuses(edit self) {
   }
 
   waiting = @all_visits().filter(visit => visit.visitor_id is none)
-  @replace(waiting.map(visit => Visit { ..visit, former_visitors: [], excused: [] }))
+  @replace(waiting.map(visit => Visit { ..visit, excused: [] }))
 }
 
 fn Sealed.all_visits(self) -> List<Visit> {
