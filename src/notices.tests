@@ -1,6 +1,7 @@
 import server/scenarios { Checkpoint, checkpoint, wait }
 import ./account { signed_in }
 import ./cast { Chef, bystander, chefs, march, pairs, run_draw, withdraw_from }
+import ./conflicts
 import ./main { play }
 import ./people
 
@@ -38,5 +39,24 @@ test "a member who has been disabled isn't mailed about a visit" with scenarios 
     withdraw_from(pair)
     wait(10s)
     expect mail_to(replacement, since).is_empty()
+  })
+}
+
+test "a kitchen can't flood its visitor with mail by switching a conflict on and off"
+    with scenarios {
+  play(() => {
+    group = chefs(3)
+    run_draw(march)
+    wait(10s)
+    (pair, since) = (copy pairs(group)[0], checkpoint())
+    kitchen = pair.host.client
+    kitchen.send(Server.conflicts.declare(bystander(group, pair).id, :other, ""))
+    for _ in 0..50 {
+      _ = kitchen.post_call(Server.conflicts.declare(pair.visitor.id, :other, ""))
+      _ = kitchen.post_call(Server.conflicts.take_back(pair.visitor.id))
+      wait(2s)
+    }
+
+    expect mail_to(pair.visitor, since).size == 3
   })
 }
