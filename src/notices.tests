@@ -1,9 +1,10 @@
-import server/scenarios { Checkpoint, checkpoint, wait }
+import server/scenarios { Checkpoint, StoredRow, checkpoint, stored_rows, wait }
 import ./account { signed_in }
 import ./cast { Chef, bystander, chefs, march, pairs, run_draw, withdraw_from }
 import ./conflicts
 import ./main { play }
 import ./people
+import ./visits
 
 fn mail_to(chef: Chef, since: Checkpoint) -> List<Text> {
   since.outgoing_calls("MAIL {chef.name}@example.com").map(mail => copy mail.body)
@@ -58,5 +59,42 @@ test "a kitchen can't flood its visitor with mail by switching a conflict on and
     }
 
     expect mail_to(pair.visitor, since).size == 3
+  })
+}
+
+// All that a drawn kitchen and a possible visitor can do to a visit, short of logging it.
+type Habit = nothing | keeps_conflict | kitchen_switches | chef_switches | chef_withdraws
+
+fn indulge(habit: Habit, host: Chef, chef: Chef) {
+  (caller, named) = if habit is :chef_switches { (chef, host) } else { (host, chef) }
+  if habit is :chef_withdraws {
+    _ = chef.client.post_call(Server.visits.withdraw(march, host.id))
+  }
+
+  if habit is :nothing | :chef_withdraws { return }
+  _ = caller.client.post_call(Server.conflicts.declare(named.id, :other, ""))
+  if habit is :keeps_conflict { return }
+  _ = caller.client.post_call(Server.conflicts.take_back(named.id))
+}
+
+test "whatever members keep repeating, it soon stops sending mail and adding to a visit's record"
+    with scenarios {
+  set_time_limit(3m)
+  habits = [Habit.all[each(0..Habit.all.size)], Habit.all[each(0..Habit.all.size)]]
+  play(() => {
+    group = chefs(3)
+    run_draw(march)
+    pair = copy pairs(group)[0]
+    since = checkpoint()
+    var costs = List<(Int, StoredRow)>()
+    for _ in 0..8 {
+      indulge(habits[0], pair.host, pair.visitor)
+      indulge(habits[1], pair.host, bystander(group, pair))
+      wait(10s)
+      mails = group.sum(chef => Int(mail_to(chef, since).size))
+      costs.push((mails, copy stored_rows("sealed.visits")[0]))
+    }
+
+    expect costs[5] == costs[7]
   })
 }
