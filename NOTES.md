@@ -44,6 +44,7 @@
 - A kitchen that's still waiting for a visit can be drawn again, since leaving it out would tell it so.
 - Visits go only to chefs whose kitchens were in the latest drum. So a new member makes none until they've been in a draw.
 - A disabled member's assignments go to others at the next draw. Until then one that's passed on may still fall to them, with no mail. A visit to their kitchen stands.
+- A member can take back their conflict with a kitchen three times in a calendar month. Declaring one is never limited.
 - No two kitchens have the same name.
 - A visit is dated between its round's draw and today. A visitor who can't get in logs that instead, and the kitchen goes on counting as unvisited.
 - A fix is signed off by the visitor who found the fault, or by a coordinator, unless they have a conflict with that kitchen. A sign-off is final.

@@ -6,7 +6,7 @@ import ../share/ties { Tie }
 import ./access
 import ./calendar
 import ./staffing
-import ./state { Reason, Remark, State }
+import ./state { Reason, Remark, State, TakeBacks, most_take_backs }
 
 pub data Declaration { key kitchen_id: Text, kitchen: Text, tie: Tie, note: Text }
 
@@ -42,7 +42,26 @@ export mutation declare(
   staffing.settle(edit db, edit tx, calendar.today(zone, tx.now))
 }
 
+// The limit is on this and not on declaring, so that a true conflict is never refused.
 export mutation take_back(zone: ServerZone, edit db: State, edit tx: Tx, kitchen_id: Text) {
-  db.conflicts.remove((tx.user_id, kitchen_id))
-  staffing.settle(edit db, edit tx, calendar.today(zone, tx.now))
+  key = (copy tx.user_id, kitchen_id)
+  if not db.conflicts.has(key) { return }
+
+  today = calendar.today(zone, tx.now)
+  month = today.year_month()
+  so_far = if db.take_backs.get(key) is some(tally) and tally.month == month {
+    tally.count
+  } else {
+    0
+  }
+
+  if so_far == most_take_backs {
+    fail calls.invalid(
+      "You've taken that conflict back {most_take_backs} times this month. Try again next month."
+    )
+  }
+
+  db.take_backs.put(key, TakeBacks { month, count: so_far + 1 })
+  db.conflicts.remove(key)
+  staffing.settle(edit db, edit tx, today)
 }

@@ -1,7 +1,7 @@
 import test_tabs { css }
 import server/scenarios
 import ./account { signed_in }
-import ./cast { chef }
+import ./cast { chef, chefs, days_later }
 import ./main { play }
 
 with scenarios
@@ -47,5 +47,28 @@ test "the other kitchen can't read a conflict or take it back" {
     expect signed_in("admin").send(Server.conflicts.mine()).is_empty()
     bo.client.send(Server.conflicts.take_back(ann.id))
     expect ann.client.send(Server.conflicts.mine()).size == 1
+  })
+}
+
+test "each conflict can be taken back three times a month, and can always be declared" {
+  play(() => {
+    var group = chefs(9)
+    for _ in 0..2 {
+      ann = copy group[0].client
+      for other in group[1..] {
+        _ = ann.post_call(Server.conflicts.declare(other.id, :other, ""))
+        for _ in 0..3 {
+          // The second press finds nothing to take back, so it doesn't count.
+          for _ in 0..2 { ann.send(Server.conflicts.take_back(other.id)) }
+          ann.send(Server.conflicts.declare(other.id, :other, ""))
+        }
+
+        expect ann.send(Server.conflicts.take_back(other.id)) fails e
+          and e.message.contains("3 times this month")
+      }
+
+      expect ann.send(Server.conflicts.mine()).size == 8
+      group = days_later(31, group)
+    }
   })
 }

@@ -39,6 +39,19 @@ pub fn only_own_conflicts(before: State, after: State, user_id: Str) -> Bool {
   after.conflicts.all_changes(before.conflicts, (key, _, _) => key.0 == user_id)
 }
 
+// A count changes just when its conflict goes, and then it goes up by one or starts a new month.
+pub fn take_backs_are_counted(before: State, after: State) -> Bool {
+  are_all_counted = after.conflicts.all_changes(before.conflicts, (key, _, new_conflict) => {
+    new_conflict is not none or after.take_backs.get(key) != before.take_backs.get(key)
+  })
+
+  are_all_counted and after.take_backs.all_changes(before.take_backs, (key, was, now) => {
+    tally = now else return false
+    so_far = if was is some(earlier) and earlier.month == tally.month { earlier.count } else { 0 }
+    tally.count == so_far + 1 and before.conflicts.has(key) and not after.conflicts.has(key)
+  })
+}
+
 // ## Rounds and reports
 
 pub fn rounds_are_drawn_once(before: State, after: State, is_coordinator: Bool) -> Bool {

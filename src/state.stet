@@ -34,6 +34,12 @@ pub data Kitchen { details: KitchenDetails, joined_on: Date, has_left: Bool = fa
 
 pub data Reason { tie: Tie, note: Remark }
 
+// Each time that a conflict comes and goes, a visit may change hands and a chef be mailed.
+pub const most_take_backs = 3
+
+// How often a conflict has been taken back, in the latest month that it was.
+pub data TakeBacks { month: YearMonth, count: Int } where 1 <= count <= most_take_backs
+
 // A kitchen as it stood when the drum was filled.
 pub data Entry { kitchen_id: Text, lots: Lots, conflict_count: Int }
 
@@ -86,6 +92,7 @@ pub type State {
 
   // By the member who declared it, and then the kitchen that they named.
   pub conflicts: store.Table<(Text, Text), Private<Reason>> = store.Table(),
+  pub take_backs: store.Table<(Text, Text), TakeBacks> = store.Table(),  // by the same key
   pub rounds: store.Table<YearMonth, Round> = store.Table(),
   pub sealed: Sealed = Sealed.empty(),
 
@@ -174,8 +181,17 @@ pub State is saved_state.Stored {
   // nothing is saved. state.tests and sealed.tests try to break each one.
   fn rules(before: State, after: State, edit tx: saved_state.Tx) {
     // A new table won't compile until it's listed here, which is a reminder to give it a rule.
-    State { names: _, kitchens: _, conflicts: _, rounds: _, sealed: _, reports: _, fixes: _ } =
-      after
+    State {
+      names: _,
+      kitchens: _,
+      conflicts: _,
+      take_backs: _,
+      rounds: _,
+      sealed: _,
+      reports: _,
+      fixes: _,
+    } = after
+
     is_coordinator = tx.role >= Role.coordinator.rank()
 
     tx.guard_rule(
@@ -201,6 +217,12 @@ pub State is saved_state.Stored {
       rules.only_own_conflicts(before, after, tx.user_id),
     )
     proved require kept_conflicts
+
+    kept_count = tx.keeps_rule(
+      "a conflict is counted each time that it's taken back",
+      rules.take_backs_are_counted(before, after),
+    )
+    proved require kept_count
 
     kept_rounds = tx.keeps_rule(
       "a round is drawn once, by a coordinator, and never changed",

@@ -45,12 +45,14 @@ pub fn draw_april(edit db: State, drawn_on: Date = april.first_day()) {
 }
 
 // Returns whether the rules let `user_id` make this edit, starting from a State in which Ann has
-// a kitchen, a conflict with Di, and a report by Bo with one finding fixed.
+// a kitchen, a conflict with Di that she has taken back once before, and a report by Bo with one
+// finding fixed.
 fn is_allowed(user_id: Str, role: Int = 0, make_edit: fn(edit State)) -> Bool {
   var before = State {}
   before.kitchens.insert("ann", kitchen("Ann's"))
   for id in ["bo", "di"] { before.kitchens.insert(id, kitchen("Kitchen")) }
   before.conflicts.insert(("ann", "di"), Private("ann", Reason { tie: :dispute, note: "" }))
+  before.take_backs.insert(("ann", "di"), TakeBacks { month: march, count: 1 })
   before.rounds.insert(march, round("first"))
   before.reports.insert((march, "ann"), report_by("bo"))
   before.fixes.insert((march, "ann", "dates"), Fix { note: "Done", review: :signed_off("bo") })
@@ -88,8 +90,23 @@ test "a member declares and takes back only their own conflicts" {
   reason = Private("ann", Reason { tie: :other, note: "" })
   expect is_allowed("ann", current => current.conflicts.put(("ann", "cy"), reason))
   expect not is_allowed("cy", current => current.conflicts.put(("ann", "cy"), reason))
-  expect is_allowed("ann", current => current.conflicts.remove(("ann", "di")))
-  expect not is_allowed("di", current => current.conflicts.remove(("ann", "di")))
+  expect is_allowed("ann", current => take_back(edit current, march, 2))
+  expect not is_allowed("di", current => take_back(edit current, march, 2))
+}
+
+fn take_back(edit db: State, month: YearMonth, count: Int) {
+  db.conflicts.remove(("ann", "di"))
+  db.take_backs.put(("ann", "di"), TakeBacks { month, count })
+}
+
+test "a conflict is counted each time that it's taken back" {
+  expect is_allowed("ann", current => take_back(edit current, april, 1))
+  expect not is_allowed("ann", current => take_back(edit current, march, each(1, 3)))
+  expect not is_allowed("ann", current => current.conflicts.remove(("ann", "di")))
+  expect not is_allowed("ann", current => current.take_backs.remove(("ann", "di")))
+
+  second = TakeBacks { month: march, count: 2 }
+  expect not is_allowed("di", current => current.take_backs.put(("ann", "di"), second))
 }
 
 test "a round is drawn once, by a coordinator, and never changed" {
