@@ -1,9 +1,9 @@
 import test_tabs { BrowserTab, css }
-import server/scenarios { becomes_true, kill, start }
+import server/scenarios { becomes_true, kill, move_clock, start }
 import ../share/checklist { Grade, Question }
 import ./account { signed_in }
 import ./cast {
-  Pair, bystander, chefs, day, days_later, inspect, inspection, march, pairs, run_draw,
+  Pair, april, bystander, chefs, day, days_later, inspect, inspection, march, pairs, run_draw,
   withdraw_from,
 }
 import ./conflicts
@@ -234,5 +234,38 @@ test "a visitor is shown what's still unfixed from an earlier visit" with test_t
     }
 
     panic("the kitchen with ten critical findings was never drawn")
+  })
+}
+
+const pests_note = "Pests and waste: what did you find?"
+
+fn sheet_with_a_finding(pair: Pair) -> BrowserTab {
+  tab = open_sheet(pair)
+  tab.click("Pests and waste: Critical")
+  tab.type(pests_note, "Rats in the larder")
+  tab
+}
+
+test "however a visit ends elsewhere, an unsent sheet can still be read, even after a reload"
+    with test_tabs {
+  play(() => {
+    group = days_later(5, chefs(3))
+    run_draw(march)
+    pair = copy pairs(group)[0]
+    (tab, visitor) = (sheet_with_a_finding(pair), pair.visitor.client)
+    match each(0..5) {
+      0 => withdraw_from(pair)
+      1 => visitor.send(Server.conflicts.declare(pair.host.id, :other, ""))
+      2 => visitor.send(Server.logbook.log_no_entry(march, pair.host.id, day("2027-03-06"), "Shut"))
+      3 => pair.host.client.send(Server.conflicts.declare(pair.visitor.id, :dispute, ""))
+      else => {
+        move_clock(24h * 26)
+        run_draw(april)
+      }
+    }
+
+    tab.reload()
+    expect tab.has_text(css("main"), "You don't have that visit.")
+    expect becomes_true(5s, () => tab.has_text(css("main"), "Rats in the larder"))
   })
 }
