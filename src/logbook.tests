@@ -269,3 +269,14 @@ test "however a visit ends elsewhere, an unsent sheet can still be read, even af
     expect becomes_true(5s, () => tab.has_text(css("main"), "Rats in the larder"))
   })
 }
+
+test "a finding's note survives a slip onto N/A" with test_tabs {
+  play(() => {
+    group = chefs(3)
+    run_draw(march)
+    tab = sheet_with_a_finding(pairs(group)[0])
+    tab.click("Pests and waste: N/A")
+    tab.click("Pests and waste: Critical")
+    expect tab.value(pests_note) == "Rats in the larder"
+  })
+}
