@@ -280,3 +280,26 @@ test "a finding's note survives a slip onto N/A" with test_tabs {
     expect tab.value(pests_note) == "Rats in the larder"
   })
 }
+
+test "no change of grade loses a note, and a report has it only if it's still a finding"
+    with test_tabs {
+  set_time_limit(3m)
+  (detour, grade) = (Grade.all[each(0..Grade.all.size)], each(Grade.minor, :pass, :not_applicable))
+  play(() => {
+    group = chefs(3)
+    run_draw(march)
+    pair = copy pairs(group)[0]
+    tab = open_sheet(pair)
+    pass_everything(tab)
+    tab.click("Pests and waste: Critical")
+    tab.type(pests_note, "Fault in pests")
+    tab.click("Pests and waste: {detour.label}")
+    tab.click("Pests and waste: {grade.label}")
+    tab.click("Log this visit")
+    expect pairs(group).is_empty()
+    sheet = pair.host.client.send(Server.logbook.report(march, pair.host.id))
+    note: Remark = if grade is :minor { "Fault in pests" } else { "" }
+    expect sheet.outcome is :inspected(answers)
+      and answers.has(Answer { question: :pests, grade, note })
+  })
+}
