@@ -25,8 +25,14 @@ export mutation log_inspection(
   inspection: Inspection,
 ) {
   Inspection { visited_on, answers, summary } = inspection
-  entry = LogEntry { month, kitchen_id, visited_on, outcome: :inspected(answers), summary }
+  outcome: Outcome = :inspected(answers.map(without_hidden_note))
+  entry = LogEntry { month, kitchen_id, visited_on, outcome, summary }
   log(user, edit db, edit tx, entry, calendar.today(zone, tx.now))
+}
+
+// When a finding is changed to a pass, the sheet only hides its note, in case that was a slip.
+fn without_hidden_note(answer: Answer) -> Answer {
+  if answer.grade.severity is none { Answer { ..answer, note: "" } } else { answer }
 }
 
 // For a kitchen that turned its visitor away, or has closed down. It goes on counting as unvisited.

@@ -303,3 +303,18 @@ test "no change of grade loses a note, and a report has it only if it's still a 
       and answers.has(Answer { question: :pests, grade, note })
   })
 }
+
+test "a note that's too long isn't hidden by a pass" with test_tabs {
+  play(() => {
+    group = chefs(3)
+    run_draw(march)
+    tab = sheet_with_a_finding(pairs(group)[0])
+    tab.type(pests_note, "x".repeat(1_001))
+    pass_everything(tab)
+    tab.click("Log this visit")
+    expect tab.is_visible("Keep this to 1,000 characters.")
+    tab.type(pests_note, "")
+    tab.click("Log this visit")
+    expect pairs(group).is_empty()
+  })
+}

@@ -79,13 +79,14 @@ view AnswerFields(question: Question, edit answer: Draft<Answer>) {
               aria-label="{question.title}: {grade.label}"
               value={grade.name}
               checked={edit @answer.grade}
-              on.change={if grade.severity is none { @answer.note.set("") }}
             />
             {grade.label}
           </label>
         }
       </div>
-      if @is_fault {
+
+      // A note that's too long stays in sight whatever the grade, since it holds up the sheet.
+      if @is_fault or @answer.note.value() is none {
         <Field
           label="What did you find?"
           aria-label="{question.title}: what did you find?"
