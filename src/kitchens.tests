@@ -50,3 +50,12 @@ test "an edit from a screen that's out of date doesn't undo a newer one" {
     expect ann.send(Server.kitchens.mine())?.name == "Tarts"
   })
 }
+
+test "a kitchen can't be registered again with a phone's apostrophe, or under an invisible name" {
+  play(() => {
+    (ann, bo) = (invited("ann").0, invited("bo").0)
+    ann.send(Server.kitchens.register(details("Ann's Pies")))
+    name: state.Name = each("Ann’s Pies", "\u{3164}", "\u{ad}")
+    expect bo.send(Server.kitchens.register(details(name))) fails e and e.field == "name"
+  })
+}
