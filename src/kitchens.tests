@@ -59,3 +59,23 @@ test "a kitchen can't be registered again with a phone's apostrophe, or under an
     expect bo.send(Server.kitchens.register(details(name))) fails e and e.field == "name"
   })
 }
+
+test "a name is taken if it reads the same as another, and free if it doesn't" {
+  play(() => {
+    (ann, bo) = (invited("ann").0, invited("bo").0)
+    ann.send(Server.kitchens.register(details("Ann's Pies")))
+    bo.send(Server.kitchens.register(details("Buns")))
+    for apostrophe in ["'", "‘", "’", "ʼ", "＇"] {
+      for gap in [" ", "  ", "\t", "\n", "\u{a0}", " \u{200b} "] {
+        for unseen in ["", "\u{ad}", "\u{200b}", "\u{200e}", "\u{fe0f}"] {
+          name = state.Name("Ann{apostrophe}s{gap}Pi{unseen}es")
+          expect bo.send(Server.kitchens.update(Edit.of(details("Buns"), details(name)))) fails e
+            and e.message == "Another member has registered that kitchen."
+        }
+      }
+    }
+
+    free: state.Name = each("Ann's Pie", "Ann's Pies 2", "Änn's Pies", "安的馅饼", "🥧")
+    expect bo.send(Server.kitchens.update(Edit.of(details("Buns"), details(free)))).name == free
+  })
+}
