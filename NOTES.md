@@ -45,7 +45,7 @@
 - Visits go only to chefs whose kitchens were in the latest drum. So a new member makes none until they've been in a draw.
 - A disabled member's assignments go to others at the next draw. Until then one that's passed on may still fall to them, with no mail. A visit to their kitchen stands.
 - A member can take back their conflict with a kitchen three times in a calendar month. Declaring one is never limited.
-- No two kitchens have the same name.
+- A kitchen can't take another's name, even with different case, spacing, apostrophes or invisible characters. Letters from another alphabet that look the same aren't caught.
 - A visit is dated between its round's draw and today. A visitor who can't get in logs that instead, and the kitchen goes on counting as unvisited.
 - A fix is signed off by the visitor who found the fault, or by a coordinator, unless they have a conflict with that kitchen. A sign-off is final.
 - A fault that's found again at a later visit is a second finding, and counts again.

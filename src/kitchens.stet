@@ -23,7 +23,7 @@ export mutation register(
     fail calls.invalid("You've already registered a kitchen.")
   }
 
-  check_name_is_free(db, user, details.name)
+  check_name(db, user, details.name)
   db.kitchens.insert(tx.user_id, Kitchen { details, joined_on: calendar.today(zone, tx.now) })
 }
 
@@ -34,18 +34,35 @@ export mutation update(
   change: Edit<KitchenDetails>,
 ) -> KitchenDetails {
   var kitchen = db.kitchens.get(tx.user_id) else fail calls.invalid("Register your kitchen first.")
-  kitchen.details = change.over(kitchen.details)
-  check_name_is_free(db, user, kitchen.details.name)
+  details = change.over(kitchen.details)
+  if details.name != kitchen.details.name { check_name(db, user, details.name) }
+  kitchen.details = details
   db.kitchens.put(tx.user_id, kitchen)
   kitchen.details
 }
 
 // If two members registered the same kitchen, one could be sent to audit it.
-fn check_name_is_free(db: State, user: User, name: Str) {
-  wanted = unicode.name_key(name)
+fn check_name(db: State, user: User, name: Str) {
+  wanted = as_read(name)
+  if wanted.is_empty() {
+    fail calls.invalid("Enter a name that can be seen.", field: "name")
+  }
+
   for row in db.kitchens.all() {
-    if row.key() != user.id and unicode.name_key(row.value().details.name) == wanted {
+    if row.key() != user.id and as_read(row.value().details.name) == wanted {
       fail calls.invalid("Another member has registered that kitchen.", field: "name")
     }
   }
+}
+
+// Leaves out what a reader wouldn't notice: case, spacing, invisible characters and the shape of an
+// apostrophe.
+fn as_read(name: Str) -> Text {
+  var visible = ""
+  for character in unicode.nfkc(name).chars {
+    if unicode.is_default_ignorable(character) { continue }
+    visible.push_char(if character is '‘' | '’' | 'ʼ' { '\'' } else { character })
+  }
+
+  unicode.name_key(unicode.words(visible).join(" "))
 }
