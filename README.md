@@ -19,7 +19,7 @@ The proofs take Stet's store and sign-in on trust, and cover the server's export
 - **No kitchen is safe, and each holds its true lots.** That's one, one for each whole month since its last inspection or since it joined, and the weights of its findings that aren't signed off, all from its saved reports. The odds page is sent that number for the member's own kitchen in the next round. The percentages are only tested.
 - **A draw saves just what its seed pulls.** The drum holds each kitchen that hasn't left, once, with those lots. The visits are to the kitchens pulled and no others: one in three, rounded up, and none twice. The seal is of that seed and those lots. That the seed is random, and that the pulls follow the odds, is only tested.
 - **Nobody is to visit, or logs a visit to,** their own kitchen, a conflict, or someone who is to visit them or has done so in that round.
-- **A visitor loses a visit only** by their own act, by a conflict with that kitchen, by being late at a draw, or by not being in the latest drum. A withdrawal takes no other visit from a visitor who may still go. That the one who withdrew isn't sent again is only tested.
+- **A visitor loses a visit only** by their own act, by a conflict with that kitchen, by being late at a draw, or by not being in the latest drum. A withdrawal takes that visit from the one who withdrew, leaves its kitchen drawn, and takes no other visit from a visitor who may still go. The pairing doesn't send them there again while they're excused.
 - **Between draws, accounts have no bearing on visits.** A visit only goes to a chef from the latest drum, and inviting, registering, disabling or enabling changes none.
 - **Whatever anyone calls,** a round is drawn once, by a coordinator, and never changed. Only a draw adds a visit, and only its visitor's report ends one. A report is never changed. Nobody changes another's conflicts or kitchen details. A fix is reviewed only by its finder or a coordinator, never for their own kitchen or a conflict, and a sign-off is final.
 - **A member's assignments are their own,** and a seed isn't given out while its round has a sealed visit.

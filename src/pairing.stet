@@ -32,6 +32,17 @@ pub spec fn Visit.remembers(self, was: Visit) -> Bool {
   }
 }
 
+// The chef is excused from it, and isn't its visitor.
+pub spec fn Visit.spares(self, chef: Text) -> Bool {
+  @excused.has(chef) and @visitor_id != some(chef)
+}
+
+pub spec fn Visit.still_spares(self, was: Visit) -> Bool {
+  every chef: Text {
+    if was.spares(chef) { @spares(chef) }
+  }
+}
+
 // A visit that has been logged.
 pub data Audit { month: YearMonth, visitor_id: Text, kitchen_id: Text }
 
@@ -94,6 +105,9 @@ pub fn settle(visits: [Visit], group: Group, due_on: Date) -> List<Visit> {
     }
   }
 
+  // Nor is anyone sent who has been excused.
+  claim every i, was in visits { result[i].still_spares(was) }
+
   // A visit waits only if there's nobody to send.
   claim every visit in result {
     if visit.visitor_id is none {
@@ -112,7 +126,7 @@ pub fn settle(visits: [Visit], group: Group, due_on: Date) -> List<Visit> {
       if was.visitor_id is not none and is_impartial(was, group) { settled[i] == was }
     }
 
-    invariant every i, was in visits { settled[i].remembers(was) }
+    invariant every i, was in visits { settled[i].remembers(was) and settled[i].still_spares(was) }
     invariant every visit in settled { is_impartial(visit, group) }
     invariant if has_no_swaps(visits, group) { has_no_swaps(settled, group) }
     invariant every i, was in visits {
@@ -132,7 +146,8 @@ pub fn settle(visits: [Visit], group: Group, due_on: Date) -> List<Visit> {
 // The same visit, without its visitor.
 pub fn Visit.handed_over(self, why: Handover) -> Visit {
   claim result.month == @month and result.kitchen_id == @kitchen_id and result.visitor_id is none
-  claim result.remembers(self)
+  claim result.remembers(self) and result.still_spares(self)
+  claim if why is :withdrew and @visitor_id is some(leaver) { result.spares(leaver) }
 
   var visit = Visit { ..self, visitor_id: none }
   chef = @visitor_id else return visit
@@ -145,7 +160,7 @@ pub fn Visit.handed_over(self, why: Handover) -> Visit {
 fn without_barred_visitor(visit: Visit, group: Group) -> Visit {
   claim result.month == visit.month and result.kitchen_id == visit.kitchen_id
   claim if is_impartial(visit, group) { result == visit } else { result.visitor_id is none }
-  claim result.remembers(visit)
+  claim result.remembers(visit) and result.still_spares(visit)
 
   chef = visit.visitor_id else return visit
   if not group.chefs.has(chef) { return visit.handed_over(:left_group) }

@@ -93,6 +93,7 @@ pub fn Sealed.settle(edit self, group: Group, today: Date) -> List<Text> {
   claim @has_same_draws(old self)
   claim if (old self).is_filed() { @is_filed() and @is_settled_from(old self, group) }
   claim if (old self).is_filed() and (old self).has_no_swaps(group) { @has_no_swaps(group) }
+  claim if (old self).is_filed() { @still_spares(old self) }
 
   before = @all_visits()
   after = pairing.settle(before, group, today.plus_days(days_to_visit) else today)
@@ -119,6 +120,10 @@ pub fn Sealed.withdraw_from(edit self, visit: Visit) {
   claim @has_same_draws(old self)
   claim every key: (YearMonth, Text) {
     @visits.row(key) == (old @visits).row(key) or (visit.is_at(key) and @is_waiting(key))
+  }
+
+  claim if (old self).is_filed() and visit.visitor_id is some(chef) {
+    @visit((visit.month, visit.kitchen_id)) is some(now) and now.spares(chef)
   }
 
   @replace([visit.handed_over(:withdrew)])
@@ -237,6 +242,15 @@ spec fn Sealed.is_settled_from(self, was: Sealed, group: Group) -> Bool {
         and if earlier.visitor_id is not none and pairing.is_impartial(earlier, group) {
           now == earlier
         }
+    }
+  }
+}
+
+// Everyone who was excused from a visit still is.
+pub spec fn Sealed.still_spares(self, was: Sealed) -> Bool {
+  every key: (YearMonth, Text) {
+    if @visits.row(key) is some(now) and was.visits.row(key) is some(earlier) {
+      now.still_spares(earlier)
     }
   }
 }

@@ -18,6 +18,8 @@ pub fn settle(edit db: State, edit tx: Tx, today: Date) {
     }
   }
 
+  claim if (old db).sealed.is_filed() { db.sealed.still_spares(old db.sealed) }
+
   for chef_id in db.sealed.settle(group_of(db), today) { notices.tell_visitor(edit tx, chef_id) }
 }
 

@@ -69,6 +69,11 @@ export mutation withdraw(
   month: YearMonth,
   kitchen_id: Text,
 ) {
+  // The kitchen is still to be visited, but not by the one who withdrew.
+  claim if succeeds and sealed.are_fair(old db) {
+    db.sealed.visit((month, kitchen_id)) is some(visit) and visit.visitor_id != user.id
+  }
+
   // Every other visitor who may still go keeps their visit, and so do the user's own other visits.
   claim if sealed.are_fair(old db) {
     every key: (YearMonth, Text) {
