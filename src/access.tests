@@ -52,6 +52,7 @@ test "only its declarer can tell why there's a conflict" with scenarios {
   set_time_limit(5m)
   two_worlds.run(play, worlds => {
     (ann, bo, admin) = (chef("Ann"), chef("Bo"), signed_in("admin"))
+    _ = chef("Cy")  // so that a round can be drawn
     _ = worlds.secretly_either(
       owner: ann.client,
       outsiders: [copy bo.client, copy admin],
@@ -92,7 +93,8 @@ pub fn try_hard_writes(outsiders: [TestClient], kitchen_id: Str) {
     _ = outsider.post_call(Server.logbook.log_inspection(march, kitchen_id, inspection([])))
     _ = outsider.post_call(Server.findings.report_fix(finding, "Done"))
     _ = outsider.post_call(Server.draw.this_month(march))
-    _ = outsider.post_call(Server.account.rename(Edit.of("Nobody", "Somebody")))
+    name = (outsider.send(Server.account.me()).name) catch _ { "Nobody" }
+    _ = outsider.post_call(Server.account.rename(Edit.of(name, "Somebody")))
   }
 }
 
