@@ -1,11 +1,13 @@
 # Notes
 
 ## Open questions
-1. **Can a kitchen have several members?** The brief speaks of kitchens, members and chefs as one. So each member runs one kitchen, and each kitchen has one member, who is also its visiting chef.
-2. **Does a conflict work both ways?** It does here, and at once, since a former employer is no fairer a judge than a former employee. The cost is that a kitchen can shed a visitor it doesn't like, even on the doorstep. It stays drawn and gets another, and the finished round tells everyone that it did so.
-3. **What if a visit is never made?** The brief seals a draw "until the visit is logged", so a visit never lapses, and its round stays sealed for as long as it takes. A kitchen that has a conflict with every other can hold a round open in that way. The coordinator is warned of such a kitchen.
-4. **Who says that a finding is fixed?** If the kitchen's word were enough, findings would cost nothing. So a finding counts until someone else has signed off the fix.
-5. **Should a change to the group need more than one coordinator's word?** It doesn't here. So a coordinator could put a second account of their own in the drum, or disable a kitchen for the moment of the draw. Every member would see that in the round's list of kitchens, but nothing stops it.
+1. **Can a kitchen have several members?** The brief speaks of kitchens, members and chefs as one. So each member runs one kitchen, and each kitchen has one member, who is also its visiting chef. A kitchen can't pass to a new chef, who has to register it under another name, with no history.
+2. **Does a conflict work both ways?** It does here, and at once, since a former employer is no fairer a judge than a former employee. The cost is that a kitchen can throw out a bad inspection, by declaring a conflict before it's logged. It can also pick its visitor, by declaring one with everyone else and then taking them back. It stays drawn, and the finished round says only that it shed a visitor. The alternative is that a kitchen's own declaration counts from the next draw, which lets that one visit go ahead despite a declared conflict.
+3. **What if a visit is never made?** The brief seals a draw "until the visit is logged", so a visit never lapses, and its round stays sealed for as long as it takes. A kitchen that has a conflict with every other can hold a round open in that way. The coordinator is warned of such a kitchen. They aren't warned of one whose chef has audited its only possible visitor in the same round, since that would tell them that it's drawn. The alternative is for a visit to lapse after some months.
+4. **Who says that a finding is fixed?** If the kitchen's word were enough, findings would cost nothing. So a finding counts until someone else has signed off the fix. If its finder has left or has a conflict, and each coordinator has one too or runs that kitchen, it counts until another coordinator is appointed, and nobody is told so. The alternative is to let the next visitor sign it off.
+5. **Should a change to the group need more than one coordinator's word?** It doesn't here. So a coordinator could put a second account of their own in the drum, or disable a kitchen for the moment of the draw. With three such accounts, and everyone else disabled, they'd be given every visit that's still sealed. Every member would see that in the round's list of kitchens, but nothing stops it.
+6. **Should the seal cover whose lots they were?** It covers the seed and the numbers of lots, in order. So if someone with the server's data swapped two kitchens' places, the replay would still pass. A round also shows each kitchen's present name, and not its name at the draw. The alternative is to save and seal the names.
+7. **Should a replacement wait for a fixed hour?** A visitor is replaced within the call that declares a conflict, so that call is a little slower for a drawn kitchen. The alternative is to replace visitors once a day, which would hide most of that, but delay them.
 
 ## Rules that must always hold
 

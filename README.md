@@ -15,13 +15,13 @@ Open http://127.0.0.1:8081 and sign in as that first coordinator. Invite members
 ## What's proved
 The proofs take Stet's store and sign-in on trust, and cover the server's exports and not the screens.
 
-- **A drawn kitchen is sent what an undrawn one would be.** Swap all the sealed visits and seeds for any others that leave a member the same assignments and the same finished rounds. Every query then gives that member the same reply or refusal, even if they're a coordinator. So does declaring or taking back a conflict, withdrawing, and logging a visit. Only those and the draw can change a sealed visit. The proof takes the member's own assignments and the published seal as given, and says nothing of timing, mail or a panic outside the pairing. A new route needs a proof of its own.
+- **A drawn kitchen is sent what an undrawn one would be.** Swap all the sealed visits and seeds for any others that leave a member the same assignments and the same finished rounds. Every query then gives that member the same reply or refusal, even if they're a coordinator, though the list of accounts is only tested. So does declaring or taking back a conflict, withdrawing, and logging a visit. Only those and the draw can change a sealed visit. The proof takes the member's own assignments and the published seal as given, and says nothing of timing, mail or a panic outside the pairing. A new route needs a proof of its own.
 - **No kitchen is safe, and each holds its true lots.** That's one, one for each whole month since its last inspection or since it joined, and the weights of its findings that aren't signed off, all from its saved reports. The odds page is sent that number for the member's own kitchen in the next round. The percentages are only tested.
 - **A draw saves just what its seed pulls.** The drum holds each kitchen that hasn't left, once, with those lots. The visits are to the kitchens pulled and no others: one in three, rounded up, and none twice. The seal is of that seed and those lots. That the seed is random, and that the pulls follow the odds, is only tested.
-- **Nobody is to visit, or logs a visit to,** their own kitchen, a conflict, or someone who is to visit them or has done so in that round.
-- **A visitor loses a visit only** by their own act, by a conflict with that kitchen, by being late at a draw, or by not being in the latest drum. A withdrawal takes that visit from the one who withdrew, leaves its kitchen drawn, and takes no other visit from a visitor who may still go. The pairing doesn't send them there again while they're excused.
+- **Nobody is to visit, or logs a visit to,** their own kitchen, a conflict, or someone who is to visit them or has done so in that round. A visit never forgets who has held it, and the pairing doesn't send that kitchen's chef to any of them.
+- **A visitor loses a visit only** by their own act, by a conflict with that kitchen, by being late at a draw, or by not being in the latest drum. A withdrawal takes that visit from the one who withdrew, leaves its kitchen drawn, and takes no other visit from a visitor who may still go. That a visit gets a visitor whenever someone may go is proved of the pairing, and only tested of the server.
 - **Between draws, accounts have no bearing on visits.** A visit only goes to a chef from the latest drum, and inviting, registering, disabling or enabling changes none.
-- **Whatever anyone calls,** a round is drawn once, by a coordinator, and never changed. Only a draw adds a visit, and only its visitor's report ends one. A report is never changed. Nobody changes another's conflicts or kitchen details. A fix is reviewed only by its finder or a coordinator, never for their own kitchen or a conflict, and a sign-off is final.
+- **Whatever anyone calls,** a round is drawn once, by a coordinator, and never changed. Only a draw adds a visit, and only its visitor's report ends one. A report is never changed. Nobody changes another's conflicts or kitchen details, and a conflict is counted each time that it's taken back. A fix is reviewed only by its finder or a coordinator, never for their own kitchen or a conflict, and a sign-off is final.
 - **A member's assignments are their own,** and a seed isn't given out while its round has a sealed visit.
 - **A report is opened by, and listed for, just its kitchen, its visitor and the coordinators.** The lists of findings to fix and to sign off have only findings from those reports. The reason for a conflict is opened only by its declarer. What a visitor's sheet and a finished round show of earlier findings is only tested.
 
@@ -31,16 +31,19 @@ The rules about saved data are also checked at every save, and tests try to brea
 A change is refused if a member would rename someone else, or if a round would be dated more than a day ahead. Neither depends on a sealed visit.
 
 ## What's only tested
-- The rest of what a drawn kitchen could notice. Two servers play the same months, and only one draws a certain member. She calls every route, sheds her possible visitors, and must get the same replies, headers and number of mails from both. That's tried while she has a visit to make and while she hasn't, in a half-logged round, and with an earlier round still open. Her open page must hear nothing when a secret visit changes hands. How long a reply takes isn't compared.
+- The rest of what a drawn kitchen could notice. Two servers play the same months, and only one draws a certain member. She calls every route, sheds her possible visitors, and must get the same replies, headers and number of mails from both. That's tried while she has a visit to make and while she hasn't, in a half-logged round, and with an earlier round still open. A visit that she gives up until after the next draw must come back to her on both. Her open page must hear nothing when a secret visit changes hands. How long a reply takes isn't compared.
 - That every route keeps two circles of members apart, by Stet's access test.
+- That nothing that members repeat goes on sending mail or adding to a visit's record.
 - The odds, against a sum over every order of pulls and against 4,000 draws.
 - That the pairing staffs as many of a round's visits as any could, in groups of five.
 - Every screen, the mail, and what happens on lost replies, stale screens, races, crashes and restarts.
 
 ## What it can't hide or prevent
-- Whoever can read the server's disk can read the sealed visits, and whoever controls its code could pick a seed. The seal shows only that the seed and the lots weren't changed after the draw. So have someone outside the group host it.
+- Whoever can read the server's disk can read the sealed visits, and whoever controls its code could pick a seed. The seal shows only that the seed and the numbers of lots weren't changed after the draw, and not whose lots they were. So have someone outside the group host it.
 - **A coordinator decides who is in the group at each draw.** The app can't tell that two addresses are one person, so a second account that's in the drum gets visits as any chef does. And a kitchen that's disabled at that moment can't be drawn, and its chef's open visits pass to those who are left. Each round lists the kitchens that were in its drum, so members should check that list.
 - A visitor knows their own assignments, and nobody is sent to their own visitor. In a very small group, or one with many conflicts, that can hint at who was drawn or even settle it, and members who compare notes can learn more.
+- **A kitchen can use conflicts to pick its visitor, or to shed one who hasn't yet logged their inspection.** The finished round shows that it shed a visitor (NOTES.md, question 2).
+- A member who times their own calls can get a hint of whether they were drawn. Measured on the server's own machine, a drawn kitchen's changes to its conflicts were slower than an undrawn one's three times in four.
 - A kitchen that declares a conflict with everyone can guess that it was drawn when the round never finishes.
 
 ## Finding your way

@@ -32,7 +32,7 @@ view RecordScreen(month: YearMonth) at "/rounds/{month}" in Shell {
   } else {
     <div class="note">
       <p>
-        "The seal is a fingerprint of the draw. Copy it down if you like. When the last visit is logged, this page will show the seed behind it, and replay the draw to check that nothing was changed."
+        "The seal is a fingerprint of the draw. Copy it down if you like. When the last visit is logged, this page will show the seed behind it, and replay the draw to check that the seed and the numbers of lots weren't changed."
       </p>
     </div>
     <section>
