@@ -7,6 +7,7 @@ import ../share/drum
 import ../share/drum { Lots }
 import ./account { signed_in }
 import ./archive
+import ./conflicts
 import ./draw
 import ./kitchens
 import ./logbook { Inspection }
@@ -55,6 +56,24 @@ pub fn rig_draw(month: YearMonth, group: [Chef], names: [Str]) {
   panic("no seed pulls those kitchens")
 }
 
+// The same, where each of `visits` names a visitor and then their host. Conflicts leave the pairing
+// no other choice, and are taken back after the draw.
+pub fn rig_visits(month: YearMonth, group: [Chef], visits: [(Str, Str)]) {
+  hosts = visits.map(visit => visit.1)
+  var declared = List<(Chef, Text)>()
+  for host in group.filter(it => hosts.has(it.name)) {
+    for other in group.filter(it => it.id != host.id) {
+      if visits.has((other.name, host.name)) or visits.has((host.name, other.name)) { continue }
+      host.client.send(Server.conflicts.declare(other.id, :other, ""))
+      declared.push((host, other.id))
+    }
+  }
+
+  rig_draw(month, group, hosts)
+  for (host, other_id) in declared { host.client.send(Server.conflicts.take_back(other_id)) }
+  expect visits_in(month, group) == visits.map(visit => "{visit.0} to {visit.1}")
+}
+
 pub data Pair { month: YearMonth, visitor: Chef, host: Chef }
 
 // Everyone's assignments, which only a test can put together. They're in the order of their hosts.
@@ -68,6 +87,11 @@ pub fn pairs(group: [Chef]) -> List<Pair> {
   }
 
   found.sorted_by(pair => (pair.host.name[..], pair.month.month))
+}
+
+// A round's assignments, each as "Ann to Bo".
+pub fn visits_in(month: YearMonth, group: [Chef]) -> List<Text> {
+  pairs(group).filter(it => it.month == month).map(it => "{it.visitor.name} to {it.host.name}")
 }
 
 // Lets time pass, and signs everyone in again, since a session lasts only 30 days.

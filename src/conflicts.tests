@@ -1,7 +1,11 @@
+import calls { Seen }
 import test_tabs { css }
 import server/scenarios
 import ./account { signed_in }
-import ./cast { chef, chefs, days_later }
+import ./cast { april, chef, chefs, day, days_later, inspection, march, rig_visits, run_draw }
+import ./findings { Case, FindingId }
+import ./logbook { Inspection }
+import ./visits
 import ./main { play }
 
 with scenarios
@@ -70,5 +74,40 @@ test "each conflict can be taken back three times a month, and can always be dec
       expect ann.send(Server.conflicts.mine()).size == 8
       group = days_later(31, group)
     }
+  })
+}
+
+// ## After the draw
+
+test "a kitchen can't throw out a bad inspection by declaring a conflict with its visitor"
+    with test_tabs {
+  play(() => {
+    var group = days_later(19, chefs(4))
+    rig_visits(march, group, [("Ann", "Bo"), ("Cy", "Di")])
+    group = days_later(5, group)
+    for other in group.filter(it => it.name is "Ann" | "Di") {
+      group[1].client.send(Server.conflicts.declare(other.id, :dispute, "Unpaid invoice"))
+    }
+
+    group = days_later(7, group)
+    run_draw(april)
+    [ann, bo, ..] = days_later(1, group) else never
+    held = ann.client.send(Server.visits.mine()).filter(it => it.month == march)
+    expect held.map(it => "{it.chef} by {it.due_on}") == ["Bo by 2027-04-10"]
+
+    sheet = Inspection { ..inspection([(:pests, :critical)]), visited_on: day("2027-04-02") }
+    ann.client.send(Server.logbook.log_inspection(march, bo.id, sheet))
+    for reader in [copy ann.client, copy bo.client, signed_in("admin")] {
+      tab = reader.open_tab("/findings/2027-03/{bo.id}")
+      expect tab.is_visible("The kitchen had declared a conflict with its visitor.")
+      expect tab.texts(css(".finding .badge")) == ["Critical"]
+      expect not tab.received_text().contains("dispute")
+      expect not tab.received_text().contains("Unpaid invoice")
+    }
+
+    id = FindingId { month: march, kitchen_id: bo.id, question: :pests }
+    bo.client.send(Server.findings.report_fix(id, "Traps"))
+    seen = Seen.of(Case { id, progress: :reported("Traps") })
+    expect ann.client.send(Server.findings.sign_off(seen)) fails e and e.kind is :forbidden
   })
 }
