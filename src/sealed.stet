@@ -345,13 +345,14 @@ pub fn only_visitors_log(before: State, after: State, user_id: Str) -> Bool {
   })
 }
 
+// Nothing that the kitchen does is a cause, or it could throw out a bad inspection.
 pub fn visitors_lose_visits_only_for_cause(before: State, after: State, user_id: Str) -> Bool {
   after.sealed.visits.all_changes(before.sealed.visits, (key, old_visit, new_visit) => {
     visit = old_visit else return true
     visitor_id = visit.visitor_id else return true
     new_visit?.visitor_id == visitor_id
       or visitor_id == user_id
-      or after.has_conflict(visitor_id, key.1)
+      or after.conflicts.has((visitor_id, key.1))
       or not after.chefs_on_call().has(visitor_id)
       or is_draw_after(visit.due_on, before, after)
   })

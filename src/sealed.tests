@@ -121,13 +121,26 @@ test "a visit keeps its kitchen" {
   expect moved == "a visit keeps its kitchen"
 }
 
-test "a conflict can't be declared without replacing the visitor" {
-  (one, other) = each(("ann", "bo"), ("bo", "ann"))
-  expect broken_by(one, db => declare(edit db, one, other)) == "no visitor has a conflict"
-  expect broken_by(one, db => {
-    declare(edit db, one, other)
+test "a visitor can't declare a conflict with the kitchen and keep the visit" {
+  expect broken_by("ann", db => declare(edit db, "ann", "bo")) == "no visitor has a conflict"
+  expect broken_by("ann", db => {
+    declare(edit db, "ann", "bo")
     send(edit db, "di", "bo")
   }) == ""
+}
+
+test "a kitchen's conflict doesn't take the visit from its visitor, then or at a draw" {
+  at_once = broken_by("bo", db => {
+    declare(edit db, "bo", "ann")
+    send(edit db, "di", "bo")
+  })
+
+  at_a_draw = broken_after(db => declare(edit db, "bo", "ann"), "cy", "2027-03-22", db => {
+    draw_april(edit db, day("2027-03-22"))
+    send(edit db, "di", "bo")
+  })
+
+  expect at_once.contains("loses a visit") and at_a_draw.contains("loses a visit")
 }
 
 test "nobody is sent to their own visitor" {
@@ -164,7 +177,7 @@ test "a round isn't dated ahead, which would make its visitors late" {
   expect broken_by("ann", "2027-03-30", db => draw_april(edit db)) == "a round isn't dated ahead"
 }
 
-test "a visitor loses a visit only by choice, conflict, leaving or lateness" {
+test "a visitor loses a visit only by choice, their own conflict, leaving or lateness" {
   expect broken_by("ann", db => send(edit db, "di", "bo")) == ""
   expect broken_by("bo", "2027-04-01", db => send(edit db, "di", "bo")).contains("loses a visit")
 
