@@ -2,7 +2,7 @@
 
 ## Open questions
 1. **Can a kitchen have several members?** The brief speaks of kitchens, members and chefs as one. So each member runs one kitchen, and each kitchen has one member, who is also its visiting chef. A kitchen can't pass to a new chef, who has to register it under another name, with no history.
-2. **Does a conflict work both ways?** It does here, and at once, since a former employer is no fairer a judge than a former employee. The cost is that a kitchen can throw out a bad inspection, by declaring a conflict before it's logged. It can also pick its visitor, by declaring one with everyone else and then taking them back. It stays drawn, and the finished round says only that it shed a visitor. The alternative is that a kitchen's own declaration counts from the next draw, which lets that one visit go ahead despite a declared conflict.
+2. **Does a kitchen's conflict stop its late visitor from being asked again?** It does here. Lateness takes the visit at a draw, and if nobody else can go, the same chef is usually given it afresh. That would be giving a visit across a conflict, so the visit waits instead. The alternative is to let that chef keep it.
 3. **What if a visit is never made?** The brief seals a draw "until the visit is logged", so a visit never lapses, and its round stays sealed for as long as it takes. A kitchen that has a conflict with every other can hold a round open in that way. The coordinator is warned of such a kitchen. They aren't warned of one whose chef has audited its only possible visitor in the same round, since that would tell them that it's drawn. The alternative is for a visit to lapse after some months.
 4. **Who says that a finding is fixed?** If the kitchen's word were enough, findings would cost nothing. So a finding counts until someone else has signed off the fix. If its finder has left or has a conflict, and each coordinator has one too or runs that kitchen, it counts until another coordinator is appointed, and nobody is told so. The alternative is to let the next visitor sign it off.
 5. **Should a change to the group need more than one coordinator's word?** It doesn't here. So a coordinator could put a second account of their own in the drum, or disable a kitchen for the moment of the draw. With three such accounts, and everyone else disabled, they'd be given every visit that's still sealed. Every member would see that in the round's list of kitchens, but nothing stops it.
@@ -28,7 +28,8 @@
 
 ### Visitors
 - Nobody audits their own kitchen.
-- Nobody audits a kitchen that they have a conflict with, whichever of the two declared it.
+- Nobody audits a kitchen that they've declared a conflict with, and nobody is given a visit across a conflict, whichever of the two declared it.
+- No conflict that a kitchen declares takes the visit to it from the chef who holds it, even at a later draw. If it still stands when they log the visit, the report says so, without the reason.
 - Nobody audits the person auditing them: two members never hold open visits to each other, and never swap kitchens within a round.
 - When a visitor withdraws, only the visitor is replaced. The kitchen stays drawn, and every other visitor keeps their visit.
 - A drawn kitchen stays drawn until its own visitor logs the visit.
@@ -49,7 +50,7 @@
 - A member can take back their conflict with a kitchen three times in a calendar month. Declaring one is never limited.
 - A kitchen can't take another's name, even with different case, spacing, apostrophes or invisible characters. Letters from another alphabet that look the same aren't caught.
 - A visit is dated between its round's draw and today. A visitor who can't get in logs that instead, and the kitchen goes on counting as unvisited.
-- A fix is signed off by the visitor who found the fault, or by a coordinator, unless they have a conflict with that kitchen. A sign-off is final.
+- A fix is signed off by the visitor who found the fault, or by a coordinator, unless there's a conflict between them and that kitchen, whichever declared it. A sign-off is final.
 - A fault that's found again at a later visit is a second finding, and counts again.
 - While a round is sealed, members see which kitchens are in it, and how many of its visits are logged. Once it's finished, they see each kitchen's lots and count of conflicts, who visited whom, how many findings there were, and why any visit was passed on.
 - A new kitchen's months unvisited are counted from the day that it was registered.

@@ -1,4 +1,5 @@
 // Why a visit passed from one visitor to another. A finished round lists these for everyone.
+// `kitchen_declared` is only in data that earlier releases saved.
 
 pub table Handover | label: Str {
   withdrew         | "A visitor withdrew"

@@ -61,17 +61,17 @@ test "a finished round shows the drum as it stood, and the pull that its seed gi
   })
 }
 
-test "everyone can see that a kitchen shed its visitor, and then didn't let the next in" {
+test "everyone can see that a visit was passed on, and that the kitchen didn't let the next chef in" {
   play(() => {
     group = chefs(3)
     run_draw(march)
     first = copy pairs(group)[0]
-    first.host.client.send(Server.conflicts.declare(first.visitor.id, :other, ""))
+    first.visitor.client.send(Server.conflicts.declare(first.host.id, :other, ""))
     second = copy pairs(group)[0].visitor
     second.client.send(Server.logbook.log_no_entry(march, first.host.id, day("2027-03-01"), "Shut"))
     expect first.visitor.client.open_tab("/rounds/2027-03").texts(css(".procedure p")) == [
       "{second.name} called on Mar 1, and couldn't get in.",
-      "The kitchen declared a conflict with its visitor, so the visit was passed on.",
+      "A visitor declared a conflict, so the visit was passed on.",
     ]
   })
 }

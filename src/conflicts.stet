@@ -20,7 +20,8 @@ export query mine(user: User, db: State) -> List<Declaration> {
   })
 }
 
-// If either of the two is to visit the other, they're replaced. The reply is the same either way.
+// The user loses any visit to that kitchen, but its chef keeps one that they hold to the user's.
+// The reply is the same either way.
 export mutation declare(
   zone: ServerZone,
   edit db: State,

@@ -111,3 +111,14 @@ test "a kitchen can't throw out a bad inspection by declaring a conflict with it
     expect ann.client.send(Server.findings.sign_off(seen)) fails e and e.kind is :forbidden
   })
 }
+
+test "the Conflicts page explains the exception alike to a drawn kitchen and to the others"
+    with test_tabs {
+  play(() => {
+    group = chefs(3)
+    run_draw(march)
+    notes = group.map(member => member.client.open_tab("/conflicts").texts(css("hgroup p, .note")))
+    expect notes[0][1].contains("a chef who already holds a visit to your kitchen keeps it")
+    expect notes[1] == notes[0] and notes[2] == notes[0]
+  })
+}

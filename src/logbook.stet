@@ -69,7 +69,15 @@ fn log(user: User, edit db: State, edit tx: Tx, entry: LogEntry, today: Date) {
     fail calls.invalid("That's before this round was drawn.", field: "visited_on")
   }
 
-  report = Report { visitor_id: user.id, visited_on, outcome, summary, handovers: visit.handovers }
+  report = Report {
+    visitor_id: user.id,
+    visited_on,
+    outcome,
+    summary,
+    handovers: visit.handovers,
+    was_opposed: db.conflicts.has((kitchen_id, user.id)),
+  }
+
   db.reports.insert((month, kitchen_id), report)
   db.sealed.close(month, kitchen_id)
   staffing.settle(edit db, edit tx, today)
@@ -81,6 +89,7 @@ pub data ReportSheet {
   visited_on: Date,
   outcome: Outcome,
   summary: Text,
+  was_opposed: Bool,
   findings: List<FindingCard>,
 }
 
@@ -94,6 +103,7 @@ export query report(user: User, db: State, month: YearMonth, kitchen_id: Text) -
     visited_on: saved.visited_on,
     outcome: saved.outcome,
     summary: saved.summary,
+    was_opposed: saved.was_opposed,
     findings: standing.findings_in(db, month, kitchen_id, saved)
       .map(it => findings.card(db, user, it)),
   }

@@ -1,3 +1,4 @@
+import tasks
 import test_tabs { BrowserTab, css }
 import server/scenarios { becomes_true, kill, move_clock, start }
 import ../share/checklist { Grade, Question }
@@ -51,8 +52,46 @@ test "a visitor who has been replaced can't log the visit" {
     group = chefs(3)
     run_draw(march)
     pair = copy pairs(group)[0]
-    pair.host.client.send(Server.conflicts.declare(pair.visitor.id, :dispute, ""))
+    pair.visitor.client.send(Server.conflicts.declare(pair.host.id, :dispute, ""))
     expect inspect(pair, []) fails e and e.message.contains("logged or passed on")
+  })
+}
+
+test "a report notes the kitchen's conflict only if it stood when the visit was logged" {
+  play(() => {
+    group = chefs(3)
+    run_draw(march)
+    Pair { visitor, host, .. } = copy pairs(group)[0]
+    (declaring, taking_back) =
+      (Server.conflicts.declare(visitor.id, :other, ""), Server.conflicts.take_back(visitor.id))
+    stands = each(true, false)
+    host.client.send(declaring)
+    if not stands { host.client.send(taking_back) }
+    visitor.client.send(
+      each(
+        Server.logbook.log_inspection(march, host.id, inspection([])),
+        Server.logbook.log_no_entry(march, host.id, day("2027-03-01"), "Locked"),
+      )
+    )
+
+    host.client.send(if stands { taking_back } else { declaring })
+    expect host.client.send(Server.logbook.report(march, host.id)).was_opposed == stands
+  })
+}
+
+test "a sheet is logged, whether it or the kitchen's conflict arrives first" {
+  play(() => {
+    group = chefs(3)
+    run_draw(march)
+    Pair { visitor, host, .. } = copy pairs(group)[0]
+    racing = [
+      host.client.new_call(Server.conflicts.declare(visitor.id, :other, "")),
+      visitor.client.new_call(Server.logbook.log_inspection(march, host.id, inspection([]))),
+    ]
+
+    simulate(only: [], () => {
+      expect tasks.map_index(2, i => racing[i].send().status()) == [200, 200]
+    })
   })
 }
 
@@ -253,11 +292,10 @@ test "however a visit ends elsewhere, an unsent sheet can still be read, even af
     run_draw(march)
     pair = copy pairs(group)[0]
     (tab, visitor) = (sheet_with_a_finding(pair), pair.visitor.client)
-    match each(0..5) {
+    match each(0..4) {
       0 => withdraw_from(pair)
       1 => visitor.send(Server.conflicts.declare(pair.host.id, :other, ""))
       2 => visitor.send(Server.logbook.log_no_entry(march, pair.host.id, day("2027-03-06"), "Shut"))
-      3 => pair.host.client.send(Server.conflicts.declare(pair.visitor.id, :dispute, ""))
       else => {
         move_clock(24h * 26)
         run_draw(april)

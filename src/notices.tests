@@ -1,6 +1,6 @@
 import server/scenarios { Checkpoint, StoredRow, checkpoint, stored_rows, wait }
 import ./account { signed_in }
-import ./cast { Chef, bystander, chefs, march, pairs, run_draw, withdraw_from }
+import ./cast { Chef, Pair, bystander, chefs, march, pairs, run_draw, withdraw_from }
 import ./conflicts
 import ./main { play }
 import ./people
@@ -43,22 +43,22 @@ test "a member who has been disabled isn't mailed about a visit" with scenarios 
   })
 }
 
-test "a kitchen can't flood its visitor with mail by switching a conflict on and off"
-    with scenarios {
+test "nobody can flood a visitor with mail by switching a conflict on and off" with scenarios {
   play(() => {
     group = chefs(3)
     run_draw(march)
     wait(10s)
     (pair, since) = (copy pairs(group)[0], checkpoint())
-    kitchen = pair.host.client
-    kitchen.send(Server.conflicts.declare(bystander(group, pair).id, :other, ""))
+    Pair { visitor, host, .. } = pair
+    host.client.send(Server.conflicts.declare(bystander(group, pair).id, :other, ""))
+    (caller, named, mails) = each((host, visitor, 0), (visitor, host, 3))
     for _ in 0..50 {
-      _ = kitchen.post_call(Server.conflicts.declare(pair.visitor.id, :other, ""))
-      _ = kitchen.post_call(Server.conflicts.take_back(pair.visitor.id))
+      _ = caller.client.post_call(Server.conflicts.declare(named.id, :other, ""))
+      _ = caller.client.post_call(Server.conflicts.take_back(named.id))
       wait(2s)
     }
 
-    expect mail_to(pair.visitor, since).size == 3
+    expect mail_to(visitor, since).size == mails
   })
 }
 

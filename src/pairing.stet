@@ -49,13 +49,17 @@ pub data Audit { month: YearMonth, visitor_id: Text, kitchen_id: Text }
 // What decides who may visit whom. A conflict is the member who declared it, and then the other.
 pub data Group { chefs: List<Text>, conflicts: Set<(Text, Text)>, audits: Set<Audit> }
 
-// The visitor is in the group, and has no conflict with the kitchen.
-pub spec fn is_impartial(visit: Visit, group: Group) -> Bool {
+// The visitor is in the group, and hasn't declared a conflict with the kitchen. One that the
+// kitchen has since declared doesn't count, or it could throw out a bad inspection.
+pub spec fn may_go_ahead(visit: Visit, group: Group) -> Bool {
   if visit.visitor_id is some(chef) {
-    group.chefs.has(chef)
-      and not group.conflicts.has((chef, visit.kitchen_id))
-      and not group.conflicts.has((visit.kitchen_id, chef))
+    group.chefs.has(chef) and not group.conflicts.has((chef, visit.kitchen_id))
   }
+}
+
+// The visitor, if there is one, is someone that the kitchen hasn't declared a conflict with.
+pub spec fn is_unopposed(visit: Visit, group: Group) -> Bool {
+  if visit.visitor_id is some(chef) { not group.conflicts.has((visit.kitchen_id, chef)) }
 }
 
 // Nobody is to visit someone who is to visit them, or who has done so in the same round.
@@ -91,11 +95,12 @@ pub fn settle(visits: [Visit], group: Group, due_on: Date) -> List<Visit> {
 
   // Nobody loses a visit to make room for someone else.
   claim every i, was in visits {
-    if was.visitor_id is not none and is_impartial(was, group) { result[i] == was }
+    if was.visitor_id is not none and may_go_ahead(was, group) { result[i] == was }
   }
 
   claim every i, was in visits { result[i].remembers(was) }
-  claim every visit in result { is_impartial(visit, group) }
+  claim every visit in result { may_go_ahead(visit, group) }
+  claim every i, was in visits { result[i] == was or is_unopposed(result[i], group) }
   claim if has_no_swaps(visits, group) { has_no_swaps(result, group) }
 
   // Nobody is newly sent to a chef who has held the visit to their own kitchen.
@@ -123,11 +128,12 @@ pub fn settle(visits: [Visit], group: Group, due_on: Date) -> List<Visit> {
     }
 
     invariant every i, was in visits {
-      if was.visitor_id is not none and is_impartial(was, group) { settled[i] == was }
+      if was.visitor_id is not none and may_go_ahead(was, group) { settled[i] == was }
     }
 
     invariant every i, was in visits { settled[i].remembers(was) and settled[i].still_spares(was) }
-    invariant every visit in settled { is_impartial(visit, group) }
+    invariant every visit in settled { may_go_ahead(visit, group) }
+    invariant every i, was in visits { settled[i] == was or is_unopposed(settled[i], group) }
     invariant if has_no_swaps(visits, group) { has_no_swaps(settled, group) }
     invariant every i, was in visits {
       if settled[i].visitor_id is some(sent) and was.visitor_id != some(sent) {
@@ -159,13 +165,12 @@ pub fn Visit.handed_over(self, why: Handover) -> Visit {
 
 fn without_barred_visitor(visit: Visit, group: Group) -> Visit {
   claim result.month == visit.month and result.kitchen_id == visit.kitchen_id
-  claim if is_impartial(visit, group) { result == visit } else { result.visitor_id is none }
+  claim if may_go_ahead(visit, group) { result == visit } else { result.visitor_id is none }
   claim result.remembers(visit) and result.still_spares(visit)
 
   chef = visit.visitor_id else return visit
   if not group.chefs.has(chef) { return visit.handed_over(:left_group) }
   if group.conflicts.has((chef, visit.kitchen_id)) { return visit.handed_over(:visitor_declared) }
-  if group.conflicts.has((visit.kitchen_id, chef)) { return visit.handed_over(:kitchen_declared) }
   visit
 }
 
@@ -223,8 +228,8 @@ fn may_take(chef: Str, visit: Visit, visits: [Visit], group: Group) -> Bool {
     and not visits.any(other => other.kitchen_id == chef and other.has_been_given_to(host))
 }
 
-// A former visitor counts too. Otherwise a kitchen could shed its visitor by a passing conflict, be
-// sent to that chef the moment that it took the conflict back, and so learn that it had been drawn.
+// A former visitor counts too. Otherwise a kitchen's chef could be sent to its visitor the moment
+// that they dropped out, and so learn that it had been drawn.
 fn Visit.has_been_given_to(self, chef: Str) -> Bool {
   @visitor_id == chef or @former_visitors.has(chef)
 }

@@ -49,7 +49,6 @@ test "a visitor who stands down or is barred is replaced, and the reason is kept
     (visit.handed_over(:overdue), group_of(everyone), :overdue),
     (visit, group_of(["ann", "cy"]), :left_group),
     (visit, group_of(everyone, [("bo", "ann")]), :visitor_declared),
-    (visit, group_of(everyone, [("ann", "bo")]), :kitchen_declared),
   ]
 
   for (before, group, why) in cases {
@@ -63,12 +62,23 @@ test "a passing conflict doesn't win a drawn kitchen an assignment that would gi
   everyone: List<Text> = ["ann", "bo", "cy"]
   before = [Visit { ..waiting("ann"), visitor_id: "bo" }, waiting("bo")]
   declared = settle(before, group_of(everyone, [("bo", "cy"), ("ann", "bo")]), due)
-  expect visitors(settle(declared, group_of(everyone, [("bo", "cy")]), due)) == ["cy", "nobody"]
+  expect visitors(settle(declared, group_of(everyone, [("bo", "cy")]), due)) == ["bo", "nobody"]
+}
+
+test "nor does its visitor's dropping out" {
+  before = [Visit { ..waiting("ann"), visitor_id: "bo" }.handed_over(:withdrew), waiting("bo")]
+  expect visitors(settle(before, group_of(["ann", "bo", "cy"], [("bo", "cy")]), due))
+    == ["cy", "nobody"]
+}
+
+test "a visitor keeps the visit through the kitchen's conflict" {
+  before: List<Visit> = [Visit { ..waiting("ann"), visitor_id: "bo" }]
+  expect settle(before, group_of(["ann", "bo", "cy"], [("ann", "bo")]), due) == before
 }
 
 test "a passing conflict doesn't leave a kitchen with no visitor" {
   before = [Visit { ..waiting("ann"), visitor_id: "bo" }]
-  declared = settle(before, group_of(["ann", "bo"], [("ann", "bo")]), due)
+  declared = settle(before, group_of(["ann", "bo"], [each(("ann", "bo"), ("bo", "ann"))]), due)
   expect visitors(settle(declared, group_of(["ann", "bo"]), due)) == ["bo"]
 }
 

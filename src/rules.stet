@@ -82,13 +82,15 @@ pub fn reports_are_written_once(before: State, after: State, user_id: Str) -> Bo
   })
 }
 
-// Nobody logs an audit of their own kitchen, of a conflict, or of their own visitor in that round.
+// Nobody logs an audit of their own kitchen, of one that they've declared a conflict with, or of
+// their own visitor in that round. The report says whether the kitchen has declared one with them.
 pub fn audits_are_impartial(before: State, after: State) -> Bool {
   after.reports.all_changes(before.reports, (key, _, new_report) => {
     (month, kitchen_id) = key
     visitor_id = new_report?.visitor_id else return true
     visitor_id != kitchen_id
-      and not after.has_conflict(visitor_id, kitchen_id)
+      and not after.conflicts.has((visitor_id, kitchen_id))
+      and new_report?.was_opposed == after.conflicts.has((kitchen_id, visitor_id))
       and after.reports.get((month, visitor_id))?.visitor_id != kitchen_id
   })
 }

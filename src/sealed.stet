@@ -234,12 +234,14 @@ pub spec fn Sealed.is_filed(self) -> Bool {
   }
 }
 
-// Every visitor is impartial, and those who already were have kept their visits.
+// Every visitor may go ahead, those who already could have kept their visits, and no new one is
+// opposed by the kitchen.
 spec fn Sealed.is_settled_from(self, was: Sealed, group: Group) -> Bool {
   every key: (YearMonth, Text) {
     if @visits.row(key) is some(now) and was.visits.row(key) is some(earlier) {
-      pairing.is_impartial(now, group)
-        and if earlier.visitor_id is not none and pairing.is_impartial(earlier, group) {
+      pairing.may_go_ahead(now, group)
+        and (now == earlier or pairing.is_unopposed(now, group))
+        and if earlier.visitor_id is not none and pairing.may_go_ahead(earlier, group) {
           now == earlier
         }
     }
@@ -264,11 +266,11 @@ spec fn Sealed.has_no_swaps(self, group: Group) -> Bool {
   }
 }
 
-// No visitor has a conflict with their kitchen, whichever of the two declared it.
+// No visitor has declared a conflict with the kitchen that they're to visit.
 pub spec fn has_no_conflicts(db: State) -> Bool {
   every key: (YearMonth, Text) {
     if db.sealed.visits.row(key)?.visitor_id is some(chef) {
-      db.conflicts.row((chef, key.1)) is none and db.conflicts.row((key.1, chef)) is none
+      db.conflicts.row((chef, key.1)) is none
     }
   }
 }
@@ -378,6 +380,15 @@ pub fn new_visitors_are_on_call(before: State, after: State) -> Bool {
   })
 }
 
+// A late visitor who is given the same visit afresh gets a new date, and so counts as new.
+pub fn new_visitors_have_no_conflicts(before: State, after: State) -> Bool {
+  after.sealed.visits.all_changes(before.sealed.visits, (key, old_visit, new_visit) => {
+    visitor_id = new_visit?.visitor_id else return true
+    (old_visit?.visitor_id == visitor_id and old_visit?.due_on == new_visit?.due_on)
+      or not after.has_conflict(visitor_id, key.1)
+  })
+}
+
 pub fn visits_are_unchanged(before: State, after: State) -> Bool {
   after.sealed.visits.all_changes(before.sealed.visits, (_, _, _) => false)
 }
@@ -399,7 +410,7 @@ pub fn visitors_have_no_conflicts(db: State) -> Bool {
 
   db.sealed.visits.all().to_list().all(((key, visit)) => {
     chef = visit.visitor_id else return true
-    not db.has_conflict(chef, key.1)
+    not db.conflicts.has((chef, key.1))
   })
 }
 

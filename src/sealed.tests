@@ -4,7 +4,9 @@ import server/saved_state
 import ./cast { april, day, march }
 import ./roles { Role }
 import ./standing
-import ./state { Entry, Kitchen, Reason, Round, kitchen, draw_april, report_by, round, save_round }
+import ./state {
+  Entry, Kitchen, Reason, Report, Round, kitchen, draw_april, report_by, round, save_round,
+}
 
 fn send(edit db: State, visitor_id: Str, kitchen_id: Str, month: YearMonth = march) {
   visit = Visit { month, kitchen_id, visitor_id, due_on: day("2027-03-22"), tiebreak: "" }
@@ -122,7 +124,7 @@ test "a visit keeps its kitchen" {
 }
 
 test "a visitor can't declare a conflict with the kitchen and keep the visit" {
-  expect broken_by("ann", db => declare(edit db, "ann", "bo")) == "no visitor has a conflict"
+  expect broken_by("ann", db => declare(edit db, "ann", "bo")).contains("has declared a conflict")
   expect broken_by("ann", db => {
     declare(edit db, "ann", "bo")
     send(edit db, "di", "bo")
@@ -141,6 +143,19 @@ test "a kitchen's conflict doesn't take the visit from its visitor, then or at a
   })
 
   expect at_once.contains("loses a visit") and at_a_draw.contains("loses a visit")
+  expect broken_by("bo", db => declare(edit db, "bo", "ann")) == ""
+}
+
+test "nobody is given a visit across a kitchen's conflict, even one that they've just lost" {
+  chef = each("di", "ann")
+  given = broken_after(db => declare(edit db, "bo", chef), "cy", "2027-04-01", db => {
+    draw_april(edit db)
+    _ = db.sealed.visits.update((march, "bo"), visit => {
+      (visit.visitor_id, visit.due_on) = (Text(chef), day("2027-04-22"))
+    })
+  })
+
+  expect given == "nobody is given a visit across a conflict"
 }
 
 test "nobody is sent to their own visitor" {
@@ -210,7 +225,22 @@ test "only its visitor logs a visit, and in their own name" {
   expect broken_by("ann", db => log(edit db, "di", "bo")).contains("own name")
 }
 
-test "an audit of a conflict can't be logged" {
+test "a report says just when its kitchen has declared a conflict with its visitor" {
+  (has_declared, was_opposed) = (each(false, true), each(false, true))
+  broken = broken_after(
+    db => if has_declared { declare(edit db, "bo", "ann") },
+    "ann",
+    "2027-03-10",
+    db => {
+      db.reports.put((march, "bo"), Report { ..report_by("ann"), was_opposed })
+      db.sealed.close(march, "bo")
+    },
+  )
+
+  expect broken == if was_opposed == has_declared { "" } else { "every audit is impartial" }
+}
+
+test "a visitor can't log an audit of a kitchen that they've declared a conflict with" {
   with_conflict = broken_by("ann", db => {
     declare(edit db, "ann", "bo")
     log(edit db, "ann", "bo")

@@ -19,6 +19,7 @@ pub fn settle(edit db: State, edit tx: Tx, today: Date) {
   }
 
   claim if (old db).sealed.is_filed() { db.sealed.still_spares(old db.sealed) }
+  claim if (old db).sealed.is_filed() { new_visitors_are_unopposed(db, old db) }
 
   for chef_id in db.sealed.settle(group_of(db), today) { notices.tell_visitor(edit tx, chef_id) }
 }
@@ -39,11 +40,16 @@ pub fn settle_after_draw(edit db: State, edit tx: Tx, today: Date) {
 
 // The visits are fair, and each visitor in `was` who may still go, and isn't late, has kept theirs.
 pub spec fn is_settled(db: State, was: State, today: Date) -> Bool {
-  sealed.are_fair(db) and visitors_are_on_call(db) and every key: (YearMonth, Text) {
-    if was.sealed.visit(key) is some(visit) and may_still_go(db, visit) and visit.due_on >= today {
-      db.sealed.visit(key) == visit
+  sealed.are_fair(db)
+    and visitors_are_on_call(db)
+    and new_visitors_are_unopposed(db, was)
+    and every key: (YearMonth, Text) {
+      if was.sealed.visit(key) is some(visit)
+          and may_still_go(db, visit)
+          and visit.due_on >= today {
+        db.sealed.visit(key) == visit
+      }
     }
-  }
 }
 
 spec fn visitors_are_on_call(db: State) -> Bool {
@@ -52,11 +58,20 @@ spec fn visitors_are_on_call(db: State) -> Bool {
   }
 }
 
+// If a kitchen has declared a conflict with its visitor, they already held the visit in `was`.
+spec fn new_visitors_are_unopposed(db: State, was: State) -> Bool {
+  every key: (YearMonth, Text) {
+    if db.sealed.visit(key)?.visitor_id is some(chef)
+        and db.conflicts.row((key.1, chef)) is not none {
+      db.sealed.visit(key) == was.sealed.visit(key)
+    }
+  }
+}
+
 pub spec fn may_still_go(db: State, visit: Visit) -> Bool {
   visit.visitor_id is some(chef)
     and db.chefs_on_call().has(chef)
     and db.conflicts.row((chef, visit.kitchen_id)) is none
-    and db.conflicts.row((visit.kitchen_id, chef)) is none
 }
 
 fn group_of(db: State) -> Group {

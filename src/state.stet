@@ -64,6 +64,7 @@ pub data Report {
   outcome: Outcome,
   summary: Remark,
   handovers: List<Handover>,
+  was_opposed: Bool = false,  // The kitchen's conflict with its visitor stood when this was logged.
 }
 
 pub fn Report.answers(self) -> List<Answer> {
@@ -283,7 +284,9 @@ pub State is saved_state.Stored {
     are_filed = sealed.visits_keep_their_kitchens(after)
     tx.guard_rule("a visit keeps its kitchen", are_filed)
     no_conflicts = sealed.visitors_have_no_conflicts(after)
-    tx.guard_rule("no visitor has a conflict", no_conflicts)
+    tx.guard_rule("no visitor has declared a conflict with the kitchen", no_conflicts)
+    none_across = sealed.new_visitors_have_no_conflicts(before, after)
+    tx.guard_rule("nobody is given a visit across a conflict", none_across)
     no_swaps = sealed.visitors_are_not_swapped(after)
     tx.guard_rule("nobody is to visit their own visitor", no_swaps)
     only_for_cause = sealed.visitors_lose_visits_only_for_cause(before, after, tx.user_id)
@@ -302,6 +305,7 @@ pub State is saved_state.Stored {
     if not tx.skips_proof {
       proved require if sealed.are_fair(before) { sealed.are_fair(after) }
       proved require if sealed.are_fair(before) { are_filed and no_conflicts and no_swaps }
+      proved require if sealed.are_fair(before) { none_across }
       proved require if sealed.are_fair(before) { only_for_cause }
       proved require if sealed.are_fair(before) { only_on_call }
       proved require if sealed.are_fair(before) { only_visitors_log }

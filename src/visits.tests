@@ -2,7 +2,8 @@ import tasks
 import server/scenarios
 import ./account { signed_in }
 import ./cast {
-  Pair, april, bystander, chef, chefs, days_later, march, pairs, run_draw, withdraw_from,
+  Pair, april, bystander, chef, chefs, days_later, march, pairs, rig_draw, rig_visits, run_draw,
+  visits_in, withdraw_from,
 }
 import ./conflicts
 import ./main { play }
@@ -53,16 +54,48 @@ test "only its visitor can withdraw from a visit" {
   })
 }
 
-test "a visitor is replaced when either side declares a conflict" {
+test "a visitor is replaced when they declare a conflict, and not when the kitchen does" {
   play(() => {
     group = chefs(3)
     run_draw(march)
     pair = copy pairs(group)[0]
     Pair { visitor, host, .. } = pair
-    (declarer, other) = each((visitor, host), (host, visitor))
-    declarer.client.send(Server.conflicts.declare(other.id, :other, ""))
-    third = bystander(group, pair)
-    expect pairs([copy host, copy third]) == [Pair { month: march, visitor: third, host }]
+    if each(true, false) {
+      host.client.send(Server.conflicts.declare(visitor.id, :other, ""))
+      expect pairs(group) == [pair]
+    }
+
+    visitor.client.send(Server.conflicts.declare(host.id, :other, ""))
+    expect pairs(group) == [Pair { month: march, visitor: bystander(group, pair), host }]
+  })
+}
+
+test "a visit that its visitor gives up isn't passed on across the kitchen's conflict" {
+  play(() => {
+    group = chefs(3)
+    rig_visits(march, group, [("Ann", "Bo")])
+    [ann, bo, cy] = group else never
+    bo.client.send(Server.conflicts.declare(cy.id, :other, ""))
+    ann.client.send(Server.conflicts.declare(bo.id, :other, ""))
+    expect pairs(group).is_empty()
+    bo.client.send(Server.conflicts.take_back(cy.id))
+    expect visits_in(march, group) == ["Cy to Bo"]
+  })
+}
+
+test "a late visitor isn't given the visit afresh across the kitchen's conflict" {
+  play(() => {
+    var group = chefs(3)
+    rig_visits(march, group, [("Ann", "Bo")])
+    is_opposed = each(false, true)
+    for other in group.filter(it => it.name == "Cy" or (it.name == "Ann" and is_opposed)) {
+      group[1].client.send(Server.conflicts.declare(other.id, :other, ""))
+    }
+
+    group = days_later(31, group)
+    expect visits_in(march, group) == ["Ann to Bo"]
+    rig_draw(april, group, ["Cy"])
+    expect visits_in(march, group) == if is_opposed { [] } else { ["Ann to Bo"] }
   })
 }
 

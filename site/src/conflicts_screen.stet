@@ -14,8 +14,15 @@ view ConflictsScreen() at "/conflicts" in Shell {
   <title>"Conflicts"</title>
   <hgroup>
     <h1>"Conflicts"</h1>
-    <p>"You won't be sent to a kitchen that you name here, and its chef won't be sent to yours."</p>
+    <p>
+      "You won't be sent to a kitchen that you name here, and lose at once any visit that you have to it. Its chef won't be given a visit to yours, and neither of you can review the other's fixes."
+    </p>
   </hgroup>
+  <div class="note">
+    <p>
+      "There's one exception: a chef who already holds a visit to your kitchen keeps it, and can still log it. If your conflict stands then, the report says so, without your reason. Everyone is shown this, drawn or not."
+    </p>
+  </div>
   <div class="columns">
     <section>
       <h2>"Declared by you"</h2>

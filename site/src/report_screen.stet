@@ -16,6 +16,9 @@ view ReportScreen(month: YearMonth, kitchen_id: Text) at "/findings/{month}/{kit
     <h1>{@report.kitchen}</h1>
     <p>"{@report.visitor} called on {locale.date(@report.visited_on, :long)}."</p>
   </hgroup>
+  if @report.was_opposed {
+    <div class="note"><p>"The kitchen had declared a conflict with its visitor."</p></div>
+  }
   if not @report.summary.is_blank() { <blockquote><p>{@report.summary}</p></blockquote> }
   match @report.outcome {
     :no_entry => <div class="note">
