@@ -18,6 +18,7 @@ import ./visits
 // A scene starts on the first of March.
 pub const march = YearMonth { year: 2027, month: 3 }
 pub const april = YearMonth { year: 2027, month: 4 }
+pub const may = YearMonth { year: 2027, month: 5 }
 
 pub data Chef { name: Text, id: Text, client: TestClient }
 

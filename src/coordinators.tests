@@ -1,10 +1,15 @@
 // A coordinator decides who has an account, but can't use that to choose or see a sealed visit.
 // "Puppet" is a second account of their own.
+import test_tabs { css }
 import server/scenarios
 import ./account { signed_in }
 import ./archive
-import ./cast { Chef, Pair, bystander, chef, chefs, march, pairs, run_draw, withdraw_from }
+import ./cast {
+  Chef, Pair, april, bystander, chef, chefs, day, days_later, march, may, pairs, rig_draw,
+  rig_visits, run_draw, visits_in, withdraw_from,
+}
 import ./conflicts
+import ./logbook
 import ./main { play }
 import ./people
 import ./visits
@@ -93,5 +98,78 @@ test "a kitchen that's disabled just for the draw is missing from the round, for
     set_disabled(group[..1], false)
     expect signed_in("Ann").send(Server.archive.record(march)).kitchens
       == ["Bo's Kitchen", "Cy's Kitchen", "Di's Kitchen"]
+  })
+}
+
+// ## Across a draw
+
+test "three spare accounts get none of the sealed visits by being all that's left at a draw"
+    with test_tabs {
+  play(() => {
+    nine = days_later(30, chefs(9))
+    run_draw(march)
+    joined = [chef("Puppet1"), chef("Puppet2"), chef("Puppet3")]
+    set_disabled(nine, true)
+    puppets = days_later(1, joined)
+    run_draw(april)
+    for is_declaring in [true, false] {
+      for puppet in puppets {
+        for other in (nine + puppets).filter(it => it.id != puppet.id) {
+          expect puppets.all(
+            it => it.client.send(Server.visits.mine()).all(held => held.month == april)
+          )
+          declaring = Server.conflicts.declare(other.id, :other, "")
+          puppet.client.send(
+            if is_declaring { declaring } else { Server.conflicts.take_back(other.id) }
+          )
+        }
+      }
+    }
+
+    expect visits_in(march, puppets).is_empty()
+    (nine_names, puppet_names) =
+      (nine.map(it => "{it.name}'s Kitchen"), puppets.map(it => "{it.name}'s Kitchen"))
+    tab = puppets[0].client.open_tab("/rounds/2027-04")
+    expect tab.texts(css(".stamp")) == ["Sealed"]
+    expect tab.texts(css("#came-in li")) == puppet_names
+      and tab.texts(css("#left-out li")) == nine_names
+
+    set_disabled(nine, false)
+    everyone = days_later(30, nine + puppets)
+    run_draw(may)
+    expect visits_in(march, everyone).size == 3
+    in_may = everyone[0].client.open_tab("/rounds/2027-05")
+    expect in_may.texts(css("#came-in li")) == nine_names and in_may.count(css("#left-out li")) == 0
+  })
+}
+
+test "a left-out visitor's visit goes neither to a newcomer nor to whoever disabled them" {
+  play(() => {
+    // If March is drawn on the 1st, Ann is also late.
+    first = days_later(each(30, 0), chefs(4))
+    signed_in("admin").send(Server.people.set_role(first[3].id, :coordinator))
+    rig_visits(march, first, [("Cy", "Ann"), ("Ann", "Bo")])
+    today = first[2].client.send(Server.visits.briefing(march, first[0].id)).today
+    first[2].client.send(Server.logbook.log_no_entry(march, first[0].id, today, "Shut"))
+    signed_in("Di").send(Server.people.set_disabled(first[0].id, true))
+
+    var group = days_later(32 - today.day, first[1..] + [chef("Ed")])
+    rig_draw(april, group, ["Di", "Ed"])
+    expect visits_in(march, group) == ["Cy to Bo"]
+    group[1].client.send(Server.visits.withdraw(march, group[0].id))
+    expect visits_in(march, group).is_empty()
+
+    // At the following draw it's open to them both.
+    group = days_later(30, group)
+    (free, barred) = each((2, 3), (3, 2))
+    group[barred].client.send(Server.conflicts.declare(group[0].id, :other, ""))
+    for pair in pairs(group) {
+      pair.visitor.client.send(
+        Server.logbook.log_no_entry(april, pair.host.id, day("2027-04-01"), "Shut")
+      )
+    }
+
+    run_draw(may)
+    expect visits_in(march, group) == ["{group[free].name} to Bo"]
   })
 }
