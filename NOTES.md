@@ -5,9 +5,8 @@
 2. **Does a kitchen's conflict stop its late visitor from being asked again?** It does here. Lateness takes the visit at a draw, and if nobody else can go, the same chef is usually given it afresh. That would be giving a visit across a conflict, so the visit waits instead. The alternative is to let that chef keep it.
 3. **What if a visit is never made?** The brief seals a draw "until the visit is logged", so a visit never lapses, and its round stays sealed for as long as it takes. A kitchen that has a conflict with every other can hold a round open in that way. The coordinator is warned of such a kitchen. They aren't warned of one whose chef has audited its only possible visitor in the same round, since that would tell them that it's drawn. The alternative is for a visit to lapse after some months.
 4. **Who says that a finding is fixed?** If the kitchen's word were enough, findings would cost nothing. So a finding counts until someone else has signed off the fix. If its finder has left or has a conflict, and each coordinator has one too or runs that kitchen, it counts until another coordinator is appointed, and nobody is told so. The alternative is to let the next visitor sign it off.
-5. **Should a change to the group need more than one coordinator's word?** It doesn't here. So a coordinator could put a second account of their own in the drum, or disable a kitchen for the moment of the draw. With three such accounts, and everyone else disabled, they'd be given every visit that's still sealed. Every member would see that in the round's list of kitchens, but nothing stops it.
-6. **Should the seal cover whose lots they were?** It covers the seed and the numbers of lots, in order. So if someone with the server's data swapped two kitchens' places, the replay would still pass. A round also shows each kitchen's present name, and not its name at the draw. The alternative is to save and seal the names.
-7. **Should a replacement wait for a fixed hour?** A visitor is replaced within the call that declares a conflict, so that call is a little slower for a drawn kitchen. The alternative is to replace visitors once a day, which would hide most of that, but delay them.
+5. **Should the seal cover whose lots they were?** It covers the seed and the numbers of lots, in order. So if someone with the server's data swapped two kitchens' places, the replay would still pass. A round also shows each kitchen's present name, and not its name at the draw. The alternative is to save and seal the names.
+6. **Should a replacement wait for a fixed hour?** A visitor is replaced within the call that declares a conflict, so that call is a little slower for a drawn kitchen. The alternative is to replace visitors once a day, which would hide most of that, but delay them.
 
 ## Rules that must always hold
 
@@ -15,7 +14,7 @@
 - **A stranger** can only sign in, or ask for a new password. Nobody joins without an invitation.
 - **A member** registers and edits their own kitchen, declares their own conflicts, and sees their own odds. They see who else is in the group, and how many conflicts each has declared.
 - **A visitor** sees their own assignments, with each kitchen's address and unfixed findings. They can log such a visit, or withdraw from it.
-- **A coordinator** invites and disables members, appoints other coordinators, and presses the button that draws a round. They may run a kitchen too. They can't choose, see, cancel or redraw a sealed visit. They do decide who is in the group at a draw, which every member can see (question 5), but nothing that they do to accounts bears on a visit before the next one.
+- **A coordinator** invites and disables members, appoints other coordinators, and presses the button that draws a round. They may run a kitchen too. They can't choose, see, cancel or redraw a sealed visit. One coordinator's word decides who is in the group at a draw, which every member can see, but nothing that they do to accounts bears on a visit before the next one.
 - A report and its findings are read only by the kitchen, the visitor who wrote it and the coordinators. A later visitor sees what's still unfixed.
 - Only the member who declared a conflict can read its reason, or take it back.
 
@@ -32,6 +31,7 @@
 - No conflict that a kitchen declares takes the visit to it from the chef who holds it, even at a later draw. If it still stands when they log the visit, the report says so, without the reason.
 - Nobody audits the person auditing them: two members never hold open visits to each other, and never swap kitchens within a round.
 - When a visitor withdraws, only the visitor is replaced. The kitchen stays drawn, and every other visitor keeps their visit.
+- When a draw leaves a visitor out, their visit, late or not, goes only to a chef who was also in that visit's own round, and never to the coordinator who disabled them. If nobody is left, it waits. Both limits hold however often the visit is passed on, and end at the following draw.
 - A drawn kitchen stays drawn until its own visitor logs the visit.
 
 ### Reports
@@ -46,12 +46,14 @@
 - A visit that nobody may make waits until somebody can. Those who withdrew from it are asked again at the next draw.
 - A kitchen that's still waiting for a visit can be drawn again, since leaving it out would tell it so.
 - Visits go only to chefs whose kitchens were in the latest drum. So a new member makes none until they've been in a draw.
-- A disabled member's assignments go to others at the next draw. Until then one that's passed on may still fall to them, with no mail. A visit to their kitchen stands.
+- A disabled member's assignments go to others at the next draw. Until then one that's passed on may still fall to them, with no mail, since otherwise disabling could steer it. A visit to their kitchen stands.
+- Disabling a member who is already disabled doesn't change who did it. Earlier releases didn't save who did, so for a member whom one of those disabled, only the limit to the visit's own round applies.
 - A member can take back their conflict with a kitchen three times in a calendar month. Declaring one is never limited.
 - A kitchen can't take another's name, even with different case, spacing, apostrophes or invisible characters. Letters from another alphabet that look the same aren't caught.
 - A visit is dated between its round's draw and today. A visitor who can't get in logs that instead, and the kitchen goes on counting as unvisited.
 - A fix is signed off by the visitor who found the fault, or by a coordinator, unless there's a conflict between them and that kitchen, whichever declared it. A sign-off is final.
 - A fault that's found again at a later visit is a second finding, and counts again.
+- From its draw on, each round but the first shows which kitchens came in and which were left out since the last round that was drawn.
 - While a round is sealed, members see which kitchens are in it, and how many of its visits are logged. Once it's finished, they see each kitchen's lots and count of conflicts, who visited whom, how many findings there were, and why any visit was passed on.
 - A new kitchen's months unvisited are counted from the day that it was registered.
 - A chef is mailed when they're given a visit, but the mail doesn't say where.

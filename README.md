@@ -20,6 +20,7 @@ The proofs take Stet's store and sign-in on trust, and cover the server's export
 - **A draw saves just what its seed pulls.** The drum holds each kitchen that hasn't left, once, with those lots. The visits are to the kitchens pulled and no others: one in three, rounded up, and none twice. The seal is of that seed and those lots. That the seed is random, and that the pulls follow the odds, is only tested.
 - **Nobody is to visit, or logs a visit to,** their own kitchen, one that they've declared a conflict with, or someone who is to visit them or has done so in that round. Nobody is given a visit across a conflict, whichever of the two declared it. A saved report records whether the kitchen's conflict with its visitor stood when it was logged. A visit never forgets who has held it, and the pairing doesn't send that kitchen's chef to any of them.
 - **A visitor loses a visit only** by their own act, by their own conflict with that kitchen, by being late at a draw, or by not being in the latest drum. A conflict that the kitchen declares never takes it. A withdrawal takes that visit from the one who withdrew, leaves its kitchen drawn, and takes no other visit from a visitor who may still go. That a visit gets a visitor whenever someone may go is proved of the pairing, and only tested of the server.
+- **When a draw leaves a visitor out, their visit goes only to a chef from that visit's own round,** and not to the coordinator who disabled them, however often it's passed on. Both limits end at the following draw.
 - **Between draws, accounts have no bearing on visits.** A visit only goes to a chef from the latest drum, and inviting, registering, disabling or enabling changes none.
 - **Whatever anyone calls,** a round is drawn once, by a coordinator, and never changed. Only a draw adds a visit, and only its visitor's report ends one. A report is never changed. Nobody changes another's conflicts or kitchen details, and a conflict is counted each time that it's taken back. A fix is reviewed only by its finder or a coordinator, never for their own kitchen or a conflict, and a sign-off is final.
 - **A member's assignments are their own,** and a seed isn't given out while its round has a sealed visit.
@@ -35,12 +36,17 @@ A change is refused if a member would rename someone else, or if a round would b
 - That every route keeps two circles of members apart, by Stet's access test.
 - That nothing that members repeat goes on sending mail or adding to a visit's record.
 - The odds, against a sum over every order of pulls and against 4,000 draws.
+- The lists of kitchens that came in and were left out.
 - That the pairing staffs as many of a round's visits as any could, in groups of five.
 - Every screen, the mail, and what happens on lost replies, stale screens, races, crashes and restarts.
 
 ## What it can't hide or prevent
 - Whoever can read the server's disk can read the sealed visits, and whoever controls its code could pick a seed. The seal shows only that the seed and the numbers of lots weren't changed after the draw, and not whose lots they were. So have someone outside the group host it.
-- **A coordinator decides who is in the group at each draw.** The app can't tell that two addresses are one person, so a second account that's in the drum gets visits as any chef does. And a kitchen that's disabled at that moment can't be drawn, and its chef's open visits pass to those who are left. Each round lists the kitchens that were in its drum, so members should check that list.
+- **One coordinator decides who is in the group at each draw,** and the app can't tell that two addresses are one person. Each round shows which kitchens came in and which were left out, so members should check that. A coordinator can still:
+  - keep a kitchen from being drawn, by disabling it for that moment, or stop a visitor from logging a visit, by disabling them;
+  - put spare accounts in the drum, which get that round's visits as any chef does, and can inherit them from visitors who are later left out;
+  - have those accounts take an earlier round's visit that's waiting, or whose visitor is still in the group and is late or gives it up. So if they leave everyone else out of two draws running, they get every visit that's still sealed;
+  - get a left-out visitor's visit themselves, if they were in its round and another coordinator's account did the disabling.
 - A visitor knows their own assignments, and nobody is sent to their own visitor. In a very small group, or one with many conflicts, that can hint at who was drawn or even settle it, and members who compare notes can learn more.
 - **A kitchen can still use conflicts to narrow who is sent to it,** by declaring them before a draw, or before its visit is passed on. It can't shed a visitor that it already has. Members see how many conflicts each kitchen has declared.
 - A member who times their own calls can get a hint of whether they were drawn. Measured on the server's own machine, a drawn kitchen's changes to its conflicts were slower than an undrawn one's three times in four.

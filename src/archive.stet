@@ -15,8 +15,11 @@ export query list(_: User, db: State) -> List<Summary> {
   db.rounds.all().reversed().map(row => rounds.summary(db, row.key(), row.value()))
 }
 
-// `kitchens` has the names of those that were in the drum.
-pub data Record { summary: Summary, kitchens: List<Text>, opened: Opened? }
+// `kitchens` has the names of those that were in the drum. The first round has no `changes`.
+pub data Record { summary: Summary, kitchens: List<Text>, changes: Changes?, opened: Opened? }
+
+// How a drum differs from that of the round before, by the kitchens' names.
+pub data Changes { since: YearMonth, came_in: List<Text>, left_out: List<Text> }
 
 pub data Opened { seed: Text, holdings: List<Holding>, visits: List<PastVisit> }
 
@@ -40,12 +43,27 @@ export query record(user: User, db: State, month: YearMonth) -> Record {
   Record {
     summary: rounds.summary(db, month, round),
     kitchens: round.entries.map(entry => db.kitchen_name(entry.kitchen_id)),
+    changes: changes(db, month, round),
     opened: if access.seed_once_finished(db, month) is some(seed) {
       Opened { seed, holdings: holdings(db, round), visits: past_visits(db, user, month) }
     } else {
       none
     },
   }
+}
+
+fn changes(db: State, month: YearMonth, round: Round) -> Changes? {
+  (since, earlier) = try db.rounds.all().before(month).reversed().limit(1).to_list().first()
+  Changes {
+    since,
+    came_in: names_only_in(db, round, earlier),
+    left_out: names_only_in(db, earlier, round),
+  }
+}
+
+fn names_only_in(db: State, round: Round, other: Round) -> List<Text> {
+  in_other = Set.of(other.kitchen_ids())
+  round.kitchen_ids().filter(id => not in_other.has(id)).map(id => db.kitchen_name(id))
 }
 
 fn past_visits(db: State, user: User, month: YearMonth) -> List<PastVisit> {

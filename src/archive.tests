@@ -1,11 +1,15 @@
 import test_tabs { css }
 import server/scenarios { becomes_true }
 import ../share/drum
-import ./cast { april, bystander, chef, chefs, day, days_later, inspect, march, pairs, run_draw }
+import ./account { signed_in }
+import ./cast {
+  april, bystander, chef, chefs, day, days_later, inspect, march, may, pairs, run_draw,
+}
 import ./cast
 import ./conflicts
 import ./logbook
 import ./main { play }
+import ./people
 
 with scenarios, test_tabs
 
@@ -89,5 +93,34 @@ test "the list has the newest round first, and an older one can still be sealed"
     expect tab.texts(css(".round h2")) == ["April 2027", "March 2027"]
     expect tab.texts(css(".stamp")) == ["Finished", "Sealed"]
     expect group[0].client.send(Server.archive.record(march)).opened is none
+    tab.visit("/rounds/2027-04")
+    expect tab.is_visible("No kitchen came in or was left out since March 2027.")
+  })
+}
+
+test "each round but the first names who came in and who was left out, sealed or finished" {
+  play(() => {
+    var group = chefs(4)
+    run_draw(march)
+    for pair in pairs(group) { inspect(pair, []) }
+    first = group[0].client.open_tab("/rounds/2027-03", browser: "in March")
+    expect not first.screen().contains(" since ")
+    first.close()
+
+    // April is skipped. Ed's leaving after May's draw doesn't change what it shows.
+    admin = signed_in("admin")
+    admin.send(Server.people.set_disabled(group[1].id, true))
+    group = days_later(61, group.filter(it => it.name != "Bo") + [chef("Ed")])
+    run_draw(may)
+    is_finished = each(false, true)
+    if is_finished {
+      for pair in pairs(group) { inspect(pair, []) }
+    }
+
+    signed_in("admin").send(Server.people.set_disabled(group[3].id, true))
+    tab = group[0].client.open_tab("/rounds/2027-05")
+    expect tab.texts(css(".stamp")) == [if is_finished { "Finished" } else { "Sealed" }]
+    expect tab.texts(css("#came-in :is(h2, li)")) == ["Came in since March 2027", "Ed's Kitchen"]
+    expect tab.texts(css("#left-out :is(h2, li)")) == ["Left out since March 2027", "Bo's Kitchen"]
   })
 }

@@ -133,6 +133,7 @@ test "three spare accounts get none of the sealed visits by being all that's lef
     expect tab.texts(css(".stamp")) == ["Sealed"]
     expect tab.texts(css("#came-in li")) == puppet_names
       and tab.texts(css("#left-out li")) == nine_names
+    tab.close()
 
     set_disabled(nine, false)
     everyone = days_later(30, nine + puppets)

@@ -53,6 +53,7 @@ claim never uses staffing.settle except [
 claim never uses sealed.Sealed.withdraw_from except [visits.withdraw]
 claim never uses sealed.Sealed.close except [logbook.log_inspection, logbook.log_no_entry]
 claim never uses sealed.Sealed.add_round except [draw.open_round]
+claim never uses sealed.renew_shortlists except [draw.open_round]
 claim never uses sealed.Sealed.release_overdue except [draw.open_round]
 claim never uses sealed.Sealed.forget_excuses except [draw.open_round]
 

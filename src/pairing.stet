@@ -15,6 +15,9 @@ pub data Visit {
   former_visitors: List<Text> = [],
   excused: List<Text> = [],  // These aren't to be asked for now, as after a withdrawal.
   handovers: List<Handover> = [],
+
+  // If the latest draw left its visitor out, these are the only chefs who may be given it.
+  shortlist: List<Text>? = none,
 } where visitor_id != some(kitchen_id)
 
 pub spec fn Visit.is_at(self, key: (YearMonth, Text)) -> Bool {
@@ -41,6 +44,18 @@ pub spec fn Visit.still_spares(self, was: Visit) -> Bool {
   every chef: Text {
     if was.spares(chef) { @spares(chef) }
   }
+}
+
+pub fn Visit.is_open_to(self, chef: Str) -> Bool {
+  claim result == if @shortlist is some(chefs) { chefs.has(chef) }
+
+  @shortlist?.has(chef) else true
+}
+
+// It has the shortlist that it had in `was`, and any new visitor is on that.
+pub spec fn Visit.follows_shortlist(self, was: Visit) -> Bool {
+  @shortlist == was.shortlist
+    and if @visitor_id is some(chef) { was.visitor_id == some(chef) or @is_open_to(chef) }
 }
 
 // A visit that has been logged.
@@ -110,8 +125,9 @@ pub fn settle(visits: [Visit], group: Group, due_on: Date) -> List<Visit> {
     }
   }
 
-  // Nor is anyone sent who has been excused.
+  // Nor is anyone sent who has been excused, or left off a shortlist.
   claim every i, was in visits { result[i].still_spares(was) }
+  claim every i, was in visits { result[i].follows_shortlist(was) }
 
   // A visit waits only if there's nobody to send.
   claim every visit in result {
@@ -132,6 +148,7 @@ pub fn settle(visits: [Visit], group: Group, due_on: Date) -> List<Visit> {
     }
 
     invariant every i, was in visits { settled[i].remembers(was) and settled[i].still_spares(was) }
+    invariant every i, was in visits { settled[i].follows_shortlist(was) }
     invariant every visit in settled { may_go_ahead(visit, group) }
     invariant every i, was in visits { settled[i] == was or is_unopposed(settled[i], group) }
     invariant if has_no_swaps(visits, group) { has_no_swaps(settled, group) }
@@ -152,7 +169,7 @@ pub fn settle(visits: [Visit], group: Group, due_on: Date) -> List<Visit> {
 // The same visit, without its visitor.
 pub fn Visit.handed_over(self, why: Handover) -> Visit {
   claim result.month == @month and result.kitchen_id == @kitchen_id and result.visitor_id is none
-  claim result.remembers(self) and result.still_spares(self)
+  claim result.remembers(self) and result.still_spares(self) and result.shortlist == @shortlist
   claim if why is :withdrew and @visitor_id is some(leaver) { result.spares(leaver) }
 
   var visit = Visit { ..self, visitor_id: none }
@@ -166,7 +183,9 @@ pub fn Visit.handed_over(self, why: Handover) -> Visit {
 fn without_barred_visitor(visit: Visit, group: Group) -> Visit {
   claim result.month == visit.month and result.kitchen_id == visit.kitchen_id
   claim if may_go_ahead(visit, group) { result == visit } else { result.visitor_id is none }
-  claim result.remembers(visit) and result.still_spares(visit)
+  claim result.remembers(visit)
+    and result.still_spares(visit)
+    and result.shortlist == visit.shortlist
 
   chef = visit.visitor_id else return visit
   if not group.chefs.has(chef) { return visit.handed_over(:left_group) }
@@ -222,6 +241,7 @@ fn may_take(chef: Str, visit: Visit, visits: [Visit], group: Group) -> Bool {
   host = visit.kitchen_id
   chef != host
     and not visit.excused.has(chef)
+    and visit.is_open_to(chef)
     and not group.conflicts.has((chef, host))
     and not group.conflicts.has((host, chef))
     and not group.audits.has(Audit { month: visit.month, visitor_id: host, kitchen_id: chef })

@@ -91,5 +91,9 @@ export mutation set_disabled(
     members.enable(edit tx, id, members.as_staff(staff), database)
   }
 
-  _ = db.kitchens.update(id, kitchen => { kitchen.has_left = is_disabled })
+  _ = db.kitchens.update(id, kitchen => {
+    if kitchen.has_left == is_disabled { return }
+    kitchen.has_left = is_disabled
+    kitchen.disabled_by = if is_disabled { copy tx.user_id } else { none }
+  })
 }

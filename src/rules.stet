@@ -30,6 +30,19 @@ pub fn nobody_leaves_or_returns(before: State, after: State) -> Bool {
   })
 }
 
+// Disabling a member a second time doesn't hide who did it first.
+pub fn disablers_are_recorded(before: State, after: State, user_id: Str) -> Bool {
+  after.kitchens.all_changes(before.kitchens, (_, old_kitchen, new_kitchen) => {
+    kitchen = new_kitchen else return true
+    if not kitchen.has_left { return true }
+    if old_kitchen?.has_left == true {
+      kitchen.disabled_by == old_kitchen?.disabled_by
+    } else {
+      kitchen.disabled_by == user_id
+    }
+  })
+}
+
 pub fn members_are_unchanged(before: State, after: State) -> Bool {
   after.names.all_changes(before.names, (_, _, _) => false)
     and after.kitchens.all_changes(before.kitchens, (_, _, _) => false)

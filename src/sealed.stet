@@ -93,7 +93,7 @@ pub fn Sealed.settle(edit self, group: Group, today: Date) -> List<Text> {
   claim @has_same_draws(old self)
   claim if (old self).is_filed() { @is_filed() and @is_settled_from(old self, group) }
   claim if (old self).is_filed() and (old self).has_no_swaps(group) { @has_no_swaps(group) }
-  claim if (old self).is_filed() { @still_spares(old self) }
+  claim if (old self).is_filed() { @still_spares(old self) and @follows_shortlists(old self) }
 
   before = @all_visits()
   after = pairing.settle(before, group, today.plus_days(days_to_visit) else today)
@@ -122,6 +122,7 @@ pub fn Sealed.withdraw_from(edit self, visit: Visit) {
     @visits.row(key) == (old @visits).row(key) or (visit.is_at(key) and @is_waiting(key))
   }
 
+  claim if (old self).is_filed() { @follows_shortlists(old self) }
   claim if (old self).is_filed() and visit.visitor_id is some(chef) {
     @visit((visit.month, visit.kitchen_id)) is some(now) and now.spares(chef)
   }
@@ -133,8 +134,37 @@ pub fn Sealed.close(edit self, month: YearMonth, kitchen_id: Str) {
   @visits.remove((month, kitchen_id))
 }
 
+// Ends the last draw's shortlists, and makes one for each visit whose visitor this draw left out.
+pub fn renew_shortlists(edit db: State) {
+  claim identical(db, State { ..old db, sealed: db.sealed })
+  claim db.sealed.has_same_draws(old db.sealed)
+  claim if (old db).sealed.is_filed() {
+    every key: (YearMonth, Text) {
+      if (old db).sealed.visits.row(key) is some(was) {
+        db.sealed.visits.row(key) == Visit { ..was, shortlist: shortlist_for(old db, was) }
+      }
+    }
+  }
+
+  renewed =
+    db.sealed.all_visits().map(visit => Visit { ..visit, shortlist: shortlist_for(db, visit) })
+  db.sealed.replace(renewed)
+}
+
+// Otherwise a coordinator could collect every visit, by leaving only their own accounts in the
+// drum.
+fn shortlist_for(db: State, visit: Visit) -> List<Text>? {
+  claim is_shortlist_for(db, visit, result)
+
+  chef = try visit.visitor_id
+  if db.chefs_on_call().has(chef) { return none }
+  own_round = db.rounds.get(visit.month)?.kitchen_ids() else []
+  own_round.filter(id => db.kitchens.get(chef)?.disabled_by != id)
+}
+
 pub fn Sealed.release_overdue(edit self, today: Date) {
   claim @has_same_draws(old self)
+  claim if (old self).is_filed() { @follows_shortlists(old self) }
   claim if (old self).is_filed() {
     every key: (YearMonth, Text) {
       @visits.row(key) == (old @visits).row(key)
@@ -149,6 +179,7 @@ pub fn Sealed.release_overdue(edit self, today: Date) {
 // Lets those who stood down from a visit be asked again, if nobody else could take it.
 pub fn Sealed.forget_excuses(edit self) {
   claim @has_same_draws(old self)
+  claim if (old self).is_filed() { @follows_shortlists(old self) }
   claim if (old self).is_filed() {
     every key: (YearMonth, Text) {
       @visits.row(key) == (old @visits).row(key)
@@ -253,6 +284,39 @@ pub spec fn Sealed.still_spares(self, was: Sealed) -> Bool {
   every key: (YearMonth, Text) {
     if @visits.row(key) is some(now) and was.visits.row(key) is some(earlier) {
       now.still_spares(earlier)
+    }
+  }
+}
+
+pub spec fn Sealed.follows_shortlists(self, was: Sealed) -> Bool {
+  every key: (YearMonth, Text) {
+    if @visits.row(key) is some(now) and was.visits.row(key) is some(earlier) {
+      now.follows_shortlist(earlier)
+    }
+  }
+}
+
+// A visit whose visitor isn't in the latest drum is for just the chefs of its own round, apart from
+// whoever disabled that visitor. Any other visit is for anyone.
+spec fn is_shortlist_for(db: State, visit: Visit, shortlist: List<Text>?) -> Bool {
+  if visit.visitor_id is some(leaver) and not db.chefs_on_call().has(leaver) {
+    shortlist is some(chefs) and every chef: Text {
+      chefs.has(chef)
+        == (db.kitchens.row(leaver)?.disabled_by != some(chef)
+          and db.rounds.row(visit.month) is some(round)
+          and any entry in round.entries { entry.kitchen_id == chef })
+    }
+  } else {
+    shortlist is none
+  }
+}
+
+// Each visit from before a draw has its new shortlist, and any visitor that it has is on that.
+pub spec fn has_renewed_shortlists(db: State, was: Sealed) -> Bool {
+  every key: (YearMonth, Text) {
+    if db.sealed.visits.row(key) is some(now) and was.visits.row(key) is some(earlier) {
+      now.shortlist == shortlist_for(db, earlier)
+        and if now.visitor_id is some(chef) { now.is_open_to(chef) }
     }
   }
 }
@@ -377,6 +441,19 @@ pub fn new_visitors_are_on_call(before: State, after: State) -> Bool {
   after.sealed.visits.all_changes(before.sealed.visits, (_, old_visit, new_visit) => {
     visitor_id = new_visit?.visitor_id else return true
     old_visit?.visitor_id == visitor_id or after.chefs_on_call().has(visitor_id)
+  })
+}
+
+// Each draw renews the shortlists, nothing else changes one, and no visit goes to a chef who isn't
+// on its own.
+pub fn shortlists_are_followed(before: State, after: State) -> Bool {
+  is_draw = not after.rounds.all_changes(before.rounds, (_, _, _) => false)
+  before.sealed.visits.all().to_list().all(((key, was)) => {
+    visit = after.sealed.visits.get(key) else return true
+    shortlist = if is_draw { shortlist_for(after, was) } else { copy was.shortlist }
+    if visit.shortlist != shortlist { return false }
+    chef = visit.visitor_id else return true
+    was.visitor_id == chef or visit.is_open_to(chef)
   })
 }
 

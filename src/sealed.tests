@@ -13,6 +13,11 @@ fn send(edit db: State, visitor_id: Str, kitchen_id: Str, month: YearMonth = mar
   db.sealed.visits.put((month, kitchen_id), visit)
 }
 
+// Gives the visit to Bo to this chef, and changes nothing else about it.
+fn pass_to(edit db: State, chef: Str) {
+  _ = db.sealed.visits.update((march, "bo"), visit => { visit.visitor_id = Text(chef) })
+}
+
 fn log(edit db: State, visitor_id: Str, kitchen_id: Str) {
   db.reports.put((march, kitchen_id), report_by(visitor_id))
   db.sealed.close(march, kitchen_id)
@@ -27,8 +32,8 @@ fn round_of(kitchen_ids: [Text]) -> Round {
   Round { ..round(""), entries }
 }
 
-fn disable(edit db: State, id: Str) {
-  _ = db.kitchens.update(id, it => { it.has_left = true })
+fn disable(edit db: State, id: Str, by: Str = "ann") {
+  _ = db.kitchens.update(id, it => { (it.has_left, it.disabled_by) = (true, Text(by)) })
 }
 
 // Returns the rule that this edit breaks, or "". In March, Ann is to visit Bo, Cy is to visit Ann,
@@ -178,6 +183,57 @@ test "a visit only goes to a chef from the latest drum" {
   expect to_newcomer == "a visit only goes to a chef from the latest drum"
 }
 
+const off_shortlist = "a left-out visitor's visit stays in its round, and away from their disabler"
+
+// Di has disabled Ann, and Ed has joined.
+fn change_the_group(edit db: State) {
+  disable(edit db, "ann", by: "di")
+  db.kitchens.put("ed", kitchen("Ed's"))
+}
+
+test "a draw passes a left-out visitor's visit only within its round, and not to their disabler" {
+  (chef, is_listed) = (each("cy", "di", "ed"), each(true, false))
+  broken = broken_after(db => change_the_group(edit db), "di", "2027-04-01", db => {
+    draw_april(edit db)
+    if is_listed { renew_shortlists(edit db) }
+    pass_to(edit db, chef)
+  })
+
+  expect broken == if chef == "cy" and is_listed { "" } else { off_shortlist }
+}
+
+fn shortlist(edit db: State, chefs: List<Text>?) {
+  _ = db.sealed.visits.update((march, "bo"), visit => { visit.shortlist = chefs })
+}
+
+test "a shortlist holds until the next draw, and no longer" {
+  (step, is_allowed) = each((0, true), (1, false), (2, false), (3, false), (4, true))
+  broken = broken_after(db => shortlist(edit db, ["ann", "cy"]), "ann", "2027-04-01", db => {
+    match step {
+      0 => pass_to(edit db, "cy")
+      1 => pass_to(edit db, "di")
+      2 => shortlist(edit db, none)
+      else => draw_april(edit db)
+    }
+
+    if step == 4 { shortlist(edit db, none) }
+  })
+
+  expect broken == if is_allowed { "" } else { off_shortlist }
+}
+
+test "a kitchen remembers who disabled it" {
+  expect broken_by("di", db => disable(edit db, "ann", by: "di")) == ""
+  expect broken_by("di", db => disable(edit db, "ann", by: "cy")).contains("who disabled it")
+  again = broken_after(
+    db => disable(edit db, "ann", by: "di"),
+    "cy",
+    "2027-03-10",
+    db => disable(edit db, "ann", by: "cy"),
+  )
+  expect again.contains("who disabled it")
+}
+
 test "a change to the members changes no visit" {
   meddling = broken_by("ann", db => {
     if each(true, false) { disable(edit db, "cy") } else { db.names.put("ed", "Ed") }
@@ -204,7 +260,8 @@ test "a visitor loses a visit only by choice, their own conflict, leaving or lat
 
   once_out_of_the_drum = broken_after(db => disable(edit db, "ann"), "bo", "2027-03-10", db => {
     draw_april(edit db, day("2027-03-10"))
-    send(edit db, "di", "bo")
+    renew_shortlists(edit db)
+    pass_to(edit db, "di")
   })
 
   expect once_out_of_the_drum == ""

@@ -19,6 +19,7 @@ pub fn settle(edit db: State, edit tx: Tx, today: Date) {
   }
 
   claim if (old db).sealed.is_filed() { db.sealed.still_spares(old db.sealed) }
+  claim if (old db).sealed.is_filed() { db.sealed.follows_shortlists(old db.sealed) }
   claim if (old db).sealed.is_filed() { new_visitors_are_unopposed(db, old db) }
 
   for chef_id in db.sealed.settle(group_of(db), today) { notices.tell_visitor(edit tx, chef_id) }
@@ -32,6 +33,8 @@ pub fn settle_after_draw(edit db: State, edit tx: Tx, today: Date) {
     is_settled(db, old db, today)
   }
 
+  // This comes first, since a visit that's released no longer says whose it was.
+  sealed.renew_shortlists(edit db)
   db.sealed.release_overdue(today)
   settle(edit db, edit tx, today)
   db.sealed.forget_excuses()
@@ -43,11 +46,12 @@ pub spec fn is_settled(db: State, was: State, today: Date) -> Bool {
   sealed.are_fair(db)
     and visitors_are_on_call(db)
     and new_visitors_are_unopposed(db, was)
+    and sealed.has_renewed_shortlists(db, was.sealed)
     and every key: (YearMonth, Text) {
       if was.sealed.visit(key) is some(visit)
           and may_still_go(db, visit)
           and visit.due_on >= today {
-        db.sealed.visit(key) == visit
+        is_kept(db, was, key)
       }
     }
 }
@@ -63,9 +67,16 @@ spec fn new_visitors_are_unopposed(db: State, was: State) -> Bool {
   every key: (YearMonth, Text) {
     if db.sealed.visit(key)?.visitor_id is some(chef)
         and db.conflicts.row((key.1, chef)) is not none {
-      db.sealed.visit(key) == was.sealed.visit(key)
+      is_kept(db, was, key)
     }
   }
+}
+
+// The visit is as it was, though a draw may have ended its shortlist.
+spec fn is_kept(db: State, was: State, key: (YearMonth, Text)) -> Bool {
+  db.sealed.visit(key) is some(now)
+    and was.sealed.visit(key) is some(earlier)
+    and now == Visit { ..earlier, shortlist: now.shortlist }
 }
 
 pub spec fn may_still_go(db: State, visit: Visit) -> Bool {

@@ -30,7 +30,12 @@ pub type Explanation = Remark where not it.is_blank(), "Say what happened."
 // What a member says about their kitchen. Only they and its visitors see more than the name.
 pub data KitchenDetails { name: Name, address: Address, calling_notes: Remark = "" }
 
-pub data Kitchen { details: KitchenDetails, joined_on: Date, has_left: Bool = false }
+pub data Kitchen {
+  details: KitchenDetails,
+  joined_on: Date,
+  has_left: Bool = false,
+  disabled_by: Text? = none,  // Earlier releases didn't save this when a kitchen left.
+}
 
 pub data Reason { tie: Tie, note: Remark }
 
@@ -45,6 +50,12 @@ pub data Entry { kitchen_id: Text, lots: Lots, conflict_count: Int }
 
 // What may be known of a round while it's sealed. Only the seal depends on who was drawn.
 pub data Round { drawn_on: Date, drawn_by: Text, entries: List<Entry>, seal: Text }
+
+pub fn Round.kitchen_ids(self) -> List<Text> {
+  claim result == @entries.map(entry => entry.kitchen_id)
+
+  @entries.map(entry => copy entry.kitchen_id)
+}
 
 pub data Answer { key question: Question, grade: Grade, note: Remark = "" }
   where grade.severity is none or not note.is_blank(),
@@ -158,7 +169,7 @@ pub fn State.chefs_on_call(self) -> List<Text> {
   }
 
   latest = @rounds.all().values().last() else return []
-  latest.entries.map(entry => copy entry.kitchen_id)
+  latest.kitchen_ids()
 }
 
 pub const database = saved_state.Database<State>.new()
@@ -212,6 +223,12 @@ pub State is saved_state.Stored {
       rules.nobody_leaves_or_returns(before, after) or is_coordinator,
     )
     proved require kept_in_group
+
+    kept_disablers = tx.keeps_rule(
+      "a kitchen remembers who disabled it, for as long as it's out",
+      rules.disablers_are_recorded(before, after, tx.user_id),
+    )
+    proved require kept_disablers
 
     kept_conflicts = tx.keeps_rule(
       "a member declares and takes back only their own conflicts",
@@ -296,6 +313,11 @@ pub State is saved_state.Stored {
     )
     only_on_call = sealed.new_visitors_are_on_call(before, after)
     tx.guard_rule("a visit only goes to a chef from the latest drum", only_on_call)
+    only_shortlisted = sealed.shortlists_are_followed(before, after)
+    tx.guard_rule(
+      "a left-out visitor's visit stays in its round, and away from their disabler",
+      only_shortlisted,
+    )
     only_visitors_log = sealed.only_visitors_log(before, after, tx.user_id)
     tx.guard_rule("only its visitor logs a visit", only_visitors_log)
     are_impartial = rules.audits_are_impartial(before, after)
@@ -308,6 +330,7 @@ pub State is saved_state.Stored {
       proved require if sealed.are_fair(before) { none_across }
       proved require if sealed.are_fair(before) { only_for_cause }
       proved require if sealed.are_fair(before) { only_on_call }
+      proved require if sealed.are_fair(before) { only_shortlisted }
       proved require if sealed.are_fair(before) { only_visitors_log }
       proved require if sealed.are_fair(before) { are_impartial }
     }

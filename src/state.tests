@@ -81,8 +81,13 @@ test "a kitchen keeps the day that it joined" {
 }
 
 test "only a coordinator takes a kitchen out of the group" {
-  gone = Kitchen { ..kitchen("Ann's"), has_left: true }
-  expect not is_allowed("ann", current => current.kitchens.put("ann", gone))
+  gone = Kitchen { ..kitchen("Ann's"), has_left: true, disabled_by: "bo" }
+  expect not is_allowed("bo", current => current.kitchens.put("ann", gone))
+  expect not is_allowed("ann", current => current.kitchens.put("ann", Kitchen {
+    ..gone,
+    disabled_by: "ann",
+  }))
+
   expect is_allowed("bo", Role.coordinator.rank(), current => current.kitchens.put("ann", gone))
 }
 

@@ -82,7 +82,7 @@ view RoleButton(person: Person) {
 
 view DisableButton(person: Person) {
   fn disable() {
-    detail = "They'll be signed out, and their kitchen will be left out of later draws. Any visit that they have to make passes to another chef at the next draw."
+    detail = "They'll be signed out, and their kitchen will be left out of later draws. At the next draw, any visit that they have to make passes to another chef from its round, though not to you."
     if await dialog.confirm(
       "Disable {person.name}?",
       detail,

@@ -3,7 +3,7 @@ import icons { Icon }
 import locale
 import time { YearMonth }
 import extra/data_table
-import ../../src/archive { Holding, Opened, PastVisit }
+import ../../src/archive { Changes, Holding, Opened, PastVisit }
 import ./envelopes { Envelopes, Stamp }
 import ./layout { Shell }
 import ./replay
@@ -27,6 +27,7 @@ view RecordScreen(month: YearMonth) at "/rounds/{month}" in Shell {
       <div><dt>"Seal, published at the draw"</dt><dd><code>{@round.seal}</code></dd></div>
     </dl>
   </div>
+  if @record.changes is some(changes) { <GroupChanges changes={changes}/> }
   if @record.opened is some(opened) {
     <Results month={month} seal={@round.seal} opened={opened}/>
   } else {
@@ -37,11 +38,33 @@ view RecordScreen(month: YearMonth) at "/rounds/{month}" in Shell {
     </div>
     <section>
       <h2>"In the drum"</h2>
-      <ul class="names">
-        for i, name in @record.kitchens key i { <li>{name}</li> }
-      </ul>
+      <Names names={@record.kitchens}/>
     </section>
   }
+}
+
+view GroupChanges(changes: Changes) {
+  live since = month_and_year(changes.since)
+
+  if changes.came_in.is_empty() and changes.left_out.is_empty() {
+    <p class="muted">"No kitchen came in or was left out since {@since}."</p>
+  }
+  if not changes.came_in.is_empty() {
+    <section id="came-in">
+      <h2>"Came in since {@since}"</h2><Names names={changes.came_in}/>
+    </section>
+  }
+  if not changes.left_out.is_empty() {
+    <section id="left-out">
+      <h2>"Left out since {@since}"</h2><Names names={changes.left_out}/>
+    </section>
+  }
+}
+
+view Names(names: List<Text>) {
+  <ul class="names">
+    for i, name in names key i { <li>{name}</li> }
+  </ul>
 }
 
 view Results(month: YearMonth, seal: Str, opened: Opened) {
