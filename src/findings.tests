@@ -2,11 +2,12 @@ import tasks
 import test_tabs { css }
 import server/scenarios { TestClient, becomes_true, wait }
 import ./account { signed_in }
-import ./cast { Pair, bystander, chefs, inspect, march, pairs, run_draw }
+import ./cast { Pair, bystander, chefs, inspect, march, pairs, rig_visits, run_draw }
 import ./conflicts
 import ./logbook
 import ./main { play }
-import ./people
+import ./odds
+import ./people { id_of }
 
 with scenarios
 
@@ -189,5 +190,37 @@ test "a report shows every answer, and which findings are fixed" with test_tabs 
     expect outsider.is_visible("There's no such report for you to read.")
     outsider.visit("/findings")
     expect outsider.is_visible("Reports by you or about you will be listed here.")
+  })
+}
+
+// ## A fix that nobody may review
+
+test "a fix that nobody may sign off says that it needs another coordinator, until there is one"
+    with test_tabs {
+  play(() => {
+    group = chefs(4)
+    [ann, bo, _, di] = group else never
+    rig_visits(march, group, [("Bo", "Cy"), ("Ann", "Di")])
+    pair = copy pairs(group)[1]
+    inspect(pair, [(:pests, :major)])
+    signed_in("admin").send(Server.people.set_role(di.id, :coordinator))
+    for id in [copy ann.id, id_of(di.client, "admin")] {
+      di.client.send(Server.people.set_disabled(id, true))
+    }
+
+    tab = di.client.open_tab("/findings")
+    expect tab.count(css(".alert")) == 0
+    tab.type("Pests and waste: what have you done about it?", "Traps")
+    tab.click("Report the fix for Pests and waste")
+    expect tab.texts(css(".alert")) == [
+      "Di's Kitchen: the fix for Pests and waste, found on Mar 1, 2027, needs another coordinator. Nobody who can sign in may sign it off, and the finding counts until someone does.",
+    ]
+    expect tab.texts(css("#own .cost")) == ["+2 lots"]
+    expect di.client.send(Server.odds.mine())?.next.lots == 3
+
+    di.client.send(Server.people.set_role(bo.id, :coordinator))
+    expect becomes_true(5s, () => tab.count(css(".alert")) == 0)
+    bo.client.send(Server.findings.sign_off(traps(pair)))
+    expect unfixed(pair).is_empty()
   })
 }
