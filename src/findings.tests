@@ -2,7 +2,7 @@ import tasks
 import test_tabs { css }
 import server/scenarios { TestClient, becomes_true, wait }
 import ./account { signed_in }
-import ./cast { Pair, bystander, chefs, inspect, march, pairs, rig_visits, run_draw }
+import ./cast { Chef, Pair, bystander, chefs, inspect, march, pairs, rig_visits, run_draw }
 import ./conflicts
 import ./logbook
 import ./main { play }
@@ -222,5 +222,59 @@ test "a fix that nobody may sign off says that it needs another coordinator, unt
     expect becomes_true(5s, () => tab.count(css(".alert")) == 0)
     bo.client.send(Server.findings.sign_off(traps(pair)))
     expect unfixed(pair).is_empty()
+  })
+}
+
+// What may keep someone from reviewing a kitchen's fix.
+type Obstacle = nothing | declared | named | disabled
+
+fn put_in_the_way(obstacle: Obstacle, reviewer: Chef, host: Chef) {
+  match obstacle {
+    :nothing => {}
+    :declared => reviewer.client.send(Server.conflicts.declare(host.id, :other, ""))
+    :named => host.client.send(Server.conflicts.declare(reviewer.id, :other, ""))
+    :disabled => signed_in("admin").send(Server.people.set_disabled(reviewer.id, true))
+  }
+}
+
+fn is_warned(client: TestClient) -> Bool {
+  tab = client.open_tab("/findings")
+  expect tab.is_visible("Reports that you can read")
+  tab.screen().contains("needs another coordinator")
+}
+
+test "a reported fix is on someone's list, or else just its kitchen and the coordinators are told"
+    with test_tabs {
+  set_time_limit(3m)
+  (for_finder, for_third) =
+    (Obstacle.all[each(0..Obstacle.all.size)], Obstacle.all[each(0..Obstacle.all.size)])
+  is_third_coordinator = for_third is not :nothing or each(true, false)
+  play(() => {
+    group = chefs(3)
+    run_draw(march)
+    pair = copy pairs(group)[0]
+    (third, admin) = (bystander(group, pair), signed_in("admin"))
+    inspect(pair, [(:pests, :minor)])
+    report_traps(pair)
+
+    // Neither the first coordinator nor one who has only been invited can help.
+    admin.send(Server.conflicts.declare(pair.host.id, :other, ""))
+    admin.send(Server.people.invite("Ruth", "Ruth@example.com"))
+    admin.send(Server.people.set_role(id_of(admin, "Ruth"), :coordinator))
+    if is_third_coordinator { admin.send(Server.people.set_role(third.id, :coordinator)) }
+    put_in_the_way(for_finder, pair.visitor, pair.host)
+    put_in_the_way(for_third, third, pair.host)
+
+    // Each of those who can sign in, and whether they're the kitchen or a coordinator.
+    var people: List<(TestClient, Bool)> = [(pair.host.client, true), (admin, true)]
+    if for_finder is not :disabled { people.push((pair.visitor.client, false)) }
+    if for_third is not :disabled { people.push((third.client, is_third_coordinator)) }
+
+    is_listed =
+      people.any(((client, _)) => not client.send(Server.findings.to_do()).to_review.is_empty())
+    expect is_listed == (for_finder is :nothing or (for_third is :nothing and is_third_coordinator))
+    for (client, is_concerned) in people {
+      expect is_warned(client) == (is_concerned and not is_listed)
+    }
   })
 }
