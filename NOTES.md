@@ -4,9 +4,8 @@
 1. **Can a kitchen have several members?** The brief speaks of kitchens, members and chefs as one. So each member runs one kitchen, and each kitchen has one member, who is also its visiting chef. A kitchen can't pass to a new chef, who has to register it under another name, with no history.
 2. **Does a kitchen's conflict stop its late visitor from being asked again?** It does here. Lateness takes the visit at a draw, and if nobody else can go, the same chef is usually given it afresh. That would be giving a visit across a conflict, so the visit waits instead. The alternative is to let that chef keep it.
 3. **What if a visit is never made?** The brief seals a draw "until the visit is logged", so a visit never lapses, and its round stays sealed for as long as it takes. A kitchen that has a conflict with every other can hold a round open in that way. The coordinator is warned of such a kitchen. They aren't warned of one whose chef has audited its only possible visitor in the same round, since that would tell them that it's drawn. The alternative is for a visit to lapse after some months.
-4. **Who says that a finding is fixed?** If the kitchen's word were enough, findings would cost nothing. So a finding counts until someone else has signed off the fix. If its finder has left or has a conflict, and each coordinator has one too or runs that kitchen, it counts until another coordinator is appointed, and nobody is told so. The alternative is to let the next visitor sign it off.
-5. **Should the seal cover whose lots they were?** It covers the seed and the numbers of lots, in order. So if someone with the server's data swapped two kitchens' places, the replay would still pass. A round also shows each kitchen's present name, and not its name at the draw. The alternative is to save and seal the names.
-6. **Should a replacement wait for a fixed hour?** A visitor is replaced within the call that declares a conflict, so that call is a little slower for a drawn kitchen. The alternative is to replace visitors once a day, which would hide most of that, but delay them.
+4. **Should the seal cover whose lots they were?** It covers the seed and the numbers of lots, in order. So if someone with the server's data swapped two kitchens' places, the replay would still pass. A round also shows each kitchen's present name, and not its name at the draw. The alternative is to save and seal the names.
+5. **Should a replacement wait for a fixed hour?** A visitor is replaced within the call that declares a conflict, so that call is a little slower for a drawn kitchen. The alternative is to replace visitors once a day, which would hide most of that, but delay them.
 
 ## Rules that must always hold
 
@@ -51,7 +50,8 @@
 - A member can take back their conflict with a kitchen three times in a calendar month. Declaring one is never limited.
 - A kitchen can't take another's name, even with different case, spacing, apostrophes or invisible characters. Letters from another alphabet that look the same aren't caught.
 - A visit is dated between its round's draw and today. A visitor who can't get in logs that instead, and the kitchen goes on counting as unvisited.
-- A fix is signed off by the visitor who found the fault, or by a coordinator, unless there's a conflict between them and that kitchen, whichever declared it. A sign-off is final.
+- A fix is signed off by the visitor who found the fault, or by a coordinator, unless there's a conflict between them and that kitchen, whichever declared it. The finding counts until then, and a sign-off is final.
+- While nobody who can sign in may review a reported fix, the Findings page tells the kitchen and every coordinator that it needs another coordinator. Someone who is disabled, or has only been invited, can't sign in.
 - A fault that's found again at a later visit is a second finding, and counts again.
 - From its draw on, each round but the first shows which kitchens came in and which were left out since the last round that was drawn.
 - While a round is sealed, members see which kitchens are in it, and how many of its visits are logged. Once it's finished, they see each kitchen's lots and count of conflicts, who visited whom, how many findings there were, and why any visit was passed on.

@@ -15,7 +15,7 @@ Open http://127.0.0.1:8081 and sign in as that first coordinator. Invite members
 ## What's proved
 The proofs take Stet's store and sign-in on trust, and cover the server's exports and not the screens.
 
-- **A drawn kitchen is sent what an undrawn one would be.** Swap all the sealed visits and seeds for any others that leave a member the same assignments and the same finished rounds. Every query then gives that member the same reply or refusal, even if they're a coordinator, though the list of accounts is only tested. So does declaring or taking back a conflict, withdrawing, and logging a visit. Only those and the draw can change a sealed visit. The proof takes the member's own assignments and the published seal as given, and says nothing of timing, mail or a panic outside the pairing. A new route needs a proof of its own.
+- **A drawn kitchen is sent what an undrawn one would be.** Swap all the sealed visits and seeds for any others that leave a member the same assignments and the same finished rounds. Every query then gives that member the same reply or refusal, even if they're a coordinator, though the list of accounts is only tested, and the fixes that need another coordinator are proved for any given list. So does declaring or taking back a conflict, withdrawing, and logging a visit. Only those and the draw can change a sealed visit. The proof takes the member's own assignments and the published seal as given, and says nothing of timing, mail or a panic outside the pairing. A new route needs a proof of its own.
 - **No kitchen is safe, and each holds its true lots.** That's one, one for each whole month since its last inspection or since it joined, and the weights of its findings that aren't signed off, all from its saved reports. The odds page is sent that number for the member's own kitchen in the next round. The percentages are only tested.
 - **A draw saves just what its seed pulls.** The drum holds each kitchen that hasn't left, once, with those lots. The visits are to the kitchens pulled and no others: one in three, rounded up, and none twice. The seal is of that seed and those lots. That the seed is random, and that the pulls follow the odds, is only tested.
 - **Nobody is to visit, or logs a visit to,** their own kitchen, one that they've declared a conflict with, or someone who is to visit them or has done so in that round. Nobody is given a visit across a conflict, whichever of the two declared it. A saved report records whether the kitchen's conflict with its visitor stood when it was logged. A visit never forgets who has held it, and the pairing doesn't send that kitchen's chef to any of them.
@@ -24,7 +24,7 @@ The proofs take Stet's store and sign-in on trust, and cover the server's export
 - **Between draws, accounts have no bearing on visits.** A visit only goes to a chef from the latest drum, and inviting, registering, disabling or enabling changes none.
 - **Whatever anyone calls,** a round is drawn once, by a coordinator, and never changed. Only a draw adds a visit, and only its visitor's report ends one. A report is never changed. Nobody changes another's conflicts or kitchen details, and a conflict is counted each time that it's taken back. A fix is reviewed only by its finder or a coordinator, never for their own kitchen or a conflict, and a sign-off is final.
 - **A member's assignments are their own,** and a seed isn't given out while its round has a sealed visit.
-- **A report is opened by, and listed for, just its kitchen, its visitor and the coordinators.** The lists of findings to fix and to sign off have only findings from those reports. The reason for a conflict is opened only by its declarer. What a visitor's sheet and a finished round show of earlier findings is only tested.
+- **A report is opened by, and listed for, just its kitchen, its visitor and the coordinators.** The lists of findings to fix, to sign off and in need of another coordinator have only findings from those reports. The reason for a conflict is opened only by its declarer. What a visitor's sheet and a finished round show of earlier findings is only tested.
 
 The rules about saved data are also checked at every save, and tests try to break each one. It's proved that no change fails the checks on visits, since such a refusal could give one away. That rests on the saved visits having no conflict or swap to begin with, which a new release checks as it starts.
 
@@ -36,6 +36,7 @@ A change is refused if a member would rename someone else, or if a round would b
 - That every route keeps two circles of members apart, by Stet's access test.
 - That nothing that members repeat goes on sending mail or adding to a visit's record.
 - The odds, against a sum over every order of pulls and against 4,000 draws.
+- That a fix which nobody may review is shown to just its kitchen and the coordinators. The check of whether any account may review it is proved.
 - The lists of kitchens that came in and were left out.
 - That the pairing staffs as many of a round's visits as any could, in groups of five.
 - Every screen, the mail, and what happens on lost replies, stale screens, races, crashes and restarts.

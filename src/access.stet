@@ -3,6 +3,7 @@
 import calls
 import time { YearMonth }
 import server/backend { User }
+import server/members { Member }
 import server/private_rows
 import ../share/checklist { Question }
 import ./pairing { Visit }
@@ -143,10 +144,38 @@ pub fn may_report_fix(user: User, found: Finding) -> Bool { found.kitchen_id == 
 
 // Returns why the user may not review this finding's fix, or none if they may.
 pub fn review_refusal(db: State, user: User, found: Finding) -> Str? {
+  refusal_for(db, user.id, user.role, found)
+}
+
+// Whether anyone who can sign in may review this finding's fix.
+pub fn has_reviewer(db: State, accounts: [Member], found: Finding) -> Bool {
+  claim result == any account in accounts { could_review(db, account, found) }
+
+  accounts.any(
+    it => not it.disabled and not it.invited and refusal_for(db, it.id, it.role, found) is none
+  )
+}
+
+// This doesn't call `review_rules`, or a mistake there would change the claims too.
+pub spec fn could_review(db: State, account: Member, found: Finding) -> Bool {
+  not account.disabled
+    and not account.invited
+    and account.id != found.kitchen_id
+    and db.conflicts.row((account.id, found.kitchen_id)) is none
+    and db.conflicts.row((found.kitchen_id, account.id)) is none
+    and (account.id == found.visitor_id or account.role >= Role.coordinator.rank())
+}
+
+pub fn is_told_if_stuck(user: User, found: Finding) -> Bool {
+  found.kitchen_id == user.id or is_coordinator(user)
+}
+
+fn refusal_for(db: State, member_id: Str, rank: Int, found: Finding) -> Str? {
   review_rules(
-    is_own_kitchen: found.kitchen_id == user.id,
-    has_conflict: db.has_conflict(user.id, found.kitchen_id),
-    is_finder_or_coordinator: found.visitor_id == user.id or is_coordinator(user),
+    is_own_kitchen: found.kitchen_id == member_id,
+    has_conflict: db.has_conflict(member_id, found.kitchen_id),
+    is_finder_or_coordinator: found.visitor_id == member_id
+      or roles.with_rank(rank) is :coordinator,
   )
 }
 

@@ -2,11 +2,12 @@
 // back.
 import calls { Seen }
 import time { Date, YearMonth }
-import server/backend { Tx, User }
+import server/backend { Request, Tx, User }
+import server/members { Member }
 import ../share/checklist { Question, Severity }
 import ./access
 import ./standing { Finding }
-import ./state { Explanation, Fix, Review, State }
+import ./state { Explanation, Fix, Review, State, database }
 
 pub data FindingId { month: YearMonth, kitchen_id: Text, question: Question }
 
@@ -76,6 +77,27 @@ export query to_do(user: User, db: State) -> ToDo {
     own: cards.filter(it => it.case.id.kitchen_id == user.id),
     to_review: cards.filter(it => it.may_review),
   }
+}
+
+// The reported fixes that nobody may review. It needs the accounts, which a query that takes `db`
+// can't read.
+export query stuck(user: User, request: Request) -> List<FindingCard> {
+  accounts = database.members().list().items
+  database.read(request, db => stuck_among(user, db, accounts))
+}
+
+pub fn stuck_among(user: User, db: State, accounts: [Member]) -> List<FindingCard> {
+  claim succeeds and every shown in result {
+    access.is_reader(db, user, shown.case.id.month, shown.case.id.kitchen_id)
+  }
+
+  access.findings(db, user)
+    .filter(it => access.is_told_if_stuck(user, it) and is_stuck(db, accounts, it))
+    .map(it => card(db, user, it))
+}
+
+fn is_stuck(db: State, accounts: [Member], finding: Finding) -> Bool {
+  finding.fix is some(fix) and fix.review is none and not access.has_reviewer(db, accounts, finding)
 }
 
 export mutation report_fix(user: User, edit db: State, id: FindingId, note: Explanation) {

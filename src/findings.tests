@@ -278,3 +278,24 @@ test "a reported fix is on someone's list, or else just its kitchen and the coor
     }
   })
 }
+
+test "only a fix that's waiting for a review needs another coordinator" {
+  play(() => {
+    (pair, _) = after_a_bad_visit()
+    (host, admin) = (pair.host.client, signed_in("admin"))
+    for question in [Question.pests, :transport] {
+      host.send(Server.findings.report_fix(FindingId { ..pests(pair), question }, "Traps"))
+    }
+
+    admin.send(
+      each(Server.findings.sign_off(traps(pair)), Server.findings.send_back(traps(pair), "No"))
+    )
+    for reviewer in [copy admin, copy pair.visitor.client] {
+      reviewer.send(Server.conflicts.declare(pair.host.id, :other, ""))
+    }
+
+    for told in [copy host, admin] {
+      expect told.send(Server.findings.stuck()).map(it => it.case.id.question) == [:transport]
+    }
+  })
+}

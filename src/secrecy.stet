@@ -5,6 +5,7 @@
 // kitchen may be drawn on one and not on the other. The rest of the saved data is the same.
 import time { Date, YearMonth }
 import server/backend { Now, ServerZone, Tx, User }
+import server/members { Member }
 import ../share/handovers { Handover }
 import ../share/ties { Tie }
 import ./access
@@ -33,6 +34,7 @@ pub type Query =
   | kitchen
   | odds
   | findings
+  | stuck_fixes(accounts: List<Member>)
   | reports
   | report(month: YearMonth, kitchen_id: Text)
 
@@ -56,6 +58,7 @@ pub fn no_query_tells(
     :kitchen => agree(db, twin, it => kitchens.mine(user, it))
     :odds => agree(db, twin, it => odds.mine(user, zone, now, it))
     :findings => agree(db, twin, it => findings.to_do(user, it))
+    :stuck_fixes(accounts) => agree(db, twin, it => findings.stuck_among(user, it, accounts))
     :reports => agree(db, twin, it => logbook.reports(user, it))
     :report(month, id) => agree(db, twin, it => logbook.report(user, it, month, id))
   }

@@ -9,6 +9,7 @@ import ./layout { Shell }
 
 view FindingsScreen() at "/findings" in Shell {
   live to_do = await Server.findings.to_do()
+  live stuck = await Server.findings.stuck()
   live kitchen = await Server.kitchens.mine()
   live reports = await Server.logbook.reports()
 
@@ -17,6 +18,12 @@ view FindingsScreen() at "/findings" in Shell {
     <h1>"Findings"</h1>
     <p>"A finding adds to a kitchen's lots in every draw, until someone else signs off its fix."</p>
   </hgroup>
+  for card in @stuck
+      key "{card.case.id.month} {card.case.id.kitchen_id} {card.case.id.question.name}" {
+    <p class="alert warning">
+      "{card.kitchen}: the fix for {card.case.id.question.title}, found on {locale.date(card.found_on)}, needs another coordinator. Nobody who can sign in may sign it off, and the finding counts until someone does."
+    </p>
+  }
   if not @to_do.to_review.is_empty() {
     <section id="to-review">
       <h2>"Fixes for you to sign off"</h2>
