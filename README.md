@@ -23,6 +23,7 @@ The proofs take Stet's store and sign-in on trust, and cover the server's export
 - **When a draw leaves a visitor out, their visit goes only to a chef from that visit's own round,** and not to the coordinator who disabled them, however often it's passed on. Both limits end at the following draw.
 - **Between draws, accounts have no bearing on visits.** A visit only goes to a chef from the latest drum, and inviting, registering, disabling or enabling changes none.
 - **Whatever anyone calls,** a round is drawn once, by a coordinator, and never changed. Only a draw adds a visit, and only its visitor's report ends one. A report is never changed. Nobody changes another's conflicts or kitchen details, and a conflict is counted each time that it's taken back. A fix is reviewed only by its finder or a coordinator, never for their own kitchen or a conflict, and a sign-off is final.
+- **A report saves what its visitor entered:** the day, the summary, each grade and each finding's note. Its readers are sent those as they were saved.
 - **A member's assignments are their own,** and a seed isn't given out while its round has a sealed visit.
 - **A report is opened by, and listed for, just its kitchen, its visitor and the coordinators.** The lists of findings to fix, to sign off and in need of another coordinator have only findings from those reports. The reason for a conflict is opened only by its declarer. What a visitor's sheet and a finished round show of earlier findings is only tested.
 

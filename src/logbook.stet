@@ -24,10 +24,29 @@ export mutation log_inspection(
   kitchen_id: Text,
   inspection: Inspection,
 ) {
+  claim if succeeds {
+    db.reports.row((month, kitchen_id)) is some(saved)
+      and saved.visited_on == inspection.visited_on
+      and saved.summary == inspection.summary
+      and saved.outcome is :inspected(kept)
+      and kept.size == inspection.answers.size
+      and every i, entered in inspection.answers { is_kept_as(entered, kept[i]) }
+  }
+
   Inspection { visited_on, answers, summary } = inspection
   outcome: Outcome = :inspected(answers.map(without_hidden_note))
   entry = LogEntry { month, kitchen_id, visited_on, outcome, summary }
   log(user, edit db, edit tx, entry, calendar.today(zone, tx.now))
+}
+
+spec fn is_kept_as(entered: Answer, kept: Answer) -> Bool {
+  kept.question == entered.question
+    and kept.grade == entered.grade
+    and if entered.grade is :minor | :major | :critical {
+      kept.note == entered.note
+    } else {
+      kept.note == ""
+    }
 }
 
 // When a finding is changed to a pass, the sheet only hides its note, in case that was a slip.
@@ -46,6 +65,13 @@ export mutation log_no_entry(
   visited_on: Date,
   reason: Explanation,
 ) {
+  claim if succeeds {
+    db.reports.row((month, kitchen_id)) is some(saved)
+      and saved.visited_on == visited_on
+      and saved.summary == reason
+      and saved.outcome is :no_entry
+  }
+
   entry = LogEntry { month, kitchen_id, visited_on, outcome: :no_entry, summary: reason }
   log(user, edit db, edit tx, entry, calendar.today(zone, tx.now))
 }
@@ -95,6 +121,12 @@ pub data ReportSheet {
 
 export query report(user: User, db: State, month: YearMonth, kitchen_id: Text) -> ReportSheet {
   claim succeeds == access.is_reader(db, user, month, kitchen_id)
+  claim if succeeds and db.reports.row((month, kitchen_id)) is some(logged) {
+    result.visited_on == logged.visited_on
+      and result.outcome == logged.outcome
+      and result.summary == logged.summary
+      and result.was_opposed == logged.was_opposed
+  }
 
   saved = access.report(db, user, month, kitchen_id)
   ReportSheet {

@@ -4,11 +4,12 @@ import server/scenarios { becomes_true, kill, move_clock, start }
 import ../share/checklist { Grade, Question }
 import ./account { signed_in }
 import ./cast {
-  Pair, april, bystander, chefs, day, days_later, inspect, inspection, march, pairs, run_draw,
+  Pair, april, bystander, chefs, day, days_later, inspect, inspection, march, may, pairs, run_draw,
   withdraw_from,
 }
 import ./conflicts
 import ./main { play }
+import ./odds
 import ./visits
 
 with scenarios
@@ -109,6 +110,32 @@ test "a visit is dated between the draw and today, and can be logged late" {
 
     date = day(each("2027-03-05", "2027-04-02"))
     pair.visitor.client.send(Server.logbook.log_no_entry(march, pair.host.id, date, "Locked"))
+  })
+}
+
+test "a report has what its visitor entered, and the kitchen's lots go by the day of the visit" {
+  play(() => {
+    var group = days_later(19, chefs(3))
+    run_draw(march)
+    group = days_later(13, group)
+    Pair { visitor, host, .. } = copy pairs(group)[0]
+    sheet = Inspection {
+      visited_on: day("2027-03-30"),
+      answers: inspection([(:staff, :minor)]).answers,
+      summary: "Busy service",
+    }
+
+    visitor.client.send(Server.logbook.log_inspection(march, host.id, sheet))
+    report = host.client.send(Server.logbook.report(march, host.id))
+    expect report.visited_on == day("2027-03-30") and report.summary == "Busy service"
+    expect report.outcome == :inspected(sheet.answers)
+    expect report.findings.map(it => (it.severity, copy it.note)) == [(:minor, "Fault in staff")]
+
+    // Its lots are the one that everyone has, one for April, and one for the finding.
+    move_clock(24h * 29)
+    run_draw(may)
+    odds = signed_in(host.name).send(Server.odds.mine()) else never
+    expect odds.this_month?.lots == 3 and odds.last_inspected_on == day("2027-03-30")
   })
 }
 
