@@ -19,7 +19,8 @@ The proofs take Stet's store and sign-in on trust, and cover the server's export
 - **No kitchen is safe, and each holds its true lots.** That's one, one for each whole month since its last inspection or since it joined, and the weights of its findings that aren't signed off, all from its saved reports. The odds page is sent that number for the member's own kitchen in the next round. The percentages are only tested.
 - **A draw saves just what its seed pulls.** The drum holds each kitchen that hasn't left, once, with those lots. The visits are to the kitchens pulled and no others: one in three, rounded up, and none twice. The seal is of that seed and those lots. That the seed is random, and that the pulls follow the odds, is only tested.
 - **Nobody is to visit, or logs a visit to,** their own kitchen, one that they've declared a conflict with, or someone who is to visit them or has done so in that round. Nobody is given a visit across a conflict, whichever of the two declared it. A saved report records whether the kitchen's conflict with its visitor stood when it was logged. A visit never forgets who has held it, and the pairing doesn't send that kitchen's chef to any of them.
-- **A visitor loses a visit only** by their own act, by their own conflict with that kitchen, by being late at a draw, or by not being in the latest drum. A conflict that the kitchen declares never takes it. A withdrawal takes that visit from the one who withdrew, leaves its kitchen drawn, and takes no other visit from a visitor who may still go. That a visit gets a visitor whenever someone may go is proved of the pairing, and only tested of the server.
+- **A visitor loses a visit only** by their own act, by their own conflict with that kitchen, by being late at a draw, or by not being in the latest drum. A conflict that the kitchen declares never takes it. A withdrawal takes that visit from the one who withdrew, leaves its kitchen drawn, and takes no other visit from a visitor who may still go.
+- **A visit waits only while nobody may make it.** No change leaves one waiting unless each chef in the latest drum runs that kitchen, has a conflict with it, is excused, is barred by the limits on a left-out visitor's visit, or would be visiting their own visitor, past or present. The proof takes that to be so of any data that an earlier release saved.
 - **When a draw leaves a visitor out, their visit goes only to a chef from that visit's own round,** and not to the coordinator who disabled them, however often it's passed on. Both limits end at the following draw.
 - **Between draws, accounts have no bearing on visits.** A visit only goes to a chef from the latest drum, and inviting, registering, disabling or enabling changes none.
 - **Whatever anyone calls,** a round is drawn once, by a coordinator, and never changed. Only a draw adds a visit, and only its visitor's report ends one. A report is never changed. Nobody changes another's conflicts or kitchen details, and a conflict is counted each time that it's taken back. A fix is reviewed only by its finder or a coordinator, never for their own kitchen or a conflict, and a sign-off is final.

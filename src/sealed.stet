@@ -94,6 +94,7 @@ pub fn Sealed.settle(edit self, group: Group, today: Date) -> List<Text> {
   claim if (old self).is_filed() { @is_filed() and @is_settled_from(old self, group) }
   claim if (old self).is_filed() and (old self).has_no_swaps(group) { @has_no_swaps(group) }
   claim if (old self).is_filed() { @still_spares(old self) and @follows_shortlists(old self) }
+  claim if (old self).is_filed() { @is_fully_staffed(group) }
 
   before = @all_visits()
   after = pairing.settle(before, group, today.plus_days(days_to_visit) else today)
@@ -110,6 +111,10 @@ pub fn Sealed.settle(edit self, group: Group, today: Date) -> List<Text> {
     every key: (YearMonth, Text) {
       if @visits.row(key) is some(visit) { visit.is_at(key) and after.has(visit) }
     }
+  }
+
+  prove if was.is_filed() {
+    every visit in after { @visits.row((visit.month, visit.kitchen_id)) == visit }
   }
 
   after.filter(visit => not before.has(visit)).filter_map(visit => copy visit.visitor_id)
@@ -200,7 +205,20 @@ fn Sealed.all_visits(self) -> List<Visit> {
     every visit in result { @visits.row((visit.month, visit.kitchen_id)) == visit }
   }
 
-  @visits.all().values()
+  claim if @is_filed() {
+    every i in 0..result.size {
+      every j in 0..i { not result[i].is_at((result[j].month, result[j].kitchen_id)) }
+    }
+  }
+
+  visits = @visits.all().values()
+  spec rows = @visits.entries()
+  prove every i, visit in visits { rows[i].1 == visit and @visits.row(rows[i].0) == visit }
+  prove every i in 0..rows.size {
+    every j in 0..i { rows[i].0 != rows[j].0 }
+  }
+
+  visits
 }
 
 // Saves new versions of visits that are already here.
@@ -319,6 +337,46 @@ pub spec fn has_renewed_shortlists(db: State, was: Sealed) -> Bool {
         and if now.visitor_id is some(chef) { now.is_open_to(chef) }
     }
   }
+}
+
+// A visit waits only if there's nobody to send.
+spec fn Sealed.is_fully_staffed(self, group: Group) -> Bool {
+  every key: (YearMonth, Text) {
+    if @visits.row(key) is some(visit) and visit.visitor_id is none {
+      every chef in group.chefs {
+        @rules_out(chef, visit)
+          or group.conflicts.has((chef, key.1))
+          or group.conflicts.has((key.1, chef))
+          or group.audits.has(Audit { month: key.0, visitor_id: key.1, kitchen_id: chef })
+      }
+    }
+  }
+}
+
+// The same, from the saved rows.
+pub spec fn is_fully_staffed(db: State) -> Bool {
+  (_, latest) = db.rounds.entries().last() else return true
+  every key: (YearMonth, Text) {
+    if db.sealed.visits.row(key) is some(visit) and visit.visitor_id is none {
+      every entry in latest.entries {
+        db.sealed.rules_out(entry.kitchen_id, visit)
+          or db.conflicts.row((entry.kitchen_id, key.1)) is not none
+          or db.conflicts.row((key.1, entry.kitchen_id)) is not none
+          or db.reports.row((key.0, entry.kitchen_id))?.visitor_id == some(key.1)
+      }
+    }
+  }
+}
+
+// It's the chef's own kitchen, they're excused or off its shortlist, or its chef has held a visit
+// to theirs.
+spec fn Sealed.rules_out(self, chef: Text, visit: Visit) -> Bool {
+  chef == visit.kitchen_id
+    or visit.excused.has(chef)
+    or (visit.shortlist is some(chefs) and not chefs.has(chef))
+    or any key: (YearMonth, Text) {
+      key.1 == chef and @visits.row(key) is some(other) and other.was_held_by(visit.kitchen_id)
+    }
 }
 
 spec fn Sealed.has_no_swaps(self, group: Group) -> Bool {

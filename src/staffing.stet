@@ -18,9 +18,13 @@ pub fn settle(edit db: State, edit tx: Tx, today: Date) {
     }
   }
 
-  claim if (old db).sealed.is_filed() { db.sealed.still_spares(old db.sealed) }
+  claim if (old db).sealed.is_filed() {
+    db.sealed.is_filed() and db.sealed.still_spares(old db.sealed)
+  }
+
   claim if (old db).sealed.is_filed() { db.sealed.follows_shortlists(old db.sealed) }
   claim if (old db).sealed.is_filed() { new_visitors_are_unopposed(db, old db) }
+  claim if (old db).sealed.is_filed() { sealed.is_fully_staffed(db) }
 
   for chef_id in db.sealed.settle(group_of(db), today) { notices.tell_visitor(edit tx, chef_id) }
 }
@@ -33,6 +37,10 @@ pub fn settle_after_draw(edit db: State, edit tx: Tx, today: Date) {
     is_settled(db, old db, today)
   }
 
+  claim if (old db).sealed.is_filed() { new_visitors_are_unopposed(db, old db) }
+  claim if (old db).sealed.is_filed() { sealed.has_renewed_shortlists(db, old db.sealed) }
+  claim if (old db).sealed.is_filed() { sealed.is_fully_staffed(db) }
+
   // This comes first, since a visit that's released no longer says whose it was.
   sealed.renew_shortlists(edit db)
   db.sealed.release_overdue(today)
@@ -43,17 +51,11 @@ pub fn settle_after_draw(edit db: State, edit tx: Tx, today: Date) {
 
 // The visits are fair, and each visitor in `was` who may still go, and isn't late, has kept theirs.
 pub spec fn is_settled(db: State, was: State, today: Date) -> Bool {
-  sealed.are_fair(db)
-    and visitors_are_on_call(db)
-    and new_visitors_are_unopposed(db, was)
-    and sealed.has_renewed_shortlists(db, was.sealed)
-    and every key: (YearMonth, Text) {
-      if was.sealed.visit(key) is some(visit)
-          and may_still_go(db, visit)
-          and visit.due_on >= today {
-        is_kept(db, was, key)
-      }
+  sealed.are_fair(db) and visitors_are_on_call(db) and every key: (YearMonth, Text) {
+    if was.sealed.visit(key) is some(visit) and may_still_go(db, visit) and visit.due_on >= today {
+      is_kept(db, was, key)
     }
+  }
 }
 
 spec fn visitors_are_on_call(db: State) -> Bool {
@@ -63,7 +65,7 @@ spec fn visitors_are_on_call(db: State) -> Bool {
 }
 
 // If a kitchen has declared a conflict with its visitor, they already held the visit in `was`.
-spec fn new_visitors_are_unopposed(db: State, was: State) -> Bool {
+pub spec fn new_visitors_are_unopposed(db: State, was: State) -> Bool {
   every key: (YearMonth, Text) {
     if db.sealed.visit(key)?.visitor_id is some(chef)
         and db.conflicts.row((key.1, chef)) is not none {

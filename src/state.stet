@@ -333,6 +333,11 @@ pub State is saved_state.Stored {
       proved require if sealed.are_fair(before) { only_shortlisted }
       proved require if sealed.are_fair(before) { only_visitors_log }
       proved require if sealed.are_fair(before) { are_impartial }
+
+      // No change leaves a visit waiting that somebody may make.
+      proved require if sealed.are_fair(before) and sealed.is_fully_staffed(before) {
+        sealed.is_fully_staffed(after)
+      }
     }
   }
 
@@ -345,3 +350,5 @@ pub State is saved_state.Stored {
 }
 
 pub proof fn new_state_is_fair() { claim sealed.are_fair(State {}) }
+
+pub proof fn new_state_is_staffed() { claim sealed.is_fully_staffed(State {}) }

@@ -2,10 +2,11 @@ import tasks
 import server/scenarios
 import ./account { signed_in }
 import ./cast {
-  Pair, april, bystander, chef, chefs, days_later, march, pairs, rig_draw, rig_visits, run_draw,
-  visits_in, withdraw_from,
+  Pair, april, bystander, chef, chefs, day, days_later, inspection, march, pairs, rig_draw,
+  rig_visits, run_draw, visits_in, withdraw_from,
 }
 import ./conflicts
+import ./logbook { Inspection }
 import ./main { play }
 import ./people
 
@@ -133,6 +134,30 @@ test "a visit that nobody can make waits, and goes to a new kitchen once that's 
     group = days_later(31, group)
     run_draw(april)
     expect names(pairs(group).filter(it => it.month == march)) == ["Di to {host.name}"]
+  })
+}
+
+test "a visit that waits on a swap gets its visitor as soon as the other is logged" {
+  play(() => {
+    var group = days_later(19, chefs(3))
+    rig_visits(march, group, [("Ann", "Bo")])
+    group[0].client.send(Server.conflicts.declare(group[2].id, :other, ""))
+    group = days_later(12, group)
+    rig_draw(april, group, ["Ann"])
+    expect names(pairs(group)) == ["Ann to Bo"]
+
+    (today, bo_id) = (day("2027-04-01"), copy group[1].id)
+    group[0].client.send(
+      each(
+        Server.logbook.log_inspection(march, bo_id, Inspection {
+          ..inspection([]),
+          visited_on: today,
+        }),
+        Server.logbook.log_no_entry(march, bo_id, today, "Shut"),
+      )
+    )
+
+    expect visits_in(april, group) == ["Bo to Ann"]
   })
 }
 
