@@ -346,6 +346,7 @@ pub State is saved_state.Stored {
   fn invariants(before: State, after: State, edit checks: saved_state.Checks) {
     starts_fair = before.rounds.size() > 0 or sealed.all_are_fair(after)
     checks.guard_rule("the saved visits are fair", starts_fair)
+    proved require if before.rounds.entries().is_empty() and starts_fair { sealed.are_fair(after) }
   }
 }
 
