@@ -27,7 +27,6 @@ view RecordScreen(month: YearMonth) at "/rounds/{month}" in Shell {
       <div><dt>"Seal, published at the draw"</dt><dd><code>{@round.seal}</code></dd></div>
     </dl>
   </div>
-  if @record.changes is some(changes) { <GroupChanges changes={changes}/> }
   if @record.opened is some(opened) {
     <Results month={month} seal={@round.seal} opened={opened}/>
   } else {
@@ -41,6 +40,7 @@ view RecordScreen(month: YearMonth) at "/rounds/{month}" in Shell {
       <Names names={@record.kitchens}/>
     </section>
   }
+  if @record.changes is some(changes) { <GroupChanges changes={changes}/> }
 }
 
 view GroupChanges(changes: Changes) {
