@@ -62,17 +62,19 @@ test "nor does a second account, whether it joined before the draw or after" {
   })
 }
 
-test "a drawn coordinator can't steer their own visit to a new account by shedding every chef" {
+test "a drawn coordinator can't steer their own visit to a new account by ruling out every chef" {
   play(() => {
     group = chefs(3)
     run_draw(march)
-    host = copy pairs(group)[0].host
+    pair = copy pairs(group)[0]
+    host = pair.host
     signed_in("admin").send(Server.people.set_role(host.id, :coordinator))
     puppet = chef("Puppet")
     for other in group.filter(it => it.id != host.id) {
       signed_in(host.name).send(Server.conflicts.declare(other.id, :other, ""))
     }
 
+    withdraw_from(pair)
     expect puppet.client.send(Server.visits.mine()).is_empty()
   })
 }

@@ -128,7 +128,7 @@ fn call_everything(group: [Chef]) -> List<Text> {
   heard
 }
 
-// Ann sheds every possible visitor and has them back, and then logs or drops each of her visits.
+// Ann declares every conflict and takes each back, and then logs or drops each of her visits.
 fn snoop(group: [Chef], withdraws: Bool) -> List<Text> {
   ann = group[0].client
   var heard = call_everything(group)
