@@ -1,11 +1,7 @@
 # Notes
 
 ## Open questions
-1. **Can a kitchen have several members?** The brief speaks of kitchens, members and chefs as one. So each member runs one kitchen, and each kitchen has one member, who is also its visiting chef. A kitchen can't pass to a new chef, who has to register it under another name, with no history.
-2. **Does a kitchen's conflict stop its late visitor from being asked again?** It does here. Lateness takes the visit at a draw, and if nobody else can go, the same chef is usually given it afresh. That would be giving a visit across a conflict, so the visit waits instead. The alternative is to let that chef keep it.
-3. **What if a visit is never made?** The brief seals a draw "until the visit is logged", so a visit never lapses, and its round stays sealed for as long as it takes. A kitchen that has a conflict with every other can hold a round open in that way. The coordinator is warned of such a kitchen. They aren't warned of one whose chef has audited its only possible visitor in the same round, since that would tell them that it's drawn. The alternative is for a visit to lapse after some months.
-4. **Should the seal cover whose lots they were?** It covers the seed and the numbers of lots, in order. So if someone with the server's data swapped two kitchens' places, the replay would still pass. A round also shows each kitchen's present name, and not its name at the draw. The alternative is to save and seal the names.
-5. **Should a replacement wait for a fixed hour?** A visitor is replaced within the call that declares a conflict, so that call is a little slower for a drawn kitchen. The alternative is to replace visitors once a day, which would hide most of that, but delay them.
+1. **Does a kitchen's conflict stop its late visitor from being asked again?** It does here. Lateness takes the visit at a draw, and if nobody else can go, the same chef is usually given it afresh. That would be giving a visit across a conflict, so the visit waits instead. The alternative is to let that chef keep it.
 
 ## Rules that must always hold
 
@@ -38,11 +34,14 @@
 - A finding is never removed or reworded, and nobody signs off a fix in their own kitchen.
 
 ## Other rules that a member would notice
+- Each member runs one kitchen, and each kitchen has one member, who is also its visiting chef.
 - A draw needs three kitchens, and can only be made in its own month. A month that's missed is skipped.
 - A visitor has 21 days. A late one can still log the visit until the next draw, which passes it to another chef.
 - A visit goes to a chef with the fewest visits to make, and chance decides between equals.
 - While a kitchen waits for its visit, its chef isn't sent to anyone who has held that visit, even if they've since lost it.
-- A visit that nobody may make waits until somebody can. Those who withdrew from it are asked again at the next draw.
+- A visitor who withdraws, or declares a conflict with the kitchen, is replaced at once.
+- A visit that nobody may make waits, and gets a visitor as soon as somebody may go. Those who withdrew from it are asked again at the next draw.
+- A visit never lapses, so its round stays sealed for as long as it takes. Coordinators are warned of a kitchen that has a conflict with every other.
 - A kitchen that's still waiting for a visit can be drawn again, since leaving it out would tell it so.
 - Visits go only to chefs whose kitchens were in the latest drum. So a new member makes none until they've been in a draw.
 - A disabled member's assignments go to others at the next draw. Until then one that's passed on may still fall to them, with no mail, since otherwise disabling could steer it. A visit to their kitchen stands.

@@ -2,7 +2,7 @@
 
 A web app for caterers who audit one another's kitchens. Each month a sealed lottery draws one kitchen in three for an unannounced visit, and sends each a chef from another kitchen. The coordinator chooses only when to press the button, and isn't told who came out.
 
-A kitchen holds one lot, one more for each whole month unvisited, and 1, 2 or 4 for each minor, major or critical finding that's unfixed. Members see their own odds worked out step by step. A seal is published at each draw, and when the last visit is logged, every member's browser replays the draw against it. NOTES.md has the rules, and the open questions.
+A kitchen holds one lot, one more for each whole month unvisited, and 1, 2 or 4 for each minor, major or critical finding that's unfixed. Members see their own odds worked out step by step. A seal is published at each draw, and when the last visit is logged, every member's browser replays the draw against it. NOTES.md has the rules.
 
 ## Starting it
 
@@ -20,8 +20,8 @@ The proofs take Stet's store and sign-in on trust, and cover the server's export
 - **A draw saves just what its seed pulls.** The drum holds each kitchen that hasn't left, once, with those lots. The visits are to the kitchens pulled and no others: one in three, rounded up, and none twice. The seal is of that seed and those lots. That the seed is random, and that the pulls follow the odds, is only tested.
 - **Nobody is to visit, or logs a visit to,** their own kitchen, one that they've declared a conflict with, or someone who is to visit them or has done so in that round. Nobody is given a visit across a conflict, whichever of the two declared it. A saved report records whether the kitchen's conflict with its visitor stood when it was logged. A visit never forgets who has held it, and the pairing doesn't send that kitchen's chef to any of them.
 - **A visitor loses a visit only** by their own act, by their own conflict with that kitchen, by being late at a draw, or by not being in the latest drum. A conflict that the kitchen declares never takes it. A withdrawal takes that visit from the one who withdrew, leaves its kitchen drawn, and takes no other visit from a visitor who may still go.
-- **A visit waits only while nobody may make it.** No change leaves one waiting unless each chef in the latest drum runs that kitchen, has a conflict with it, is excused, is barred by the limits on a left-out visitor's visit, or would be visiting their own visitor, past or present. The proof takes that to be so of any data that an earlier release saved.
-- **When a draw leaves a visitor out, their visit goes only to a chef from that visit's own round,** and not to the coordinator who disabled them, however often it's passed on. Both limits end at the following draw.
+- **A visit waits only while nobody may make it.** No change leaves one waiting unless each chef in the latest drum runs that kitchen, has a conflict with it, is excused, is barred by the limits on a left-out visitor's visit, or would be visiting their own visitor, past or present. That chefs are excused only for withdrawing or being late is only tested, and the proof takes the data that an earlier release saved to have no such visit.
+- **When a draw leaves a visitor out, their visit goes only to a chef from that visit's own round,** and not to the coordinator who disabled them, however often it's passed on. Both limits end at the following draw. The second doesn't cover a member who was disabled under an earlier release, which didn't save by whom.
 - **Between draws, accounts have no bearing on visits.** A visit only goes to a chef from the latest drum, and inviting, registering, disabling or enabling changes none.
 - **Whatever anyone calls,** a round is drawn once, by a coordinator, and never changed. Only a draw adds a visit, and only its visitor's report ends one. A report is never changed. Nobody changes another's conflicts or kitchen details, and a conflict is counted each time that it's taken back. A fix is reviewed only by its finder or a coordinator, never for their own kitchen or a conflict, and a sign-off is final.
 - **A report saves what its visitor entered:** the day, the summary, each grade and each finding's note. Its readers are sent those as they were saved.
@@ -34,7 +34,7 @@ The rules about saved data are also checked at every save, and tests try to brea
 A change is refused if a member would rename someone else, or if a round would be dated more than a day ahead. Neither depends on a sealed visit.
 
 ## What's only tested
-- The rest of what a drawn kitchen could notice. Two servers play the same months, and only one draws a certain member. She calls every route, sheds her possible visitors, and must get the same replies, headers and number of mails from both. That's tried while she has a visit to make and while she hasn't, in a half-logged round, and with an earlier round still open. A visit that she gives up until after the next draw must come back to her on both. Her open page must hear nothing when a secret visit changes hands. How long a reply takes isn't compared.
+- The rest of what a drawn kitchen could notice. Two servers play the same months, and only one draws a certain member. She calls every route, declares and takes back every conflict, and must get the same replies, headers and number of mails from both. That's tried while she has a visit to make and while she hasn't, in a half-logged round, and with an earlier round still open. A visit that she gives up until after the next draw must come back to her on both. Her open page must hear nothing when a secret visit changes hands. How long a reply takes isn't compared.
 - That every route keeps two circles of members apart, by Stet's access test.
 - That nothing that members repeat goes on sending mail or adding to a visit's record.
 - The odds, against a sum over every order of pulls and against 4,000 draws.
@@ -44,16 +44,18 @@ A change is refused if a member would rename someone else, or if a round would b
 - Every screen, the mail, and what happens on lost replies, stale screens, races, crashes and restarts.
 
 ## What it can't hide or prevent
-- Whoever can read the server's disk can read the sealed visits, and whoever controls its code could pick a seed. The seal shows only that the seed and the numbers of lots weren't changed after the draw, and not whose lots they were. So have someone outside the group host it.
-- **One coordinator decides who is in the group at each draw,** and the app can't tell that two addresses are one person. Each round shows which kitchens came in and which were left out, so members should check that. A coordinator can still:
+- Whoever can read the server's disk can read the sealed visits, and whoever controls its code could pick a seed. The seal shows only that the seed and the numbers of lots weren't changed after the draw, and not whose lots they were: two kitchens swapped in the data would still pass the replay. So have someone outside the group host it.
+- **One coordinator decides who is in the group at each draw,** and the app can't tell that two addresses are one person. Each round shows which kitchens came in and which were left out, by their present names, so members should check that. A coordinator can still:
   - keep a kitchen from being drawn, by disabling it for that moment, or stop a visitor from logging a visit, by disabling them;
   - put spare accounts in the drum, which get that round's visits as any chef does, and can inherit them from visitors who are later left out;
   - have those accounts take an earlier round's visit that's waiting, or whose visitor is still in the group and is late or gives it up. So if they leave everyone else out of two draws running, they get every visit that's still sealed;
   - get a left-out visitor's visit themselves, if they were in its round and another coordinator's account did the disabling.
 - A visitor knows their own assignments, and nobody is sent to their own visitor. In a very small group, or one with many conflicts, that can hint at who was drawn or even settle it, and members who compare notes can learn more.
-- **A kitchen can still use conflicts to narrow who is sent to it,** by declaring them before a draw, or before its visit is passed on. It can't shed a visitor that it already has. Members see how many conflicts each kitchen has declared.
-- A member who times their own calls can get a hint of whether they were drawn. Measured on the server's own machine, a drawn kitchen's changes to its conflicts were slower than an undrawn one's three times in four.
-- A kitchen that declares a conflict with everyone can guess that it was drawn when the round never finishes.
+- **A kitchen can still use conflicts to narrow who is sent to it,** by declaring them before a draw, or before its visit is passed on. No conflict sheds a visitor that it already has. Members see how many conflicts each kitchen has declared.
+- A visit is passed on within the call that frees it, so a member who times their own calls may get a hint of whether they were drawn. It may fall to a member who has been disabled since the draw, and then stays with them until the next one.
+- A kitchen that's told that its fix needs another coordinator can work out that those who might have reviewed it have declared a conflict with it, though not why.
+- **A visit never lapses,** so one that nobody may make keeps its round sealed. A kitchen that declares a conflict with everyone can then guess that it was drawn. Coordinators are warned of such a kitchen, but not of one whose chef has audited its only possible visitor in that round, since that would tell them that it's drawn.
+- A kitchen has one member, and can't pass to a new chef, who has to register it under another name, with no history.
 
 ## Finding your way
 - src/state.stet has the saved data and lists its rules, src/access.stet says who may do what, src/sealed.stet keeps the secrets, and src/secrecy.stet proves that no reply tells them.
