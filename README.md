@@ -28,7 +28,7 @@ The proofs take Stet's store and sign-in on trust, and cover the server's export
 - **A member's assignments are their own,** and a seed isn't given out while its round has a sealed visit.
 - **A report is opened by, and listed for, just its kitchen, its visitor and the coordinators.** The lists of findings to fix, to sign off and in need of another coordinator have only findings from those reports. The reason for a conflict is opened only by its declarer. What a visitor's sheet and a finished round show of earlier findings is only tested.
 
-The rules about saved data are also checked at every save, and tests try to break each one. It's proved that no change fails the checks on visits, since such a refusal could give one away. That rests on the saved visits being fair to begin with: no swap, and no visitor who has declared a conflict with the kitchen. A new release refuses to start otherwise. Its check is proved, and the refusal is tested.
+The rules about saved data are also checked at every save, and tests try to break each one. It's proved that no change fails the checks on visits, since such a refusal could give one away. That rests on the saved visits being fair to begin with: no swap, and no visitor who has declared a conflict with the kitchen. A new release refuses to start otherwise. Its check is proved, and test/unfair_start.stet tries the refusal on the built server.
 
 ## What's only checked at every save
 A change is refused if a member would rename someone else, or if a round would be dated more than a day ahead. Neither depends on a sealed visit.

@@ -1,10 +1,7 @@
 // These break each rule about sealed visits on purpose, which no mutation can do.
 import server/private_rows { Private }
-import server/rules as callers
 import server/saved_state
-import server/scenarios { anonymous, checkpoint, start, stored_rows, wait }
 import ./cast { april, day, march }
-import ./main
 import ./roles { Role }
 import ./standing
 import ./state {
@@ -307,67 +304,4 @@ test "a visitor can't log an audit of a kitchen that they've declared a conflict
   })
 
   expect with_conflict == "every audit is impartial"
-}
-
-// ## Starting on another release's data
-
-// What a release with no rules might save.
-type Unruly {
-  conflicts: store.Table<(Text, Text), Private<Reason>> = store.Table(),
-  rounds: store.Table<YearMonth, Round> = store.Table(),
-  sealed: Sealed = Sealed.empty(),
-}
-
-Unruly is store.Tables
-
-Unruly is saved_state.Stored {
-  fn rules(_before: Unruly, _after: Unruly, edit _tx: saved_state.Tx) {}
-}
-
-type Flaw = opposed_visitor | swap | conflicted_visitor | misfiled
-
-fn save_with(flaw: Flaw) {
-  var db = State {}
-  db.rounds.insert(march, round_of(["ann", "bo", "cy"]))
-  send(edit db, "ann", "bo")
-  match flaw {
-    :opposed_visitor => declare(edit db, "bo", "ann")
-    :swap => send(edit db, "bo", "ann")
-    :conflicted_visitor => declare(edit db, "ann", "bo")
-    :misfiled => _ = db.sealed.visits.update((march, "bo"), visit => { visit.kitchen_id = "cy" })
-  }
-
-  earlier = saved_state.Database<Unruly>.new()
-  with saved_state.Store = earlier.open() {
-    earlier.change(callers.no_caller(), (saved, _) => {
-      for (key, row) in db.conflicts.all().to_list() { saved.conflicts.put(key, row) }
-      for (key, row) in db.rounds.all().to_list() { saved.rounds.put(key, row) }
-      for (key, row) in db.sealed.visits.all().to_list() { saved.sealed.visits.put(key, row) }
-    })
-
-    earlier.close()
-  }
-}
-
-fn either_release() -> u8 {
-  flaw = Flaw.from_name(Env.get("FLAW") else "") else return main.main()
-  save_with(flaw) catch _ { return 1 }
-  0
-}
-
-test "a new release starts on a kitchen's conflict with its visitor, but not on unfair visits"
-    with scenarios {
-  flaw = Flaw.all[each(0..Flaw.all.size)]
-  scenarios.run(either_release, autostart: false, () => {
-    start(["FLAW={flaw.name}"])
-    wait(5s)
-    since = checkpoint()
-    start(["FLAW="])
-    wait(5s)
-    if flaw is :opposed_visitor {
-      expect anonymous().get("/healthz").status() == 200 and stored_rows("sealed.visits").size == 1
-    } else {
-      expect since.exit_codes() == [2] and since.was_logged("the saved visits are fair")
-    }
-  })
 }
