@@ -68,5 +68,6 @@ fn open_round(
 
   db.rounds.insert(month, round)
   db.sealed.add_round(month, secrets, drawn, round.drawn_on)
+  prove if sealed.are_fair(old db) { sealed.are_fair(db) }
   staffing.settle_after_draw(edit db, edit tx, round.drawn_on)
 }

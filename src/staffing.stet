@@ -38,7 +38,7 @@ pub fn settle_after_draw(edit db: State, edit tx: Tx, today: Date) {
   }
 
   claim if (old db).sealed.is_filed() { new_visitors_are_unopposed(db, old db) }
-  claim if (old db).sealed.is_filed() { sealed.has_renewed_shortlists(db, old db.sealed) }
+  claim if sealed.are_fair(old db) { sealed.has_renewed_shortlists(db, old db.sealed) }
   claim if (old db).sealed.is_filed() { sealed.is_fully_staffed(db) }
 
   // This comes first, since a visit that's released no longer says whose it was.
