@@ -1,5 +1,8 @@
 // Saves visits as a release with no rules might, and starts the built server on them. It's a script
 // because the store only tests another build's rows, and a scene has just one build.
+//
+// Don't `stet accept` this file, though check suggests it and a release doesn't need it. That would
+// mark these tables with a layout that the server doesn't know, so it would refuse them all.
 import exec
 import time { YearMonth }
 import server/private_rows { Private }
