@@ -13,11 +13,12 @@ pub table Question | title: Str             | prompt: Str {
   transport        | "Transport"            | "Are vans and boxes clean, and do they hold food at a safe temperature?"
 }
 
-// `lots` is what a finding adds to its kitchen's lots in each draw, until it's fixed.
-pub table Severity | label: Str | lots: Size | meaning: Str {
-  minor            | "Minor"    | 1          | "poor practice, with no food at risk"
-  major            | "Major"    | 2          | "could make food unsafe"
-  critical         | "Critical" | 4          | "food is unsafe now"
+// `lots` is what a finding adds to its kitchen's lots in each draw, until it's fixed. It's due
+// `days_to_fix` after the day that its visit is logged.
+pub table Severity | label: Str | lots: Size | days_to_fix: Size | meaning: Str {
+  minor            | "Minor"    | 1          | 28                | "poor practice, with no food at risk"
+  major            | "Major"    | 2          | 14                | "could make food unsafe"
+  critical         | "Critical" | 4          | 2                 | "food is unsafe now"
 }
 
 pub table Grade  | label: Str | severity: Severity? {

@@ -178,6 +178,7 @@ footer output { flex: 1 1 16rem; color: var(--muted-foreground) }
 .finding { display: grid; gap: .5rem }
 .finding h3 { margin-inline-end: auto }
 .finding > header { display: flex; align-items: center; gap: .6rem }
+.deadline { font-weight: 600 }
 .cost { font: 700 1rem var(--font-typed); white-space: nowrap }
 blockquote { margin: 0; padding-inline-start: .8rem; border-inline-start: 3px solid var(--border); color: inherit }
 blockquote p { white-space: pre-line }

@@ -2,10 +2,11 @@
 // back.
 import calls { Seen }
 import time { Date, YearMonth }
-import server/backend { Request, Tx, User }
+import server/backend { Now, Request, ServerZone, Tx, User }
 import server/members { Member }
 import ../share/checklist { Question, Severity }
 import ./access
+import ./calendar
 import ./standing { Finding }
 import ./state { Explanation, Fix, Review, State, database }
 
@@ -27,11 +28,13 @@ pub data FindingCard {
   note: Text,
   found_by: Text,
   found_on: Date,
+  due_on: Date?,
+  is_overdue: Bool,
   may_report_fix: Bool,
   may_review: Bool,
 }
 
-pub fn card(db: State, user: User, finding: Finding) -> FindingCard {
+pub fn card(db: State, user: User, finding: Finding, today: Date) -> FindingCard {
   case = case_of(db, finding)
   FindingCard {
     kitchen: db.kitchen_name(finding.kitchen_id),
@@ -39,6 +42,8 @@ pub fn card(db: State, user: User, finding: Finding) -> FindingCard {
     note: finding.note,
     found_by: db.member_name(finding.visitor_id),
     found_on: finding.found_on,
+    due_on: finding.due_on,
+    is_overdue: finding.is_overdue(today),
     may_report_fix: access.may_report_fix(user, finding)
       and case.progress is :unfixed | :sent_back(_, _, _),
     may_review: access.review_refusal(db, user, finding) is none and case.progress is :reported(_),
@@ -67,12 +72,14 @@ fn case_of(db: State, finding: Finding) -> Case {
 // `own` has the unfixed findings in the user's kitchen.
 pub data ToDo { own: List<FindingCard>, to_review: List<FindingCard> }
 
-export query to_do(user: User, db: State) -> ToDo {
+export query to_do(user: User, zone: ServerZone, now: Now, db: State) -> ToDo {
   claim succeeds and every shown in result.own + result.to_review {
     access.is_reader(db, user, shown.case.id.month, shown.case.id.kitchen_id)
   }
 
-  cards = access.findings(db, user).filter(it => not it.is_fixed()).map(it => card(db, user, it))
+  today = calendar.today(zone, now)
+  cards =
+    access.findings(db, user).filter(it => not it.is_fixed()).map(it => card(db, user, it, today))
   ToDo {
     own: cards.filter(it => it.case.id.kitchen_id == user.id),
     to_review: cards.filter(it => it.may_review),
@@ -81,26 +88,33 @@ export query to_do(user: User, db: State) -> ToDo {
 
 // The reported fixes that nobody may review. It needs the accounts, which a query that takes `db`
 // can't read.
-export query stuck(user: User, request: Request) -> List<FindingCard> {
+export query stuck(user: User, zone: ServerZone, now: Now, request: Request) -> List<FindingCard> {
   accounts = database.members().list().items
-  database.read(request, db => stuck_among(user, db, accounts))
+  database.read(request, db => stuck_among(user, db, accounts, calendar.today(zone, now)))
 }
 
-pub fn stuck_among(user: User, db: State, accounts: [Member]) -> List<FindingCard> {
+pub fn stuck_among(user: User, db: State, accounts: [Member], today: Date) -> List<FindingCard> {
   claim succeeds and every shown in result {
     access.is_reader(db, user, shown.case.id.month, shown.case.id.kitchen_id)
   }
 
   access.findings(db, user)
     .filter(it => access.is_told_if_stuck(user, it) and is_stuck(db, accounts, it))
-    .map(it => card(db, user, it))
+    .map(it => card(db, user, it, today))
 }
 
 fn is_stuck(db: State, accounts: [Member], finding: Finding) -> Bool {
   finding.fix is some(fix) and fix.review is none and not access.has_reviewer(db, accounts, finding)
 }
 
-export mutation report_fix(user: User, edit db: State, id: FindingId, note: Explanation) {
+export mutation report_fix(
+  user: User,
+  zone: ServerZone,
+  edit db: State,
+  edit tx: Tx,
+  id: FindingId,
+  note: Explanation,
+) {
   finding = access.finding(db, user, id.month, id.kitchen_id, id.question)
   if not access.may_report_fix(user, finding) {
     fail calls.forbidden("Only the kitchen itself can report a fix.")
@@ -111,7 +125,8 @@ export mutation report_fix(user: User, edit db: State, id: FindingId, note: Expl
     fail calls.invalid("You've already reported that fix. It's waiting to be signed off.")
   }
 
-  db.fixes.put((id.month, id.kitchen_id, id.question.name), Fix { note })
+  reported_on = calendar.today(zone, tx.now)
+  db.fixes.put((id.month, id.kitchen_id, id.question.name), Fix { note, reported_on })
 }
 
 export mutation sign_off(user: User, edit db: State, edit tx: Tx, seen: Seen<Case>) {

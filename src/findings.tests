@@ -2,10 +2,12 @@ import tasks
 import test_tabs { css }
 import server/scenarios { TestClient, becomes_true, wait }
 import ./account { signed_in }
-import ./cast { Chef, Pair, bystander, chefs, inspect, march, pairs, rig_visits, run_draw }
+import ./cast {
+  Chef, Pair, Story, bystander, chefs, day, inspect, march, pairs, rig_visits, run_draw,
+}
 import ./conflicts
 import ./logbook
-import ./main { play }
+import ./main { play, play_in }
 import ./odds
 import ./people { id_of }
 
@@ -297,5 +299,79 @@ test "only a fix that's waiting for a review needs another coordinator" {
     for told in [copy host, admin] {
       expect told.send(Server.findings.stuck()).map(it => it.case.id.question) == [:transport]
     }
+  })
+}
+
+// ## Deadlines
+
+test "a report lists the most severe first, each due from the day that it was logged"
+    with test_tabs {
+  play(() => {
+    var story = Story.with_three_findings()
+    story.go_to("2027-03-12")
+    tab = story.bo.client.open_tab("/findings/2027-03/{story.bo.id}")
+    expect tab.texts(css(".finding .badge")) == ["Critical", "Major", "Minor"]
+    expect tab.texts(css(".deadline"))
+      == ["Due Mar 12, 2027", "Due Mar 24, 2027", "Due Apr 7, 2027"]
+    tab.close()
+
+    story.go_to("2027-03-13")
+    story.report_fix(:cooking)
+    story.sign_off(:cooking)
+    expect story.bo.client.open_tab("/findings/2027-03/{story.bo.id}").texts(css(".deadline"))
+      == ["Overdue: was due Mar 12, 2027", "Due Mar 24, 2027"]
+  })
+}
+
+test "only a fix that was reported in time holds off a deadline, and only while it waits" {
+  play(() => {
+    var story = Story.with_three_findings()
+    story.go_to("2027-03-12")
+    story.report_fix(:pests)
+    story.go_to("2027-03-25")
+    story.report_fix(:dates)
+    story.go_to("2027-03-26")
+    expect story.overdue() == [:major]
+
+    story.go_to("2027-03-27")
+    story.send_back(:pests)
+    expect story.overdue() == [:major, :critical]
+    story.go_to("2027-03-28")
+    story.report_fix(:pests)
+    expect story.overdue() == [:major, :critical]
+
+    story.go_to("2027-03-29")
+    for question in [Question.pests, :dates] { story.sign_off(question) }
+    expect story.overdue().is_empty()
+  })
+}
+
+test "a fix that's sent back early leaves the kitchen the rest of its time" {
+  play(() => {
+    var story = Story.with_three_findings()
+    story.report_fix(:pests)
+    story.send_back(:pests)
+    story.go_to("2027-03-12")
+    expect story.overdue().is_empty()
+    tries_again = each(true, false)
+    if tries_again { story.report_fix(:pests) }
+    story.go_to("2027-03-13")
+    expect story.overdue() == if tries_again { [] } else { [:critical] }
+  })
+}
+
+test "a deadline goes by the group's days" {
+  // A scene starts at 09:00 UTC, which is 22:00 here.
+  play_in("NZDT-13", () => {
+    story = Story()
+    wait(3h)
+    inspect(pairs(story.group())[0], [(:pests, :critical), (:staff, :critical)])
+    expect story.bo.client.send(Server.findings.to_do()).own[0].due_on == day("2027-03-04")
+    wait(70h)
+    story.report_fix(:pests)
+    expect story.overdue().is_empty()
+    wait(2h)
+    story.report_fix(:staff)
+    expect story.overdue() == [:critical]
   })
 }

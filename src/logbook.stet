@@ -2,7 +2,7 @@
 import calls
 import fields
 import time { Date, YearMonth }
-import server/backend { ServerZone, Tx, User }
+import server/backend { Now, ServerZone, Tx, User }
 import ./access
 import ./calendar
 import ./findings
@@ -102,6 +102,7 @@ fn log(user: User, edit db: State, edit tx: Tx, entry: LogEntry, today: Date) {
     summary,
     handovers: visit.handovers,
     was_opposed: db.conflicts.has((kitchen_id, user.id)),
+    logged_on: today,
   }
 
   db.reports.insert((month, kitchen_id), report)
@@ -116,10 +117,17 @@ pub data ReportSheet {
   outcome: Outcome,
   summary: Text,
   was_opposed: Bool,
-  findings: List<FindingCard>,
+  findings: List<FindingCard>,  // the most severe first
 }
 
-export query report(user: User, db: State, month: YearMonth, kitchen_id: Text) -> ReportSheet {
+export query report(
+  user: User,
+  zone: ServerZone,
+  now: Now,
+  db: State,
+  month: YearMonth,
+  kitchen_id: Text,
+) -> ReportSheet {
   claim succeeds == access.is_reader(db, user, month, kitchen_id)
   claim if succeeds and db.reports.row((month, kitchen_id)) is some(logged) {
     result.visited_on == logged.visited_on
@@ -129,6 +137,7 @@ export query report(user: User, db: State, month: YearMonth, kitchen_id: Text) -
   }
 
   saved = access.report(db, user, month, kitchen_id)
+  today = calendar.today(zone, now)
   ReportSheet {
     kitchen: db.kitchen_name(kitchen_id),
     visitor: db.member_name(saved.visitor_id),
@@ -137,7 +146,8 @@ export query report(user: User, db: State, month: YearMonth, kitchen_id: Text) -
     summary: saved.summary,
     was_opposed: saved.was_opposed,
     findings: standing.findings_in(db, month, kitchen_id, saved)
-      .map(it => findings.card(db, user, it)),
+      .sorted_by(it => -Int(it.severity))
+      .map(it => findings.card(db, user, it, today)),
   }
 }
 

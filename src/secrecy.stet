@@ -34,7 +34,7 @@ pub type Query =
   | kitchen
   | odds
   | findings
-  | stuck_fixes(accounts: List<Member>)
+  | stuck_fixes(accounts: List<Member>, today: Date)
   | reports
   | report(month: YearMonth, kitchen_id: Text)
 
@@ -57,10 +57,11 @@ pub fn no_query_tells(
     :directory => agree(db, twin, it => directory.list(user, it))
     :kitchen => agree(db, twin, it => kitchens.mine(user, it))
     :odds => agree(db, twin, it => odds.mine(user, zone, now, it))
-    :findings => agree(db, twin, it => findings.to_do(user, it))
-    :stuck_fixes(accounts) => agree(db, twin, it => findings.stuck_among(user, it, accounts))
+    :findings => agree(db, twin, it => findings.to_do(user, zone, now, it))
+    :stuck_fixes(accounts, today) =>
+      agree(db, twin, it => findings.stuck_among(user, it, accounts, today))
     :reports => agree(db, twin, it => logbook.reports(user, it))
-    :report(month, id) => agree(db, twin, it => logbook.report(user, it, month, id))
+    :report(month, id) => agree(db, twin, it => logbook.report(user, zone, now, it, month, id))
   }
 }
 

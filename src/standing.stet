@@ -15,10 +15,23 @@ pub data Finding {
   note: Text,
   visitor_id: Text,
   found_on: Date,
+  due_on: Date?,
   fix: Fix?,
 }
 
 pub fn Finding.is_fixed(self) -> Bool { @fix?.is_signed_off() == true }
+
+pub fn Finding.is_overdue(self, today: Date) -> Bool {
+  due_on = @due_on else return false
+  today > due_on and not @is_fixed() and not @has_fix_waiting_since(due_on)
+}
+
+// Whether a fix that was reported by this day is waiting for review. One with no date is older than
+// any that has one.
+pub fn Finding.has_fix_waiting_since(self, day: Date) -> Bool {
+  fix = @fix else return false
+  fix.review is none and (fix.reported_on else day) <= day
+}
 
 pub fn findings_in(db: State, month: YearMonth, kitchen_id: Str, report: Report) -> List<Finding> {
   claim every finding in result {
@@ -29,15 +42,19 @@ pub fn findings_in(db: State, month: YearMonth, kitchen_id: Str, report: Report)
 
   claim lots_for_unfixed(result) == lots_owed_for(db, (month, kitchen_id), report)
 
-  report.answers().filter_map(answer => Finding {
-    month,
-    kitchen_id,
-    question: answer.question,
-    severity: try answer.grade.severity,
-    note: answer.note,
-    visitor_id: report.visitor_id,
-    found_on: report.visited_on,
-    fix: db.fixes.get((month, kitchen_id, answer.question.name)),
+  report.answers().filter_map(answer => {
+    severity = try answer.grade.severity
+    Finding {
+      month,
+      kitchen_id,
+      question: answer.question,
+      severity,
+      note: answer.note,
+      visitor_id: report.visitor_id,
+      found_on: report.visited_on,
+      due_on: report.logged_on?.plus_days(severity.days_to_fix),
+      fix: db.fixes.get((month, kitchen_id, answer.question.name)),
+    }
   })
 }
 

@@ -76,6 +76,8 @@ pub data Report {
   summary: Remark,
   handovers: List<Handover>,
   was_opposed: Bool = false,  // The kitchen's conflict with its visitor stood when this was logged.
+  // Earlier releases didn't save this, so their findings have no deadline.
+  logged_on: Date? = none,
 }
 
 pub fn Report.answers(self) -> List<Answer> {
@@ -91,7 +93,11 @@ pub ReportIndexes is store.Indexes<(YearMonth, Text), Report> {
 pub type Review = signed_off(reviewer_id: Text) | sent_back(reviewer_id: Text, reason: Explanation)
 
 // What a kitchen says that it has done about a finding.
-pub data Fix { note: Explanation, review: Review? = none }
+pub data Fix {
+  note: Explanation,
+  review: Review? = none,
+  reported_on: Date? = none,  // Earlier releases didn't save this.
+}
 
 pub fn Fix.is_signed_off(self) -> Bool { @review is some(:signed_off(_)) }
 

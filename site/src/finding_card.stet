@@ -3,7 +3,7 @@ import calls
 import locale
 import widgets/toasts
 import ../../src/findings { Case, FindingCard, FindingId, Progress }
-import ./badges { SeverityBadge }
+import ./badges { Deadline, SeverityBadge }
 import ./layout { Field }
 import ./wording { lot_count }
 
@@ -31,6 +31,9 @@ view FindingView(card: FindingCard) {
     </header>
     <p>{card.note}</p>
     <p class="muted">"{card.kitchen} · found by {card.found_by} on {locale.date(card.found_on)}"</p>
+    if card.case.progress is not :signed_off(_, _) {
+      <p><Deadline due_on={card.due_on} is_overdue={card.is_overdue}/></p>
+    }
     <FixSoFar progress={card.case.progress}/>
     if card.may_report_fix { <FixForm id={@id}/> }
     if card.may_review { <ReviewButtons case={card.case}/> }
