@@ -128,6 +128,7 @@ code { overflow-wrap: anywhere }
 
 .charge { display: flex; align-items: center; gap: .6rem; max-width: 28rem }
 .charge .badge { justify-content: center; min-width: 4.2rem }
+.charge small { display: block }
 .charge b { flex: none; margin-inline-start: auto; font-family: var(--font-typed) }
 
 figure { display: grid; gap: .75rem; margin: 0; padding: 1rem; border: 1px solid var(--border); background: var(--card) }
@@ -140,6 +141,7 @@ figcaption i { width: .7rem; height: 1rem }
 figure .base { background: var(--foreground) }
 figure .month { background: repeating-linear-gradient(135deg, var(--foreground) 0 1.5px, transparent 1.5px 4.5px) }
 figure .fault { border-color: var(--primary); background: var(--primary) }
+figure .extra { border-color: var(--primary); background: repeating-linear-gradient(45deg, var(--primary) 0 2px, transparent 2px 4.5px) }
 figure .other { border-color: color-mix(in oklab, var(--foreground) 30%, transparent) }
 
 @media (width < 40rem) {

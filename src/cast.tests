@@ -13,6 +13,7 @@ import ./draw
 import ./findings { Case, FindingId }
 import ./kitchens
 import ./logbook { Inspection }
+import ./odds
 import ./people { invited }
 import ./state { Answer, KitchenDetails, Name }
 import ./visits
@@ -186,3 +187,6 @@ fn Story.finding(self, question: Question) -> FindingId {
 pub fn Story.overdue(self) -> List<Severity> {
   @bo.client.send(Server.findings.to_do()).own.filter(it => it.is_overdue).map(it => it.severity)
 }
+
+// Bo's lots for the next round.
+pub fn Story.lots(self) -> Int? { @bo.client.send(Server.odds.mine())?.next.lots }

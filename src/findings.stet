@@ -7,6 +7,7 @@ import server/members { Member }
 import ../share/checklist { Question, Severity }
 import ./access
 import ./calendar
+import ./standing
 import ./standing { Finding }
 import ./state { Explanation, Fix, Review, State, database }
 
@@ -30,12 +31,14 @@ pub data FindingCard {
   found_on: Date,
   due_on: Date?,
   is_overdue: Bool,
+  doubles_in: YearMonth?,  // the next round, if it will hold double lots there as things stand
   may_report_fix: Bool,
   may_review: Bool,
 }
 
 pub fn card(db: State, user: User, finding: Finding, today: Date) -> FindingCard {
   case = case_of(db, finding)
+  next = standing.next_round(db, today)
   FindingCard {
     kitchen: db.kitchen_name(finding.kitchen_id),
     severity: finding.severity,
@@ -44,6 +47,7 @@ pub fn card(db: State, user: User, finding: Finding, today: Date) -> FindingCard
     found_on: finding.found_on,
     due_on: finding.due_on,
     is_overdue: finding.is_overdue(today),
+    doubles_in: if finding.is_doubled(next) { next } else { none },
     may_report_fix: access.may_report_fix(user, finding)
       and case.progress is :unfixed | :sent_back(_, _, _),
     may_review: access.review_refusal(db, user, finding) is none and case.progress is :reported(_),

@@ -331,18 +331,18 @@ test "only a fix that was reported in time holds off a deadline, and only while 
     story.go_to("2027-03-25")
     story.report_fix(:dates)
     story.go_to("2027-03-26")
-    expect story.overdue() == [:major]
+    expect story.overdue() == [:major] and story.lots() == 10
 
     story.go_to("2027-03-27")
     story.send_back(:pests)
-    expect story.overdue() == [:major, :critical]
+    expect story.overdue() == [:major, :critical] and story.lots() == 14
     story.go_to("2027-03-28")
     story.report_fix(:pests)
-    expect story.overdue() == [:major, :critical]
+    expect story.overdue() == [:major, :critical] and story.lots() == 14
 
     story.go_to("2027-03-29")
     for question in [Question.pests, :dates] { story.sign_off(question) }
-    expect story.overdue().is_empty()
+    expect story.overdue().is_empty() and story.lots() == 2
   })
 }
 

@@ -131,11 +131,11 @@ test "a report has what its visitor entered, and the kitchen's lots go by the da
     expect report.outcome == :inspected(sheet.answers)
     expect report.findings.map(it => (it.severity, copy it.note)) == [(:minor, "Fault in staff")]
 
-    // Its lots are the one that everyone has, one for April, and one for the finding.
+    // Its lots are the one that everyone has, one for April, and two for the overdue finding.
     move_clock(24h * 29)
     run_draw(may)
     odds = signed_in(host.name).send(Server.odds.mine()) else never
-    expect odds.this_month?.lots == 3 and odds.last_inspected_on == day("2027-03-30")
+    expect odds.this_month?.lots == 4 and odds.last_inspected_on == day("2027-03-30")
   })
 }
 

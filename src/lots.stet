@@ -10,11 +10,19 @@ pub fn months_unvisited(last_seen: Date, round: YearMonth) -> Size {
   max(0, last_seen.year_month().months_until(round) - 1)
 }
 
-pub fn count(months: Size, unfixed: [Severity]) -> Lots {
-  claim result == 1 + months + unfixed.sum(severity => Int(severity.lots))
+// `doubled` has those of the unfixed findings that count a second time.
+pub fn count(months: Size, unfixed: [Severity], doubled: [Severity] = []) -> Lots {
+  claim result
+    == 1
+      + months
+      + unfixed.sum(severity => Int(severity.lots))
+      + doubled.sum(severity => Int(severity.lots))
 
   // No kitchen is ever safe, and no month or finding is ever free.
   claim result > months + unfixed.size
 
-  1 + months + unfixed.sum(severity => Int(severity.lots))
+  1
+    + months
+    + unfixed.sum(severity => Int(severity.lots))
+    + doubled.sum(severity => Int(severity.lots))
 }

@@ -13,3 +13,7 @@ test "only whole months count as unvisited" {
 test "a spotless kitchen that was just inspected still has a lot" { expect count(0, []) == 1 }
 
 test "months and findings add lots" { expect count(3, [:minor, :critical, :major, :major]) == 13 }
+
+test "a doubled finding adds its lots again" {
+  expect count(3, [:minor, :critical], [:critical]) == 13
+}

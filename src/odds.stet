@@ -13,7 +13,16 @@ import ./state { Entry, State }
 // `chance` is none if there are too few kitchens for a draw.
 pub data Odds { month: YearMonth, lots: Int, total: Int, kitchens: Int, visits: Int, chance: F64? }
 
-pub data Charge { question: Question, severity: Severity, found_on: Date }
+// `is_doubled` is for the next round, if nothing more is done. Until the finding is overdue, a fix
+// reported in time would avoid that.
+pub data Charge {
+  question: Question,
+  severity: Severity,
+  found_on: Date,
+  due_on: Date?,
+  is_overdue: Bool,
+  is_doubled: Bool,
+}
 
 pub data Worksheet {
   joined_on: Date,
@@ -33,9 +42,10 @@ export query mine(user: User, zone: ServerZone, now: Now, db: State) -> Workshee
   }
 
   own = try access.own_standing(db, user)
-  month = calendar.today(zone, now).year_month()
+  today = calendar.today(zone, now)
+  month = today.year_month()
   drawn = db.rounds.get(month)
-  next = if drawn is none { month } else { month.plus_months(1) else month }
+  next = standing.next_round(db, today)
   months_unvisited = own.months_unvisited(next)
   others = others_lots(standing.drum_for(db, next), user)
   Worksheet {
@@ -46,6 +56,9 @@ export query mine(user: User, zone: ServerZone, now: Now, db: State) -> Workshee
       question: it.question,
       severity: it.severity,
       found_on: it.found_on,
+      due_on: it.due_on,
+      is_overdue: it.is_overdue(today),
+      is_doubled: it.is_doubled(next),
     }),
     next: odds(next, own.lots(next), others),
     if_all_fixed: odds(next, lots.count(months_unvisited, []), others),

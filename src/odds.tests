@@ -2,7 +2,7 @@ import calls { Seen }
 import test_tabs { css }
 import server/scenarios
 import ./account { signed_in }
-import ./cast { april, chef, chefs, day, days_later, inspect, march, pairs, run_draw }
+import ./cast { Story, april, chef, chefs, day, days_later, inspect, march, pairs, run_draw }
 import ./cast
 import ./conflicts
 import ./findings { Case, FindingId }
@@ -12,9 +12,9 @@ import ./people
 
 with scenarios
 
-// In June, the kitchen that was inspected in March holds 1 + 2 + (4 + 1) = 8 lots. The other two
-// hold 3 each, and one that has just joined holds 1. With two pulls, the chance is
-// 8/15 + 2 × 3/15 × 8/12 + 1/15 × 8/14 = 83.8%. With its findings fixed, the chance is
+// In June, the kitchen that was inspected in March holds 1 + 2 + 2 × (4 + 1) = 13 lots. The other
+// two hold 3 each, and one that has just joined holds 1. With two pulls, the chance is
+// 13/20 + 2 × 3/20 × 13/17 + 1/20 × 13/19 = 91.4%. With its findings fixed, the chance is
 // 3/10 + 2 × 3/10 × 3/7 + 1/10 × 3/9 = 59.0%.
 test "the procedure shows each figure, as worked out by hand" with test_tabs {
   play(() => {
@@ -27,17 +27,19 @@ test "the procedure shows each figure, as worked out by hand" with test_tabs {
 
     tab = host.client.open_tab("/odds")
     expect tab.is_visible("Procedure · June 2027 round")
-    expect tab.texts(css(".procedure output")) == ["1", "+ 2", "+ 5", "8 of 15", "53.3%", "83.8%"]
-    expect tab.texts(css(".charge b")) == ["+4", "+1"]
+    expect tab.texts(css(".procedure output"))
+      == ["1", "+ 2", "+ 5", "+ 5", "13 of 20", "65.0%", "91.4%"]
+    expect tab.texts(css(".charge b")) == ["+4", "+1", "+4", "+1"]
     expect tab.has_text(css("main"), "You were last inspected on March 1, 2027.")
     expect tab.has_text(css("main"), "For 4 kitchens, that's 2 pulls in all.")
     expect tab.has_text(css(".note"), "you'd hold 3 lots, and your chance would be 59.0%.")
     expect tab.count(css(".lots .base")) == 1 and tab.count(css(".lots .month")) == 2
     expect tab.count(css(".lots .fault")) == 5 and tab.count(css(".lots .other")) == 7
+    expect tab.count(css(".lots .extra")) == 5
 
     tab.visit("/")
     expect tab.texts(css(".stats dd"))
-      == ["83.8%", "8 of 15 lots", "2", "Adding 5 lots", "0", "Nothing is waiting"]
+      == ["91.4%", "13 of 20 lots", "2", "Adding 10 lots", "0", "Nothing is waiting"]
   })
 }
 
@@ -49,7 +51,8 @@ test "once a round is drawn, the odds are for the next, and its own are kept" wi
     inspect(pair, [(:dates, :major)])
     tab = pair.host.client.open_tab("/odds")
     expect tab.is_visible("Procedure · April 2027 round")
-    expect tab.texts(css(".procedure output")) == ["1", "+ 0", "+ 2", "3 of 5", "60.0%", "60.0%"]
+    expect tab.texts(css(".procedure output"))
+      == ["1", "+ 0", "+ 2", "+ 2", "5 of 7", "71.4%", "71.4%"]
     expect tab.has_text(css("main"), "March 2027 draw you held 1 of 3 lots, a chance of 33.3%.")
   })
 }
@@ -81,13 +84,13 @@ test "a reported fix still counts, and one that's signed off doesn't" {
     inspect(pair, [(:pests, :critical), (:dates, :major)])
     id = FindingId { month: march, kitchen_id: pair.host.id, question: :pests }
     pair.host.client.send(Server.findings.report_fix(id, "Traps"))
-    expect pair.host.client.send(Server.odds.mine())?.next.lots == 7
+    expect pair.host.client.send(Server.odds.mine())?.next.lots == 1 + 4 + 2 * 2
     pair.visitor.client.send(Server.findings.sign_off(Seen.of(Case {
       id,
       progress: :reported("Traps"),
     })))
 
-    expect pair.host.client.send(Server.odds.mine())?.next.lots == 3
+    expect pair.host.client.send(Server.odds.mine())?.next.lots == 1 + 2 * 2
 
     // The next round is drawn with the lots that the member was shown.
     host = copy days_later(31, [pair.host])[0]
@@ -117,6 +120,65 @@ test "there are no odds without a kitchen, and no chance without a draw" with te
       .open_tab("/odds")
       .has_text(css("main"), "once you've registered a kitchen")
     tab = chef("Ann").client.open_tab("/odds", browser: "Ann's")
-    expect tab.texts(css(".procedure output")) == ["1", "+ 0", "+ 0", "1 of 1", "No draw"]
+    expect tab.texts(css(".procedure output")) == ["1", "+ 0", "+ 0", "+ 0", "1 of 1", "No draw"]
+  })
+}
+
+// ## Double lots
+
+test "the extra lots have their own step, which says which a fix in time would avoid"
+    with test_tabs {
+  play(() => {
+    var story = Story.with_three_findings()
+    tab = story.bo.client.open_tab("/odds")
+    expect tab.texts(css(".procedure output"))[..5] == ["1", "+ 0", "+ 7", "+ 6", "14 of 16"]
+    expect tab.texts(css(".charge small")) == [
+      "Due Apr 7, 2027",
+      "Due Mar 24, 2027",
+      "Due Mar 12, 2027",
+      "Report a fix by Mar 24, 2027 to avoid this",
+      "Report a fix by Mar 12, 2027 to avoid this",
+    ]
+    expect tab.is_visible("Fixes reported in time would still avoid 6 of these.")
+    tab.visit("/findings")
+    expect tab.texts(css(".doubling")) == [
+      "· As things stand, it doubles to 4 lots in April.",
+      "· As things stand, it doubles to 8 lots in April.",
+    ]
+    tab.close()
+
+    story.go_to("2027-03-13")
+    later = story.bo.client.open_tab("/odds")
+    expect later.texts(css(".charge small"))[2..] == [
+      "Overdue: was due Mar 12, 2027",
+      "Report a fix by Mar 24, 2027 to avoid this",
+      "Already overdue, so only a sign-off avoids this",
+    ]
+    expect later.is_visible("Fixes reported in time would still avoid 2 of these.")
+  })
+}
+
+fn lots_in_draw(edit story: Story, date: Str) -> Int? {
+  story.go_to(date)
+  run_draw(day(date).year_month())
+  story.bo.client.send(Server.odds.mine())?.this_month?.lots
+}
+
+test "a coordinator gains nothing by waiting for a deadline to pass" {
+  play(() => {
+    var story = Story.with_three_findings()
+    expect lots_in_draw(edit story, each("2027-04-01", "2027-04-20")) == 14
+    expect lots_in_draw(edit story, "2027-05-01") == 16
+  })
+}
+
+test "a finding doubles only if it was due before the round's month began" {
+  (logged_on, held) = each(("2027-03-17", 5), ("2027-03-18", 3))
+  play(() => {
+    var story = Story()
+    story.go_to(logged_on)
+    story.log_march([(:dates, :major)])
+    expect story.lots() == held
+    expect lots_in_draw(edit story, "2027-04-20") == held and story.overdue() == [:major]
   })
 }

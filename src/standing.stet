@@ -26,6 +26,10 @@ pub fn Finding.is_overdue(self, today: Date) -> Bool {
   today > due_on and not @is_fixed() and not @has_fix_waiting_since(due_on)
 }
 
+// A round is drawn in its own month, so a finding that was due before then is overdue at the draw
+// just if it would be on the 1st. The day of the draw makes no difference.
+pub fn Finding.is_doubled(self, round: YearMonth) -> Bool { @is_overdue(round.first_day()) }
+
 // Whether a fix that was reported by this day is waiting for review. One with no date is older than
 // any that has one.
 pub fn Finding.has_fix_waiting_since(self, day: Date) -> Bool {
@@ -104,7 +108,14 @@ pub fn Standing.months_unvisited(self, round: YearMonth) -> Size {
 }
 
 pub fn Standing.lots(self, round: YearMonth) -> Lots {
-  lots.count(@months_unvisited(round), @unfixed.map(finding => finding.severity))
+  doubled = @unfixed.filter(finding => finding.is_doubled(round)).map(finding => finding.severity)
+  lots.count(@months_unvisited(round), @unfixed.map(finding => finding.severity), doubled)
+}
+
+// The month of the next round that can be drawn.
+pub fn next_round(db: State, today: Date) -> YearMonth {
+  month = today.year_month()
+  if db.rounds.has(month) { month.plus_months(1) else month } else { month }
 }
 
 // The drum for a round, as it would be if it were filled now.

@@ -32,7 +32,14 @@ view FindingView(card: FindingCard) {
     <p>{card.note}</p>
     <p class="muted">"{card.kitchen} · found by {card.found_by} on {locale.date(card.found_on)}"</p>
     if card.case.progress is not :signed_off(_, _) {
-      <p><Deadline due_on={card.due_on} is_overdue={card.is_overdue}/></p>
+      <p>
+        <Deadline due_on={card.due_on} is_overdue={card.is_overdue}/>
+        if card.doubles_in is some(round) {
+          <span class="muted doubling">
+            " · As things stand, it doubles to {lot_count(2 * card.severity.lots)} in {locale.month_name(round.month)}."
+          </span>
+        }
+      </p>
     }
     <FixSoFar progress={card.case.progress}/>
     if card.may_report_fix { <FixForm id={@id}/> }

@@ -1,7 +1,7 @@
 // The first screen: this month's round, and whatever this member has to do.
 import icons { Icon }
 import locale
-import ../../src/findings { ToDo }
+import ../../src/findings { FindingCard, ToDo }
 import ../../src/odds { Odds }
 import ../../src/rounds
 import ../../src/visits { Assignment }
@@ -62,7 +62,7 @@ view Gauges(odds: Odds?, to_do: ToDo) {
       <div>
         <dt><a href="/findings">"Unfixed in your kitchen"</a></dt>
         <dd>"{to_do.own.size}"</dd>
-        <dd>"Adding {lot_count(to_do.own.sum(card => Int(card.severity.lots)))}"</dd>
+        <dd>"Adding {lot_count(to_do.own.sum(lots_in_next_round))}"</dd>
       </div>
     }
     <div>
@@ -73,6 +73,10 @@ view Gauges(odds: Odds?, to_do: ToDo) {
       </dd>
     </div>
   </dl>
+}
+
+fn lots_in_next_round(card: FindingCard) -> Int {
+  if card.doubles_in is none { card.severity.lots } else { 2 * card.severity.lots }
 }
 
 view AssignmentCard(assignment: Assignment) {

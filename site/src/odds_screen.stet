@@ -2,8 +2,8 @@
 import locale
 import ../../share/checklist { Severity }
 import ../../share/drum
-import ../../src/odds { Odds, Worksheet }
-import ./badges { SeverityBadge }
+import ../../src/odds { Charge, Odds, Worksheet }
+import ./badges { Deadline, SeverityBadge }
 import ./layout { Shell }
 import ./wording { lot_count, month_and_year, percent }
 
@@ -16,11 +16,12 @@ view OddsScreen() at "/odds" in Shell {
       <p class="eyebrow">"Procedure · {month_and_year(sheet.next.month)} round"</p>
       <h1>"Working out your odds"</h1>
       <p>
-        "Tools required: none. These are today's figures, and they're fixed when the round is drawn."
+        "Tools required: none. These figures suppose that nothing more is done, and they're fixed when the round is drawn."
       </p>
     </hgroup>
     <ol class="procedure">
       <CountingSteps sheet={sheet}/>
+      <DoublingStep sheet={sheet}/>
       <DrumStep sheet={sheet}/>
       <ChanceSteps odds={sheet.next}/>
     </ol>
@@ -56,20 +57,50 @@ view CountingSteps(sheet: Worksheet) {
       "Count the whole months between then and {month_and_year(sheet.next.month)}."
     </p>
   </Step>
-  <Step title="Add lots for each finding left unfixed" result="+ {finding_lots(sheet)}">
+  <Step title="Add lots for each finding left unfixed" result="+ {lots_for(sheet.unfixed)}">
     <p>"Add {locale.list(@rates)}. A finding counts until its fix is signed off."</p>
     if sheet.unfixed.is_empty() { <p class="muted">"You have none."</p> }
     for i, charge in sheet.unfixed key i {
-      <p class="charge">
-        <SeverityBadge severity={charge.severity}/>
-        <span>"{charge.question.title}, {locale.date(charge.found_on)}"</span>
-        <b>"+{charge.severity.lots}"</b>
-      </p>
+      <ChargeLine charge={charge}>
+        <Deadline due_on={charge.due_on} is_overdue={charge.is_overdue}/>
+      </ChargeLine>
     }
   </Step>
 }
 
-fn finding_lots(sheet: Worksheet) -> Int { sheet.unfixed.sum(charge => Int(charge.severity.lots)) }
+view DoublingStep(sheet: Worksheet) {
+  live doubled = sheet.unfixed.filter(charge => charge.is_doubled)
+  live avoidable = lots_for(@doubled.filter(charge => not charge.is_overdue))
+
+  <Step title="Add them again for each overdue finding" result="+ {lots_for(@doubled)}">
+    <p>
+      "A finding holds double if it's overdue at the draw, and was due before {month_and_year(sheet.next.month)} began. It isn't overdue while a fix that was reported in time waits for review."
+    </p>
+    if @doubled.is_empty() { <p class="muted">"You have no extra lots."</p> }
+    for i, charge in @doubled key i {
+      <ChargeLine charge={charge}>
+        if charge.due_on is some(day) and not charge.is_overdue {
+          "Report a fix by {locale.date(day)} to avoid this"
+        } else {
+          "Already overdue, so only a sign-off avoids this"
+        }
+      </ChargeLine>
+    }
+    if @avoidable > 0 {
+      <p>"Fixes reported in time would still avoid {@avoidable} of these."</p>
+    }
+  </Step>
+}
+
+view ChargeLine(charge: Charge, children: view()) {
+  <p class="charge">
+    <SeverityBadge severity={charge.severity}/>
+    <span>"{charge.question.title}, {locale.date(charge.found_on)}" <small>children()</small></span>
+    <b>"+{charge.severity.lots}"</b>
+  </p>
+}
+
+fn lots_for(charges: [Charge]) -> Int { charges.sum(charge => Int(charge.severity.lots)) }
 
 view DrumStep(sheet: Worksheet) {
   live odds = sheet.next
@@ -82,7 +113,10 @@ view DrumStep(sheet: Worksheet) {
       <div class="lots" role="img" aria-label="{@odds.lots} of {@odds.total} lots are yours">
         <i class="base"></i>
         for i in 0..sheet.months_unvisited key i { <i class="month"></i> }
-        for i in 0..finding_lots(sheet) key i { <i class="fault"></i> }
+        for i in 0..lots_for(sheet.unfixed) key i { <i class="fault"></i> }
+        for i in 0..lots_for(sheet.unfixed.filter(it => it.is_doubled)) key i {
+          <i class="extra"></i>
+        }
         for i in @odds.lots..@odds.total key i { <i class="other"></i> }
       </div>
       <figcaption>
@@ -90,6 +124,7 @@ view DrumStep(sheet: Worksheet) {
         <span><i class="base"></i>"Your first lot"</span>
         <span><i class="month"></i>"Months unvisited"</span>
         <span><i class="fault"></i>"Findings"</span>
+        <span><i class="extra"></i>"Extra if overdue"</span>
         <span><i class="other"></i>"Other kitchens"</span>
       </figcaption>
     </figure>
