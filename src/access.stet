@@ -166,6 +166,8 @@ pub spec fn could_review(db: State, account: Member, found: Finding) -> Bool {
     and (account.id == found.visitor_id or account.role >= Role.coordinator.rank())
 }
 
+pub fn oversees_findings(user: User) -> Bool { is_coordinator(user) }
+
 pub fn is_told_if_stuck(user: User, found: Finding) -> Bool {
   found.kitchen_id == user.id or is_coordinator(user)
 }

@@ -1,6 +1,7 @@
 // Following up a finding. The kitchen reports its fix, and someone else signs that off or sends it
 // back.
 import calls { Seen }
+import fields
 import time { Date, YearMonth }
 import server/backend { Now, Request, ServerZone, Tx, User }
 import server/members { Member }
@@ -73,8 +74,9 @@ fn case_of(db: State, finding: Finding) -> Case {
   Case { id, progress }
 }
 
-// `own` has the unfixed findings in the user's kitchen.
-pub data ToDo { own: List<FindingCard>, to_review: List<FindingCard> }
+// `own` has the unfixed findings in the user's kitchen. `overdue` counts the whole group's, and is
+// only for a coordinator.
+pub data ToDo { own: List<FindingCard>, to_review: List<FindingCard>, overdue: Int? = none }
 
 export query to_do(user: User, zone: ServerZone, now: Now, db: State) -> ToDo {
   claim succeeds and every shown in result.own + result.to_review {
@@ -87,7 +89,48 @@ export query to_do(user: User, zone: ServerZone, now: Now, db: State) -> ToDo {
   ToDo {
     own: cards.filter(it => it.case.id.kitchen_id == user.id),
     to_review: cards.filter(it => it.may_review),
+    overdue: if access.oversees_findings(user) { cards.count(it => it.is_overdue) } else { none },
   }
+}
+
+pub data OpenLine {
+  month: YearMonth,
+  kitchen_id: Text,
+  question: Question,
+  kitchen: Text,
+  severity: Severity,
+  found_on: Date,
+  due_on: Date?,
+  is_overdue: Bool,
+  has_fix_waiting: Bool,
+}
+
+pub OpenLine is fields.Fields
+
+// Every open finding in the group, the most pressing first. It's none unless the user is a
+// coordinator.
+export query all_open(user: User, zone: ServerZone, now: Now, db: State) -> List<OpenLine>? {
+  claim succeeds
+    and if result is some(lines) {
+      every line in lines { access.is_reader(db, user, line.month, line.kitchen_id) }
+    }
+
+  if not access.oversees_findings(user) { return none }
+  today = calendar.today(zone, now)
+  access.findings(db, user)
+    .filter(it => not it.is_fixed())
+    .map(it => OpenLine {
+      month: it.month,
+      kitchen_id: it.kitchen_id,
+      question: it.question,
+      kitchen: db.kitchen_name(it.kitchen_id),
+      severity: it.severity,
+      found_on: it.found_on,
+      due_on: it.due_on,
+      is_overdue: it.is_overdue(today),
+      has_fix_waiting: it.fix is some(fix) and fix.review is none,
+    })
+    .sorted_by(it => (not it.is_overdue, -Int(it.severity), it.found_on))
 }
 
 // The reported fixes that nobody may review. It needs the accounts, which a query that takes `db`

@@ -3,7 +3,8 @@ import test_tabs { css }
 import server/scenarios { TestClient, becomes_true, wait }
 import ./account { signed_in }
 import ./cast {
-  Chef, Pair, Story, bystander, chefs, day, inspect, march, pairs, rig_visits, run_draw,
+  Chef, Pair, Story, bystander, chefs, day, days_later, inspect, inspection, march, pairs,
+  rig_visits, run_draw,
 }
 import ./conflicts
 import ./logbook
@@ -373,5 +374,60 @@ test "a deadline goes by the group's days" {
     wait(2h)
     story.report_fix(:staff)
     expect story.overdue() == [:critical]
+  })
+}
+
+// ## The coordinators' list
+
+test "a coordinator sees the overdue findings first, and their home page counts them"
+    with test_tabs {
+  play(() => {
+    var story = Story.with_three_findings()
+    story.go_to("2027-03-12")
+    story.report_fix(:pests)
+    story.go_to("2027-03-25")
+    story.report_fix(:dates)
+    story.go_to("2027-03-26")
+    tab = story.coordinator.open_tab("/")
+    expect tab.texts(css("#overdue dd")) == ["1", "In the whole group"]
+    tab.click("Overdue findings")
+    expect tab.texts(css("#open tbody td")).chunks(6).map(row => row.join(" | ")) == [
+      "Labels and dates | Bo's Kitchen | Major | Mar 5, 2027 | Overdue: was due Mar 24, 2027 | Waiting for review",
+      "Pests and waste | Bo's Kitchen | Critical | Mar 5, 2027 | Due Mar 12, 2027 | Waiting for review",
+      "Cooking and cooling | Bo's Kitchen | Minor | Mar 5, 2027 | Due Apr 7, 2027 | To be done",
+    ]
+
+    for member in story.group() {
+      expect member.client.send(Server.findings.all_open()) is none
+      expect member.client.send(Server.findings.to_do()).overdue is none
+    }
+
+    story.report_fix(:cooking)
+    for question in [Question.pests, :dates, :cooking] { story.sign_off(question) }
+    expect becomes_true(5s, () => tab.is_visible("No kitchen has an open finding."))
+  })
+}
+
+test "among equals the oldest visit's finding is first, even if its kitchen has left" {
+  play(() => {
+    var group = chefs(4)
+    rig_visits(march, group, [("Bo", "Cy"), ("Ann", "Di")])
+    group = days_later(9, group)
+    older = each(0, 1)
+    for i, pair in pairs(group) {
+      visited_on = day(if i == older { "2027-03-04" } else { "2027-03-05" })
+      sheet = logbook.Inspection {
+        ..inspection([(:cooking, :minor), (:pests, :major)]),
+        visited_on,
+      }
+
+      pair.visitor.client.send(Server.logbook.log_inspection(march, pair.host.id, sheet))
+    }
+
+    admin = signed_in("admin")
+    admin.send(Server.people.set_disabled(group[2].id, true))
+    lines = admin.send(Server.findings.all_open()) else never
+    expect lines.map(it => "{it.severity.name} {it.found_on.day}")
+      == ["major 4", "major 5", "minor 4", "minor 5"]
   })
 }

@@ -34,6 +34,7 @@ pub type Query =
   | kitchen
   | odds
   | findings
+  | open_findings
   | stuck_fixes(accounts: List<Member>, today: Date)
   | reports
   | report(month: YearMonth, kitchen_id: Text)
@@ -58,6 +59,7 @@ pub fn no_query_tells(
     :kitchen => agree(db, twin, it => kitchens.mine(user, it))
     :odds => agree(db, twin, it => odds.mine(user, zone, now, it))
     :findings => agree(db, twin, it => findings.to_do(user, zone, now, it))
+    :open_findings => agree(db, twin, it => findings.all_open(user, zone, now, it))
     :stuck_fixes(accounts, today) =>
       agree(db, twin, it => findings.stuck_among(user, it, accounts, today))
     :reports => agree(db, twin, it => logbook.reports(user, it))

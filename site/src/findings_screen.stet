@@ -1,22 +1,26 @@
 // The findings that a member has to act on, and every report that they may read.
 import locale
 import extra/data_table
-import ../../src/findings
+import ../../src/findings { OpenLine }
 import ../../src/kitchens
 import ../../src/logbook { ReportLine }
+import ./badges { Deadline, SeverityBadge }
 import ./finding_card { FindingList }
 import ./layout { Shell }
 
 view FindingsScreen() at "/findings" in Shell {
   live to_do = await Server.findings.to_do()
   live stuck = await Server.findings.stuck()
+  live all_open = await Server.findings.all_open()
   live kitchen = await Server.kitchens.mine()
   live reports = await Server.logbook.reports()
 
   <title>"Findings"</title>
   <hgroup>
     <h1>"Findings"</h1>
-    <p>"A finding adds to a kitchen's lots in every draw, until someone else signs off its fix."</p>
+    <p>
+      "A finding adds to a kitchen's lots in every draw, until someone else signs it off. One that's overdue can count double."
+    </p>
   </hgroup>
   for card in @stuck
       key "{card.case.id.month} {card.case.id.kitchen_id} {card.case.id.question.name}" {
@@ -40,10 +44,46 @@ view FindingsScreen() at "/findings" in Shell {
       }
     </section>
   }
+  if @all_open is some(lines) {
+    <section id="open">
+      <h2>"Every open finding"</h2>
+      <OpenTable lines={lines}/>
+    </section>
+  }
   <section>
     <h2>"Reports that you can read"</h2>
     <ReportTable reports={@reports}/>
   </section>
+}
+
+// The rows stay in the server's order, which no one column gives.
+view OpenTable(lines: List<OpenLine>) {
+  live columns = [
+    data_table.column("question", "Finding", sortable: false),
+    data_table.column("kitchen", "Kitchen", sortable: false),
+    data_table.column("severity", "Severity", sortable: false),
+    data_table.column("found_on", "Found", sortable: false),
+    data_table.column("due_on", "Deadline", sortable: false),
+    data_table.column("has_fix_waiting", "Fix", sortable: false),
+  ]
+  live table =
+    data_table.table(lines, it => "{it.month} {it.kitchen_id} {it.question.name}", @columns)
+
+  <data_table.Table table={@table} label="Open findings" empty="No kitchen has an open finding.">
+    view cell(line, field) {
+      match field {
+        "question" => <a class="row-link" href="/findings/{line.month}/{line.kitchen_id}">
+          {line.question.title}
+        </a>
+        "severity" => <SeverityBadge severity={line.severity}/>
+        "found_on" => "{locale.date(line.found_on)}"
+        "due_on" => <Deadline due_on={line.due_on} is_overdue={line.is_overdue}/>
+        "has_fix_waiting" => if line.has_fix_waiting { "Waiting for review" } else { "To be done" }
+        else => "{@table.cell_text(line, field)}"
+      }
+    }
+  </data_table.Table>
+  if @table.page_count > 1 { <data_table.Footer table={@table}/> }
 }
 
 view ReportTable(reports: List<ReportLine>) {

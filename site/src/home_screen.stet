@@ -72,6 +72,13 @@ view Gauges(odds: Odds?, to_do: ToDo) {
         if to_do.to_review.is_empty() { "Nothing is waiting" } else { "They count until you do" }
       </dd>
     </div>
+    if to_do.overdue is some(count) {
+      <div id="overdue">
+        <dt><a href="/findings">"Overdue findings"</a></dt>
+        <dd class.danger={count > 0}>"{count}"</dd>
+        <dd>"In the whole group"</dd>
+      </div>
+    }
   </dl>
 }
 
