@@ -28,3 +28,9 @@ pub table Grade  | label: Str | severity: Severity? {
   critical       | "Critical" | some(:critical)
   not_applicable | "N/A"      | none
 }
+
+// What a visitor says of a finding from an earlier visit.
+pub table Verdict | label: Str {
+  put_right       | "Put right"
+  still_there     | "Still there"
+}

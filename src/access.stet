@@ -147,6 +147,11 @@ pub fn review_refusal(db: State, user: User, found: Finding) -> Str? {
   refusal_for(db, user.id, user.role, found)
 }
 
+// Whether the marks on a visit count. That's all the say that a later visitor has in a finding.
+pub fn may_recheck(db: State, visitor_id: Str, kitchen_id: Str) -> Bool {
+  visitor_id != kitchen_id and not db.has_conflict(visitor_id, kitchen_id)
+}
+
 // Whether anyone who can sign in may review this finding's fix.
 pub fn has_reviewer(db: State, accounts: [Member], found: Finding) -> Bool {
   claim result == any account in accounts { could_review(db, account, found) }

@@ -40,12 +40,13 @@ pub fn chefs(count: Size) -> List<Chef> {
 
 pub fn run_draw(month: YearMonth) { signed_in("admin").send(Server.draw.this_month(month)) }
 
-// Draws a round whose seed pulls these kitchens. Each kitchen in `group` has to hold one lot.
-pub fn rig_draw(month: YearMonth, group: [Chef], names: [Str]) {
-  lots = group.map(_ => Lots(1))
+// Draws a round whose seed pulls these kitchens. Each kitchen in `group` has to hold one lot,
+// unless `lots` says what they hold.
+pub fn rig_draw(month: YearMonth, group: [Chef], names: [Str], lots: List<Lots>? = none) {
+  held = lots else group.map(_ => Lots(1))
   for attempt in 0..10_000 {
     seed = attempt.zero_pad(16)
-    pulls = drum.draw(codec.hex(seed), lots)
+    pulls = drum.draw(codec.hex(seed), held)
     if not pulls.all(pull => names.has(group[pull.position].name)) { continue }
 
     // The server takes random bytes for the request, the seed and the tiebreak.
@@ -53,7 +54,7 @@ pub fn rig_draw(month: YearMonth, group: [Chef], names: [Str]) {
     press = admin.new_call(Server.draw.this_month(month))
     for _ in 0..3 { Random.bytes.answer_next(concat([seed])) }
     expect press.send().status() == 200
-    expect admin.send(Server.archive.record(month)).summary.seal == drum.seal(codec.hex(seed), lots)
+    expect admin.send(Server.archive.record(month)).summary.seal == drum.seal(codec.hex(seed), held)
     return
   }
 
@@ -62,7 +63,7 @@ pub fn rig_draw(month: YearMonth, group: [Chef], names: [Str]) {
 
 // The same, where each of `visits` names a visitor and then their host. Conflicts leave the pairing
 // no other choice, and are taken back after the draw.
-pub fn rig_visits(month: YearMonth, group: [Chef], visits: [(Str, Str)]) {
+pub fn rig_visits(month: YearMonth, group: [Chef], visits: [(Str, Str)], lots: List<Lots>? = none) {
   hosts = visits.map(visit => visit.1)
   var declared = List<(Chef, Text)>()
   for host in group.filter(it => hosts.has(it.name)) {
@@ -73,7 +74,7 @@ pub fn rig_visits(month: YearMonth, group: [Chef], visits: [(Str, Str)]) {
     }
   }
 
-  rig_draw(month, group, hosts)
+  rig_draw(month, group, hosts, lots)
   for (host, other_id) in declared { host.client.send(Server.conflicts.take_back(other_id)) }
   expect visits_in(month, group) == visits.map(visit => "{visit.0} to {visit.1}")
 }

@@ -18,7 +18,7 @@ pub type Progress =
   | unfixed
   | reported(note: Text)
   | sent_back(note: Text, reviewer: Text, reason: Text)
-  | signed_off(note: Text, reviewer: Text)
+  | signed_off(note: Text?, reviewer: Text)
 
 // What a reviewer decides on. It's sent back with the decision, in case it has changed meanwhile.
 pub data Case { id: FindingId, progress: Progress }
@@ -64,11 +64,12 @@ fn case_of(db: State, finding: Finding) -> Case {
   }
 
   fix = finding.fix else return Case { id, progress: :unfixed }
-  progress: Progress = match fix.review {
-    none => :reported(fix.note)
-    some(:signed_off(reviewer_id)) => :signed_off(fix.note, db.member_name(reviewer_id))
-    some(:sent_back(reviewer_id, reason)) =>
-      :sent_back(fix.note, db.member_name(reviewer_id), reason)
+  progress: Progress = match (fix.note, fix.review) {
+    (note, some(:signed_off(reviewer_id))) => :signed_off(note, db.member_name(reviewer_id))
+    (some(note), some(:sent_back(reviewer_id, reason))) =>
+      :sent_back(note, db.member_name(reviewer_id), reason)
+    (some(note), none) => :reported(note)
+    (none, _) => panic("a fix with no note is signed off")
   }
 
   Case { id, progress }

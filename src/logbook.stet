@@ -7,13 +7,15 @@ import ./access
 import ./calendar
 import ./findings
 import ./findings { FindingCard }
+import ./recheck
 import ./staffing
 import ./standing
-import ./state { Answers, Explanation, Outcome, Remark, Report, State }
+import ./state { Answers, Explanation, Marks, Outcome, Remark, Report, State }
 
 pub type Answer = state.Answer
+pub type Mark = state.Mark
 
-pub data Inspection { visited_on: Date, answers: Answers, summary: Remark = "" }
+pub data Inspection { visited_on: Date, answers: Answers, summary: Remark = "", marks: Marks = [] }
 
 export mutation log_inspection(
   user: User,
@@ -33,9 +35,9 @@ export mutation log_inspection(
       and every i, entered in inspection.answers { is_kept_as(entered, kept[i]) }
   }
 
-  Inspection { visited_on, answers, summary } = inspection
+  Inspection { visited_on, answers, summary, marks } = inspection
   outcome: Outcome = :inspected(answers.map(without_hidden_note))
-  entry = LogEntry { month, kitchen_id, visited_on, outcome, summary }
+  entry = LogEntry { month, kitchen_id, visited_on, outcome, summary, marks }
   log(user, edit db, edit tx, entry, calendar.today(zone, tx.now))
 }
 
@@ -72,7 +74,7 @@ export mutation log_no_entry(
       and saved.outcome is :no_entry
   }
 
-  entry = LogEntry { month, kitchen_id, visited_on, outcome: :no_entry, summary: reason }
+  entry = LogEntry { month, kitchen_id, visited_on, outcome: :no_entry, summary: reason, marks: [] }
   log(user, edit db, edit tx, entry, calendar.today(zone, tx.now))
 }
 
@@ -82,10 +84,11 @@ data LogEntry {
   visited_on: Date,
   outcome: Outcome,
   summary: Remark,
+  marks: List<Mark>,
 }
 
 fn log(user: User, edit db: State, edit tx: Tx, entry: LogEntry, today: Date) {
-  LogEntry { month, kitchen_id, visited_on, outcome, summary } = entry
+  LogEntry { month, kitchen_id, visited_on, outcome, summary, marks } = entry
   visit = access.assignment(db, user, month, kitchen_id)
   if visited_on > today {
     fail calls.invalid("That day hasn't come yet.", field: "visited_on")
@@ -103,8 +106,10 @@ fn log(user: User, edit db: State, edit tx: Tx, entry: LogEntry, today: Date) {
     handovers: visit.handovers,
     was_opposed: db.conflicts.has((kitchen_id, user.id)),
     logged_on: today,
+    marks: recheck.marks_to_keep(db, month, kitchen_id, visited_on, marks),
   }
 
+  recheck.apply_marks(edit db, kitchen_id, report)
   db.reports.insert((month, kitchen_id), report)
   db.sealed.close(month, kitchen_id)
   staffing.settle(edit db, edit tx, today)
@@ -117,6 +122,7 @@ pub data ReportSheet {
   outcome: Outcome,
   summary: Text,
   was_opposed: Bool,
+  marks: List<Mark>,
   findings: List<FindingCard>,  // the most severe first
 }
 
@@ -134,6 +140,7 @@ export query report(
       and result.outcome == logged.outcome
       and result.summary == logged.summary
       and result.was_opposed == logged.was_opposed
+      and result.marks == logged.marks
   }
 
   saved = access.report(db, user, month, kitchen_id)
@@ -145,6 +152,7 @@ export query report(
     outcome: saved.outcome,
     summary: saved.summary,
     was_opposed: saved.was_opposed,
+    marks: saved.marks,
     findings: standing.findings_in(db, month, kitchen_id, saved)
       .sorted_by(it => -Int(it.severity))
       .map(it => findings.card(db, user, it, today)),

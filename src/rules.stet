@@ -1,6 +1,8 @@
 // What may change in one transaction. `State.rules` asks each of these after every change, and
 // sealed.stet has the rules that need to look at sealed visits.
 import time
+import time { YearMonth }
+import ../share/checklist { Verdict }
 import ../share/drum
 import ./standing
 import ./state { State }
@@ -108,8 +110,8 @@ pub fn audits_are_impartial(before: State, after: State) -> Bool {
   })
 }
 
-// A fix is reviewed in the reviewer's own name, by the report's visitor or a coordinator, and never
-// by someone who has a conflict with the kitchen.
+// A fix is reviewed in the reviewer's own name, by the report's visitor, a coordinator or a visitor
+// who is logging a mark on it, and never by someone who has a conflict with the kitchen.
 pub fn reviewers_are_entitled(
   before: State,
   after: State,
@@ -118,14 +120,36 @@ pub fn reviewers_are_entitled(
 ) -> Bool {
   after.fixes.all_changes(before.fixes, (key, _, new_fix) => {
     (month, kitchen_id, _) = key
-    reviewer_id = match new_fix?.review {
-      some(:signed_off(id)) | some(:sent_back(id, _)) => id
+    (reviewer_id, verdict) = match new_fix?.review {
+      some(:signed_off(id)) => (id, Verdict.put_right)
+      some(:sent_back(id, _)) => (id, Verdict.still_there)
       none => return true
     }
 
     reviewer_id == user_id
       and not after.has_conflict(user_id, kitchen_id)
-      and (is_coordinator or after.reports.get((month, kitchen_id))?.visitor_id == user_id)
+      and (is_coordinator
+        or after.reports.get((month, kitchen_id))?.visitor_id == user_id
+        or logs_mark(before, after, key, verdict))
+  })
+}
+
+// Whether this change logs a later visit to that kitchen, with this verdict on that finding.
+fn logs_mark(
+  before: State,
+  after: State,
+  finding: (YearMonth, Text, Text),
+  verdict: Verdict,
+) -> Bool {
+  (month, kitchen_id, question) = finding
+  found_on = before.reports.get((month, kitchen_id))?.visited_on else return false
+  not after.reports.all_changes(before.reports, (key, _, new_report) => {
+    report = new_report else return true
+    key.1 != kitchen_id
+      or report.visited_on <= found_on
+      or not report.marks.any(
+        it => it.month == month and it.question.name == question and it.verdict == verdict
+      )
   })
 }
 

@@ -7,7 +7,7 @@ import server/members
 import server/private_rows { Private }
 import server/saved_state
 import server/store
-import ../share/checklist { Grade, Question }
+import ../share/checklist { Grade, Question, Verdict }
 import ../share/drum { Lots }
 import ../share/handovers { Handover }
 import ../share/ties { Tie }
@@ -68,6 +68,13 @@ pub type Answers = List<Answer>
 // change.
 pub type Outcome = inspected(List<Answer>) | no_entry
 
+// A recheck of the finding that this question had, in the same kitchen's report from `month`.
+pub data Mark { month: YearMonth, question: Question, verdict: Verdict }
+
+pub type Marks = List<Mark>
+  where Set.of(it.map(mark => (mark.month, mark.question))).size == it.size,
+    "Mark each finding once at most."
+
 // A visit that has been logged.
 pub data Report {
   visitor_id: Text,
@@ -78,6 +85,7 @@ pub data Report {
   was_opposed: Bool = false,  // The kitchen's conflict with its visitor stood when this was logged.
   // Earlier releases didn't save this, so their findings have no deadline.
   logged_on: Date? = none,
+  marks: List<Mark> = [],
 }
 
 pub fn Report.answers(self) -> List<Answer> {
@@ -94,12 +102,17 @@ pub type Review = signed_off(reviewer_id: Text) | sent_back(reviewer_id: Text, r
 
 // What a kitchen says that it has done about a finding.
 pub data Fix {
-  note: Explanation,
+  note: Explanation?,  // It's none if a visitor saw it put right before any fix was reported.
   review: Review? = none,
   reported_on: Date? = none,  // Earlier releases didn't save this.
-}
+} where note is not none or review is some(:signed_off(_))
 
 pub fn Fix.is_signed_off(self) -> Bool { @review is some(:signed_off(_)) }
+
+// A fix with no date counts as reported before any visit.
+pub fn Fix.was_waiting_before(self, day: Date) -> Bool {
+  @review is none and if @reported_on is some(reported_on) { reported_on < day } else { true }
+}
 
 pub type State {
   // By member id. Show these to others, and not email addresses.
@@ -286,7 +299,7 @@ pub State is saved_state.Stored {
     proved require kept_reviews
 
     kept_reviewers = tx.keeps_rule(
-      "a fix is reviewed by its finder or a coordinator, who has no conflict with the kitchen",
+      "a fix is reviewed by its finder, a coordinator or a later visitor's mark, with no conflict",
       rules.reviewers_are_entitled(before, after, tx.user_id, is_coordinator),
     )
     proved require kept_reviewers

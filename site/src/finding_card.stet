@@ -57,7 +57,8 @@ view FixSoFar(progress: Progress) {
       <p>{note}</p><small class="danger">"Sent back by {reviewer}: {reason}"</small>
     </blockquote>
     :signed_off(note, reviewer) => <blockquote>
-      <p>{note}</p><small>"Signed off by {reviewer}"</small>
+      <p>{note else "It was found put right at a later visit."}</p>
+      <small>"Signed off by {reviewer}"</small>
     </blockquote>
   }
 }
