@@ -10,10 +10,11 @@ import ./findings { FindingCard }
 import ./recheck
 import ./staffing
 import ./standing
-import ./state { Answers, Explanation, Marks, Outcome, Remark, Report, State }
+import ./state { Answers, Explanation, Outcome, Remark, Report, State }
 
 pub type Answer = state.Answer
 pub type Mark = state.Mark
+pub type Marks = state.Marks
 
 pub data Inspection { visited_on: Date, answers: Answers, summary: Remark = "", marks: Marks = [] }
 

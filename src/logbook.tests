@@ -295,7 +295,7 @@ test "a visitor is shown what's still unfixed from an earlier visit" with test_t
       }
 
       expect open_sheet(pair).texts(css(".list li > div")).first()
-        == "Cold storage: Fault in cold_storage Found on Mar 1, 2027"
+        == "Cold storage: Fault in cold_storage Found on Mar 1, 2027 · Overdue: was due Mar 3, 2027"
       return
     }
 

@@ -1,5 +1,6 @@
 import tasks
-import server/scenarios { stored_rows }
+import test_tabs { BrowserTab, css }
+import server/scenarios { becomes_true, stored_rows }
 import ../share/checklist { Question, Verdict }
 import ./account { signed_in }
 import ./cast { Story, april, day, inspection, march, rig_visits, chefs, days_later }
@@ -220,5 +221,87 @@ test "when a mark and a sign-off arrive together, the sheet is logged and one de
       expect progress(story)[1]
         == if saved[1] { :signed_off("Done", "Ann") } else { sent_back_by_cy }
     })
+  })
+}
+
+// ## Through the page
+
+fn open_sheet(story: Story) -> BrowserTab {
+  tab = story.cy.client.open_tab("/visits/2027-04/{story.bo.id}")
+  for question in Question.all { tab.click("{question.title}: Pass") }
+  tab
+}
+
+test "a visitor marks earlier findings, through a reload, and the report keeps the marks"
+    with test_tabs {
+  is_opposed = each(false, true)
+  play(() => {
+    var story = before_the_recheck()
+    if is_opposed {
+      story.bo.client.send(Server.conflicts.declare(story.cy.id, :other, ""))
+    }
+
+    story.go_to("2027-04-05")
+    tab = open_sheet(story)
+    expect tab.texts(css("#recheck .fault")) == [
+      "Cooking and cooling: Fault in cooking Found on Mar 5, 2027 · Due Apr 7, 2027",
+      "Labels and dates: Fault in dates Found on Mar 5, 2027 · Due Mar 24, 2027",
+      "Pests and waste: Fault in pests Found on Mar 5, 2027 · Overdue: was due Mar 12, 2027",
+    ]
+
+    tab.click("Cooking and cooling, Mar 5, 2027: Put right")
+    tab.click("Pests and waste, Mar 5, 2027: Still there")
+    tab.click("Pests and waste, Mar 5, 2027: Put right")
+    tab.click("Labels and dates, Mar 5, 2027: Still there")
+    tab.click("Cooking and cooling, Mar 5, 2027: Unchecked")
+    tab.reload()
+    expect tab.texts(css("#recheck [aria-pressed=true]"))
+      == ["Unchecked", "Still there", "Put right"]
+    expect progress(story) == [:unfixed, :reported("Done"), :unfixed]
+    tab.click("Log this visit")
+
+    tab.visit("/findings/2027-04/{story.bo.id}")
+    expect tab.texts(css("#marks li")) == [
+      "Pests and waste From the March 2027 round Put right",
+      "Labels and dates From the March 2027 round Still there",
+    ]
+    expect tab.screen().contains("These marks changed nothing") == is_opposed
+    earlier = story.bo.client.open_tab("/findings/2027-03/{story.bo.id}", browser: "Bo's")
+    expect earlier.texts(css(".finding blockquote"))
+      == if is_opposed {
+        ["Done Waiting to be signed off"]
+      } else {
+        [
+          "It was found put right at a later visit. Signed off by Cy",
+          "Done Sent back by Cy: It was still there at a later visit.",
+        ]
+      }
+  })
+}
+
+test "an open sheet keeps its marks when one of its findings is signed off" with test_tabs {
+  play(() => {
+    story = before_the_recheck()
+    tab = open_sheet(story)
+    tab.click("Labels and dates, Mar 5, 2027: Still there")
+    tab.click("Pests and waste, Mar 5, 2027: Put right")
+    story.sign_off(:dates)
+    expect becomes_true(5s, () => tab.count(css("#recheck li")) == 2)
+    tab.reload()
+    expect tab.texts(css("#recheck [aria-pressed=true]")) == ["Unchecked", "Put right"]
+    tab.click("Log this visit")
+    expect progress(story) == [:signed_off(none, "Cy"), :signed_off("Done", "Ann"), :unfixed]
+  })
+}
+
+test "the findings to recheck follow the day of the visit" with test_tabs {
+  play(() => {
+    story = with_two_visitors()
+    tab = open_sheet(story)
+    tab.click("Pests and waste, Apr 3, 2027: Put right")
+    tab.type("Day of the visit", "2027-04-03")
+    expect tab.count(css("#recheck")) == 0 and tab.count(css("#too-recent li")) == 1
+    tab.click("Log this visit")
+    expect tab.address() == "/" and progress(story) == [:unfixed]
   })
 }

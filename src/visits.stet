@@ -37,7 +37,16 @@ export query mine(user: User, zone: ServerZone, now: Now, db: State) -> List<Ass
   access.assignments(db, user).map(visit => describe(db, visit, calendar.today(zone, now)))
 }
 
-pub data Fault { question: Question, severity: Severity, note: Text, found_on: Date }
+pub data Fault {
+  month: YearMonth,
+  question: Question,
+  severity: Severity,
+  note: Text,
+  found_on: Date,
+  due_on: Date?,
+  is_overdue: Bool,
+}
+
 pub data Briefing { assignment: Assignment, unfixed: List<Fault>, today: Date }
 
 export query briefing(
@@ -49,14 +58,17 @@ export query briefing(
   kitchen_id: Text,
 ) -> Briefing {
   visit = access.assignment(db, user, month, kitchen_id)
+  today = calendar.today(zone, now)
   unfixed = standing.of(db, visit.kitchen_id).unfixed.map(it => Fault {
+    month: it.month,
     question: it.question,
     severity: it.severity,
     note: it.note,
     found_on: it.found_on,
+    due_on: it.due_on,
+    is_overdue: it.is_overdue(today),
   })
 
-  today = calendar.today(zone, now)
   Briefing { assignment: describe(db, visit, today), unfixed, today }
 }
 

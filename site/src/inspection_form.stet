@@ -9,6 +9,7 @@ import ../../src/logbook { Answer, Inspection }
 import ../../src/visits { Briefing }
 import ./badges { SeverityBadge }
 import ./layout { Field }
+import ./recheck_fields { RecheckFields }
 
 pub view InspectionForm(briefing: Briefing) {
   live assignment = briefing.assignment
@@ -32,6 +33,11 @@ pub view InspectionForm(briefing: Briefing) {
       toasts.show("The visit is logged. The kitchen can now read your report.", kind: :success)
     }
   >
+    <RecheckFields
+      unfixed={briefing.unfixed}
+      visited_on={@draft.visited_on.value() else briefing.today}
+      marks={edit @draft.marks}
+    />
     <ul class="legend">
       for severity in Severity.all key severity {
         <li><SeverityBadge severity={severity}/>{severity.meaning}</li>

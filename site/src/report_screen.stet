@@ -1,7 +1,7 @@
 // The report of one visit.
 import locale
 import time { YearMonth }
-import ../../src/logbook { Answer }
+import ../../src/logbook { Answer, Mark }
 import ./badges { SeverityBadge }
 import ./finding_card { FindingList }
 import ./layout { Shell }
@@ -30,6 +30,9 @@ view ReportScreen(month: YearMonth, kitchen_id: Text) at "/findings/{month}/{kit
         if @report.findings.is_empty() { <p class="empty">"Nothing was found wrong."</p> }
         <FindingList cards={@report.findings}/>
       </section>
+      if not @report.marks.is_empty() {
+        <Marks marks={@report.marks} was_opposed={@report.was_opposed}/>
+      }
       <section>
         <h2>"Inspection sheet"</h2>
         <ul class="list answers">
@@ -38,6 +41,33 @@ view ReportScreen(month: YearMonth, kitchen_id: Text) at "/findings/{month}/{kit
       </section>
     }
   }
+}
+
+view Marks(marks: List<Mark>, was_opposed: Bool) {
+  <section id="marks">
+    <h2>"Earlier findings rechecked"</h2>
+    if was_opposed {
+      <div class="note">
+        <p>"These marks changed nothing, because of the kitchen's conflict with its visitor."</p>
+      </div>
+    }
+    <ul class="list">
+      for i, mark in marks key i {
+        <li>
+          <div>
+            {mark.question.title} <small>"From the {month_and_year(mark.month)} round"</small>
+          </div>
+          <span
+            class="badge"
+            class.success={mark.verdict is :put_right}
+            class.danger={mark.verdict is :still_there}
+          >
+            {mark.verdict.label}
+          </span>
+        </li>
+      }
+    </ul>
+  </section>
 }
 
 view AnswerRow(answer: Answer) {

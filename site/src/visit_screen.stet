@@ -7,7 +7,6 @@ import widgets/dialog
 import widgets/toasts
 import ../../src/logbook
 import ../../src/visits { Assignment, Briefing }
-import ./badges { SeverityBadge }
 import ./inspection_form { InspectionForm }
 import ./layout { Field, Shell }
 import ./wording { month_and_year }
@@ -39,7 +38,6 @@ view VisitScreen(month: YearMonth, kitchen_id: Text) at "/visits/{month}/{kitche
     <button on.click={await withdraw()}>"Withdraw from visit"</button>
   </header>
   <Directions assignment={@assignment}/>
-  if not @briefing.unfixed.is_empty() { <EarlierFindings briefing={@briefing}/> }
   <section>
     <h2>"Inspection sheet"</h2>
     <InspectionForm briefing={@briefing}/>
@@ -74,23 +72,6 @@ view Directions(assignment: Assignment) {
       }
     </p>
   </div>
-}
-
-view EarlierFindings(briefing: Briefing) {
-  <section>
-    <h2>"Still unfixed from earlier visits"</h2>
-    <ul class="list">
-      for i, fault in briefing.unfixed key i {
-        <li>
-          <div>
-            "{fault.question.title}: {fault.note}"
-            <small>"Found on {locale.date(fault.found_on)}"</small>
-          </div>
-          <SeverityBadge severity={fault.severity}/>
-        </li>
-      }
-    </ul>
-  </section>
 }
 
 view NoEntryDialog(briefing: Briefing, on.close) {

@@ -1,0 +1,89 @@
+// The part of an inspection sheet that rechecks the kitchen's earlier findings.
+import editing { Draft }
+import locale
+import time { Date }
+import ../../share/checklist { Verdict }
+import ../../src/logbook { Mark, Marks }
+import ../../src/visits { Fault }
+import ./badges { Deadline, SeverityBadge }
+
+// The draft has a row only for what has been marked, since others may sign findings off or log new
+// ones while the sheet is open.
+pub view RecheckFields(unfixed: List<Fault>, visited_on: Date, edit marks: Draft<Marks>) {
+  live earlier = unfixed.filter(fault => fault.found_on < visited_on)
+  live others = unfixed.filter(fault => fault.found_on >= visited_on)
+  live made = @marks.filter_map(mark => mark.value())
+
+  fn set_mark(fault: Fault, verdict: Verdict?) {
+    @marks.retain(mark => not (mark.value() is some(it) and is_on(it, fault)))
+    if verdict is some(chosen) {
+      @marks.add().set(Mark { month: fault.month, question: fault.question, verdict: chosen })
+    }
+  }
+
+  if not @earlier.is_empty() {
+    <div id="recheck">
+      <h3>"Still unfixed from earlier visits"</h3>
+      <p class="muted">
+        "“Put right” signs a finding off in your name. “Still there” sends back a fix that was reported before the day of your visit, and adds no finding. Your marks take effect when you log the visit."
+      </p>
+      <ul class="list">
+        for fault in @earlier key "{fault.month} {fault.question.name}" {
+          <li>
+            <FaultSummary fault={fault}/>
+            <VerdictChoice
+              fault={fault}
+              verdict={@made.first_where(mark => is_on(mark, fault))?.verdict}
+              on.choose={set_mark(fault, value)}
+            />
+          </li>
+        }
+      </ul>
+    </div>
+  }
+  if not @others.is_empty() {
+    <div id="too-recent">
+      <h3>"Unfixed, but too recent to recheck"</h3>
+      <p class="muted">"These are from visits on or after the day of yours."</p>
+      <ul class="list">
+        for fault in @others key "{fault.month} {fault.question.name}" {
+          <li><FaultSummary fault={fault}/></li>
+        }
+      </ul>
+    </div>
+  }
+}
+
+fn is_on(mark: Mark, fault: Fault) -> Bool {
+  mark.month == fault.month and mark.question == fault.question
+}
+
+view FaultSummary(fault: Fault) {
+  <div class="fault">
+    "{fault.question.title}: {fault.note}"
+    <small>
+      "Found on {locale.date(fault.found_on)} · "
+      <Deadline due_on={fault.due_on} is_overdue={fault.is_overdue}/>
+    </small>
+  </div>
+  <SeverityBadge severity={fault.severity}/>
+}
+
+view VerdictChoice(fault: Fault, verdict: Verdict?, on.choose: Verdict?) {
+  live title = "{fault.question.title}, {locale.date(fault.found_on)}"
+  live choices: List<Verdict?> = [some(:put_right), some(:still_there), none]
+
+  <div class="segmented" role="group" aria-label={@title}>
+    for i, choice in @choices key i {
+      label = choice?.label else "Unchecked"
+      <button
+        type="button"
+        aria-label="{@title}: {label}"
+        aria-pressed={choice == verdict}
+        on.click={on.choose(choice)}
+      >
+        {label}
+      </button>
+    }
+  </div>
+}
