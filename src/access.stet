@@ -15,6 +15,15 @@ import ./state { Kitchen, Reason, Report, State }
 
 pub fn is_coordinator(user: User) -> Bool { roles.with_rank(user.role) is :coordinator }
 
+pub fn can_sign_in(account: Member) -> Bool { not account.disabled and not account.invited }
+
+// The ids of the coordinators who can sign in.
+pub fn coordinators(accounts: [Member]) -> List<Text> {
+  accounts
+    .filter(it => can_sign_in(it) and roles.with_rank(it.role) is :coordinator)
+    .map(it => copy it.id)
+}
+
 // ## Kitchens
 
 pub fn own_kitchen(db: State, user: User) -> Kitchen? { db.kitchens.get(user.id) }
@@ -156,9 +165,13 @@ pub fn may_recheck(db: State, visitor_id: Str, kitchen_id: Str) -> Bool {
 pub fn has_reviewer(db: State, accounts: [Member], found: Finding) -> Bool {
   claim result == any account in accounts { could_review(db, account, found) }
 
-  accounts.any(
-    it => not it.disabled and not it.invited and refusal_for(db, it.id, it.role, found) is none
-  )
+  accounts.any(it => is_reviewer(db, it, found))
+}
+
+pub fn is_reviewer(db: State, account: Member, found: Finding) -> Bool {
+  claim result == could_review(db, account, found)
+
+  can_sign_in(account) and refusal_for(db, account.id, account.role, found) is none
 }
 
 // This doesn't call `review_rules`, or a mistake there would change the claims too.

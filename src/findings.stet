@@ -8,6 +8,8 @@ import server/members { Member }
 import ../share/checklist { Question, Severity }
 import ./access
 import ./calendar
+import ./notices
+import ./notices { News }
 import ./standing
 import ./standing { Finding }
 import ./state { Explanation, Fix, Review, State, database }
@@ -175,6 +177,8 @@ export mutation report_fix(
 
   reported_on = calendar.today(zone, tx.now)
   db.fixes.put((id.month, id.kitchen_id, id.question.name), Fix { note, reported_on })
+  reviewers = tx.members.list().items.filter(it => access.is_reviewer(db, it, finding))
+  notices.tell(edit tx, reviewers.map(it => News { to: :member(it.id), topic: :fix_reported }))
 }
 
 export mutation sign_off(user: User, edit db: State, edit tx: Tx, seen: Seen<Case>) {
@@ -189,6 +193,7 @@ export mutation send_back(
   reason: Explanation,
 ) {
   review(user, edit db, seen, :sent_back(tx.user_id, reason))
+  notices.tell(edit tx, [News { to: :member(seen.value.id.kitchen_id), topic: :fix_sent_back }])
 }
 
 fn review(user: User, edit db: State, seen: Seen<Case>, verdict: Review) {

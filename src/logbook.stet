@@ -7,6 +7,8 @@ import ./access
 import ./calendar
 import ./findings
 import ./findings { FindingCard }
+import ./notices
+import ./notices { News }
 import ./recheck
 import ./staffing
 import ./standing
@@ -110,10 +112,20 @@ fn log(user: User, edit db: State, edit tx: Tx, entry: LogEntry, today: Date) {
     marks: recheck.marks_to_keep(db, month, kitchen_id, visited_on, marks),
   }
 
-  recheck.apply_marks(edit db, kitchen_id, report)
+  kitchen: notices.Audience = :member(kitchen_id)
+  var news: List<News> = [News { to: kitchen, topic: :visit_logged }]
+  if report.answers().any(answer => answer.grade is :critical) {
+    news.push(News { to: :coordinators, topic: :critical_logged })
+  }
+
+  if recheck.apply_marks(edit db, kitchen_id, report) {
+    news.push(News { to: kitchen, topic: :fix_sent_back })
+  }
+
   db.reports.insert((month, kitchen_id), report)
   db.sealed.close(month, kitchen_id)
   staffing.settle(edit db, edit tx, today)
+  notices.tell(edit tx, news)
 }
 
 pub data ReportSheet {

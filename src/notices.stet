@@ -1,13 +1,26 @@
-// Tells a chef by mail that they have a visit to make. A replacement might otherwise not look. The
-// mail doesn't name the kitchen, since others may read it.
+// Tells members by mail that there's something for them in the app, since they might otherwise not
+// look. No mail names a kitchen or a finding, since others may read it.
 import error
+import json { Json }
 import smtp
 import server/backend { Tx }
 import server/jobs
 import server/mail
+import ./access
 import ./mail_settings
 import ./mail_settings { Mailer }
 import ./state { database }
+
+// A mail about several of these takes its subject from the first in this order.
+pub table Topic   | subject: Str                              | text: Str {
+  critical_logged | "A critical finding has been logged"      | "A visit has been logged with a critical finding. Sign in to read its report."
+  visit_logged    | "A visit to your kitchen has been logged" | "A visit to your kitchen has been logged. Sign in soon to read its report, since each finding has a deadline."
+  fix_sent_back   | "A fix has been sent back"                | "A fix that you reported has been sent back. Sign in to see why."
+  fix_reported    | "A fix is waiting for review"             | "A kitchen has reported a fix that you may review. Sign in to sign it off or send it back."
+  visit_given     | "You have a kitchen to visit"             | "The audit draw has given you a visit to make. Sign in to see where, and keep it to yourself."
+}
+
+// ## Visits to make
 
 // Each job holds the chef's id.
 data VisitNotices {}
@@ -18,24 +31,77 @@ pub fn tell_visitor(edit tx: Tx, chef_id: Str) {
   if VisitNotices {}.count_for(tx, chef_id) == 0 { VisitNotices {}.add(edit tx, chef_id, chef_id) }
 }
 
-// Sends the notices until the server stops. `account_mail` logs what's wrong with the settings.
-pub fn send() {
-  (mailer, site_url) = (mail_settings.mailer(), mail_settings.site_url()) catch _ { return }
-  VisitNotices {}.run_calls(database, :one_peer, job => send_one(mailer, site_url, job.value))
+// ## Reports and findings
+
+pub type Audience = member(id: Text) | coordinators
+
+pub data News { to: Audience, topic: Topic }
+
+data Notice { member_id: Text, topics: List<Topic> }
+
+Notice is Json { is_saved = true }
+
+data FindingNotices {}
+
+FindingNotices is jobs.Queue {
+  name = "finding_notices"
+  Value = Notice
 }
 
-fn send_one(mailer: Mailer, site_url: Href, chef_id: Str) {
-  chef = database.members().get(chef_id) else return
-  if chef.disabled { return }
-  address = smtp.Address.parse_international(chef.name)
-    else fail jobs.give_up(error.other("a member's address can't be mailed"))
+// Queues one mail for each person whom any of this news is for. So call it once in a change, and
+// after `staffing.settle`, whose mail it takes in.
+pub fn tell(edit tx: Tx, news: [News]) {
+  var topics_for = Map<Text, Set<Topic>>()
+  for item in Set.of(news) {
+    ids = match item.to {
+      :member(id) => [copy id]
+      :coordinators => access.coordinators(tx.members.list().items)
+    }
 
-  notice = smtp.Mail {
-    sender: smtp.Mailbox { name: "", address: mailer.sender },
-    to: [smtp.Mailbox { name: "", address }],
-    subject: "You have a kitchen to visit",
-    text: "The audit draw has given you a visit to make. Sign in to see where, and keep it to yourself.\n\n{site_url}\n",
+    for id in ids { topics_for.get_or_insert(id, Set()).add(item.topic) }
   }
 
-  with mail.Transport = mailer.relay { jobs.require_sent(mail.try_send("", notice)) }
+  for member_id, topics in topics_for {
+    has_visit = VisitNotices {}.count_for(tx, member_id) > 0
+    if has_visit { VisitNotices {}.remove_for(edit tx, member_id) }
+    in_order = Topic.all.filter(it => topics.has(it) or (it is :visit_given and has_visit))
+    FindingNotices {}.add(edit tx, member_id, Notice { member_id, topics: in_order })
+  }
+}
+
+// ## Sending
+// These go on until the server stops. `account_mail` logs what's wrong with the settings.
+
+pub fn send_visit_notices() {
+  (mailer, site_url) = (mail_settings.mailer(), mail_settings.site_url()) catch _ { return }
+  VisitNotices {}.run_calls(database, :one_peer, job => {
+    send_one(mailer, site_url, Notice { member_id: job.value, topics: [:visit_given] })
+  })
+}
+
+// A deadline may hang on one of these, so no outage is too long for it.
+pub fn send_finding_notices() {
+  (mailer, site_url) = (mail_settings.mailer(), mail_settings.site_url()) catch _ { return }
+  FindingNotices {}.run_calls(
+    database,
+    :one_peer,
+    job => send_one(mailer, site_url, job.value),
+    options: jobs.Options { give_up: :not_ever },
+  )
+}
+
+fn send_one(mailer: Mailer, site_url: Href, notice: Notice) {
+  member = database.members().get(notice.member_id) else return
+  if not access.can_sign_in(member) { return }
+  address = smtp.Address.parse_international(member.name)
+    else fail jobs.give_up(error.other("a member's address can't be mailed"))
+
+  message = smtp.Mail {
+    sender: smtp.Mailbox { name: "", address: mailer.sender },
+    to: [smtp.Mailbox { name: "", address }],
+    subject: notice.topics[0].subject,
+    text: "{notice.topics.map(topic => topic.text).join("\n\n")}\n\n{site_url}\n",
+  }
+
+  with mail.Transport = mailer.relay { jobs.require_sent(mail.try_send("", message)) }
 }

@@ -1,9 +1,16 @@
-import server/scenarios { Checkpoint, StoredRow, checkpoint, stored_rows, wait }
+import server/scenarios {
+  Checkpoint, StoredRow, checkpoint, kill, set_peer, start, stored_rows, wait,
+}
 import ./account { signed_in }
-import ./cast { Chef, Pair, bystander, chefs, march, pairs, run_draw, withdraw_from }
+import ./cast {
+  Chef, Pair, Story, april, bystander, chefs, day, days_later, march, pairs, rig_draw, rig_visits,
+  run_draw, withdraw_from,
+}
 import ./conflicts
+import ./logbook
 import ./main { play }
-import ./people
+import ./people { id_of }
+import ./recheck { before_the_recheck, log_april }
 import ./visits
 
 fn mail_to(chef: Chef, since: Checkpoint) -> List<Text> {
@@ -96,5 +103,161 @@ test "whatever members keep repeating, it soon stops sending mail and adding to 
     }
 
     expect costs[5] == costs[7]
+  })
+}
+
+// ## Reports and findings
+
+// Reads the mail that has gone out since it last looked.
+pub type Postbag { since: Checkpoint }
+
+// It begins once the mail that's on its way has gone.
+pub fn Postbag.new() -> Postbag {
+  wait(10s)
+  Postbag { since: checkpoint() }
+}
+
+// Each mail as "Bo: visit_logged fix_sent_back", in the order of the names. It also checks that a
+// mail has nothing but its topics' fixed words and the link, so that it can't name anything.
+pub fn Postbag.empty(edit self) -> List<Text> {
+  wait(10s)
+  var found = List<Text>()
+  for name in ["Ann", "Bo", "Cy", "Ruth", "admin"] {
+    for sent in @since.outgoing_calls("MAIL {name}@example.com") {
+      topics = Topic.all.filter(topic => sent.body.contains(topic.text))
+      expect sent.body == "{topics.map(it => it.text).join("\n\n")}\n\nhttps://app.example\n"
+      found.push("{name}: {topics.map(it => it.name).join(" ")}")
+    }
+  }
+
+  expect found.size == @since.outgoing_calls("MAIL").size
+  @since = checkpoint()
+  found
+}
+
+fn on_the_tenth() -> Story {
+  var story = Story()
+  story.go_to("2027-03-10")
+  story
+}
+
+test "a logged visit mails its kitchen, and the coordinators if it has a critical finding"
+    with scenarios {
+  play(() => {
+    story = on_the_tenth()
+    var post = Postbag()
+    outcome = each("critical", "major", "shut")
+    match outcome {
+      "critical" => story.log_march([(:cooking, :minor), (:dates, :critical), (:pests, :critical)])
+      "major" => story.log_march([(:dates, :major)])
+      else =>
+        story.ann.client.send(Server.logbook.log_no_entry(march, story.bo.id, story.today, "Shut"))
+    }
+
+    expect post.empty()
+      == if outcome == "critical" {
+        ["Bo: visit_logged", "admin: critical_logged"]
+      } else {
+        ["Bo: visit_logged"]
+      }
+  })
+}
+
+test "a reported fix mails those who may review it, and one that's sent back mails the kitchen"
+    with scenarios {
+  play(() => {
+    story = Story.with_three_findings()
+    var post = Postbag()
+    story.report_fix(:cooking)
+    expect post.empty() == ["Ann: fix_reported", "admin: fix_reported"]
+    story.send_back(:cooking)
+    expect post.empty() == ["Bo: fix_sent_back"]
+
+    // Ann is now both the finder and a coordinator, and Bo is a coordinator who may not review.
+    for chef in story.group() {
+      story.coordinator.send(Server.people.set_role(chef.id, :coordinator))
+    }
+
+    story.bo.client.send(Server.conflicts.declare(story.cy.id, :other, ""))
+    story.coordinator.send(Server.conflicts.declare(story.bo.id, :other, ""))
+    story.report_fix(:cooking)
+    expect post.empty() == ["Ann: fix_reported"]
+    story.sign_off(:cooking)
+    expect story.report_fix(:cooking) fails _
+    expect post.empty().is_empty()
+  })
+}
+
+test "a kitchen that's also a coordinator gets one mail for its log" with scenarios {
+  play(() => {
+    story = on_the_tenth()
+    story.coordinator.send(Server.people.set_role(story.bo.id, :coordinator))
+    var post = Postbag()
+    story.log_march([(:pests, :critical)])
+    expect post.empty() == ["Bo: critical_logged visit_logged", "admin: critical_logged"]
+  })
+}
+
+test "a log that also gives the kitchen's chef a visit sends them one mail" with scenarios {
+  play(() => {
+    var group = days_later(19, chefs(3))
+    rig_visits(march, group, [("Ann", "Bo")])
+    group[0].client.send(Server.conflicts.declare(group[2].id, :other, ""))
+    group = days_later(12, group)
+    rig_draw(april, group, ["Ann"])
+    var post = Postbag()
+    group[0].client.send(Server.logbook.log_no_entry(march, group[1].id, day("2027-04-01"), "Shut"))
+    expect post.empty() == ["Bo: visit_logged visit_given"]
+  })
+}
+
+test "a mark that sends a fix back is in the kitchen's one mail for the log" with scenarios {
+  play(() => {
+    var story = before_the_recheck()
+    story.report_fix(:cooking)
+    story.go_to("2027-04-02")
+    var post = Postbag()
+    log_april(story, "2027-04-02", [(:cooking, :still_there), (:pests, :put_right)])
+    expect post.empty() == ["Bo: visit_logged fix_sent_back"]
+  })
+}
+
+test "nobody who can't sign in is mailed, even if they could when the mail was queued"
+    with scenarios {
+  play(() => {
+    story = on_the_tenth()
+    admin = story.coordinator
+    admin.send(Server.people.invite("Ruth", "Ruth@example.com"))
+    for id in [id_of(admin, "Ruth"), copy story.cy.id] {
+      admin.send(Server.people.set_role(id, :coordinator))
+    }
+
+    admin.send(Server.people.set_disabled(story.cy.id, true))
+    wait(10s)
+    set_peer("smtp", :down)
+    story.log_march([(:pests, :critical)])
+    story.report_fix(:pests)
+    admin.send(Server.people.set_disabled(story.bo.id, true))
+    var post = Postbag()
+    set_peer("smtp", :ok)
+    wait(15m)
+    expect post.empty().sorted()
+      == ["Ann: fix_reported", "admin: critical_logged", "admin: fix_reported"]
+  })
+}
+
+test "mail that's waiting outlasts a restart and a long outage of the relay" with scenarios {
+  play(() => {
+    story = on_the_tenth()
+    set_peer("smtp", :down)
+    story.log_march([(:cooking, :minor)])
+    var post = Postbag()
+    kill()
+    wait(24h * 4)
+    start([])
+    wait(1h)
+    set_peer("smtp", :ok)
+    wait(15m)
+    expect post.empty() == ["Bo: visit_logged"]
   })
 }

@@ -28,14 +28,19 @@ pub fn marks_to_keep(
   })
 }
 
-pub fn apply_marks(edit db: State, kitchen_id: Str, report: Report) {
-  if not access.may_recheck(db, report.visitor_id, kitchen_id) { return }
+// Returns whether any fix was sent back.
+pub fn apply_marks(edit db: State, kitchen_id: Str, report: Report) -> Bool {
+  if not access.may_recheck(db, report.visitor_id, kitchen_id) { return false }
+  var has_sent_back = false
   for mark in report.marks {
     finding = open_finding(db, kitchen_id, mark) else continue
     if marked_fix(finding, mark, report) is some(fix) {
       db.fixes.put((mark.month, kitchen_id, mark.question.name), fix)
+      if mark.verdict is :still_there { has_sent_back = true }
     }
   }
+
+  has_sent_back
 }
 
 // It's none if the mark changes nothing.

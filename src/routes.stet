@@ -42,7 +42,8 @@ pub fn add(edit router: backend.Router) {
   visits.add_routes(edit router)
   backend.add_sign_out(edit router, database)
   router.background(() => account_mail.send_links(database))
-  router.background(() => notices.send())
+  router.background(() => notices.send_visit_notices())
+  router.background(() => notices.send_finding_notices())
 }
 
 // Says who sent each request.
