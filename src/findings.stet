@@ -10,6 +10,7 @@ import ./access
 import ./calendar
 import ./notices
 import ./notices { News }
+import ./reminders
 import ./standing
 import ./standing { Finding }
 import ./state { Explanation, Fix, Review, State, database }
@@ -187,13 +188,16 @@ export mutation sign_off(user: User, edit db: State, edit tx: Tx, seen: Seen<Cas
 
 export mutation send_back(
   user: User,
+  zone: ServerZone,
   edit db: State,
   edit tx: Tx,
   seen: Seen<Case>,
   reason: Explanation,
 ) {
   review(user, edit db, seen, :sent_back(tx.user_id, reason))
-  notices.tell(edit tx, [News { to: :member(seen.value.id.kitchen_id), topic: :fix_sent_back }])
+  kitchen_id = seen.value.id.kitchen_id
+  overdue = reminders.take_news(edit db, kitchen_id, calendar.today(zone, tx.now))
+  notices.tell(edit tx, overdue + [News { to: :member(kitchen_id), topic: :fix_sent_back }])
 }
 
 fn review(user: User, edit db: State, seen: Seen<Case>, verdict: Review) {

@@ -10,6 +10,7 @@ import ./findings { FindingCard }
 import ./notices
 import ./notices { News }
 import ./recheck
+import ./reminders
 import ./staffing
 import ./standing
 import ./state { Answers, Explanation, Outcome, Remark, Report, State }
@@ -120,6 +121,7 @@ fn log(user: User, edit db: State, edit tx: Tx, entry: LogEntry, today: Date) {
 
   if recheck.apply_marks(edit db, kitchen_id, report) {
     news.push(News { to: kitchen, topic: :fix_sent_back })
+    news.append(reminders.take_news(edit db, kitchen_id, today))
   }
 
   db.reports.insert((month, kitchen_id), report)

@@ -14,6 +14,8 @@ import ./state { database }
 // A mail about several of these takes its subject from the first in this order.
 pub table Topic   | subject: Str                              | text: Str {
   critical_logged | "A critical finding has been logged"      | "A visit has been logged with a critical finding. Sign in to read its report."
+  own_overdue     | "A finding in your kitchen is overdue"    | "A finding in your kitchen is overdue. Sign in to see which."
+  overdue         | "A finding is overdue"                    | "A finding in the group is overdue. Sign in to see every open finding."
   visit_logged    | "A visit to your kitchen has been logged" | "A visit to your kitchen has been logged. Sign in soon to read its report, since each finding has a deadline."
   fix_sent_back   | "A fix has been sent back"                | "A fix that you reported has been sent back. Sign in to see why."
   fix_reported    | "A fix is waiting for review"             | "A kitchen has reported a fix that you may review. Sign in to sign it off or send it back."

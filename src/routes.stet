@@ -13,6 +13,7 @@ import ./logbook
 import ./notices
 import ./odds
 import ./people
+import ./reminders
 import ./reset
 import ./rounds
 import ./state { database }
@@ -44,6 +45,7 @@ pub fn add(edit router: backend.Router) {
   router.background(() => account_mail.send_links(database))
   router.background(() => notices.send_visit_notices())
   router.background(() => notices.send_finding_notices())
+  router.background(() => reminders.send_daily())
 }
 
 // Says who sent each request.

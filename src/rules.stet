@@ -160,3 +160,7 @@ pub fn fixes_are_reviewed_by_another(before: State, after: State, user_id: Str) 
     old_fix?.is_signed_off() != true and (fix.review is none) == is_own_kitchen
   })
 }
+
+pub fn reminders_are_kept(before: State, after: State) -> Bool {
+  after.reminders.all_old_rows(before.reminders, _ => false)
+}

@@ -133,6 +133,9 @@ pub type State {
 
   // By round, kitchen and the name of the question.
   pub fixes: store.Table<(YearMonth, Text, Text), Fix> = store.Table(),
+
+  // The day that each finding was mailed about as overdue, by the same key.
+  pub reminders: store.Table<(YearMonth, Text, Text), Date> = store.Table(),
 }
 
 pub State is store.Tables
@@ -221,6 +224,7 @@ pub State is saved_state.Stored {
       sealed: _,
       reports: _,
       fixes: _,
+      reminders: _,
     } = after
 
     is_coordinator = tx.role >= Role.coordinator.rank()
@@ -303,6 +307,12 @@ pub State is saved_state.Stored {
       rules.reviewers_are_entitled(before, after, tx.user_id, is_coordinator),
     )
     proved require kept_reviewers
+
+    kept_reminders = tx.keeps_rule(
+      "a reminder is never forgotten, so it isn't sent again",
+      rules.reminders_are_kept(before, after),
+    )
+    proved require kept_reminders
 
     tx.guard_rule(
       "a round isn't dated ahead",

@@ -46,7 +46,7 @@ pub fn draw_april(edit db: State, drawn_on: Date = april.first_day()) {
 
 // Returns whether the rules let `user_id` make this edit, starting from a State in which Ann has
 // a kitchen, a conflict with Di that she has taken back once before, and a report by Bo with one
-// finding fixed.
+// finding fixed after a reminder.
 fn is_allowed(user_id: Str, role: Int = 0, make_edit: fn(edit State)) -> Bool {
   var before = State {}
   before.kitchens.insert("ann", kitchen("Ann's"))
@@ -56,6 +56,7 @@ fn is_allowed(user_id: Str, role: Int = 0, make_edit: fn(edit State)) -> Bool {
   before.rounds.insert(march, round("first"))
   before.reports.insert((march, "ann"), report_by("bo"))
   before.fixes.insert((march, "ann", "dates"), Fix { note: "Done", review: :signed_off("bo") })
+  before.reminders.insert((march, "ann", "dates"), march.last_day())
   var after = copy before, tx = saved_state.fake_tx(user_id, april.first_day().start_of_day(), role)
   make_edit(edit after)
   saved_state.run_rules(before, after, edit tx)
@@ -152,6 +153,13 @@ test "a fix is reviewed by its finder or a coordinator, who has no conflict with
   fix = Fix { note: "Done", review }
   expect is_allowed(user_id, role, current => current.fixes.put((march, "ann", "pests"), fix))
     == is_entitled
+}
+
+test "a reminder is never forgotten" {
+  today = april.first_day()
+  expect is_allowed("", current => current.reminders.put((march, "ann", "pests"), today))
+  expect not is_allowed("", current => current.reminders.put((march, "ann", "dates"), today))
+  expect not is_allowed("", current => current.reminders.remove((march, "ann", "dates")))
 }
 
 test "the chefs on call are those of the latest round, even in a new year" {

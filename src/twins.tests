@@ -5,7 +5,9 @@
 import test_tabs
 import server/scenarios { Reply, checkpoint, move_clock, served_routes, wait }
 import ./account { signed_in }
-import ./cast { Chef, Pair, april, chef, chefs, inspect, march, pairs, rig_draw, withdraw_from }
+import ./cast {
+  Chef, Pair, Story, april, chef, chefs, inspect, march, pairs, rig_draw, rig_visits, withdraw_from,
+}
 import ./conflicts
 import ./main { play }
 import ./logbook
@@ -165,6 +167,38 @@ test "every reply to a kitchen is the same whether or not it's drawn, at each st
   expect heard.any(it => it.starts_with("/_calls/odds/mine HTTP/1.1 200"))
   expect heard.any(it => it.starts_with("/_calls/visits/briefing HTTP/1.1 200"))
     == (stage is not :with_no_visit)
+}
+
+test "a kitchen with open findings gets the same replies and mail, whether or not a recheck is coming" {
+  set_time_limit(3m)
+  is_coordinator = each(false, true)
+  var heard = List<List<Text>>()
+  for host in ["Bo", "Ann"] {
+    play(() => {
+      var story = Story.with_three_findings()
+      if is_coordinator {
+        story.coordinator.send(Server.people.set_role(story.bo.id, :coordinator))
+      }
+
+      story.report_fix(:dates)
+      story.go_to("2027-04-01")
+      since = checkpoint()
+      rig_visits(april, story.group(), [("Cy", host)], lots: [1, 12, 1])
+      story.report_fix(:pests)
+      story.send_back(:dates)
+      story.go_to("2027-04-09")
+
+      bo_first = [copy story.bo, copy story.ann, copy story.cy]
+      mails = since.outgoing_calls("MAIL Bo@example.com").map(mail => copy mail.body)
+      expect mails.size == 2
+      heard.push(
+        (call_everything(bo_first) + mails).map(text => without_randomness(text, bo_first))
+      )
+    })
+  }
+
+  expect heard[0].size == heard[1].size
+  for i, text in heard[0] { expect text == heard[1][i] }
 }
 
 // ## Waiting for changes
