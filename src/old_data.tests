@@ -1,0 +1,48 @@
+// What becomes of the findings that were logged before there were deadlines.
+import test_tabs { css }
+import server/scenarios { wait }
+import ./account { signed_in }
+import ./cast { Chef, Story, april, march, rig_visits }
+import ./main { play_on_old_data }
+import ./notices { Postbag }
+import ./people { id_of }
+import ./recheck { log_april, progress, sent_back_by_cy }
+
+with scenarios
+
+fn old_story() -> Story {
+  wait(1h)
+  coordinator = signed_in("admin")
+  [ann, bo, cy] = ["Ann", "Bo", "Cy"].map(name => Chef {
+    name,
+    id: id_of(coordinator, name),
+    client: signed_in(name),
+  }) else never
+
+  Story { ann, bo, cy, coordinator, today: march.first_day() }
+}
+
+test "an old round still replays, and its findings are listed with no due day" with test_tabs {
+  play_on_old_data(() => {
+    tab = old_story().coordinator.open_tab("/rounds/2027-03")
+    expect tab.has_text(css(".alert"), "The seed fits the seal")
+    tab.visit("/findings")
+    expect tab.texts(css("#open .badge")) == ["Critical", "Minor"]
+    expect tab.texts(css("#open .deadline")) == ["No due day", "No due day"]
+  })
+}
+
+test "an old finding is never overdue or doubled, and sends no reminder, but can be rechecked" {
+  play_on_old_data(() => {
+    var story = old_story()
+    var post = Postbag()
+    story.go_to("2027-04-20")
+    expect story.overdue().is_empty() and post.empty().is_empty()
+    rig_visits(april, story.group(), [("Cy", "Bo")], lots: [1, 1 + 4 + 1, 1])
+    expect story.lots() == 1 + 1 + 4 + 1
+
+    log_april(story, "2027-04-20", [(:pests, :put_right), (:dates, :still_there)])
+    expect progress(story) == [:signed_off(none, "Cy"), sent_back_by_cy]
+    expect story.overdue().is_empty() and story.lots() == 1 + 1
+  })
+}
