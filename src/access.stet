@@ -157,8 +157,8 @@ pub fn review_refusal(db: State, user: User, found: Finding) -> Str? {
 }
 
 // Whether the marks on a visit count. That's all the say that a later visitor has in a finding.
-pub fn may_recheck(db: State, visitor_id: Str, kitchen_id: Str) -> Bool {
-  visitor_id != kitchen_id and not db.has_conflict(visitor_id, kitchen_id)
+pub fn may_recheck(db: State, visitor: User, kitchen_id: Str) -> Bool {
+  visitor.id != kitchen_id and not db.has_conflict(visitor.id, kitchen_id)
 }
 
 // Whether anyone who can sign in may review this finding's fix.

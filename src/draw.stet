@@ -27,6 +27,9 @@ data Draw { month: YearMonth, today: Date, secrets: Secrets }
 
 Draw is backend.Change {
   fn save(self, _: Staff, edit db: State, edit tx: Tx) {
+    // An early draw would double a finding before its kitchen had had its full time.
+    claim if succeeds { db.rounds.row(@month)?.drawn_on.year_month() == @month }
+
     if db.rounds.has(@month) {
       fail calls.invalid("That round has already been drawn, and the first draw stands.")
     }

@@ -166,6 +166,13 @@ export mutation report_fix(
   id: FindingId,
   note: Explanation,
 ) {
+  // A fix is dated when it's reported, and never takes the place of one that's waiting.
+  spec key = (id.month, id.kitchen_id, id.question.name)
+  claim if succeeds {
+    db.fixes.row(key) == Fix { note, reported_on: calendar.today(zone, (old tx).now) }
+      and if (old db).fixes.row(key) is some(earlier) { earlier.review is some(:sent_back(_, _)) }
+  }
+
   finding = access.finding(db, user, id.month, id.kitchen_id, id.question)
   if not access.may_report_fix(user, finding) {
     fail calls.forbidden("Only the kitchen itself can report a fix.")
@@ -196,7 +203,8 @@ export mutation send_back(
 ) {
   review(user, edit db, seen, :sent_back(tx.user_id, reason))
   kitchen_id = seen.value.id.kitchen_id
-  overdue = reminders.take_news(edit db, kitchen_id, calendar.today(zone, tx.now))
+  unfixed = standing.of(db, kitchen_id).unfixed
+  overdue = reminders.take_news(edit db.reminders, unfixed, calendar.today(zone, tx.now))
   notices.tell(edit tx, overdue + [News { to: :member(kitchen_id), topic: :fix_sent_back }])
 }
 

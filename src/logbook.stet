@@ -13,7 +13,8 @@ import ./recheck
 import ./reminders
 import ./staffing
 import ./standing
-import ./state { Answers, Explanation, Outcome, Remark, Report, State }
+import ./standing { Finding }
+import ./state { Answers, Explanation, FindingKey, Outcome, Remark, Report, State }
 
 pub type Answer = state.Answer
 pub type Mark = state.Mark
@@ -33,10 +34,20 @@ export mutation log_inspection(
   claim if succeeds {
     db.reports.row((month, kitchen_id)) is some(saved)
       and saved.visited_on == inspection.visited_on
+      and saved.logged_on == calendar.today(zone, (old tx).now)
       and saved.summary == inspection.summary
       and saved.outcome is :inspected(kept)
       and kept.size == inspection.answers.size
       and every i, entered in inspection.answers { is_kept_as(entered, kept[i]) }
+  }
+
+  // The report has only marks that were entered, and nothing else changes a fix.
+  claim if succeeds and db.reports.row((month, kitchen_id)) is some(saved) {
+    (every mark in saved.marks { inspection.marks.has(mark) }) and every key: FindingKey {
+      db.fixes.row(key) == (old db).fixes.row(key)
+        or (db.fixes.row(key) is some(fix)
+          and recheck.is_by_mark(old db, kitchen_id, saved, key, fix))
+    }
   }
 
   Inspection { visited_on, answers, summary, marks } = inspection
@@ -76,6 +87,7 @@ export mutation log_no_entry(
       and saved.visited_on == visited_on
       and saved.summary == reason
       and saved.outcome is :no_entry
+      and saved.marks.is_empty()
   }
 
   entry = LogEntry { month, kitchen_id, visited_on, outcome: :no_entry, summary: reason, marks: [] }
@@ -94,14 +106,8 @@ data LogEntry {
 fn log(user: User, edit db: State, edit tx: Tx, entry: LogEntry, today: Date) {
   LogEntry { month, kitchen_id, visited_on, outcome, summary, marks } = entry
   visit = access.assignment(db, user, month, kitchen_id)
-  if visited_on > today {
-    fail calls.invalid("That day hasn't come yet.", field: "visited_on")
-  }
-
-  if visited_on < db.round(month).drawn_on {
-    fail calls.invalid("That's before this round was drawn.", field: "visited_on")
-  }
-
+  check_entry(entry, db.round(month).drawn_on, db.rounds.all().keys(), today)
+  unfixed = standing.of(db, kitchen_id).unfixed
   report = Report {
     visitor_id: user.id,
     visited_on,
@@ -110,23 +116,46 @@ fn log(user: User, edit db: State, edit tx: Tx, entry: LogEntry, today: Date) {
     handovers: visit.handovers,
     was_opposed: db.conflicts.has((kitchen_id, user.id)),
     logged_on: today,
-    marks: recheck.marks_to_keep(db, month, kitchen_id, visited_on, marks),
+    marks: recheck.marks_to_keep(marks, unfixed, visited_on),
   }
 
-  kitchen: notices.Audience = :member(kitchen_id)
-  var news: List<News> = [News { to: kitchen, topic: :visit_logged }]
+  marked = recheck.outcomes(report, unfixed, access.may_recheck(db, user, kitchen_id))
+  prove every it in marked {
+    it.fix is some(fix) and recheck.is_by_mark(db, kitchen_id, report, it.key(), fix)
+  }
+
+  recheck.save(edit db.fixes, marked)
+  overdue = reminders.take_news(edit db.reminders, marked, today)
+  db.reports.insert((month, kitchen_id), report)
+  db.sealed.close(month, kitchen_id)
+  staffing.settle(edit db, edit tx, today)
+  announce(edit tx, kitchen_id, report, marked, overdue)
+}
+
+fn check_entry(entry: LogEntry, drawn_on: Date, rounds: [YearMonth], today: Date) {
+  if entry.visited_on > today {
+    fail calls.invalid("That day hasn't come yet.", field: "visited_on")
+  }
+
+  if entry.visited_on < drawn_on {
+    fail calls.invalid("That's before this round was drawn.", field: "visited_on")
+  }
+
+  if entry.marks.any(mark => mark.month == entry.month or not rounds.has(mark.month)) {
+    fail calls.invalid("Only a finding from another round's visit can be marked.")
+  }
+}
+
+fn announce(edit tx: Tx, kitchen_id: Str, report: Report, marked: [Finding], overdue: [News]) {
+  var news = overdue + [News { to: :member(kitchen_id), topic: :visit_logged }]
+  if marked.any(finding => not finding.is_fixed()) {
+    news.push(News { to: :member(kitchen_id), topic: :fix_sent_back })
+  }
+
   if report.answers().any(answer => answer.grade is :critical) {
     news.push(News { to: :coordinators, topic: :critical_logged })
   }
 
-  if recheck.apply_marks(edit db, kitchen_id, report) {
-    news.push(News { to: kitchen, topic: :fix_sent_back })
-    news.append(reminders.take_news(edit db, kitchen_id, today))
-  }
-
-  db.reports.insert((month, kitchen_id), report)
-  db.sealed.close(month, kitchen_id)
-  staffing.settle(edit db, edit tx, today)
   notices.tell(edit tx, news)
 }
 

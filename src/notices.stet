@@ -6,6 +6,7 @@ import smtp
 import server/backend { Tx }
 import server/jobs
 import server/mail
+import server/members { Members }
 import ./access
 import ./mail_settings
 import ./mail_settings { Mailer }
@@ -53,22 +54,26 @@ FindingNotices is jobs.Queue {
 // Queues one mail for each person whom any of this news is for. So call it once in a change, and
 // after `staffing.settle`, whose mail it takes in.
 pub fn tell(edit tx: Tx, news: [News]) {
-  var topics_for = Map<Text, Set<Topic>>()
-  for item in Set.of(news) {
-    ids = match item.to {
-      :member(id) => [copy id]
-      :coordinators => access.coordinators(tx.members.list().items)
-    }
-
-    for id in ids { topics_for.get_or_insert(id, Set()).add(item.topic) }
-  }
-
-  for member_id, topics in topics_for {
+  for member_id, topics in by_member(news, tx.members) {
     has_visit = VisitNotices {}.count_for(tx, member_id) > 0
     if has_visit { VisitNotices {}.remove_for(edit tx, member_id) }
     in_order = Topic.all.filter(it => topics.has(it) or (it is :visit_given and has_visit))
     FindingNotices {}.add(edit tx, member_id, Notice { member_id, topics: in_order })
   }
+}
+
+fn by_member(news: [News], accounts: Members) -> Map<Text, Set<Topic>> {
+  var topics_for = Map<Text, Set<Topic>>()
+  for item in Set.of(news) {
+    ids = match item.to {
+      :member(id) => [copy id]
+      :coordinators => access.coordinators(accounts.list().items)
+    }
+
+    for id in ids { topics_for.get_or_insert(id, Set()).add(item.topic) }
+  }
+
+  topics_for
 }
 
 // ## Sending

@@ -3,28 +3,37 @@
 import time { Date }
 import server/backend { Tx }
 import server/jobs
+import server/store
 import ./calendar
 import ./notices
 import ./notices { News }
 import ./standing
-import ./state { State, database }
+import ./standing { Finding }
+import ./state { FindingKey, State, database }
 
-// Records this kitchen's newly overdue findings as told of, so pass the result to `notices.tell`.
-pub fn take_news(edit db: State, kitchen_id: Str, today: Date) -> List<News> {
-  var is_any_new = false
-  for finding in standing.of(db, kitchen_id).unfixed {
-    key = (finding.month, copy finding.kitchen_id, Text(finding.question.name))
-    if finding.is_overdue(today) and not db.reminders.has(key) {
-      db.reminders.insert(key, today)
-      is_any_new = true
-    }
+// Records those of the findings that are newly overdue as told of, so pass the result to
+// `notices.tell`. It's given only its own table, so that secrecy.stet can see that both servers
+// save the same.
+pub fn take_news(
+  edit told: store.Table<FindingKey, Date>,
+  findings: [Finding],
+  today: Date,
+) -> List<News> {
+  claim every key: FindingKey {
+    told.row(key) == (old told).row(key)
+      or ((old told).row(key) is none
+        and any it in findings { it.key() == key and it.is_overdue(today) })
   }
 
-  if not is_any_new { return [] }
-  [
-    News { to: :member(kitchen_id), topic: :own_overdue },
-    News { to: :coordinators, topic: :overdue },
-  ]
+  var news = List<News>()
+  for finding in findings {
+    if not finding.is_overdue(today) or told.has(finding.key()) { continue }
+    told.insert(finding.key(), today)
+    news.push(News { to: :member(finding.kitchen_id), topic: :own_overdue })
+    news.push(News { to: :coordinators, topic: :overdue })
+  }
+
+  news
 }
 
 // Runs until the server stops. A midnight that it was down for is made up when it starts.
@@ -36,7 +45,6 @@ pub fn send_daily() {
 }
 
 fn remind_everyone(edit db: State, edit tx: Tx, today: Date) {
-  var news = List<News>()
-  for kitchen_id in db.kitchens.all().keys() { news.append(take_news(edit db, kitchen_id, today)) }
-  notices.tell(edit tx, news)
+  unfixed = db.kitchens.all().keys().flat_map(id => standing.of(db, id).unfixed)
+  notices.tell(edit tx, take_news(edit db.reminders, unfixed, today))
 }

@@ -1,11 +1,10 @@
 // What may change in one transaction. `State.rules` asks each of these after every change, and
 // sealed.stet has the rules that need to look at sealed visits.
 import time
-import time { YearMonth }
 import ../share/checklist { Verdict }
 import ../share/drum
 import ./standing
-import ./state { State }
+import ./state { FindingKey, State }
 
 // ## Members and kitchens
 
@@ -135,12 +134,7 @@ pub fn reviewers_are_entitled(
 }
 
 // Whether this change logs a later visit to that kitchen, with this verdict on that finding.
-fn logs_mark(
-  before: State,
-  after: State,
-  finding: (YearMonth, Text, Text),
-  verdict: Verdict,
-) -> Bool {
+fn logs_mark(before: State, after: State, finding: FindingKey, verdict: Verdict) -> Bool {
   (month, kitchen_id, question) = finding
   found_on = before.reports.get((month, kitchen_id))?.visited_on else return false
   not after.reports.all_changes(before.reports, (key, _, new_report) => {

@@ -19,6 +19,7 @@ import ./logbook { Inspection }
 import ./odds
 import ./rounds
 import ./sealed { Sealed }
+import ./standing
 import ./state { Explanation, Remark, State }
 import ./visits
 
@@ -179,6 +180,12 @@ pub fn no_inspection_tells(
 ) -> ProofOnly<Bool> fails nothing {
   claim result
 
+  proof no_standing_tells(servers.db, servers.twin.sealed, kitchen_id)
+  proof {
+    unfold logbook.log_inspection
+    unfold Servers.stay_alike
+  }
+
   servers.stay_alike(
     user,
     (edit db, edit tx) => logbook.log_inspection(
@@ -204,6 +211,7 @@ pub fn no_locked_door_tells(
 ) -> ProofOnly<Bool> fails nothing {
   claim result
 
+  proof no_standing_tells(servers.db, servers.twin.sealed, kitchen_id)
   servers.stay_alike(
     user,
     (edit db, edit tx) => logbook.log_no_entry(
@@ -217,6 +225,11 @@ pub fn no_locked_door_tells(
       reason,
     ),
   )
+}
+
+// A log goes by the kitchen's open findings, which are the same on both servers.
+proof fn no_standing_tells(db: State, other_draws: Sealed, kitchen_id: Text) {
+  claim identical(standing.of(db, kitchen_id), standing.of(with_draws(db, other_draws), kitchen_id))
 }
 
 // The two servers, each in the middle of a change.

@@ -1,10 +1,11 @@
 // Where each kitchen stands before a draw. This goes only by what has been logged, so it's the same
 // for a kitchen whether or not a visit to it is on the way.
+import time
 import time { Date, YearMonth }
 import ../share/checklist { Grade, Question, Severity }
 import ../share/drum { Lots }
 import ./lots
-import ./state { Entry, Fix, Report, State }
+import ./state { Answer, Entry, FindingKey, Fix, Report, State }
 
 // A fault in a report, and what has been done about it since.
 pub data Finding {
@@ -18,6 +19,8 @@ pub data Finding {
   due_on: Date?,
   fix: Fix?,
 }
+
+pub fn Finding.key(self) -> FindingKey { (@month, @kitchen_id, @question.name) }
 
 pub fn Finding.is_fixed(self) -> Bool { @fix?.is_signed_off() == true }
 
@@ -45,21 +48,64 @@ pub fn findings_in(db: State, month: YearMonth, kitchen_id: Str, report: Report)
   }
 
   claim lots_for_unfixed(result) == lots_owed_for(db, (month, kitchen_id), report)
+  claim every round: YearMonth {
+    extra_for(result, round) == extra_owed_for(db, (month, kitchen_id), report, round)
+  }
 
-  report.answers().filter_map(answer => {
-    severity = try answer.grade.severity
-    Finding {
-      month,
-      kitchen_id,
-      question: answer.question,
-      severity,
-      note: answer.note,
-      visitor_id: report.visitor_id,
-      found_on: report.visited_on,
-      due_on: report.logged_on?.plus_days(severity.days_to_fix),
-      fix: db.fixes.get((month, kitchen_id, answer.question.name)),
+  claim every finding in result {
+    finding.found_on == report.visited_on
+      and finding.fix == db.fixes.row((month, kitchen_id, finding.question.name))
+      and every day: Date {
+        finding.is_overdue(day) == is_late(report.logged_on, finding.severity, finding.fix, day)
+      }
+  }
+
+  answers = report.answers()
+  var found = List<Finding>()
+  for done, answer in answers {
+    invariant lots_for_unfixed(found)
+      == answers[..done].sum(it => lots_for_answer(db, (month, kitchen_id), it))
+    invariant every round: YearMonth {
+      extra_for(found, round)
+        == answers[..done].sum(it => extra_for_answer(db, (month, kitchen_id), report, it, round))
     }
-  })
+
+    if finding_for(db, month, kitchen_id, report, answer) is some(finding) { found.push(finding) }
+  }
+
+  found
+}
+
+fn finding_for(
+  db: State,
+  month: YearMonth,
+  kitchen_id: Str,
+  report: Report,
+  answer: Answer,
+) -> Finding? {
+  claim if result is some(finding) {
+    every day: Date {
+      finding.is_overdue(day) == is_late(report.logged_on, finding.severity, finding.fix, day)
+    }
+  }
+
+  claim every round: YearMonth {
+    extra_for_answer(db, (month, kitchen_id), report, answer, round)
+      == if result is some(finding) { extra_on(finding, round) } else { 0 }
+  }
+
+  severity = try answer.grade.severity
+  Finding {
+    month,
+    kitchen_id,
+    question: answer.question,
+    severity,
+    note: answer.note,
+    visitor_id: report.visitor_id,
+    found_on: report.visited_on,
+    due_on: report.logged_on?.plus_days(severity.days_to_fix),
+    fix: db.fixes.get((month, kitchen_id, answer.question.name)),
+  }
 }
 
 // Every report on this kitchen, once each, and no other.
@@ -82,7 +128,12 @@ pub fn of(db: State, kitchen_id: Str) -> Standing {
   claim db.kitchens.row(kitchen_id)?.joined_on == result.joined_on
   claim is_last_inspection(db, kitchen_id, result.last_inspected_on)
   claim result.unfixed.sum(finding => Int(finding.severity.lots)) == lots_owed(db, kitchen_id)
+  claim every round: YearMonth {
+    extra_for(result.unfixed, round) == extra_owed(db, kitchen_id, round)
+  }
+
   claim every finding in result.unfixed { finding.kitchen_id == kitchen_id }
+  claim every finding in result.unfixed { is_as_saved(db, finding) and not finding.is_fixed() }
 
   kitchen = db.kitchens.get(kitchen_id) else panic("a kitchen is never removed")
   reports = reports_on(db, kitchen_id)
@@ -91,7 +142,14 @@ pub fn of(db: State, kitchen_id: Str) -> Standing {
   for done, (key, report) in reports {
     invariant lots_for_unfixed(findings)
       == reports[..done].sum(((at, saved)) => lots_owed_for(db, at, saved))
-    invariant every finding in findings { finding.kitchen_id == kitchen_id }
+    invariant every round: YearMonth {
+      extra_for(findings, round)
+        == reports[..done].sum(((at, saved)) => extra_owed_for(db, at, saved, round))
+    }
+
+    invariant every finding in findings {
+      finding.kitchen_id == kitchen_id and is_as_saved(db, finding)
+    }
 
     findings.append(findings_in(db, key.0, kitchen_id, report))
   }
@@ -108,6 +166,12 @@ pub fn Standing.months_unvisited(self, round: YearMonth) -> Size {
 }
 
 pub fn Standing.lots(self, round: YearMonth) -> Lots {
+  claim result
+    == 1
+      + @months_unvisited(round)
+      + @unfixed.sum(finding => Int(finding.severity.lots))
+      + extra_for(@unfixed, round)
+
   doubled = @unfixed.filter(finding => finding.is_doubled(round)).map(finding => finding.severity)
   lots.count(@months_unvisited(round), @unfixed.map(finding => finding.severity), doubled)
 }
@@ -131,13 +195,18 @@ pub fn drum_for(db: State, month: YearMonth) -> List<Entry> {
 }
 
 // ## What the lots should be
-// These restate README.md's weights from the saved rows, so don't merge them with the code above.
+// These restate README.md's weights and deadlines from the saved rows, so don't merge them with the
+// code above.
 
 pub spec fn holds_true_lots(db: State, kitchen_id: Str, round: YearMonth, held: Int) -> Bool {
   kitchen = db.kitchens.row(kitchen_id) else return false
   any last: Date? {
     is_last_inspection(db, kitchen_id, last)
-      and held == 1 + months_between(last else kitchen.joined_on, round) + lots_owed(db, kitchen_id)
+      and held
+        == 1
+          + months_between(last else kitchen.joined_on, round)
+          + lots_owed(db, kitchen_id)
+          + extra_owed(db, kitchen_id, round)
   }
 }
 
@@ -163,10 +232,12 @@ spec fn lots_owed(db: State, kitchen_id: Str) -> Int {
 
 spec fn lots_owed_for(db: State, key: (YearMonth, Text), report: Report) -> Int {
   :inspected(answers) = report.outcome else return 0
-  answers.sum(answer => {
-    fix = db.fixes.row((key.0, key.1, answer.question.name))
-    if fix?.review is some(:signed_off(_)) { 0 } else { weight(answer.grade) }
-  })
+  answers.sum(answer => lots_for_answer(db, key, answer))
+}
+
+spec fn lots_for_answer(db: State, key: (YearMonth, Text), answer: Answer) -> Int {
+  fix = db.fixes.row((key.0, key.1, answer.question.name))
+  if fix?.review is some(:signed_off(_)) { 0 } else { weight(answer.grade) }
 }
 
 spec fn weight(grade: Grade) -> Int {
@@ -180,4 +251,66 @@ spec fn weight(grade: Grade) -> Int {
 
 spec fn lots_for_unfixed(findings: [Finding]) -> Int {
   findings.sum(finding => if finding.is_fixed() { 0 } else { Int(finding.severity.lots) })
+}
+
+spec fn extra_owed(db: State, kitchen_id: Str, round: YearMonth) -> Int {
+  reports_on(db, kitchen_id).sum(((key, report)) => extra_owed_for(db, key, report, round))
+}
+
+spec fn extra_owed_for(db: State, key: (YearMonth, Text), report: Report, round: YearMonth) -> Int {
+  :inspected(answers) = report.outcome else return 0
+  answers.sum(answer => extra_for_answer(db, key, report, answer, round))
+}
+
+spec fn extra_for_answer(
+  db: State,
+  key: (YearMonth, Text),
+  report: Report,
+  answer: Answer,
+  round: YearMonth,
+) -> Int {
+  severity = answer.grade.severity else return 0
+  fix = db.fixes.row((key.0, key.1, answer.question.name))
+  if is_late(report.logged_on, severity, fix, round.first_day()) { weight(answer.grade) } else { 0 }
+}
+
+spec fn extra_for(findings: [Finding], round: YearMonth) -> Int {
+  findings.sum(finding => extra_on(finding, round))
+}
+
+spec fn extra_on(finding: Finding, round: YearMonth) -> Int {
+  if finding.is_doubled(round) { Int(finding.severity.lots) } else { 0 }
+}
+
+spec fn is_as_saved(db: State, finding: Finding) -> Bool {
+  db.reports.row((finding.month, finding.kitchen_id))?.visited_on == finding.found_on
+    and db.fixes.row(finding.key()) == finding.fix
+}
+
+// The kitchen has had its full time by `day`, and has neither a sign-off nor a fix that was
+// reported in time and is waiting.
+pub spec fn is_late(logged_on: Date?, severity: Severity, fix: Fix?, day: Date) -> Bool {
+  logged = logged_on else return false
+  if time.days_between(logged, day) <= days_allowed(severity) { return false }
+  Fix { review, reported_on, .. } = fix else return true
+  match review {
+    some(:signed_off(_)) => false
+    some(:sent_back(_, _)) => true
+    none => reported_on is some(on) and time.days_between(logged, on) > days_allowed(severity)
+  }
+}
+
+spec fn days_allowed(severity: Severity) -> Int {
+  match severity {
+    :minor => 28
+    :major => 14
+    :critical => 2
+  }
+}
+
+// So a round's lots follow the rule whichever day of its month it's drawn on.
+pub proof fn doubling_ignores_the_day(finding: Finding, drawn_on: Date) {
+  spec round = drawn_on.year_month()
+  claim finding.is_doubled(round)
+    == (finding.is_overdue(drawn_on) and finding.due_on is some(due) and due < round.first_day())
 }

@@ -114,6 +114,9 @@ pub fn Fix.was_waiting_before(self, day: Date) -> Bool {
   @review is none and if @reported_on is some(reported_on) { reported_on < day } else { true }
 }
 
+// A round, a kitchen and the name of a question.
+pub type FindingKey = (YearMonth, Text, Text)
+
 pub type State {
   // By member id. Show these to others, and not email addresses.
   pub names: store.Table<Text, Name> = store.Table(),
@@ -131,11 +134,10 @@ pub type State {
   pub reports: store.Table<(YearMonth, Text), Report, store.InMemory, ReportIndexes> =
     store.Table(),
 
-  // By round, kitchen and the name of the question.
-  pub fixes: store.Table<(YearMonth, Text, Text), Fix> = store.Table(),
+  pub fixes: store.Table<FindingKey, Fix> = store.Table(),
 
-  // The day that each finding was mailed about as overdue, by the same key.
-  pub reminders: store.Table<(YearMonth, Text, Text), Date> = store.Table(),
+  // The day that each finding was mailed about as overdue.
+  pub reminders: store.Table<FindingKey, Date> = store.Table(),
 }
 
 pub State is store.Tables
