@@ -172,6 +172,11 @@ figure .other { border-color: color-mix(in oklab, var(--foreground) 30%, transpa
   .grades { flex: 1 1 100%; flex-wrap: nowrap; gap: .25rem }
   .grades label { flex: 1; flex-direction: column; gap: .15rem; padding: .4rem 0; font-size: .85rem }
 }
+#recheck .segmented { flex: none }
+@media (width < 40rem) {
+  #recheck .segmented { flex-basis: 100% }
+  #recheck .segmented button { flex: 1; min-height: 2.5rem; padding-inline: 0 }
+}
 .closing { display: grid; grid-template-columns: repeat(auto-fit, minmax(min(16rem, 100%), 1fr)); gap: 1rem; align-items: start }
 footer output { flex: 1 1 16rem; color: var(--muted-foreground) }
 

@@ -265,6 +265,7 @@ test "a visitor marks earlier findings, through a reload, and the report keeps t
       "Pests and waste From the March 2027 round Put right",
       "Labels and dates From the March 2027 round Still there",
     ]
+    expect tab.is_visible("Nothing new was found wrong.")
     expect tab.screen().contains("These marks changed nothing") == is_opposed
     earlier = story.bo.client.open_tab("/findings/2027-03/{story.bo.id}", browser: "Bo's")
     expect earlier.texts(css(".finding blockquote"))

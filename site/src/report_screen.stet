@@ -27,7 +27,15 @@ view ReportScreen(month: YearMonth, kitchen_id: Text) at "/findings/{month}/{kit
     :inspected(answers) => {
       <section>
         <h2>"Findings"</h2>
-        if @report.findings.is_empty() { <p class="empty">"Nothing was found wrong."</p> }
+        if @report.findings.is_empty() {
+          <p class="empty">
+            if @report.marks.any(mark => mark.verdict is :still_there) {
+              "Nothing new was found wrong."
+            } else {
+              "Nothing was found wrong."
+            }
+          </p>
+        }
         <FindingList cards={@report.findings}/>
       </section>
       if not @report.marks.is_empty() {
