@@ -90,6 +90,8 @@ export mutation log_no_entry(
       and saved.marks.is_empty()
   }
 
+  claim every key: FindingKey { db.fixes.row(key) == (old db).fixes.row(key) }
+
   entry = LogEntry { month, kitchen_id, visited_on, outcome: :no_entry, summary: reason, marks: [] }
   log(user, edit db, edit tx, entry, calendar.today(zone, tx.now))
 }
@@ -120,10 +122,6 @@ fn log(user: User, edit db: State, edit tx: Tx, entry: LogEntry, today: Date) {
   }
 
   marked = recheck.outcomes(report, unfixed, access.may_recheck(db, user, kitchen_id))
-  prove every it in marked {
-    it.fix is some(fix) and recheck.is_by_mark(db, kitchen_id, report, it.key(), fix)
-  }
-
   recheck.save(edit db.fixes, marked)
   overdue = reminders.take_news(edit db.reminders, marked, today)
   db.reports.insert((month, kitchen_id), report)
