@@ -1,7 +1,7 @@
 # Notes
 
 ## Open questions
-None.
+- **Should a record's tally count a round that's still sealed?** The ticket has no such case. "Not drawn" would give the draw away, so that round's line says "Still sealed". For now the tally leaves it out of all three figures and says so, since counting it would tell a drawn kitchen that it has been drawn fewer times than it has.
 
 ## Rules that must always hold
 
@@ -11,6 +11,7 @@ None.
 - **A visitor** sees their own assignments, with each kitchen's address and unfixed findings. They can log such a visit, with marks on the findings from visits dated before it, or withdraw from it. Logging gives them no later right to review those findings.
 - **A coordinator** invites and disables members, appoints other coordinators, and presses the button that draws a round. They may run a kitchen too. They can't choose, see, cancel or redraw a sealed visit. One coordinator's word decides who is in the group at a draw, which every member can see, but nothing that they do to accounts bears on a visit before the next one.
 - A report and its findings are read only by the kitchen, the visitor who wrote it and the coordinators. A later visitor sees what's still unfixed.
+- A kitchen's record of draws is opened only by that kitchen and the coordinators, who see the same.
 - Only the member who declared a conflict can read its reason, or take it back.
 
 ### The draw
@@ -19,6 +20,8 @@ None.
 - A round is drawn once, by a coordinator, and is never changed or removed.
 - A round's visits are to the kitchens that its sealed seed pulls, from a drum that holds every kitchen in the group with its true lots.
 - Until its visit is logged, a drawn kitchen sees nothing that an undrawn one wouldn't, mail included. That goes for a coordinator's kitchen too.
+- A line of a kitchen's record has the lots and the chance that it had at that draw, whatever has happened since.
+- A record's tally agrees with the lines below it.
 
 ### Visitors
 - Nobody audits their own kitchen.
@@ -60,7 +63,8 @@ None.
 - A finding that was logged before there were deadlines has none, so it's never overdue or doubled, but it can be rechecked. A fix that was waiting then counts as reported before any visit.
 - Each open finding shows its due day and whether it's overdue, and a report lists the most severe first.
 - The Odds page works out the next round as if nothing more were done. The extra lots have their own step, which says which of them a fix reported in time would still avoid.
-- The coordinators' Findings page lists every open finding, even in a kitchen that has left: overdue first, then the most severe, then the oldest by the day of its visit. Their home page counts the overdue ones.
+- The coordinators' Findings page lists every open finding, even in a kitchen that has left. Their home page counts the overdue ones, and a member's counts their own, if any are.
+- That list, a member's own findings, the fixes for them to sign off, the Odds page and the recheck share one order: overdue today first, then the most severe, then the oldest by the day of its visit.
 - An inspection sheet lists the kitchen's open findings from visits dated before it. Each may be marked or left unchecked. The marks take effect when it's logged, and its report keeps them. A visitor who couldn't get in marks nothing.
   - "Put right" signs the finding off in the visitor's name, whether or not a fix was reported.
   - "Still there" sends back a waiting fix that was reported before the day of the visit, and adds no finding.
@@ -71,6 +75,10 @@ None.
 - A fault that's found again at a later visit is a second finding, and counts again.
 - From its draw on, each round but the first shows which kitchens came in and which were left out since the last round that was drawn.
 - While a round is sealed, members see which kitchens are in it, and how many of its visits are logged. Once it's finished, they see each kitchen's lots and count of conflicts, who visited whom, how many findings there were, and why any visit was passed on.
+- A kitchen's record has a line for each round that it was in, newest first, with its lots, the drum's total, its chance and how it went. A member opens theirs from Odds, and a coordinator any from Members, which also lists for them the kitchens that have left.
+  - A logged visit is on its own round's line at once, however late it was made, with the number of findings in its report, fixed or not.
+  - Any other line says "Still sealed" until the round's last visit is logged, and only then "Not drawn". Its lots and chance show meanwhile, to the coordinators too.
+  - The tally is of the lines that aren't sealed. A visitor who couldn't get in counts as a time drawn. "The odds gave" is the sum of those lines' unrounded chances, to one decimal place, and a half rounds up.
 - A new kitchen's months unvisited are counted from the day that it was registered.
 - A chef is mailed when they're given a visit, but the mail doesn't say where.
 - A logged visit mails its kitchen, even if the visitor couldn't get in, and the coordinators too if it has a critical finding. A reported fix mails those who may review it, and one that's sent back mails the kitchen.
