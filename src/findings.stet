@@ -91,10 +91,14 @@ export query to_do(user: User, zone: ServerZone, now: Now, db: State) -> ToDo {
   cards =
     access.findings(db, user).filter(it => not it.is_fixed()).map(it => card(db, user, it, today))
   ToDo {
-    own: cards.filter(it => it.case.id.kitchen_id == user.id),
-    to_review: cards.filter(it => it.may_review),
+    own: cards.filter(it => it.case.id.kitchen_id == user.id).sorted_by(place_of),
+    to_review: cards.filter(it => it.may_review).sorted_by(place_of),
     overdue: if access.oversees_findings(user) { cards.count(it => it.is_overdue) } else { none },
   }
+}
+
+fn place_of(shown: FindingCard) -> (Bool, Int, Date) {
+  standing.pressing_first(shown.is_overdue, shown.severity, shown.found_on)
 }
 
 pub data OpenLine {
@@ -134,7 +138,7 @@ export query all_open(user: User, zone: ServerZone, now: Now, db: State) -> List
       is_overdue: it.is_overdue(today),
       has_fix_waiting: it.fix is some(fix) and fix.review is none,
     })
-    .sorted_by(it => (not it.is_overdue, -Int(it.severity), it.found_on))
+    .sorted_by(it => standing.pressing_first(it.is_overdue, it.severity, it.found_on))
 }
 
 // The reported fixes that nobody may review. It needs the accounts, which a query that takes `db`

@@ -3,7 +3,7 @@ import test_tabs { css }
 import server/scenarios { TestClient, becomes_true, wait }
 import ./account { signed_in }
 import ./cast {
-  Chef, Pair, Story, bystander, chefs, day, days_later, inspect, inspection, march, pairs,
+  Chef, Pair, Story, april, bystander, chefs, day, days_later, inspect, inspection, march, pairs,
   rig_visits, run_draw,
 }
 import ./conflicts
@@ -11,6 +11,7 @@ import ./logbook
 import ./main { play, play_in }
 import ./odds
 import ./people { id_of }
+import ./recheck { with_two_visitors }
 
 with scenarios
 
@@ -336,10 +337,10 @@ test "only a fix that was reported in time holds off a deadline, and only while 
 
     story.go_to("2027-03-27")
     story.send_back(:pests)
-    expect story.overdue() == [:major, :critical] and story.lots() == 14
+    expect story.overdue() == [:critical, :major] and story.lots() == 14
     story.go_to("2027-03-28")
     story.report_fix(:pests)
-    expect story.overdue() == [:major, :critical] and story.lots() == 14
+    expect story.overdue() == [:critical, :major] and story.lots() == 14
 
     story.go_to("2027-03-29")
     for question in [Question.pests, :dates] { story.sign_off(question) }
@@ -429,5 +430,66 @@ test "among equals the oldest visit's finding is first, even if its kitchen has 
     lines = admin.send(Server.findings.all_open()) else never
     expect lines.map(it => "{it.severity.name} {it.found_on.day}")
       == ["major 4", "major 5", "minor 4", "minor 5"]
+  })
+}
+
+// ## A kitchen's own lists
+
+// A visit to Bo on 10 March finds a minor, a major and a critical fault. It's now the 12th.
+fn two_days_after_a_visit() -> Story {
+  var story = Story()
+  story.go_to("2027-03-10")
+  faults = inspection([(:cooking, :minor), (:dates, :major), (:pests, :critical)])
+  sheet = logbook.Inspection { ..faults, visited_on: story.today }
+  story.ann.client.send(Server.logbook.log_inspection(march, story.bo.id, sheet))
+  story.go_to("2027-03-12")
+  story
+}
+
+fn expect_on_both_pages(story: Story, severities: List<Text>) {
+  tab = story.bo.client.open_tab("/findings")
+  expect tab.texts(css("#own .finding .badge")) == severities
+  tab.visit("/odds")
+  expect tab.texts(css(".procedure > li:nth-child(3) .badge")) == severities
+  tab.close()
+}
+
+test "a kitchen's pages and its recheck list the overdue first, and then the most severe"
+    with test_tabs {
+  play(() => {
+    var story = two_days_after_a_visit()
+    expect_on_both_pages(story, ["Critical", "Major", "Minor"])
+    story.report_fix(:pests)
+    story.go_to("2027-03-26")
+    expect_on_both_pages(story, ["Major", "Critical", "Minor"])
+
+    story.go_to("2027-04-01")
+    rig_visits(april, story.group(), [("Cy", "Bo")], lots: [1, 10, 1])
+    story.go_to("2027-04-05")
+    sheet = story.cy.client.open_tab("/visits/2027-04/{story.bo.id}", browser: "Cy's")
+    expect sheet.value("Day of the visit") == "2027-04-05"
+    expect sheet.texts(css("#recheck .badge")) == ["Major", "Critical", "Minor"]
+  })
+}
+
+test "the fixes to sign off are in that order too" {
+  play(() => {
+    var story = two_days_after_a_visit()
+    story.report_fix(:pests)
+    story.go_to("2027-03-26")
+    for question in [Question.cooking, :dates] { story.report_fix(question) }
+    expect story.ann.client.send(Server.findings.to_do()).to_review.map(it => it.severity)
+      == [:major, :critical, :minor]
+  })
+}
+
+test "among a kitchen's equals the oldest visit's finding is first, even from a later round" {
+  play(() => {
+    story = with_two_visitors()
+    sheet = logbook.Inspection { ..inspection([(:staff, :major)]), visited_on: day("2027-04-02") }
+    story.cy.client.send(Server.logbook.log_inspection(april, story.bo.id, sheet))
+    bo = story.bo.client
+    expect bo.send(Server.findings.to_do()).own.map(it => it.found_on.day) == [2, 3]
+    expect (bo.send(Server.odds.mine()) else never).unfixed.map(it => it.found_on.day) == [2, 3]
   })
 }

@@ -52,14 +52,16 @@ export query mine(user: User, zone: ServerZone, now: Now, db: State) -> Workshee
     joined_on: own.joined_on,
     last_inspected_on: own.last_inspected_on,
     months_unvisited,
-    unfixed: own.unfixed.map(it => Charge {
-      question: it.question,
-      severity: it.severity,
-      found_on: it.found_on,
-      due_on: it.due_on,
-      is_overdue: it.is_overdue(today),
-      is_doubled: it.is_doubled(next),
-    }),
+    unfixed: own.unfixed
+      .map(it => Charge {
+        question: it.question,
+        severity: it.severity,
+        found_on: it.found_on,
+        due_on: it.due_on,
+        is_overdue: it.is_overdue(today),
+        is_doubled: it.is_doubled(next),
+      })
+      .sorted_by(it => standing.pressing_first(it.is_overdue, it.severity, it.found_on)),
     next: odds(next, own.lots(next), others),
     if_all_fixed: odds(next, lots.count(months_unvisited, []), others),
     this_month: odds_as_drawn(month, drawn?.entries else [], user),

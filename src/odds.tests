@@ -133,26 +133,28 @@ test "the extra lots have their own step, which says which a fix in time would a
     tab = story.bo.client.open_tab("/odds")
     expect tab.texts(css(".procedure output"))[..5] == ["1", "+ 0", "+ 7", "+ 6", "14 of 16"]
     expect tab.texts(css(".charge small")) == [
-      "Due Apr 7, 2027",
-      "Due Mar 24, 2027",
       "Due Mar 12, 2027",
-      "Report a fix by Mar 24, 2027 to avoid this",
+      "Due Mar 24, 2027",
+      "Due Apr 7, 2027",
       "Report a fix by Mar 12, 2027 to avoid this",
+      "Report a fix by Mar 24, 2027 to avoid this",
     ]
     expect tab.is_visible("Fixes reported in time would still avoid 6 of these.")
     tab.visit("/findings")
     expect tab.texts(css(".doubling")) == [
-      "· As things stand, it doubles to 4 lots in April.",
       "· As things stand, it doubles to 8 lots in April.",
+      "· As things stand, it doubles to 4 lots in April.",
     ]
     tab.close()
 
     story.go_to("2027-03-13")
     later = story.bo.client.open_tab("/odds")
-    expect later.texts(css(".charge small"))[2..] == [
+    expect later.texts(css(".charge small")) == [
       "Overdue: was due Mar 12, 2027",
-      "Report a fix by Mar 24, 2027 to avoid this",
+      "Due Mar 24, 2027",
+      "Due Apr 7, 2027",
       "Already overdue, so only a sign-off avoids this",
+      "Report a fix by Mar 24, 2027 to avoid this",
     ]
     expect later.is_visible("Fixes reported in time would still avoid 2 of these.")
   })

@@ -244,9 +244,9 @@ test "a visitor marks earlier findings, through a reload, and the report keeps t
     story.go_to("2027-04-05")
     tab = open_sheet(story)
     expect tab.texts(css("#recheck .fault")) == [
-      "Cooking and cooling: Fault in cooking Found on Mar 5, 2027 · Due Apr 7, 2027",
-      "Labels and dates: Fault in dates Found on Mar 5, 2027 · Due Mar 24, 2027",
       "Pests and waste: Fault in pests Found on Mar 5, 2027 · Overdue: was due Mar 12, 2027",
+      "Labels and dates: Fault in dates Found on Mar 5, 2027 · Due Mar 24, 2027",
+      "Cooking and cooling: Fault in cooking Found on Mar 5, 2027 · Due Apr 7, 2027",
     ]
 
     tab.click("Cooking and cooling, Mar 5, 2027: Put right")
@@ -256,7 +256,7 @@ test "a visitor marks earlier findings, through a reload, and the report keeps t
     tab.click("Cooking and cooling, Mar 5, 2027: Unchecked")
     tab.reload()
     expect tab.texts(css("#recheck [aria-pressed=true]"))
-      == ["Unchecked", "Still there", "Put right"]
+      == ["Put right", "Still there", "Unchecked"]
     expect progress(story) == [:unfixed, :reported("Done"), :unfixed]
     tab.click("Log this visit")
 
@@ -289,7 +289,7 @@ test "an open sheet keeps its marks when one of its findings is signed off" with
     story.sign_off(:dates)
     expect becomes_true(5s, () => tab.count(css("#recheck li")) == 2)
     tab.reload()
-    expect tab.texts(css("#recheck [aria-pressed=true]")) == ["Unchecked", "Put right"]
+    expect tab.texts(css("#recheck [aria-pressed=true]")) == ["Put right", "Unchecked"]
     tab.click("Log this visit")
     expect progress(story) == [:signed_off(none, "Cy"), :signed_off("Done", "Ann"), :unfixed]
   })

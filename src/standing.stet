@@ -40,6 +40,11 @@ pub fn Finding.has_fix_waiting_since(self, day: Date) -> Bool {
   fix.review is none and (fix.reported_on else day) <= day
 }
 
+// Open findings are sorted by this: the overdue first, then the most severe, then the oldest.
+pub fn pressing_first(is_overdue: Bool, severity: Severity, found_on: Date) -> (Bool, Int, Date) {
+  (not is_overdue, -Int(severity), found_on)
+}
+
 pub fn findings_in(db: State, month: YearMonth, kitchen_id: Str, report: Report) -> List<Finding> {
   claim every finding in result {
     finding.month == month

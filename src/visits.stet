@@ -69,7 +69,13 @@ export query briefing(
     is_overdue: it.is_overdue(today),
   })
 
-  Briefing { assignment: describe(db, visit, today), unfixed, today }
+  Briefing {
+    assignment: describe(db, visit, today),
+    unfixed: unfixed.sorted_by(
+      it => standing.pressing_first(it.is_overdue, it.severity, it.found_on)
+    ),
+    today,
+  }
 }
 
 // The kitchen stays drawn, and another chef is sent.
