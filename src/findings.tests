@@ -493,3 +493,26 @@ test "among a kitchen's equals the oldest visit's finding is first, even from a 
     expect (bo.send(Server.odds.mine()) else never).unfixed.map(it => it.found_on.day) == [2, 3]
   })
 }
+
+fn home_gauge(member: Chef) -> List<Text> {
+  tab = member.client.open_tab("/", browser: member.name)
+  texts = tab.texts(css("#unfixed dd"))
+  tab.close()
+  texts
+}
+
+test "a member's home page counts their own overdue findings, if any are" with test_tabs {
+  play(() => {
+    var story = two_days_after_a_visit()
+    expect home_gauge(story.bo) == ["3", "Adding 13 lots"]
+    story.report_fix(:pests)
+    story.go_to("2027-03-26")
+    expect home_gauge(story.bo) == ["3", "Adding 9 lots", "1 is overdue"]
+
+    // Ann found these and Cy may now read them, but they're in neither's kitchen.
+    story.coordinator.send(Server.people.set_role(story.cy.id, :coordinator))
+    for other in [copy story.ann, copy story.cy] {
+      expect home_gauge(other) == ["0", "Adding 0 lots"]
+    }
+  })
+}

@@ -38,8 +38,9 @@ test "the procedure shows each figure, as worked out by hand" with test_tabs {
     expect tab.count(css(".lots .extra")) == 5
 
     tab.visit("/")
-    expect tab.texts(css(".stats dd"))
-      == ["91.4%", "13 of 20 lots", "2", "Adding 10 lots", "0", "Nothing is waiting"]
+    expect tab.texts(css(".stats dd")) == [
+      "91.4%", "13 of 20 lots", "2", "Adding 10 lots", "2 are overdue", "0", "Nothing is waiting",
+    ]
   })
 }
 

@@ -50,6 +50,8 @@ view Home() at "/" in Shell {
 }
 
 view Gauges(odds: Odds?, to_do: ToDo) {
+  live own_overdue = to_do.own.count(card => card.is_overdue)
+
   <dl class="stats">
     if odds is some(next) {
       <div>
@@ -59,10 +61,13 @@ view Gauges(odds: Odds?, to_do: ToDo) {
         </dd>
         <dd>"{next.lots} of {lot_count(next.total)}"</dd>
       </div>
-      <div>
+      <div id="unfixed">
         <dt><a href="/findings">"Unfixed in your kitchen"</a></dt>
         <dd>"{to_do.own.size}"</dd>
         <dd>"Adding {lot_count(to_do.own.sum(lots_in_next_round))}"</dd>
+        if @own_overdue > 0 {
+          <dd class="danger">"{@own_overdue.with_noun("is", "are")} overdue"</dd>
+        }
       </div>
     }
     <div>
