@@ -32,6 +32,19 @@ pub fn own_standing(db: State, user: User) -> Standing? {
   if db.kitchens.has(user.id) { standing.of(db, user.id) } else { none }
 }
 
+pub fn may_open_history(user: User, kitchen_id: Str) -> Bool {
+  kitchen_id == user.id or is_coordinator(user)
+}
+
+// The refusal is the same whether or not there's such a kitchen.
+pub fn kitchen_for_history(db: State, user: User, kitchen_id: Str) -> Kitchen {
+  if may_open_history(user, kitchen_id) and db.kitchens.get(kitchen_id) is some(kitchen) {
+    return kitchen
+  }
+
+  fail calls.not_found("There's no such record for you to read.")
+}
+
 // ## Conflicts
 
 // Each kitchen that the user has named, and why.

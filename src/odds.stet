@@ -47,7 +47,7 @@ export query mine(user: User, zone: ServerZone, now: Now, db: State) -> Workshee
   drawn = db.rounds.get(month)
   next = standing.next_round(db, today)
   months_unvisited = own.months_unvisited(next)
-  others = others_lots(standing.drum_for(db, next), user)
+  others = others_lots(standing.drum_for(db, next), user.id)
   Worksheet {
     joined_on: own.joined_on,
     last_inspected_on: own.last_inspected_on,
@@ -64,17 +64,18 @@ export query mine(user: User, zone: ServerZone, now: Now, db: State) -> Workshee
       .sorted_by(it => standing.pressing_first(it.is_overdue, it.severity, it.found_on)),
     next: odds(next, own.lots(next), others),
     if_all_fixed: odds(next, lots.count(months_unvisited, []), others),
-    this_month: odds_as_drawn(month, drawn?.entries else [], user),
+    this_month: as_drawn(month, drawn?.entries else [], user.id),
   }
 }
 
-fn odds_as_drawn(month: YearMonth, entries: [Entry], user: User) -> Odds? {
-  own = try entries.first_where(entry => entry.kitchen_id == user.id)
-  odds(month, own.lots, others_lots(entries, user))
+// It's none if the kitchen wasn't in that drum.
+pub fn as_drawn(month: YearMonth, entries: [Entry], kitchen_id: Str) -> Odds? {
+  own = try entries.first_where(entry => entry.kitchen_id == kitchen_id)
+  odds(month, own.lots, others_lots(entries, kitchen_id))
 }
 
-fn others_lots(entries: [Entry], user: User) -> List<Int> {
-  entries.filter(entry => entry.kitchen_id != user.id).map(entry => Int(entry.lots))
+fn others_lots(entries: [Entry], kitchen_id: Str) -> List<Int> {
+  entries.filter(entry => entry.kitchen_id != kitchen_id).map(entry => Int(entry.lots))
 }
 
 fn odds(month: YearMonth, own: Int, others: [Int]) -> Odds {

@@ -10,7 +10,7 @@ import ./recheck { log_april, progress, sent_back_by_cy }
 
 with scenarios
 
-fn old_story() -> Story {
+pub fn old_story() -> Story {
   wait(1h)
   coordinator = signed_in("admin")
   [ann, bo, cy] = ["Ann", "Bo", "Cy"].map(name => Chef {

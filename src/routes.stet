@@ -8,6 +8,7 @@ import ./conflicts
 import ./directory
 import ./draw
 import ./findings
+import ./history
 import ./kitchens
 import ./logbook
 import ./notices
@@ -34,6 +35,7 @@ pub fn add(edit router: backend.Router) {
   directory.add_routes(edit router)
   draw.add_routes(edit router)
   findings.add_routes(edit router)
+  history.add_routes(edit router)
   kitchens.add_routes(edit router)
   logbook.add_routes(edit router)
   odds.add_routes(edit router)

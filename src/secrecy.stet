@@ -14,6 +14,7 @@ import ./archive
 import ./conflicts
 import ./directory
 import ./findings
+import ./history
 import ./kitchens
 import ./logbook { Inspection }
 import ./odds
@@ -34,6 +35,7 @@ pub type Query =
   | directory
   | kitchen
   | odds
+  | history(kitchen_id: Text)
   | findings
   | open_findings
   | stuck_fixes(accounts: List<Member>, today: Date)
@@ -59,6 +61,7 @@ pub fn no_query_tells(
     :directory => agree(db, twin, it => directory.list(user, it))
     :kitchen => agree(db, twin, it => kitchens.mine(user, it))
     :odds => agree(db, twin, it => odds.mine(user, zone, now, it))
+    :history(id) => agree(db, twin, it => history.of_kitchen(user, it, id))
     :findings => agree(db, twin, it => findings.to_do(user, zone, now, it))
     :open_findings => agree(db, twin, it => findings.all_open(user, zone, now, it))
     :stuck_fixes(accounts, today) =>

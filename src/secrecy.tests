@@ -40,6 +40,7 @@ fn snoop(curious: Chef, group: [Chef]) -> List<Text> {
 fn call_everything(curious: Chef, group: [Chef]) -> List<Text> {
   var bodies: List<Text> = [`{}`, `{"month":"2027-03"}`]
   for other in group {
+    bodies.push("\{\"kitchen_id\":\"{other.id}\"}")
     bodies.push("\{\"month\":\"2027-03\",\"kitchen_id\":\"{other.id}\"}")
   }
 
@@ -97,6 +98,7 @@ test "every reply to a kitchen is the same whether or not it was drawn, even to 
 
   (drawn, undrawn) = (heard_if_drawn.get(true) else never, heard_if_drawn.get(false) else never)
   expect drawn.any(reply => reply.starts_with("/_calls/odds/mine 200"))
+  expect drawn.any(reply => reply.starts_with("/_calls/history/of_kitchen 200"))
   expect drawn.size == undrawn.size
   for i, reply in drawn { expect reply == undrawn[i] }
 }

@@ -115,9 +115,11 @@ fn in_full(path: Str, reply: Reply) -> Text {
 
 fn call_everything(group: [Chef]) -> List<Text> {
   var bodies: List<Text> = [`{}`], heard = List<Text>()
+  asked_about = group.filter(it => it.name is "Ann" | "Bo" | "Cy" | "Gus")
+  for other in asked_about { bodies.push("\{\"kitchen_id\":\"{other.id}\"}") }
   for month in [march, april] {
     bodies.push("\{\"month\":\"{month}\"}")
-    for other in group.filter(it => it.name is "Ann" | "Bo" | "Cy" | "Gus") {
+    for other in asked_about {
       bodies.push("\{\"month\":\"{month}\",\"kitchen_id\":\"{other.id}\"}")
     }
   }
@@ -165,6 +167,7 @@ test "every reply to a kitchen is the same whether or not it's drawn, at each st
   (is_coordinator, withdraws) = each((false, false), (true, true))
   heard = heard_alike(stage, is_coordinator, withdraws)
   expect heard.any(it => it.starts_with("/_calls/odds/mine HTTP/1.1 200"))
+  expect heard.any(it => it.starts_with("/_calls/history/of_kitchen HTTP/1.1 200"))
   expect heard.any(it => it.starts_with("/_calls/visits/briefing HTTP/1.1 200"))
     == (stage is not :with_no_visit)
 }
