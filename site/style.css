@@ -193,6 +193,10 @@ blockquote p { white-space: pre-line }
 .reply > button { align-self: end }
 .reply > div { flex: 1 1 16rem }
 
+/* ## A kitchen's record of draws */
+
+.note > .tally { flex-basis: 100%; font: 700 1.5rem/1.2 var(--font-heading) }
+
 /* ## Accounts */
 
 .invitation > button { align-self: end }

@@ -1,9 +1,10 @@
-import server/scenarios { TestClient, anonymous }
+import test_tabs { BrowserTab, css }
+import server/scenarios { anonymous, becomes_true, move_clock }
 import ../share/checklist { Grade, Question }
 import ./account { signed_in }
 import ./cast {
-  Chef, Pair, Story, april, chef, chefs, day, days_later, inspect, inspection, march, may, pairs,
-  rig_draw, rig_visits,
+  Chef, Story, april, chef, chefs, day, days_later, inspection, march, may, pairs, rig_draw,
+  rig_visits, run_draw,
 }
 import ./logbook { Inspection }
 import ./main { play, play_on_old_data }
@@ -140,5 +141,161 @@ test "a record covers the rounds that an earlier release saved" {
     expect figures(own(story.bo)) == ["2027-03: 1 of 3, 0.3333"]
     expect turnouts(story.bo) == [:inspected(day("2027-03-01"), 2)]
     expect turnouts(story.cy) == [:not_drawn]
+  })
+}
+
+// ## Through the page
+
+fn open_from_odds(member: Chef) -> BrowserTab {
+  tab = member.client.open_tab("/odds", browser: member.name)
+  tab.click("Your record of draws")
+  tab
+}
+
+// The tally, and then each line.
+fn shown(tab: BrowserTab) -> List<Text> {
+  tab.texts(css("#tally p")) + tab.texts(css("tbody td")).chunks(4).map(row => row.join(" | "))
+}
+
+const bos_three_rounds: List<Text> = [
+  "Drawn 2 times in 3 rounds. The odds gave 1.3.",
+  "May 2027 | 4 of 8 | 50.0% | Inspected on May 4, 2027, no findings",
+  "April 2027 | 2 of 4 | 50.0% | Not drawn",
+  "March 2027 | 1 of 3 | 33.3% | Inspected on Mar 5, 2027, 1 finding",
+]
+
+test "each member opens their own record from Odds, with links to its rounds and reports"
+    with test_tabs {
+  play(() => {
+    story = after_three_rounds()
+    expect shown(open_from_odds(story.bo)) == bos_three_rounds
+    expect shown(open_from_odds(story.ann))[0] == "Drawn in none of 3 rounds. The odds gave 0.8."
+    tab = open_from_odds(story.cy)
+    expect tab.texts(css("h1")) == ["Cy's Kitchen"]
+    expect shown(tab) == [
+      "Drawn once in 3 rounds. The odds gave 0.8.",
+      "May 2027 | 2 of 8 | 25.0% | Not drawn",
+      "April 2027 | 1 of 4 | 25.0% | The visitor couldn't get in on Apr 6, 2027",
+      "March 2027 | 1 of 3 | 33.3% | Not drawn",
+    ]
+
+    tab.click("The visitor couldn't get in on Apr 6, 2027")
+    expect tab.address() == "/findings/2027-04/{story.cy.id}" and tab.is_visible("Shut")
+    tab.back()
+    tab.click("March 2027")
+    expect tab.address() == "/rounds/2027-03"
+  })
+}
+
+test "a newcomer's record starts at their first round, and a missed month has no line"
+    with test_tabs {
+  play(() => {
+    var story = after_three_rounds()
+    story.go_to("2027-05-10")
+    var group = story.group() + [chef("Ed")]
+    early = open_from_odds(group[3])
+    expect early.is_visible("This kitchen hasn't been in a round yet.") and shown(early).is_empty()
+    early.close()
+
+    july = YearMonth { year: 2027, month: 7 }
+    group = days_later(52, group)
+    rig_draw(july, group, ["Ann", "Ed"], lots: [4, 4, 4, 2])
+    group = days_later(2, group)
+    for host in [copy group[0], copy group[3]] { visit_today(july, host, group, []) }
+    group = days_later(1, group)
+    expect shown(open_from_odds(group[3])) == [
+      "Drawn once in 1 round. The odds gave 0.3.",
+      "July 2027 | 2 of 14 | 31.4% | Inspected on Jul 3, 2027, no findings",
+    ]
+
+    expect shown(open_from_odds(group[0])) == [
+      "Drawn once in 4 rounds. The odds gave 1.4.",
+      "July 2027 | 4 of 14 | 56.2% | Inspected on Jul 3, 2027, no findings",
+      "May 2027 | 2 of 8 | 25.0% | Not drawn",
+      "April 2027 | 1 of 4 | 25.0% | Not drawn",
+      "March 2027 | 1 of 3 | 33.3% | Not drawn",
+    ]
+  })
+}
+
+test "a late visit stays on its own round's line" with test_tabs {
+  play(() => {
+    var story = Story()
+    story.go_to("2027-04-01")
+    rig_draw(april, story.group(), ["Bo"])
+    story.go_to("2027-04-08")
+    visit_today(april, story.bo, story.group(), [])
+    story.go_to("2027-04-12")
+    visit_today(march, story.bo, story.group(), [(:pests, :minor), (:dates, :major)])
+    story.go_to("2027-04-13")
+    tab = open_from_odds(story.bo)
+    expect shown(tab) == [
+      "Drawn 2 times in 2 rounds. The odds gave 0.7.",
+      "April 2027 | 1 of 3 | 33.3% | Inspected on Apr 8, 2027, no findings",
+      "March 2027 | 1 of 3 | 33.3% | Inspected on Apr 12, 2027, 2 findings",
+    ]
+
+    expect tab.attribute(css("a", text: "Inspected on Apr 8, 2027, no findings"), "href")
+      == "/findings/2027-04/{story.bo.id}"
+    expect tab.attribute(css("a", text: "Inspected on Apr 12, 2027, 2 findings"), "href")
+      == "/findings/2027-03/{story.bo.id}"
+  })
+}
+
+const one_is_sealed = "1 round is still sealed, and isn't counted yet. Until a visit is logged, this page reads the same whether or not the kitchen was drawn."
+
+test "a sealed round reads the same to the drawn and the undrawn, and is counted once it's over"
+    with test_tabs {
+  play(() => {
+    var story = Story()
+    for member in story.group() {
+      tab = open_from_odds(member)
+      expect shown(tab) == [one_is_sealed, "March 2027 | 1 of 3 | 33.3% | Still sealed"]
+      tab.close()
+    }
+
+    story.go_to("2027-03-05")
+    story.log_march([(:cooking, :minor)])
+    story.go_to("2027-04-01")
+    rig_draw(april, story.group(), ["Bo"], lots: [1, 2, 1])
+    tab = open_from_odds(story.cy)
+    expect shown(tab) == [
+      "Not drawn in 1 round. The odds gave 0.3.",
+      one_is_sealed,
+      "April 2027 | 1 of 4 | 25.0% | Still sealed",
+      "March 2027 | 1 of 3 | 33.3% | Not drawn",
+    ]
+
+    visit_today(april, story.bo, story.group(), [])
+    expect becomes_true(5s, () => {
+      tab.texts(css("#tally p")) == ["Drawn in none of 2 rounds. The odds gave 0.6."]
+    })
+  })
+}
+
+test "a sum that's exactly a half rounds up" with test_tabs {
+  play(() => {
+    // In May Ann holds 2 lots, and two who have just joined hold 1 each.
+    group = days_later(61, chefs(1)) + [chef("Bo"), chef("Cy")]
+    rig_draw(may, group, ["Ann"], lots: [2, 1, 1])
+    visit_today(may, group[0], group, [])
+    expect shown(open_from_odds(group[1]))
+      == ["Not drawn in 1 round. The odds gave 0.3.", "May 2027 | 1 of 4 | 25.0% | Not drawn"]
+  })
+}
+
+test "every line of a long record is on its one page" with test_tabs {
+  play(() => {
+    var member = copy chefs(3)[0], month = march
+    for _ in 0..40 {
+      run_draw(month)
+      move_clock(24h * month.last_day().day)
+      month = month.plus_months(1) else never
+    }
+
+    member.client = signed_in(member.name)
+    lines = shown(open_from_odds(member))
+    expect lines[0].starts_with("40 rounds are still sealed, and aren't counted yet.")
+    expect lines.size == 41 and lines[40] == "March 2027 | 1 of 3 | 33.3% | Still sealed"
   })
 }

@@ -25,6 +25,7 @@ pub data Charge {
 }
 
 pub data Worksheet {
+  kitchen_id: Text,
   joined_on: Date,
   last_inspected_on: Date?,
   months_unvisited: Int,
@@ -49,6 +50,7 @@ export query mine(user: User, zone: ServerZone, now: Now, db: State) -> Workshee
   months_unvisited = own.months_unvisited(next)
   others = others_lots(standing.drum_for(db, next), user.id)
   Worksheet {
+    kitchen_id: user.id,
     joined_on: own.joined_on,
     last_inspected_on: own.last_inspected_on,
     months_unvisited,

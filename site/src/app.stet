@@ -6,6 +6,7 @@ import ./layout { Layout }
 import ./account_screen
 import ./conflicts_screen
 import ./findings_screen
+import ./history_screen
 import ./home_screen
 import ./kitchen_screen
 import ./members_screen

@@ -12,13 +12,16 @@ view OddsScreen() at "/odds" in Shell {
 
   <title>"Your odds"</title>
   if @worksheet is some(sheet) {
-    <hgroup>
-      <p class="eyebrow">"Procedure · {month_and_year(sheet.next.month)} round"</p>
-      <h1>"Working out your odds"</h1>
-      <p>
-        "Tools required: none. These figures suppose that nothing more is done, and they're fixed when the round is drawn."
-      </p>
-    </hgroup>
+    <header>
+      <hgroup>
+        <p class="eyebrow">"Procedure · {month_and_year(sheet.next.month)} round"</p>
+        <h1>"Working out your odds"</h1>
+        <p>
+          "Tools required: none. These figures suppose that nothing more is done, and they're fixed when the round is drawn."
+        </p>
+      </hgroup>
+      <a class="button" href="/members/{sheet.kitchen_id}">"Your record of draws"</a>
+    </header>
     <ol class="procedure">
       <CountingSteps sheet={sheet}/>
       <DoublingStep sheet={sheet}/>
