@@ -11,6 +11,7 @@ import ./main { play, play_on_old_data }
 import ./old_data { old_story }
 import ./people
 import ./visits
+import ./directory
 
 with scenarios
 
@@ -184,6 +185,35 @@ test "each member opens their own record from Odds, with links to its rounds and
     tab.back()
     tab.click("March 2027")
     expect tab.address() == "/rounds/2027-03"
+  })
+}
+
+test "a coordinator opens any record from Members, even a leaver's, and nobody else can"
+    with test_tabs {
+  play(() => {
+    var story = after_three_rounds()
+    story.go_to("2027-05-06")
+    story.report_fix(:cooking)
+    story.sign_off(:cooking)
+    story.go_to("2027-05-07")
+    office = story.coordinator.open_tab("/members", browser: "Di's")
+    expect office.count(css("#leavers")) == 0
+    office.click("Cy's Kitchen")
+    expect shown(office) == shown(open_from_odds(story.cy))
+
+    story.coordinator.send(Server.people.set_disabled(story.bo.id, true))
+    office.click("Members")
+    expect office.texts(css("#leavers a")) == ["Bo's Kitchen"]
+    office.click("Bo's Kitchen")
+    expect shown(office) == bos_three_rounds
+
+    anns = story.ann.client.open_tab("/members", browser: "Ann's")
+    expect anns.texts(css("tbody a")) == ["Ann's Kitchen"]
+    expect story.ann.client.send(Server.directory.leavers()).is_empty()
+    anns.visit(office.address())
+    expect anns.is_visible("There's no such record for you to read.") and shown(anns).is_empty()
+    strangers = anonymous().open_tab(office.address(), browser: "stranger's")
+    expect strangers.is_visible("Sign in") and shown(strangers).is_empty()
   })
 }
 

@@ -33,6 +33,7 @@ pub type Query =
   | this_month
   | conflicts
   | directory
+  | leavers
   | kitchen
   | odds
   | history(kitchen_id: Text)
@@ -59,6 +60,7 @@ pub fn no_query_tells(
     :this_month => agree(db, twin, it => rounds.this_month(user, zone, now, it))
     :conflicts => agree(db, twin, it => conflicts.mine(user, it))
     :directory => agree(db, twin, it => directory.list(user, it))
+    :leavers => agree(db, twin, it => directory.leavers(user, it))
     :kitchen => agree(db, twin, it => kitchens.mine(user, it))
     :odds => agree(db, twin, it => odds.mine(user, zone, now, it))
     :history(id) => agree(db, twin, it => history.of_kitchen(user, it, id))
