@@ -32,6 +32,13 @@ pub fn own_standing(db: State, user: User) -> Standing? {
   if db.kitchens.has(user.id) { standing.of(db, user.id) } else { none }
 }
 
+// There's such a kitchen, and the user runs it or is a coordinator. This doesn't call
+// `may_open_history`, or a mistake there would change the claims too.
+pub spec fn is_history_reader(db: State, user: User, kitchen_id: Str) -> Bool {
+  db.kitchens.row(kitchen_id) is not none
+    and (kitchen_id == user.id or user.role >= Role.coordinator.rank())
+}
+
 pub fn may_open_history(user: User, kitchen_id: Str) -> Bool {
   kitchen_id == user.id or is_coordinator(user)
 }

@@ -100,6 +100,7 @@ pub fn no_briefing_tells(
 
   twin = with_draws(db, other_draws)
   if own_visits(db, user) != own_visits(twin, user) { return proof_only(true) }
+  proof no_standing_tells(db, other_draws, kitchen_id)
   agree(db, twin, it => visits.briefing(user, zone, now, it, month, kitchen_id))
 }
 
@@ -232,7 +233,7 @@ pub fn no_locked_door_tells(
   )
 }
 
-// A log goes by the kitchen's open findings, which are the same on both servers.
+// A sheet and a log go by the kitchen's open findings, which are the same on both servers.
 proof fn no_standing_tells(db: State, other_draws: Sealed, kitchen_id: Text) {
   claim identical(standing.of(db, kitchen_id), standing.of(with_draws(db, other_draws), kitchen_id))
 }
