@@ -2,7 +2,7 @@
 
 A web app for caterers who audit one another's kitchens. Each month a sealed lottery draws one kitchen in three for an unannounced visit, and sends each a chef from another kitchen. The coordinator chooses only when to press the button, and isn't told who came out.
 
-A kitchen holds one lot, one more for each whole month unvisited, and 1, 2 or 4 for each minor, major or critical finding that's unfixed. Those are due 28, 14 and 2 days after their visit is logged, and one that's overdue holds double in the rounds of later months. The kitchen reports its fix for review, the next visitor can recheck it, and mail tells each person when there's something to do. Members see their own odds worked out step by step. A seal is published at each draw, and when the last visit is logged, every member's browser replays the draw against it. NOTES.md has the rules.
+A kitchen holds one lot, one more for each whole month unvisited, and 1, 2 or 4 for each minor, major or critical finding that's unfixed. Those are due 28, 14 and 2 days after their visit is logged, and one that's overdue holds double in the rounds of later months. The kitchen reports its fix for review, the next visitor can recheck it, and mail tells each person when there's something to do. Members see their own odds worked out step by step, and their record of draws: each round's lots, chance and outcome, under a tally. A seal is published at each draw, and when the last visit is logged, every member's browser replays the draw against it. NOTES.md has the rules.
 
 ## Starting it
 
@@ -29,6 +29,7 @@ The proofs take Stet's store and sign-in on trust, and cover the server's export
 - **A report saves what its visitor entered:** the day, the summary, each grade and each finding's note. Its readers are sent those as they were saved.
 - **A member's assignments are their own,** and a seed isn't given out while its round has a sealed visit.
 - **A report is opened by, and listed for, just its kitchen, its visitor and the coordinators.** The lists of findings to fix, to sign off and in need of another coordinator, and the list of every open one, have only findings from those reports. The reason for a conflict is opened only by its declarer. What a visitor's sheet and a finished round show of earlier findings is only tested.
+- **A record of draws is given to just its kitchen and the coordinators.** It has one line for each round that the kitchen was in, newest first. A line's lots and total are those of that round's saved drum, and its chance is worked out from that drum alone. It has the day and the number of findings of that round's own report. With no report, it says "still sealed" until as many visits are logged as the round has, and then "not drawn". The tally counts and adds up just the lines that aren't sealed. The formula for a chance, the rounding, and that the count of logged visits never says "not drawn" of a drawn kitchen, are only tested.
 
 The rules about saved data are also checked at every save, and tests try to break each one. It's proved that no change fails the checks on visits, since such a refusal could give one away. That rests on the saved visits being fair to begin with: no swap, and no visitor who has declared a conflict with the kitchen. A new release refuses to start otherwise. Its check is proved, and test/unfair_start.stet tries the refusal on the built server.
 
@@ -40,8 +41,9 @@ A change is refused if a member would rename someone else, or if a round would b
 - That every route keeps two circles of members apart, by Stet's access test.
 - That no conflict or withdrawal that members repeat goes on sending mail or adding to a visit's record.
 - Who is mailed for each event, that it's one mail each with only fixed words, and that a reminder is sent once, through restarts and outages.
-- The order of a report's findings and of the coordinators' list, and that only they get that list.
-- That the last release's data opens, and what becomes of its findings. test/before_deadlines has what that release saved in a scene.
+- The order of each list of findings, and the counts of overdue ones on the home page.
+- That only the coordinators get the list of every open finding, and the list of kitchens that have left.
+- That data from before deadlines opens, what becomes of its findings, and that a record covers its round. test/before_deadlines has what that release saved in a scene.
 - The odds, against a sum over every order of pulls and against 4,000 draws.
 - That a fix which nobody may review is shown to just its kitchen and the coordinators. The check of whether any account may review it is proved.
 - The lists of kitchens that came in and were left out.
@@ -68,9 +70,10 @@ A change is refused if a member would rename someone else, or if a round would b
 ## Finding your way
 - src/state.stet has the saved data and lists its rules, src/access.stet says who may do what, src/sealed.stet keeps the secrets, and src/secrecy.stet proves that no reply tells them.
 - share/drum.stet is the lottery, src/lots.stet the weights, src/pairing.stet the choice of visitors, and share/checklist.stet the audit questions.
+- src/history.stet is a kitchen's record of draws, and src/archive.stet a round's.
 - src/standing.stet says when a finding is overdue, src/recheck.stet what a mark does, src/reminders.stet when to remind, and src/notices.stet sends that mail.
 - The other files in src/ export what the screens in site/src/ call. Each has its tests beside it.
-- The page uses Stet's look, data tables, dialogs, toasts and drafts. It leaves the combobox, since a plain select suits a few dozen kitchens. Accounts are a list and not a table, since each row is mostly buttons.
+- The page uses Stet's look, data tables, dialogs, toasts and drafts. It leaves the combobox, since a plain select suits a few dozen kitchens. Accounts are a list and not a table, since each row is mostly buttons. The kitchens that have left are a list too, since each is only a link.
 
 ## Putting it online
 Stet's pages are experimental. If you change a saved type, run `stet accept` before the next release. A release from before deadlines refuses data that this one has added to, so take a backup first.
