@@ -8,6 +8,7 @@ import ./pairing { Visit }
 import ./sealed
 import ./staffing
 import ./standing
+import ./standing { Finding }
 import ./state { KitchenDetails, State }
 
 pub data Assignment {
@@ -59,23 +60,22 @@ export query briefing(
 ) -> Briefing {
   visit = access.assignment(db, user, month, kitchen_id)
   today = calendar.today(zone, now)
-  unfixed = standing.of(db, visit.kitchen_id).unfixed.map(it => Fault {
-    month: it.month,
-    question: it.question,
-    severity: it.severity,
-    note: it.note,
-    found_on: it.found_on,
-    due_on: it.due_on,
-    is_overdue: it.is_overdue(today),
-  })
+  unfixed = faults(standing.of(db, visit.kitchen_id).unfixed, today)
+  Briefing { assignment: describe(db, visit, today), unfixed, today }
+}
 
-  Briefing {
-    assignment: describe(db, visit, today),
-    unfixed: unfixed.sorted_by(
-      it => standing.pressing_first(it.is_overdue, it.severity, it.found_on)
-    ),
-    today,
-  }
+fn faults(unfixed: [Finding], today: Date) -> List<Fault> {
+  unfixed
+    .map(it => Fault {
+      month: it.month,
+      question: it.question,
+      severity: it.severity,
+      note: it.note,
+      found_on: it.found_on,
+      due_on: it.due_on,
+      is_overdue: it.is_overdue(today),
+    })
+    .sorted_by(it => standing.pressing_first(it.is_overdue, it.severity, it.found_on))
 }
 
 // The kitchen stays drawn, and another chef is sent.
