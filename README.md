@@ -13,25 +13,54 @@ Open http://127.0.0.1:8081 and sign in as that first coordinator. Invite members
 `stet prove` checks the proofs, and `stet test --scripts` runs the tests. Those and `--watch` need Node 22.15 or later, and a few tests need Chromium.
 
 ## What's proved
-The proofs take Stet's store and sign-in on trust, and cover the server's exports and not the screens.
+The proofs cover what the server saves and replies, and not the screens or the mail. They take Stet's store and sign-in on trust. Working out today's date in the group's time zone is only tested, and so is the step that marks a disabled member's kitchen as having left.
 
-- **A drawn kitchen is sent what an undrawn one would be.** Swap all the sealed visits and seeds for any others that leave a member the same assignments and the same finished rounds. Every query then gives that member the same reply or refusal, even if they're a coordinator, though the list of accounts is only tested, and the fixes that need another coordinator are proved for any given list. So does declaring or taking back a conflict, withdrawing, and logging a visit. Only those and the draw can change a sealed visit. The proof takes the member's own assignments and the published seal as given, and says nothing of timing, mail or a panic outside the pairing. A new route needs a proof of its own.
-- **No kitchen is safe, and each holds its true lots.** That's one, one for each whole month since its last inspection or since it joined, and the weights of its findings that aren't signed off, doubled for each that's overdue when the round's month begins, all from its saved reports. A round is drawn only in its own month, and the day makes no difference. The odds page is sent that number for the member's own kitchen in the next round. The percentages are only tested.
-- **A finding is overdue just when** its 2, 14 or 28 days have passed since its visit was logged, it isn't signed off, and no fix that was reported in those days is waiting. One that was logged before there were deadlines never is. An inspection and a fix are dated by the day that they're saved, and a fix never replaces one that's waiting. That the pages and the reminders go by this answer is only tested.
-- **A log changes a fix only by a mark that its visitor entered,** on an open finding from a visit to that kitchen dated before theirs, with no conflict between the two. "Put right" can only sign off, and "still there" can only send back a waiting fix from before the day of the visit. That the report keeps each mark, that each does take effect, and that one on a question that had no finding does nothing, is only tested.
-- **A draw saves just what its seed pulls.** The drum holds each kitchen that hasn't left, once, with those lots. The visits are to the kitchens pulled and no others: one in three, rounded up, and none twice. The seal is of that seed and those lots. That the seed is random, and that the pulls follow the odds, is only tested.
-- **Nobody is to visit, or logs a visit to,** their own kitchen, one that they've declared a conflict with, or someone who is to visit them or has done so in that round. Nobody is given a visit across a conflict, whichever of the two declared it. A saved report records whether the kitchen's conflict with its visitor stood when it was logged. A visit never forgets who has held it, and the pairing doesn't send that kitchen's chef to any of them.
-- **A visitor loses a visit only** by their own act, by their own conflict with that kitchen, by being late at a draw, or by not being in the latest drum. A conflict that the kitchen declares never takes it. A withdrawal takes that visit from the one who withdrew, leaves its kitchen drawn, and takes no other visit from a visitor who may still go.
-- **A visit waits only while nobody may make it.** No change leaves one waiting unless each chef in the latest drum runs that kitchen, has a conflict with it, is excused, is barred by the limits on a left-out visitor's visit, or would be visiting their own visitor, past or present. That chefs are excused only for withdrawing or being late is only tested, and the proof takes the data that an earlier release saved to have no such visit.
+### Secrecy
+- **Apart from the visits that its own chef is given, a drawn kitchen is sent what an undrawn one would be,** even if a coordinator runs it. That covers every query but the list of accounts, which is only tested. It also covers the reply to declaring or taking back a conflict, withdrawing, and logging a visit. Only those and the draw can change a sealed visit. A new route needs a proof of its own.
+  - In a small group, which visits a chef is given can tell them that they were drawn. See "What it can't hide or prevent".
+  - It isn't proved that nothing can be learned from the published seal, the time that a reply takes, or a crash outside the choice of visitors.
+- **A member is shown only their own assignments,** and a round's seed isn't given out while it has a sealed visit.
+- **The reason for a conflict is read only by the member who declared it.**
+
+### The draw
+- **No kitchen is safe, and each holds its true lots.** That's one, plus one for each whole month since its last inspection or since it joined, plus 1, 2 or 4 for each finding that isn't signed off. A finding holds double if it's overdue at the draw, and was due before that month began. So waiting for a deadline within the month gains a coordinator nothing.
+- **The Odds page is sent the member's true number of lots** for the month that it names. That this month is the next round's, the steps of the working, the drum's total and the percentages are only tested.
+- **A round is drawn once, by a coordinator, is dated in its own month, and is never changed.**
+- **A draw saves just what its seed pulls.** The drum holds each kitchen that hasn't left, once, with its true lots. One kitchen in three is pulled, rounded up, and none twice. Each of those gets a visit, and no other does. The seal is made from that seed and those lots. The seal's formula, the browser's replay, that the seed is random, and that the pulls follow the odds are only tested.
+- **Only a draw adds a visit, and only its visitor's report ends one.**
+
+### Visitors
+- **Nobody holds or logs a visit to** their own kitchen, one that they've declared a conflict with, or someone who is to visit them or has done so in that round. While a kitchen waits for its visit, its chef isn't picked to visit anyone who has held that visit.
+- **Nobody is given a visit across a conflict,** whichever of the two declared it. If the kitchen declares one afterward, the visitor keeps the visit, and the report records whether it still stood.
+- **A visitor loses a visit only** by their own act, by their own conflict with that kitchen, by being past its due day at a draw, or by being left out of a draw. That the due day allows 21 days is only tested.
+- **A withdrawal replaces only the visitor.** The kitchen stays drawn, and every other visitor who may still go keeps their visit.
+- **A visit waits only while nobody may make it.** That's when each chef in the latest drum runs that kitchen, has a conflict with it, is excused, is barred by the next rule, or would be visiting their own visitor. That chefs are excused only for withdrawing or being late is only tested.
 - **When a draw leaves a visitor out, their visit goes only to a chef from that visit's own round,** and not to the coordinator who disabled them, however often it's passed on. Both limits end at the following draw. The second doesn't cover a member who was disabled under an earlier release, which didn't save by whom.
-- **Between draws, accounts have no bearing on visits.** A visit only goes to a chef from the latest drum, and inviting, registering, disabling or enabling changes none.
-- **Whatever anyone calls,** a round is drawn once, by a coordinator, and never changed. Only a draw adds a visit, and only its visitor's report ends one. A report is never changed. Nobody changes another's conflicts or kitchen details, and a conflict is counted each time that it's taken back. A fix is reviewed only by its finder, a coordinator, or a later visitor as they log their mark on it, never for their own kitchen or across a conflict, and a sign-off is final. The record that a finding's reminder was sent is never removed.
-- **A report saves what its visitor entered:** the day, the summary, each grade and each finding's note. Its readers are sent those as they were saved.
-- **A member's assignments are their own,** and a seed isn't given out while its round has a sealed visit.
-- **A report is opened by, and listed for, just its kitchen, its visitor and the coordinators.** The lists of findings to fix, to sign off and in need of another coordinator, and the list of every open one, have only findings from those reports. The reason for a conflict is opened only by its declarer. What a visitor's sheet and a finished round show of earlier findings is only tested.
-- **A record of draws is given to just its kitchen and the coordinators.** It has one line for each round that the kitchen was in, newest first. A line's lots and total are those of that round's saved drum, and its chance is worked out from that drum alone. It has the day and the number of findings of that round's own report. With no report, it says "still sealed" until as many visits are logged as the round has, and then "not drawn". The tally counts and adds up just the lines that aren't sealed. The formula for a chance, the rounding, and that the count of logged visits never says "not drawn" of a drawn kitchen, are only tested.
+- **Between draws, accounts have no bearing on who holds a visit.** A visit only goes to a chef from the latest drum, and inviting, registering, disabling or enabling moves none. A disabled visitor can't sign in to log theirs, though.
 
-The rules about saved data are also checked at every save, and tests try to break each one. It's proved that no change fails the checks on visits, since such a refusal could give one away. That rests on the saved visits being fair to begin with: no swap, and no visitor who has declared a conflict with the kitchen. A new release refuses to start otherwise. Its check is proved, and test/unfair_start.stet tries the refusal on the built server.
+### Reports and findings
+- **A report saves what its visitor entered, and is never changed:** the day, the summary, each grade and each finding's note. Its readers are sent those as they were saved.
+- **A report is opened by, and listed for, just its kitchen, its visitor and the coordinators.** The lists on a member's Findings page come only from reports that they may read.
+  - The pages show each finding from a separate copy, even on its report. That this has the right note, and that no list leaves a finding out, is only tested.
+  - So is what a later visitor's sheet and a finished round show of a report.
+- **A finding is overdue just when** its 2, 14 or 28 days have passed since its visit was logged, it isn't signed off, and no fix that was reported in time is waiting. One from before there were deadlines never is. The day of logging and the day of a fix can't be backdated, and a fix never replaces one that's waiting. That the pages and the reminders follow this rule is only tested.
+- **A fix is reviewed only by the visitor who found the fault, a coordinator, or a later visitor's mark.** Nobody reviews one in their own kitchen or across a conflict, and a sign-off is final.
+- **Logging a visit changes an earlier finding only if the visitor marked it.** It has to be open, and from a visit to that kitchen dated before theirs. "Put right" can only sign off. "Still there" can only send back a waiting fix that was reported before the day of the visit. That the report keeps each mark, that each does take effect, and that one on a question with no finding does nothing, is only tested.
+
+### A kitchen's record of draws
+- **A record is given to just its kitchen and the coordinators.** Any member can still find the same lots and visits on the finished rounds' pages.
+- **It has one line for each round that the kitchen was in,** newest first. The lots, the total and the chance come from that round's saved drum alone. The formula for a chance, and the rounding, are only tested.
+- **A line has the day and the number of findings from that round's own report.** With no report, it says "Still sealed" until as many visits are logged as the round has, and then "Not drawn". That a drawn kitchen is never told "Not drawn" is only tested.
+- **The tally agrees with the lines,** and leaves out those that are sealed.
+
+### Saved data
+- Nobody changes another member's conflicts or kitchen details.
+- A conflict is counted each time that it's taken back.
+- The record that a finding's reminder was sent is never removed.
+
+The rules about saved data are also checked at every save, and tests try to break each one. It's proved that no change fails the checks on visits, since such a refusal could give one away.
+
+The proofs about visitors assume two things of the data that an earlier release saved. One is that no two chefs are to visit each other, and no visitor has declared a conflict with the kitchen. The server refuses to start otherwise. That check is proved, and test/unfair_start.stet tries the refusal on the built server. The other, which isn't checked, is that no visit was left waiting while somebody could make it.
 
 ## What's only checked at every save
 A change is refused if a member would rename someone else, or if a round would be dated more than a day ahead. Neither depends on a sealed visit.
