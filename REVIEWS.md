@@ -36,3 +36,43 @@ I saw each of these. README.md or NOTES.md allows them, or is silent, but they c
 - **A visitor can date a visit before they were given it.** Cy got March's visit on 20 April, and logged it as made on 1 March. The kitchen's months unvisited count from that date.
 - **The Conflicts page doesn't offer a kitchen that has left,** though a visit to it stands and can still be passed on.
 - **A sheet that's reopened on a later day looks empty.** It says "0 of 10 answered". The answers are quoted below the last field, and "Continue here" does bring them back. On the same day they come back by themselves.
+
+## 9 January 2027, a second review, at 15d58ce
+I looked where the first review didn't, and found four bugs. One takes a visit from its visitor, but only in data from the first release. The other three are in what the screens say. None changes a draw or gives away a sealed visit.
+
+### What I tried
+- **Data from earlier releases.** I built 87953ec, 3a773f4 and 649db3e, left each killed in a half-logged round of 12 kitchens, and finished the round on this build. Visits, conflicts, lots and reports carried over, apart from bug 1. A mail that 87953ec had queued arrived too.
+- **Timing.** I timed six kitchens in each of two rounds, as they listed their visits and took back conflicts that held up any visit to them. I couldn't tell the drawn from the undrawn. That's too few to rule out a small difference.
+- **Accounts, mail and the disk, on the built server.** Odd and repeated addresses, a disabled member's old link and session, and a disabled first coordinator after a restart. One mailbox that keeps refusing held up nobody else's mail. A second server on the same data is refused, and so is a journal that has lost a write, is damaged or is missing. `stet release` passes.
+- **Scenes.** A sheet's marks through a reload, Back, a second tab and a night. Typed fixes while their list changes order, a coordinator demoted with a report open, and reminders at UTC+14, at UTC−11 and on a night with no midnight. All were right.
+- **Chromium.** A double click and a double tap on "Sign off", and every page of each table with 120 kitchens and 200 findings. I looked at the sheet, Odds, Conflicts and Accounts on a phone.
+- **Not tried:** `stet deploy`, restoring a backup, a relay with TLS or a login, and an upgrade of data that spans several rounds.
+
+### Bugs, worst first
+1. **After an upgrade from the first release, someone else's conflict takes a visit from its visitor.**
+   - Input: on 87953ec, Ann, Bo and Cy register, and the draw sends Ann to Cy. Di then registers. Ann and Bo withdraw, so Di gets the visit. Start this build on that data, and Di still has it. Now Cy declares a conflict with Di, or Ann declares one with Bo.
+   - Right: Di keeps the visit. NOTES.md says "No conflict that a kitchen declares takes the visit to it from the chef who holds it". README.md calls it proved that a visitor loses one only by their own act or conflict, or at a draw, and this data meets both things that it assumes of an earlier release.
+   - Seen: the visit goes from Di's list, with no mail, and nobody holds it. Her sheet, with a critical finding, is refused with "You don't have that visit".
+2. **A finished round says that a visitor "found nothing wrong" when they found a critical fault still there.**
+   - Input: March's visit to Bo finds a critical fault in pests. On 2 April, April's visitor Cy marks it "Still there", answers N/A for pests since it's already a finding, and passes the rest. Ann opens April's round.
+   - Right: it doesn't say that nothing was wrong, since Cy reported that something was. The report of the same visit says "Nothing new was found wrong".
+   - Seen: "Cy called on Apr 2, and found nothing wrong." That's all that the other members are told of the visit.
+3. **A finding in a kitchen that has left is said to double in a round that the kitchen isn't in.**
+   - Input: March draws Bo, and Ed registers. Bo is disabled, and his visitor logs a critical finding on 10 March. April is drawn without him. A coordinator opens that report on 1 July.
+   - Right: no lots are forecast, since Bo is left out of later draws.
+   - Seen: "As things stand, it doubles to 8 lots in July."
+4. **A finished round's drum cuts off kitchens' names at about 23 characters.**
+   - Input: two kitchens are "Harbour Street Catering Company North" and "Harbour Street Catering Company South". Open their finished round in a window 1,100 pixels wide.
+   - Right: each name can be read, since NOTES.md says that members then see each kitchen's lots and count of conflicts. There's empty space beside the names.
+   - Seen: both rows read "Harbour Street Catering…". Hovering over a cut name shows no more.
+
+### For the owner to decide
+I saw each of these, and none is in the first review's list. README.md or NOTES.md allows them, or is silent.
+- **A coordinator can raise one kitchen's odds just before pressing.** Bo reported a critical's fix on the day that it was logged, and it waited three weeks. On 1 April the coordinator sent it back and drew at once. Bo held 9 lots in place of 5, with no time to answer. README.md says that the coordinator "chooses only when to press the button".
+- **A deadline runs while its kitchen can't sign in.** Bo was disabled from 10 to 13 March, and a critical finding was logged on the 10th. He was never mailed about the visit or the deadline, even once he was enabled. His fix on the 14th was late, and he held 9 lots in April in place of 5.
+- **A kitchen can choose its replacement visitor, and the round won't show it.** In a group of six, Bo declared three conflicts after the draw, and his visitor withdrew. He got the one chef left, and took the conflicts back. The finished round gives him 0 conflicts.
+- **Enter in a finding's note logs the report, for good.** Once the tenth question has a grade, Enter in its note sends the sheet without asking. The day of the visit and the summary come below that note, and haven't been reached.
+- **One call can be charged twice.** Bo was drawn on 31 March and on 1 April, and Ann got both visits. She logged both for 1 April with the same critical fault, which then held 16 lots for May in place of 8.
+- **A member can take another's name, and past rounds follow.** Ann renamed herself "Ed", and March's finished round then said that Ed had made her visit.
+- **A sheet of ten N/As counts as an inspection.** It restarts the kitchen's months unvisited, and the round says that the visitor "found nothing wrong".
+- **Coordinators can't close a finding in a kitchen that has left.** With no fix reported, it has no button. It was still in their count of overdue findings nearly four months later.
