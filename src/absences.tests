@@ -1,0 +1,100 @@
+// Which kitchens a round names as left out.
+import test_tabs { css }
+import time { YearMonth }
+import server/scenarios { kill, start, wait }
+import ./account { signed_in }
+import ./cast { Chef, april, chef, chefs, days_later, inspect, march, may, pairs, run_draw }
+import ./main { play }
+import ./people
+
+with scenarios
+
+const june = YearMonth { year: 2027, month: 6 }
+const july = YearMonth { year: 2027, month: 7 }
+
+fn set_disabled(member: Chef, is_disabled: Bool) {
+  signed_in("admin").send(Server.people.set_disabled(member.id, is_disabled))
+}
+
+// All that a round's page tells Ann of who came in and who was left out.
+fn changes_shown(month: YearMonth) -> List<Text> {
+  tab = signed_in("Ann").open_tab("/rounds/{month}", browser: "{Clock.now()}")
+  shown = tab.texts(css(":is(#came-in, #left-out) :is(h2, li), main > p.muted"))
+  expect tab.count(css(".stamp")) == 1
+  tab.close()
+  shown
+}
+
+test "a kitchen that's disabled just for each draw is named by each, sealed or finished"
+    with test_tabs {
+  set_time_limit(2m)
+  play(() => {
+    var group = chefs(4)
+    for (month, days, heading) in [
+      (march, 31, "Left out"),
+      (april, 30, "Left out since March 2027"),
+    ] {
+      set_disabled(group[3], true)
+      run_draw(month)
+      set_disabled(group[3], false)
+      expect changes_shown(month) == [heading, "Di's Kitchen"]
+      inspect(pairs(group[..3])[0], [])
+      expect changes_shown(month) == [heading, "Di's Kitchen"]
+      group = days_later(days, group)
+    }
+
+    run_draw(may)
+    expect changes_shown(may) == ["Came in since April 2027", "Di's Kitchen"]
+  })
+}
+
+test "a kitchen that leaves is named once, and again if it's back for even an hour" with test_tabs {
+  play(() => {
+    [_, _, cy, di] = chefs(4) else never
+    run_draw(march)
+    for (days, member, is_disabled) in [(9, di, true), (1, cy, true), (1, cy, false)] {
+      wait(24h * days)
+      set_disabled(member, is_disabled)
+    }
+
+    wait(24h * 20)
+    run_draw(april)
+    expect changes_shown(april) == ["Left out since March 2027", "Di's Kitchen"]
+    wait(24h * 30)
+    run_draw(may)
+    expect changes_shown(may) == ["No kitchen came in or was left out since April 2027."]
+
+    wait(24h * 9)
+    set_disabled(di, false)
+    wait(1h)
+    set_disabled(di, true)
+    kill()
+    start([])
+    expect changes_shown(may) == ["No kitchen came in or was left out since April 2027."]
+    wait(24h * 22)
+    run_draw(june)
+    expect changes_shown(june) == ["Left out since May 2027", "Di's Kitchen"]
+    wait(24h * 30)
+    run_draw(july)
+    expect changes_shown(july) == ["No kitchen came in or was left out since June 2027."]
+  })
+}
+
+test "a kitchen that joins and is disabled between two draws is named by the second"
+    with test_tabs {
+  play(() => {
+    _ = chefs(3)
+    run_draw(march)
+    wait(24h * 4)
+    ed = chef("Ed")
+    wait(24h)
+    set_disabled(ed, true)
+    expect changes_shown(march).is_empty()
+    wait(24h * 26)
+    run_draw(april)
+    expect changes_shown(april) == ["Left out since March 2027", "Ed's Kitchen"]
+    wait(24h * 30)
+    run_draw(may)
+    expect changes_shown(may) == ["No kitchen came in or was left out since April 2027."]
+  })
+}
