@@ -1,11 +1,12 @@
 // Which kitchens a round names as left out.
 import test_tabs { css }
 import time { YearMonth }
-import server/scenarios { kill, start, wait }
+import server/scenarios { kill, move_clock, start, wait }
 import ./account { signed_in }
 import ./cast { Chef, april, chef, chefs, days_later, inspect, march, may, pairs, run_draw }
 import ./main { play }
 import ./people
+import ./archive
 
 with scenarios
 
@@ -96,5 +97,67 @@ test "a kitchen that joins and is disabled between two draws is named by the sec
     wait(24h * 30)
     run_draw(may)
     expect changes_shown(may) == ["No kitchen came in or was left out since April 2027."]
+  })
+}
+
+// A kitchen, counting round whichever have joined.
+type Pick = Int where 0 <= it < 3
+
+type Move = join | disable(Pick) | enable(Pick) | restart
+
+// Ann, Bo and Cy always stay, so that there can be a draw.
+type Roll { others: List<Chef> = [], present: Set<Text> = Set(), seen: Set<Text> = Set() }
+
+fn Roll.make(edit self, move: Move) {
+  match move {
+    :join => if @others.size < 3 {
+      @others.push(chef("Chef{@others.size}"))
+      @arrive(copy @others[@others.size - 1].name)
+    }
+    :disable(pick) | :enable(pick) => {
+      if @others.is_empty() { return }
+      member = copy @others[pick % @others.size]
+      set_disabled(member, move is :disable(_))
+      if move is :disable(_) { _ = @present.swap_remove(member.name) } else { @arrive(member.name) }
+    }
+    :restart => {
+      kill()
+      start([])
+    }
+  }
+}
+
+fn Roll.arrive(edit self, name: Str) {
+  @present.add(name)
+  @seen.add(name)
+}
+
+// Returns the kitchens that have been in the group since the last draw, and aren't in it now.
+fn Roll.draw(edit self, month: YearMonth) -> List<Text> {
+  run_draw(month)
+  absent = @others.filter(it => @seen.has(it.name) and not @present.has(it.name))
+  @seen = copy @present
+  absent.map(it => "{it.name}'s Kitchen")
+}
+
+test "whoever comes and goes, a round names just those that it missed, and never changes its list" (
+  months: List<List<Move>>,
+) {
+  set_time_limit(5m)
+  play(() => {
+    _ = chefs(3)
+    var roll = Roll {}, lists = List<(YearMonth, List<Text>)>()
+    roll.make(:join)
+    for number, moves in months[..min(months.size, 4)] {
+      for move in moves[..min(moves.size, 6)] { roll.make(move) }
+      month = march.plus_months(number) else never
+      lists.push((month, roll.draw(month)))
+      move_clock(24h * 31)
+    }
+
+    ann = signed_in("Ann")
+    for (month, absent) in lists {
+      expect (ann.send(Server.archive.record(month)).changes?.left_out else []) == absent
+    }
   })
 }
