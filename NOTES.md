@@ -19,6 +19,7 @@
 - A kitchen gains lots for each month unvisited and for each finding left unfixed, and in no other way. A finding holds double if it's overdue at the draw, and was due before that round's month began.
 - A round is drawn once, by a coordinator, and is never changed or removed.
 - A round's visits are to the kitchens that its sealed seed pulls, from a drum that holds every kitchen in the group with its true lots.
+- A kitchen that's been in the group since the last draw is either in the round's drum or named as left out.
 - Until its visit is logged, a drawn kitchen sees nothing that an undrawn one wouldn't, mail included. That goes for a coordinator's kitchen too.
 - A line of a kitchen's record has the lots and the chance that it had at that draw, whatever has happened since.
 - A record's tally agrees with the lines below it.
@@ -73,7 +74,10 @@
   - If the visitor moves the visit's date back so that a marked finding leaves the sheet, that mark isn't logged.
 - While nobody who can sign in may review a reported fix, the Findings page tells the kitchen and every coordinator that it needs another coordinator. Someone who is disabled, or has only been invited, can't sign in.
 - A fault that's found again at a later visit is a second finding, and counts again.
-- From its draw on, each round but the first shows which kitchens came in and which were left out since the last round that was drawn.
+- From its draw on, each round but the first shows which kitchens came in since the last round that was drawn.
+- Every round names as left out each kitchen that isn't in its drum, but was registered and not disabled at some moment since the draw before, or for the first round, at any moment. That's settled at the draw, so one that leaves for good is named once.
+  - A round that an earlier release drew names only those that were in the drum before it.
+  - Earlier releases didn't save when a kitchen was disabled. The first draw after the upgrade names such a kitchen if it was in the drum before, registered on or after that draw's day, or there was no such draw.
 - While a round is sealed, members see which kitchens are in it, and how many of its visits are logged. Once it's finished, they see each kitchen's lots and count of conflicts, who visited whom, how many findings there were, and why any visit was passed on.
 - A kitchen's record has a line for each round that it was in, newest first, with its lots, the drum's total, its chance and how it went. A member opens theirs from Odds, and a coordinator any from Members, which also lists for them the kitchens that have left.
   - A logged visit is on its own round's line at once, however late it was made, with the number of findings in its report, fixed or not.

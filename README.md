@@ -27,6 +27,7 @@ The proofs cover what the server saves and replies, and not the screens or the m
 - **The Odds page is sent the member's true number of lots** for the month that it names. That this month is the next round's, the steps of the working, the drum's total and the percentages are only tested.
 - **A round is drawn once, by a coordinator, is dated in its own month, and is never changed.**
 - **A draw saves just what its seed pulls.** The drum holds each kitchen that hasn't left, once, with its true lots. One kitchen in three is pulled, rounded up, and none twice. Each of those gets a visit, and no other does. The seal is made from that seed and those lots. The seal's formula, the browser's replay, that the seed is random, and that the pulls follow the odds are only tested.
+- **A kitchen that's been in the group since the last draw is either in the drum or saved as left out,** never both, and one that left before that draw isn't named again. That leaves out a kitchen that an earlier release disabled, which is only tested. So is showing the list.
 - **Only a draw adds a visit, and only its visitor's report ends one.**
 
 ### Visitors
@@ -75,14 +76,14 @@ A change is refused if a member would rename someone else, or if a round would b
 - That data from before deadlines opens, what becomes of its findings, and that a record covers its round. test/before_deadlines has what that release saved in a scene.
 - The odds, against a sum over every order of pulls and against 4,000 draws.
 - That a fix which nobody may review is shown to just its kitchen and the coordinators. The check of whether any account may review it is proved.
-- The lists of kitchens that came in and were left out.
+- What a round shows of who came in and who was left out, over generated months of comings and goings. test/before_absences has rounds that were drawn before that list was saved.
 - That the pairing staffs as many of a round's visits as any could, in groups of five.
 - Every screen, the mail, and what happens on lost replies, stale screens, races, crashes and restarts.
 
 ## What it can't hide or prevent
 - Whoever can read the server's disk can read the sealed visits, and whoever controls its code could pick a seed. The seal shows only that the seed and the numbers of lots weren't changed after the draw, and not whose lots they were: two kitchens swapped in the data would still pass the replay. So have someone outside the group host it.
 - **One coordinator decides who is in the group at each draw,** and the app can't tell that two addresses are one person. Each round shows which kitchens came in and which were left out, by their present names, so members should check that. A coordinator can still:
-  - keep a kitchen from being drawn, by disabling it for that moment, or stop a visitor from logging a visit, by disabling them;
+  - keep a kitchen from being drawn, by disabling it for that moment, though the round then names it, or stop a visitor from logging a visit, by disabling them;
   - put spare accounts in the drum, which get that round's visits as any chef does, and can inherit them from visitors who are later left out;
   - have those accounts take an earlier round's visit that's waiting, or whose visitor is still in the group and is late or gives it up. So if they leave everyone else out of two draws running, they get every visit that's still sealed;
   - get a left-out visitor's visit themselves, if they were in its round and another coordinator's account did the disabling.
@@ -99,13 +100,13 @@ A change is refused if a member would rename someone else, or if a round would b
 ## Finding your way
 - src/state.stet has the saved data and lists its rules, src/access.stet says who may do what, src/sealed.stet keeps the secrets, and src/secrecy.stet proves that no reply tells them.
 - share/drum.stet is the lottery, src/lots.stet the weights, src/pairing.stet the choice of visitors, and share/checklist.stet the audit questions.
-- src/history.stet is a kitchen's record of draws, and src/archive.stet a round's.
+- src/history.stet is a kitchen's record of draws, src/archive.stet a round's, and src/absences.stet says who a round names as left out.
 - src/standing.stet says when a finding is overdue, src/recheck.stet what a mark does, src/reminders.stet when to remind, and src/notices.stet sends that mail.
 - The other files in src/ export what the screens in site/src/ call. Each has its tests beside it.
 - The page uses Stet's look, data tables, dialogs, toasts and drafts. It leaves the combobox, since a plain select suits a few dozen kitchens. Accounts are a list and not a table, since each row is mostly buttons. The kitchens that have left are a list too, since each is only a link.
 
 ## Putting it online
-Stet's pages are experimental. If you change a saved type, run `stet accept` before the next release. A release from before deadlines refuses data that this one has added to, so take a backup first.
+Stet's pages are experimental. If you change a saved type, run `stet accept` before the next release. An earlier release refuses data that this one has added to, so take a backup first.
 
 For a hosting service, run `stet release --verify --target x86_64-linux-gnu` and then `stet deploy docker`, which adds a Dockerfile and out/backup. Ship everything in out/, and give it these settings. `stet doc DEPLOY BACKUPS` has the rest.
 - HOST=0.0.0.0 serves other machines, and PORT is 8080 by default. HOSTS lists the names that people call it by, separated by commas, such as audits.example.com or a router's nas.lan or nas.fritz.box. The server refuses any other, apart from an address or a local name such as localhost.

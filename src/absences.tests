@@ -3,8 +3,9 @@ import test_tabs { css }
 import time { YearMonth }
 import server/scenarios { kill, move_clock, start, wait }
 import ./account { signed_in }
-import ./cast { Chef, april, chef, chefs, days_later, inspect, march, may, pairs, run_draw }
-import ./main { play }
+import ./cast { Chef, april, chef, chefs, days_later, inspect, day, march, may, pairs, run_draw }
+import ./main { play, play_before_absences }
+import ./state { Entry, Round, kitchen, round }
 import ./people
 import ./archive
 
@@ -100,6 +101,47 @@ test "a kitchen that joins and is disabled between two draws is named by the sec
   })
 }
 
+test "an earlier release's rounds read as they did, and the next names who left under it"
+    with test_tabs {
+  play_before_absences(() => {
+    expect changes_shown(march).is_empty()
+    expect changes_shown(april) == ["Left out since March 2027", "Ed's Kitchen"]
+    wait(24h * 26)
+    run_draw(may)
+    expect changes_shown(may) == [
+      "Came in since April 2027",
+      "Di's Kitchen",
+      "Left out since April 2027",
+      "Flo's Kitchen",
+      "Gus's Kitchen",
+    ]
+
+    wait(24h * 31)
+    run_draw(june)
+    expect changes_shown(june) == ["No kitchen came in or was left out since May 2027."]
+  })
+}
+
+test "a kitchen that left under an earlier release is named once, if it's known to have been there" {
+  var db = State {}
+  for (id, joined_on) in [("ann", "2027-02-28"), ("bo", "2027-02-28"), ("cy", "2027-03-01")] {
+    db.kitchens.insert(id, Kitchen {
+      ..kitchen("Kitchen"),
+      joined_on: day(joined_on),
+      has_left: true,
+    })
+  }
+
+  expect left_out(db) == ["ann", "bo", "cy"]
+
+  // Cy joined on the day of this draw, and so perhaps after it.
+  entries = [Entry { kitchen_id: "bo", lots: 1, conflict_count: 0 }]
+  db.rounds.put(march, Round { ..round(""), entries })
+  expect left_out(db) == ["bo", "cy"]
+  db.rounds.put(march, Round { ..round(""), left_out: ["ann", "bo", "cy"] })
+  expect left_out(db).is_empty()
+}
+
 // A kitchen, counting round whichever have joined.
 type Pick = Int where 0 <= it < 3
 
@@ -157,7 +199,7 @@ test "whoever comes and goes, a round names just those that it missed, and never
 
     ann = signed_in("Ann")
     for (month, absent) in lists {
-      expect (ann.send(Server.archive.record(month)).changes?.left_out else []) == absent
+      expect ann.send(Server.archive.record(month)).changes.left_out == absent
     }
   })
 }

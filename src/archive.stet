@@ -15,11 +15,11 @@ export query list(_: User, db: State) -> List<Summary> {
   db.rounds.all().reversed().map(row => rounds.summary(db, row.key(), row.value()))
 }
 
-// `kitchens` has the names of those that were in the drum. The first round has no `changes`.
-pub data Record { summary: Summary, kitchens: List<Text>, changes: Changes?, opened: Opened? }
+// `kitchens` has the names of those that were in the drum.
+pub data Record { summary: Summary, kitchens: List<Text>, changes: Changes, opened: Opened? }
 
-// How a drum differs from that of the round before, by the kitchens' names.
-pub data Changes { since: YearMonth, came_in: List<Text>, left_out: List<Text> }
+// Who came in and who was left out, by the kitchens' names. `since` is the round before, if any.
+pub data Changes { since: YearMonth?, came_in: List<Text>, left_out: List<Text> }
 
 pub data Opened { seed: Text, holdings: List<Holding>, visits: List<PastVisit> }
 
@@ -52,18 +52,24 @@ export query record(user: User, db: State, month: YearMonth) -> Record {
   }
 }
 
-fn changes(db: State, month: YearMonth, round: Round) -> Changes? {
-  (since, earlier) = try db.rounds.all().before(month).reversed().limit(1).to_list().first()
+fn changes(db: State, month: YearMonth, round: Round) -> Changes {
+  before = db.rounds.all().before(month).reversed().limit(1).to_list()
+  (came_in, dropped) = if before.first() is some((_, earlier)) {
+    (only_in(round, earlier), only_in(earlier, round))
+  } else {
+    ([], [])
+  }
+
   Changes {
-    since,
-    came_in: names_only_in(db, round, earlier),
-    left_out: names_only_in(db, earlier, round),
+    since: before.first().map(row => row.0),
+    came_in: came_in.map(id => db.kitchen_name(id)),
+    left_out: (round.left_out else dropped).map(id => db.kitchen_name(id)),
   }
 }
 
-fn names_only_in(db: State, round: Round, other: Round) -> List<Text> {
+fn only_in(round: Round, other: Round) -> List<Text> {
   in_other = Set.of(other.kitchen_ids())
-  round.kitchen_ids().filter(id => not in_other.has(id)).map(id => db.kitchen_name(id))
+  round.kitchen_ids().filter(id => not in_other.has(id))
 }
 
 fn past_visits(db: State, user: User, month: YearMonth) -> List<PastVisit> {

@@ -98,7 +98,7 @@ test "the list has the newest round first, and an older one can still be sealed"
   })
 }
 
-test "each round but the first names who came in and who was left out, sealed or finished" {
+test "a round names who came in and who was left out since the one before, sealed or finished" {
   play(() => {
     var group = chefs(4)
     run_draw(march)

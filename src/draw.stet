@@ -4,6 +4,7 @@ import codec
 import time { Date, YearMonth }
 import server/backend { After, Now, ServerZone, Staff, Tx }
 import ../share/drum
+import ./absences
 import ./calendar
 import ./sealed
 import ./sealed { Secrets }
@@ -30,6 +31,16 @@ Draw is backend.Change {
     // An early draw would double a finding before its kitchen had had its full time.
     claim if succeeds { db.rounds.row(@month)?.drawn_on.year_month() == @month }
 
+    // A kitchen that's been in the group since the last draw is in the drum or named, and not both.
+    claim if succeeds and db.rounds.row(@month) is some(saved) {
+      every id: Text {
+        if (old db).kitchens.row(id) is some(kitchen)
+            and (not kitchen.has_left or kitchen.rounds_when_left == (old db).rounds.size()) {
+          saved.left_out is some(named) and named.has(id) != saved.kitchen_ids().has(id)
+        }
+      }
+    }
+
     if db.rounds.has(@month) {
       fail calls.invalid("That round has already been drawn, and the first draw stands.")
     }
@@ -46,7 +57,8 @@ Draw is backend.Change {
     lots = entries.map(entry => entry.lots)
     drawn = drum.draw(@secrets.seed, lots).map(pull => copy entries[pull.position].kitchen_id)
     seal = drum.seal(@secrets.seed, lots)
-    round = Round { drawn_on: @today, drawn_by: tx.user_id, entries, seal }
+    left_out = absences.left_out(db)
+    round = Round { drawn_on: @today, drawn_by: tx.user_id, entries, seal, left_out }
     open_round(edit db, edit tx, @month, round, @secrets, drawn)
   }
 }

@@ -5,9 +5,9 @@ import ./people { invited }  // so that stet eval has it
 // Starts the server and runs a scene.
 pub fn play(scene: fn()) { play_in("UTC0", scene) }
 
-pub fn play_in(time_zone: Str, scene: fn()) { run_server(time_zone, [], scene) }
+pub fn play_in(time_zone: Str, scene: fn()) { run_server(time_zone, [], 0s, scene) }
 
-fn run_server(time_zone: Str, files: [(Str, [u8])], scene: fn()) {
+fn run_server(time_zone: Str, files: [(Str, [u8])], starts_after: Duration, scene: fn()) {
   settings: [Str] = [
     "ADMIN_EMAIL=admin@example.com",
     "ADMIN_PASSWORD=a-password",
@@ -17,15 +17,36 @@ fn run_server(time_zone: Str, files: [(Str, [u8])], scene: fn()) {
     "SITE_URL=https://app.example",
   ]
 
-  scenarios.run(main, settings: settings, files: files, scene)
+  scenarios.run(main, autostart: starts_after == 0s, settings: settings, files: files, () => {
+    if starts_after > 0s {
+      scenarios.wait(starts_after)
+      scenarios.start([])
+      scenarios.wait(10s)  // A new release tests the saved rows before it listens.
+    }
+
+    scene()
+  })
 }
 
 // Starts the server on what the release before deadlines saved, in a scene on 1 March. Ann, Bo and
 // Cy registered, March's draw sent Ann to Bo, and she logged a critical finding for pests and a
 // minor one for dates. Bo reported the minor's fix as "Done".
 pub fn play_on_old_data(scene: fn()) {
-  run_server("UTC0", [("data/state.0", old_state_0), ("data/state.1", old_state_1)], scene)
+  run_server("UTC0", [("data/state.0", old_state_0), ("data/state.1", old_state_1)], 0s, scene)
 }
 
 const old_state_0: [u8] = embed "../test/before_deadlines/state.0"
 const old_state_1: [u8] = embed "../test/before_deadlines/state.1"
+
+// Starts the server at noon on 5 April, on what was saved before rounds kept who was left out.
+// Ann, Bo, Cy, Di, Ed and Flo registered on 1 March. Di was disabled just for March's draw and for
+// April's, and Ed for good between them. April's draw sent Ann to Bo and Flo to Ann, and their
+// mails were given up in an outage. On 5 April Flo was disabled, and Gus registered and was
+// disabled.
+pub fn play_before_absences(scene: fn()) {
+  files: [(Str, [u8])] = [("data/state.0", before_absences_0), ("data/state.1", before_absences_1)]
+  run_server("UTC0", files, 24h * 35 + 3h, scene)
+}
+
+const before_absences_0: [u8] = embed "../test/before_absences/state.0"
+const before_absences_1: [u8] = embed "../test/before_absences/state.1"

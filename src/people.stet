@@ -91,9 +91,11 @@ export mutation set_disabled(
     members.enable(edit tx, id, members.as_staff(staff), database)
   }
 
+  rounds_so_far = db.rounds.size()
   _ = db.kitchens.update(id, kitchen => {
     if kitchen.has_left == is_disabled { return }
     kitchen.has_left = is_disabled
     kitchen.disabled_by = if is_disabled { copy tx.user_id } else { none }
+    kitchen.rounds_when_left = if is_disabled { rounds_so_far } else { none }
   })
 }

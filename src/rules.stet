@@ -3,6 +3,7 @@
 import time
 import ../share/checklist { Verdict }
 import ../share/drum
+import ./absences
 import ./standing
 import ./state { FindingKey, State }
 
@@ -40,6 +41,18 @@ pub fn disablers_are_recorded(before: State, after: State, user_id: Str) -> Bool
       kitchen.disabled_by == old_kitchen?.disabled_by
     } else {
       kitchen.disabled_by == user_id
+    }
+  })
+}
+
+pub fn leavings_are_recorded(before: State, after: State) -> Bool {
+  after.kitchens.all_changes(before.kitchens, (_, old_kitchen, new_kitchen) => {
+    kitchen = new_kitchen else return true
+    if not kitchen.has_left { return true }
+    if old_kitchen?.has_left == true {
+      kitchen.rounds_when_left == old_kitchen?.rounds_when_left
+    } else {
+      kitchen.rounds_when_left == after.rounds.size()
     }
   })
 }
@@ -87,6 +100,13 @@ pub fn drums_are_filled_truly(before: State, after: State) -> Bool {
   after.rounds.all_changes(before.rounds, (month, _, new_round) => {
     round = new_round else return true
     round.entries == standing.drum_for(before, month) and round.entries.size >= drum.fewest_kitchens
+  })
+}
+
+pub fn absences_are_named(before: State, after: State) -> Bool {
+  after.rounds.all_changes(before.rounds, (_, _, new_round) => {
+    round = new_round else return true
+    round.left_out == absences.left_out(before)
   })
 }
 

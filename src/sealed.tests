@@ -33,7 +33,10 @@ fn round_of(kitchen_ids: [Text]) -> Round {
 }
 
 fn disable(edit db: State, id: Str, by: Str = "ann") {
-  _ = db.kitchens.update(id, it => { (it.has_left, it.disabled_by) = (true, Text(by)) })
+  rounds_so_far = db.rounds.size()
+  _ = db.kitchens.update(id, it => {
+    (it.has_left, it.disabled_by, it.rounds_when_left) = (true, Text(by), rounds_so_far)
+  })
 }
 
 // Returns the rule that this edit breaks, or "". In March, Ann is to visit Bo, Cy is to visit Ann,
@@ -232,6 +235,26 @@ test "a kitchen remembers who disabled it" {
     db => disable(edit db, "ann", by: "cy"),
   )
   expect again.contains("who disabled it")
+}
+
+test "a kitchen remembers when it left" {
+  (had_left, count) = (each(false, true), each(none, some(0), some(1), some(2)))
+  broken = broken_after(db => if had_left { disable(edit db, "di") }, "ann", "2027-03-10", db => {
+    disable(edit db, "di")
+    _ = db.kitchens.update("di", it => { it.rounds_when_left = count })
+  })
+
+  expect if count == 1 { broken == "" } else { broken.contains("when it left") }
+}
+
+test "a round names just the kitchens that have left since the draw before" {
+  named: List<Text>? = each(some(["di"]), none, some([]), some(["cy", "di"]))
+  broken = broken_after(db => disable(edit db, "di"), "ann", "2027-04-01", db => {
+    draw_april(edit db)
+    _ = db.rounds.update(april, it => { it.left_out = copy named })
+  })
+
+  expect if named == some(["di"]) { broken == "" } else { broken.contains("names just") }
 }
 
 test "a change to the members changes no visit" {

@@ -34,7 +34,8 @@ pub data Kitchen {
   details: KitchenDetails,
   joined_on: Date,
   has_left: Bool = false,
-  disabled_by: Text? = none,  // Earlier releases didn't save this when a kitchen left.
+  disabled_by: Text? = none,      // Earlier releases didn't save this when a kitchen left.
+  rounds_when_left: Int? = none,  // Nor this, which is how many rounds had been drawn by then.
 }
 
 pub data Reason { tie: Tie, note: Remark }
@@ -49,7 +50,13 @@ pub data TakeBacks { month: YearMonth, count: Int } where 1 <= count <= most_tak
 pub data Entry { kitchen_id: Text, lots: Lots, conflict_count: Int }
 
 // What may be known of a round while it's sealed. Only the seal depends on who was drawn.
-pub data Round { drawn_on: Date, drawn_by: Text, entries: List<Entry>, seal: Text }
+pub data Round {
+  drawn_on: Date,
+  drawn_by: Text,
+  entries: List<Entry>,
+  seal: Text,
+  left_out: List<Text>? = none,  // The kitchens' ids. Earlier releases didn't save this.
+}
 
 pub fn Round.kitchen_ids(self) -> List<Text> {
   claim result == @entries.map(entry => entry.kitchen_id)
@@ -255,6 +262,12 @@ pub State is saved_state.Stored {
     )
     proved require kept_disablers
 
+    kept_leavings = tx.keeps_rule(
+      "a kitchen remembers when it left, for as long as it's out",
+      rules.leavings_are_recorded(before, after),
+    )
+    proved require kept_leavings
+
     kept_conflicts = tx.keeps_rule(
       "a member declares and takes back only their own conflicts",
       rules.only_own_conflicts(before, after, tx.user_id),
@@ -285,6 +298,12 @@ pub State is saved_state.Stored {
       rules.drums_are_filled_truly(before, after),
     )
     proved require kept_drum
+
+    kept_absences = tx.keeps_rule(
+      "a round names just the kitchens that have left since the draw before",
+      rules.absences_are_named(before, after),
+    )
+    proved require kept_absences
 
     kept_pulls = tx.keeps_rule(
       "a round's visits are just the pulls of its sealed seed",

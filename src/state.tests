@@ -1,6 +1,7 @@
 // These tests break each rule in `State.rules` on purpose. The mutations never do, so nothing else
 // would notice if a rule were weakened or removed.
 
+import ./absences
 import ./cast { april, march }
 import ./standing
 
@@ -35,7 +36,8 @@ pub fn save_round(
 ) -> List<Text> {
   lots = entries.map(entry => entry.lots)
   drawn = drum.draw("seed", lots).map(pull => copy entries[pull.position].kitchen_id)
-  db.rounds.put(month, Round { ..round(drum.seal("seed", lots)), entries, drawn_on })
+  left_out = absences.left_out(db)
+  db.rounds.put(month, Round { ..round(drum.seal("seed", lots)), entries, drawn_on, left_out })
   db.sealed.add_round(month, sealed.Secrets { seed: "seed", tiebreak: "" }, drawn, drawn_on)
   drawn
 }
@@ -82,7 +84,7 @@ test "a kitchen keeps the day that it joined" {
 }
 
 test "only a coordinator takes a kitchen out of the group" {
-  gone = Kitchen { ..kitchen("Ann's"), has_left: true, disabled_by: "bo" }
+  gone = Kitchen { ..kitchen("Ann's"), has_left: true, disabled_by: "bo", rounds_when_left: 1 }
   expect not is_allowed("bo", current => current.kitchens.put("ann", gone))
   expect not is_allowed("ann", current => current.kitchens.put("ann", Kitchen {
     ..gone,

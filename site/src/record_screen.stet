@@ -40,23 +40,23 @@ view RecordScreen(month: YearMonth) at "/rounds/{month}" in Shell {
       <Names names={@record.kitchens}/>
     </section>
   }
-  if @record.changes is some(changes) { <GroupChanges changes={changes}/> }
+  <GroupChanges changes={@record.changes}/>
 }
 
 view GroupChanges(changes: Changes) {
-  live since = month_and_year(changes.since)
+  live since = if changes.since is some(month) { " since {month_and_year(month)}" } else { "" }
 
-  if changes.came_in.is_empty() and changes.left_out.is_empty() {
-    <p class="muted">"No kitchen came in or was left out since {@since}."</p>
+  if changes.since is not none and changes.came_in.is_empty() and changes.left_out.is_empty() {
+    <p class="muted">"No kitchen came in or was left out{@since}."</p>
   }
   if not changes.came_in.is_empty() {
     <section id="came-in">
-      <h2>"Came in since {@since}"</h2><Names names={changes.came_in}/>
+      <h2>"Came in{@since}"</h2><Names names={changes.came_in}/>
     </section>
   }
   if not changes.left_out.is_empty() {
     <section id="left-out">
-      <h2>"Left out since {@since}"</h2><Names names={changes.left_out}/>
+      <h2>"Left out{@since}"</h2><Names names={changes.left_out}/>
     </section>
   }
 }
