@@ -50,3 +50,14 @@ pub fn play_before_absences(scene: fn()) {
 
 const before_absences_0: [u8] = embed "../test/before_absences/state.0"
 const before_absences_1: [u8] = embed "../test/before_absences/state.1"
+
+// Starts the server at 10:00 on 1 March, on what the first release saved. Ann, Bo and Cy
+// registered, and March's draw sent Ann to Cy. Di then registered, and got that visit when Ann and
+// Bo withdrew, though she has been in no drum.
+pub fn play_on_first_release(scene: fn()) {
+  files: [(Str, [u8])] = [("data/state.0", first_release_0), ("data/state.1", first_release_1)]
+  run_server("UTC0", files, 1h, scene)
+}
+
+const first_release_0: [u8] = embed "../test/first_release/state.0"
+const first_release_1: [u8] = embed "../test/first_release/state.1"
