@@ -477,9 +477,13 @@ pub fn visitors_lose_visits_only_for_cause(before: State, after: State, user_id:
     new_visit?.visitor_id == visitor_id
       or visitor_id == user_id
       or after.conflicts.has((visitor_id, key.1))
-      or not after.chefs_on_call().has(visitor_id)
+      or (is_draw(before, after) and not after.chefs_on_call().has(visitor_id))
       or is_draw_after(visit.due_on, before, after)
   })
+}
+
+fn is_draw(before: State, after: State) -> Bool {
+  not after.rounds.all_changes(before.rounds, (_, _, _) => false)
 }
 
 // Whether this change draws a round on a later day.
@@ -505,10 +509,10 @@ pub fn new_visitors_are_on_call(before: State, after: State) -> Bool {
 // Each draw renews the shortlists, nothing else changes one, and no visit goes to a chef who isn't
 // on its own.
 pub fn shortlists_are_followed(before: State, after: State) -> Bool {
-  is_draw = not after.rounds.all_changes(before.rounds, (_, _, _) => false)
+  are_renewed = is_draw(before, after)
   before.sealed.visits.all().to_list().all(((key, was)) => {
     visit = after.sealed.visits.get(key) else return true
-    shortlist = if is_draw { shortlist_for(after, was) } else { copy was.shortlist }
+    shortlist = if are_renewed { shortlist_for(after, was) } else { copy was.shortlist }
     if visit.shortlist != shortlist { return false }
     chef = visit.visitor_id else return true
     was.visitor_id == chef or visit.is_open_to(chef)

@@ -299,6 +299,12 @@ test "a visitor loses a visit only by choice, their own conflict, leaving or lat
   expect (at_a_draw == "") == is_late
 }
 
+test "a visitor who has been in no drum doesn't lose their visit between draws" {
+  taken =
+    broken_after(db => pass_to(edit db, "ed"), "bo", "2027-03-10", db => pass_to(edit db, "di"))
+  expect taken.contains("loses a visit")
+}
+
 test "only its visitor logs a visit, and in their own name" {
   expect broken_by("di", db => log(edit db, "di", "cy")) == "only its visitor logs a visit"
   expect broken_by("di", db => log(edit db, "di", "bo")) != ""

@@ -49,10 +49,11 @@ pub fn settle_after_draw(edit db: State, edit tx: Tx, today: Date) {
   settle(edit db, edit tx, today)
 }
 
-// The visits are fair, and each visitor in `was` who may still go, and isn't late, has kept theirs.
+// The visits are fair, and each visitor in `was` who may still go, is in the new drum and isn't late
+// has kept theirs.
 pub spec fn is_settled(db: State, was: State, today: Date) -> Bool {
   sealed.are_fair(db) and visitors_are_on_call(db) and every key: (YearMonth, Text) {
-    if was.sealed.visit(key) is some(visit) and may_still_go(db, visit) and visit.due_on >= today {
+    if was.sealed.visit(key) is some(visit) and may_still_go(db, visit) and visit.visitor_id is some(chef) and db.chefs_on_call().has(chef) and visit.due_on >= today {
       is_kept(db, was, key)
     }
   }
@@ -82,9 +83,7 @@ spec fn is_kept(db: State, was: State, key: (YearMonth, Text)) -> Bool {
 }
 
 pub spec fn may_still_go(db: State, visit: Visit) -> Bool {
-  visit.visitor_id is some(chef)
-    and db.chefs_on_call().has(chef)
-    and db.conflicts.row((chef, visit.kitchen_id)) is none
+  visit.visitor_id is some(chef) and db.conflicts.row((chef, visit.kitchen_id)) is none
 }
 
 fn group_of(db: State) -> Group {

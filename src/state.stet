@@ -358,7 +358,7 @@ pub State is saved_state.Stored {
     tx.guard_rule("nobody is to visit their own visitor", no_swaps)
     only_for_cause = sealed.visitors_lose_visits_only_for_cause(before, after, tx.user_id)
     tx.guard_rule(
-      "a visitor loses a visit only by choice, their own conflict, leaving or lateness",
+      "a visitor loses a visit only by choice or their own conflict, or at a draw if out or late",
       only_for_cause,
     )
     only_on_call = sealed.new_visitors_are_on_call(before, after)
