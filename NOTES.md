@@ -27,6 +27,7 @@
 ### Visitors
 - Nobody audits their own kitchen.
 - Nobody audits a kitchen that they've declared a conflict with, and nobody is given a visit across a conflict, whichever of the two declared it.
+- A visitor loses a visit only by their own act or conflict, or at a draw, whichever release gave it to them.
 - No conflict that a kitchen declares takes the visit to it from the chef who holds it, even at a later draw. If it still stands when they log the visit, the report says so, without the reason.
 - Nobody audits the person auditing them: two members never hold open visits to each other, and never swap kitchens within a round.
 - When a visitor withdraws, only the visitor is replaced. The kitchen stays drawn, and every other visitor keeps their visit.
@@ -53,7 +54,7 @@
 - A visit that nobody may make waits, and gets a visitor as soon as somebody may go. Those who withdrew from it are asked again at the next draw.
 - A visit never lapses, so its round stays sealed for as long as it takes. Coordinators are warned of a kitchen that has a conflict with every other.
 - A kitchen that's still waiting for a visit can be drawn again, since leaving it out would tell it so.
-- Visits go only to chefs whose kitchens were in the latest drum. So a new member makes none until they've been in a draw.
+- Visits go only to chefs whose kitchens were in the latest drum. So a new member makes none until they've been in a draw, apart from one that the first release had already given them.
 - A disabled member's assignments go to others at the next draw. Until then one that's passed on may still fall to them, with no mail, since otherwise disabling could steer it. A visit to their kitchen stands.
 - Disabling a member who is already disabled doesn't change who did it. Earlier releases didn't save who did, so for a member whom one of those disabled, only the limit to the visit's own round applies.
 - A member can take back their conflict with a kitchen three times in a calendar month. Declaring one is never limited.

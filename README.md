@@ -33,7 +33,7 @@ The proofs cover what the server saves and replies, and not the screens or the m
 ### Visitors
 - **Nobody holds or logs a visit to** their own kitchen, one that they've declared a conflict with, or someone who is to visit them or has done so in that round. While a kitchen waits for its visit, its chef isn't picked to visit anyone who has held that visit.
 - **Nobody is given a visit across a conflict,** whichever of the two declared it. If the kitchen declares one afterward, the visitor keeps the visit, and the report records whether it still stood.
-- **A visitor loses a visit only** by their own act, by their own conflict with that kitchen, by being past its due day at a draw, or by being left out of a draw. That the due day allows 21 days is only tested.
+- **A visitor loses a visit only** by their own act, by their own conflict with that kitchen, by being past its due day at a draw, or at a draw that leaves them out. That holds whichever release gave it to them. That the due day allows 21 days is only tested.
 - **A withdrawal replaces only the visitor.** The kitchen stays drawn, and every other visitor who may still go keeps their visit.
 - **A visit waits only while nobody may make it.** That's when each chef in the latest drum runs that kitchen, has a conflict with it, is excused, is barred by the next rule, or would be visiting their own visitor. That chefs are excused only for withdrawing or being late is only tested.
 - **When a draw leaves a visitor out, their visit goes only to a chef from that visit's own round,** and not to the coordinator who disabled them, however often it's passed on. Both limits end at the following draw. The second doesn't cover a member who was disabled under an earlier release, which didn't save by whom.
@@ -73,7 +73,7 @@ A change is refused if a member would rename someone else, or if a round would b
 - Who is mailed for each event, that it's one mail each with only fixed words, and that a reminder is sent once, through restarts and outages.
 - The order of each list of findings, and the counts of overdue ones on the home page.
 - That only the coordinators get the list of every open finding, and the list of kitchens that have left.
-- That data from before deadlines opens, what becomes of its findings, and that a record covers its round. test/before_deadlines has what that release saved in a scene.
+- That data from before deadlines opens, what becomes of its findings, and that a record covers its round. test/before_deadlines has what that release saved in a scene, and test/first_release has a visit held by a chef who has been in no drum.
 - The odds, against a sum over every order of pulls and against 4,000 draws.
 - That a fix which nobody may review is shown to just its kitchen and the coordinators. The check of whether any account may review it is proved.
 - What a round shows of who came in and who was left out, over generated months of comings and goings. test/before_absences has rounds that were drawn before that list was saved.

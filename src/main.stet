@@ -55,6 +55,7 @@ claim never uses sealed.Sealed.close except [logbook.log_inspection, logbook.log
 claim never uses sealed.Sealed.add_round except [draw.open_round]
 claim never uses sealed.renew_shortlists except [draw.open_round]
 claim never uses sealed.Sealed.release_overdue except [draw.open_round]
+claim never uses sealed.Sealed.release_left_out except [draw.open_round]
 claim never uses sealed.Sealed.forget_excuses except [draw.open_round]
 
 fn main() {

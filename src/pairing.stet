@@ -64,17 +64,19 @@ pub data Audit { month: YearMonth, visitor_id: Text, kitchen_id: Text }
 // What decides who may visit whom. A conflict is the member who declared it, and then the other.
 pub data Group { chefs: List<Text>, conflicts: Set<(Text, Text)>, audits: Set<Audit> }
 
-// The visitor is in the group, and hasn't declared a conflict with the kitchen. One that the
-// kitchen has since declared doesn't count, or it could throw out a bad inspection.
+// The visitor hasn't declared a conflict with the kitchen. One that the kitchen has since declared
+// doesn't count, or it could throw out a bad inspection. Nor do they have to be among the group's
+// chefs, since the first release gave visits to those who had joined after a draw.
 pub spec fn may_go_ahead(visit: Visit, group: Group) -> Bool {
-  if visit.visitor_id is some(chef) {
-    group.chefs.has(chef) and not group.conflicts.has((chef, visit.kitchen_id))
-  }
+  if visit.visitor_id is some(chef) { not group.conflicts.has((chef, visit.kitchen_id)) }
 }
 
-// The visitor, if there is one, is someone that the kitchen hasn't declared a conflict with.
-pub spec fn is_unopposed(visit: Visit, group: Group) -> Bool {
-  if visit.visitor_id is some(chef) { not group.conflicts.has((visit.kitchen_id, chef)) }
+// The visitor, if there is one, is among the group's chefs, and the kitchen hasn't declared a
+// conflict with them.
+pub spec fn may_be_given(visit: Visit, group: Group) -> Bool {
+  if visit.visitor_id is some(chef) {
+    group.chefs.has(chef) and not group.conflicts.has((visit.kitchen_id, chef))
+  }
 }
 
 // Nobody is to visit someone who is to visit them, or who has done so in the same round.
@@ -115,7 +117,7 @@ pub fn settle(visits: [Visit], group: Group, due_on: Date) -> List<Visit> {
 
   claim every i, was in visits { result[i].remembers(was) }
   claim every visit in result { may_go_ahead(visit, group) }
-  claim every i, was in visits { result[i] == was or is_unopposed(result[i], group) }
+  claim every i, was in visits { result[i] == was or may_be_given(result[i], group) }
   claim if has_no_swaps(visits, group) { has_no_swaps(result, group) }
 
   // Nobody is newly sent to a chef who has held the visit to their own kitchen.
@@ -150,7 +152,7 @@ pub fn settle(visits: [Visit], group: Group, due_on: Date) -> List<Visit> {
     invariant every i, was in visits { settled[i].remembers(was) and settled[i].still_spares(was) }
     invariant every i, was in visits { settled[i].follows_shortlist(was) }
     invariant every visit in settled { may_go_ahead(visit, group) }
-    invariant every i, was in visits { settled[i] == was or is_unopposed(settled[i], group) }
+    invariant every i, was in visits { settled[i] == was or may_be_given(settled[i], group) }
     invariant if has_no_swaps(visits, group) { has_no_swaps(settled, group) }
     invariant every i, was in visits {
       if settled[i].visitor_id is some(sent) and was.visitor_id != some(sent) {
@@ -188,7 +190,6 @@ fn without_barred_visitor(visit: Visit, group: Group) -> Visit {
     and result.shortlist == visit.shortlist
 
   chef = visit.visitor_id else return visit
-  if not group.chefs.has(chef) { return visit.handed_over(:left_group) }
   if group.conflicts.has((chef, visit.kitchen_id)) { return visit.handed_over(:visitor_declared) }
   visit
 }

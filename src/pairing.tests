@@ -47,7 +47,7 @@ test "a visitor who stands down or is barred is replaced, and the reason is kept
   cases: List<(Visit, Group, Handover)> = [
     (visit.handed_over(:withdrew), group_of(everyone), :withdrew),
     (visit.handed_over(:overdue), group_of(everyone), :overdue),
-    (visit, group_of(["ann", "cy"]), :left_group),
+    (visit.handed_over(:left_group), group_of(["ann", "cy"]), :left_group),
     (visit, group_of(everyone, [("bo", "ann")]), :visitor_declared),
   ]
 
@@ -74,6 +74,11 @@ test "nor does its visitor's dropping out" {
 test "a visitor keeps the visit through the kitchen's conflict" {
   before: List<Visit> = [Visit { ..waiting("ann"), visitor_id: "bo" }]
   expect settle(before, group_of(["ann", "bo", "cy"], [("ann", "bo")]), due) == before
+}
+
+test "a visitor who isn't among the chefs keeps their visit, and is given no other" {
+  before = [Visit { ..waiting("ann"), visitor_id: "di" }, waiting("bo")]
+  expect visitors(settle(before, group_of(["ann", "bo"], [("ann", "bo")]), due)) == ["di", "nobody"]
 }
 
 test "a passing conflict doesn't leave a kitchen with no visitor" {

@@ -181,6 +181,24 @@ pub fn Sealed.release_overdue(edit self, today: Date) {
   @replace(overdue.map(visit => visit.handed_over(:overdue)))
 }
 
+// Takes away each visitor who isn't in the drum that has just been filled.
+pub fn Sealed.release_left_out(edit self, in_drum: [Text]) {
+  claim @has_same_draws(old self)
+  claim if (old self).is_filed() { @follows_shortlists(old self) }
+  claim if (old self).is_filed() {
+    every key: (YearMonth, Text) {
+      if (old @visits).row(key)?.visitor_id is some(chef) and not in_drum.has(chef) {
+        @is_waiting(key)
+      } else {
+        @visits.row(key) == (old @visits).row(key)
+      }
+    }
+  }
+
+  stranded = @all_visits().filter(it => it.visitor_id is some(chef) and not in_drum.has(chef))
+  @replace(stranded.map(visit => visit.handed_over(:left_group)))
+}
+
 // Lets those who stood down from a visit be asked again, if nobody else could take it.
 pub fn Sealed.forget_excuses(edit self) {
   claim @has_same_draws(old self)
@@ -283,13 +301,13 @@ pub spec fn Sealed.is_filed(self) -> Bool {
   }
 }
 
-// Every visitor may go ahead, those who already could have kept their visits, and no new one is
-// opposed by the kitchen.
+// Every visitor may go ahead, those who already could have kept their visits, and each new one
+// is on call and isn't opposed by the kitchen.
 spec fn Sealed.is_settled_from(self, was: Sealed, group: Group) -> Bool {
   every key: (YearMonth, Text) {
     if @visits.row(key) is some(now) and was.visits.row(key) is some(earlier) {
       pairing.may_go_ahead(now, group)
-        and (now == earlier or pairing.is_unopposed(now, group))
+        and (now == earlier or pairing.may_be_given(now, group))
         and if earlier.visitor_id is not none and pairing.may_go_ahead(earlier, group) {
           now == earlier
         }

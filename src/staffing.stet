@@ -11,7 +11,7 @@ pub fn settle(edit db: State, edit tx: Tx, today: Date) {
   claim identical(db, State { ..old db, sealed: db.sealed })
   claim db.sealed.has_same_draws(old db.sealed)
   claim if (old db).sealed.is_filed() and sealed.has_no_swaps(old db) {
-    sealed.are_fair(db) and visitors_are_on_call(db) and every key: (YearMonth, Text) {
+    sealed.are_fair(db) and new_visitors_are_on_call(db, old db) and every key: (YearMonth, Text) {
       if (old db).sealed.visit(key) is some(visit) and may_still_go(db, visit) {
         db.sealed.visit(key) == visit
       }
@@ -44,16 +44,21 @@ pub fn settle_after_draw(edit db: State, edit tx: Tx, today: Date) {
   // This comes first, since a visit that's released no longer says whose it was.
   sealed.renew_shortlists(edit db)
   db.sealed.release_overdue(today)
+  db.sealed.release_left_out(db.chefs_on_call())
   settle(edit db, edit tx, today)
   db.sealed.forget_excuses()
   settle(edit db, edit tx, today)
 }
 
-// The visits are fair, and each visitor in `was` who may still go, is in the new drum and isn't late
-// has kept theirs.
+// The visits are fair, and each visitor in `was` who may still go, is in the new drum and isn't
+// late has kept theirs.
 pub spec fn is_settled(db: State, was: State, today: Date) -> Bool {
   sealed.are_fair(db) and visitors_are_on_call(db) and every key: (YearMonth, Text) {
-    if was.sealed.visit(key) is some(visit) and may_still_go(db, visit) and visit.visitor_id is some(chef) and db.chefs_on_call().has(chef) and visit.due_on >= today {
+    if was.sealed.visit(key) is some(visit)
+        and may_still_go(db, visit)
+        and visit.visitor_id is some(chef)
+        and db.chefs_on_call().has(chef)
+        and visit.due_on >= today {
       is_kept(db, was, key)
     }
   }
@@ -62,6 +67,15 @@ pub spec fn is_settled(db: State, was: State, today: Date) -> Bool {
 spec fn visitors_are_on_call(db: State) -> Bool {
   every key: (YearMonth, Text) {
     if db.sealed.visit(key)?.visitor_id is some(chef) { db.chefs_on_call().has(chef) }
+  }
+}
+
+// A visitor who isn't on call already held the visit in `was`.
+spec fn new_visitors_are_on_call(db: State, was: State) -> Bool {
+  every key: (YearMonth, Text) {
+    if db.sealed.visit(key)?.visitor_id is some(chef) and not db.chefs_on_call().has(chef) {
+      db.sealed.visit(key) == was.sealed.visit(key)
+    }
   }
 }
 

@@ -1,5 +1,6 @@
 import tasks
 import server/scenarios
+import ../share/handovers { Handover }
 import ./account { signed_in }
 import ./cast {
   Pair, april, bystander, chef, chefs, day, days_later, inspection, march, pairs, rig_draw,
@@ -9,6 +10,7 @@ import ./conflicts
 import ./logbook { Inspection }
 import ./main { play }
 import ./people
+import ./archive
 
 with scenarios
 
@@ -114,6 +116,21 @@ test "a visitor who has left is replaced at the next draw, even if the visit isn
       .filter(it => it.month == march)
       .map(it => copy it.kitchen_id)
     expect hosts.sorted() == before.map(pair => copy pair.host.id).sorted()
+  })
+}
+
+test "a round says that a left-out visitor left the group, unless they had run out of time" {
+  (drawn_after, why) = each((20, Handover.left_group), (0, Handover.overdue))
+  play(() => {
+    first = days_later(drawn_after, chefs(3))
+    rig_visits(march, first, [("Ann", "Bo")])
+    signed_in("admin").send(Server.people.set_disabled(first[0].id, true))
+    group = days_later(31 - drawn_after, first[1..] + [chef("Di")])
+    rig_draw(april, group, ["Di"])
+    [bo, cy, _] = group else never
+    cy.client.send(Server.logbook.log_no_entry(march, bo.id, day("2027-04-01"), "Shut"))
+    opened = cy.client.send(Server.archive.record(march)).opened else never
+    expect opened.visits[0].handovers == [why]
   })
 }
 
