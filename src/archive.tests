@@ -1,5 +1,6 @@
 import test_tabs { css }
 import server/scenarios { becomes_true }
+import ../share/checklist { Question }
 import ../share/drum
 import ./account { signed_in }
 import ./cast {
@@ -10,6 +11,8 @@ import ./conflicts
 import ./logbook
 import ./main { play }
 import ./people
+import ./recheck { before_the_recheck }
+import ./state { Answer, Answers, Mark, Marks }
 
 with scenarios, test_tabs
 
@@ -63,6 +66,31 @@ test "a finished round shows the drum as it stood, and the pull that its seed gi
     expect pair.host.client.open_tab("/rounds/2027-06", browser: "host's")
       .is_visible("Read the report")
   })
+}
+
+// What Ann reads in April's round, once Cy has logged this visit to Bo on the 2nd. March's visit
+// found a critical fault in pests.
+fn told_of_april(answers: Answers, marks: Marks) -> List<Text> {
+  var told = List<Text>()
+  play(() => {
+    var story = before_the_recheck()
+    story.go_to("2027-04-02")
+    sheet = logbook.Inspection { visited_on: story.today, answers, marks }
+    story.cy.client.send(Server.logbook.log_inspection(april, story.bo.id, sheet))
+    told = story.ann.client.open_tab("/rounds/2027-04").texts(css(".procedure p"))
+  })
+
+  told
+}
+
+test "a round doesn't say that nothing was wrong when a critical fault was still there" {
+  answers = Question.all.map(question => Answer {
+    question,
+    grade: if question is :pests { :not_applicable } else { :pass },
+  })
+
+  expect told_of_april(answers, [Mark { month: march, question: :pests, verdict: :still_there }])
+    == ["Cy called on Apr 2, and recorded no new findings."]
 }
 
 test "everyone can see that a visit was passed on, and that the kitchen didn't let the next chef in" {
