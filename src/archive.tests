@@ -1,6 +1,6 @@
 import test_tabs { css }
 import server/scenarios { becomes_true }
-import ../share/checklist { Question }
+import ../share/checklist { Grade, Question, Verdict }
 import ../share/drum
 import ./account { signed_in }
 import ./cast {
@@ -91,6 +91,25 @@ test "a round doesn't say that nothing was wrong when a critical fault was still
 
   expect told_of_april(answers, [Mark { month: march, question: :pests, verdict: :still_there }])
     == ["Cy called on Apr 2, and recorded no new findings."]
+}
+
+test "whatever its other answers and its marks, a round only counts a sheet's own findings" {
+  set_time_limit(3m)
+  sheets: List<(List<Grade>, Grade, Text)> = [
+    ([], :pass, "no new findings"),
+    ([], :not_applicable, "no new findings"),
+    ([:minor], :pass, "1 finding"),
+    ([:critical, :major], :not_applicable, "2 findings"),
+  ]
+
+  (faults, rest, counted) = copy sheets[each(0..sheets.size)]
+  verdicts: List<Verdict> = each([], [:still_there], [:put_right])
+  answers = Question.all.map(question => {
+    Answer { question, grade: faults.get(Int(question)) else rest, note: "Seen" }
+  })
+
+  marks = verdicts.map(verdict => Mark { month: march, question: :pests, verdict })
+  expect told_of_april(answers, marks) == ["Cy called on Apr 2, and recorded {counted}."]
 }
 
 test "everyone can see that a visit was passed on, and that the kitchen didn't let the next chef in" {
