@@ -80,6 +80,7 @@
   - A round that an earlier release drew names only those that were in the drum before it.
   - Earlier releases didn't save when a kitchen was disabled. The first draw after the upgrade names such a kitchen if it was in the drum before, registered on or after that draw's day, or there was no such draw.
 - While a round is sealed, members see which kitchens are in it, and how many of its visits are logged. Once it's finished, they see each kitchen's lots and count of conflicts, who visited whom, how many findings there were, and why any visit was passed on.
+  - An inspection with no findings of its own "recorded no new findings", whatever its other answers and its marks, which the round doesn't show.
 - A kitchen's record has a line for each round that it was in, newest first, with its lots, the drum's total, its chance and how it went. A member opens theirs from Odds, and a coordinator any from Members, which also lists for them the kitchens that have left.
   - A logged visit is on its own round's line at once, however late it was made, with the number of findings in its report, fixed or not.
   - Any other line says "Still sealed" until the round's last visit is logged, and only then "Not drawn". Its lots and chance show meanwhile, to the coordinators too.

@@ -103,7 +103,7 @@ view VisitSummary(month: YearMonth, visit: PastVisit) {
     "{visit.visitor} called on {locale.date(visit.visited_on, :month_and_day)}, and "
     match visit.findings {
       none => "couldn't get in. "
-      some(0) => "found nothing wrong. "
+      some(0) => "recorded no new findings. "
       some(count) => "recorded {count.with_noun("finding", "findings")}. "
     }
     if visit.may_read {
