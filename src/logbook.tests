@@ -4,11 +4,12 @@ import server/scenarios { becomes_true, kill, move_clock, start }
 import ../share/checklist { Grade, Question }
 import ./account { signed_in }
 import ./cast {
-  Pair, april, bystander, chefs, day, days_later, inspect, inspection, march, may, pairs, run_draw,
-  withdraw_from,
+  Pair, Story, april, bystander, chefs, day, days_later, inspect, inspection, march, may, pairs,
+  run_draw, withdraw_from,
 }
 import ./conflicts
 import ./main { play }
+import ./notices { Postbag }
 import ./odds
 import ./visits
 
@@ -381,5 +382,36 @@ test "a note that's too long isn't hidden by a pass" with test_tabs {
     tab.type(pests_note, "")
     tab.click("Log this visit")
     expect pairs(group).is_empty()
+  })
+}
+
+// ## Enter
+
+const transport_note = "Transport: what did you find?"
+
+test "Enter in a note, on a grade or in the day logs nothing, and on the button logs the sheet"
+    with test_tabs {
+  play(() => {
+    var story = Story()
+    story.go_to("2027-03-10")
+    tab = open_sheet(pairs(story.group())[0])
+    var post = Postbag()
+    pass_everything(tab)
+    tab.click("Transport: Major")
+    tab.type(transport_note, "Fault in transport")
+    for field in [transport_note, "Transport: Major", "Day of the visit"] {
+      tab.press_in(field, "enter")
+      expect story.bo.client.send(Server.logbook.reports()).is_empty() and post.empty().is_empty()
+      expect tab.has_text(css("output"), "10 of 10 answered, with 1 finding.")
+      expect tab.value(transport_note) == "Fault in transport"
+    }
+
+    tab.type("Day of the visit", "2027-03-09")
+    tab.type("Anything else to say", "A warm van")
+    tab.press_in("Log this visit", "enter")
+    expect story.bo.client.send(Server.logbook.reports()).size == 1
+    report = story.bo.client.send(Server.logbook.report(march, story.bo.id))
+    expect report.visited_on == day("2027-03-09") and report.summary == "A warm van"
+    expect report.outcome == :inspected(inspection([(:transport, :major)]).answers)
   })
 }
