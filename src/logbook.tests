@@ -415,3 +415,58 @@ test "Enter in a note, on a grade or in the day logs nothing, and on the button 
     expect report.outcome == :inspected(inspection([(:transport, :major)]).answers)
   })
 }
+
+// Presses each kind of Enter in each of `fields`, which have to be all that the form has.
+fn press_enter_in(tab: BrowserTab, form: Str, fields: [Text]) {
+  expect tab.count(css("{form} :is(input, textarea, select)")) == fields.size
+  for field in fields {
+    for key in ["enter", "shift+enter", "ctrl+enter"] {
+      tab.press_in(field, key)
+      expect tab.address().starts_with("/visits/")
+    }
+  }
+}
+
+// A browser has another rule for a form with just one line of text, so this tries it with no note.
+test "no Enter in any field of a finished sheet logs it, or loses any of it" with test_tabs {
+  set_time_limit(2m)
+  faults: List<(Question, Grade)> = each([], [(:pests, :critical), (:transport, :minor)])
+  play(() => {
+    group = chefs(3)
+    run_draw(march)
+    pair = copy pairs(group)[0]
+    tab = open_sheet(pair)
+    var fields: List<Text> = ["Day of the visit", "Anything else to say"]
+    for answer in inspection(faults).answers {
+      title = answer.question.title
+      tab.click("{title}: {answer.grade.label}")
+      fields.append(Grade.all.map(grade => "{title}: {grade.label}"))
+      if answer.grade is :pass { continue }
+      tab.type("{title}: what did you find?", answer.note)
+      fields.push("{title}: what did you find?")
+    }
+
+    press_enter_in(tab, ".sheet", fields)
+    expect pairs(group) == [pair]
+    tab.reload()
+    tab.click("Log this visit")
+    expect pair.host.client.send(Server.logbook.report(march, pair.host.id)).outcome
+      == :inspected(inspection(faults).answers)
+  })
+}
+
+test "no Enter in any field logs that a visitor couldn't get in" with test_tabs {
+  play(() => {
+    group = chefs(3)
+    run_draw(march)
+    pair = copy pairs(group)[0]
+    tab = open_sheet(pair)
+    tab.click("I couldn't get in")
+    tab.type("What happened", "Turned away")
+    press_enter_in(tab, "dialog form", ["Day that you called", "What happened"])
+    expect pairs(group) == [pair]
+    tab.press_in("Log it", "enter")
+    expect pair.host.client.send(Server.logbook.report(march, pair.host.id)).summary.trim()
+      == "Turned away"
+  })
+}
