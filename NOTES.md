@@ -60,6 +60,7 @@
 - A member can take back their conflict with a kitchen three times in a calendar month. Declaring one is never limited.
 - A kitchen can't take another's name, even with different case, spacing, apostrophes or invisible characters. Letters from another alphabet that look the same aren't caught.
 - A visit is dated between its round's draw and today. A visitor who can't get in logs that instead, and the kitchen goes on counting as unvisited.
+- Only its button logs a sheet, or that a visitor couldn't get in. Enter in a field logs nothing and loses nothing.
 - A fix is signed off by the visitor who found the fault, or by a coordinator, unless there's a conflict between them and that kitchen, whichever declared it. The finding counts until then, or until a later visitor marks it put right.
 - A critical finding is due 2 days after the day that its visit is logged, a major one 14, and a minor one 28. After that day it's overdue until it's signed off, except while a fix that was reported by that day is waiting for review. Sending a fix back never moves the deadline.
 - A finding that was logged before there were deadlines has none, so it's never overdue or doubled, but it can be rechecked. A fix that was waiting then counts as reported before any visit.

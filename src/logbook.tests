@@ -470,3 +470,22 @@ test "no Enter in any field logs that a visitor couldn't get in" with test_tabs 
       == "Turned away"
   })
 }
+
+test "the button logs the sheet once, whether it's tapped, double-clicked or pressed with Space"
+    with test_tabs {
+  play(() => {
+    group = chefs(3)
+    run_draw(march)
+    pair = copy pairs(group)[0]
+    tab = open_sheet(pair)
+    pass_everything(tab)
+    tab.press_in("Day of the visit", "enter")
+    match each(0..3) {
+      0 => tab.tap("Log this visit")
+      1 => tab.double_click("Log this visit")
+      else => tab.press_in("Log this visit", "space")
+    }
+
+    expect tab.address() == "/" and pair.host.client.send(Server.logbook.reports()).size == 1
+  })
+}

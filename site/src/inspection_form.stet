@@ -8,7 +8,7 @@ import ../../share/checklist { Grade, Question, Severity }
 import ../../src/logbook { Answer, Inspection }
 import ../../src/visits { Briefing }
 import ./badges { SeverityBadge }
-import ./layout { Field }
+import ./layout { Field, IgnoreEnter }
 import ./recheck_fields { RecheckFields }
 
 pub view InspectionForm(briefing: Briefing) {
@@ -33,6 +33,7 @@ pub view InspectionForm(briefing: Briefing) {
       toasts.show("The visit is logged. The kitchen can now read your report.", kind: :success)
     }
   >
+    <IgnoreEnter/>
     <RecheckFields
       unfixed={briefing.unfixed}
       visited_on={@draft.visited_on.value() else briefing.today}

@@ -73,3 +73,7 @@ fn current_if(section: Str) -> Literal? {
 // An input and its label. If what's typed is refused, Stet puts the reason after the label, inside
 // the div.
 pub view Field(label: Str, ...input) {<div><label>{label} <input .../></label></div>}
+
+// Goes before the button of a form that can't be undone, so that only that button sends it. Enter
+// in a field presses a form's first submit button, even one that's hidden.
+pub view IgnoreEnter() {<button hidden on.click.prevent={}></button>}

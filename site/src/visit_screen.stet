@@ -8,7 +8,7 @@ import widgets/toasts
 import ../../src/logbook
 import ../../src/visits { Assignment, Briefing }
 import ./inspection_form { InspectionForm }
-import ./layout { Field, Shell }
+import ./layout { Field, IgnoreEnter, Shell }
 import ./wording { month_and_year }
 
 view VisitScreen(month: YearMonth, kitchen_id: Text) at "/visits/{month}/{kitchen_id}" in Shell {
@@ -90,6 +90,7 @@ view NoEntryDialog(briefing: Briefing, on.close) {
       <p>
         "This ends the visit, and tells the kitchen that it was drawn. If they were only out, try another day instead."
       </p>
+      <IgnoreEnter/>
       <Field
         label="Day that you called"
         name="visited_on"
