@@ -8,7 +8,7 @@ import ./cast {
 }
 import ./conflicts
 import ./logbook
-import ./main { play }
+import ./main { play, play_before_absences }
 import ./people { id_of }
 import ./recheck { before_the_recheck, log_april }
 import ./visits
@@ -259,5 +259,42 @@ test "mail that's waiting outlasts a restart and a long outage of the relay" wit
     set_peer("smtp", :ok)
     wait(15m)
     expect post.empty() == ["Bo: visit_logged"]
+  })
+}
+
+// ## Outages
+
+test "a visitor gets their one mail when the relay is back, after four days or ten" with scenarios {
+  play(() => {
+    group = chefs(3)
+    var post = Postbag()
+    set_peer("smtp", :down)
+    rig_visits(march, group, [("Ann", "Bo")])
+    wait(96h)
+    if each(false, true) {
+      kill()
+      start([])
+      wait(144h)
+    }
+
+    expect post.empty().is_empty()
+    set_peer("smtp", :ok)
+    wait(15m)
+    expect post.empty() == ["Ann: visit_given"]
+    wait(24h)
+    expect post.empty().is_empty()
+  })
+}
+
+test "a visitor's mail that an earlier release gave up is sent after the upgrade, once"
+    with scenarios {
+  play_before_absences(() => {
+    // Flo's mail was given up too, but she has since been disabled.
+    var post = Postbag { since: Checkpoint {} }
+    expect post.empty() == ["Ann: visit_given"]
+    kill()
+    start([])
+    wait(1h)
+    expect post.empty().is_empty()
   })
 }
