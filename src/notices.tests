@@ -1,5 +1,6 @@
 import server/scenarios {
-  Checkpoint, StoredRow, checkpoint, kill, set_peer, start, stored_rows, wait,
+  Checkpoint, StoredRow, checkpoint, kill, power_loss, send_sigterm, set_peer, start, stored_rows,
+  wait,
 }
 import ./account { signed_in }
 import ./cast {
@@ -296,5 +297,85 @@ test "a visitor's mail that an earlier release gave up is sent after the upgrade
     start([])
     wait(1h)
     expect post.empty().is_empty()
+  })
+}
+
+type Event = draw | withdrawal | critical_log | fix | sending_back
+type Trouble = down | hangs_up | silent | refuses_for_now
+type Restart = kill | power_loss | shutdown
+type Days = Int where 4 <= it <= 400
+
+// Breaks the relay just before `event`, and returns the mail that's owed some days later.
+fn mail_owed_for(event: Event, break_relay: fn()) -> List<Text> {
+  if event is :draw {
+    group = chefs(3)
+    break_relay()
+    rig_visits(march, group, [("Ann", "Bo")])
+    return ["Ann: visit_given"]
+  }
+
+  var story = on_the_tenth()
+  if event is :fix | :sending_back { story.log_march([(:dates, :major)]) }
+  if event is :sending_back {
+    story.report_fix(:dates)
+    story.go_to("2027-03-25")
+  }
+
+  break_relay()
+  match event {
+    :draw | :withdrawal => {
+      withdraw_from(pairs(story.group())[0])
+      ["Cy: visit_given"]
+    }
+    :critical_log => {
+      story.log_march([(:pests, :critical)])
+      ["Bo: own_overdue", "Bo: visit_logged", "admin: critical_logged", "admin: overdue"]
+    }
+    :fix => {
+      story.report_fix(:dates)
+      ["Ann: fix_reported", "admin: fix_reported"]
+    }
+    :sending_back => {
+      story.send_back(:dates)
+      ["Bo: own_overdue fix_sent_back", "admin: overdue"]
+    }
+  }
+}
+
+test "every kind of mail arrives once, after any outage of the relay and any restarts" (
+  trouble: Trouble,
+  days: Days,
+  restarts: List<Restart>,
+) with scenarios {
+  set_time_limit(5m)
+  event = Event.all[each(0..Event.all.size)]
+  play(() => {
+    owed = mail_owed_for(event, () => {
+      wait(10s)
+      set_peer("smtp", match trouble {
+        :down => :down
+        :hangs_up => :drop
+        :silent => :stall
+        :refuses_for_now => :status(451)
+      })
+    })
+
+    wait(24h * days)
+    for restart in restarts[..min(restarts.size, 2)] {
+      match restart {
+        :kill => kill()
+        :power_loss => power_loss()
+        :shutdown => send_sigterm()
+      }
+
+      wait(1h)
+      start([])
+      wait(96h)
+    }
+
+    var post = Postbag()
+    set_peer("smtp", :ok)
+    wait(1h)
+    expect post.empty().sorted() == owed
   })
 }
