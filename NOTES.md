@@ -42,7 +42,8 @@
 
 ### Mail
 - No mail about a visit or a finding names the kitchen or the finding, or goes to someone who can't sign in.
-- One event sends a person one mail, and a restart loses none.
+- One event sends a person one mail.
+- An outage or a restart never loses a mail about a visit or a finding.
 
 ## Other rules that a member would notice
 - Each member runs one kitchen, and each kitchen has one member, who is also its visiting chef.
@@ -88,5 +89,7 @@
   - The tally is of the lines that aren't sealed. A visitor who couldn't get in counts as a time drawn. "The odds gave" is the sum of those lines' unrounded chances, to one decimal place, and a half rounds up.
 - A new kitchen's months unvisited are counted from the day that it was registered.
 - A chef is mailed when they're given a visit, but the mail doesn't say where.
+  - One that's waiting for the relay also stands for any more visits that they're given meanwhile, and is sent even if the visit has since ended.
+  - One that an earlier release gave up in an outage is sent after the upgrade. Those were kept for 30 days.
 - A logged visit mails its kitchen, even if the visitor couldn't get in, and the coordinators too if it has a critical finding. A reported fix mails those who may review it, and one that's sent back mails the kitchen.
 - When a finding first becomes overdue, its kitchen and the coordinators are mailed once. That's at the group's midnight, when the server is next up, or when its fix is sent back. Findings that become overdue together share a mail.

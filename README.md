@@ -70,7 +70,7 @@ A change is refused if a member would rename someone else, or if a round would b
 - The rest of what a drawn kitchen could notice. Two servers play the same months, and only one draws a certain member. She calls every route, declares and takes back every conflict, and must get the same replies, headers and number of mails from both. That's tried while she has a visit to make and while she hasn't, in a half-logged round, and with an earlier round still open. A visit that she gives up until after the next draw must come back to her on both. Her open page must hear nothing when a secret visit changes hands. A kitchen with open findings must get the same replies and mails whether or not a recheck is coming. How long a reply takes isn't compared.
 - That every route keeps two circles of members apart, by Stet's access test.
 - That no conflict or withdrawal that members repeat goes on sending mail or adding to a visit's record.
-- Who is mailed for each event, that it's one mail each with only fixed words, and that a reminder is sent once, through restarts and outages.
+- Who is mailed for each event, that it's one mail each with only fixed words, and that a reminder is sent once, through restarts and outages. Each kind of mail is tried with the relay failing for 4 to 400 days.
 - The order of each list of findings, and the counts of overdue ones on the home page.
 - That only the coordinators get the list of every open finding, and the list of kitchens that have left.
 - That data from before deadlines opens, what becomes of its findings, and that a record covers its round. test/before_deadlines has what that release saved in a scene, and test/first_release has a visit held by a chef who has been in no drum.

@@ -7,6 +7,7 @@ import server/backend { Tx }
 import server/jobs
 import server/mail
 import server/members { Members }
+import server/rules
 import ./access
 import ./mail_settings
 import ./mail_settings { Mailer }
@@ -79,21 +80,29 @@ fn by_member(news: [News], accounts: Members) -> Map<Text, Set<Topic>> {
 // ## Sending
 // These go on until the server stops. `account_mail` logs what's wrong with the settings.
 
+// A deadline may hang on any of these mails, so no outage is too long for one.
+const until_sent = jobs.Options { give_up: :not_ever }
+
 pub fn send_visit_notices() {
   (mailer, site_url) = (mail_settings.mailer(), mail_settings.site_url()) catch _ { return }
-  VisitNotices {}.run_calls(database, :one_peer, job => {
-    send_one(mailer, site_url, Notice { member_id: job.value, topics: [:visit_given] })
-  })
+
+  // Earlier releases gave these up after three days.
+  database.change(rules.no_caller(), (_, tx) => VisitNotices {}.retry_all_now(edit tx))
+  VisitNotices {}.run_calls(
+    database,
+    :one_peer,
+    job => send_one(mailer, site_url, Notice { member_id: job.value, topics: [:visit_given] }),
+    options: until_sent,
+  )
 }
 
-// A deadline may hang on one of these, so no outage is too long for it.
 pub fn send_finding_notices() {
   (mailer, site_url) = (mail_settings.mailer(), mail_settings.site_url()) catch _ { return }
   FindingNotices {}.run_calls(
     database,
     :one_peer,
     job => send_one(mailer, site_url, job.value),
-    options: jobs.Options { give_up: :not_ever },
+    options: until_sent,
   )
 }
 

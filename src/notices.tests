@@ -343,12 +343,12 @@ fn mail_owed_for(event: Event, break_relay: fn()) -> List<Text> {
 }
 
 test "every kind of mail arrives once, after any outage of the relay and any restarts" (
+  event: Event,
   trouble: Trouble,
   days: Days,
   restarts: List<Restart>,
 ) with scenarios {
   set_time_limit(5m)
-  event = Event.all[each(0..Event.all.size)]
   play(() => {
     owed = mail_owed_for(event, () => {
       wait(10s)
