@@ -1,7 +1,7 @@
 # Notes
 
 ## Open questions
-- **Should a record's tally count a round that's still sealed?** The ticket has no such case. "Not drawn" would give the draw away, so that round's line says "Still sealed". For now the tally leaves it out of all three figures and says so, since counting it would tell a drawn kitchen that it has been drawn fewer times than it has.
+There are none.
 
 ## Rules that must always hold
 
@@ -86,7 +86,7 @@
 - A kitchen's record has a line for each round that it was in, newest first, with its lots, the drum's total, its chance and how it went. A member opens theirs from Odds, and a coordinator any from Members, which also lists for them the kitchens that have left.
   - A logged visit is on its own round's line at once, however late it was made, with the number of findings in its report, fixed or not.
   - Any other line says "Still sealed" until the round's last visit is logged, and only then "Not drawn". Its lots and chance show meanwhile, to the coordinators too.
-  - The tally is of the lines that aren't sealed. A visitor who couldn't get in counts as a time drawn. "The odds gave" is the sum of those lines' unrounded chances, to one decimal place, and a half rounds up.
+  - The tally never counts a sealed round, and says so. A visitor who couldn't get in counts as a time drawn. "The odds gave" is the sum of those lines' unrounded chances, to one decimal place, and a half rounds up.
 - A new kitchen's months unvisited are counted from the day that it was registered.
 - A chef is mailed when they're given a visit, but the mail doesn't say where.
   - One that's waiting for the relay also stands for any more visits that they're given meanwhile, and is sent even if the visit has since ended.
