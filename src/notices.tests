@@ -287,6 +287,30 @@ test "a visitor gets their one mail when the relay is back, after four days or t
   })
 }
 
+test "a visitor who is disabled for an hour of an outage still gets their mail" with scenarios {
+  play(() => {
+    group = chefs(3)
+    var post = Postbag()
+    set_peer("smtp", :down)
+    rig_visits(march, group, [("Ann", "Bo")])
+    disable_for(1h, group[..1])
+    set_peer("smtp", :ok)
+    wait(15m)
+    expect post.empty() == ["Ann: visit_given"]
+  })
+}
+
+fn disable_for(time: Duration, group: [Chef]) {
+  for is_disabled in [true, false] {
+    admin = signed_in("admin")
+    for member in group {
+      admin.send(Server.people.set_disabled(member.id, is_disabled))
+    }
+
+    if is_disabled { wait(time) }
+  }
+}
+
 test "a visitor's mail that an earlier release gave up is sent after the upgrade, once"
     with scenarios {
   play_before_absences(() => {
