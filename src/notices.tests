@@ -293,18 +293,18 @@ test "a visitor who is disabled for an hour of an outage still gets their mail" 
     var post = Postbag()
     set_peer("smtp", :down)
     rig_visits(march, group, [("Ann", "Bo")])
-    disable_for(1h, group[..1])
+    disable_for(1h, ["Ann"])
     set_peer("smtp", :ok)
     wait(15m)
     expect post.empty() == ["Ann: visit_given"]
   })
 }
 
-fn disable_for(time: Duration, group: [Chef]) {
+fn disable_for(time: Duration, names: [Str]) {
   for is_disabled in [true, false] {
     admin = signed_in("admin")
-    for member in group {
-      admin.send(Server.people.set_disabled(member.id, is_disabled))
+    for name in names {
+      admin.send(Server.people.set_disabled(id_of(admin, name), is_disabled))
     }
 
     if is_disabled { wait(time) }
@@ -326,7 +326,7 @@ test "a visitor's mail that an earlier release gave up is sent after the upgrade
 
 type Event = draw | withdrawal | critical_log | fix | sending_back
 type Trouble = down | hangs_up | silent | refuses_for_now
-type Restart = kill | power_loss | shutdown
+type Upset = kill | power_loss | shutdown | chefs_disabled
 type Days = Int where 4 <= it <= 400
 
 // Breaks the relay just before `event`, and returns the mail that's owed some days later.
@@ -366,11 +366,11 @@ fn mail_owed_for(event: Event, break_relay: fn()) -> List<Text> {
   }
 }
 
-test "every kind of mail arrives once, after any outage of the relay and any restarts" (
+test "every kind of mail arrives once, after any outage of the relay and whatever happens in it" (
   event: Event,
   trouble: Trouble,
   days: Days,
-  restarts: List<Restart>,
+  upsets: List<Upset>,
 ) with scenarios {
   set_time_limit(5m)
   play(() => {
@@ -385,15 +385,16 @@ test "every kind of mail arrives once, after any outage of the relay and any res
     })
 
     wait(24h * days)
-    for restart in restarts[..min(restarts.size, 2)] {
-      match restart {
+    for upset in upsets[..min(upsets.size, 2)] {
+      match upset {
         :kill => kill()
         :power_loss => power_loss()
         :shutdown => send_sigterm()
+        :chefs_disabled => disable_for(1h, ["Ann", "Bo", "Cy"])
       }
 
       wait(1h)
-      start([])
+      if upset is not :chefs_disabled { start([]) }
       wait(96h)
     }
 
