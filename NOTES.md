@@ -1,7 +1,7 @@
 # Notes
 
 ## Open questions
-There are none.
+- **Should the first draw after the upgrade name every kitchen that an earlier release disabled?** Those releases didn't save when, so a kitchen that one enabled and disabled again since the last draw can't be told from one that left long ago. For now neither is named, since a kitchen that leaves for good is named only once.
 
 ## Rules that must always hold
 
@@ -91,5 +91,6 @@ There are none.
 - A chef is mailed when they're given a visit, but the mail doesn't say where.
   - One that's waiting for the relay also stands for any more visits that they're given meanwhile, and is sent even if the visit has since ended.
   - One that an earlier release gave up in an outage is sent after the upgrade. Those were kept for 30 days.
+- Nothing that happens while a member is disabled is ever mailed to them. A mail that was already waiting for the relay goes once they're enabled.
 - A logged visit mails its kitchen, even if the visitor couldn't get in, and the coordinators too if it has a critical finding. A reported fix mails those who may review it, and one that's sent back mails the kitchen.
 - When a finding first becomes overdue, its kitchen and the coordinators are mailed once. That's at the group's midnight, when the server is next up, or when its fix is sent back. Findings that become overdue together share a mail.

@@ -27,7 +27,7 @@ The proofs cover what the server saves and replies, and not the screens or the m
 - **The Odds page is sent the member's true number of lots** for the month that it names. That this month is the next round's, the steps of the working, the drum's total and the percentages are only tested.
 - **A round is drawn once, by a coordinator, is dated in its own month, and is never changed.**
 - **A draw saves just what its seed pulls.** The drum holds each kitchen that hasn't left, once, with its true lots. One kitchen in three is pulled, rounded up, and none twice. Each of those gets a visit, and no other does. The seal is made from that seed and those lots. The seal's formula, the browser's replay, that the seed is random, and that the pulls follow the odds are only tested.
-- **A kitchen that's been in the group since the last draw is either in the drum or saved as left out,** never both, and one that left before that draw isn't named again. That leaves out a kitchen that an earlier release disabled, which is only tested. So is showing the list.
+- **A kitchen that's been in the group since the last draw is either in the drum or saved as left out,** never both, and one that left before that draw isn't named again. Whether a kitchen that an earlier release disabled is named is only tested, and so is showing the list.
 - **Only a draw adds a visit, and only its visitor's report ends one.**
 
 ### Visitors
@@ -70,7 +70,7 @@ A change is refused if a member would rename someone else, or if a round would b
 - The rest of what a drawn kitchen could notice. Two servers play the same months, and only one draws a certain member. She calls every route, declares and takes back every conflict, and must get the same replies, headers and number of mails from both. That's tried while she has a visit to make and while she hasn't, in a half-logged round, and with an earlier round still open. A visit that she gives up until after the next draw must come back to her on both. Her open page must hear nothing when a secret visit changes hands. A kitchen with open findings must get the same replies and mails whether or not a recheck is coming. How long a reply takes isn't compared.
 - That every route keeps two circles of members apart, by Stet's access test.
 - That no conflict or withdrawal that members repeat goes on sending mail or adding to a visit's record.
-- Who is mailed for each event, that it's one mail each with only fixed words, and that a reminder is sent once, through restarts and outages. Each kind of mail is tried with the relay failing for 4 to 400 days.
+- Who is mailed for each event, that it's one mail each with only fixed words, and that a reminder is sent once, through restarts and outages. Each kind of mail is tried with the relay failing for 4 to 400 days, and with its member disabled for some of that.
 - The order of each list of findings, and the counts of overdue ones on the home page.
 - That only the coordinators get the list of every open finding, and the list of kitchens that have left.
 - That data from before deadlines opens, what becomes of its findings, and that a record covers its round. test/before_deadlines has what that release saved in a scene, and test/first_release has a visit held by a chef who has been in no drum.
@@ -78,6 +78,7 @@ A change is refused if a member would rename someone else, or if a round would b
 - That a fix which nobody may review is shown to just its kitchen and the coordinators. The check of whether any account may review it is proved.
 - What a round shows of who came in and who was left out, over generated months of comings and goings. test/before_absences has rounds that were drawn before that list was saved.
 - That the pairing staffs as many of a round's visits as any could, in groups of five.
+- That Enter in a field never logs a visit. No test runs in Safari or Firefox.
 - Every screen, the mail, and what happens on lost replies, stale screens, races, crashes and restarts.
 
 ## What it can't hide or prevent

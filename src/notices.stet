@@ -24,6 +24,12 @@ pub table Topic   | subject: Str                              | text: Str {
   visit_given     | "You have a kitchen to visit"             | "The audit draw has given you a visit to make. Sign in to see where, and keep it to yourself."
 }
 
+// This decides whether a mail is queued. Once it is, it waits while its member is disabled, since
+// otherwise an outage could lose it.
+fn may_be_mailed(accounts: Members, id: Str) -> Bool {
+  accounts.get(id) is some(account) and access.can_sign_in(account)
+}
+
 // ## Visits to make
 
 // Each job holds the chef's id.
@@ -32,6 +38,7 @@ data VisitNotices {}
 VisitNotices is jobs.Queue { name = "visit_notices" }
 
 pub fn tell_visitor(edit tx: Tx, chef_id: Str) {
+  if not may_be_mailed(tx.members, chef_id) { return }
   if VisitNotices {}.count_for(tx, chef_id) == 0 { VisitNotices {}.add(edit tx, chef_id, chef_id) }
 }
 
@@ -56,6 +63,7 @@ FindingNotices is jobs.Queue {
 // after `staffing.settle`, whose mail it takes in.
 pub fn tell(edit tx: Tx, news: [News]) {
   for member_id, topics in by_member(news, tx.members) {
+    if not may_be_mailed(tx.members, member_id) { continue }
     has_visit = VisitNotices {}.count_for(tx, member_id) > 0
     if has_visit { VisitNotices {}.remove_for(edit tx, member_id) }
     in_order = Topic.all.filter(it => topics.has(it) or (it is :visit_given and has_visit))
@@ -108,7 +116,7 @@ pub fn send_finding_notices() {
 
 fn send_one(mailer: Mailer, site_url: Href, notice: Notice) {
   member = database.members().get(notice.member_id) else return
-  if not access.can_sign_in(member) { return }
+  if not access.can_sign_in(member) { fail jobs.again_in(10m) }
   address = smtp.Address.parse_international(member.name)
     else fail jobs.give_up(error.other("a member's address can't be mailed"))
 

@@ -300,6 +300,23 @@ test "a visitor who is disabled for an hour of an outage still gets their mail" 
   })
 }
 
+test "what happens while a member is disabled isn't mailed, even once they're enabled"
+    with scenarios {
+  play(() => {
+    story = on_the_tenth()
+    is_logged = each(false, true)
+    absent = if is_logged { copy story.bo } else { copy story.cy }
+    pair = copy pairs(story.group())[0]
+    story.coordinator.send(Server.people.set_disabled(absent.id, true))
+    var post = Postbag()
+    if is_logged { story.log_march([]) } else { withdraw_from(pair) }
+    wait(1h)
+    story.coordinator.send(Server.people.set_disabled(absent.id, false))
+    wait(1h)
+    expect post.empty().is_empty()
+  })
+}
+
 fn disable_for(time: Duration, names: [Str]) {
   for is_disabled in [true, false] {
     admin = signed_in("admin")
@@ -314,7 +331,7 @@ fn disable_for(time: Duration, names: [Str]) {
 test "a visitor's mail that an earlier release gave up is sent after the upgrade, once"
     with scenarios {
   play_before_absences(() => {
-    // Flo's mail was given up too, but she has since been disabled.
+    // Flo's mail was given up too, but it waits, since she's disabled.
     var post = Postbag { since: Checkpoint {} }
     expect post.empty() == ["Ann: visit_given"]
     kill()
