@@ -36,6 +36,6 @@ fn left_since_last_draw(db: State, id: Str, kitchen: Kitchen) -> Bool {
   if kitchen.rounds_when_left is some(count) { return count == db.rounds.size() }
 
   // It left under an earlier release, and so before any draw that saved a list.
-  last = db.rounds.all().values().last() else return true
+  last = db.rounds.all().reversed().limit(1).values().first() else return true
   last.left_out is none and (last.kitchen_ids().has(id) or kitchen.joined_on >= last.drawn_on)
 }
