@@ -76,4 +76,4 @@ pub view Field(label: Str, ...input) {<div><label>{label} <input .../></label></
 
 // Goes before the button of a form that can't be undone, so that only that button sends it. Enter
 // in a field presses a form's first submit button, even one that's hidden.
-pub view IgnoreEnter() {<button hidden on.click.prevent={}>"Do nothing"</button>}
+pub view IgnoreEnter() { <button hidden on.click.prevent={}>"Do nothing"</button> }
