@@ -68,6 +68,21 @@ test "a finished round shows the drum as it stood, and the pull that its seed gi
   })
 }
 
+test "ten passes find nothing wrong, and the finished round says how to check it by hand" {
+  play(() => {
+    var story = cast.Story()
+    story.go_to("2027-03-10")
+    story.log_march([])
+    tab = story.bo.client.open_tab("/findings/2027-03/{story.bo.id}")
+    expect tab.is_visible("Nothing was found wrong.")
+
+    tab.visit("/rounds/2027-03")
+    tab.click("Check it without this app")
+    seed = copy (story.bo.client.send(Server.archive.record(march)).opened else never).seed
+    expect tab.texts(css("details code")) == ["{seed} 1,1,1", "{seed} 1"]
+  })
+}
+
 // What Ann reads in April's round, once Cy has logged this visit to Bo on the 2nd. March's visit
 // found a critical fault in pests.
 fn told_of_april(answers: Answers, marks: Marks) -> List<Text> {

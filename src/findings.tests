@@ -494,6 +494,31 @@ test "among a kitchen's equals the oldest visit's finding is first, even from a 
   })
 }
 
+test "equal findings from one visit are in the checklist's order, on every list" with test_tabs {
+  play(() => {
+    var story = Story()
+    story.go_to("2027-03-10")
+    story.log_march([(:transport, :major), (:allergens, :major), (:cooking, :major)])
+    titles: List<Text> = ["Cooking and cooling", "Allergens", "Transport"]
+    tab = story.bo.client.open_tab("/findings/2027-03/{story.bo.id}")
+    expect tab.texts(css(".finding h3")) == titles
+    tab.visit("/findings")
+    expect tab.texts(css("#own h3")) == titles
+    tab.visit("/odds")
+    expect tab.texts(css(".procedure > li:nth-child(3) .charge > span:not(.badge)"))
+      == titles.map(title => "{title}, Mar 5, 2027 Due Mar 24, 2027")
+    tab.close()
+    office = story.coordinator.open_tab("/findings", browser: "office")
+    expect office.texts(css("#open tbody a")) == titles
+    office.close()
+
+    story.go_to("2027-04-01")
+    rig_visits(april, story.group(), [("Cy", "Bo")], lots: [1, 13, 1])
+    sheet = story.cy.client.open_tab("/visits/2027-04/{story.bo.id}", browser: "Cy's")
+    expect sheet.texts(css("#recheck .fault")).map(text => Text(text.cut(':').0)) == titles
+  })
+}
+
 fn home_gauge(member: Chef) -> List<Text> {
   tab = member.client.open_tab("/", browser: member.name)
   texts = tab.texts(css("#unfixed dd"))

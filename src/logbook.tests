@@ -250,6 +250,21 @@ test "a visitor logs that they were turned away" with test_tabs {
   })
 }
 
+test "a kitchen that turned its visitor away is listed with no entry, and reads why"
+    with test_tabs {
+  play(() => {
+    var story = Story()
+    story.go_to("2027-03-10")
+    story.ann.client.send(Server.logbook.log_no_entry(march, story.bo.id, story.today, "Shut"))
+    tab = story.bo.client.open_tab("/findings")
+    expect tab.texts(css("thead th"))[3..] == ["Findings", "Unfixed"]
+    expect tab.texts(css("tbody td")) == ["Bo's Kitchen", "Mar 10, 2027", "Ann", "No entry", "0"]
+    tab.click("Bo's Kitchen")
+    expect tab.texts(css("blockquote, .note"))
+      == ["Shut", "The kitchen couldn't be inspected, so it still counts as unvisited."]
+  })
+}
+
 test "a visitor withdraws, and their other screen closes the sheet" with test_tabs {
   play(() => {
     group = chefs(3)

@@ -5,10 +5,11 @@ import server/scenarios {
 import ./account { signed_in }
 import ./cast {
   Chef, Pair, Story, april, bystander, chefs, day, days_later, march, pairs, rig_draw, rig_visits,
-  run_draw, withdraw_from,
+  run_draw, withdraw_from, inspection, visits_in,
 }
 import ./conflicts
-import ./logbook
+import ./findings { FindingId }
+import ./logbook { Inspection }
 import ./main { play, play_before_absences }
 import ./people { id_of }
 import ./recheck { before_the_recheck, log_april }
@@ -284,6 +285,50 @@ test "a visitor gets their one mail when the relay is back, after four days or t
     expect post.empty() == ["Ann: visit_given"]
     wait(24h)
     expect post.empty().is_empty()
+  })
+}
+
+// The relay goes down on 21 March, and only then is March drawn, which sends Ann to Bo.
+fn drawn_in_an_outage() -> List<Chef> {
+  group = days_later(20, chefs(3))
+  set_peer("smtp", :down)
+  rig_visits(march, group, [("Ann", "Bo")])
+  group
+}
+
+fn mail_after_the_outage() -> List<Text> {
+  var post = Postbag()
+  set_peer("smtp", :ok)
+  wait(1h)
+  post.empty().sorted()
+}
+
+test "a visitor's waiting mail also stands for the visit that the next draw gives them"
+    with scenarios {
+  play(() => {
+    group = days_later(11, drawn_in_an_outage())
+    rig_visits(april, group, [("Ann", "Cy")])
+    expect visits_in(march, group) == ["Ann to Bo"]
+    expect mail_after_the_outage() == ["Ann: visit_given"]
+  })
+}
+
+test "a visitor's waiting mail joins a later one, and then stands for no more visits"
+    with scenarios {
+  play(() => {
+    group = drawn_in_an_outage()
+    [ann, bo, _] = group else never
+    sheet = Inspection { ..inspection([(:cooking, :minor)]), visited_on: day("2027-03-21") }
+    ann.client.send(Server.logbook.log_inspection(march, bo.id, sheet))
+    finding = FindingId { month: march, kitchen_id: bo.id, question: :cooking }
+    bo.client.send(Server.findings.report_fix(finding, "Done"))
+    rig_visits(april, days_later(11, group), [("Ann", "Cy")], lots: [1, 2, 1])
+    expect mail_after_the_outage() == [
+      "Ann: fix_reported visit_given",
+      "Ann: visit_given",
+      "Bo: visit_logged",
+      "admin: fix_reported",
+    ]
   })
 }
 

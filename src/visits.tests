@@ -1,9 +1,10 @@
 import tasks
+import test_tabs { css }
 import server/scenarios
 import ../share/handovers { Handover }
 import ./account { signed_in }
 import ./cast {
-  Pair, april, bystander, chef, chefs, day, days_later, inspection, march, pairs, rig_draw,
+  Pair, Story, april, bystander, chef, chefs, day, days_later, inspection, march, pairs, rig_draw,
   rig_visits, run_draw, visits_in, withdraw_from,
 }
 import ./conflicts
@@ -226,5 +227,43 @@ test "disabling a drawn kitchen's member doesn't get it off its visit" {
     pair = copy pairs(group)[0]
     signed_in("admin").send(Server.people.set_disabled(pair.host.id, true))
     expect pair.visitor.client.send(Server.visits.mine()).map(it => it.has_left) == [true]
+  })
+}
+
+// ## Through the page
+
+// The badge on Ann's home page, and then her sheet's label for the due day, and its note.
+fn directions(story: Story) -> List<Text> {
+  tab = story.ann.client.open_tab("/")
+  badge = tab.texts(css(".assignment .badge"))
+  tab.click("Open the sheet for Bo's Kitchen")
+  shown = badge + tab.texts(css(".facts dt"))[2..] + tab.texts(css(".note"))
+  tab.close()
+  shown
+}
+
+test "a visitor is told when a visit is late, unless its kitchen has left" with test_tabs {
+  play(() => {
+    var story = Story()
+    story.go_to("2027-03-22")
+    expect directions(story) == [
+      "Due Mar 22",
+      "Go by",
+      "Don't ring ahead. They don't know that you're coming, and nor does the coordinator.",
+    ]
+
+    story.go_to("2027-03-23")
+    expect directions(story) == [
+      "Was due Mar 22",
+      "Was due by",
+      "This visit is late. Unless you log it before the next draw, it will pass to another chef.",
+    ]
+
+    story.coordinator.send(Server.people.set_disabled(story.bo.id, true))
+    expect directions(story) == [
+      "Was due Mar 22",
+      "Was due by",
+      "This kitchen has left the group since the draw. If there's nothing to inspect, log that you couldn't get in, so that the round can finish.",
+    ]
   })
 }
