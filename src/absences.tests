@@ -2,12 +2,15 @@
 import test_tabs { css }
 import time { YearMonth }
 import server/scenarios { kill, move_clock, start, wait }
-import ./account { signed_in }
-import ./cast { Chef, april, chef, chefs, days_later, inspect, day, march, may, pairs, run_draw }
 import ./main { play, play_before_absences }
-import ./state { Entry, Round, kitchen, round }
+import ./state { Entry, Round }
 import ./people
 import ./archive
+import ./helpers/accounts { signed_in }
+import ./helpers/cast {
+  Chef, april, chef, chefs, day, days_later, inspect, march, may, pairs, run_draw,
+}
+import ./helpers/rows { kitchen, round }
 
 with scenarios
 

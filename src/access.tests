@@ -3,19 +3,20 @@ import server/access_test { Customer }
 import server/scenarios { TestClient, anonymous, move_clock, wait }
 import server/two_worlds
 import ../share/checklist { Grade, Question }
-import ./account { signed_in }
-import ./cast {
-  Chef, Pair, april, bystander, chef, chefs, inspection, march, pairs, run_draw, withdraw_from,
-}
+import ./account
 import ./conflicts
 import ./draw
 import ./findings { Case, FindingId }
 import ./kitchens { KitchenDetails }
 import ./logbook { Inspection }
 import ./main { play }
-import ./people { invited }
+import ./people
 import ./state { Answer }
 import ./visits
+import ./helpers/accounts { invited, signed_in }
+import ./helpers/cast {
+  Chef, Pair, april, bystander, chef, chefs, inspection, march, may, pairs, run_draw, withdraw_from,
+}
 
 // This fails if a user can see or change what's another's, or use what's only for staff. It finds
 // each export by itself, and the list has what the app is meant to share.

@@ -2,17 +2,16 @@ import test_tabs { css }
 import server/scenarios { becomes_true }
 import ../share/checklist { Grade, Question, Verdict }
 import ../share/drum
-import ./account { signed_in }
-import ./cast {
-  april, bystander, chef, chefs, day, days_later, inspect, march, may, pairs, run_draw,
-}
-import ./cast
 import ./conflicts
 import ./logbook
 import ./main { play }
 import ./people
-import ./recheck { before_the_recheck }
 import ./state { Answer, Answers, Mark, Marks }
+import ./helpers/accounts { signed_in }
+import ./helpers/cast {
+  april, bystander, chef, chefs, day, days_later, inspect, inspection, march, may, pairs, run_draw,
+}
+import ./helpers/story { Story }
 
 with scenarios, test_tabs
 
@@ -43,12 +42,12 @@ test "a finished round shows the drum as it stood, and the pull that its seed gi
     run_draw(june)
     group[0].client.send(Server.conflicts.take_back(group[1].id))
     pair = copy pairs(group)[0]
-    inspection = logbook.Inspection {
-      ..cast.inspection([(:pests, :major), (:staff, :minor)]),
+    sheet = logbook.Inspection {
+      ..inspection([(:pests, :major), (:staff, :minor)]),
       visited_on: day("2027-06-04"),
     }
 
-    pair.visitor.client.send(Server.logbook.log_inspection(june, pair.host.id, inspection))
+    pair.visitor.client.send(Server.logbook.log_inspection(june, pair.host.id, sheet))
 
     reader = bystander(group, pair).client
     tab = reader.open_tab("/rounds/2027-06")
@@ -70,7 +69,7 @@ test "a finished round shows the drum as it stood, and the pull that its seed gi
 
 test "ten passes find nothing wrong, and the finished round says how to check it by hand" {
   play(() => {
-    var story = cast.Story()
+    var story = Story()
     story.go_to("2027-03-10")
     story.log_march([])
     tab = story.bo.client.open_tab("/findings/2027-03/{story.bo.id}")
@@ -88,7 +87,7 @@ test "ten passes find nothing wrong, and the finished round says how to check it
 fn told_of_april(answers: Answers, marks: Marks) -> List<Text> {
   var told = List<Text>()
   play(() => {
-    var story = before_the_recheck()
+    var story = Story.before_the_recheck()
     story.go_to("2027-04-02")
     sheet = logbook.Inspection { visited_on: story.today, answers, marks }
     story.cy.client.send(Server.logbook.log_inspection(april, story.bo.id, sheet))

@@ -1,12 +1,14 @@
 import calls { Seen }
 import test_tabs { css }
 import server/scenarios
-import ./account { signed_in }
-import ./cast { april, chef, chefs, day, days_later, inspection, march, rig_visits, run_draw }
 import ./findings { Case, FindingId }
 import ./logbook { Inspection }
 import ./visits
 import ./main { play }
+import ./helpers/accounts { signed_in }
+import ./helpers/cast {
+  april, chef, chefs, day, days_later, inspection, march, rig_visits, run_draw,
+}
 
 with scenarios
 

@@ -2,17 +2,17 @@
 // "Puppet" is a second account of their own.
 import test_tabs { css }
 import server/scenarios
-import ./account { signed_in }
 import ./archive
-import ./cast {
-  Chef, Pair, april, bystander, chef, chefs, day, days_later, march, may, pairs, rig_draw,
-  rig_visits, run_draw, visits_in, withdraw_from,
-}
 import ./conflicts
 import ./logbook
 import ./main { play }
 import ./people
 import ./visits
+import ./helpers/accounts { signed_in }
+import ./helpers/cast {
+  Chef, april, bystander, chef, chefs, day, days_later, march, may, pairs, rig_draw, rig_visits,
+  run_draw, visits_in, withdraw_from,
+}
 
 with scenarios
 

@@ -1,10 +1,10 @@
 import test_tabs { css }
 import server/scenarios
-import ./account { signed_in }
-import ./cast { chefs }
 import ./conflicts
 import ./main { play }
 import ./people
+import ./helpers/accounts { signed_in }
+import ./helpers/cast { chefs }
 
 with scenarios, test_tabs
 

@@ -1,11 +1,10 @@
 import tasks
 import server/scenarios { anonymous, kill, start, stored_rows, wait }
-import ./account { signed_in }
 import ./archive
-import ./cast { april, chef, chefs, days_later, inspect, march, pairs, run_draw }
 import ./main { play, play_in }
-import ./people { invited }
 import ./conflicts
+import ./helpers/accounts { invited, signed_in }
+import ./helpers/cast { april, chef, chefs, days_later, inspect, march, pairs, run_draw }
 
 with scenarios
 

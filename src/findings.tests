@@ -1,17 +1,17 @@
 import tasks
 import test_tabs { css }
 import server/scenarios { TestClient, becomes_true, wait }
-import ./account { signed_in }
-import ./cast {
-  Chef, Pair, Story, april, bystander, chefs, day, days_later, inspect, inspection, march, pairs,
-  rig_visits, run_draw,
-}
 import ./conflicts
 import ./logbook
 import ./main { play, play_in }
 import ./odds
-import ./people { id_of }
-import ./recheck { with_two_visitors }
+import ./people
+import ./helpers/accounts { id_of, signed_in }
+import ./helpers/cast {
+  Chef, Pair, april, bystander, chefs, day, days_later, inspect, inspection, march, pairs,
+  rig_visits, run_draw,
+}
+import ./helpers/story { Story }
 
 with scenarios
 
@@ -485,7 +485,7 @@ test "the fixes to sign off are in that order too" {
 
 test "among a kitchen's equals the oldest visit's finding is first, even from a later round" {
   play(() => {
-    story = with_two_visitors()
+    story = Story.with_two_visitors()
     sheet = logbook.Inspection { ..inspection([(:staff, :major)]), visited_on: day("2027-04-02") }
     story.cy.client.send(Server.logbook.log_inspection(april, story.bo.id, sheet))
     bo = story.bo.client

@@ -1,12 +1,11 @@
 // What becomes of a visit that the first release gave to a chef who has been in no drum.
 import test_tabs { css }
 import server/scenarios
-import ./account { signed_in }
 import ./archive
-import ./cast { Chef, april, days_later, inspect, march, pairs, rig_draw, visits_in }
 import ./conflicts
 import ./main { play_on_first_release }
-import ./people { id_of }
+import ./helpers/accounts { id_of, signed_in }
+import ./helpers/cast { Chef, april, days_later, inspect, march, pairs, rig_draw, visits_in }
 
 with scenarios
 

@@ -1,17 +1,18 @@
 import test_tabs { BrowserTab, css }
 import server/scenarios { anonymous, becomes_true, move_clock }
 import ../share/checklist { Grade, Question }
-import ./account { signed_in }
-import ./cast {
-  Chef, Story, april, chef, chefs, day, days_later, inspection, march, may, pairs, rig_draw,
-  rig_visits, run_draw,
-}
 import ./logbook { Inspection }
 import ./main { play, play_on_old_data }
 import ./old_data { old_story }
 import ./people
 import ./visits
 import ./directory
+import ./helpers/accounts { signed_in }
+import ./helpers/cast {
+  Chef, april, chef, chefs, day, days_later, inspection, march, may, pairs, rig_draw, rig_visits,
+  run_draw,
+}
+import ./helpers/story { Story }
 
 with scenarios
 

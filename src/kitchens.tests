@@ -1,7 +1,7 @@
 import test_tabs
 import server/scenarios
 import ./main { play }
-import ./people { invited }
+import ./helpers/accounts { invited }
 
 with scenarios
 

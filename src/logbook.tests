@@ -2,16 +2,17 @@ import tasks
 import test_tabs { BrowserTab, css }
 import server/scenarios { becomes_true, kill, move_clock, start }
 import ../share/checklist { Grade, Question }
-import ./account { signed_in }
-import ./cast {
-  Pair, Story, april, bystander, chefs, day, days_later, inspect, inspection, march, may, pairs,
-  run_draw, withdraw_from,
-}
 import ./conflicts
 import ./main { play }
-import ./notices { Postbag }
 import ./odds
 import ./visits
+import ./helpers/accounts { signed_in }
+import ./helpers/cast {
+  Pair, april, bystander, chefs, day, days_later, inspect, inspection, march, may, pairs, run_draw,
+  withdraw_from,
+}
+import ./helpers/postbag { Postbag }
+import ./helpers/story { Story }
 
 with scenarios
 

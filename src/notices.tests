@@ -2,18 +2,19 @@ import server/scenarios {
   Checkpoint, StoredRow, checkpoint, kill, power_loss, send_sigterm, set_peer, start, stored_rows,
   wait,
 }
-import ./account { signed_in }
-import ./cast {
-  Chef, Pair, Story, april, bystander, chefs, day, days_later, march, pairs, rig_draw, rig_visits,
-  run_draw, withdraw_from, inspection, visits_in,
-}
 import ./conflicts
 import ./findings { FindingId }
 import ./logbook { Inspection }
 import ./main { play, play_before_absences }
-import ./people { id_of }
-import ./recheck { before_the_recheck, log_april }
+import ./people
 import ./visits
+import ./helpers/accounts { id_of, signed_in }
+import ./helpers/cast {
+  Chef, Pair, april, bystander, chefs, day, days_later, inspection, march, pairs, rig_draw,
+  rig_visits, run_draw, visits_in, withdraw_from,
+}
+import ./helpers/postbag { Postbag }
+import ./helpers/story { Story }
 
 fn mail_to(chef: Chef, since: Checkpoint) -> List<Text> {
   since.outgoing_calls("MAIL {chef.name}@example.com").map(mail => copy mail.body)
@@ -110,33 +111,6 @@ test "whatever members keep repeating, it soon stops sending mail and adding to 
 
 // ## Reports and findings
 
-// Reads the mail that has gone out since it last looked.
-pub type Postbag { since: Checkpoint }
-
-// It begins once the mail that's on its way has gone.
-pub fn Postbag.new() -> Postbag {
-  wait(10s)
-  Postbag { since: checkpoint() }
-}
-
-// Each mail as "Bo: visit_logged fix_sent_back", in the order of the names. It also checks that a
-// mail has nothing but its topics' fixed words and the link, so that it can't name anything.
-pub fn Postbag.empty(edit self) -> List<Text> {
-  wait(10s)
-  var found = List<Text>()
-  for name in ["Ann", "Bo", "Cy", "Ruth", "admin"] {
-    for sent in @since.outgoing_calls("MAIL {name}@example.com") {
-      topics = Topic.all.filter(topic => sent.body.contains(topic.text))
-      expect sent.body == "{topics.map(it => it.text).join("\n\n")}\n\nhttps://app.example\n"
-      found.push("{name}: {topics.map(it => it.name).join(" ")}")
-    }
-  }
-
-  expect found.size == @since.outgoing_calls("MAIL").size
-  @since = checkpoint()
-  found
-}
-
 fn on_the_tenth() -> Story {
   var story = Story()
   story.go_to("2027-03-10")
@@ -215,11 +189,11 @@ test "a log that also gives the kitchen's chef a visit sends them one mail" with
 
 test "a mark that sends a fix back is in the kitchen's one mail for the log" with scenarios {
   play(() => {
-    var story = before_the_recheck()
+    var story = Story.before_the_recheck()
     story.report_fix(:cooking)
     story.go_to("2027-04-02")
     var post = Postbag()
-    log_april(story, "2027-04-02", [(:cooking, :still_there), (:pests, :put_right)])
+    story.log_april("2027-04-02", [(:cooking, :still_there), (:pests, :put_right)])
     expect post.empty() == ["Bo: visit_logged fix_sent_back"]
   })
 }
@@ -377,7 +351,7 @@ test "a visitor's mail that an earlier release gave up is sent after the upgrade
     with scenarios {
   play_before_absences(() => {
     // Flo's mail was given up too, but it waits, since she's disabled.
-    var post = Postbag { since: Checkpoint {} }
+    var post = Postbag.since_the_start()
     expect post.empty() == ["Ann: visit_given"]
     kill()
     start([])

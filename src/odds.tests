@@ -1,14 +1,16 @@
 import calls { Seen }
 import test_tabs { css }
 import server/scenarios
-import ./account { signed_in }
-import ./cast { Story, april, chef, chefs, day, days_later, inspect, march, pairs, run_draw }
-import ./cast
 import ./conflicts
 import ./findings { Case, FindingId }
 import ./logbook
 import ./main { play }
 import ./people
+import ./helpers/accounts { signed_in }
+import ./helpers/cast {
+  april, chef, chefs, day, days_later, inspect, inspection, march, pairs, run_draw,
+}
+import ./helpers/story { Story }
 
 with scenarios
 
@@ -65,8 +67,8 @@ test "an inspection clears the months unvisited, and being turned away doesn't" 
     run_draw(june)
     pair = copy pairs(group)[0]
     if each(true, false) {
-      inspection = logbook.Inspection { ..cast.inspection([]), visited_on: day("2027-06-04") }
-      pair.visitor.client.send(Server.logbook.log_inspection(june, pair.host.id, inspection))
+      sheet = logbook.Inspection { ..inspection([]), visited_on: day("2027-06-04") }
+      pair.visitor.client.send(Server.logbook.log_inspection(june, pair.host.id, sheet))
       expect pair.host.client.send(Server.odds.mine())?.next.lots == 1
     } else {
       pair.visitor.client.send(

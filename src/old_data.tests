@@ -1,12 +1,11 @@
 // What becomes of the findings that were logged before there were deadlines.
 import test_tabs { css }
 import server/scenarios { wait }
-import ./account { signed_in }
-import ./cast { Chef, Story, april, march, rig_visits }
 import ./main { play_on_old_data }
-import ./notices { Postbag }
-import ./people { id_of }
-import ./recheck { log_april, progress, sent_back_by_cy }
+import ./helpers/accounts { id_of, signed_in }
+import ./helpers/cast { Chef, april, march, rig_visits }
+import ./helpers/postbag { Postbag }
+import ./helpers/story { Story, sent_back_by_cy }
 
 with scenarios
 
@@ -41,8 +40,8 @@ test "an old finding is never overdue or doubled, and sends no reminder, but can
     rig_visits(april, story.group(), [("Cy", "Bo")], lots: [1, 1 + 4 + 1, 1])
     expect story.lots() == 1 + 1 + 4 + 1
 
-    log_april(story, "2027-04-20", [(:pests, :put_right), (:dates, :still_there)])
-    expect progress(story) == [:signed_off(none, "Cy"), sent_back_by_cy]
+    story.log_april("2027-04-20", [(:pests, :put_right), (:dates, :still_there)])
+    expect story.progress() == [:signed_off(none, "Cy"), sent_back_by_cy]
     expect story.overdue().is_empty() and story.lots() == 1 + 1
   })
 }

@@ -1,23 +1,8 @@
 import test_tabs
-import server/scenarios { TestClient, anonymous, checkpoint }
-import ./account { mailed_code, signed_in }
+import server/scenarios { anonymous, checkpoint }
 import ./main { play }
 import ./reset
-
-// Returns someone whom the coordinator has invited, and their account's id.
-pub fn invited(name: Name, role: Role = :member) -> (TestClient, Text) {
-  (admin, since) = (signed_in("admin"), checkpoint())
-  admin.send(Server.people.invite(name, "{name}@example.com"))
-  anonymous().send(Server.reset.set_password(mailed_code(name, since), "a-password"))
-  id = id_of(admin, name)
-  if role != :member { admin.send(Server.people.set_role(id, role)) }
-  (signed_in(name), id)
-}
-
-pub fn id_of(staff: TestClient, name: Str) -> Text {
-  everyone = staff.send(Server.people.list())
-  copy (everyone.first_where(it => it.email == "{name}@example.com") else panic("not listed")).id
-}
+import ./helpers/accounts { id_of, invited, mailed_code, signed_in }
 
 test "a coordinator invites someone, appoints them, demotes them, and disables them"
     with scenarios, test_tabs {

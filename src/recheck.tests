@@ -2,52 +2,21 @@ import tasks
 import test_tabs { BrowserTab, css }
 import server/scenarios { becomes_true, stored_rows }
 import ../share/checklist { Question, Verdict }
-import ./account { signed_in }
-import ./cast { Story, april, day, inspection, march, rig_visits, chefs, days_later }
 import ./conflicts
-import ./findings { Progress }
+import ./findings
 import ./logbook { Inspection }
 import ./main { play }
+import ./helpers/cast { april, day, inspection, march }
+import ./helpers/story { Story, marked_sheet, sent_back_by_cy }
 
 with scenarios
 
-// Bo reports the major's fix on the day that it's due, and April's draw sends Cy to him.
-pub fn before_the_recheck() -> Story {
-  var story = Story.with_three_findings()
-  story.go_to("2027-03-24")
-  story.report_fix(:dates)
-  story.go_to("2027-04-01")
-  rig_visits(april, story.group(), [("Cy", "Bo")], lots: [1, 12, 1])
-  story
-}
-
-fn sheet(visited_on: Str, marks: [(Question, Verdict)]) -> Inspection {
-  Inspection {
-    ..inspection([]),
-    visited_on: day(visited_on),
-    marks: marks.map(((question, verdict)) => Mark { month: march, question, verdict }),
-  }
-}
-
-pub fn log_april(story: Story, visited_on: Str, marks: [(Question, Verdict)]) {
-  story.cy.client.send(Server.logbook.log_inspection(april, story.bo.id, sheet(visited_on, marks)))
-}
-
-// Of March's critical, major and minor findings.
-pub fn progress(story: Story) -> List<Progress> {
-  story.bo.client.send(Server.logbook.report(march, story.bo.id)).findings
-    .map(it => it.case.progress)
-}
-
-pub const sent_back_by_cy: Progress =
-  :sent_back("Done", "Cy", "It was still there at a later visit.")
-
 test "marks sign off and send back in the visitor's name, and give them no later right" {
   play(() => {
-    var story = before_the_recheck()
+    var story = Story.before_the_recheck()
     story.go_to("2027-04-05")
-    log_april(story, "2027-04-05", [(:pests, :put_right), (:dates, :still_there)])
-    expect progress(story) == [:signed_off(none, "Cy"), sent_back_by_cy, :unfixed]
+    story.log_april("2027-04-05", [(:pests, :put_right), (:dates, :still_there)])
+    expect story.progress() == [:signed_off(none, "Cy"), sent_back_by_cy, :unfixed]
     expect story.overdue() == [:major] and story.lots() == 7
 
     cy = story.cy.client
@@ -65,35 +34,35 @@ test "marks sign off and send back in the visitor's name, and give them no later
 
 test "while the kitchen's conflict with its visitor stands, the marks are kept and change nothing" {
   play(() => {
-    var story = before_the_recheck()
+    var story = Story.before_the_recheck()
     story.go_to("2027-04-04")
     story.bo.client.send(Server.conflicts.declare(story.cy.id, :other, ""))
     story.go_to("2027-04-05")
     marks: List<(Question, Verdict)> = [(:pests, :put_right), (:dates, :still_there)]
-    log_april(story, "2027-04-05", marks)
+    story.log_april("2027-04-05", marks)
     story.bo.client.send(Server.conflicts.take_back(story.cy.id))
 
     report = story.bo.client.send(Server.logbook.report(april, story.bo.id))
-    expect report.was_opposed and report.marks == sheet("2027-04-05", marks).marks
-    expect progress(story) == [:unfixed, :reported("Done"), :unfixed] and story.lots() == 13
+    expect report.was_opposed and report.marks == marked_sheet("2027-04-05", marks).marks
+    expect story.progress() == [:unfixed, :reported("Done"), :unfixed] and story.lots() == 13
   })
 }
 
 test "a sheet that's logged late undoes nothing that was done since the visit" {
   play(() => {
-    var story = before_the_recheck()
+    var story = Story.before_the_recheck()
     story.go_to("2027-04-06")
     story.sign_off(:dates)
     story.go_to("2027-04-07")
     story.report_fix(:cooking)
     story.go_to("2027-04-09")
     on_major = each(Verdict.still_there, :put_right)
-    log_april(story, "2027-04-05", [
+    story.log_april("2027-04-05", [
       (:pests, :put_right),
       (:dates, on_major),
       (:cooking, :still_there),
     ])
-    expect progress(story)
+    expect story.progress()
       == [:signed_off(none, "Cy"), :signed_off("Done", "Ann"), :reported("Done")]
     expect story.overdue().is_empty() and story.lots() == 2
     expect story.cy.client.send(Server.logbook.report(april, story.bo.id)).marks.size == 3
@@ -102,36 +71,35 @@ test "a sheet that's logged late undoes nothing that was done since the visit" {
 
 test "still there sends back only a fix from before the day of the visit" {
   play(() => {
-    var story = before_the_recheck()
+    var story = Story.before_the_recheck()
     story.go_to("2027-04-04")
     story.report_fix(:pests)
     story.go_to("2027-04-05")
     story.report_fix(:cooking)
     story.send_back(:dates)
-    log_april(
-      story,
+    story.log_april(
       "2027-04-05",
       [Question.pests, :dates, :cooking].map(it => (it, Verdict.still_there)),
     )
-    expect progress(story)
+    expect story.progress()
       == [sent_back_by_cy, :sent_back("Done", "Ann", "Not enough"), :reported("Done")]
   })
 }
 
 test "put right signs off a fix that's waiting or was sent back, and keeps its note" {
   play(() => {
-    story = before_the_recheck()
+    story = Story.before_the_recheck()
     if each(true, false) { story.send_back(:dates) }
-    log_april(story, "2027-04-01", [(:dates, :put_right)])
-    expect progress(story) == [:unfixed, :signed_off("Done", "Cy"), :unfixed]
+    story.log_april("2027-04-01", [(:dates, :put_right)])
+    expect story.progress() == [:unfixed, :signed_off("Done", "Cy"), :unfixed]
   })
 }
 
 test "a fault that's graded again is a second finding, with a deadline of its own" {
   play(() => {
-    story = before_the_recheck()
+    story = Story.before_the_recheck()
     graded = Inspection {
-      ..sheet("2027-04-01", [(:pests, :still_there)]),
+      ..marked_sheet("2027-04-01", [(:pests, :still_there)]),
       answers: inspection([(:pests, :critical)]).answers,
     }
 
@@ -144,34 +112,19 @@ test "a fault that's graded again is a second finding, with a deadline of its ow
 
 test "a visitor who couldn't get in changes no finding" {
   play(() => {
-    story = before_the_recheck()
+    story = Story.before_the_recheck()
     story.cy.client.send(Server.logbook.log_no_entry(april, story.bo.id, story.today, "Shut"))
-    expect progress(story) == [:unfixed, :reported("Done"), :unfixed]
+    expect story.progress() == [:unfixed, :reported("Done"), :unfixed]
     expect story.cy.client.send(Server.logbook.report(april, story.bo.id)).marks.is_empty()
   })
-}
-
-// Ann's visit from March's round is still to be made when April's sends Cy to Bo too. She makes it
-// on 3 April, and finds pests.
-pub fn with_two_visitors() -> Story {
-  group = days_later(20, chefs(3))
-  rig_visits(march, group, [("Ann", "Bo")])
-  [ann, bo, cy] = group else never
-  var story = Story { ann, bo, cy, coordinator: signed_in("admin"), today: day("2027-03-21") }
-  story.go_to("2027-04-01")
-  rig_visits(april, story.group(), [("Cy", "Bo")])
-  story.go_to("2027-04-05")
-  found = Inspection { ..inspection([(:pests, :major)]), visited_on: day("2027-04-03") }
-  story.ann.client.send(Server.logbook.log_inspection(march, story.bo.id, found))
-  story
 }
 
 test "only a finding from a visit dated before this one is rechecked" {
   (visited_on, counts) = each(("2027-04-02", false), ("2027-04-03", false), ("2027-04-04", true))
   play(() => {
-    story = with_two_visitors()
-    log_april(story, visited_on, [(:pests, :put_right)])
-    expect progress(story) == if counts { [:signed_off(none, "Cy")] } else { [:unfixed] }
+    story = Story.with_two_visitors()
+    story.log_april(visited_on, [(:pests, :put_right)])
+    expect story.progress() == if counts { [:signed_off(none, "Cy")] } else { [:unfixed] }
     expect story.cy.client.send(Server.logbook.report(april, story.bo.id)).marks.is_empty()
       != counts
   })
@@ -179,20 +132,20 @@ test "only a finding from a visit dated before this one is rechecked" {
 
 test "marks can't tell a visitor what was once found, or fix what wasn't" {
   play(() => {
-    story = before_the_recheck()
+    story = Story.before_the_recheck()
     story.sign_off(:dates)
     marks: List<(Question, Verdict)> = [(:dates, :put_right), (:staff, :put_right)]
-    log_april(story, "2027-04-01", marks)
+    story.log_april("2027-04-01", marks)
     expect story.cy.client.send(Server.logbook.report(april, story.bo.id)).marks
-      == sheet("2027-04-01", marks).marks
+      == marked_sheet("2027-04-01", marks).marks
     expect stored_rows("fixes").size == 1
   })
 }
 
 test "the server refuses two marks on one finding, or one that's not from another round" {
   play(() => {
-    story = before_the_recheck()
-    marked = sheet("2027-04-01", [(:pests, :put_right), (:dates, :still_there)])
+    story = Story.before_the_recheck()
+    marked = marked_sheet("2027-04-01", [(:pests, :put_right), (:dates, :still_there)])
     whole = story.cy.client.new_call(Server.logbook.log_inspection(april, story.bo.id, marked))
     (from, to) = each(
       (`"question":"dates","verdict"`, `"question":"pests","verdict"`),
@@ -202,14 +155,14 @@ test "the server refuses two marks on one finding, or one that's not from anothe
 
     expect whole.body.contains(from)
     expect story.cy.client.post(whole.path, whole.body.replace(from, to)).status() == 400
-    expect progress(story)[0] == :unfixed and whole.send().status() == 200
+    expect story.progress()[0] == :unfixed and whole.send().status() == 200
   })
 }
 
 test "when a mark and a sign-off arrive together, the sheet is logged and one decision stands" {
   play(() => {
-    story = before_the_recheck()
-    marked = sheet("2027-04-01", [(:dates, :still_there)])
+    story = Story.before_the_recheck()
+    marked = marked_sheet("2027-04-01", [(:dates, :still_there)])
     racing = [
       story.cy.client.new_call(Server.logbook.log_inspection(april, story.bo.id, marked)),
       story.ann.client.new_call(Server.findings.sign_off(story.waiting_fix(:dates))),
@@ -218,7 +171,7 @@ test "when a mark and a sign-off arrive together, the sheet is logged and one de
     simulate(only: [], () => {
       saved = tasks.map_index(2, i => racing[i].send().status() == 200)
       expect saved[0]
-      expect progress(story)[1]
+      expect story.progress()[1]
         == if saved[1] { :signed_off("Done", "Ann") } else { sent_back_by_cy }
     })
   })
@@ -236,7 +189,7 @@ test "a visitor marks earlier findings, through a reload, and the report keeps t
     with test_tabs {
   is_opposed = each(false, true)
   play(() => {
-    var story = before_the_recheck()
+    var story = Story.before_the_recheck()
     if is_opposed {
       story.bo.client.send(Server.conflicts.declare(story.cy.id, :other, ""))
     }
@@ -257,7 +210,7 @@ test "a visitor marks earlier findings, through a reload, and the report keeps t
     tab.reload()
     expect tab.texts(css("#recheck [aria-pressed=true]"))
       == ["Put right", "Still there", "Unchecked"]
-    expect progress(story) == [:unfixed, :reported("Done"), :unfixed]
+    expect story.progress() == [:unfixed, :reported("Done"), :unfixed]
     tab.click("Log this visit")
 
     tab.visit("/findings/2027-04/{story.bo.id}")
@@ -282,7 +235,7 @@ test "a visitor marks earlier findings, through a reload, and the report keeps t
 
 test "an open sheet keeps its marks when one of its findings is signed off" with test_tabs {
   play(() => {
-    story = before_the_recheck()
+    story = Story.before_the_recheck()
     tab = open_sheet(story)
     tab.click("Labels and dates, Mar 5, 2027: Still there")
     tab.click("Pests and waste, Mar 5, 2027: Put right")
@@ -291,18 +244,18 @@ test "an open sheet keeps its marks when one of its findings is signed off" with
     tab.reload()
     expect tab.texts(css("#recheck [aria-pressed=true]")) == ["Put right", "Unchecked"]
     tab.click("Log this visit")
-    expect progress(story) == [:signed_off(none, "Cy"), :signed_off("Done", "Ann"), :unfixed]
+    expect story.progress() == [:signed_off(none, "Cy"), :signed_off("Done", "Ann"), :unfixed]
   })
 }
 
 test "the findings to recheck follow the day of the visit" with test_tabs {
   play(() => {
-    story = with_two_visitors()
+    story = Story.with_two_visitors()
     tab = open_sheet(story)
     tab.click("Pests and waste, Apr 3, 2027: Put right")
     tab.type("Day of the visit", "2027-04-03")
     expect tab.count(css("#recheck")) == 0 and tab.count(css("#too-recent li")) == 1
     tab.click("Log this visit")
-    expect tab.address() == "/" and progress(story) == [:unfixed]
+    expect tab.address() == "/" and story.progress() == [:unfixed]
   })
 }

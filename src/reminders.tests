@@ -1,9 +1,9 @@
 import server/scenarios { kill, start, wait }
-import ./cast { Story, inspect, pairs }
 import ./main { play, play_in }
-import ./notices { Postbag }
 import ./people
-import ./recheck { before_the_recheck, log_april }
+import ./helpers/cast { inspect, pairs }
+import ./helpers/postbag { Postbag }
+import ./helpers/story { Story }
 
 with scenarios
 
@@ -87,10 +87,10 @@ test "a fix that's sent back after its due day sends the reminder then, and only
 
 test "a mark that makes a finding overdue is in each person's one mail for the log" {
   play(() => {
-    var story = before_the_recheck()
+    var story = Story.before_the_recheck()
     story.go_to("2027-04-05")
     var post = Postbag()
-    log_april(story, "2027-04-05", [(:pests, :put_right), (:dates, :still_there)])
+    story.log_april("2027-04-05", [(:pests, :put_right), (:dates, :still_there)])
     story.go_to("2027-04-07")
     expect post.empty() == ["Bo: own_overdue visit_logged fix_sent_back", "admin: overdue"]
   })

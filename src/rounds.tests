@@ -1,8 +1,8 @@
 import test_tabs { css }
 import server/scenarios { becomes_true }
-import ./account { signed_in }
-import ./cast { bystander, chef, chefs, days_later, inspect, march, pairs, run_draw }
 import ./main { play }
+import ./helpers/accounts { signed_in }
+import ./helpers/cast { bystander, chef, chefs, days_later, inspect, march, pairs, run_draw }
 
 with scenarios, test_tabs
 

@@ -1,6 +1,7 @@
 import server/private_rows { Private }
-import ./cast { april, march }
-import ./state { Fix, Mark, Reason, Report, Review, report_by }
+import ./state { Fix, Mark, Reason, Report, Review }
+import ./helpers/cast { april, march }
+import ./helpers/rows { report_by }
 
 test "nobody logs an audit of their own kitchen, or of their visitor in that round" {
   var before = State {}

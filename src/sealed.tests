@@ -1,12 +1,11 @@
 // These break each rule about sealed visits on purpose, which no mutation can do.
 import server/private_rows { Private }
 import server/saved_state
-import ./cast { april, day, march }
 import ./roles { Role }
 import ./standing
-import ./state {
-  Entry, Kitchen, Reason, Report, Round, kitchen, draw_april, report_by, round, save_round,
-}
+import ./state { Entry, Kitchen, Reason, Report, Round }
+import ./helpers/cast { april, day, march }
+import ./helpers/rows { draw_april, kitchen, report_by, round, save_round }
 
 fn send(edit db: State, visitor_id: Str, kitchen_id: Str, month: YearMonth = march) {
   visit = Visit { month, kitchen_id, visitor_id, due_on: day("2027-03-22"), tiebreak: "" }

@@ -2,14 +2,14 @@
 import server/scenarios { anonymous, served_routes }
 import server/two_worlds
 import ./access { try_hard_writes }
-import ./account { signed_in }
 import ./archive
-import ./cast { Chef, bystander, chefs, day, inspection, march, pairs, run_draw }
 import ./conflicts
 import ./logbook
 import ./main { play }
 import ./people
 import ./visits
+import ./helpers/accounts { signed_in }
+import ./helpers/cast { Chef, chefs, day, inspection, march, pairs, run_draw }
 
 with scenarios
 

@@ -2,14 +2,14 @@
 // of those who are left out of a draw go.
 import json { Json }
 import server/scenarios { move_clock, stored_rows }
-import ./account { signed_in }
-import ./cast { Chef, chef, march }
 import ./conflicts
 import ./draw
 import ./logbook
 import ./main { play }
 import ./people
 import ./visits
+import ./helpers/accounts { signed_in }
+import ./helpers/cast { Chef, chef, march }
 
 // A chef or a visit, counting round whichever there are.
 type Pick = Int where 0 <= it < 7
@@ -36,18 +36,19 @@ fn sealed_visits() -> List<Held> {
   stored_rows("sealed.visits").map(row => json.decode<Held>(row.value))
 }
 
-type Story {
+// The group as the moves have left it, and whom each left-out visitor's visit may go to.
+type Watch {
   group: List<Chef> = [],
   disabled_by: Map<Text, Text> = Map(),
   drums: Map<YearMonth, List<Text>> = Map(),
   only_to: Map<(YearMonth, Text), List<Text>> = Map(),  // by round and kitchen, until the next draw
 }
 
-fn Story.active(self) -> List<Chef> { @group.filter(it => not @disabled_by.has(it.id)) }
+fn Watch.active(self) -> List<Chef> { @group.filter(it => not @disabled_by.has(it.id)) }
 
 fn picked<T: Copy>(from: [T], pick: Pick) -> T { copy from[pick % from.size] }
 
-fn Story.invite(edit self) {
+fn Watch.invite(edit self) {
   if @group.size == 7 { return }
   joined = chef("Chef{@group.size}")
   signed_in("admin").send(Server.people.set_role(joined.id, :coordinator))
@@ -55,14 +56,14 @@ fn Story.invite(edit self) {
 }
 
 // This leaves enough kitchens for a draw.
-fn Story.disable(edit self, by: Pick, id: Str) {
+fn Watch.disable(edit self, by: Pick, id: Str) {
   coordinator = picked(@active(), by)
   if coordinator.id == id or @active().count(it => it.id != id) < 3 { return }
   coordinator.client.send(Server.people.set_disabled(id, true))
   _ = @disabled_by.get_or_insert(id, coordinator.id)
 }
 
-fn Story.make(edit self, move: Move, today: Date) {
+fn Watch.make(edit self, move: Move, today: Date) {
   open = sealed_visits().filter(it => it.visitor_id is not none)
   match move {
     :invite => @invite()
@@ -92,7 +93,7 @@ fn Story.make(edit self, move: Move, today: Date) {
   }
 }
 
-fn Story.draw(edit self, month: YearMonth) {
+fn Watch.draw(edit self, month: YearMonth) {
   @only_to = Map()
   for visit in sealed_visits() {
     disabler = copy (@disabled_by.get(visit.visitor_id else continue) else continue)
@@ -107,7 +108,7 @@ fn Story.draw(edit self, month: YearMonth) {
   }
 }
 
-fn Story.check(self) {
+fn Watch.check(self) {
   for visit in sealed_visits() {
     allowed = @only_to.get((visit.month, visit.kitchen_id)) else continue
     expect allowed.has(visit.visitor_id else continue)
@@ -119,18 +120,18 @@ test "whatever is done, a left-out visitor's visit stays within its round, away 
 ) with scenarios {
   set_time_limit(5m)
   play(() => {
-    var story = Story {}, today = march.first_day()
-    for _ in 0..5 { story.invite() }
+    var watch = Watch {}, today = march.first_day()
+    for _ in 0..5 { watch.invite() }
     for number, plan in months[..min(months.size, 5)] {
       month = march.plus_months(number) else never
       day = month.first_day().plus_days(if plan.is_drawn_on_first { 0 } else { 27 }) else never
       move_clock(day.start_of_day() - today.start_of_day())
       today = day
-      story.draw(month)
-      story.check()
+      watch.draw(month)
+      watch.check()
       for move in plan.moves[..min(plan.moves.size, 8)] {
-        story.make(move, today)
-        story.check()
+        watch.make(move, today)
+        watch.check()
       }
     }
   })

@@ -1,5 +1,5 @@
-import ./cast { april, day, inspection, march }
-import ./state { kitchen, report_by }
+import ./helpers/cast { april, day, inspection, march }
+import ./helpers/rows { kitchen, report_by }
 
 test "months are counted from the latest inspection, even if an earlier round's visit was the later" {
   var db = State {}

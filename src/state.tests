@@ -1,50 +1,7 @@
 // These tests break each rule in `State.rules` on purpose. The mutations never do, so nothing else
 // would notice if a rule were weakened or removed.
-
-import ./absences
-import ./cast { april, march }
-import ./standing
-
-pub fn round(seal: Str) -> Round {
-  Round { drawn_on: march.first_day(), drawn_by: "admin", entries: [], seal }
-}
-
-pub fn report_by(visitor_id: Str) -> Report {
-  Report {
-    visitor_id,
-    visited_on: march.first_day(),
-    outcome: :no_entry,
-    summary: "",
-    handovers: [],
-  }
-}
-
-pub fn kitchen(name: Name) -> Kitchen {
-  Kitchen {
-    details: KitchenDetails { name, address: "1 Mill Lane" },
-    joined_on: time.Date { year: 2027, month: 1, day: 1 },
-  }
-}
-
-// Saves a round with these entries as the draw does, though with no visitors, and returns the
-// kitchens that its seed pulls.
-pub fn save_round(
-  edit db: State,
-  month: YearMonth,
-  entries: List<Entry>,
-  drawn_on: Date = april.first_day(),
-) -> List<Text> {
-  lots = entries.map(entry => entry.lots)
-  drawn = drum.draw("seed", lots).map(pull => copy entries[pull.position].kitchen_id)
-  left_out = absences.left_out(db)
-  db.rounds.put(month, Round { ..round(drum.seal("seed", lots)), entries, drawn_on, left_out })
-  db.sealed.add_round(month, sealed.Secrets { seed: "seed", tiebreak: "" }, drawn, drawn_on)
-  drawn
-}
-
-pub fn draw_april(edit db: State, drawn_on: Date = april.first_day()) {
-  _ = save_round(edit db, april, standing.drum_for(db, april), drawn_on)
-}
+import ./helpers/cast { april, march }
+import ./helpers/rows { draw_april, kitchen, report_by, round }
 
 // Returns whether the rules let `user_id` make this edit, starting from a State in which Ann has
 // a kitchen, a conflict with Di that she has taken back once before, and a report by Bo with one

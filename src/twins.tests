@@ -4,10 +4,6 @@
 // and what Ann's own calls do to her assignments.
 import test_tabs
 import server/scenarios { Reply, checkpoint, move_clock, served_routes, wait }
-import ./account { signed_in }
-import ./cast {
-  Chef, Pair, Story, april, chef, chefs, inspect, march, pairs, rig_draw, rig_visits, withdraw_from,
-}
 import ./conflicts
 import ./main { play }
 import ./logbook
@@ -15,6 +11,11 @@ import ./odds
 import ./people
 import ./rounds
 import ./visits
+import ./helpers/accounts { signed_in }
+import ./helpers/cast {
+  Chef, Pair, april, chef, chefs, inspect, march, pairs, rig_draw, rig_visits, withdraw_from,
+}
+import ./helpers/story { Story }
 
 with scenarios
 

@@ -2,16 +2,17 @@ import tasks
 import test_tabs { css }
 import server/scenarios
 import ../share/handovers { Handover }
-import ./account { signed_in }
-import ./cast {
-  Pair, Story, april, bystander, chef, chefs, day, days_later, inspection, march, pairs, rig_draw,
-  rig_visits, run_draw, visits_in, withdraw_from,
-}
 import ./conflicts
 import ./logbook { Inspection }
 import ./main { play }
 import ./people
 import ./archive
+import ./helpers/accounts { signed_in }
+import ./helpers/cast {
+  Pair, april, bystander, chef, chefs, day, days_later, inspection, march, pairs, rig_draw,
+  rig_visits, run_draw, visits_in, withdraw_from,
+}
+import ./helpers/story { Story }
 
 with scenarios
 

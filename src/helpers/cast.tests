@@ -1,22 +1,18 @@
-// The people that scenes are played with.
-import calls { Seen }
+// The chefs that scenes are played with, and their draws and visits.
 import codec
 import time { Date, YearMonth }
 import server/scenarios { TestClient, wait }
-import ../share/checklist { Grade, Question, Severity }
-import ../share/drum
-import ../share/drum { Lots }
-import ./account { signed_in }
-import ./archive
-import ./conflicts
-import ./draw
-import ./findings { Case, FindingId }
-import ./kitchens
-import ./logbook { Inspection }
-import ./odds
-import ./people { invited }
-import ./state { Answer, KitchenDetails, Name }
-import ./visits
+import ../../share/checklist { Grade, Question }
+import ../../share/drum
+import ../../share/drum { Lots }
+import ../archive
+import ../conflicts
+import ../draw
+import ../kitchens
+import ../logbook { Inspection }
+import ../state { Answer, KitchenDetails, Name }
+import ../visits
+import ./accounts { invited, signed_in }
 
 // A scene starts on the first of March.
 pub const march = YearMonth { year: 2027, month: 3 }
@@ -131,63 +127,3 @@ pub fn inspect(pair: Pair, faults: [(Question, Grade)]) {
   dated = Inspection { ..inspection(faults), visited_on: pair.month.first_day() }
   pair.visitor.client.send(Server.logbook.log_inspection(pair.month, pair.host.id, dated))
 }
-
-// ## Following findings up
-
-// Ann, Bo and Cy register on 1 March, and that day's draw sends Ann to Bo. The only coordinator is
-// "admin".
-pub data Story { ann: Chef, bo: Chef, cy: Chef, coordinator: TestClient, today: Date }
-
-pub fn Story.new() -> Story {
-  group = chefs(3)
-  rig_visits(march, group, [("Ann", "Bo")])
-  [ann, bo, cy] = group else never
-  Story { ann, bo, cy, coordinator: signed_in("admin"), today: march.first_day() }
-}
-
-// On 10 March Ann logs a visit dated 5 March, with a minor, a major and a critical finding.
-pub fn Story.with_three_findings() -> Story {
-  var story = Story()
-  story.go_to("2027-03-10")
-  story.log_march([(:cooking, :minor), (:dates, :major), (:pests, :critical)])
-  story
-}
-
-pub fn Story.group(self) -> List<Chef> { [copy @ann, copy @bo, copy @cy] }
-
-pub fn Story.go_to(edit self, date: Str) {
-  [ann, bo, cy] = days_later(time.days_between(@today, day(date)), @group()) else never
-  self = Story { ann, bo, cy, coordinator: signed_in("admin"), today: day(date) }
-}
-
-pub fn Story.log_march(self, faults: [(Question, Grade)]) {
-  sheet = Inspection { ..inspection(faults), visited_on: day("2027-03-05") }
-  @ann.client.send(Server.logbook.log_inspection(march, @bo.id, sheet))
-}
-
-pub fn Story.report_fix(self, question: Question) {
-  @bo.client.send(Server.findings.report_fix(@finding(question), "Done"))
-}
-
-pub fn Story.sign_off(self, question: Question) {
-  @ann.client.send(Server.findings.sign_off(@waiting_fix(question)))
-}
-
-pub fn Story.send_back(self, question: Question) {
-  @ann.client.send(Server.findings.send_back(@waiting_fix(question), "Not enough"))
-}
-
-pub fn Story.waiting_fix(self, question: Question) -> Seen<Case> {
-  Seen.of(Case { id: @finding(question), progress: :reported("Done") })
-}
-
-fn Story.finding(self, question: Question) -> FindingId {
-  FindingId { month: march, kitchen_id: @bo.id, question }
-}
-
-pub fn Story.overdue(self) -> List<Severity> {
-  @bo.client.send(Server.findings.to_do()).own.filter(it => it.is_overdue).map(it => it.severity)
-}
-
-// Bo's lots for the next round.
-pub fn Story.lots(self) -> Int? { @bo.client.send(Server.odds.mine())?.next.lots }
