@@ -2,24 +2,20 @@
 import test_tabs { css }
 import time { YearMonth }
 import server/scenarios { kill, move_clock, start, wait }
-import ./main { play, play_before_absences }
+import ./main { play }
 import ./state { Entry, Round }
-import ./people
 import ./archive
 import ./helpers/accounts { signed_in }
 import ./helpers/cast {
-  Chef, april, chef, chefs, day, days_later, inspect, march, may, pairs, run_draw,
+  Chef, april, chef, chefs, day, days_later, inspect, march, may, pairs, run_draw, set_disabled,
 }
+import ./helpers/earlier_releases { play_before_absences }
 import ./helpers/rows { kitchen, round }
 
 with scenarios
 
 const june = YearMonth { year: 2027, month: 6 }
 const july = YearMonth { year: 2027, month: 7 }
-
-fn set_disabled(member: Chef, is_disabled: Bool) {
-  signed_in("admin").send(Server.people.set_disabled(member.id, is_disabled))
-}
 
 // All that a round's page tells Ann of who came in and who was left out.
 fn changes_shown(month: YearMonth) -> List<Text> {

@@ -15,7 +15,8 @@ import ./state { Answer }
 import ./visits
 import ./helpers/accounts { invited, signed_in }
 import ./helpers/cast {
-  Chef, Pair, april, bystander, chef, chefs, inspection, march, may, pairs, run_draw, withdraw_from,
+  Chef, Pair, april, bystander, chef, chefs, inspection, march, may, pairs, run_draw, set_disabled,
+  withdraw_from,
 }
 
 // This fails if a user can see or change what's another's, or use what's only for staff. It finds
@@ -104,13 +105,13 @@ test "a member who has left can't use what they had as a visitor" with scenarios
     group = chefs(4)
     run_draw(march)
     pair = copy pairs(group)[0]
-    signed_in("admin").send(Server.people.set_disabled(pair.visitor.id, true))
+    set_disabled(pair.visitor, true)
     briefing = Server.visits.briefing(march, pair.host.id)
     expect pair.visitor.client.send(briefing) fails e and e.kind is :signed_out
 
     wait(24h * 31)
     run_draw(april)
-    signed_in("admin").send(Server.people.set_disabled(pair.visitor.id, false))
+    set_disabled(pair.visitor, false)
     expect signed_in(pair.visitor.name).send(briefing) fails e and e.kind is :not_found
   })
 }

@@ -5,11 +5,11 @@ import ../share/drum
 import ./conflicts
 import ./logbook
 import ./main { play }
-import ./people
 import ./state { Answer, Answers, Mark, Marks }
 import ./helpers/accounts { signed_in }
 import ./helpers/cast {
   april, bystander, chef, chefs, day, days_later, inspect, inspection, march, may, pairs, run_draw,
+  set_disabled,
 }
 import ./helpers/story { Story }
 
@@ -170,7 +170,7 @@ test "a round names who came in and who was left out since the one before, seale
 
     // April is skipped. Ed's leaving after May's draw doesn't change what it shows.
     admin = signed_in("admin")
-    admin.send(Server.people.set_disabled(group[1].id, true))
+    set_disabled(group[1], true)
     group = days_later(61, group.filter(it => it.name != "Bo") + [chef("Ed")])
     run_draw(may)
     is_finished = each(false, true)
@@ -178,7 +178,7 @@ test "a round names who came in and who was left out since the one before, seale
       for pair in pairs(group) { inspect(pair, []) }
     }
 
-    signed_in("admin").send(Server.people.set_disabled(group[3].id, true))
+    set_disabled(group[3], true)
     tab = group[0].client.open_tab("/rounds/2027-05")
     expect tab.texts(css(".stamp")) == [if is_finished { "Finished" } else { "Sealed" }]
     expect tab.texts(css("#came-in :is(h2, li)")) == ["Came in since March 2027", "Ed's Kitchen"]

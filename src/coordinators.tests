@@ -11,21 +11,13 @@ import ./visits
 import ./helpers/accounts { signed_in }
 import ./helpers/cast {
   Chef, april, bystander, chef, chefs, day, days_later, march, may, pairs, rig_draw, rig_visits,
-  run_draw, visits_in, withdraw_from,
+  run_draw, set_disabled, signed_in_again, visits_in, withdraw_from,
 }
 
 with scenarios
 
-fn set_disabled(group: [Chef], is_disabled: Bool) {
-  admin = signed_in("admin")
-  for member in group {
-    admin.send(Server.people.set_disabled(member.id, is_disabled))
-  }
-}
-
 fn who_visits_whom(group: [Chef]) -> List<Text> {
-  pairs(group.map(member => Chef { ..member, client: signed_in(member.name) }))
-    .map(pair => "{pair.visitor.name} to {pair.host.name}")
+  pairs(signed_in_again(group)).map(pair => "{pair.visitor.name} to {pair.host.name}")
 }
 
 test "a coordinator gains no visits by disabling the other chefs" {
@@ -54,10 +46,10 @@ test "nor does a second account, whether it joined before the draw or after" {
     expect before.size == if early is none { 3 } else { 4 }
 
     held = puppet.client.send(Server.visits.mine())
-    set_disabled(group, true)
+    for member in group { set_disabled(member, true) }
     expect puppet.client.send(Server.visits.mine()).map(it => copy it.kitchen_id)
       == held.map(it => copy it.kitchen_id)
-    set_disabled(group, false)
+    for member in group { set_disabled(member, false) }
     expect who_visits_whom(group + [puppet]) == before
   })
 }
@@ -85,9 +77,9 @@ test "a coordinator can't choose a replacement by disabling the other candidates
     run_draw(march)
     pair = copy pairs(group)[0]
     (third, puppet) = (bystander(group, pair), chef("Puppet"))
-    set_disabled([copy third], true)
+    set_disabled(third, true)
     withdraw_from(pair)
-    set_disabled([copy third], false)
+    set_disabled(third, false)
     expect who_visits_whom(group + [puppet]) == ["{third.name} to {pair.host.name}"]
   })
 }
@@ -95,9 +87,9 @@ test "a coordinator can't choose a replacement by disabling the other candidates
 test "a kitchen that's disabled just for the draw is missing from the round, for all to see" {
   play(() => {
     group = chefs(4)
-    set_disabled(group[..1], true)
+    set_disabled(group[0], true)
     run_draw(march)
-    set_disabled(group[..1], false)
+    set_disabled(group[0], false)
     expect signed_in("Ann").send(Server.archive.record(march)).kitchens
       == ["Bo's Kitchen", "Cy's Kitchen", "Di's Kitchen"]
   })
@@ -111,7 +103,7 @@ test "three spare accounts get none of the sealed visits by being all that's lef
     nine = days_later(30, chefs(9))
     run_draw(march)
     joined = [chef("Puppet1"), chef("Puppet2"), chef("Puppet3")]
-    set_disabled(nine, true)
+    for member in nine { set_disabled(member, true) }
     puppets = days_later(1, joined)
     run_draw(april)
     for is_declaring in [true, false] {
@@ -137,7 +129,7 @@ test "three spare accounts get none of the sealed visits by being all that's lef
       and tab.texts(css("#left-out li")) == nine_names
     tab.close()
 
-    set_disabled(nine, false)
+    for member in nine { set_disabled(member, false) }
     everyone = days_later(30, nine + puppets)
     run_draw(may)
     expect visits_in(march, everyone).size == 3

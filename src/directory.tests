@@ -2,9 +2,8 @@ import test_tabs { css }
 import server/scenarios
 import ./conflicts
 import ./main { play }
-import ./people
 import ./helpers/accounts { signed_in }
-import ./helpers/cast { chefs }
+import ./helpers/cast { chefs, set_disabled }
 
 with scenarios, test_tabs
 
@@ -15,7 +14,7 @@ test "members see who is in the draw, and how many conflicts each has declared" 
       group[2].client.send(Server.conflicts.declare(other.id, :other, ""))
     }
 
-    signed_in("admin").send(Server.people.set_disabled(group[3].id, true))
+    set_disabled(group[3], true)
     tab = group[1].client.open_tab("/members")
     expect tab.is_visible("3 kitchens are in the draw.") and not tab.is_visible("Invite and manage")
     expect tab.texts(css("tbody td"))

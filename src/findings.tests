@@ -9,7 +9,7 @@ import ./people
 import ./helpers/accounts { id_of, signed_in }
 import ./helpers/cast {
   Chef, Pair, april, bystander, chefs, day, days_later, inspect, inspection, march, pairs,
-  rig_visits, run_draw,
+  rig_visits, run_draw, set_disabled,
 }
 import ./helpers/story { Story }
 
@@ -118,7 +118,7 @@ test "a visitor who has left can't read their report, or review its fixes" {
   play(() => {
     (pair, _) = after_a_bad_visit()
     report_traps(pair)
-    signed_in("admin").send(Server.people.set_disabled(pair.visitor.id, true))
+    set_disabled(pair.visitor, true)
     leaver = pair.visitor.client
     expect leaver.send(Server.logbook.report(march, pair.host.id)) fails e and e.kind is :signed_out
     reviewing =
@@ -237,7 +237,7 @@ fn put_in_the_way(obstacle: Obstacle, reviewer: Chef, host: Chef) {
     :nothing => {}
     :declared => reviewer.client.send(Server.conflicts.declare(host.id, :other, ""))
     :named => host.client.send(Server.conflicts.declare(reviewer.id, :other, ""))
-    :disabled => signed_in("admin").send(Server.people.set_disabled(reviewer.id, true))
+    :disabled => set_disabled(reviewer, true)
   }
 }
 
@@ -426,7 +426,7 @@ test "among equals the oldest visit's finding is first, even if its kitchen has 
     }
 
     admin = signed_in("admin")
-    admin.send(Server.people.set_disabled(group[2].id, true))
+    set_disabled(group[2], true)
     lines = admin.send(Server.findings.all_open()) else never
     expect lines.map(it => "{it.severity.name} {it.found_on.day}")
       == ["major 4", "major 5", "minor 4", "minor 5"]

@@ -3,25 +3,17 @@ import test_tabs { css }
 import server/scenarios
 import ./archive
 import ./conflicts
-import ./main { play_on_first_release }
-import ./helpers/accounts { id_of, signed_in }
 import ./helpers/cast { Chef, april, days_later, inspect, march, pairs, rig_draw, visits_in }
+import ./helpers/earlier_releases { play_on_first_release }
 
 with scenarios
-
-fn old_group() -> List<Chef> {
-  admin = signed_in("admin")
-  names: List<Text> = ["Ann", "Bo", "Cy", "Di"]
-  names.map(name => Chef { name, id: id_of(admin, name), client: signed_in(name) })
-}
 
 fn declare(member: Chef, other: Chef) {
   member.client.send(Server.conflicts.declare(other.id, :other, ""))
 }
 
 test "Di keeps her visit through other people's conflicts, and logs it" with test_tabs {
-  play_on_first_release(() => {
-    group = old_group()
+  play_on_first_release(group => {
     [ann, bo, cy, di] = group else never
     declare(ann, bo)
     expect visits_in(march, group) == ["Di to Cy"]
@@ -36,9 +28,9 @@ test "Di keeps her visit through other people's conflicts, and logs it" with tes
 }
 
 test "Di loses it by her own conflict, and isn't given it again until she's been in a draw" {
-  play_on_first_release(() => {
-    var group = old_group()
-    [ann, bo, cy, di] = copy group else never
+  play_on_first_release(chefs => {
+    var group = copy chefs
+    [ann, bo, cy, di] = chefs else never
     declare(di, cy)
     expect pairs(group).is_empty()
     expect ann.client.send(Server.archive.record(march)).opened is none

@@ -2,16 +2,16 @@ import test_tabs { BrowserTab, css }
 import server/scenarios { anonymous, becomes_true, move_clock }
 import ../share/checklist { Grade, Question }
 import ./logbook { Inspection }
-import ./main { play, play_on_old_data }
-import ./old_data { old_story }
+import ./main { play }
 import ./people
 import ./visits
 import ./directory
 import ./helpers/accounts { signed_in }
 import ./helpers/cast {
   Chef, april, chef, chefs, day, days_later, inspection, march, may, pairs, rig_draw, rig_visits,
-  run_draw,
+  run_draw, set_disabled,
 }
+import ./helpers/earlier_releases { play_before_deadlines }
 import ./helpers/story { Story }
 
 with scenarios
@@ -69,7 +69,7 @@ test "a record keeps each draw's figures, whatever has happened since" {
     story.sign_off(:cooking)
     _ = chef("Ed")
     story.go_to("2027-05-07")
-    story.coordinator.send(Server.people.set_disabled(story.bo.id, true))
+    set_disabled(story.bo, true)
     expect story.coordinator.send(Server.history.of_kitchen(story.bo.id)) == before
   })
 }
@@ -127,9 +127,9 @@ test "an old round stays sealed while a later one finishes" {
 test "a kitchen has no line for a round that it was left out of" {
   play(() => {
     var group = chefs(4)
-    signed_in("admin").send(Server.people.set_disabled(group[3].id, true))
+    set_disabled(group[3], true)
     rig_draw(march, group[..3], ["Bo"])
-    signed_in("admin").send(Server.people.set_disabled(group[3].id, false))
+    set_disabled(group[3], false)
     group = days_later(31, group)
     rig_draw(april, group, ["Ann", "Cy"])
     expect figures(own(group[3])) == ["2027-04: 1 of 4, 0.5000"]
@@ -138,8 +138,7 @@ test "a kitchen has no line for a round that it was left out of" {
 }
 
 test "a record covers the rounds that an earlier release saved" {
-  play_on_old_data(() => {
-    story = old_story()
+  play_before_deadlines(story => {
     expect figures(own(story.bo)) == ["2027-03: 1 of 3, 0.3333"]
     expect turnouts(story.bo) == [:inspected(day("2027-03-01"), 2)]
     expect turnouts(story.cy) == [:not_drawn]
@@ -202,7 +201,7 @@ test "a coordinator opens any record from Members, even a leaver's, and nobody e
     office.click("Cy's Kitchen")
     expect shown(office) == shown(open_from_odds(story.cy))
 
-    story.coordinator.send(Server.people.set_disabled(story.bo.id, true))
+    set_disabled(story.bo, true)
     office.click("Members")
     expect office.texts(css("#leavers a")) == ["Bo's Kitchen"]
     office.click("Bo's Kitchen")

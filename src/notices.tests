@@ -5,14 +5,15 @@ import server/scenarios {
 import ./conflicts
 import ./findings { FindingId }
 import ./logbook { Inspection }
-import ./main { play, play_before_absences }
+import ./main { play }
 import ./people
 import ./visits
-import ./helpers/accounts { id_of, signed_in }
+import ./helpers/accounts { id_of }
 import ./helpers/cast {
-  Chef, Pair, april, bystander, chefs, day, days_later, inspection, march, pairs, rig_draw,
-  rig_visits, run_draw, visits_in, withdraw_from,
+  Chef, Pair, april, bystander, chefs, chefs_named, day, days_later, inspection, march, pairs,
+  rig_draw, rig_visits, run_draw, set_disabled, visits_in, withdraw_from,
 }
+import ./helpers/earlier_releases { play_before_absences }
 import ./helpers/postbag { Postbag }
 import ./helpers/story { Story }
 
@@ -45,7 +46,7 @@ test "a member who has been disabled isn't mailed about a visit" with scenarios 
     run_draw(march)
     pair = copy pairs(group)[0]
     replacement = bystander(group, pair)
-    signed_in("admin").send(Server.people.set_disabled(replacement.id, true))
+    set_disabled(replacement, true)
     since = checkpoint()
     withdraw_from(pair)
     wait(10s)
@@ -208,12 +209,12 @@ test "nobody who can't sign in is mailed, even if they could when the mail was q
       admin.send(Server.people.set_role(id, :coordinator))
     }
 
-    admin.send(Server.people.set_disabled(story.cy.id, true))
+    set_disabled(story.cy, true)
     wait(10s)
     set_peer("smtp", :down)
     story.log_march([(:pests, :critical)])
     story.report_fix(:pests)
-    admin.send(Server.people.set_disabled(story.bo.id, true))
+    set_disabled(story.bo, true)
     var post = Postbag()
     set_peer("smtp", :ok)
     wait(15m)
@@ -312,7 +313,9 @@ test "a visitor who is disabled for an hour of an outage still gets their mail" 
     var post = Postbag()
     set_peer("smtp", :down)
     rig_visits(march, group, [("Ann", "Bo")])
-    disable_for(1h, ["Ann"])
+    set_disabled(group[0], true)
+    wait(1h)
+    set_disabled(group[0], false)
     set_peer("smtp", :ok)
     wait(15m)
     expect post.empty() == ["Ann: visit_given"]
@@ -326,25 +329,14 @@ test "what happens while a member is disabled isn't mailed, even once they're en
     is_logged = each(false, true)
     absent = if is_logged { copy story.bo } else { copy story.cy }
     pair = copy pairs(story.group())[0]
-    story.coordinator.send(Server.people.set_disabled(absent.id, true))
+    set_disabled(absent, true)
     var post = Postbag()
     if is_logged { story.log_march([]) } else { withdraw_from(pair) }
     wait(1h)
-    story.coordinator.send(Server.people.set_disabled(absent.id, false))
+    set_disabled(absent, false)
     wait(1h)
     expect post.empty().is_empty()
   })
-}
-
-fn disable_for(time: Duration, names: [Str]) {
-  for is_disabled in [true, false] {
-    admin = signed_in("admin")
-    for name in names {
-      admin.send(Server.people.set_disabled(id_of(admin, name), is_disabled))
-    }
-
-    if is_disabled { wait(time) }
-  }
 }
 
 test "a visitor's mail that an earlier release gave up is sent after the upgrade, once"
@@ -426,7 +418,12 @@ test "every kind of mail arrives once, after any outage of the relay and whateve
         :kill => kill()
         :power_loss => power_loss()
         :shutdown => send_sigterm()
-        :chefs_disabled => disable_for(1h, ["Ann", "Bo", "Cy"])
+        :chefs_disabled => {
+          group = chefs_named(["Ann", "Bo", "Cy"])
+          for member in group { set_disabled(member, true) }
+          wait(1h)
+          for member in group { set_disabled(member, false) }
+        }
       }
 
       wait(1h)

@@ -5,10 +5,9 @@ import ./conflicts
 import ./findings { Case, FindingId }
 import ./logbook
 import ./main { play }
-import ./people
 import ./helpers/accounts { signed_in }
 import ./helpers/cast {
-  april, chef, chefs, day, days_later, inspect, inspection, march, pairs, run_draw,
+  april, chef, chefs, day, days_later, inspect, inspection, march, pairs, run_draw, set_disabled,
 }
 import ./helpers/story { Story }
 
@@ -112,7 +111,7 @@ test "conflicts don't change anyone's odds, and a kitchen that leaves is out of 
     }
 
     expect group[0].client.send(Server.odds.mine()) == before
-    signed_in("admin").send(Server.people.set_disabled(group[3].id, true))
+    set_disabled(group[3], true)
     expect group[0].client.send(Server.odds.mine())?.next.total == 3
   })
 }

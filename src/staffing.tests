@@ -9,7 +9,7 @@ import ./main { play }
 import ./people
 import ./visits
 import ./helpers/accounts { signed_in }
-import ./helpers/cast { Chef, chef, march }
+import ./helpers/cast { Chef, chef, march, set_disabled }
 
 // A chef or a visit, counting round whichever there are.
 type Pick = Int where 0 <= it < 7
@@ -74,7 +74,7 @@ fn Watch.make(edit self, move: Move, today: Date) {
     :enable(pick) => {
       edit member = @group[pick % @group.size]
       if @disabled_by.swap_remove(member.id) is none { return }
-      signed_in("admin").send(Server.people.set_disabled(member.id, false))
+      set_disabled(member, false)
       member.client = signed_in(member.name)
     }
     :declare(by, pick) => _ = picked(@active(), by).client

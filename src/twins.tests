@@ -13,7 +13,8 @@ import ./rounds
 import ./visits
 import ./helpers/accounts { signed_in }
 import ./helpers/cast {
-  Chef, Pair, april, chef, chefs, inspect, march, pairs, rig_draw, rig_visits, withdraw_from,
+  Chef, Pair, april, chef, chefs, inspect, march, pairs, rig_draw, rig_visits, signed_in_again,
+  withdraw_from,
 }
 import ./helpers/story { Story }
 
@@ -53,10 +54,6 @@ fn reach(stage: Stage, secret: Str, is_coordinator: Bool) -> List<Chef> {
   group = signed_in_again(group)
   rig_draw(april, group, ["Bo", "Cy", if stage is :drawn_a_month_on { secret } else { "Di" }])
   group
-}
-
-fn signed_in_again(group: [Chef]) -> List<Chef> {
-  group.map(member => Chef { ..member, client: signed_in(member.name) })
 }
 
 fn visit_to(name: Str, group: [Chef]) -> Pair {

@@ -5,12 +5,11 @@ import ../share/handovers { Handover }
 import ./conflicts
 import ./logbook { Inspection }
 import ./main { play }
-import ./people
 import ./archive
 import ./helpers/accounts { signed_in }
 import ./helpers/cast {
   Pair, april, bystander, chef, chefs, day, days_later, inspection, march, pairs, rig_draw,
-  rig_visits, run_draw, visits_in, withdraw_from,
+  rig_visits, run_draw, set_disabled, visits_in, withdraw_from,
 }
 import ./helpers/story { Story }
 
@@ -110,7 +109,7 @@ test "a visitor who has left is replaced at the next draw, even if the visit isn
     run_draw(march)
     before = pairs(group)
     leaver = copy before[0].visitor
-    signed_in("admin").send(Server.people.set_disabled(leaver.id, true))
+    set_disabled(leaver, true)
     staying = days_later(11, group.filter(it => it.id != leaver.id))
     run_draw(april)
     hosts = staying
@@ -126,7 +125,7 @@ test "a round says that a left-out visitor left the group, unless they had run o
   play(() => {
     first = days_later(drawn_after, chefs(3))
     rig_visits(march, first, [("Ann", "Bo")])
-    signed_in("admin").send(Server.people.set_disabled(first[0].id, true))
+    set_disabled(first[0], true)
     group = days_later(31 - drawn_after, first[1..] + [chef("Di")])
     rig_draw(april, group, ["Di"])
     [bo, cy, _] = group else never
@@ -226,7 +225,7 @@ test "disabling a drawn kitchen's member doesn't get it off its visit" {
     group = chefs(3)
     run_draw(march)
     pair = copy pairs(group)[0]
-    signed_in("admin").send(Server.people.set_disabled(pair.host.id, true))
+    set_disabled(pair.host, true)
     expect pair.visitor.client.send(Server.visits.mine()).map(it => it.has_left) == [true]
   })
 }
@@ -260,7 +259,7 @@ test "a visitor is told when a visit is late, unless its kitchen has left" with 
       "This visit is late. Unless you log it before the next draw, it will pass to another chef.",
     ]
 
-    story.coordinator.send(Server.people.set_disabled(story.bo.id, true))
+    set_disabled(story.bo, true)
     expect directions(story) == [
       "Was due Mar 22",
       "Was due by",

@@ -10,9 +10,10 @@ import ../conflicts
 import ../draw
 import ../kitchens
 import ../logbook { Inspection }
+import ../people
 import ../state { Answer, KitchenDetails, Name }
 import ../visits
-import ./accounts { invited, signed_in }
+import ./accounts { id_of, invited, signed_in }
 
 // A scene starts on the first of March.
 pub const march = YearMonth { year: 2027, month: 3 }
@@ -32,6 +33,27 @@ pub fn chef(name: Name) -> Chef {
 pub fn chefs(count: Size) -> List<Chef> {
   names: List<Name> = ["Ann", "Bo", "Cy", "Di", "Ed", "Flo", "Gus", "Hal", "Ivy"]
   names[..count].map(name => chef(name))
+}
+
+// Signs in chefs who have already registered, as under an earlier release.
+pub fn chefs_named(names: [Text]) -> List<Chef> {
+  admin = signed_in("admin")
+  names.map(name => Chef { name, id: id_of(admin, name), client: signed_in(name) })
+}
+
+pub fn signed_in_again(group: [Chef]) -> List<Chef> {
+  group.map(member => Chef { ..member, client: signed_in(member.name) })
+}
+
+// A session lasts only 30 days, so this also signs everyone in again.
+pub fn days_later(days: Int, group: [Chef]) -> List<Chef> {
+  wait(24h * days)
+  signed_in_again(group)
+}
+
+// The first coordinator does it.
+pub fn set_disabled(member: Chef, is_disabled: Bool) {
+  signed_in("admin").send(Server.people.set_disabled(member.id, is_disabled))
 }
 
 pub fn run_draw(month: YearMonth) { signed_in("admin").send(Server.draw.this_month(month)) }
@@ -93,12 +115,6 @@ pub fn pairs(group: [Chef]) -> List<Pair> {
 // A round's assignments, each as "Ann to Bo".
 pub fn visits_in(month: YearMonth, group: [Chef]) -> List<Text> {
   pairs(group).filter(it => it.month == month).map(it => "{it.visitor.name} to {it.host.name}")
-}
-
-// Lets time pass, and signs everyone in again, since a session lasts only 30 days.
-pub fn days_later(days: Int, group: [Chef]) -> List<Chef> {
-  wait(24h * days)
-  group.map(member => Chef { ..member, client: signed_in(member.name) })
 }
 
 pub fn withdraw_from(pair: Pair) {

@@ -17,8 +17,12 @@ pub data Story { ann: Chef, bo: Chef, cy: Chef, coordinator: TestClient, today: 
 pub fn Story.new() -> Story {
   group = chefs(3)
   rig_visits(march, group, [("Ann", "Bo")])
+  Story.of(group, march.first_day())
+}
+
+pub fn Story.of(group: [Chef], today: Date) -> Story {
   [ann, bo, cy] = group else never
-  Story { ann, bo, cy, coordinator: signed_in("admin"), today: march.first_day() }
+  Story { ann, bo, cy, coordinator: signed_in("admin"), today }
 }
 
 // On 10 March Ann logs a visit dated 5 March, with a minor, a major and a critical finding.
@@ -44,8 +48,7 @@ pub fn Story.before_the_recheck() -> Story {
 pub fn Story.with_two_visitors() -> Story {
   group = days_later(20, chefs(3))
   rig_visits(march, group, [("Ann", "Bo")])
-  [ann, bo, cy] = group else never
-  var story = Story { ann, bo, cy, coordinator: signed_in("admin"), today: day("2027-03-21") }
+  var story = Story.of(group, day("2027-03-21"))
   story.go_to("2027-04-01")
   rig_visits(april, story.group(), [("Cy", "Bo")])
   story.go_to("2027-04-05")
@@ -57,8 +60,7 @@ pub fn Story.with_two_visitors() -> Story {
 pub fn Story.group(self) -> List<Chef> { [copy @ann, copy @bo, copy @cy] }
 
 pub fn Story.go_to(edit self, date: Str) {
-  [ann, bo, cy] = days_later(time.days_between(@today, day(date)), @group()) else never
-  self = Story { ann, bo, cy, coordinator: signed_in("admin"), today: day(date) }
+  self = Story.of(days_later(time.days_between(@today, day(date)), @group()), day(date))
 }
 
 pub fn Story.log_march(self, faults: [(Question, Grade)]) {

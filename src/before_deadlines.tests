@@ -1,29 +1,16 @@
 // What becomes of the findings that were logged before there were deadlines.
 import test_tabs { css }
-import server/scenarios { wait }
-import ./main { play_on_old_data }
-import ./helpers/accounts { id_of, signed_in }
-import ./helpers/cast { Chef, april, march, rig_visits }
+import server/scenarios
+import ./helpers/cast { april, rig_visits }
+import ./helpers/earlier_releases { play_before_deadlines }
 import ./helpers/postbag { Postbag }
-import ./helpers/story { Story, sent_back_by_cy }
+import ./helpers/story { sent_back_by_cy }
 
 with scenarios
 
-pub fn old_story() -> Story {
-  wait(1h)
-  coordinator = signed_in("admin")
-  [ann, bo, cy] = ["Ann", "Bo", "Cy"].map(name => Chef {
-    name,
-    id: id_of(coordinator, name),
-    client: signed_in(name),
-  }) else never
-
-  Story { ann, bo, cy, coordinator, today: march.first_day() }
-}
-
 test "an old round still replays, and its findings are listed with no due day" with test_tabs {
-  play_on_old_data(() => {
-    tab = old_story().coordinator.open_tab("/rounds/2027-03")
+  play_before_deadlines(story => {
+    tab = story.coordinator.open_tab("/rounds/2027-03")
     expect tab.has_text(css(".alert"), "The seed fits the seal")
     tab.visit("/findings")
     expect tab.texts(css("#open .badge")) == ["Critical", "Minor"]
@@ -32,8 +19,7 @@ test "an old round still replays, and its findings are listed with no due day" w
 }
 
 test "an old finding is never overdue or doubled, and sends no reminder, but can be rechecked" {
-  play_on_old_data(() => {
-    var story = old_story()
+  play_before_deadlines(story => {
     var post = Postbag()
     story.go_to("2027-04-20")
     expect story.overdue().is_empty() and post.empty().is_empty()
