@@ -1,11 +1,9 @@
-import calls { Edit, Seen }
+import calls { Seen }
 import server/access_test { Customer }
-import server/scenarios { TestClient, anonymous, move_clock, wait }
+import server/scenarios { anonymous, move_clock, wait }
 import server/two_worlds
 import ../share/checklist { Grade, Question }
-import ./account
 import ./conflicts
-import ./draw
 import ./findings { Case, FindingId }
 import ./kitchens { KitchenDetails }
 import ./logbook { Inspection }
@@ -18,6 +16,7 @@ import ./helpers/cast {
   Chef, Pair, april, bystander, chef, chefs, inspection, march, may, pairs, run_draw, set_disabled,
   withdraw_from,
 }
+import ./helpers/snooping { try_hard_writes }
 
 // This fails if a user can see or change what's another's, or use what's only for staff. It finds
 // each export by itself, and the list has what the app is meant to share.
@@ -86,18 +85,6 @@ test "a bystander can't tell what was found in a kitchen" with scenarios {
 
     try_hard_writes([outsider], host.id)
   })
-}
-
-// two_worlds can't make up the arguments for these by itself.
-pub fn try_hard_writes(outsiders: [TestClient], kitchen_id: Str) {
-  finding = FindingId { month: march, kitchen_id, question: :pests }
-  for outsider in outsiders {
-    _ = outsider.post_call(Server.logbook.log_inspection(march, kitchen_id, inspection([])))
-    _ = outsider.post_call(Server.findings.report_fix(finding, "Done"))
-    _ = outsider.post_call(Server.draw.this_month(march))
-    name = (outsider.send(Server.account.me()).name) catch _ { "Nobody" }
-    _ = outsider.post_call(Server.account.rename(Edit.of(name, "Somebody")))
-  }
 }
 
 test "a member who has left can't use what they had as a visitor" with scenarios {

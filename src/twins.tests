@@ -3,7 +3,7 @@
 // These also cover headers, mail, the route that waits for changes, any route that's added later,
 // and what Ann's own calls do to her assignments.
 import test_tabs
-import server/scenarios { Reply, checkpoint, move_clock, served_routes, wait }
+import server/scenarios { checkpoint, move_clock, wait }
 import ./conflicts
 import ./main { play }
 import ./logbook
@@ -16,6 +16,7 @@ import ./helpers/cast {
   Chef, Pair, april, chef, chefs, inspect, march, pairs, rig_draw, rig_visits, signed_in_again,
   withdraw_from,
 }
+import ./helpers/snooping { call_everything, in_full, without_randomness }
 import ./helpers/story { Story }
 
 with scenarios
@@ -74,7 +75,7 @@ fn heard_alike(stage: Stage, is_coordinator: Bool, withdraws: Bool) -> List<Text
       var texts = snoop(group, withdraws)
       wait(10s)
       texts.push("{since.outgoing_calls("MAIL Ann@example.com").size} mails")
-      heard.push(texts.map(text => without_randomness(text, group)))
+      heard.push(without_randomness(texts))
     })
   }
 
@@ -83,57 +84,18 @@ fn heard_alike(stage: Stage, is_coordinator: Bool, withdraws: Bool) -> List<Text
   heard.remove(0)
 }
 
-// Ids, seals and the hashes of replies differ between any two servers.
-fn without_randomness(heard: Str, group: [Chef]) -> Text {
-  var named = Text(heard), plain = "", at = 0
-  for chef in group { named = named.replace(chef.id, chef.name) }
-  while at < named.size {
-    start = at + named[at..].find_in_or_end(hex_digits)
-    end = named.bytes.skip(start, hex_digits)
-    plain.add(if end - start >= 32 { "{named[at..start]}#" } else { Text(named[at..end]) })
-    at = end
-  }
-
-  plain
-}
-
-const hex_digits = ascii_set("0123456789abcdef")
-
 // ## Asking
 
-// The first three would end the session, wait or send mail, and Ann tries the last on its own.
-const skipped_routes: [Str] = [
-  "/_calls/sign_out", "/_calls/live", "/_calls/reset/", "/_calls/visits/withdraw",
-]
-
-fn in_full(path: Str, reply: Reply) -> Text {
-  headers = reply.header_text.lines().filter(line => not line.starts_with("date:"))
-  "{path} {headers.join(" ")} {reply.body}"
-}
-
-fn call_everything(group: [Chef]) -> List<Text> {
-  var bodies: List<Text> = [`{}`], heard = List<Text>()
+// The first of the group asks. Withdrawing would end their visit, so `snoop` leaves that till last.
+fn look_around(group: [Chef]) -> List<Text> {
   asked_about = group.filter(it => it.name is "Ann" | "Bo" | "Cy" | "Gus")
-  for other in asked_about { bodies.push("\{\"kitchen_id\":\"{other.id}\"}") }
-  for month in [march, april] {
-    bodies.push("\{\"month\":\"{month}\"}")
-    for other in asked_about {
-      bodies.push("\{\"month\":\"{month}\",\"kitchen_id\":\"{other.id}\"}")
-    }
-  }
-
-  for (method, path) in served_routes() {
-    if method != "POST" or skipped_routes.any(prefix => path.starts_with(prefix)) { continue }
-    for body in bodies { heard.push(in_full(path, group[0].client.post(path, body))) }
-  }
-
-  heard
+  call_everything(group[0], asked_about, except: "/_calls/visits/withdraw")
 }
 
 // Ann declares every conflict and takes each back, and then logs or drops each of her visits.
 fn snoop(group: [Chef], withdraws: Bool) -> List<Text> {
   ann = group[0].client
-  var heard = call_everything(group)
+  var heard = look_around(group)
   for is_declaring in [true, false] {
     for other in group[1..] {
       declaring = Server.conflicts.declare(other.id, :other, "")
@@ -144,7 +106,7 @@ fn snoop(group: [Chef], withdraws: Bool) -> List<Text> {
       wait(2s)
     }
 
-    heard.append(call_everything(group))
+    heard.append(look_around(group))
   }
 
   for month in [march, april] {
@@ -156,7 +118,7 @@ fn snoop(group: [Chef], withdraws: Bool) -> List<Text> {
     }
   }
 
-  heard + call_everything(group)
+  heard + look_around(group)
 }
 
 test "every reply to a kitchen is the same whether or not it's drawn, at each stage of a round" {
@@ -192,9 +154,7 @@ test "a kitchen with open findings gets the same replies and mail, whether or no
       bo_first = [copy story.bo, copy story.ann, copy story.cy]
       mails = since.outgoing_calls("MAIL Bo@example.com").map(mail => copy mail.body)
       expect mails.size == 2
-      heard.push(
-        (call_everything(bo_first) + mails).map(text => without_randomness(text, bo_first))
-      )
+      heard.push(without_randomness(look_around(bo_first) + mails))
     })
   }
 
@@ -203,6 +163,21 @@ test "a kitchen with open findings gets the same replies and mail, whether or no
 }
 
 // ## Waiting for changes
+
+// An open page is also sent hashes of the replies, which differ between any two servers.
+fn without_hashes(heard: Str) -> Text {
+  var plain = "", at = 0
+  while at < heard.size {
+    start = at + heard[at..].find_in_or_end(hex_digits)
+    end = heard.bytes.skip(start, hex_digits)
+    plain.add(if end - start >= 32 { "{heard[at..start]}#" } else { Text(heard[at..end]) })
+    at = end
+  }
+
+  plain
+}
+
+const hex_digits = ascii_set("0123456789abcdef")
 
 // A tab can't outlive its server, so this runs once for each, and both have to give the same
 // answer.
@@ -215,7 +190,7 @@ test "an open page hears nothing as a secret visit changes hands, whether or not
     group = reach(stage, secret, is_coordinator)
     ann = group[0].client
     tab = ann.open_tab("/")
-    var heard = List<(Int, Text)>(), seen = tab.received_text().size
+    var steps = List<Int>(), heard = List<Text>(), seen = tab.received_text().size
     for step in 0..24 {
       match step {
         1 => withdraw_from(visit_to(secret, group))
@@ -229,7 +204,8 @@ test "an open page hears nothing as a secret visit changes hands, whether or not
       wait(2s)
       received = tab.received_text()
       if received.size > seen {
-        heard.push((step, without_randomness(received[seen..], group)))
+        steps.push(step)
+        heard.push(received[seen..])
       }
 
       seen = received.size
@@ -237,11 +213,12 @@ test "an open page hears nothing as a secret visit changes hands, whether or not
 
     // It hears of the kitchen that joined, and 25 seconds later that there's no more news. Each of
     // its five queries gets a 200 and its new result, or else a 204.
-    month = without_randomness(ann.post_call(Server.rounds.this_month()).body, group)
-    odds = without_randomness(ann.post_call(Server.odds.mine()).body, group)
-    expect heard == [
-      (8, "\n#.\u{1e}204\u{1e}200 # {month}\u{1e}200 # {odds}\u{1e}204\u{1e}204"),
-      (20, "\n#." + "\u{1e}204".repeat(5)),
+    replies = [ann.post_call(Server.rounds.this_month()), ann.post_call(Server.odds.mine())]
+    [month, odds] = without_randomness(replies.map(reply => copy reply.body)) else never
+    expect steps == [8, 20]
+    expect without_randomness(heard).map(text => without_hashes(text)) == [
+      "\n#.\u{1e}204\u{1e}200 # {month}\u{1e}200 # {odds}\u{1e}204\u{1e}204",
+      "\n#." + "\u{1e}204".repeat(5),
     ]
   })
 }
