@@ -54,9 +54,13 @@ pub fn card(db: State, user: User, finding: Finding, today: Date) -> FindingCard
     doubles_in: if finding.is_doubled(next) { next } else { none },
     may_report_fix: access.may_report_fix(user, finding)
       and case.progress is :unfixed | :sent_back(_, _, _),
-    may_review: access.review_refusal(db, user, finding) is none and case.progress is :reported(_),
+    may_review: is_to_review(db, user, finding),
     case,
   }
+}
+
+fn is_to_review(db: State, user: User, finding: Finding) -> Bool {
+  finding.has_fix_waiting() and access.review_refusal(db, user, finding) is none
 }
 
 fn case_of(db: State, finding: Finding) -> Case {
@@ -136,7 +140,7 @@ export query all_open(user: User, zone: ServerZone, now: Now, db: State) -> List
       found_on: it.found_on,
       due_on: it.due_on,
       is_overdue: it.is_overdue(today),
-      has_fix_waiting: it.fix is some(fix) and fix.review is none,
+      has_fix_waiting: it.has_fix_waiting(),
     })
     .sorted_by(it => standing.pressing_first(it.is_overdue, it.severity, it.found_on))
 }
@@ -159,7 +163,7 @@ pub fn stuck_among(user: User, db: State, accounts: [Member], today: Date) -> Li
 }
 
 fn is_stuck(db: State, accounts: [Member], finding: Finding) -> Bool {
-  finding.fix is some(fix) and fix.review is none and not access.has_reviewer(db, accounts, finding)
+  finding.has_fix_waiting() and not access.has_reviewer(db, accounts, finding)
 }
 
 export mutation report_fix(
@@ -183,7 +187,7 @@ export mutation report_fix(
   }
 
   if finding.is_fixed() { fail calls.invalid("That fix has already been signed off.") }
-  if finding.fix is some(fix) and fix.review is none {
+  if finding.has_fix_waiting() {
     fail calls.invalid("You've already reported that fix. It's waiting to be signed off.")
   }
 
@@ -218,6 +222,6 @@ fn review(user: User, edit db: State, seen: Seen<Case>, verdict: Review) {
   if access.review_refusal(db, user, finding) is some(reason) { fail calls.forbidden(reason) }
   seen.check_unchanged(case_of(db, finding))
   fix = finding.fix else fail calls.invalid("The kitchen hasn't reported a fix yet.")
-  if fix.review is not none { fail calls.invalid("That fix has already been reviewed.") }
+  if not fix.is_waiting() { fail calls.invalid("That fix has already been reviewed.") }
   db.fixes.put((id.month, id.kitchen_id, id.question.name), Fix { ..fix, review: verdict })
 }

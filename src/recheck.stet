@@ -44,10 +44,11 @@ fn marked_fix(finding: Finding, mark: Mark, report: Report) -> Fix? {
   match (mark.verdict, finding.fix) {
     (:put_right, none) => Fix { note: none, review: :signed_off(report.visitor_id) }
     (:put_right, some(fix)) => Fix { ..fix, review: :signed_off(report.visitor_id) }
-    (:still_there, some(fix)) if fix.was_waiting_before(report.visited_on) => Fix {
-      ..fix,
-      review: :sent_back(report.visitor_id, "It was still there at a later visit."),
-    }
+    (:still_there, some(fix))
+      if fix.is_waiting() and fix.was_reported_before(report.visited_on) => Fix {
+        ..fix,
+        review: :sent_back(report.visitor_id, "It was still there at a later visit."),
+      }
     (:still_there, _) => none
   }
 }

@@ -24,21 +24,17 @@ pub fn Finding.key(self) -> FindingKey { (@month, @kitchen_id, @question.name) }
 
 pub fn Finding.is_fixed(self) -> Bool { @fix?.is_signed_off() == true }
 
+pub fn Finding.has_fix_waiting(self) -> Bool { @fix?.is_waiting() == true }
+
 pub fn Finding.is_overdue(self, today: Date) -> Bool {
   due_on = @due_on else return false
-  today > due_on and not @is_fixed() and not @has_fix_waiting_since(due_on)
+  is_held_off = @fix is some(fix) and fix.is_waiting() and fix.was_reported_on_or_before(due_on)
+  today > due_on and not @is_fixed() and not is_held_off
 }
 
 // A round is drawn in its own month, so a finding that was due before then is overdue at the draw
 // just if it would be on the 1st. The day of the draw makes no difference.
 pub fn Finding.is_doubled(self, round: YearMonth) -> Bool { @is_overdue(round.first_day()) }
-
-// Whether a fix that was reported by this day is waiting for review. One with no date is older than
-// any that has one.
-pub fn Finding.has_fix_waiting_since(self, day: Date) -> Bool {
-  fix = @fix else return false
-  fix.review is none and (fix.reported_on else day) <= day
-}
 
 // Open findings are sorted by this: the overdue first, then the most severe, then the oldest.
 pub fn pressing_first(is_overdue: Bool, severity: Severity, found_on: Date) -> (Bool, Int, Date) {

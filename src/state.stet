@@ -116,9 +116,15 @@ pub data Fix {
 
 pub fn Fix.is_signed_off(self) -> Bool { @review is some(:signed_off(_)) }
 
-// A fix with no date counts as reported before any visit.
-pub fn Fix.was_waiting_before(self, day: Date) -> Bool {
-  @review is none and if @reported_on is some(reported_on) { reported_on < day } else { true }
+pub fn Fix.is_waiting(self) -> Bool { @review is none }
+
+// A fix with no date counts as reported before any day.
+pub fn Fix.was_reported_before(self, day: Date) -> Bool {
+  if @reported_on is some(reported_on) { reported_on < day } else { true }
+}
+
+pub fn Fix.was_reported_on_or_before(self, day: Date) -> Bool {
+  @reported_on == day or @was_reported_before(day)
 }
 
 // A round, a kitchen and the name of a question.
