@@ -2,17 +2,18 @@
 // back.
 import calls { Seen }
 import fields
+import format { Flat }
 import time { Date, YearMonth }
 import server/backend { Now, Request, ServerZone, Tx, User }
 import server/members { Member }
-import ../share/checklist { Question, Severity }
+import ../share/checklist { Question }
 import ./access
 import ./calendar
 import ./notices
 import ./notices { News }
 import ./reminders
 import ./standing
-import ./standing { Finding }
+import ./standing { Finding, Urgency }
 import ./state { Explanation, Fix, Review, State, database }
 
 pub data FindingId { month: YearMonth, kitchen_id: Text, question: Question }
@@ -29,12 +30,9 @@ pub data Case { id: FindingId, progress: Progress }
 pub data FindingCard {
   case: Case,
   kitchen: Text,
-  severity: Severity,
+  urgency: Flat<Urgency>,
   note: Text,
   found_by: Text,
-  found_on: Date,
-  due_on: Date?,
-  is_overdue: Bool,
   doubles_in: YearMonth?,  // the next round, if it will hold double lots there as things stand
   may_report_fix: Bool,
   may_review: Bool,
@@ -45,12 +43,9 @@ pub fn card(db: State, user: User, finding: Finding, today: Date) -> FindingCard
   next = standing.next_round(db, today)
   FindingCard {
     kitchen: db.kitchen_name(finding.kitchen_id),
-    severity: finding.severity,
+    urgency: finding.urgency(today),
     note: finding.note,
     found_by: db.member_name(finding.visitor_id),
-    found_on: finding.found_on,
-    due_on: finding.due_on,
-    is_overdue: finding.is_overdue(today),
     doubles_in: if finding.is_doubled(next) { next } else { none },
     may_report_fix: access.may_report_fix(user, finding)
       and case.progress is :unfixed | :sent_back(_, _, _),
@@ -92,17 +87,18 @@ export query to_do(user: User, zone: ServerZone, now: Now, db: State) -> ToDo {
   }
 
   today = calendar.today(zone, now)
-  cards =
-    access.findings(db, user).filter(it => not it.is_fixed()).map(it => card(db, user, it, today))
+  open = access.findings(db, user).filter(it => not it.is_fixed())
+  own = open.filter(it => it.kitchen_id == user.id)
+  to_review = open.filter(it => is_to_review(db, user, it))
   ToDo {
-    own: cards.filter(it => it.case.id.kitchen_id == user.id).sorted_by(place_of),
-    to_review: cards.filter(it => it.may_review).sorted_by(place_of),
-    overdue: if access.oversees_findings(user) { cards.count(it => it.is_overdue) } else { none },
+    own: standing.pressing_first(own, today).map(it => card(db, user, it, today)),
+    to_review: standing.pressing_first(to_review, today).map(it => card(db, user, it, today)),
+    overdue: if access.oversees_findings(user) {
+      open.count(it => it.is_overdue(today))
+    } else {
+      none
+    },
   }
-}
-
-fn place_of(shown: FindingCard) -> (Bool, Int, Date) {
-  standing.pressing_first(shown.is_overdue, shown.severity, shown.found_on)
 }
 
 pub data OpenLine {
@@ -110,10 +106,7 @@ pub data OpenLine {
   kitchen_id: Text,
   question: Question,
   kitchen: Text,
-  severity: Severity,
-  found_on: Date,
-  due_on: Date?,
-  is_overdue: Bool,
+  urgency: Flat<Urgency>,
   has_fix_waiting: Bool,
 }
 
@@ -129,20 +122,15 @@ export query all_open(user: User, zone: ServerZone, now: Now, db: State) -> List
 
   if not access.oversees_findings(user) { return none }
   today = calendar.today(zone, now)
-  access.findings(db, user)
-    .filter(it => not it.is_fixed())
-    .map(it => OpenLine {
-      month: it.month,
-      kitchen_id: it.kitchen_id,
-      question: it.question,
-      kitchen: db.kitchen_name(it.kitchen_id),
-      severity: it.severity,
-      found_on: it.found_on,
-      due_on: it.due_on,
-      is_overdue: it.is_overdue(today),
-      has_fix_waiting: it.has_fix_waiting(),
-    })
-    .sorted_by(it => standing.pressing_first(it.is_overdue, it.severity, it.found_on))
+  open = access.findings(db, user).filter(it => not it.is_fixed())
+  standing.pressing_first(open, today).map(it => OpenLine {
+    month: it.month,
+    kitchen_id: it.kitchen_id,
+    question: it.question,
+    kitchen: db.kitchen_name(it.kitchen_id),
+    urgency: it.urgency(today),
+    has_fix_waiting: it.has_fix_waiting(),
+  })
 }
 
 // The reported fixes that nobody may review. It needs the accounts, which a query that takes `db`

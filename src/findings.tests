@@ -1,3 +1,4 @@
+import json
 import tasks
 import test_tabs { css }
 import server/scenarios { TestClient, becomes_true, wait }
@@ -5,6 +6,7 @@ import ./conflicts
 import ./logbook
 import ./main { play, play_in }
 import ./odds
+import ./visits
 import ./people
 import ./helpers/accounts { id_of, signed_in }
 import ./helpers/cast {
@@ -368,7 +370,8 @@ test "a deadline goes by the group's days" {
     story = Story()
     wait(3h)
     inspect(pairs(story.group())[0], [(:pests, :critical), (:staff, :critical)])
-    expect story.bo.client.send(Server.findings.to_do()).own[0].due_on == day("2027-03-04")
+    expect story.bo.client.send(Server.findings.to_do()).own[0].urgency.value.due_on
+      == day("2027-03-04")
     wait(70h)
     story.report_fix(:pests)
     expect story.overdue().is_empty()
@@ -428,7 +431,7 @@ test "among equals the oldest visit's finding is first, even if its kitchen has 
     admin = signed_in("admin")
     set_disabled(group[2], true)
     lines = admin.send(Server.findings.all_open()) else never
-    expect lines.map(it => "{it.severity.name} {it.found_on.day}")
+    expect lines.map(it => "{it.urgency.value.severity.name} {it.urgency.value.found_on.day}")
       == ["major 4", "major 5", "minor 4", "minor 5"]
   })
 }
@@ -478,7 +481,8 @@ test "the fixes to sign off are in that order too" {
     story.report_fix(:pests)
     story.go_to("2027-03-26")
     for question in [Question.cooking, :dates] { story.report_fix(question) }
-    expect story.ann.client.send(Server.findings.to_do()).to_review.map(it => it.severity)
+    expect story.ann.client.send(Server.findings.to_do()).to_review
+        .map(it => it.urgency.value.severity)
       == [:major, :critical, :minor]
   })
 }
@@ -489,8 +493,9 @@ test "among a kitchen's equals the oldest visit's finding is first, even from a 
     sheet = logbook.Inspection { ..inspection([(:staff, :major)]), visited_on: day("2027-04-02") }
     story.cy.client.send(Server.logbook.log_inspection(april, story.bo.id, sheet))
     bo = story.bo.client
-    expect bo.send(Server.findings.to_do()).own.map(it => it.found_on.day) == [2, 3]
-    expect (bo.send(Server.odds.mine()) else never).unfixed.map(it => it.found_on.day) == [2, 3]
+    expect bo.send(Server.findings.to_do()).own.map(it => it.urgency.value.found_on.day) == [2, 3]
+    expect (bo.send(Server.odds.mine()) else never).unfixed.map(it => it.urgency.value.found_on.day)
+      == [2, 3]
   })
 }
 
@@ -539,5 +544,31 @@ test "a member's home page counts their own overdue findings, if any are" with t
     for other in [copy story.ann, copy story.cy] {
       expect home_gauge(other) == ["0", "Adding 0 lots"]
     }
+  })
+}
+
+// ## What each reader is sent
+
+fn field_names(finding: json.Node) -> Text {
+  finding.entries().map(entry => Text(entry.name)).sorted().join(" ")
+}
+
+// A page that was opened before an upgrade still reads a finding by these names.
+test "each list of findings is sent its own fields, and no more" {
+  play(() => {
+    story = Story.before_the_recheck()
+    (bo, cy) = (story.bo.client, story.cy.client)
+    to_do = json.parse(bo.post_call(Server.findings.to_do()).body)
+    expect field_names(to_do.at("own").item(0))
+      == "case doubles_in due_on found_by found_on is_overdue kitchen may_report_fix may_review note severity"
+    all_open = json.parse(story.coordinator.post_call(Server.findings.all_open()).body)
+    expect field_names(all_open.root().item(0))
+      == "due_on found_on has_fix_waiting is_overdue kitchen kitchen_id month question severity"
+    briefing = json.parse(cy.post_call(Server.visits.briefing(april, story.bo.id)).body)
+    expect field_names(briefing.at("unfixed").item(0))
+      == "due_on found_on is_overdue month note question severity"
+    worksheet = json.parse(bo.post_call(Server.odds.mine()).body)
+    expect field_names(worksheet.at("unfixed").item(0))
+      == "due_on found_on is_doubled is_overdue question severity"
   })
 }

@@ -131,7 +131,8 @@ test "a report has what its visitor entered, and the kitchen's lots go by the da
     report = host.client.send(Server.logbook.report(march, host.id))
     expect report.visited_on == day("2027-03-30") and report.summary == "Busy service"
     expect report.outcome == :inspected(sheet.answers)
-    expect report.findings.map(it => (it.severity, copy it.note)) == [(:minor, "Fault in staff")]
+    expect report.findings.map(it => (it.urgency.value.severity, copy it.note))
+      == [(:minor, "Fault in staff")]
 
     // Its lots are the one that everyone has, one for April, and two for the overdue finding.
     move_clock(24h * 29)

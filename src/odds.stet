@@ -1,13 +1,15 @@
 // A member's own odds, with the working. They learn only the total of everyone else's lots.
+import format { Flat }
 import time { Date, YearMonth }
 import server/backend { Now, ServerZone, User }
-import ../share/checklist { Question, Severity }
+import ../share/checklist { Question }
 import ../share/drum
 import ./access
 import ./calendar
 import ./chance
 import ./lots
 import ./standing
+import ./standing { Urgency }
 import ./state { Entry, State }
 
 // `chance` is none if there are too few kitchens for a draw.
@@ -15,14 +17,7 @@ pub data Odds { month: YearMonth, lots: Int, total: Int, kitchens: Int, visits: 
 
 // `is_doubled` is for the next round, if nothing more is done. Until the finding is overdue, a fix
 // reported in time would avoid that.
-pub data Charge {
-  question: Question,
-  severity: Severity,
-  found_on: Date,
-  due_on: Date?,
-  is_overdue: Bool,
-  is_doubled: Bool,
-}
+pub data Charge { question: Question, urgency: Flat<Urgency>, is_doubled: Bool }
 
 pub data Worksheet {
   kitchen_id: Text,
@@ -54,16 +49,11 @@ export query mine(user: User, zone: ServerZone, now: Now, db: State) -> Workshee
     joined_on: own.joined_on,
     last_inspected_on: own.last_inspected_on,
     months_unvisited,
-    unfixed: own.unfixed
-      .map(it => Charge {
-        question: it.question,
-        severity: it.severity,
-        found_on: it.found_on,
-        due_on: it.due_on,
-        is_overdue: it.is_overdue(today),
-        is_doubled: it.is_doubled(next),
-      })
-      .sorted_by(it => standing.pressing_first(it.is_overdue, it.severity, it.found_on)),
+    unfixed: standing.pressing_first(own.unfixed, today).map(it => Charge {
+      question: it.question,
+      urgency: it.urgency(today),
+      is_doubled: it.is_doubled(next),
+    }),
     next: odds(next, own.lots(next), others),
     if_all_fixed: odds(next, lots.count(months_unvisited, []), others),
     this_month: as_drawn(month, drawn?.entries else [], user.id),

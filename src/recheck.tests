@@ -105,7 +105,9 @@ test "a fault that's graded again is a second finding, with a deadline of its ow
 
     story.cy.client.send(Server.logbook.log_inspection(april, story.bo.id, graded))
     own = story.bo.client.send(Server.findings.to_do()).own
-    expect own.filter(it => it.severity is :critical).filter_map(it => it.due_on)
+    expect own
+        .filter(it => it.urgency.value.severity is :critical)
+        .filter_map(it => it.urgency.value.due_on)
       == [day("2027-03-12"), day("2027-04-03")]
   })
 }

@@ -1,5 +1,6 @@
 // Where each kitchen stands before a draw. This goes only by what has been logged, so it's the same
 // for a kitchen whether or not a visit to it is on the way.
+import format { Flat }
 import time
 import time { Date, YearMonth }
 import ../share/checklist { Grade, Question, Severity }
@@ -36,9 +37,22 @@ pub fn Finding.is_overdue(self, today: Date) -> Bool {
 // just if it would be on the 1st. The day of the draw makes no difference.
 pub fn Finding.is_doubled(self, round: YearMonth) -> Bool { @is_overdue(round.first_day()) }
 
-// Open findings are sorted by this: the overdue first, then the most severe, then the oldest.
-pub fn pressing_first(is_overdue: Bool, severity: Severity, found_on: Date) -> (Bool, Int, Date) {
-  (not is_overdue, -Int(severity), found_on)
+// What every reader of a finding is sent. Each list adds only what its own readers may know, and
+// holds this as a `Flat`, so that in a reply these fields sit beside its own.
+pub data Urgency { severity: Severity, found_on: Date, due_on: Date?, is_overdue: Bool }
+
+pub fn Finding.urgency(self, today: Date) -> Flat<Urgency> {
+  Flat(Urgency {
+    severity: @severity,
+    found_on: @found_on,
+    due_on: @due_on,
+    is_overdue: @is_overdue(today),
+  })
+}
+
+// The order of every list of open findings: the overdue, then the most severe, then the oldest.
+pub fn pressing_first(findings: [Finding], today: Date) -> List<Finding> {
+  findings.sorted_by(it => (not it.is_overdue(today), -Int(it.severity), it.found_on))
 }
 
 pub fn findings_in(db: State, month: YearMonth, kitchen_id: Str, report: Report) -> List<Finding> {

@@ -1,14 +1,15 @@
 // A visitor's own assignments.
+import format { Flat }
 import time { Date, YearMonth }
 import server/backend { Now, ServerZone, Tx, User }
-import ../share/checklist { Question, Severity }
+import ../share/checklist { Question }
 import ./access
 import ./calendar
 import ./pairing { Visit }
 import ./sealed
 import ./staffing
 import ./standing
-import ./standing { Finding }
+import ./standing { Finding, Urgency }
 import ./state { KitchenDetails, State }
 
 pub data Assignment {
@@ -38,15 +39,7 @@ export query mine(user: User, zone: ServerZone, now: Now, db: State) -> List<Ass
   access.assignments(db, user).map(visit => describe(db, visit, calendar.today(zone, now)))
 }
 
-pub data Fault {
-  month: YearMonth,
-  question: Question,
-  severity: Severity,
-  note: Text,
-  found_on: Date,
-  due_on: Date?,
-  is_overdue: Bool,
-}
+pub data Fault { month: YearMonth, question: Question, note: Text, urgency: Flat<Urgency> }
 
 pub data Briefing { assignment: Assignment, unfixed: List<Fault>, today: Date }
 
@@ -65,17 +58,12 @@ export query briefing(
 }
 
 fn faults(unfixed: [Finding], today: Date) -> List<Fault> {
-  unfixed
-    .map(it => Fault {
-      month: it.month,
-      question: it.question,
-      severity: it.severity,
-      note: it.note,
-      found_on: it.found_on,
-      due_on: it.due_on,
-      is_overdue: it.is_overdue(today),
-    })
-    .sorted_by(it => standing.pressing_first(it.is_overdue, it.severity, it.found_on))
+  standing.pressing_first(unfixed, today).map(it => Fault {
+    month: it.month,
+    question: it.question,
+    note: it.note,
+    urgency: it.urgency(today),
+  })
 }
 
 // The kitchen stays drawn, and another chef is sent.

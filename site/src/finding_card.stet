@@ -18,25 +18,28 @@ pub view FindingList(cards: List<FindingCard>) {
 
 view FindingView(card: FindingCard) {
   live id = card.case.id
+  live urgency = card.urgency.value
 
   <article class="card finding" tabindex="-1">
     <header>
       <h3>{@id.question.title}</h3>
-      <SeverityBadge severity={card.severity}/>
+      <SeverityBadge severity={@urgency.severity}/>
       if card.case.progress is :signed_off(_, _) {
         <span class="cost success">"Fixed"</span>
       } else {
-        <span class="cost">"+{lot_count(card.severity.lots)}"</span>
+        <span class="cost">"+{lot_count(@urgency.severity.lots)}"</span>
       }
     </header>
     <p>{card.note}</p>
-    <p class="muted">"{card.kitchen} · found by {card.found_by} on {locale.date(card.found_on)}"</p>
+    <p class="muted">
+      "{card.kitchen} · found by {card.found_by} on {locale.date(@urgency.found_on)}"
+    </p>
     if card.case.progress is not :signed_off(_, _) {
       <p>
-        <Deadline due_on={card.due_on} is_overdue={card.is_overdue}/>
+        <Deadline urgency={@urgency}/>
         if card.doubles_in is some(round) {
           <span class="muted doubling">
-            " · As things stand, it doubles to {lot_count(2 * card.severity.lots)} in {locale.month_name(round.month)}."
+            " · As things stand, it doubles to {lot_count(2 * @urgency.severity.lots)} in {locale.month_name(round.month)}."
           </span>
         }
       </p>

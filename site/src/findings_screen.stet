@@ -25,7 +25,7 @@ view FindingsScreen() at "/findings" in Shell {
   for card in @stuck
       key "{card.case.id.month} {card.case.id.kitchen_id} {card.case.id.question.name}" {
     <p class="alert warning">
-      "{card.kitchen}: the fix for {card.case.id.question.title}, found on {locale.date(card.found_on)}, needs another coordinator. Nobody who can sign in may sign it off, and the finding counts until someone does."
+      "{card.kitchen}: the fix for {card.case.id.question.title}, found on {locale.date(card.urgency.value.found_on)}, needs another coordinator. Nobody who can sign in may sign it off, and the finding counts until someone does."
     </p>
   }
   if not @to_do.to_review.is_empty() {
@@ -75,9 +75,9 @@ view OpenTable(lines: List<OpenLine>) {
         "question" => <a class="row-link" href="/findings/{line.month}/{line.kitchen_id}">
           {line.question.title}
         </a>
-        "severity" => <SeverityBadge severity={line.severity}/>
-        "found_on" => "{locale.date(line.found_on)}"
-        "due_on" => <Deadline due_on={line.due_on} is_overdue={line.is_overdue}/>
+        "severity" => <SeverityBadge severity={line.urgency.value.severity}/>
+        "found_on" => "{locale.date(line.urgency.value.found_on)}"
+        "due_on" => <Deadline urgency={line.urgency.value}/>
         "has_fix_waiting" => if line.has_fix_waiting { "Waiting for review" } else { "To be done" }
         else => "{@table.cell_text(line, field)}"
       }

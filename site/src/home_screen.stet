@@ -50,7 +50,7 @@ view Home() at "/" in Shell {
 }
 
 view Gauges(odds: Odds?, to_do: ToDo) {
-  live own_overdue = to_do.own.count(card => card.is_overdue)
+  live own_overdue = to_do.own.count(card => card.urgency.value.is_overdue)
 
   <dl class="stats">
     if odds is some(next) {
@@ -88,7 +88,8 @@ view Gauges(odds: Odds?, to_do: ToDo) {
 }
 
 fn lots_in_next_round(card: FindingCard) -> Int {
-  if card.doubles_in is none { card.severity.lots } else { 2 * card.severity.lots }
+  lots = card.urgency.value.severity.lots
+  if card.doubles_in is none { lots } else { 2 * lots }
 }
 
 view AssignmentCard(assignment: Assignment) {

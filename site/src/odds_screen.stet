@@ -65,7 +65,7 @@ view CountingSteps(sheet: Worksheet) {
     if sheet.unfixed.is_empty() { <p class="muted">"You have none."</p> }
     for i, charge in sheet.unfixed key i {
       <ChargeLine charge={charge}>
-        <Deadline due_on={charge.due_on} is_overdue={charge.is_overdue}/>
+        <Deadline urgency={charge.urgency.value}/>
       </ChargeLine>
     }
   </Step>
@@ -73,7 +73,7 @@ view CountingSteps(sheet: Worksheet) {
 
 view DoublingStep(sheet: Worksheet) {
   live doubled = sheet.unfixed.filter(charge => charge.is_doubled)
-  live avoidable = lots_for(@doubled.filter(charge => not charge.is_overdue))
+  live avoidable = lots_for(@doubled.filter(charge => not charge.urgency.value.is_overdue))
 
   <Step title="Add them again for each overdue finding" result="+ {lots_for(@doubled)}">
     <p>
@@ -82,7 +82,7 @@ view DoublingStep(sheet: Worksheet) {
     if @doubled.is_empty() { <p class="muted">"You have no extra lots."</p> }
     for i, charge in @doubled key i {
       <ChargeLine charge={charge}>
-        if charge.due_on is some(day) and not charge.is_overdue {
+        if charge.urgency.value.due_on is some(day) and not charge.urgency.value.is_overdue {
           "Report a fix by {locale.date(day)} to avoid this"
         } else {
           "Already overdue, so only a sign-off avoids this"
@@ -96,14 +96,18 @@ view DoublingStep(sheet: Worksheet) {
 }
 
 view ChargeLine(charge: Charge, children: view()) {
+  live urgency = charge.urgency.value
+
   <p class="charge">
-    <SeverityBadge severity={charge.severity}/>
-    <span>"{charge.question.title}, {locale.date(charge.found_on)}" <small>children()</small></span>
-    <b>"+{charge.severity.lots}"</b>
+    <SeverityBadge severity={@urgency.severity}/>
+    <span>"{charge.question.title}, {locale.date(@urgency.found_on)}" <small>children()</small></span>
+    <b>"+{@urgency.severity.lots}"</b>
   </p>
 }
 
-fn lots_for(charges: [Charge]) -> Int { charges.sum(charge => Int(charge.severity.lots)) }
+fn lots_for(charges: [Charge]) -> Int {
+  charges.sum(charge => Int(charge.urgency.value.severity.lots))
+}
 
 view DrumStep(sheet: Worksheet) {
   live odds = sheet.next

@@ -10,8 +10,8 @@ import ./badges { Deadline, SeverityBadge }
 // The draft has a row only for what has been marked, since others may sign findings off or log new
 // ones while the sheet is open.
 pub view RecheckFields(unfixed: List<Fault>, visited_on: Date, edit marks: Draft<Marks>) {
-  live earlier = unfixed.filter(fault => fault.found_on < visited_on)
-  live others = unfixed.filter(fault => fault.found_on >= visited_on)
+  live earlier = unfixed.filter(fault => fault.urgency.value.found_on < visited_on)
+  live others = unfixed.filter(fault => fault.urgency.value.found_on >= visited_on)
   live made = @marks.filter_map(mark => mark.value())
 
   fn set_mark(fault: Fault, verdict: Verdict?) {
@@ -62,15 +62,15 @@ view FaultSummary(fault: Fault) {
   <div class="fault">
     "{fault.question.title}: {fault.note}"
     <small>
-      "Found on {locale.date(fault.found_on)} · "
-      <Deadline due_on={fault.due_on} is_overdue={fault.is_overdue}/>
+      "Found on {locale.date(fault.urgency.value.found_on)} · "
+      <Deadline urgency={fault.urgency.value}/>
     </small>
   </div>
-  <SeverityBadge severity={fault.severity}/>
+  <SeverityBadge severity={fault.urgency.value.severity}/>
 }
 
 view VerdictChoice(fault: Fault, verdict: Verdict?, on.choose: Verdict?) {
-  live title = "{fault.question.title}, {locale.date(fault.found_on)}"
+  live title = "{fault.question.title}, {locale.date(fault.urgency.value.found_on)}"
   live choices: List<Verdict?> = [some(:put_right), some(:still_there), none]
 
   <div class="segmented" role="group" aria-label={@title}>

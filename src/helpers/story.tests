@@ -89,7 +89,8 @@ fn Story.finding(self, question: Question) -> FindingId {
 }
 
 pub fn Story.overdue(self) -> List<Severity> {
-  @bo.client.send(Server.findings.to_do()).own.filter(it => it.is_overdue).map(it => it.severity)
+  own = @bo.client.send(Server.findings.to_do()).own.map(it => it.urgency.value)
+  own.filter(it => it.is_overdue).map(it => it.severity)
 }
 
 // Bo's lots for the next round.
