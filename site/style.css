@@ -126,10 +126,10 @@ code { overflow-wrap: anywhere }
 .procedure > li:last-child > output { height: fit-content; padding-inline: .6rem; background: var(--primary); color: var(--primary-foreground) }
 .procedure :is(h2, h3) { padding-top: .25rem; line-height: 1.15 }
 
-.charge { display: flex; align-items: center; gap: .6rem; max-width: 28rem }
-.charge .badge { justify-content: center; min-width: 4.2rem }
-.charge small { display: block }
-.charge b { flex: none; margin-inline-start: auto; font-family: var(--font-typed) }
+.counted-finding { display: flex; align-items: center; gap: .6rem; max-width: 28rem }
+.counted-finding .badge { justify-content: center; min-width: 4.2rem }
+.counted-finding small { display: block }
+.counted-finding b { flex: none; margin-inline-start: auto; font-family: var(--font-typed) }
 
 figure { display: grid; gap: .75rem; margin: 0; padding: 1rem; border: 1px solid var(--border); background: var(--card) }
 figcaption { display: flex; flex-wrap: wrap; gap: .25rem 1rem; color: var(--muted-foreground); font-size: .85rem }
@@ -140,7 +140,7 @@ figure i { width: 1.1rem; height: 1.6rem; border: 1.5px solid var(--foreground);
 figcaption i { width: .7rem; height: 1rem }
 figure .base { background: var(--foreground) }
 figure .month { background: repeating-linear-gradient(135deg, var(--foreground) 0 1.5px, transparent 1.5px 4.5px) }
-figure .fault { border-color: var(--primary); background: var(--primary) }
+figure .unfixed { border-color: var(--primary); background: var(--primary) }
 figure .extra { border-color: var(--primary); background: repeating-linear-gradient(45deg, var(--primary) 0 2px, transparent 2px 4.5px) }
 figure .other { border-color: color-mix(in oklab, var(--foreground) 30%, transparent) }
 

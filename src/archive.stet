@@ -1,5 +1,5 @@
-// Each round's record. Its lots, seed and visits are shown once every visit has been logged, and
-// not one by one, so that nobody can rule kitchens out while they wait.
+// The rounds that have been drawn. Each one's lots, seed and visits are shown once every visit has
+// been logged, and not one by one, so that nobody can rule kitchens out while they wait.
 import fields
 import time { Date, YearMonth }
 import server/backend { User }
@@ -16,7 +16,7 @@ export query list(_: User, db: State) -> List<Summary> {
 }
 
 // `kitchens` has the names of those that were in the drum.
-pub data Record { summary: Summary, kitchens: List<Text>, changes: Changes, opened: Opened? }
+pub data RoundDetails { summary: Summary, kitchens: List<Text>, changes: Changes, opened: Opened? }
 
 // Who came in and who was left out, by the kitchens' names. `since` is the round before, if any.
 pub data Changes { since: YearMonth?, came_in: List<Text>, left_out: List<Text> }
@@ -38,9 +38,10 @@ pub data PastVisit {
   may_read: Bool,
 }
 
-export query record(user: User, db: State, month: YearMonth) -> Record {
+// This is named `record` only because that's its address. A kitchen's record is in history.stet.
+export query record(user: User, db: State, month: YearMonth) -> RoundDetails {
   round = db.round(month)
-  Record {
+  RoundDetails {
     summary: rounds.summary(db, month, round),
     kitchens: round.entries.map(entry => db.kitchen_name(entry.kitchen_id)),
     changes: changes(db, month, round),

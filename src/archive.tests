@@ -116,10 +116,10 @@ test "whatever its other answers and its marks, a round only counts a sheet's ow
     ([:critical, :major], :not_applicable, "2 findings"),
   ]
 
-  (faults, rest, counted) = copy sheets[each(0..sheets.size)]
+  (found, rest, counted) = copy sheets[each(0..sheets.size)]
   verdicts: List<Verdict> = each([], [:still_there], [:put_right])
   answers = Question.all.map(question => {
-    Answer { question, grade: faults.get(Int(question)) else rest, note: "Seen" }
+    Answer { question, grade: found.get(Int(question)) else rest, note: "Seen" }
   })
 
   marks = verdicts.map(verdict => Mark { month: march, question: :pests, verdict })

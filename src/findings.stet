@@ -101,7 +101,7 @@ export query to_do(user: User, zone: ServerZone, now: Now, db: State) -> ToDo {
   }
 }
 
-pub data OpenLine {
+pub data OpenFinding {
   month: YearMonth,
   kitchen_id: Text,
   question: Question,
@@ -110,11 +110,11 @@ pub data OpenLine {
   has_fix_waiting: Bool,
 }
 
-pub OpenLine is fields.Fields
+pub OpenFinding is fields.Fields
 
 // Every open finding in the group, the most pressing first. It's none unless the user is a
 // coordinator.
-export query all_open(user: User, zone: ServerZone, now: Now, db: State) -> List<OpenLine>? {
+export query all_open(user: User, zone: ServerZone, now: Now, db: State) -> List<OpenFinding>? {
   claim succeeds
     and if result is some(lines) {
       every line in lines { access.is_reader(db, user, line.month, line.kitchen_id) }
@@ -123,7 +123,7 @@ export query all_open(user: User, zone: ServerZone, now: Now, db: State) -> List
   if not access.oversees_findings(user) { return none }
   today = calendar.today(zone, now)
   open = access.findings(db, user).filter(it => not it.is_fixed())
-  standing.pressing_first(open, today).map(it => OpenLine {
+  standing.pressing_first(open, today).map(it => OpenFinding {
     month: it.month,
     kitchen_id: it.kitchen_id,
     question: it.question,

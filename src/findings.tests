@@ -442,8 +442,8 @@ test "among equals the oldest visit's finding is first, even if its kitchen has 
 fn two_days_after_a_visit() -> Story {
   var story = Story()
   story.go_to("2027-03-10")
-  faults = inspection([(:cooking, :minor), (:dates, :major), (:pests, :critical)])
-  sheet = logbook.Inspection { ..faults, visited_on: story.today }
+  found = inspection([(:cooking, :minor), (:dates, :major), (:pests, :critical)])
+  sheet = logbook.Inspection { ..found, visited_on: story.today }
   story.ann.client.send(Server.logbook.log_inspection(march, story.bo.id, sheet))
   story.go_to("2027-03-12")
   story
@@ -510,7 +510,7 @@ test "equal findings from one visit are in the checklist's order, on every list"
     tab.visit("/findings")
     expect tab.texts(css("#own h3")) == titles
     tab.visit("/odds")
-    expect tab.texts(css(".procedure > li:nth-child(3) .charge > span:not(.badge)"))
+    expect tab.texts(css(".procedure > li:nth-child(3) .counted-finding > span:not(.badge)"))
       == titles.map(title => "{title}, Mar 5, 2027 Due Mar 24, 2027")
     tab.close()
     office = story.coordinator.open_tab("/findings", browser: "office")
@@ -520,7 +520,8 @@ test "equal findings from one visit are in the checklist's order, on every list"
     story.go_to("2027-04-01")
     rig_visits(april, story.group(), [("Cy", "Bo")], lots: [1, 13, 1])
     sheet = story.cy.client.open_tab("/visits/2027-04/{story.bo.id}", browser: "Cy's")
-    expect sheet.texts(css("#recheck .fault")).map(text => Text(text.cut(':').0)) == titles
+    expect sheet.texts(css("#recheck .finding-summary")).map(text => Text(text.cut(':').0))
+      == titles
   })
 }
 

@@ -1,5 +1,5 @@
-// A kitchen's own record of draws. This goes only by the saved rounds and the logged visits, so
-// it's the same whether or not a visit to the kitchen is on the way.
+// A kitchen's history, which the page calls its record of draws. This goes only by the saved rounds
+// and the logged visits, so it's the same whether or not a visit to the kitchen is on the way.
 import fields
 import time { Date, YearMonth }
 import server/backend { User }

@@ -17,11 +17,11 @@ import ./helpers/story { Story }
 with scenarios
 
 // Whoever holds that round's visit to the host makes it today, and logs it.
-fn visit_today(month: YearMonth, host: Chef, group: [Chef], faults: [(Question, Grade)]) {
+fn visit_today(month: YearMonth, host: Chef, group: [Chef], found: [(Question, Grade)]) {
   pair = pairs(group).first_where(it => it.month == month and it.host.id == host.id) else never
   visitor = pair.visitor.client
   visited_on = visitor.send(Server.visits.briefing(month, host.id)).today
-  sheet = Inspection { ..inspection(faults), visited_on }
+  sheet = Inspection { ..inspection(found), visited_on }
   visitor.send(Server.logbook.log_inspection(month, host.id, sheet))
 }
 

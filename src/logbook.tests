@@ -447,14 +447,14 @@ fn press_enter_in(tab: BrowserTab, form: Str, fields: [Text]) {
 // A browser has another rule for a form with just one line of text, so this tries it with no note.
 test "no Enter in any field of a finished sheet logs it, or loses any of it" with test_tabs {
   set_time_limit(2m)
-  faults: List<(Question, Grade)> = each([], [(:pests, :critical), (:transport, :minor)])
+  found: List<(Question, Grade)> = each([], [(:pests, :critical), (:transport, :minor)])
   play(() => {
     group = chefs(3)
     run_draw(march)
     pair = copy pairs(group)[0]
     tab = open_sheet(pair)
     var fields: List<Text> = ["Day of the visit", "Anything else to say"]
-    for answer in inspection(faults).answers {
+    for answer in inspection(found).answers {
       title = answer.question.title
       tab.click("{title}: {answer.grade.label}")
       fields.append(Grade.all.map(grade => "{title}: {grade.label}"))
@@ -468,7 +468,7 @@ test "no Enter in any field of a finished sheet logs it, or loses any of it" wit
     tab.reload()
     tab.click("Log this visit")
     expect pair.host.client.send(Server.logbook.report(march, pair.host.id)).outcome
-      == :inspected(inspection(faults).answers)
+      == :inspected(inspection(found).answers)
   })
 }
 

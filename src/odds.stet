@@ -17,14 +17,14 @@ pub data Odds { month: YearMonth, lots: Int, total: Int, kitchens: Int, visits: 
 
 // `is_doubled` is for the next round, if nothing more is done. Until the finding is overdue, a fix
 // reported in time would avoid that.
-pub data Charge { question: Question, urgency: Flat<Urgency>, is_doubled: Bool }
+pub data CountedFinding { question: Question, urgency: Flat<Urgency>, is_doubled: Bool }
 
 pub data Worksheet {
   kitchen_id: Text,
   joined_on: Date,
   last_inspected_on: Date?,
   months_unvisited: Int,
-  unfixed: List<Charge>,
+  unfixed: List<CountedFinding>,
   next: Odds,
   if_all_fixed: Odds,
   this_month: Odds?,  // as they were when this month's round was drawn
@@ -49,7 +49,7 @@ export query mine(user: User, zone: ServerZone, now: Now, db: State) -> Workshee
     joined_on: own.joined_on,
     last_inspected_on: own.last_inspected_on,
     months_unvisited,
-    unfixed: standing.pressing_first(own.unfixed, today).map(it => Charge {
+    unfixed: standing.pressing_first(own.unfixed, today).map(it => CountedFinding {
       question: it.question,
       urgency: it.urgency(today),
       is_doubled: it.is_doubled(next),

@@ -30,12 +30,12 @@ test "the procedure shows each figure, as worked out by hand" with test_tabs {
     expect tab.is_visible("Procedure · June 2027 round")
     expect tab.texts(css(".procedure output"))
       == ["1", "+ 2", "+ 5", "+ 5", "13 of 20", "65.0%", "91.4%"]
-    expect tab.texts(css(".charge b")) == ["+4", "+1", "+4", "+1"]
+    expect tab.texts(css(".counted-finding b")) == ["+4", "+1", "+4", "+1"]
     expect tab.has_text(css("main"), "You were last inspected on March 1, 2027.")
     expect tab.has_text(css("main"), "For 4 kitchens, that's 2 pulls in all.")
     expect tab.has_text(css(".note"), "you'd hold 3 lots, and your chance would be 59.0%.")
     expect tab.count(css(".lots .base")) == 1 and tab.count(css(".lots .month")) == 2
-    expect tab.count(css(".lots .fault")) == 5 and tab.count(css(".lots .other")) == 7
+    expect tab.count(css(".lots .unfixed")) == 5 and tab.count(css(".lots .other")) == 7
     expect tab.count(css(".lots .extra")) == 5
 
     tab.visit("/")
@@ -134,7 +134,7 @@ test "the extra lots have their own step, which says which a fix in time would a
     var story = Story.with_three_findings()
     tab = story.bo.client.open_tab("/odds")
     expect tab.texts(css(".procedure output"))[..5] == ["1", "+ 0", "+ 7", "+ 6", "14 of 16"]
-    expect tab.texts(css(".charge small")) == [
+    expect tab.texts(css(".counted-finding small")) == [
       "Due Mar 12, 2027",
       "Due Mar 24, 2027",
       "Due Apr 7, 2027",
@@ -151,7 +151,7 @@ test "the extra lots have their own step, which says which a fix in time would a
 
     story.go_to("2027-03-13")
     later = story.bo.client.open_tab("/odds")
-    expect later.texts(css(".charge small")) == [
+    expect later.texts(css(".counted-finding small")) == [
       "Overdue: was due Mar 12, 2027",
       "Due Mar 24, 2027",
       "Due Apr 7, 2027",

@@ -198,7 +198,7 @@ test "a visitor marks earlier findings, through a reload, and the report keeps t
 
     story.go_to("2027-04-05")
     tab = open_sheet(story)
-    expect tab.texts(css("#recheck .fault")) == [
+    expect tab.texts(css("#recheck .finding-summary")) == [
       "Pests and waste: Fault in pests Found on Mar 5, 2027 · Overdue: was due Mar 12, 2027",
       "Labels and dates: Fault in dates Found on Mar 5, 2027 · Due Mar 24, 2027",
       "Cooking and cooling: Fault in cooking Found on Mar 5, 2027 · Due Apr 7, 2027",

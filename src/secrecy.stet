@@ -105,7 +105,7 @@ pub fn no_briefing_tells(
 }
 
 // It's `Sealed.seed_once_finished` that claims to give nothing while a round has a sealed visit.
-pub fn no_record_tells(
+pub fn no_round_tells(
   db: State,
   other_draws: Sealed,
   user: User,

@@ -8,7 +8,7 @@ import ../share/drum { Lots }
 import ./lots
 import ./state { Answer, Entry, FindingKey, Fix, Report, State }
 
-// A fault in a report, and what has been done about it since.
+// An answer in a report that was graded minor or worse, and what has been done about it since.
 pub data Finding {
   month: YearMonth,
   kitchen_id: Text,

@@ -39,9 +39,14 @@ export query mine(user: User, zone: ServerZone, now: Now, db: State) -> List<Ass
   access.assignments(db, user).map(visit => describe(db, visit, calendar.today(zone, now)))
 }
 
-pub data Fault { month: YearMonth, question: Question, note: Text, urgency: Flat<Urgency> }
+pub data FindingToRecheck {
+  month: YearMonth,
+  question: Question,
+  note: Text,
+  urgency: Flat<Urgency>,
+}
 
-pub data Briefing { assignment: Assignment, unfixed: List<Fault>, today: Date }
+pub data Briefing { assignment: Assignment, unfixed: List<FindingToRecheck>, today: Date }
 
 export query briefing(
   user: User,
@@ -53,12 +58,12 @@ export query briefing(
 ) -> Briefing {
   visit = access.assignment(db, user, month, kitchen_id)
   today = calendar.today(zone, now)
-  unfixed = faults(standing.of(db, visit.kitchen_id).unfixed, today)
+  unfixed = to_recheck(standing.of(db, visit.kitchen_id).unfixed, today)
   Briefing { assignment: describe(db, visit, today), unfixed, today }
 }
 
-fn faults(unfixed: [Finding], today: Date) -> List<Fault> {
-  standing.pressing_first(unfixed, today).map(it => Fault {
+fn to_recheck(unfixed: [Finding], today: Date) -> List<FindingToRecheck> {
+  standing.pressing_first(unfixed, today).map(it => FindingToRecheck {
     month: it.month,
     question: it.question,
     note: it.note,

@@ -12,9 +12,9 @@ import ./kitchen_screen
 import ./members_screen
 import ./odds_screen
 import ./people_screen
-import ./record_screen
 import ./report_screen
 import ./reset_screens
+import ./round_details_screen
 import ./rounds_screen
 import ./visit_screen
 import ./welcome { Welcome }

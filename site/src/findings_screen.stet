@@ -1,7 +1,7 @@
 // The findings that a member has to act on, and every report that they may read.
 import locale
 import extra/data_table
-import ../../src/findings { OpenLine }
+import ../../src/findings { OpenFinding }
 import ../../src/kitchens
 import ../../src/logbook { ReportLine }
 import ./badges { Deadline, SeverityBadge }
@@ -57,7 +57,7 @@ view FindingsScreen() at "/findings" in Shell {
 }
 
 // The rows stay in the server's order, which no one column gives.
-view OpenTable(lines: List<OpenLine>) {
+view OpenTable(lines: List<OpenFinding>) {
   live columns = [
     data_table.column("question", "Finding", sortable: false),
     data_table.column("kitchen", "Kitchen", sortable: false),

@@ -19,7 +19,7 @@ pub view InspectionForm(briefing: Briefing) {
   })
 
   live grades = @draft.answers.filter_map(answer => answer.grade.value())
-  live faults = @grades.filter_map(grade => grade.severity)
+  live severities = @grades.filter_map(grade => grade.severity)
   live unanswered =
     @draft.answers.first_where(answer => answer.grade.value() is none)?.question.value()
 
@@ -60,7 +60,7 @@ pub view InspectionForm(briefing: Briefing) {
     <drafts.Autosave name="inspection"/>
     <footer>
       <output>
-        "{@grades.size} of {Question.all.size} answered, with {@faults.size.with_noun("finding", "findings")}. "
+        "{@grades.size} of {Question.all.size} answered, with {@severities.size.with_noun("finding", "findings")}. "
         if @unanswered is some(question) {
           "Next: {question.title}."
         } else {
@@ -73,7 +73,7 @@ pub view InspectionForm(briefing: Briefing) {
 }
 
 view AnswerFields(question: Question, edit answer: Draft<Answer>) {
-  live is_fault = @answer.grade.value()?.severity is not none
+  live is_finding = @answer.grade.value()?.severity is not none
 
   <li>
     <fieldset aria-label={question.title}>
@@ -93,7 +93,7 @@ view AnswerFields(question: Question, edit answer: Draft<Answer>) {
       </div>
 
       // A note that's too long stays in sight whatever the grade, since it holds up the sheet.
-      if @is_fault or @answer.note.value() is none {
+      if @is_finding or @answer.note.value() is none {
         <Field
           label="What did you find?"
           aria-label="{question.title}: what did you find?"

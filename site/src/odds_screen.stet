@@ -2,7 +2,7 @@
 import locale
 import ../../share/checklist { Severity }
 import ../../share/drum
-import ../../src/odds { Charge, Odds, Worksheet }
+import ../../src/odds { CountedFinding, Odds, Worksheet }
 import ./badges { Deadline, SeverityBadge }
 import ./layout { Shell }
 import ./wording { lot_count, month_and_year, percent }
@@ -63,31 +63,31 @@ view CountingSteps(sheet: Worksheet) {
   <Step title="Add lots for each finding left unfixed" result="+ {lots_for(sheet.unfixed)}">
     <p>"Add {locale.list(@rates)}. A finding counts until its fix is signed off."</p>
     if sheet.unfixed.is_empty() { <p class="muted">"You have none."</p> }
-    for i, charge in sheet.unfixed key i {
-      <ChargeLine charge={charge}>
-        <Deadline urgency={charge.urgency.value}/>
-      </ChargeLine>
+    for i, finding in sheet.unfixed key i {
+      <FindingLine finding={finding}>
+        <Deadline urgency={finding.urgency.value}/>
+      </FindingLine>
     }
   </Step>
 }
 
 view DoublingStep(sheet: Worksheet) {
-  live doubled = sheet.unfixed.filter(charge => charge.is_doubled)
-  live avoidable = lots_for(@doubled.filter(charge => not charge.urgency.value.is_overdue))
+  live doubled = sheet.unfixed.filter(finding => finding.is_doubled)
+  live avoidable = lots_for(@doubled.filter(finding => not finding.urgency.value.is_overdue))
 
   <Step title="Add them again for each overdue finding" result="+ {lots_for(@doubled)}">
     <p>
       "A finding holds double if it's overdue at the draw, and was due before {month_and_year(sheet.next.month)} began. It isn't overdue while a fix that was reported in time waits for review."
     </p>
     if @doubled.is_empty() { <p class="muted">"You have no extra lots."</p> }
-    for i, charge in @doubled key i {
-      <ChargeLine charge={charge}>
-        if charge.urgency.value.due_on is some(day) and not charge.urgency.value.is_overdue {
+    for i, finding in @doubled key i {
+      <FindingLine finding={finding}>
+        if finding.urgency.value.due_on is some(day) and not finding.urgency.value.is_overdue {
           "Report a fix by {locale.date(day)} to avoid this"
         } else {
           "Already overdue, so only a sign-off avoids this"
         }
-      </ChargeLine>
+      </FindingLine>
     }
     if @avoidable > 0 {
       <p>"Fixes reported in time would still avoid {@avoidable} of these."</p>
@@ -95,18 +95,20 @@ view DoublingStep(sheet: Worksheet) {
   </Step>
 }
 
-view ChargeLine(charge: Charge, children: view()) {
-  live urgency = charge.urgency.value
+view FindingLine(finding: CountedFinding, children: view()) {
+  live urgency = finding.urgency.value
 
-  <p class="charge">
+  <p class="counted-finding">
     <SeverityBadge severity={@urgency.severity}/>
-    <span>"{charge.question.title}, {locale.date(@urgency.found_on)}" <small>children()</small></span>
+    <span>
+      "{finding.question.title}, {locale.date(@urgency.found_on)}" <small>children()</small>
+    </span>
     <b>"+{@urgency.severity.lots}"</b>
   </p>
 }
 
-fn lots_for(charges: [Charge]) -> Int {
-  charges.sum(charge => Int(charge.urgency.value.severity.lots))
+fn lots_for(findings: [CountedFinding]) -> Int {
+  findings.sum(finding => Int(finding.urgency.value.severity.lots))
 }
 
 view DrumStep(sheet: Worksheet) {
@@ -120,7 +122,7 @@ view DrumStep(sheet: Worksheet) {
       <div class="lots" role="img" aria-label="{@odds.lots} of {@odds.total} lots are yours">
         <i class="base"></i>
         for i in 0..sheet.months_unvisited key i { <i class="month"></i> }
-        for i in 0..lots_for(sheet.unfixed) key i { <i class="fault"></i> }
+        for i in 0..lots_for(sheet.unfixed) key i { <i class="unfixed"></i> }
         for i in 0..lots_for(sheet.unfixed.filter(it => it.is_doubled)) key i {
           <i class="extra"></i>
         }
@@ -130,7 +132,7 @@ view DrumStep(sheet: Worksheet) {
         <b>"Fig. 1"</b>
         <span><i class="base"></i>"Your first lot"</span>
         <span><i class="month"></i>"Months unvisited"</span>
-        <span><i class="fault"></i>"Findings"</span>
+        <span><i class="unfixed"></i>"Findings"</span>
         <span><i class="extra"></i>"Extra if overdue"</span>
         <span><i class="other"></i>"Other kitchens"</span>
       </figcaption>

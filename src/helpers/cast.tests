@@ -128,9 +128,9 @@ pub fn bystander(group: [Chef], pair: Pair) -> Chef {
 
 pub fn day(text: Str) -> Date { Date.parse(text) else panic("not a date") }
 
-// An inspection on the first of March, which finds these faults and passes the rest.
-pub fn inspection(faults: [(Question, Grade)]) -> Inspection {
-  answers = Question.all.map(question => match faults.first_where(it => it.0 == question) {
+// An inspection on the first of March, which has these findings and passes the rest.
+pub fn inspection(found: [(Question, Grade)]) -> Inspection {
+  answers = Question.all.map(question => match found.first_where(it => it.0 == question) {
     some((_, grade)) => Answer { question, grade, note: "Fault in {question.name}" }
     none => Answer { question, grade: :pass }
   })
@@ -139,7 +139,7 @@ pub fn inspection(faults: [(Question, Grade)]) -> Inspection {
 }
 
 // The visitor inspects the kitchen on the first day of the round's month, and logs that.
-pub fn inspect(pair: Pair, faults: [(Question, Grade)]) {
-  dated = Inspection { ..inspection(faults), visited_on: pair.month.first_day() }
+pub fn inspect(pair: Pair, found: [(Question, Grade)]) {
+  dated = Inspection { ..inspection(found), visited_on: pair.month.first_day() }
   pair.visitor.client.send(Server.logbook.log_inspection(pair.month, pair.host.id, dated))
 }

@@ -63,8 +63,8 @@ pub fn Story.go_to(edit self, date: Str) {
   self = Story.of(days_later(time.days_between(@today, day(date)), @group()), day(date))
 }
 
-pub fn Story.log_march(self, faults: [(Question, Grade)]) {
-  sheet = Inspection { ..inspection(faults), visited_on: day("2027-03-05") }
+pub fn Story.log_march(self, found: [(Question, Grade)]) {
+  sheet = Inspection { ..inspection(found), visited_on: day("2027-03-05") }
   @ann.client.send(Server.logbook.log_inspection(march, @bo.id, sheet))
 }
 

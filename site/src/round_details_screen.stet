@@ -1,4 +1,4 @@
-// One round's record: what's known of it while it's sealed, and the whole of it afterward.
+// One round: what's known of it while it's sealed, and the whole of it afterward.
 import icons { Icon }
 import locale
 import time { YearMonth }
@@ -9,9 +9,9 @@ import ./layout { Shell }
 import ./replay
 import ./wording { month_and_year }
 
-view RecordScreen(month: YearMonth) at "/rounds/{month}" in Shell {
-  live record = await Server.archive.record(month)
-  live round = @record.summary
+view RoundDetailsScreen(month: YearMonth) at "/rounds/{month}" in Shell {
+  live details = await Server.archive.record(month)
+  live round = @details.summary
 
   <title>{month_and_year(month)}</title>
   <div class="card plate">
@@ -27,7 +27,7 @@ view RecordScreen(month: YearMonth) at "/rounds/{month}" in Shell {
       <div><dt>"Seal, published at the draw"</dt><dd><code>{@round.seal}</code></dd></div>
     </dl>
   </div>
-  if @record.opened is some(opened) {
+  if @details.opened is some(opened) {
     <Results month={month} seal={@round.seal} opened={opened}/>
   } else {
     <div class="note">
@@ -37,10 +37,10 @@ view RecordScreen(month: YearMonth) at "/rounds/{month}" in Shell {
     </div>
     <section>
       <h2>"In the drum"</h2>
-      <Names names={@record.kitchens}/>
+      <Names names={@details.kitchens}/>
     </section>
   }
-  <GroupChanges changes={@record.changes}/>
+  <GroupChanges changes={@details.changes}/>
 }
 
 view GroupChanges(changes: Changes) {
