@@ -2,18 +2,20 @@ import server/scenarios {
   Checkpoint, StoredRow, checkpoint, kill, power_loss, send_sigterm, set_peer, start, stored_rows,
   wait,
 }
+import ../share/drum { Lots }
 import ./conflicts
+import ./odds
 import ./findings { FindingId }
 import ./logbook { Inspection }
 import ./main { play }
 import ./people
 import ./visits
-import ./helpers/accounts { id_of }
+import ./helpers/accounts { id_of, signed_in }
 import ./helpers/cast {
-  Chef, Pair, april, bystander, chefs, chefs_named, day, days_later, inspection, march, pairs,
+  Chef, Pair, april, bystander, chefs, chefs_named, day, days_later, inspection, march, may, pairs,
   rig_draw, rig_visits, run_draw, set_disabled, visits_in, withdraw_from,
 }
-import ./helpers/earlier_releases { play_before_absences }
+import ./helpers/earlier_releases { play_before_absences, play_before_one_queue }
 import ./helpers/postbag { Postbag }
 import ./helpers/story { Story }
 
@@ -349,6 +351,48 @@ test "a visitor's mail that an earlier release gave up is sent after the upgrade
     start([])
     wait(1h)
     expect post.empty().is_empty()
+  })
+}
+
+test "mail that's waiting in either of an earlier release's queues is sent, once" with scenarios {
+  play_before_one_queue(() => {
+    var post = Postbag.since_the_start()
+    expect post.empty() == ["Cy: visit_given"]
+    admin = signed_in("admin")
+    admin.send(Server.people.set_disabled(id_of(admin, "Ann"), false))
+    kill()
+    start([])
+    wait(1h)
+    expect post.empty() == ["Ann: visit_logged visit_given"]
+  })
+}
+
+test "an earlier release's waiting mail also stands for a visit that this one gives"
+    with scenarios {
+  play_before_absences(() => {
+    // Flo's mail has waited since she was disabled. May's draw gives her two more visits.
+    set_peer("smtp", :down)
+    admin = signed_in("admin")
+    admin.send(Server.people.set_disabled(id_of(admin, "Flo"), false))
+    group = days_later(26, chefs_named(["Ann", "Bo", "Cy", "Di", "Flo"]))
+    lots = group.map(it => Lots((it.client.send(Server.odds.mine()) else never).next.lots))
+    rig_visits(may, group, [("Flo", "Cy"), ("Flo", "Di")], lots: lots)
+    since = checkpoint()
+    set_peer("smtp", :ok)
+    wait(1h)
+    expect mail_to(group[4], since).size == 1
+  })
+}
+
+test "a restart tries a visitor's waiting mail at once" with scenarios {
+  play(() => {
+    _ = drawn_in_an_outage()
+    wait(1h)
+    var post = Postbag()
+    kill()
+    set_peer("smtp", :ok)
+    start([])
+    expect post.empty() == ["Ann: visit_given"]
   })
 }
 

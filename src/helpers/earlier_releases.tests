@@ -26,9 +26,16 @@ pub fn play_before_deadlines(scene: fn(edit Story)) {
 // outage. On 5 April Flo was disabled, and Gus registered and was disabled.
 pub fn play_before_absences(scene: fn()) { play_on(before_absences, 24h * 35 + 3h, scene) }
 
+// At 10:00 on 3 March, on data from when mail about a visit had a queue of its own. On 1 March Ann,
+// Bo, Cy and Di registered, and Di became a coordinator. The relay then went down, so the mail for
+// the rest is still waiting. The draw sent Ann to Bo and Cy to Ann, Cy couldn't get in, and Di
+// disabled Ann.
+pub fn play_before_one_queue(scene: fn()) { play_on(before_one_queue, 49h, scene) }
+
 const first_release = embed "../../test/first_release/"
 const before_deadlines = embed "../../test/before_deadlines/"
 const before_absences = embed "../../test/before_absences/"
+const before_one_queue = embed "../../test/before_one_queue/"
 
 fn play_on(saved: [(Str, [u8])], starts_after: Duration, scene: fn()) {
   paths = saved.map(((name, _)) => "data/{name}")
