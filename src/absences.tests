@@ -6,7 +6,9 @@ import ./main { play }
 import ./state { Entry, Round }
 import ./archive
 import ./helpers/accounts { signed_in }
-import ./helpers/cast { Chef, april, chef, chefs, day, days_later, inspect, march, may, pairs, run_draw, set_disabled }
+import ./helpers/cast {
+  Chef, april, chef, chefs, day, days_later, inspect, march, may, pairs, run_draw, set_disabled,
+}
 import ./helpers/earlier_releases { play_before_absences }
 import ./helpers/rows { kitchen, round }
 

@@ -12,7 +12,10 @@ import ./people
 import ./state { Answer }
 import ./visits
 import ./helpers/accounts { invited, signed_in }
-import ./helpers/cast { Chef, Pair, april, bystander, chef, chefs, inspection, march, may, pairs, run_draw, set_disabled, withdraw_from }
+import ./helpers/cast {
+  Chef, Pair, april, bystander, chef, chefs, inspection, march, may, pairs, run_draw, set_disabled,
+  withdraw_from,
+}
 import ./helpers/snooping { try_hard_writes }
 
 // This fails if a user can see or change what's another's, or use what's only for staff. It finds

@@ -7,7 +7,10 @@ import ./logbook
 import ./main { play }
 import ./state { Answer, Answers, Mark, Marks }
 import ./helpers/accounts { signed_in }
-import ./helpers/cast { april, bystander, chef, chefs, day, days_later, inspect, inspection, march, may, pairs, run_draw, set_disabled }
+import ./helpers/cast {
+  april, bystander, chef, chefs, day, days_later, inspect, inspection, march, may, pairs, run_draw,
+  set_disabled,
+}
 import ./helpers/story { Story }
 
 with scenarios, test_tabs

@@ -5,6 +5,7 @@ import server/private_rows { Private }
 import ../share/ties { Tie }
 import ./access
 import ./calendar
+import ./notices
 import ./staffing
 import ./state { Reason, Remark, State, TakeBacks, most_take_backs }
 
@@ -40,7 +41,8 @@ export mutation declare(
   }
 
   db.conflicts.insert((tx.user_id, kitchen_id), Private(tx.user_id, Reason { tie, note }))
-  staffing.settle(edit db, edit tx, calendar.today(zone, tx.now))
+  news = staffing.settle(edit db, calendar.today(zone, tx.now))
+  notices.tell(edit tx, news)
 }
 
 // The limit is on this and not on declaring, so that a true conflict is never refused.
@@ -64,5 +66,5 @@ export mutation take_back(zone: ServerZone, edit db: State, edit tx: Tx, kitchen
 
   db.take_backs.put(key, TakeBacks { month, count: so_far + 1 })
   db.conflicts.remove(key)
-  staffing.settle(edit db, edit tx, today)
+  notices.tell(edit tx, staffing.settle(edit db, today))
 }

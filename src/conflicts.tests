@@ -6,7 +6,9 @@ import ./logbook { Inspection }
 import ./visits
 import ./main { play }
 import ./helpers/accounts { signed_in }
-import ./helpers/cast { april, chef, chefs, day, days_later, inspection, march, rig_visits, run_draw }
+import ./helpers/cast {
+  april, chef, chefs, day, days_later, inspection, march, rig_visits, run_draw,
+}
 
 with scenarios
 

@@ -9,7 +9,10 @@ import ./main { play }
 import ./people
 import ./visits
 import ./helpers/accounts { signed_in }
-import ./helpers/cast { Chef, april, bystander, chef, chefs, day, days_later, march, may, pairs, rig_draw, rig_visits, run_draw, set_disabled, signed_in_again, visits_in, withdraw_from }
+import ./helpers/cast {
+  Chef, april, bystander, chef, chefs, day, days_later, march, may, pairs, rig_draw, rig_visits,
+  run_draw, set_disabled, signed_in_again, visits_in, withdraw_from,
+}
 
 with scenarios
 

@@ -6,6 +6,7 @@ import server/backend { After, Now, ServerZone, Staff, Tx }
 import ../share/drum
 import ./absences
 import ./calendar
+import ./notices
 import ./sealed
 import ./sealed { Secrets }
 import ./staffing
@@ -84,5 +85,5 @@ fn open_round(
   db.rounds.insert(month, round)
   db.sealed.add_round(month, secrets, drawn, round.drawn_on)
   prove if sealed.are_fair(old db) { sealed.are_fair(db) }
-  staffing.settle_after_draw(edit db, edit tx, round.drawn_on)
+  notices.tell(edit tx, staffing.settle_after_draw(edit db, round.drawn_on))
 }

@@ -9,7 +9,10 @@ import ./odds
 import ./visits
 import ./people
 import ./helpers/accounts { id_of, signed_in }
-import ./helpers/cast { Chef, Pair, april, bystander, chefs, day, days_later, inspect, inspection, march, pairs, rig_visits, run_draw, set_disabled }
+import ./helpers/cast {
+  Chef, Pair, april, bystander, chefs, day, days_later, inspect, inspection, march, pairs,
+  rig_visits, run_draw, set_disabled,
+}
 import ./helpers/story { Story }
 
 with scenarios

@@ -7,7 +7,10 @@ import ./people
 import ./visits
 import ./directory
 import ./helpers/accounts { signed_in }
-import ./helpers/cast { Chef, april, chef, chefs, day, days_later, inspection, march, may, pairs, rig_draw, rig_visits, run_draw, set_disabled }
+import ./helpers/cast {
+  Chef, april, chef, chefs, day, days_later, inspection, march, may, pairs, rig_draw, rig_visits,
+  run_draw, set_disabled,
+}
 import ./helpers/earlier_releases { play_before_deadlines }
 import ./helpers/story { Story }
 

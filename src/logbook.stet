@@ -126,8 +126,8 @@ fn log(user: User, edit db: State, edit tx: Tx, entry: LogEntry, today: Date) {
   overdue = reminders.take_news(edit db.reminders, marked, today)
   db.reports.insert((month, kitchen_id), report)
   db.sealed.close(month, kitchen_id)
-  staffing.settle(edit db, edit tx, today)
-  announce(edit tx, kitchen_id, report, marked, overdue)
+  visits_given = staffing.settle(edit db, today)
+  notices.tell(edit tx, overdue + news_of(kitchen_id, report, marked) + visits_given)
 }
 
 fn check_entry(entry: LogEntry, drawn_on: Date, rounds: [YearMonth], today: Date) {
@@ -144,8 +144,8 @@ fn check_entry(entry: LogEntry, drawn_on: Date, rounds: [YearMonth], today: Date
   }
 }
 
-fn announce(edit tx: Tx, kitchen_id: Str, report: Report, marked: [Finding], overdue: [News]) {
-  var news = overdue + [News { to: :member(kitchen_id), topic: :visit_logged }]
+fn news_of(kitchen_id: Str, report: Report, marked: [Finding]) -> List<News> {
+  var news: List<News> = [News { to: :member(kitchen_id), topic: :visit_logged }]
   if marked.any(finding => not finding.is_fixed()) {
     news.push(News { to: :member(kitchen_id), topic: :fix_sent_back })
   }
@@ -154,7 +154,7 @@ fn announce(edit tx: Tx, kitchen_id: Str, report: Report, marked: [Finding], ove
     news.push(News { to: :coordinators, topic: :critical_logged })
   }
 
-  notices.tell(edit tx, news)
+  news
 }
 
 pub data ReportSheet {

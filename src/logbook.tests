@@ -7,7 +7,10 @@ import ./main { play }
 import ./odds
 import ./visits
 import ./helpers/accounts { signed_in }
-import ./helpers/cast { Pair, april, bystander, chefs, day, days_later, inspect, inspection, march, may, pairs, run_draw, withdraw_from }
+import ./helpers/cast {
+  Pair, april, bystander, chefs, day, days_later, inspect, inspection, march, may, pairs, run_draw,
+  withdraw_from,
+}
 import ./helpers/postbag { Postbag }
 import ./helpers/story { Story }
 

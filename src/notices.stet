@@ -24,26 +24,6 @@ pub table Topic   | subject: Str                              | text: Str {
   visit_given     | "You have a kitchen to visit"             | "The audit draw has given you a visit to make. Sign in to see where, and keep it to yourself."
 }
 
-// This decides whether a mail is queued. Once it is, it waits while its member is disabled, since
-// otherwise an outage could lose it.
-fn may_be_mailed(accounts: Members, id: Str) -> Bool {
-  accounts.get(id) is some(account) and access.can_sign_in(account)
-}
-
-// ## Visits to make
-
-// Each job holds the chef's id.
-data VisitNotices {}
-
-VisitNotices is jobs.Queue { name = "visit_notices" }
-
-pub fn tell_visitor(edit tx: Tx, chef_id: Str) {
-  if not may_be_mailed(tx.members, chef_id) { return }
-  if VisitNotices {}.count_for(tx, chef_id) == 0 { VisitNotices {}.add(edit tx, chef_id, chef_id) }
-}
-
-// ## Reports and findings
-
 pub type Audience = member(id: Text) | coordinators
 
 pub data News { to: Audience, topic: Topic }
@@ -52,22 +32,40 @@ data Notice { member_id: Text, topics: List<Topic> }
 
 Notice is Json { is_saved = true }
 
-data FindingNotices {}
+// ## Queuing
 
-FindingNotices is jobs.Queue {
-  name = "finding_notices"
+data Notices {}
+
+Notices is jobs.Queue {
+  name = "finding_notices"  // Saved jobs go by this name, which is from when visits had their own.
   Value = Notice
 }
 
-// Queues one mail for each person whom any of this news is for. So call it once in a change, and
-// after `staffing.settle`, whose mail it takes in.
+// Queues one mail for each person whom any of this news is for. So call it once in a change.
 pub fn tell(edit tx: Tx, news: [News]) {
   for member_id, topics in by_member(news, tx.members) {
-    if not may_be_mailed(tx.members, member_id) { continue }
-    has_visit = VisitNotices {}.count_for(tx, member_id) > 0
-    if has_visit { VisitNotices {}.remove_for(edit tx, member_id) }
-    in_order = Topic.all.filter(it => topics.has(it) or (it is :visit_given and has_visit))
-    FindingNotices {}.add(edit tx, member_id, Notice { member_id, topics: in_order })
+    if may_be_mailed(tx.members, member_id) { queue(edit tx, member_id, topics) }
+  }
+}
+
+// This decides whether a mail is queued. Once it is, it waits while its member is disabled, since
+// otherwise an outage could lose it.
+fn may_be_mailed(accounts: Members, id: Str) -> Bool {
+  accounts.get(id) is some(account) and access.can_sign_in(account)
+}
+
+// A mail that's only about a visit doesn't say which. So while it waits, it stands for any more
+// visits, and joins the member's next mail. It has an owner of its own, by which it's found.
+fn queue(edit tx: Tx, member_id: Str, topics: Set<Topic>) {
+  visit_owner = "{member_id} visit"
+  is_visit_waiting = Notices {}.count_for(tx, visit_owner) > 0
+  in_order = Topic.all.filter(it => topics.has(it) or (it is :visit_given and is_visit_waiting))
+  notice = Notice { member_id, topics: in_order }
+  if notice.topics == [:visit_given] {
+    if not is_visit_waiting { Notices {}.add(edit tx, visit_owner, notice) }
+  } else {
+    if is_visit_waiting { Notices {}.remove_for(edit tx, visit_owner) }
+    Notices {}.add(edit tx, member_id, notice)
   }
 }
 
@@ -86,31 +84,15 @@ fn by_member(news: [News], accounts: Members) -> Map<Text, Set<Topic>> {
 }
 
 // ## Sending
-// These go on until the server stops. `account_mail` logs what's wrong with the settings.
 
-// A deadline may hang on any of these mails, so no outage is too long for one.
-const until_sent = jobs.Options { give_up: :not_ever }
-
-pub fn send_visit_notices() {
+// Runs until the server stops. `account_mail` logs what's wrong with the settings.
+pub fn send_all() {
   (mailer, site_url) = (mail_settings.mailer(), mail_settings.site_url()) catch _ { return }
-
-  // Earlier releases gave these up after three days.
-  database.change(rules.no_caller(), (_, tx) => VisitNotices {}.retry_all_now(edit tx))
-  VisitNotices {}.run_calls(
-    database,
-    :one_peer,
-    job => send_one(mailer, site_url, Notice { member_id: job.value, topics: [:visit_given] }),
-    options: until_sent,
-  )
-}
-
-pub fn send_finding_notices() {
-  (mailer, site_url) = (mail_settings.mailer(), mail_settings.site_url()) catch _ { return }
-  FindingNotices {}.run_calls(
+  Notices {}.run_calls(
     database,
     :one_peer,
     job => send_one(mailer, site_url, job.value),
-    options: until_sent,
+    options: jobs.Options { give_up: :not_ever },  // A deadline may hang on any of these mails.
   )
 }
 
@@ -128,4 +110,29 @@ fn send_one(mailer: Mailer, site_url: Href, notice: Notice) {
   }
 
   with mail.Transport = mailer.relay { jobs.require_sent(mail.try_send("", message)) }
+}
+
+// ## At a start
+
+// A restart may have mended the settings, so this doesn't wait for each mail's next try.
+pub fn pick_up_waiting_mail() {
+  database.change(rules.no_caller(), (db, tx) => {
+    move_old_visit_notices(edit tx, db.kitchens.all().keys())
+    Notices {}.retry_all_now(edit tx)
+  })
+}
+
+// Earlier releases queued each mail about a visit here, under its chef's id.
+data OldVisitNotices {}
+
+OldVisitNotices is jobs.Queue { name = "visit_notices" }
+
+fn move_old_visit_notices(edit tx: Tx, chef_ids: [Text]) {
+  // Some releases gave them up after three days, and those wouldn't be counted.
+  OldVisitNotices {}.retry_all_now(edit tx)
+  for chef_id in chef_ids {
+    if OldVisitNotices {}.count_for(tx, chef_id) == 0 { continue }
+    OldVisitNotices {}.remove_for(edit tx, chef_id)
+    queue(edit tx, chef_id, Set.of([Topic.visit_given]))
+  }
 }

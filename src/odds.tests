@@ -6,7 +6,9 @@ import ./findings { Case, FindingId }
 import ./logbook
 import ./main { play }
 import ./helpers/accounts { signed_in }
-import ./helpers/cast { april, chef, chefs, day, days_later, inspect, inspection, march, pairs, run_draw, set_disabled }
+import ./helpers/cast {
+  april, chef, chefs, day, days_later, inspect, inspection, march, pairs, run_draw, set_disabled,
+}
 import ./helpers/story { Story }
 
 with scenarios

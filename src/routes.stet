@@ -45,8 +45,8 @@ pub fn add(edit router: backend.Router) {
   visits.add_routes(edit router)
   backend.add_sign_out(edit router, database)
   router.background(() => account_mail.send_links(database))
-  router.background(() => notices.send_visit_notices())
-  router.background(() => notices.send_finding_notices())
+  router.background(() => notices.pick_up_waiting_mail())
+  router.background(() => notices.send_all())
   router.background(() => reminders.send_daily())
 }
 

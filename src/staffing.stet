@@ -1,13 +1,13 @@
 // Keeps the sealed visits staffed. Each mutation that changes who may visit whom ends with
 // `settle`. A change to the accounts isn't one of those, as `State.chefs_on_call` explains.
 import time { Date, YearMonth }
-import server/backend { Tx }
-import ./notices
+import ./notices { News }
 import ./pairing { Audit, Group, Visit }
 import ./sealed
 import ./state { State }
 
-pub fn settle(edit db: State, edit tx: Tx, today: Date) {
+// Returns the news for each chef who is given a visit, to pass to `notices.tell`.
+pub fn settle(edit db: State, today: Date) -> List<News> {
   claim identical(db, State { ..old db, sealed: db.sealed })
   claim db.sealed.has_same_draws(old db.sealed)
   claim if (old db).sealed.is_filed() and sealed.has_no_swaps(old db) {
@@ -26,11 +26,12 @@ pub fn settle(edit db: State, edit tx: Tx, today: Date) {
   claim if (old db).sealed.is_filed() { new_visitors_are_unopposed(db, old db) }
   claim if (old db).sealed.is_filed() { sealed.is_fully_staffed(db) }
 
-  for chef_id in db.sealed.settle(group_of(db), today) { notices.tell_visitor(edit tx, chef_id) }
+  new_visitors = db.sealed.settle(group_of(db), today)
+  new_visitors.map(chef_id => News { to: :member(chef_id), topic: :visit_given })
 }
 
 // Each draw also moves along the earlier visits that have stalled.
-pub fn settle_after_draw(edit db: State, edit tx: Tx, today: Date) {
+pub fn settle_after_draw(edit db: State, today: Date) -> List<News> {
   claim identical(db, State { ..old db, sealed: db.sealed })
   claim db.sealed.has_same_draws(old db.sealed)
   claim if (old db).sealed.is_filed() and sealed.has_no_swaps(old db) {
@@ -45,9 +46,12 @@ pub fn settle_after_draw(edit db: State, edit tx: Tx, today: Date) {
   sealed.renew_shortlists(edit db)
   db.sealed.release_overdue(today)
   db.sealed.release_left_out(db.chefs_on_call())
-  settle(edit db, edit tx, today)
+
+  // Those who withdrew or ran out of time are a last resort. So the first `settle` passes over
+  // them, and the second asks them only for the visits that nobody else could take.
+  news = settle(edit db, today)
   db.sealed.forget_excuses()
-  settle(edit db, edit tx, today)
+  news + settle(edit db, today)
 }
 
 // The visits are fair, and each visitor in `was` who may still go, is in the new drum and isn't

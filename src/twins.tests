@@ -12,7 +12,10 @@ import ./people
 import ./rounds
 import ./visits
 import ./helpers/accounts { signed_in }
-import ./helpers/cast { Chef, Pair, april, chef, chefs, inspect, march, pairs, rig_draw, rig_visits, signed_in_again, withdraw_from }
+import ./helpers/cast {
+  Chef, Pair, april, chef, chefs, inspect, march, pairs, rig_draw, rig_visits, signed_in_again,
+  withdraw_from,
+}
 import ./helpers/snooping { call_everything, in_full, without_randomness }
 import ./helpers/story { Story }
 

@@ -5,6 +5,7 @@ import server/backend { Now, ServerZone, Tx, User }
 import ../share/checklist { Question }
 import ./access
 import ./calendar
+import ./notices
 import ./pairing { Visit }
 import ./sealed
 import ./staffing
@@ -97,5 +98,6 @@ export mutation withdraw(
   }
 
   db.sealed.withdraw_from(access.assignment(db, user, month, kitchen_id))
-  staffing.settle(edit db, edit tx, calendar.today(zone, tx.now))
+  news = staffing.settle(edit db, calendar.today(zone, tx.now))
+  notices.tell(edit tx, news)
 }

@@ -7,7 +7,10 @@ import ./logbook { Inspection }
 import ./main { play }
 import ./archive
 import ./helpers/accounts { signed_in }
-import ./helpers/cast { Pair, april, bystander, chef, chefs, day, days_later, inspection, march, pairs, rig_draw, rig_visits, run_draw, set_disabled, visits_in, withdraw_from }
+import ./helpers/cast {
+  Pair, april, bystander, chef, chefs, day, days_later, inspection, march, pairs, rig_draw,
+  rig_visits, run_draw, set_disabled, visits_in, withdraw_from,
+}
 import ./helpers/story { Story }
 
 with scenarios
