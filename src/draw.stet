@@ -77,8 +77,8 @@ fn open_round(
   claim db.rounds.differs_only_at(old db.rounds, month)
     and identical(db.rounds.row(month), some(round))
   claim db.sealed.has_added_round(old db.sealed, month, secrets.seed, drawn)
-  claim if sealed.are_fair(old db) { staffing.is_settled(db, old db, round.drawn_on) }
-  claim if sealed.are_fair(old db) { staffing.new_visitors_are_unopposed(db, old db) }
+  claim if sealed.are_fair(old db) { staffing.is_settled(old db, db, round.drawn_on) }
+  claim if sealed.are_fair(old db) { staffing.new_visitors_are_unopposed(old db, db) }
   claim if sealed.are_fair(old db) { sealed.has_renewed_shortlists(db, old db.sealed) }
   claim if sealed.are_fair(old db) { sealed.is_fully_staffed(db) }
 

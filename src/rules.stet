@@ -1,5 +1,5 @@
 // What may change in one transaction. `State.rules` asks each of these after every change, and
-// sealed.stet has the rules that need to look at sealed visits.
+// sealed/checks.stet has those that need to look at sealed visits.
 import time
 import ../share/checklist { Verdict }
 import ../share/drum

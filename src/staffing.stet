@@ -11,11 +11,13 @@ pub fn settle(edit db: State, today: Date) -> List<News> {
   claim identical(db, State { ..old db, sealed: db.sealed })
   claim db.sealed.has_same_draws(old db.sealed)
   claim if (old db).sealed.is_filed() and sealed.has_no_swaps(old db) {
-    sealed.are_fair(db) and new_visitors_are_on_call(db, old db) and every key: (YearMonth, Text) {
-      if (old db).sealed.visit(key) is some(visit) and may_still_go(db, visit) {
-        db.sealed.visit(key) == visit
+    sealed.are_fair(db)
+      and off_call_visitors_are_unchanged(old db, db)
+      and every key: (YearMonth, Text) {
+        if (old db).sealed.visit(key) is some(visit) and may_still_go(db, visit) {
+          db.sealed.visit(key) == visit
+        }
       }
-    }
   }
 
   claim if (old db).sealed.is_filed() {
@@ -23,7 +25,7 @@ pub fn settle(edit db: State, today: Date) -> List<News> {
   }
 
   claim if (old db).sealed.is_filed() { db.sealed.follows_shortlists(old db.sealed) }
-  claim if (old db).sealed.is_filed() { new_visitors_are_unopposed(db, old db) }
+  claim if (old db).sealed.is_filed() { new_visitors_are_unopposed(old db, db) }
   claim if (old db).sealed.is_filed() { sealed.is_fully_staffed(db) }
 
   new_visitors = db.sealed.settle(group_of(db), today)
@@ -35,10 +37,10 @@ pub fn settle_after_draw(edit db: State, today: Date) -> List<News> {
   claim identical(db, State { ..old db, sealed: db.sealed })
   claim db.sealed.has_same_draws(old db.sealed)
   claim if (old db).sealed.is_filed() and sealed.has_no_swaps(old db) {
-    is_settled(db, old db, today)
+    is_settled(old db, db, today)
   }
 
-  claim if (old db).sealed.is_filed() { new_visitors_are_unopposed(db, old db) }
+  claim if (old db).sealed.is_filed() { new_visitors_are_unopposed(old db, db) }
   claim if sealed.are_fair(old db) { sealed.has_renewed_shortlists(db, old db.sealed) }
   claim if (old db).sealed.is_filed() { sealed.is_fully_staffed(db) }
 
@@ -52,56 +54,6 @@ pub fn settle_after_draw(edit db: State, today: Date) -> List<News> {
   news = settle(edit db, today)
   db.sealed.forget_excuses()
   news + settle(edit db, today)
-}
-
-// The visits are fair, and each visitor in `was` who may still go, is in the new drum and isn't
-// late has kept theirs.
-pub spec fn is_settled(db: State, was: State, today: Date) -> Bool {
-  sealed.are_fair(db) and visitors_are_on_call(db) and every key: (YearMonth, Text) {
-    if was.sealed.visit(key) is some(visit)
-        and may_still_go(db, visit)
-        and visit.visitor_id is some(chef)
-        and db.chefs_on_call().has(chef)
-        and visit.due_on >= today {
-      is_kept(db, was, key)
-    }
-  }
-}
-
-spec fn visitors_are_on_call(db: State) -> Bool {
-  every key: (YearMonth, Text) {
-    if db.sealed.visit(key)?.visitor_id is some(chef) { db.chefs_on_call().has(chef) }
-  }
-}
-
-// A visitor who isn't on call already held the visit in `was`.
-spec fn new_visitors_are_on_call(db: State, was: State) -> Bool {
-  every key: (YearMonth, Text) {
-    if db.sealed.visit(key)?.visitor_id is some(chef) and not db.chefs_on_call().has(chef) {
-      db.sealed.visit(key) == was.sealed.visit(key)
-    }
-  }
-}
-
-// If a kitchen has declared a conflict with its visitor, they already held the visit in `was`.
-pub spec fn new_visitors_are_unopposed(db: State, was: State) -> Bool {
-  every key: (YearMonth, Text) {
-    if db.sealed.visit(key)?.visitor_id is some(chef)
-        and db.conflicts.row((key.1, chef)) is not none {
-      is_kept(db, was, key)
-    }
-  }
-}
-
-// The visit is as it was, though a draw may have ended its shortlist.
-spec fn is_kept(db: State, was: State, key: (YearMonth, Text)) -> Bool {
-  db.sealed.visit(key) is some(now)
-    and was.sealed.visit(key) is some(earlier)
-    and now == Visit { ..earlier, shortlist: now.shortlist }
-}
-
-pub spec fn may_still_go(db: State, visit: Visit) -> Bool {
-  visit.visitor_id is some(chef) and db.conflicts.row((chef, visit.kitchen_id)) is none
 }
 
 fn group_of(db: State) -> Group {
@@ -124,4 +76,56 @@ fn group_of(db: State) -> Group {
     conflicts: Set.of(db.conflicts.all().keys()),
     audits: Set.of(audits),
   }
+}
+
+// ## What the claims mean
+
+// The visits are fair, and each earlier visitor who may still go, is in the new drum and isn't
+// late has kept theirs.
+pub spec fn is_settled(before: State, after: State, today: Date) -> Bool {
+  sealed.are_fair(after) and visitors_are_on_call(after) and every key: (YearMonth, Text) {
+    if before.sealed.visit(key) is some(visit)
+        and may_still_go(after, visit)
+        and visit.visitor_id is some(chef)
+        and after.chefs_on_call().has(chef)
+        and visit.due_on >= today {
+      is_kept(before, after, key)
+    }
+  }
+}
+
+spec fn visitors_are_on_call(db: State) -> Bool {
+  every key: (YearMonth, Text) {
+    if db.sealed.visit(key)?.visitor_id is some(chef) { db.chefs_on_call().has(chef) }
+  }
+}
+
+// A visitor who isn't on call already held the visit before.
+spec fn off_call_visitors_are_unchanged(before: State, after: State) -> Bool {
+  every key: (YearMonth, Text) {
+    if after.sealed.visit(key)?.visitor_id is some(chef) and not after.chefs_on_call().has(chef) {
+      after.sealed.visit(key) == before.sealed.visit(key)
+    }
+  }
+}
+
+// If a kitchen has declared a conflict with its visitor, they already held the visit before.
+pub spec fn new_visitors_are_unopposed(before: State, after: State) -> Bool {
+  every key: (YearMonth, Text) {
+    if after.sealed.visit(key)?.visitor_id is some(chef)
+        and after.conflicts.row((key.1, chef)) is not none {
+      is_kept(before, after, key)
+    }
+  }
+}
+
+// The visit is as it was, though a draw may have ended its shortlist.
+spec fn is_kept(before: State, after: State, key: (YearMonth, Text)) -> Bool {
+  after.sealed.visit(key) is some(now)
+    and before.sealed.visit(key) is some(earlier)
+    and now == Visit { ..earlier, shortlist: now.shortlist }
+}
+
+pub spec fn may_still_go(db: State, visit: Visit) -> Bool {
+  visit.visitor_id is some(chef) and db.conflicts.row((chef, visit.kitchen_id)) is none
 }

@@ -354,13 +354,13 @@ pub State is saved_state.Stored {
 
     // Refusing a change by any of these would tell its caller something of a sealed visit. So it's
     // proved that none is ever broken, given that the saved visits were fair to begin with.
-    are_filed = sealed.visits_keep_their_kitchens(after)
+    are_filed = sealed.passes_filing_check(after)
     tx.guard_rule("a visit keeps its kitchen", are_filed)
-    no_conflicts = sealed.visitors_have_no_conflicts(after)
+    no_conflicts = sealed.passes_conflict_check(after)
     tx.guard_rule("no visitor has declared a conflict with the kitchen", no_conflicts)
     none_across = sealed.new_visitors_have_no_conflicts(before, after)
     tx.guard_rule("nobody is given a visit across a conflict", none_across)
-    no_swaps = sealed.visitors_are_not_swapped(after)
+    no_swaps = sealed.passes_swap_check(after)
     tx.guard_rule("nobody is to visit their own visitor", no_swaps)
     only_for_cause = sealed.visitors_lose_visits_only_for_cause(before, after, tx.user_id)
     tx.guard_rule(
@@ -400,7 +400,7 @@ pub State is saved_state.Stored {
   // A new release doesn't start on visits that aren't fair, since the proofs above rest on that.
   // `before` is empty at a start.
   fn invariants(before: State, after: State, edit checks: saved_state.Checks) {
-    starts_fair = before.rounds.size() > 0 or sealed.all_are_fair(after)
+    starts_fair = before.rounds.size() > 0 or sealed.passes_fairness_check(after)
     checks.guard_rule("the saved visits are fair", starts_fair)
     proved require if before.rounds.entries().is_empty() and starts_fair { sealed.are_fair(after) }
   }
