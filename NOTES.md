@@ -84,6 +84,7 @@
 - Nothing that happens while a member is disabled is ever mailed to them. A mail that was already waiting for the relay goes once they're enabled.
 
 ## Data from earlier releases
+- **Any earlier release's data opens in this one,** but not the other way round.
 - **A visit that the first release gave to a chef who had been in no drum** stays theirs, as any other visitor's does.
 - **A finding from before there were deadlines** has none, so it's never overdue or doubled, but it can be rechecked. A fix that was waiting then counts as reported before any visit.
 - **A member who was disabled before it was saved by whom:** their visit is only limited to the chefs of its own round.

@@ -5,20 +5,17 @@ import ./state { Kitchen, State }
 
 // The ids of the kitchens that have left since the last draw, in the order of their names.
 pub fn left_out(db: State) -> List<Text> {
-  claim every id in result { db.kitchens.row(id)?.has_left == true }
+  claim every id in result { db.kitchens.row(id)?.leaving is not none }
   claim every id: Text {
-    if db.kitchens.row(id) is some(kitchen) and kitchen.rounds_when_left is some(count) {
-      result.has(id) == (kitchen.has_left and count == db.rounds.size())
+    if db.kitchens.row(id)?.leaving?.rounds_drawn is some(count) {
+      result.has(id) == (count == db.rounds.size())
     }
   }
 
-  gone = db.kitchens.all()
-    .to_list()
-    .filter(((id, kitchen)) => kitchen.has_left and left_since_last_draw(db, id, kitchen))
+  gone =
+    db.kitchens.all().to_list().filter(((id, kitchen)) => left_since_last_draw(db, id, kitchen))
   prove every id: Text {
-    if db.kitchens.row(id) is some(kitchen)
-        and kitchen.has_left
-        and kitchen.rounds_when_left == db.rounds.size() {
+    if db.kitchens.row(id)?.leaving?.rounds_drawn == db.rounds.size() {
       any (key, _) in gone { key == id }
     }
   }
@@ -26,14 +23,15 @@ pub fn left_out(db: State) -> List<Text> {
   spec by_id = gone
   by_name = gone.sorted_by(((_, kitchen)) => unicode.name_key(kitchen.details.name))
   ids = by_name.map(((id, _)) => copy id)
-  prove every (id, kitchen) in by_name { db.kitchens.row(id) == kitchen and kitchen.has_left }
+  prove every (id, kitchen) in by_name { db.kitchens.row(id) == kitchen and kitchen.has_left() }
   prove every (id, _) in by_name { ids.has(id) }
   prove every (id, _) in by_id { ids.has(id) }
   ids
 }
 
 fn left_since_last_draw(db: State, id: Str, kitchen: Kitchen) -> Bool {
-  if kitchen.rounds_when_left is some(count) { return count == db.rounds.size() }
+  leaving = kitchen.leaving else return false
+  if leaving.rounds_drawn is some(count) { return count == db.rounds.size() }
 
   // It left under an earlier release, and so before any draw that saved a list.
   last = db.rounds.all().reversed().limit(1).values().first() else return true

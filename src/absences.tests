@@ -3,7 +3,7 @@ import test_tabs { css }
 import time { YearMonth }
 import server/scenarios { kill, move_clock, start, wait }
 import ./main { play }
-import ./state { Entry, Round }
+import ./state { Entry, Leaving, Round }
 import ./archive
 import ./helpers/accounts { signed_in }
 import ./helpers/cast {
@@ -127,7 +127,7 @@ test "a kitchen that left under an earlier release is named once, if it's known 
     db.kitchens.insert(id, Kitchen {
       ..kitchen("Kitchen"),
       joined_on: day(joined_on),
-      has_left: true,
+      leaving: Leaving { disabled_by: none, rounds_drawn: none },
     })
   }
 

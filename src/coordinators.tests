@@ -10,9 +10,10 @@ import ./people
 import ./visits
 import ./helpers/accounts { signed_in }
 import ./helpers/cast {
-  Chef, april, bystander, chef, chefs, day, days_later, march, may, pairs, rig_draw, rig_visits,
-  run_draw, set_disabled, signed_in_again, visits_in, withdraw_from,
+  Chef, april, bystander, chef, chefs, chefs_named, day, days_later, march, may, pairs, rig_draw,
+  rig_visits, run_draw, set_disabled, signed_in_again, visits_in, withdraw_from,
 }
+import ./helpers/earlier_releases { play_before_one_queue }
 
 with scenarios
 
@@ -166,5 +167,20 @@ test "a left-out visitor's visit goes neither to a newcomer nor to whoever disab
 
     run_draw(may)
     expect visits_in(march, group) == ["{group[free].name} to Bo"]
+  })
+}
+
+test "a kitchen that an earlier release disabled still remembers by whom, and when" {
+  play_before_one_queue(() => {
+    group = days_later(29, chefs_named(["Bo", "Cy", "Di"]))
+    [bo, cy, _] = group else never
+    cy.client.send(Server.conflicts.declare(bo.id, :other, ""))
+    rig_draw(april, group, ["Cy"])
+    expect bo.client.send(Server.archive.record(april)).changes.left_out == ["Ann's Kitchen"]
+
+    // Di is all that's left for Ann's visit to Bo, and she disabled Ann.
+    expect visits_in(march, group).is_empty()
+    cy.client.send(Server.conflicts.take_back(bo.id))
+    expect visits_in(march, group) == ["Cy to Bo"]
   })
 }

@@ -40,7 +40,7 @@ pub data Leaver { key id: Text, kitchen: Text, chef: Text }
 export query leavers(user: User, db: State) -> List<Leaver> {
   db.kitchens.all()
     .to_list()
-    .filter(((id, kitchen)) => kitchen.has_left and access.may_open_history(user, id))
+    .filter(((id, kitchen)) => kitchen.has_left() and access.may_open_history(user, id))
     .map(((id, kitchen)) => Leaver { id, kitchen: kitchen.details.name, chef: db.member_name(id) })
     .sorted_by(leaver => unicode.name_key(leaver.kitchen))
 }

@@ -36,7 +36,8 @@ Draw is backend.Change {
     claim if succeeds and db.rounds.row(@month) is some(saved) {
       every id: Text {
         if (old db).kitchens.row(id) is some(kitchen)
-            and (not kitchen.has_left or kitchen.rounds_when_left == (old db).rounds.size()) {
+            and (kitchen.leaving is none
+              or kitchen.leaving?.rounds_drawn == (old db).rounds.size()) {
           saved.left_out is some(named) and named.has(id) != saved.kitchen_ids().has(id)
         }
       }

@@ -10,7 +10,7 @@ import ./account { Name }
 import ./account_mail
 import ./roles
 import ./roles { Role }
-import ./state { database, State }
+import ./state { database, Leaving, State }
 
 // If the role went to whoever joined first, a stranger could take over a new server. If no
 // coordinator can sign in, a new ADMIN_EMAIL adds another, who can then disable the old ones.
@@ -91,11 +91,9 @@ export mutation set_disabled(
     members.enable(edit tx, id, members.as_staff(staff), database)
   }
 
-  rounds_so_far = db.rounds.size()
+  leaving = Leaving { disabled_by: tx.user_id, rounds_drawn: db.rounds.size() }
   _ = db.kitchens.update(id, kitchen => {
-    if kitchen.has_left == is_disabled { return }
-    kitchen.has_left = is_disabled
-    kitchen.disabled_by = if is_disabled { copy tx.user_id } else { none }
-    kitchen.rounds_when_left = if is_disabled { rounds_so_far } else { none }
+    if kitchen.has_left() == is_disabled { return }
+    kitchen.leaving = if is_disabled { copy leaving } else { none }
   })
 }

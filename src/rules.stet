@@ -28,32 +28,16 @@ pub fn kitchens_stay_registered(before: State, after: State) -> Bool {
 
 pub fn nobody_leaves_or_returns(before: State, after: State) -> Bool {
   after.kitchens.all_changes(before.kitchens, (_, old_kitchen, new_kitchen) => {
-    (old_kitchen?.has_left else false) == (new_kitchen?.has_left else false)
+    (old_kitchen?.leaving is none) == (new_kitchen?.leaving is none)
   })
 }
 
-// Disabling a member a second time doesn't hide who did it first.
-pub fn disablers_are_recorded(before: State, after: State, user_id: Str) -> Bool {
+// Disabling a member a second time doesn't hide who did it first, or when.
+pub fn leavings_are_recorded(before: State, after: State, user_id: Str) -> Bool {
   after.kitchens.all_changes(before.kitchens, (_, old_kitchen, new_kitchen) => {
-    kitchen = new_kitchen else return true
-    if not kitchen.has_left { return true }
-    if old_kitchen?.has_left == true {
-      kitchen.disabled_by == old_kitchen?.disabled_by
-    } else {
-      kitchen.disabled_by == user_id
-    }
-  })
-}
-
-pub fn leavings_are_recorded(before: State, after: State) -> Bool {
-  after.kitchens.all_changes(before.kitchens, (_, old_kitchen, new_kitchen) => {
-    kitchen = new_kitchen else return true
-    if not kitchen.has_left { return true }
-    if old_kitchen?.has_left == true {
-      kitchen.rounds_when_left == old_kitchen?.rounds_when_left
-    } else {
-      kitchen.rounds_when_left == after.rounds.size()
-    }
+    leaving = new_kitchen?.leaving else return true
+    if old_kitchen?.leaving is some(earlier) { return leaving == earlier }
+    leaving.disabled_by == user_id and leaving.rounds_drawn == after.rounds.size()
   })
 }
 

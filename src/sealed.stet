@@ -170,7 +170,7 @@ fn shortlist_for(db: State, visit: Visit) -> List<Text>? {
   chef = try visit.visitor_id
   if db.chefs_on_call().has(chef) { return none }
   own_round = db.rounds.get(visit.month)?.kitchen_ids() else []
-  own_round.filter(id => db.kitchens.get(chef)?.disabled_by != id)
+  own_round.filter(id => db.kitchens.get(chef)?.leaving?.disabled_by != id)
 }
 
 pub fn Sealed.release_overdue(edit self, today: Date) {

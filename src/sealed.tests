@@ -3,7 +3,7 @@ import server/private_rows { Private }
 import server/saved_state
 import ./roles { Role }
 import ./standing
-import ./state { Entry, Kitchen, Reason, Report, Round }
+import ./state { Entry, Kitchen, Leaving, Reason, Report, Round }
 import ./helpers/cast { april, day, march }
 import ./helpers/rows { draw_april, kitchen, report_by, round, save_round }
 
@@ -32,10 +32,8 @@ fn round_of(kitchen_ids: [Text]) -> Round {
 }
 
 fn disable(edit db: State, id: Str, by: Str = "ann") {
-  rounds_so_far = db.rounds.size()
-  _ = db.kitchens.update(id, it => {
-    (it.has_left, it.disabled_by, it.rounds_when_left) = (true, Text(by), rounds_so_far)
-  })
+  leaving = Leaving { disabled_by: Text(by), rounds_drawn: db.rounds.size() }
+  _ = db.kitchens.update(id, it => { it.leaving = copy leaving })
 }
 
 // Returns the rule that this edit breaks, or "". In March, Ann is to visit Bo, Cy is to visit Ann,
@@ -240,7 +238,9 @@ test "a kitchen remembers when it left" {
   (had_left, count) = (each(false, true), each(none, some(0), some(1), some(2)))
   broken = broken_after(db => if had_left { disable(edit db, "di") }, "ann", "2027-03-10", db => {
     disable(edit db, "di")
-    _ = db.kitchens.update("di", it => { it.rounds_when_left = count })
+    _ = db.kitchens.update("di", it => {
+      it.leaving = Leaving { disabled_by: "ann", rounds_drawn: count }
+    })
   })
 
   expect if count == 1 { broken == "" } else { broken.contains("when it left") }

@@ -30,13 +30,37 @@ pub type Explanation = Remark where not it.is_blank(), "Say what happened."
 // What a member says about their kitchen. Only they and its visitors see more than the name.
 pub data KitchenDetails { name: Name, address: Address, calling_notes: Remark = "" }
 
-pub data Kitchen {
+// Who took a kitchen out of the group, and how many rounds had been drawn by then. Either is none
+// if the release that did it didn't save that.
+pub data Leaving { disabled_by: Text?, rounds_drawn: Int? }
+
+pub data Kitchen { details: KitchenDetails, joined_on: Date, leaving: Leaving? = none }
+
+pub fn Kitchen.has_left(self) -> Bool { @leaving is not none }
+
+pub Kitchen is store.Row {
+  version = 2
+
+  fn upgrade(take old: KitchenV1) -> Kitchen {
+    leaving = Leaving { disabled_by: old.disabled_by, rounds_drawn: old.rounds_when_left }
+    Kitchen {
+      details: old.details,
+      joined_on: old.joined_on,
+      leaving: if old.has_left { leaving } else { none },
+    }
+  }
+}
+
+// A kitchen as earlier releases saved it.
+data KitchenV1 {
   details: KitchenDetails,
   joined_on: Date,
   has_left: Bool = false,
-  disabled_by: Text? = none,      // Earlier releases didn't save this when a kitchen left.
-  rounds_when_left: Int? = none,  // Nor this, which is how many rounds had been drawn by then.
+  disabled_by: Text? = none,
+  rounds_when_left: Int? = none,
 }
+
+pub KitchenV1 is store.Row
 
 pub data Reason { tie: Tie, note: Remark }
 
@@ -171,14 +195,17 @@ pub fn State.has_conflict(self, one: Str, other: Str) -> Bool {
 
 // The ids of the kitchens that haven't left, in the order of their names.
 pub fn State.kitchens_in_group(self) -> List<Text> {
-  claim every id: Text { result.has(id) == (@kitchens.row(id)?.has_left == false) }
+  claim every id: Text {
+    result.has(id) == (@kitchens.row(id) is some(kitchen) and kitchen.leaving is none)
+  }
+
   claim result.all_distinct(id => id)
 
-  staying = @kitchens.all().to_list().filter(((_, kitchen)) => not kitchen.has_left)
+  staying = @kitchens.all().to_list().filter(((_, kitchen)) => not kitchen.has_left())
   spec by_id = staying
-  prove every (id, kitchen) in by_id { @kitchens.row(id) == kitchen and not kitchen.has_left }
+  prove every (id, kitchen) in by_id { @kitchens.row(id) == kitchen and not kitchen.has_left() }
   prove every id: Text {
-    if @kitchens.row(id)?.has_left == false {
+    if @kitchens.row(id)?.has_left() == false {
       any (key, _) in by_id { key == id }
     }
   }
@@ -187,8 +214,8 @@ pub fn State.kitchens_in_group(self) -> List<Text> {
   by_name = staying.sorted_by(((_, kitchen)) => unicode.name_key(kitchen.details.name))
   proof permutation_distinct(by_name, by_id, row => row.0)
   ids = by_name.map(((id, _)) => copy id)
-  prove every (id, kitchen) in by_name { @kitchens.row(id) == kitchen and not kitchen.has_left }
-  prove every id in ids { @kitchens.row(id)?.has_left == false }
+  prove every (id, kitchen) in by_name { @kitchens.row(id) == kitchen and not kitchen.has_left() }
+  prove every id in ids { @kitchens.row(id)?.has_left() == false }
   prove every (id, _) in by_name { ids.has(id) }
   prove every (id, _) in by_id { ids.has(id) }
   ids
@@ -262,15 +289,9 @@ pub State is saved_state.Stored {
     )
     proved require kept_in_group
 
-    kept_disablers = tx.keeps_rule(
-      "a kitchen remembers who disabled it, for as long as it's out",
-      rules.disablers_are_recorded(before, after, tx.user_id),
-    )
-    proved require kept_disablers
-
     kept_leavings = tx.keeps_rule(
-      "a kitchen remembers when it left, for as long as it's out",
-      rules.leavings_are_recorded(before, after),
+      "a kitchen remembers who disabled it and when it left, for as long as it's out",
+      rules.leavings_are_recorded(before, after, tx.user_id),
     )
     proved require kept_leavings
 

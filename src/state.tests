@@ -41,11 +41,11 @@ test "a kitchen keeps the day that it joined" {
 }
 
 test "only a coordinator takes a kitchen out of the group" {
-  gone = Kitchen { ..kitchen("Ann's"), has_left: true, disabled_by: "bo", rounds_when_left: 1 }
+  gone = Kitchen { ..kitchen("Ann's"), leaving: Leaving { disabled_by: "bo", rounds_drawn: 1 } }
   expect not is_allowed("bo", current => current.kitchens.put("ann", gone))
   expect not is_allowed("ann", current => current.kitchens.put("ann", Kitchen {
     ..gone,
-    disabled_by: "ann",
+    leaving: Leaving { disabled_by: "ann", rounds_drawn: 1 },
   }))
 
   expect is_allowed("bo", Role.coordinator.rank(), current => current.kitchens.put("ann", gone))

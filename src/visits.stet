@@ -30,7 +30,7 @@ fn describe(db: State, visit: Visit, today: Date) -> Assignment {
     kitchen_id: visit.kitchen_id,
     kitchen: kitchen.details,
     chef: db.member_name(visit.kitchen_id),
-    has_left: kitchen.has_left,
+    has_left: kitchen.has_left(),
     due_on: visit.due_on,
     is_overdue: visit.due_on < today,
   }

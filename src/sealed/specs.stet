@@ -169,7 +169,7 @@ spec fn is_shortlist_for(db: State, visit: Visit, shortlist: List<Text>?) -> Boo
   if visit.visitor_id is some(leaver) and not db.chefs_on_call().has(leaver) {
     shortlist is some(chefs) and every chef: Text {
       chefs.has(chef)
-        == (db.kitchens.row(leaver)?.disabled_by != some(chef)
+        == (db.kitchens.row(leaver)?.leaving?.disabled_by != some(chef)
           and db.rounds.row(visit.month) is some(round)
           and any entry in round.entries { entry.kitchen_id == chef })
     }
