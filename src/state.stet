@@ -271,6 +271,8 @@ pub State is saved_state.Stored {
 
     is_coordinator = tx.role >= Role.coordinator.rank()
 
+    // ## Members and kitchens
+
     tx.guard_rule(
       "only a coordinator can set someone else's name",
       rules.only_own_name(before, after, tx.user_id) or is_coordinator,
@@ -295,6 +297,14 @@ pub State is saved_state.Stored {
     )
     proved require kept_leavings
 
+    kept_apart = tx.keeps_rule(
+      "a change to the members changes no visit",
+      rules.members_are_unchanged(before, after) or sealed.visits_are_unchanged(before, after),
+    )
+    proved require kept_apart
+
+    // ## Conflicts
+
     kept_conflicts = tx.keeps_rule(
       "a member declares and takes back only their own conflicts",
       rules.only_own_conflicts(before, after, tx.user_id),
@@ -307,12 +317,19 @@ pub State is saved_state.Stored {
     )
     proved require kept_count
 
+    // ## Rounds
+
     kept_rounds = tx.keeps_rule(
       "a round is drawn once, by a coordinator, and never changed",
       rules.rounds_are_drawn_once(before, after, is_coordinator)
         and sealed.seeds_are_kept(before, after),
     )
     proved require kept_rounds
+
+    tx.guard_rule(
+      "a round isn't dated ahead",
+      rules.rounds_are_not_postdated(before, after, tx.now),
+    )
 
     kept_drawn = tx.keeps_rule(
       "only the draw adds a visit, and only logging it ends it",
@@ -338,6 +355,8 @@ pub State is saved_state.Stored {
     )
     proved require kept_pulls
 
+    // ## Reports and findings
+
     kept_reports = tx.keeps_rule(
       "a report is written once, in its writer's own name",
       rules.reports_are_written_once(before, after, tx.user_id),
@@ -362,16 +381,7 @@ pub State is saved_state.Stored {
     )
     proved require kept_reminders
 
-    tx.guard_rule(
-      "a round isn't dated ahead",
-      rules.rounds_are_not_postdated(before, after, tx.now),
-    )
-
-    kept_apart = tx.keeps_rule(
-      "a change to the members changes no visit",
-      rules.members_are_unchanged(before, after) or sealed.visits_are_unchanged(before, after),
-    )
-    proved require kept_apart
+    // ## Visitors
 
     // Refusing a change by any of these would tell its caller something of a sealed visit. So it's
     // proved that none is ever broken, given that the saved visits were fair to begin with.
