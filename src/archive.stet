@@ -55,17 +55,16 @@ export query record(user: User, db: State, month: YearMonth) -> RoundDetails {
 
 fn changes(db: State, month: YearMonth, round: Round) -> Changes {
   before = db.rounds.all().before(month).reversed().limit(1).to_list()
-  (came_in, dropped) = if before.first() is some((_, earlier)) {
-    (only_in(round, earlier), only_in(earlier, round))
-  } else {
-    ([], [])
-  }
+  (since, earlier) = before.first()
+    else return Changes { since: none, came_in: [], left_out: names(db, round.left_out else []) }
 
-  Changes {
-    since: before.first().map(row => row.0),
-    came_in: came_in.map(id => db.kitchen_name(id)),
-    left_out: (round.left_out else dropped).map(id => db.kitchen_name(id)),
-  }
+  // A round that an earlier release drew saved no list, so it goes by the drum before it.
+  left_out = round.left_out else only_in(earlier, round)
+  Changes { since, came_in: names(db, only_in(round, earlier)), left_out: names(db, left_out) }
+}
+
+fn names(db: State, kitchen_ids: [Text]) -> List<Text> {
+  kitchen_ids.map(id => db.kitchen_name(id))
 }
 
 fn only_in(round: Round, other: Round) -> List<Text> {

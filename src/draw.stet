@@ -1,4 +1,4 @@
-// Drawing the month's round. The coordinator chooses only when to press.
+// Drawing the month's round. The coordinator chooses when to press, and the seed does the rest.
 import calls
 import codec
 import time { Date, YearMonth }

@@ -4,7 +4,7 @@ import fields
 import time { Date, YearMonth }
 import server/backend { User }
 import ./access
-import ./chance
+import ../share/chance
 import ./odds
 import ./rounds
 import ./state { Round, State }

@@ -55,8 +55,9 @@ fn check_name(db: State, user: User, name: Str) {
   }
 }
 
-// Leaves out what a reader wouldn't notice: case, spacing, invisible characters and the shape of an
-// apostrophe.
+// Evens out case, compatibility forms, the kind and amount of space between words, and three curled
+// apostrophes, and drops the characters that Unicode calls ignorable. Other names that look alike
+// still differ, such as those with ´ for an apostrophe, a dropped space or U+2800.
 fn as_read(name: Str) -> Text {
   var visible = ""
   for character in unicode.nfkc(name).chars {

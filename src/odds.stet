@@ -6,7 +6,7 @@ import ../share/checklist { Question }
 import ../share/drum
 import ./access
 import ./calendar
-import ./chance
+import ../share/chance
 import ./lots
 import ./standing
 import ./standing { Urgency }

@@ -1,6 +1,7 @@
 // One kitchen's record of draws: a tally, and a line for each round that it was in.
 import locale
 import extra/data_table
+import ../../share/chance
 import ../../src/history { Line, Tally }
 import ./layout { Shell }
 import ./wording { month_and_year, percent }
@@ -38,8 +39,7 @@ fn tally_in_words(tally: Tally) -> Text {
     else => "Drawn {tally.times_drawn} times in {rounds}"
   }
 
-  // Each chance comes out about a billionth short, which would round a sum such as 0.75 down.
-  "{drawn}. The odds gave {(tally.expected + 1e-6).to_fixed(1)}."
+  "{drawn}. The odds gave {chance.sum_as_text(tally.expected)}."
 }
 
 view LineTable(kitchen_id: Str, lines: List<Line>) {

@@ -7,6 +7,8 @@
 // as in a race in which each lot rings at a random time, and a kitchen is out once any of its lots
 // has rung. So this adds up, over time, the chance that the kitchen rings just then and that fewer
 // than `visits` others already have. Time is stepped by a ratio, which suits a drum of any size.
+//
+// The race is only followed from just after its start, so the answer is about a billionth short.
 pub fn of_visit(own: Int, others: [Int], visits: Size) -> F64 {
   var chance = 0.0, time = negligible / F64(own)
   while F64(own) * time < -negligible.ln() {
@@ -17,6 +19,13 @@ pub fn of_visit(own: Int, others: [Int], visits: Size) -> F64 {
 
   chance
 }
+
+// A sum of chances to one decimal place, where a half rounds up. Their shortfall would round a sum
+// such as 0.75 down, so this first makes up for it.
+pub fn sum_as_text(sum: F64) -> Text { (sum + shortfall_allowance).to_fixed(1) }
+
+// Enough for a sum of several hundred chances.
+const shortfall_allowance = 1e-6
 
 const negligible = 1e-9
 const step = 0.05

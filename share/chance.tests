@@ -25,6 +25,13 @@ test "in a large group of equals, each has one chance in three" {
   expect (of_visit(2, List.filled(149, 2), 50) - 1.0 / 3.0).abs() < 1e-6
 }
 
+test "a sum that's exactly a half rounds up, even after forty years of rounds" {
+  quarter = of_visit(1, [1, 2], 1)
+  expect quarter < 0.25 and sum_as_text(quarter) == "0.3"
+  expect sum_as_text(List.filled(481, quarter).sum()) == "120.3"
+  expect sum_as_text(0.2499) == "0.2"
+}
+
 // A count's standard deviation is at most 32 here, so 130 is four of them.
 test "kitchens are drawn as often as they're told to expect" {
   lots: List<Lots> = [1, 9, 2, 5, 1]
