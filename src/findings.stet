@@ -91,14 +91,24 @@ export query to_do(user: User, zone: ServerZone, now: Now, db: State) -> ToDo {
   own = open.filter(it => it.kitchen_id == user.id)
   to_review = open.filter(it => is_to_review(db, user, it))
   ToDo {
-    own: standing.pressing_first(own, today).map(it => card(db, user, it, today)),
-    to_review: standing.pressing_first(to_review, today).map(it => card(db, user, it, today)),
+    own: pressing_cards(db, user, own, today),
+    to_review: pressing_cards(db, user, to_review, today),
     overdue: if access.oversees_findings(user) {
       open.count(it => it.is_overdue(today))
     } else {
       none
     },
   }
+}
+
+fn pressing_cards(db: State, user: User, open: [Finding], today: Date) -> List<FindingCard> {
+  claim every shown in result {
+    any it in open {
+      it.month == shown.case.id.month and it.kitchen_id == shown.case.id.kitchen_id
+    }
+  }
+
+  standing.pressing_first(open, today).map(it => card(db, user, it, today))
 }
 
 pub data OpenFinding {

@@ -52,6 +52,8 @@ pub fn Finding.urgency(self, today: Date) -> Flat<Urgency> {
 
 // The order of every list of open findings: the overdue, then the most severe, then the oldest.
 pub fn pressing_first(findings: [Finding], today: Date) -> List<Finding> {
+  claim is_permutation(result, findings)
+
   findings.sorted_by(it => (not it.is_overdue(today), -Int(it.severity), it.found_on))
 }
 
