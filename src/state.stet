@@ -255,6 +255,9 @@ pub State is saved_state.Stored {
 
   // This runs after every change, whichever mutation, job or sign-up made it. If a rule is broken,
   // nothing is saved. state.tests and sealed.tests try to break each one.
+  //
+  // The sections can't be functions of their own, since a `proved require` is only proved of every
+  // route if it's in this one.
   fn rules(before: State, after: State, edit tx: saved_state.Tx) {
     // A new table won't compile until it's listed here, which is a reminder to give it a rule.
     State {
