@@ -161,7 +161,7 @@ No test runs in Safari or Firefox. Nobody has tried `stet deploy`, restoring a b
 - The page uses Stet's look, data tables, dialogs, toasts and drafts. It leaves the combobox, since a plain select suits a few dozen kitchens. Accounts are a list and not a table, since each row is mostly buttons. The kitchens that have left are a list too, since each is only a link.
 
 ## Putting it online
-Stet's pages are experimental. If you change a saved type, run `stet accept` before the next release. An earlier release refuses data that this one has saved, so take a backup before you upgrade.
+Stet's pages are experimental. If you change a saved type, run `stet accept` before the next release. An earlier release refuses data that this one has saved, so take a backup before you upgrade. A page that's left open through an upgrade may ask to be reloaded.
 
 For a hosting service, run `stet release --verify --target x86_64-linux-gnu` and then `stet deploy docker`, which adds a Dockerfile and out/backup. Ship everything in out/, and give it these settings. `stet doc DEPLOY BACKUPS` has the rest.
 - HOST=0.0.0.0 serves other machines, and PORT is 8080 by default. HOSTS lists the names that people call it by, separated by commas, such as audits.example.com or a router's nas.lan or nas.fritz.box. The server refuses any other, apart from an address or a local name such as localhost.

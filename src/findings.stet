@@ -101,9 +101,14 @@ export query to_do(user: User, zone: ServerZone, now: Now, db: State) -> ToDo {
   }
 }
 
-fn pressing_cards(db: State, user: User, open: [Finding], today: Date) -> List<FindingCard> {
+fn pressing_cards(
+  db: State,
+  user: User,
+  take open: List<Finding>,
+  today: Date,
+) -> List<FindingCard> {
   claim every shown in result {
-    any it in open {
+    any it in old open {
       it.month == shown.case.id.month and it.kitchen_id == shown.case.id.kitchen_id
     }
   }

@@ -554,7 +554,6 @@ fn field_names(finding: json.Node) -> Text {
   finding.entries().map(entry => Text(entry.name)).sorted().join(" ")
 }
 
-// A page that was opened before an upgrade still reads a finding by these names.
 test "each list of findings is sent its own fields, and no more" {
   play(() => {
     story = Story.before_the_recheck()

@@ -51,10 +51,11 @@ pub fn Finding.urgency(self, today: Date) -> Flat<Urgency> {
 }
 
 // The order of every list of open findings: the overdue, then the most severe, then the oldest.
-pub fn pressing_first(findings: [Finding], today: Date) -> List<Finding> {
-  claim is_permutation(result, findings)
+pub fn pressing_first(take findings: List<Finding>, today: Date) -> List<Finding> {
+  claim is_permutation(result, old findings)
 
-  findings.sorted_by(it => (not it.is_overdue(today), -Int(it.severity), it.found_on))
+  findings.sort_by(it => (not it.is_overdue(today), -Int(it.severity), it.found_on))
+  findings
 }
 
 pub fn findings_in(db: State, month: YearMonth, kitchen_id: Str, report: Report) -> List<Finding> {

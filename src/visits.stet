@@ -63,7 +63,7 @@ export query briefing(
   Briefing { assignment: describe(db, visit, today), unfixed, today }
 }
 
-fn to_recheck(unfixed: [Finding], today: Date) -> List<FindingToRecheck> {
+fn to_recheck(take unfixed: List<Finding>, today: Date) -> List<FindingToRecheck> {
   standing.pressing_first(unfixed, today).map(it => FindingToRecheck {
     month: it.month,
     question: it.question,
