@@ -99,7 +99,7 @@ A change is refused if a member would rename someone else, or if a round would b
 - **Earlier releases' data opens,** with its visits, findings, rounds, disabled kitchens and waiting mail. The folders in test/ have what four of those releases saved.
 - **Every screen works,** and Enter in a field never logs a visit. The tests also lose replies, leave screens stale, race calls, and crash and restart the server.
 
-No test runs in Safari or Firefox. Nobody has tried `stet deploy`, restoring a backup, or a mail relay with TLS or a login.
+No test runs in Safari or Firefox, or tries `stet deploy`, restoring a backup, or a mail relay with TLS or a login.
 
 ## What it can't hide or prevent
 
