@@ -218,6 +218,11 @@ pub fn no_locked_door_tells(
   claim result
 
   proof no_standing_tells(servers.db, servers.twin.sealed, kitchen_id)
+  proof {
+    unfold logbook.log_no_entry
+    unfold Servers.stay_alike
+  }
+
   servers.stay_alike(
     user,
     (edit db, edit tx) => logbook.log_no_entry(
